@@ -1,0 +1,4 @@
+// Helpers that the tests of several modules share.
+import time { Date }
+
+pub fn date(text: Str) -> Date { Date.read(text) else panic("a test has a bad date") }
