@@ -1,0 +1,100 @@
+// Replays a stock card a day at a time, to find how the item stood at the end of each day.
+import time { Date }
+import ./card { Entry, Mistake, OrderNumber }
+import ./shelf { NotEnough, Shelf }
+
+// Running totals since the card began, so any period's figures are the difference of two of these.
+pub data Totals {
+  received: Int = 0,
+  issued: Int = 0,
+  discarded: Int = 0,
+  adjusted: Int = 0,  // what stock counts added or took away
+  empty_days: Int = 0,
+}
+
+pub fn Totals.on_hand(self) -> Int { @received - @issued - @discarded + @adjusted }
+
+// The end of one day.
+pub data Day { totals: Totals = Totals {}, available: Int = 0 }
+
+pub type History {
+  pub readonly today: Date,
+  // Every day from the card's first entry to yesterday. Today isn't over, so it's left out.
+  pub readonly days: List<Day> = [],
+  pub readonly shelf: Shelf = Shelf.new(),
+  // For each order, the units that have either arrived or been given up as missing.
+  pub readonly settled: Map<OrderNumber, Int> = Map(),
+  totals: Totals = Totals {},
+}
+
+fn History.apply(edit self, entry: Entry) {
+  units = entry.quantity
+  match entry.event {
+    :received(expiry, order) => {
+      @shelf.add(expiry, units)
+      @totals.received += units
+      @settled.get_or_insert(order, 0) += units
+    }
+    :missing(order) => @settled.get_or_insert(order, 0) += units
+    :donated(expiry) => {
+      @shelf.add(expiry, units)
+      @totals.received += units
+    }
+    :issued(lot) => {
+      if lot is some(expiry) {
+        @shelf.remove(expiry, units)
+      } else {
+        @shelf.issue(entry.date, units)
+      }
+
+      @totals.issued += units
+    }
+    :discarded(expiry) => {
+      @shelf.remove(expiry, units)
+      @totals.discarded += units
+    }
+    :counted(expiry) => {
+      @totals.adjusted += units - @shelf.units_in(expiry)
+      @shelf.set(expiry, units)
+    }
+  }
+}
+
+// The day on which the last unit was issued still counts as a day in stock.
+fn History.end_day(edit self, date: Date) {
+  available = @shelf.available(date)
+  issued_before = @days.last()?.totals.issued else 0
+  if available == 0 and @totals.issued == issued_before { @totals.empty_days += 1 }
+  @days.push(Day { totals: @totals, available })
+}
+
+// The entries have to be in order of date, as `card.parse` returns them.
+pub fn replay(entries: [Entry], today: Date) -> History {
+  var history = History { today }
+  first = entries.first() else return history
+
+  var open_day = first.date.day_number()
+  for entry in entries {
+    if entry.date > today {
+      fail Mistake { line: entry.line, message: "{entry.date} is after today, {today}" }
+    }
+
+    for day in open_day..entry.date.day_number() { history.end_day(Date.from_day_number(day)) }
+    open_day = entry.date.day_number()
+    history.apply(entry) catch NotEnough { held } {
+      message = "{entry.quantity} can't be taken on {entry.date}, when the card has {held} to take"
+      fail Mistake { line: entry.line, message }
+    }
+  }
+
+  for day in open_day..today.day_number() { history.end_day(Date.from_day_number(day)) }
+  history
+}
+
+// Before a card began, the item had no stock.
+pub fn History.end_of(self, date: Date) -> Day {
+  require date < @today
+
+  days_ago = time.days_between(date, @today)
+  if days_ago > @days.size { Day {} } else { @days[@days.size - days_ago] }
+}

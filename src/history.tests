@@ -1,0 +1,90 @@
+import ./card { Event }
+import ./samples { date, history_on }
+import ./shelf { Expiry }
+
+test "each day has the totals so far" {
+  history = history_on("2026-10-10", [
+    "2026-10-01,counted,100,never,",
+    "2026-10-02,received,50,2026-10-06,7",
+    "2026-10-02,missing,10,,7",
+    "2026-10-03,issued,30,,",
+    "2026-10-04,discarded,5,2026-10-06,",
+    "2026-10-05,counted,96,never,",
+    "2026-10-10,issued,6,,",
+  ])
+
+  expect history.end_of(date("2026-09-30")) == Day {}
+  expect history.end_of(date("2026-10-01")).available == 100
+  expect history.end_of(date("2026-10-06")).available == 111
+  expect history.end_of(date("2026-10-09")) == Day {
+    totals: Totals { received: 50, issued: 30, discarded: 5, adjusted: 96 },
+    available: 96,
+  }
+
+  expect history.shelf.on_hand() == 105
+  expect history.settled.get(7) == 60
+}
+
+test "a shelf is empty from the day after its last issue" {
+  rows = ["2026-10-01,donated,5,never,", "2026-10-03,issued,5,,", "2026-10-08,donated,5,never,"]
+  expect history_on("2026-10-10", rows).end_of(date("2026-10-09")).totals.empty_days == 4
+}
+
+test "a shelf that has only expired stock is empty" {
+  history = history_on("2026-10-10", ["2026-10-01,donated,5,2026-10-04,"])
+  expect history.end_of(date("2026-10-09")).totals.empty_days == 5
+}
+
+test "expired stock is issued only if the row names its lot" {
+  gift = "2026-10-01,donated,5,2026-10-04,"
+  expect history_on("2026-10-10", [gift, "2026-10-05,issued,2,,"]) fails Mistake { line: 3, .. }
+  expect history_on("2026-10-10", [gift, "2026-10-05,issued,2,2026-10-04,"]).shelf.on_hand() == 3
+}
+
+test "an entry in the future is refused" {
+  expect history_on("2026-10-10", ["2026-10-11,donated,5,never,"]) fails Mistake { line: 2, .. }
+}
+
+type Few = Int where 0 <= it <= 6
+type Action = give | issue | count | discard
+data Step { days_later: Few, action: Action, units: Few, good_until: Few }
+
+// The model keeps the last good day of every single unit. Steps that it can't do are left off the
+// card.
+test "the shelf and the totals match a model that follows each unit" (steps: List<Step>) {
+  var day = 0, units = List<Int>(), entries = List<Entry>()
+  for step in steps {
+    day += step.days_later
+    last_day = step.good_until * 10
+    expiry = Expiry.last_day(Date.from_day_number(last_day))
+    var after = copy units, is_possible = true
+    if step.action is :count { after.retain(unit => unit != last_day) }
+    for _ in 0..step.units {
+      if step.action is :give | :count {
+        after.push(last_day)
+        continue
+      }
+
+      after.sort()
+      found =
+        after.find_where(unit => if step.action is :issue { unit >= day } else { unit == last_day })
+      if found is some(at) { _ = after.remove(at) } else { is_possible = false }
+    }
+
+    if not is_possible { continue }
+    units = after
+    event: Event = match step.action {
+      :give => :donated(expiry)
+      :issue => :issued(none)
+      :count => :counted(expiry)
+      :discard => :discarded(expiry)
+    }
+
+    entries.push(Entry { line: 0, date: Date.from_day_number(day), event, quantity: step.units })
+  }
+
+  history = replay(entries, Date.from_day_number(day + 1))
+  last = history.end_of(Date.from_day_number(day))
+  expect last.available == units.count(unit => unit >= day)
+  expect last.totals.on_hand() == units.size and history.shelf.on_hand() == units.size
+}
