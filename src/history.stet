@@ -21,6 +21,8 @@ pub type History {
   pub readonly today: Date,
   // Every day from the card's first entry to yesterday. Today isn't over, so it's left out.
   pub readonly days: List<Day> = [],
+  // What was issued on each of those days, leaving out the days with an empty shelf.
+  pub readonly issued_while_stocked: List<Int> = [],
   pub readonly shelf: Shelf = Shelf.new(),
   // For each order, the units that have either arrived or been given up as missing.
   pub readonly settled: Map<OrderNumber, Int> = Map(),
@@ -63,8 +65,13 @@ fn History.apply(edit self, entry: Entry) {
 // The day on which the last unit was issued still counts as a day in stock.
 fn History.end_day(edit self, date: Date) {
   available = @shelf.available(date)
-  issued_before = @days.last()?.totals.issued else 0
-  if available == 0 and @totals.issued == issued_before { @totals.empty_days += 1 }
+  issued = @totals.issued - (@days.last()?.totals.issued else 0)
+  if available == 0 and issued == 0 {
+    @totals.empty_days += 1
+  } else {
+    @issued_while_stocked.push(issued)
+  }
+
   @days.push(Day { totals: @totals, available })
 }
 

@@ -1,0 +1,63 @@
+import ./samples { date, history_on }
+
+test "days with an empty shelf are left out of the average" {
+  // 100 were used in the ten days that there were any.
+  rows = ["2026-01-01,donated,100,never,", "2026-01-10,issued,100,,"]
+  expect monthly_use(history_on(each("2026-01-11", "2026-02-01", "2027-06-01"), rows)) == 300
+}
+
+test "only the latest 90 days in stock are averaged" {
+  rows = ["2026-01-01,donated,1000,never,", "2026-01-01,issued,600,,", "2026-01-02,issued,91,,"]
+  expect monthly_use(history_on("2026-04-01", rows)) == 231
+  expect monthly_use(history_on("2026-04-02", rows)) == 31
+}
+
+test "a day or two on a new card is spread over a week" {
+  rows = ["2026-01-01,donated,100,never,", "2026-01-01,issued,70,,"]
+  expect monthly_use(history_on("2026-01-02", rows)) == 300
+  expect monthly_use(history_on("2026-01-01", rows)) == 0
+  expect monthly_use(history_on("2026-01-01", [])) == 0
+}
+
+test "what's discarded or found missing in a count isn't use" {
+  rows = [
+    "2026-01-01,donated,100,never,",
+    "2026-01-05,discarded,40,never,",
+    "2026-01-06,counted,10,never,",
+  ]
+  expect monthly_use(history_on("2026-02-01", rows)) == 0
+}
+
+test "stock that will expire before it's used doesn't last" {
+  today = date("2026-01-01")
+  rows = ["2026-01-01,donated,900,2026-01-10,", "2026-01-01,donated,50,never,"]
+  shelf = history_on("2026-01-01", rows).shelf
+  expect usable(shelf, today, 300, 3) == 150
+  expect days_left(shelf, today, 300) == 15
+  expect days_left(shelf, today, 1) is none
+}
+
+test "an item that isn't used lasts until it expires" {
+  shelf = history_on("2026-01-01", ["2026-01-01,donated,9,2026-01-10,"]).shelf
+  expect days_left(shelf, date("2026-01-01"), 0) == 10
+  expect days_left(shelf, date("2026-03-01"), 0) == 0
+  expect days_left(Shelf.new(), date("2026-01-01"), 0) == 0
+}
+
+test "the days left match issuing from the shelf a day at a time" (
+  lots: List<(u8, u8)>,
+  daily_use: u8,
+) {
+  if daily_use == 0 { return }
+  var shelf = Shelf.new()
+  for (last_day, units) in lots { shelf.add(:last_day(Date.from_day_number(last_day)), units) }
+  predicted = days_left(shelf, Date.from_day_number(20), Int(daily_use) * 30)
+
+  var day = 20
+  while shelf.available(Date.from_day_number(day)) >= daily_use {
+    shelf.issue(Date.from_day_number(day), daily_use)
+    day += 1
+  }
+
+  expect predicted == day - 20
+}
