@@ -1,0 +1,50 @@
+// Reads the files that the storekeeper keeps: items.csv, and a card for each item in cards/.
+import csv
+import io
+import time { Date }
+import ./card
+import ./failure
+import ./history { History }
+import ./items { Code, Item, ListMistake, Stock }
+
+fn read_items() -> List<Item> {
+  items.parse(io.read_text("items.csv")) catch e {
+    fail failure.of(:bad_file, match e {
+      io.Error(reason) => "{reason.unquoted()}"
+      csv.ParseError(reason) => "items.csv: {reason}"
+      csv.RecordError(reason) => "items.csv: {reason}"
+      ListMistake(:no_items) => "items.csv lists no items"
+      ListMistake(:listed_twice(code)) => "items.csv lists {code} twice"
+    })
+  }
+}
+
+fn read_card(code: Code, today: Date) -> History {
+  history.replay(card.parse(io.read_text("cards/{code}.csv")), today) catch e {
+    fail failure.of(:bad_file, match e {
+      io.Error(reason) => "{reason.unquoted()}"
+      csv.ParseError(reason) => "cards/{code}.csv: {reason}"
+      csv.RecordError(reason) => "cards/{code}.csv: {reason}"
+      card.Mistake(mistake) => "cards/{code}.csv: line {mistake.line}: {mistake.message}"
+    })
+  }
+}
+
+// A card that isn't listed would never be reported or ordered. Hidden files are editors' own.
+fn check_all_listed(listed: [Item]) {
+  names = io.list_names("cards") catch e { fail failure.of(:bad_file, "{e.unquoted()}") }
+  codes = Set.of(listed.map(item => item.code))
+  for name in names {
+    if name.strip_suffix(".csv") is some(code)
+        and not name.starts_with(".")
+        and not codes.has(code) {
+      fail failure.of(:bad_file, "cards/{name} is for an item that isn't in items.csv")
+    }
+  }
+}
+
+pub fn read_stock(today: Date) -> List<Stock> {
+  listed = read_items()
+  check_all_listed(listed)
+  listed.map(item => Stock { item, history: read_card(item.code, today) })
+}

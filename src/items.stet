@@ -1,0 +1,33 @@
+// The list of what the clinic stocks.
+import csv
+import ./history { History }
+
+const code_bytes = ascii_set("abcdefghijklmnopqrstuvwxyz0123456789-_")
+
+// The depot's name for an item, which is also the name of its card's file.
+pub type Code = Text
+  where not it.is_empty() and it.bytes.all(byte => code_bytes.has(byte)),
+    "can only have a to z, digits, - and _"
+
+pub type PackSize = Int where 1 <= it <= 1_000_000
+
+pub data Item { code: Code, pack_size: PackSize }
+Item is csv.Csv { code as "item" }
+
+// An item, with what its card says.
+pub data Stock { item: Item, history: History }
+
+pub type ListMistake = no_items | listed_twice(Code)
+
+pub fn parse(text: Str) -> List<Item> {
+  items = csv.decode<Item>(text, ',', csv.RecordOptions { trim_cells: true })
+  if items.is_empty() { fail ListMistake.no_items }
+
+  var seen = Set<Text>()
+  for item in items {
+    if seen.has(item.code) { fail ListMistake.listed_twice(item.code) }
+    seen.add(item.code)
+  }
+
+  items
+}
