@@ -2,6 +2,7 @@
 import time { Date }
 import ./card
 import ./history { History }
+import ./items { Item, Stock }
 
 pub fn date(text: Str) -> Date { Date.read(text) else panic("a test has a bad date") }
 
@@ -9,4 +10,9 @@ pub fn card_text(rows: [Str]) -> Text { "date,entry,quantity,expiry,order\n{rows
 
 pub fn history_on(today: Str, rows: [Str]) -> History {
   history.replay(card.parse(card_text(rows)), date(today))
+}
+
+// The item comes in packs of 100.
+pub fn stock_on(today: Str, code: Str, rows: [Str]) -> Stock {
+  Stock { item: Item { code, pack_size: 100 }, history: history_on(today, rows) }
 }

@@ -1,0 +1,95 @@
+// A month's stock report, which carries on from the one that the depot already has.
+import json { Json }
+import time { Date, YearMonth }
+import ./history { Day, History }
+import ./items { Stock }
+
+pub data Line is Json {
+  opening: Size,
+  corrected: Int,  // changes to the card that are dated in months which were already reported
+  received: Size,
+  issued: Size,
+  discarded: Size,
+  adjusted: Int,
+  closing: Size,
+  available: Size,  // the closing count, less what had expired by the month's last day
+  empty_days: Size,
+}
+
+pub data Report is Json { month: YearMonth, items: Map<Text, Line> }
+
+// An item can't leave the reports while it still has stock, or its count would vanish.
+pub data DroppedItem { code: Text, closing: Int }
+
+// Nothing is gained or lost between two reports. An item that isn't listed has a count of 0.
+pub spec fn follows(earlier: Report, later: Report) -> Bool {
+  later.month.year * 12 + later.month.month == earlier.month.year * 12 + earlier.month.month + 1
+    and (every code, line in later.items {
+      line.opening == (earlier.items.get(code)?.closing else 0)
+    })
+    and (every code, line in earlier.items { line.closing == 0 or later.items.has(code) })
+}
+
+pub spec fn adds_up(line: Line) -> Bool {
+  line.opening + line.corrected + line.received - line.issued - line.discarded + line.adjusted
+    == line.closing
+}
+
+// The oldest month that has ended and hasn't been reported.
+pub fn month_due(previous: Report?, first_month: YearMonth, today: Date) -> YearMonth? {
+  month = if previous is some(report) { try report.month.plus_months(1) } else { first_month }
+  if month.last_day() < today { month } else { none }
+}
+
+// `opening` is none in the clinic's very first report, which opens with what the card says.
+fn line_for(history: History, month: YearMonth, opening: Size?) -> Line {
+  claim adds_up(result)
+  claim if opening is some(count) { result.opening == count }
+
+  eve = month.first_day().plus_days(-1)
+  start = if eve is some(date) { history.end_of(date).totals } else { Day {}.totals }
+  end = history.end_of(month.last_day())
+  opens_with = opening else start.on_hand()
+  Line {
+    opening: opens_with,
+    corrected: start.on_hand() - opens_with,
+    received: end.totals.received - start.received,
+    issued: end.totals.issued - start.issued,
+    discarded: end.totals.discarded - start.discarded,
+    adjusted: end.totals.adjusted - start.adjusted,
+    closing: end.totals.on_hand(),
+    available: end.available,
+    empty_days: end.totals.empty_days - start.empty_days,
+  }
+}
+
+// Returns the report that comes after `previous`, or none if its month isn't over.
+pub fn next(stocks: [Stock], previous: Report?, first_month: YearMonth, today: Date) -> Report? {
+  claim if succeeds and result is some(report) {
+    report.month.last_day() < today
+      and (every _, line in report.items { adds_up(line) })
+      and if previous is some(earlier) {
+        follows(earlier, report)
+      } else {
+        report.month == first_month
+      }
+  }
+
+  month = try month_due(previous, first_month, today)
+  var lines = Map<Text, Line>()
+  for stock in stocks {
+    code = stock.item.code
+    opening = previous.map(report => report.items.get(code)?.closing else 0)
+    lines[code] = line_for(stock.history, month, opening)
+  }
+
+  if previous is some(report) {
+    for code, line in report.items {
+      if line.closing > 0 and not lines.has(code) {
+        fail DroppedItem { code, closing: line.closing }
+      }
+    }
+  }
+
+  Report { month, items: lines }
+}

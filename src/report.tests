@@ -1,0 +1,65 @@
+import ./samples { date, stock_on }
+
+const today = "2027-01-01"
+
+const rows: [Str] = [
+  "2026-10-20,counted,100,never,",
+  "2026-10-31,issued,10,,",
+  "2026-11-01,issued,90,,",
+  "2026-11-12,received,200,2026-11-29,1",
+  "2026-11-13,donated,7,never,",
+  "2026-11-20,discarded,20,2026-11-29,",
+  "2026-11-30,counted,5,never,",
+  "2026-12-01,issued,5,,",
+]
+
+fn after(previous: Report?, stocks: [Stock]) -> Report? {
+  next(stocks, previous, YearMonth { year: 2026, month: 11 }, date(today))
+}
+
+fn november() -> Report {
+  after(none, [stock_on(today, "gloves", rows)]) else panic("it's due")
+}
+
+test "a report has the month's movements, from its first day to its last" {
+  expect november().items.get("gloves") == Line {
+    opening: 90,
+    corrected: 0,
+    received: 207,
+    issued: 90,
+    discarded: 20,
+    adjusted: -2,
+    closing: 185,
+    available: 5,
+    empty_days: 10,
+  }
+}
+
+test "a month is due from the day after it ends" {
+  first = YearMonth { year: 2026, month: 11 }
+  expect month_due(none, first, date("2026-11-30")) is none
+  expect month_due(none, first, date("2026-12-01")) == first
+  expect month_due(november(), first, date("2026-12-31")) is none
+  expect month_due(november(), first, date("2027-05-01")) == YearMonth { year: 2026, month: 12 }
+}
+
+test "a card that's corrected after its month was reported doesn't move the opening count" {
+  amended = stock_on(today, "gloves", rows + ["2026-11-25,issued,30,,"])
+  line = after(november(), [amended])?.items.get("gloves")
+  expect line is some(Line { opening: 185, corrected: -30, issued: 5, closing: 150, .. })
+}
+
+test "an item that's new to the reports opens at 0" {
+  stocks = [
+    stock_on(today, "gloves", rows),
+    stock_on(today, "tape", ["2026-11-05,counted,8,never,"]),
+  ]
+  line = after(november(), stocks)?.items.get("tape")
+  expect line is some(Line { opening: 0, corrected: 8, closing: 8, .. })
+}
+
+test "an item can only leave the reports once it has closed at 0" {
+  tape = stock_on(today, "tape", [])
+  expect after(november(), [tape]) fails DroppedItem { code: "gloves", closing: 185 }
+  expect after(after(none, [tape]), [stock_on(today, "gloves", rows)])?.items.size == 1
+}
