@@ -1,8 +1,9 @@
 // Helpers that the tests of several modules share.
 import time { Date }
-import ./card
+import ./card { OrderNumber }
 import ./history { History }
 import ./items { Item, Stock }
+import ./orders { Line, Order, Packs }
 
 pub fn date(text: Str) -> Date { Date.read(text) else panic("a test has a bad date") }
 
@@ -15,4 +16,14 @@ pub fn history_on(today: Str, rows: [Str]) -> History {
 // The item comes in packs of 100.
 pub fn stock_on(today: Str, code: Str, rows: [Str]) -> Stock {
   Stock { item: Item { code, pack_size: 100 }, history: history_on(today, rows) }
+}
+
+pub fn glove_order(
+  number: OrderNumber,
+  requested: Packs,
+  approved: Packs?,
+  shipped: Packs,
+) -> Order {
+  line = Line { pack_size: 100, requested, approved, shipped }
+  Order { number, date: date("2026-12-01"), items: Map.of_pairs([("gloves", line)]) }
 }

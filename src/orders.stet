@@ -1,0 +1,91 @@
+// Orders as the depot holds them, and what each has still to deliver.
+import json { Json }
+import time { Date }
+import ./card { OrderNumber }
+import ./items { PackSize, Stock }
+
+pub type Packs = Int where 0 <= it <= 1_000_000
+
+// The pack size is the order's own, so a later change to items.csv doesn't alter what's coming.
+pub data Line is Json {
+  pack_size: PackSize,
+  requested: Packs,
+  approved: Packs? = none,  // none until the depot answers
+  shipped: Packs = 0,
+}
+
+pub data Order is Json {
+  number: OrderNumber,
+  date: Date,
+  items: Map<Text, Line>,
+  due: Date? = none,  // when the depot expects to deliver
+}
+
+// Units that haven't arrived yet, by how far they've got.
+pub data Coming { unanswered: Size = 0, approved: Size = 0, on_the_road: Size = 0 }
+
+pub fn Coming.total(self) -> Int { @unanswered + @approved + @on_the_road }
+
+// All that the line will ever bring. What was turned down isn't coming, and what was shipped is.
+pub fn Line.promised(self) -> Size { max(@approved else @requested, @shipped) * @pack_size }
+
+// `settled` is what the card has as received or missing.
+fn Line.coming(self, settled: Int) -> Coming {
+  claim result.total() == undelivered(self, settled)
+
+  total = max(@promised() - settled, 0)
+  on_the_road = max(@shipped * @pack_size - settled, 0)
+  if @approved is none {
+    Coming { unanswered: total - on_the_road, on_the_road }
+  } else {
+    Coming { approved: total - on_the_road, on_the_road }
+  }
+}
+
+pub fn Order.coming(self, stock: Stock) -> Coming {
+  claim result.total() == owed_by(self, stock)
+
+  line = @items.get(stock.item.code) else return Coming {}
+  line.coming(stock.history.settled.get(@number) else 0)
+}
+
+pub fn units_coming(orders: [Order], stock: Stock) -> Int {
+  claim result == owed(orders, stock)
+
+  var total = 0
+  for at, order in orders {
+    invariant total == owed(orders[..at], stock)
+
+    total += order.coming(stock).total()
+  }
+
+  total
+}
+
+// The orders for which the card has more than was promised, which suggests a mistyped number.
+pub fn overfilled(orders: [Order], stock: Stock) -> List<OrderNumber> {
+  stock.history.settled.filter_map((number, settled) => {
+    line = orders.first_where(order => order.number == number)?.items.get(stock.item.code)
+    if settled > (line?.promised() else 0) { number } else { none }
+  })
+}
+
+// ## What's owed, in the spec's words
+
+spec fn undelivered(line: Line, settled: Int) -> Int {
+  on_the_road = line.shipped * line.pack_size - settled
+  match line.approved {
+    some(packs) => max(max(packs * line.pack_size - settled, on_the_road), 0)
+    none => max(max(line.requested * line.pack_size - settled, on_the_road), 0)
+  }
+}
+
+spec fn owed_by(order: Order, stock: Stock) -> Int {
+  line = order.items.get(stock.item.code) else return 0
+  undelivered(line, stock.history.settled.get(order.number) else 0)
+}
+
+// The units that are approved, on the road or in an unanswered order.
+pub spec fn owed(orders: [Order], stock: Stock) -> Int {
+  orders.sum(order => owed_by(order, stock))
+}

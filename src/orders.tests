@@ -1,0 +1,34 @@
+import ./samples { glove_order, stock_on }
+
+fn gloves(rows: [Str]) -> Stock { stock_on("2027-01-01", "gloves", rows) }
+
+test "an order is coming in full until it's answered, and then only what was approved" {
+  expect glove_order(1, 9, none, 0).coming(gloves([])) == Coming { unanswered: 900 }
+  expect glove_order(1, 9, 6, 0).coming(gloves([])) == Coming { approved: 600 }
+  expect glove_order(1, 9, 6, 4).coming(gloves([])) == Coming { approved: 200, on_the_road: 400 }
+  expect glove_order(1, 9, 0, 0).coming(gloves([])) == Coming {}
+}
+
+test "what was shipped is coming, even if the approval is then cut" {
+  expect glove_order(1, 9, 2, 4).coming(gloves([])) == Coming { on_the_road: 400 }
+}
+
+test "what has arrived or gone missing is no longer coming" {
+  stock = gloves(["2026-12-20,received,250,never,1", "2026-12-20,missing,50,,1"])
+  expect glove_order(1, 9, 6, 4).coming(stock) == Coming { approved: 200, on_the_road: 100 }
+
+  // The truck can come before the depot's answer does.
+  expect glove_order(1, 9, none, 0).coming(stock) == Coming { unanswered: 600 }
+}
+
+test "a surplus on one order isn't taken off another" {
+  stock = gloves(["2026-12-20,received,500,never,1", "2026-12-21,received,100,never,8"])
+  orders = [glove_order(1, 3, 3, 3), glove_order(2, 4, none, 0)]
+  expect units_coming(orders, stock) == 400
+  expect overfilled(orders, stock) == [1, 8]
+  expect overfilled(orders, gloves(["2026-12-20,received,300,never,1"])).is_empty()
+}
+
+test "an order for something else brings nothing" {
+  expect units_coming([glove_order(1, 9, none, 0)], stock_on("2027-01-01", "tape", [])) == 0
+}
