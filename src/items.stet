@@ -1,6 +1,7 @@
 // The list of what the clinic stocks.
 import csv
 import ./history { History }
+import ./shelf { Quantity }
 
 const code_bytes = ascii_set("abcdefghijklmnopqrstuvwxyz0123456789-_")
 
@@ -11,7 +12,13 @@ pub type Code = Text
 
 pub type PackSize = Int where 1 <= it <= 1_000_000
 
-pub data Item { code: Code, pack_size: PackSize }
+pub data Item {
+  code: Code,
+  pack_size: PackSize,
+  // units to keep however few are used, as for a new or an emergency item
+  minimum: Quantity? = none,
+}
+
 Item is csv.Csv { code as "item" }
 
 // An item, with what its card says.
@@ -20,7 +27,8 @@ pub data Stock { item: Item, history: History }
 pub type ListMistake = no_items | listed_twice(Code)
 
 pub fn parse(text: Str) -> List<Item> {
-  items = csv.decode<Item>(text, ',', csv.RecordOptions { trim_cells: true })
+  items =
+    csv.decode<Item>(text, ',', csv.RecordOptions { allow_missing: ["minimum"], trim_cells: true })
   if items.is_empty() { fail ListMistake.no_items }
 
   var seen = Set<Text>()

@@ -1,0 +1,86 @@
+// Decides what to ask the depot for today.
+import ./forecast
+import ./items { PackSize, Stock }
+import ./orders { Line, Order, Packs, owed }
+import ./shelf { unexpired_units }
+
+const months_to_hold = 3
+
+pub data TooManyPacks { code: Text }
+
+// What the shelf lacks, before any deliveries. Stock that expires unused doesn't fill the need.
+fn shortfall(stock: Stock) -> Int {
+  // However much expired stock there is, the clinic asks for all that its good stock doesn't cover.
+  claim result >= target(stock) - unexpired_units(stock.history.shelf.lots, stock.history.today)
+  claim result <= target(stock)
+
+  history = stock.history
+  monthly_use = forecast.monthly_use(history)
+  usable = forecast.usable(history.shelf, history.today, monthly_use, months_to_hold)
+  max(
+    monthly_use * months_to_hold - usable,
+    (stock.item.minimum else 0) - history.shelf.available(history.today),
+  )
+}
+
+spec fn target(stock: Stock) -> Int {
+  max(3 * forecast.monthly_use(stock.history), stock.item.minimum else 0)
+}
+
+fn packs_needed(stock: Stock, placed: [Order]) -> Int {
+  claim result >= 0
+
+  // With what's coming, the packs fill the shortfall, and one pack fewer wouldn't.
+  claim owed(placed, stock) + result * stock.item.pack_size >= shortfall(stock)
+  claim result == 0 or owed(placed, stock) + (result - 1) * stock.item.pack_size < shortfall(stock)
+
+  lacking = shortfall(stock) - orders.units_coming(placed, stock)
+  if lacking > 0 { lacking.ceil_div(stock.item.pack_size) } else { 0 }
+}
+
+// The lines of the one order that brings every item up to date. It doesn't depend on how many
+// months were missed, or on any order that was never sent.
+pub fn lines(stocks: [Stock], placed: [Order]) -> Map<Text, Line> {
+  claim if succeeds {
+    every code, line in result {
+      any stock in stocks {
+        stock.item.code == code
+          and line.pack_size == stock.item.pack_size
+          and line.requested == packs_needed(stock, placed)
+      }
+    }
+  }
+
+  claim if succeeds {
+    every stock in stocks {
+      packs_needed(stock, placed) == 0 or result.has(stock.item.code)
+    }
+  }
+
+  var wanted = Map<Text, Line>()
+  for stock in stocks {
+    code = stock.item.code
+    requested = Packs.of(packs_needed(stock, placed)) else fail TooManyPacks { code }
+    if requested > 0 {
+      wanted[code] = Line { pack_size: stock.item.pack_size, requested }
+    }
+  }
+
+  wanted
+}
+
+// Once an order has been placed, asking again asks for nothing, until the depot turns some down.
+pub proof fn nothing_is_requested_twice(
+  stock: Stock,
+  placed: [Order],
+  order: Order,
+  more: [Order],
+) {
+  require more == placed + [order]
+  require not stock.history.settled.has(order.number)
+  require order.items.get(stock.item.code) is some(line)
+    and line.pack_size == stock.item.pack_size
+    and line.requested == packs_needed(stock, placed)
+    and (line.approved is none or line.approved == line.requested)
+  claim packs_needed(stock, more) == 0
+}

@@ -1,0 +1,50 @@
+import ./items { Item }
+import ./samples { glove_order, history_on, stock_on }
+
+// Gloves that are used at 300 a month, so that 900 should be held, and then these rows.
+fn gloves(rows: [Str]) -> Stock {
+  used_up: [Str] = ["2026-12-01,donated,300,never,", "2026-12-30,issued,300,,"]
+  stock_on("2027-01-01", "gloves", used_up + rows)
+}
+
+fn packs(stock: Stock, placed: [Order]) -> Int? { lines([stock], placed).get("gloves")?.requested }
+
+test "the need is rounded up to whole packs" {
+  expect packs(gloves([]), []) == 9
+  expect packs(gloves(["2027-01-01,donated,99,never,"]), []) == 9
+  expect packs(gloves(["2027-01-01,donated,100,never,"]), []) == 8
+  expect packs(gloves(["2027-01-01,donated,899,never,"]), []) == 1
+  expect packs(gloves(["2027-01-01,donated,900,never,"]), []) is none
+}
+
+test "stock that has expired, or will before it's used, doesn't fill the need" {
+  expect packs(gloves(["2027-01-01,donated,5000,2026-12-31,"]), []) == 9
+  expect packs(gloves(["2027-01-01,donated,5000,2027-01-20,"]), []) == 7
+}
+
+test "only what the depot turned down is asked for again" {
+  expect packs(gloves([]), [glove_order(1, 9, none, 0)]) is none
+  expect packs(gloves([]), [glove_order(1, 9, 9, 9)]) is none
+  expect packs(gloves([]), [glove_order(1, 9, 6, 2)]) == 3
+  expect packs(gloves([]), [glove_order(1, 9, 6, 2), glove_order(2, 2, none, 0)]) == 1
+}
+
+test "a delivery counts once, on the road or on the shelf" {
+  placed = [glove_order(1, 9, 6, 6)]
+  expect packs(gloves(["2027-01-01,received,400,never,1"]), placed) == 3
+  expect packs(gloves(["2027-01-01,received,400,never,1", "2027-01-01,missing,200,,1"]), placed)
+    == 5
+}
+
+test "an item that isn't used is kept at its minimum" {
+  item = Item { code: "gloves", pack_size: 100, minimum: 250 }
+  rows = ["2026-01-01,donated,100,never,", "2026-01-01,donated,500,2026-06,"]
+  stock = Stock { item, history: history_on("2027-01-01", rows) }
+  expect packs(stock, []) == 2
+  expect packs(stock, [glove_order(1, 2, none, 0)]) is none
+}
+
+test "an order that's too large to be real is refused" {
+  rows = ["2026-12-31,donated,1000000000,never,", "2026-12-31,issued,1000000000,,"]
+  expect packs(gloves(rows), []) fails TooManyPacks { code: "gloves" }
+}
