@@ -6,6 +6,9 @@ import time { Date }
 import zone
 import ./clinic
 import ./failure
+import ./items { Stock }
+import ./ledger { Unsent }
+import ./request
 import ./summary
 
 // Files a clinic's stock reports and supply orders. Run it in the folder that has items.csv.
@@ -13,6 +16,7 @@ data Options { command: Command }
 
 type Command =
   | status  // show what may run out first
+  | order   // queue an order, which needs no connection
 
 Options is cli.Cli { command as "COMMAND" }
 
@@ -21,11 +25,25 @@ fn local_date() -> Date {
   here.to_local(Clock.now()).date
 }
 
+fn queue_order(stocks: [Stock], today: Date) {
+  _lock = ledger.lock()
+  var book = ledger.load()
+  items = request.lines(stocks, [])
+  if items.is_empty() { return Console.print("Nothing needs ordering.") }
+
+  book.unsent.retain(unsent => unsent.date != today)
+  book.unsent.push(Unsent { date: today, items })
+  ledger.save(book)
+  Console.print("Queued an order, which will be brought up to date when it's sent:")
+  Console.print(summary.order_lines(items))
+}
+
 fn run(command: Command) {
   today = local_date()
   stocks = clinic.read_stock(today)
   match command {
-    :status => Console.print(summary.outlook(stocks).trim_end())
+    :status => Console.print(summary.status(stocks, ledger.load()))
+    :order => queue_order(stocks, today)
   }
 }
 

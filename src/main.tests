@@ -1,5 +1,8 @@
 // These tests run the real main on a simulated machine. Each begins on 2027-03-01.
-import server/scenarios { CommandResult, remove_file, run_command, write_file }
+import server/scenarios {
+  CommandResult, check_all_or_nothing, day, move_clock, read_file, remove_file, run_command,
+  write_file,
+}
 import ./samples { card_text }
 
 with scenarios
@@ -81,5 +84,46 @@ test "the list of items and the cards have to agree" {
 
     write_file("items.csv", "item,pack_size\ngloves,0\n")
     expect_failure("status", 1, "items.csv: pack_size: must be 1 to 1000000, on line 2")
+  })
+}
+
+// ## Ordering without a connection
+
+test "orders wait in a queue, one for each day that they were made" {
+  in_clinic(() => {
+    stdout = """
+      Queued an order, which will be brought up to date when it's sent:
+        gloves  5  x 100
+        gauze   3  x 50
+
+      """
+    expect run_command("order") == CommandResult { stdout }
+    expect run_command("order") == CommandResult { stdout }
+
+    move_clock(day * 31)
+    expect run_command("order").exit_code == 0
+    expect run_command("status").stdout.ends_with("the unsent orders of 2027-03-01, 2027-04-01.\n")
+  })
+}
+
+test "nothing is queued if nothing is needed" {
+  in_clinic(() => {
+    write_file("cards/gloves.csv", card_text([]))
+    write_file("cards/gauze.csv", card_text([]))
+    expect run_command("order") == CommandResult { stdout: "Nothing needs ordering.\n" }
+    expect read_file("saved/ledger.json") is none
+  })
+}
+
+test "whatever fails, an order is queued whole or not at all" {
+  in_clinic(() => check_all_or_nothing("order", reads: ["status"]))
+}
+
+test "a damaged ledger is reported, and left as it is" {
+  in_clinic(() => {
+    write_file("saved/ledger.json", `{"unsent": [`)
+    run = run_command("order")
+    expect run.exit_code == 1 and run.stderr.contains("saved/ledger.json is damaged")
+    expect read_file("saved/ledger.json") == `{"unsent": [`
   })
 }

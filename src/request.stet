@@ -1,12 +1,11 @@
 // Decides what to ask the depot for today.
+import ./failure
 import ./forecast
 import ./items { PackSize, Stock }
 import ./orders { Line, Order, Packs, owed }
 import ./shelf { unexpired_units }
 
 const months_to_hold = 3
-
-pub data TooManyPacks { code: Text }
 
 // What the shelf lacks, before any deliveries. Stock that expires unused doesn't fill the need.
 fn shortfall(stock: Stock) -> Int {
@@ -60,7 +59,10 @@ pub fn lines(stocks: [Stock], placed: [Order]) -> Map<Text, Line> {
   var wanted = Map<Text, Line>()
   for stock in stocks {
     code = stock.item.code
-    requested = Packs.of(packs_needed(stock, placed)) else fail TooManyPacks { code }
+    requested = Packs.of(packs_needed(stock, placed)) else fail failure.of(
+      :bad_file,
+      "cards/{code}.csv calls for over a million packs, so check it",
+    )
     if requested > 0 {
       wanted[code] = Line { pack_size: stock.item.pack_size, requested }
     }

@@ -46,5 +46,8 @@ test "an item that isn't used is kept at its minimum" {
 
 test "an order that's too large to be real is refused" {
   rows = ["2026-12-31,donated,1000000000,never,", "2026-12-31,issued,1000000000,,"]
-  expect packs(gloves(rows), []) fails TooManyPacks { code: "gloves" }
+  expect packs(gloves(rows), []) fails failure.Failure {
+    cause: :bad_file,
+    message: "cards/gloves.csv calls for over a million packs, so check it",
+  }
 }
