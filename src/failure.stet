@@ -3,6 +3,8 @@
 pub table Cause | exit_code: u8 {
   bad_file      | 1
   bad_setting   | 2
+  offline       | 3
+  refused       | 4
 }
 
 pub data Failure { cause: Cause, message: Text }

@@ -2,13 +2,18 @@
 import io
 import json { Json }
 import time { Date }
+import ./depot { Account }
 import ./failure
 import ./orders { Line }
 
 // An order that's waiting for a connection. It's never sent as it is, since it will be out of date.
 pub data Unsent is Json { date: Date, items: Map<Text, Line> }
 
-pub data Ledger { unsent: List<Unsent> = [] }
+pub data Ledger {
+  account: Account? = none,  // as the depot last gave it
+  unsent: List<Unsent> = [],
+}
+
 pub Ledger is Json { is_saved = true }
 
 // Commands that change the ledger hold this from before they load it until they end.

@@ -10,6 +10,7 @@ import ./items { Stock }
 import ./ledger { Unsent }
 import ./request
 import ./summary
+import ./sync
 
 // Files a clinic's stock reports and supply orders. Run it in the folder that has items.csv.
 data Options { command: Command }
@@ -17,6 +18,7 @@ data Options { command: Command }
 type Command =
   | status  // show what may run out first
   | order   // queue an order, which needs no connection
+  | sync    // file overdue reports with the depot
 
 Options is cli.Cli { command as "COMMAND" }
 
@@ -43,6 +45,7 @@ fn run(command: Command) {
   stocks = clinic.read_stock(today)
   match command {
     :status => Console.print(summary.status(stocks, ledger.load()))
+    :sync => Console.print(summary.status(stocks, sync.run(stocks, today)))
     :order => queue_order(stocks, today)
   }
 }

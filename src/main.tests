@@ -1,11 +1,13 @@
 // These tests run the real main on a simulated machine. Each begins on 2027-03-01.
 import server/scenarios {
-  CommandResult, check_all_or_nothing, day, move_clock, read_file, remove_file, run_command,
-  write_file,
+  Behavior, CommandResult, Peers, peer_address, set_peer, set_peer_behavior, check_all_or_nothing,
+  day, move_clock, read_file, remove_file, run_command, write_file,
 }
+import ./fake_depot { FakeDepot, token }
 import ./samples { card_text }
 
 with scenarios
+with Peers = FakeDepot {}
 
 // Gloves are used at 300 a month. The gauze ran out in January, apart from a lot that has expired.
 const glove_rows: [Str] = [
@@ -29,7 +31,8 @@ fn in_clinic(story: fn()) {
     ("cards/gloves.csv", gloves),
     ("cards/gauze.csv", gauze),
   ]
-  scenarios.run(main, autostart: false, files: files, story)
+  settings: [Str] = ["DEPOT_URL={peer_address("depot")}", "DEPOT_TOKEN={token}"]
+  scenarios.run(main, autostart: false, settings: settings, files: files, story)
 }
 
 fn expect_failure(command: Str, exit_code: Int, message: Str) {
@@ -125,5 +128,100 @@ test "a damaged ledger is reported, and left as it is" {
     run = run_command("order")
     expect run.exit_code == 1 and run.stderr.contains("saved/ledger.json is damaged")
     expect read_file("saved/ledger.json") == `{"unsent": [`
+  })
+}
+
+// ## Filing reports
+
+fn sync() -> Text {
+  run = run_command("sync")
+  expect run.exit_code == 0 and run.stderr == ""
+  run.stdout
+}
+
+fn write_gloves(more_rows: [Str]) {
+  write_file("cards/gloves.csv", card_text(glove_rows + more_rows))
+}
+
+test "overdue reports are filed in order, and only once" {
+  in_clinic(() => {
+    expect sync().lines().first_items(3) == [
+      "Filed the report for 2026-12.",
+      "Filed the report for 2027-01.",
+      "Filed the report for 2027-02.",
+    ]
+    expect Peers.reports[1]
+      == `{"month":"2027-01","items":{"gloves":{"opening":1000,"corrected":0,`
+        + `"received":0,"issued":300,"discarded":0,"adjusted":0,"closing":700,"available":700,`
+        + `"empty_days":0},"gauze":{"opening":85,"corrected":0,"received":0,"issued":60,`
+        + `"discarded":0,"adjusted":0,"closing":25,"available":0,"empty_days":17}}}`
+    expect not sync().contains("Filed") and Peers.reports.size == 3
+  })
+}
+
+test "a late correction goes in the next report, even if the ledger was lost" {
+  in_clinic(() => {
+    _ = sync()
+    write_gloves(["2027-01-20,issued,40,,"])
+    remove_file("saved/ledger.json")
+    move_clock(day * 31)
+    _ = sync()
+    expect Peers.reports[3].contains(`"gloves":{"opening":400,"corrected":-40,`)
+  })
+}
+
+test "an item with stock can't be dropped from the reports" {
+  in_clinic(() => {
+    _ = sync()
+    write_file("items.csv", "item,pack_size\ngloves,100\n")
+    remove_file("cards/gauze.csv")
+    move_clock(day * 31)
+    expect_failure("sync", 1, "items.csv has to list gauze, since its last report closed with 25")
+  })
+}
+
+test "a month isn't reported until it's over by the depot's clock too" {
+  in_clinic(() => {
+    Peers.set_days_behind(2)
+    expect_failure(
+      "sync",
+      2,
+      "this computer's date is 2027-03-01 but the depot's is 2027-02-27, so check the clock",
+    )
+    expect Peers.reports.is_empty()
+
+    Peers.set_days_behind(1)
+    _ = sync()
+    expect Peers.reports.size == 2
+  })
+}
+
+test "the exit code tells a bad connection from a refusal or a bad setting" {
+  in_clinic(() => {
+    expect_failure(
+      "DEPOT_TOKEN=other sync",
+      4,
+      "can't reach the depot: the depot said 401 unknown clinic",
+    )
+    expect run_command("DEPOT_URL=nowhere sync").exit_code == 2
+
+    set_peer_behavior(
+      "depot",
+      each(
+        Behavior { response: :status(500) },
+        Behavior { response: :status(429) },
+        Behavior { response: :drop },
+        Behavior { body: "<html>Buy more airtime</html>" },
+        Behavior { body: `{"today":"2027-03-01","first_month":"2026-12"}` },
+      ),
+    )
+    expect run_command("sync").exit_code == 3 and Peers.reports.is_empty()
+  })
+}
+
+test "a report that's refused holds back the later ones" {
+  in_clinic(() => {
+    set_peer_behavior("depot", Behavior { path: "/reports/2027-01", response: :status(422) })
+    expect run_command("sync").exit_code == 4 and Peers.reports.size == 1
   })
 }

@@ -1,0 +1,68 @@
+// The depot's HTTP API, which DEPOT.md describes.
+import json { Json }
+import time { Date, YearMonth }
+import web
+import ./failure
+import ./orders { Order }
+import ./report { Report }
+
+// All that the depot holds for this clinic. `orders` has no default, since a reply that left it out
+// would have everything ordered again.
+pub data Account is Json {
+  today: Date,
+  first_month: YearMonth,
+  last_report: Report?,
+  orders: List<Order>,
+}
+
+pub type Depot { api: web.Client }
+
+const quoted_reason_bytes = 300
+
+// The token says which clinic is calling, and goes only to this URL's host.
+pub fn from_settings() -> Depot {
+  api = web.from_env(url: "DEPOT_URL", bearer: "DEPOT_TOKEN") catch e {
+    fail failure.of(:bad_setting, "{e}")
+  }
+
+  retry = web.Retry { max_attempts: 3, first_delay: 2s }
+  Depot { api: web.Client { ..api, timeout: 2m, retry } }
+}
+
+// A reply that can't be read is most likely a hotspot's sign-in page, or one that was cut off.
+fn Depot.call<T: Json + Owned>(self, task: Str, path: Url, request: web.Request) -> T {
+  outcome = @api.send(path, request)
+  :response(response) = outcome else fail failure.of(:offline, "can't {task}: {outcome.describe()}")
+
+  if 400 <= response.status < 500 and response.status is not 408 | 429 {
+    reason = response.lossy_text()
+    said = "{response.status} {reason.trim().first_bytes(quoted_reason_bytes)}"
+    fail failure.of(:refused, "can't {task}: the depot said {said.trim()}")
+  }
+
+  if not response.ok() {
+    fail failure.of(:offline, "can't {task}: the depot said {response.status}")
+  }
+
+  json.decode<T>(response.body) catch e {
+    fail failure.of(:offline, "can't {task}: the reply can't be read: {e}")
+  }
+}
+
+pub fn Depot.account(self) -> Account {
+  @call<Account>("reach the depot", "/account", web.Request { decompress: true })
+}
+
+// Returns the report that the depot holds for that month. It's an earlier one if that got there
+// first.
+pub fn Depot.file_report(self, report: Report) -> Report {
+  task = "file the report for {report.month}"
+  body = json.encode(report)
+  put = web.Request { method: "PUT", body: :json(body) }
+  held = @call<Report>(task, "/reports/{report.month}", put)
+  if held.month != report.month {
+    fail failure.of(:refused, "can't {task}: the depot answered for {held.month}")
+  }
+
+  held
+}

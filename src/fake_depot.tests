@@ -1,0 +1,52 @@
+// The depot as DEPOT.md describes it. It checks the reports itself, from their JSON.
+import json
+import time { YearMonth }
+import server/scenarios { FakeResponse, PeerRequest, Peers }
+
+pub const token = "placeholder-token"
+
+const first_month = YearMonth { year: 2026, month: 12 }
+
+pub shared type FakeDepot { pub reports: List<Text> = [], pub days_behind: Int = 0 }
+
+pub FakeDepot is Peers {
+  fn respond(edit self, request: PeerRequest) -> FakeResponse {
+    if request.header("authorization") != "Bearer {token}" {
+      return FakeResponse { status: 401, body: "unknown clinic" }
+    }
+
+    body = match request.route {
+      ["GET", "account"] => @account(request.at)
+      ["PUT", "reports", month] => @put_report(month, request) catch e { panic("{e}") }
+      else => return FakeResponse { status: 404 }
+    }
+
+    FakeResponse { body }
+  }
+}
+
+fn FakeDepot.account(self, now: Moment) -> Text {
+  today = time.date(now - 24h * @days_behind)
+  last = @reports.last() else "null"
+  "\{\"today\":\"{today}\",\"first_month\":\"{first_month}\",\"last_report\":{last},\"orders\":[]}"
+}
+
+fn FakeDepot.put_report(edit self, name: Str, request: PeerRequest) -> Text fails json.Error {
+  month = YearMonth.parse(name) else panic("that isn't a month")
+  position = first_month.months_until(month)
+  if position < @reports.size { return @reports[position] }
+
+  expect position == @reports.size and request.text_at("month") == name
+  expect month.last_day() < time.date(request.at - 24h * @days_behind)
+  if @reports.last() is some(last) {
+    earlier = json.parse(last)
+    for item in earlier.at("items").entries() {
+      expect request.int_at("items.{item.name}.opening") == item.value.at("closing").int()
+    }
+  }
+
+  @reports.push(request.body)
+  request.body
+}
+
+pub fn FakeDepot.set_days_behind(edit self, days: Int) { @days_behind = days }
