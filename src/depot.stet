@@ -66,3 +66,17 @@ pub fn Depot.file_report(self, report: Report) -> Report {
 
   held
 }
+
+// Returns the order that the depot holds under that number. It's an earlier one if that got there
+// first, which is what makes it safe to replace an order whose reply was lost.
+pub fn Depot.place_order(self, order: Order) -> Order {
+  task = "place order {order.number}"
+  body = json.encode(order)
+  put = web.Request { method: "PUT", body: :json(body) }
+  held = @call<Order>(task, "/orders/{order.number}", put)
+  if held.number != order.number {
+    fail failure.of(:refused, "can't {task}: the depot answered for order {held.number}")
+  }
+
+  held
+}

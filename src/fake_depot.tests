@@ -2,12 +2,17 @@
 import json
 import time { YearMonth }
 import server/scenarios { FakeResponse, PeerRequest, Peers }
+import ./orders { Order, Packs }
 
 pub const token = "placeholder-token"
 
 const first_month = YearMonth { year: 2026, month: 12 }
 
-pub shared type FakeDepot { pub reports: List<Text> = [], pub days_behind: Int = 0 }
+pub shared type FakeDepot {
+  pub reports: List<Text> = [],
+  pub orders: List<Order> = [],
+  pub days_behind: Int = 0,
+}
 
 pub FakeDepot is Peers {
   fn respond(edit self, request: PeerRequest) -> FakeResponse {
@@ -18,6 +23,7 @@ pub FakeDepot is Peers {
     body = match request.route {
       ["GET", "account"] => @account(request.at)
       ["PUT", "reports", month] => @put_report(month, request) catch e { panic("{e}") }
+      ["PUT", "orders", number] => @put_order(number, request) catch e { panic("{e}") }
       else => return FakeResponse { status: 404 }
     }
 
@@ -28,7 +34,7 @@ pub FakeDepot is Peers {
 fn FakeDepot.account(self, now: Moment) -> Text {
   today = time.date(now - 24h * @days_behind)
   last = @reports.last() else "null"
-  "\{\"today\":\"{today}\",\"first_month\":\"{first_month}\",\"last_report\":{last},\"orders\":[]}"
+  "\{\"today\":\"{today}\",\"first_month\":\"{first_month}\",\"last_report\":{last},\"orders\":{json.encode(@orders)}}"
 }
 
 fn FakeDepot.put_report(edit self, name: Str, request: PeerRequest) -> Text fails json.Error {
@@ -50,3 +56,23 @@ fn FakeDepot.put_report(edit self, name: Str, request: PeerRequest) -> Text fail
 }
 
 pub fn FakeDepot.set_days_behind(edit self, days: Int) { @days_behind = days }
+
+fn FakeDepot.put_order(edit self, number: Str, request: PeerRequest) -> Text fails json.Error {
+  order = json.decode_strict<Order>(request.body)
+  expect "{order.number}" == number and order.number <= @orders.size + 1
+  if order.number > @orders.size { @orders.push(order) }
+  json.encode(@orders[order.number - 1])
+}
+
+pub fn FakeDepot.answer(edit self, number: Int, item: Str, approved: Packs, shipped: Packs) {
+  edit line = @orders[number - 1].items.get(item) else panic("that wasn't ordered")
+  line.approved = approved
+  line.shipped = shipped
+}
+
+pub fn FakeDepot.lose_orders(edit self) { @orders.clear() }
+
+// The packs of an item in each order.
+pub fn FakeDepot.requested(self, item: Str) -> List<Int> {
+  @orders.map(order => order.items.get(item)?.requested else 0)
+}

@@ -1,20 +1,66 @@
 // What the program remembers between runs, in saved/ledger.json.
 import io
 import json { Json }
-import time { Date }
+import time { Date, YearMonth }
+import ./card { OrderNumber }
 import ./depot { Account }
 import ./failure
-import ./orders { Line }
+import ./orders { Line, Order }
+import ./report { Report }
 
 // An order that's waiting for a connection. It's never sent as it is, since it will be out of date.
 pub data Unsent is Json { date: Date, items: Map<Text, Line> }
 
+pub data Contact is Json { date: Date, first_month: YearMonth }
+
 pub data Ledger {
-  account: Account? = none,  // as the depot last gave it
+  // These three are as the depot last gave them.
+  contact: Contact? = none,
+  last_report: Report? = none,
+  orders: List<Order> = [],
+
+  // An order that was sent, with no word yet that it arrived.
+  unconfirmed: Order? = none,
   unsent: List<Unsent> = [],
 }
 
 pub Ledger is Json { is_saved = true }
+
+// Every order that the depot has, or may have.
+pub fn Ledger.placed(self) -> List<Order> {
+  if @unconfirmed is some(order) { @orders + [order] } else { @orders }
+}
+
+pub fn Ledger.has_order(self, number: OrderNumber) -> Bool {
+  @orders.any(order => order.number == number)
+}
+
+// Puts an order that didn't get through back in the queue, so that it's replaced too.
+pub fn Ledger.requeue_unconfirmed(edit self) {
+  order = @unconfirmed.take() else return
+  @unsent.retain(unsent => unsent.date != order.date)
+  @unsent.insert(0, Unsent { date: order.date, items: order.items })
+}
+
+// Fails if the depot has lost an order, since its supplies may be on the road all the same.
+pub fn Ledger.learn(edit self, take account: Account, today: Date) {
+  claim if succeeds { identical(@orders, (old account).orders) }
+
+  for known in @orders {
+    if not account.orders.any(order => order.number == known.number) {
+      fail failure.of(
+        :refused,
+        "the depot no longer has order {known.number}, so ask them about it",
+      )
+    }
+  }
+
+  @contact = Contact { date: today, first_month: account.first_month }
+  @last_report = account.last_report
+  @orders = account.orders
+  if @unconfirmed is some(order) and @has_order(order.number) { @unconfirmed = none }
+  @requeue_unconfirmed()
+}
 
 // Commands that change the ledger hold this from before they load it until they end.
 pub fn lock() -> io.Lock {

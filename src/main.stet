@@ -18,7 +18,7 @@ data Options { command: Command }
 type Command =
   | status  // show what may run out first
   | order   // queue an order, which needs no connection
-  | sync    // file overdue reports with the depot
+  | sync    // file overdue reports, and then one current order
 
 Options is cli.Cli { command as "COMMAND" }
 
@@ -30,7 +30,7 @@ fn local_date() -> Date {
 fn queue_order(stocks: [Stock], today: Date) {
   _lock = ledger.lock()
   var book = ledger.load()
-  items = request.lines(stocks, [])
+  items = request.lines(stocks, book.placed())
   if items.is_empty() { return Console.print("Nothing needs ordering.") }
 
   book.unsent.retain(unsent => unsent.date != today)

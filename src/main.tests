@@ -225,3 +225,97 @@ test "a report that's refused holds back the later ones" {
     expect run_command("sync").exit_code == 4 and Peers.reports.size == 1
   })
 }
+
+// ## Placing orders
+
+test "the orders of missed months become one, for what's needed now" {
+  in_clinic(() => {
+    _ = run_command("order")
+    move_clock(day * 31)
+    _ = run_command("order")
+    move_clock(day * 30)
+    write_gloves(["2027-03-15,issued,300,,", "2027-04-30,issued,100,,"])
+
+    expect sync()
+      .contains("Placed order 1, in place of the unsent orders of 2027-03-01, 2027-04-01:")
+    expect Peers.reports.size == 5 and Peers.requested("gloves") == [8]
+    expect not run_command("status").stdout.contains("unsent")
+  })
+}
+
+test "a queued order is dropped if the need has passed" {
+  in_clinic(() => {
+    _ = run_command("order")
+    write_gloves(["2027-03-01,donated,500,never,"])
+    write_file("cards/gauze.csv", card_text(gauze_rows + ["2027-03-01,donated,120,never,"]))
+    printed = sync()
+    expect printed.contains("Nothing needs ordering.") and not printed.contains("unsent")
+    expect Peers.orders.is_empty()
+  })
+}
+
+test "an unanswered order isn't repeated, even months later or without the ledger" {
+  in_clinic(() => {
+    _ = sync()
+    expect run_command("order").stdout == "Nothing needs ordering.\n"
+    move_clock(day * 61)
+    remove_file("saved/ledger.json")
+    _ = sync()
+    expect Peers.requested("gloves") == [5] and Peers.requested("gauze") == [3]
+  })
+}
+
+test "what was turned down waits for next month's order, unless one is queued" {
+  in_clinic(() => {
+    _ = sync()
+    Peers.answer(1, "gauze", 1, 1)
+    _ = sync()
+    expect Peers.requested("gauze") == [3]
+
+    if each(true, false) { _ = run_command("order") } else { move_clock(day * 31) }
+    _ = sync()
+    expect Peers.requested("gauze") == [3, 2] and Peers.requested("gloves") == [5, 0]
+  })
+}
+
+test "an order whose reply was lost counts as coming, and isn't sent again" {
+  in_clinic(() => {
+    set_peer_behavior("depot", Behavior { path: "/orders", delay: 5m })
+    expect run_command("sync").exit_code == 3
+    expect run_command("order").stdout == "Nothing needs ordering.\n"
+
+    set_peer("depot", :ok)
+    expect not sync().contains("Placed") and Peers.requested("gloves") == [5]
+  })
+}
+
+test "an order that never arrived, or was refused, is replaced by a current one" {
+  in_clinic(() => {
+    (status, exit_code) = each((503, 3), (422, 4))
+    set_peer_behavior("depot", Behavior { path: "/orders", response: :status(status) })
+    expect run_command("sync").exit_code == exit_code
+    expect run_command("status").stdout.contains("the unsent order of") == (status == 422)
+
+    set_peer("depot", :ok)
+    write_gloves(["2027-03-01,issued,200,,"])
+    expect sync().contains("Placed order 1, in place of the unsent order of 2027-03-01:")
+    expect Peers.requested("gloves") == [7]
+  })
+}
+
+test "nothing is ordered while a card names an order that the depot doesn't have" {
+  in_clinic(() => {
+    write_gloves(["2027-03-01,received,100,never,1"])
+    expect_failure("sync", 1, "cards/gloves.csv names order 1, which the depot doesn't have")
+    expect Peers.orders.is_empty()
+  })
+}
+
+test "nothing is ordered from a depot that has lost an order" {
+  in_clinic(() => {
+    _ = sync()
+    Peers.lose_orders()
+    expect_failure("sync", 4, "the depot no longer has order 1, so ask them about it")
+    expect Peers.orders.is_empty()
+  })
+}

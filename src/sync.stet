@@ -1,11 +1,15 @@
 // Brings the depot up to date. The depot's records decide what's left to do, so a run that was cut
 // short anywhere can simply be run again.
-import time { Date }
+import time { Date, YearMonth }
+import ./card { OrderNumber }
 import ./depot { Account, Depot }
 import ./failure
 import ./items { Stock }
 import ./ledger { Ledger }
-import ./report { DroppedItem, follows }
+import ./orders { Order }
+import ./report { DroppedItem, Report, follows }
+import ./request
+import ./summary
 
 // A clock that has jumped ahead would file reports for months that haven't happened, for good. A
 // day is allowed for midnight and time zones.
@@ -18,42 +22,109 @@ fn check_clock(today: Date, account: Account) {
   }
 }
 
-fn file_reports(depot: Depot, stocks: [Stock], today: Date, edit account: Account) {
+fn file_reports(
+  depot: Depot,
+  stocks: [Stock],
+  first_month: YearMonth,
+  today: Date,
+  edit latest: Report?,
+) {
   // Each report that's sent carries on from the one that the depot last said it holds.
   claim before Depot.file_report(_, sent) {
     if Depot.file_report called {
       last Depot.file_report returned held and follows(held, sent)
     } else {
-      if (old account).last_report is some(held) {
-        follows(held, sent)
-      } else {
-        sent.month == (old account).first_month
-      }
+      if old latest is some(held) { follows(held, sent) } else { sent.month == first_month }
     }
   }
 
   loop {
-    invariant account.first_month == (old account).first_month
     invariant if Depot.file_report called {
-      last Depot.file_report returned held and identical(account.last_report, some(held))
+      last Depot.file_report returned held and identical(latest, some(held))
     } else {
-      identical(account.last_report, (old account).last_report)
+      identical(latest, old latest)
     }
 
-    due = report.next(
-      stocks,
-      account.last_report,
-      account.first_month,
-      min(today, account.today),
-    ) catch DroppedItem { code, closing } {
+    due = report.next(stocks, latest, first_month, today) catch DroppedItem { code, closing } {
       message = "items.csv has to list {code}, since its last report closed with {closing}"
       fail failure.of(:bad_file, message)
     }
 
     next = due else return
-    account.last_report = depot.file_report(next)
+    latest = depot.file_report(next)
     Console.print("Filed the report for {next.month}.")
   }
+}
+
+// The depot gets one order a month, and another only if the storekeeper queues it.
+fn is_order_due(book: Ledger, today: Date) -> Bool {
+  not book.unsent.is_empty()
+    or not book.orders.any(order => order.date.year_month() == today.year_month())
+}
+
+// A delivery under a number that isn't in use yet would be taken off the order that gets it, and
+// those supplies would then be requested again.
+fn check_order_numbers(stocks: [Stock], book: Ledger) {
+  for stock in stocks {
+    for number, _ in stock.history.settled {
+      if not book.has_order(number) {
+        message = "cards/{stock.item.code}.csv names order {number}, which the depot doesn't have"
+        fail failure.of(:bad_file, message)
+      }
+    }
+  }
+}
+
+// The number depends on the depot's list alone. So if an earlier order is still on its way there,
+// this one gets the same number, and the depot keeps only one of the two.
+fn next_number(placed: [Order]) -> OrderNumber {
+  claim if succeeds {
+    every order in placed { order.number < result }
+  }
+
+  highest = placed.map(order => order.number).max() else 0
+  OrderNumber.of(highest + 1) else fail failure.of(:refused, "the depot has no order numbers left")
+}
+
+fn place_order(depot: Depot, stocks: [Stock], today: Date, edit book: Ledger) {
+  // Only one order is sent. It allows for every order that the depot has, and is saved first.
+  claim Depot.place_order.calls.size <= 1
+  claim before Depot.place_order(_, sent) {
+    last request.lines(_, placed) returned items
+      and identical(sent.items, items)
+      and identical(placed, (old book).orders[..])
+  }
+
+  claim before Depot.place_order(_, sent) {
+    last ledger.save(saved) returned _ and identical(saved.unconfirmed, some(sent))
+  }
+
+  check_order_numbers(stocks, book)
+  items = request.lines(stocks, book.orders)
+  if items.is_empty() {
+    book.unsent.clear()
+    return Console.print("Nothing needs ordering.")
+  }
+
+  replacing = if book.unsent.is_empty() {
+    ""
+  } else {
+    ", in place of {summary.unsent_orders(book)}"
+  }
+
+  order = Order { number: next_number(book.orders), date: today, items }
+  book.unsent.clear()
+  book.unconfirmed = order
+  ledger.save(book)
+
+  held = depot.place_order(order) catch e {
+    if e.cause is :refused { book.requeue_unconfirmed() }
+    fail e
+  }
+
+  Console.print("Placed order {held.number}{replacing}:\n{summary.order_lines(held.items)}")
+  book.unconfirmed = none
+  book.orders.push(held)
 }
 
 // Returns the ledger as it was left.
@@ -61,17 +132,25 @@ pub fn run(stocks: [Stock], today: Date) -> Ledger {
   depot = depot.from_settings()
   _lock = ledger.lock()
   var book = ledger.load()
-  var account = depot.account()
+  account = depot.account()
   check_clock(today, account)
+  book.learn(account, today)
 
-  // What was learned is kept even if the connection drops, for `status` to show.
-  file_reports(depot, stocks, today, edit account) catch e {
-    book.account = account
+  {
+    file_reports(
+      depot,
+      stocks,
+      account.first_month,
+      min(today, account.today),
+      edit book.last_report,
+    )
+    if is_order_due(book, today) { place_order(depot, stocks, today, edit book) }
+  } catch e {
+    // What was learned is kept even if the connection drops, for `status` to show.
     ledger.save(book)
     fail e
   }
 
-  book.account = account
   ledger.save(book)
   book
 }
