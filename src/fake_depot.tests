@@ -1,6 +1,6 @@
 // The depot as DEPOT.md describes it. It checks the reports itself, from their JSON.
 import json
-import time { YearMonth }
+import time { Date, YearMonth }
 import server/scenarios { FakeResponse, PeerRequest, Peers }
 import ./orders { Order, Packs }
 
@@ -69,6 +69,8 @@ pub fn FakeDepot.answer(edit self, number: Int, item: Str, approved: Packs, ship
   line.approved = approved
   line.shipped = shipped
 }
+
+pub fn FakeDepot.set_due(edit self, number: Int, due: Date) { @orders[number - 1].due = due }
 
 pub fn FakeDepot.lose_orders(edit self) { @orders.clear() }
 

@@ -16,7 +16,7 @@ import ./sync
 data Options { command: Command }
 
 type Command =
-  | status  // show what may run out first
+  | status  // show what's coming, and what may run out first
   | order   // queue an order, which needs no connection
   | sync    // file overdue reports, and then one current order
 
@@ -44,9 +44,12 @@ fn run(command: Command) {
   today = local_date()
   stocks = clinic.read_stock(today)
   match command {
-    :status => Console.print(summary.status(stocks, ledger.load()))
-    :sync => Console.print(summary.status(stocks, sync.run(stocks, today)))
+    :status => Console.print(summary.status(stocks, ledger.load(), today))
     :order => queue_order(stocks, today)
+    :sync => {
+      book = sync.run(stocks, today)
+      Console.print("The depot is up to date.\n\n{summary.status(stocks, book, today)}")
+    }
   }
 }
 

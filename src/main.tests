@@ -4,7 +4,7 @@ import server/scenarios {
   day, move_clock, read_file, remove_file, run_command, write_file,
 }
 import ./fake_depot { FakeDepot, token }
-import ./samples { card_text }
+import ./samples { card_text, date }
 
 with scenarios
 with Peers = FakeDepot {}
@@ -45,9 +45,11 @@ fn expect_failure(command: Str, exit_code: Int, message: Str) {
 test "status puts what runs out first at the top" {
   in_clinic(() => {
     stdout = """
-      Item    Available  Expired  Monthly use  Lasts
-      gauze           0       25           40  OUT
-      gloves        400        0          300  40 days
+      Item    Available  Expired  Monthly use  Coming  Lasts
+      gauze           0       25           40       0  OUT
+      gloves        400        0          300       0  40 days
+
+      Not heard from the depot yet, so what's coming is unknown.
 
       """
     expect run_command("status") == CommandResult { stdout }
@@ -223,6 +225,7 @@ test "a report that's refused holds back the later ones" {
   in_clinic(() => {
     set_peer_behavior("depot", Behavior { path: "/reports/2027-01", response: :status(422) })
     expect run_command("sync").exit_code == 4 and Peers.reports.size == 1
+    expect run_command("status").stdout.ends_with("2 reports, from 2027-01.\n")
   })
 }
 
@@ -282,6 +285,7 @@ test "an order whose reply was lost counts as coming, and isn't sent again" {
   in_clinic(() => {
     set_peer_behavior("depot", Behavior { path: "/orders", delay: 5m })
     expect run_command("sync").exit_code == 3
+    expect run_command("status").stdout.contains("Order 1 may not have reached the depot.")
     expect run_command("order").stdout == "Nothing needs ordering.\n"
 
     set_peer("depot", :ok)
@@ -317,5 +321,48 @@ test "nothing is ordered from a depot that has lost an order" {
     Peers.lose_orders()
     expect_failure("sync", 4, "the depot no longer has order 1, so ask them about it")
     expect Peers.orders.is_empty()
+  })
+}
+
+// ## What's coming
+
+test "status follows a partial approval from the depot to the shelf, without a connection" {
+  in_clinic(() => {
+    _ = sync()
+    Peers.answer(1, "gloves", 4, 3)
+    Peers.set_due(1, date("2027-03-11"))
+    stdout = """
+      The depot is up to date.
+
+      Item    Available  Expired  Monthly use  Coming  Lasts
+      gauze           0       25           40     150  OUT (10 days short of its delivery)
+      gloves        400        0          300     400  40 days
+
+      Order  Item    Unanswered  Approved  On the road  Turned down  Due
+      1      gloves           0       100          300          100  2027-03-11
+      1      gauze          150         0            0            0  2027-03-11
+
+      Last heard from the depot on 2027-03-01.
+
+      """
+    expect sync() == stdout
+
+    move_clock(day * 31)
+    write_gloves(["2027-03-12,received,500,2029-06,1"])
+    later = """
+      Item    Available  Expired  Monthly use  Coming  Lasts
+      gauze           0       25           40     150  OUT
+      gloves        900        0          200       0  135 days
+
+      Order  Item    Unanswered  Approved  On the road  Turned down  Due
+      1      gloves           0         0            0          100
+      1      gauze          150         0            0            0  2027-03-11 (late)
+
+      Last heard from the depot on 2027-03-01.
+      Waiting for a connection: 1 report, from 2027-03.
+      Check cards/gloves.csv: it has more from order 1 than was expected.
+
+      """
+    expect run_command("status") == CommandResult { stdout: later }
   })
 }

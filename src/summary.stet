@@ -1,22 +1,35 @@
 // What the storekeeper reads.
+import time { Date }
 import unicode
 import ./forecast
 import ./items { Stock }
 import ./ledger { Ledger }
-import ./orders { Line }
+import ./orders { Line, Order }
+import ./report
 
 fn days_left(stock: Stock) -> Int? {
   history = stock.history
   forecast.days_left(history.shelf, history.today, forecast.monthly_use(history))
 }
 
-fn outlook_row(stock: Stock) -> List<Text> {
+// The days for which the shelf will be empty before the first delivery that has a date.
+fn days_short(stock: Stock, placed: [Order]) -> Int? {
+  dates = placed.filter_map(order => if order.coming(stock).total() > 0 { order.due } else { none })
+  gap = time.days_between(stock.history.today, try dates.min()) - try days_left(stock)
+  if gap > 0 { gap } else { none }
+}
+
+fn outlook_row(stock: Stock, placed: [Order]) -> List<Text> {
   history = stock.history
   available = history.shelf.available(history.today)
-  lasts = match days_left(stock) {
+  var lasts = match days_left(stock) {
     none => "over a year"
     some(0) => if available == 0 { "OUT" } else { "under a day" }
     some(days) => days.with_noun("day", "days")
+  }
+
+  if days_short(stock, placed) is some(gap) {
+    lasts += " ({gap.with_noun("day", "days")} short of its delivery)"
   }
 
   [
@@ -24,17 +37,59 @@ fn outlook_row(stock: Stock) -> List<Text> {
     "{available}",
     "{history.shelf.on_hand() - available}",
     "{forecast.monthly_use(history)}",
+    "{orders.units_coming(placed, stock)}",
     lasts,
   ]
 }
 
 // Lists every item, beginning with what may run out first.
-fn outlook(stocks: [Stock]) -> Text {
-  var rows: List<List<Text>> = [["Item", "Available", "Expired", "Monthly use", "Lasts"]]
-  var ranked = stocks.map(stock => (days_left(stock) else Int.max_value(), outlook_row(stock)))
+fn outlook(stocks: [Stock], placed: [Order]) -> Text {
+  var rows: List<List<Text>> = [["Item", "Available", "Expired", "Monthly use", "Coming", "Lasts"]]
+  var ranked =
+    stocks.map(stock => (days_left(stock) else Int.max_value(), outlook_row(stock, placed)))
   ranked.sort_by(((days, _)) => days)
   for (_, row) in take ranked { rows.push(row) }
-  unicode.format_table(rows, [:left, :right, :right, :right, :left]).trim_end()
+  unicode.format_table(rows, [:left, :right, :right, :right, :right, :left]).trim_end()
+}
+
+// Returns none once nothing more is coming. The latest order's refusals stay in view, though.
+fn delivery_row(order: Order, stock: Stock, is_latest: Bool) -> List<Text>? {
+  line = try order.items.get(stock.item.code)
+  coming = order.coming(stock)
+  turned_down = max(line.requested * line.pack_size - line.promised(), 0)
+  if coming.total() == 0 and not (is_latest and turned_down > 0) { return none }
+
+  due = match order.due {
+    some(date) if coming.total() > 0 => if date < stock.history.today {
+      "{date} (late)"
+    } else {
+      "{date}"
+    }
+    else => ""
+  }
+
+  [
+    "{order.number}",
+    stock.item.code,
+    "{coming.unanswered}",
+    "{coming.approved}",
+    "{coming.on_the_road}",
+    "{turned_down}",
+    due,
+  ]
+}
+
+fn deliveries(stocks: [Stock], placed: [Order]) -> Text? {
+  var rows: List<List<Text>> = [
+    ["Order", "Item", "Unanswered", "Approved", "On the road", "Turned down", "Due"],
+  ]
+  latest = placed.map(order => order.number).max()
+  for order in placed {
+    rows.append(stocks.filter_map(stock => delivery_row(order, stock, order.number == latest)))
+  }
+
+  if rows.size == 1 { return none }
+  unicode.format_table(rows, [:left, :left, :right, :right, :right, :right, :left]).trim_end()
 }
 
 pub fn order_lines(items: Map<Text, Line>) -> Text {
@@ -48,11 +103,42 @@ pub fn unsent_orders(book: Ledger) -> Text {
   "the unsent {noun} of {book.unsent.map(unsent => "{unsent.date}").join(", ")}"
 }
 
-pub fn status(stocks: [Stock], book: Ledger) -> Text {
-  var sections: List<Text> = [outlook(stocks)]
-  if not book.unsent.is_empty() {
-    sections.push("Waiting for a connection: {unsent_orders(book)}.")
+fn reminders(stocks: [Stock], book: Ledger, today: Date) -> List<Text> {
+  var lines = List<Text>()
+  if book.contact is some(contact) {
+    lines.push("Last heard from the depot on {contact.date}.")
+    if report.month_due(book.last_report, contact.first_month, today) is some(month) {
+      count = month.months_until(today.year_month())
+      lines.push("Waiting for a connection: {count.with_noun("report", "reports")}, from {month}.")
+    }
+  } else {
+    lines.push("Not heard from the depot yet, so what's coming is unknown.")
   }
 
+  if not book.unsent.is_empty() {
+    lines.push("Waiting for a connection: {unsent_orders(book)}.")
+  }
+
+  if book.unconfirmed is some(order) {
+    lines.push("Order {order.number} may not have reached the depot. It's counted as coming.")
+  }
+
+  placed = book.placed()
+  for stock in stocks {
+    for number in orders.overfilled(placed, stock) {
+      lines.push(
+        "Check cards/{stock.item.code}.csv: it has more from order {number} than was expected."
+      )
+    }
+  }
+
+  lines
+}
+
+pub fn status(stocks: [Stock], book: Ledger, today: Date) -> Text {
+  placed = book.placed()
+  var sections: List<Text> = [outlook(stocks, placed)]
+  if deliveries(stocks, placed) is some(section) { sections.push(section) }
+  sections.push(reminders(stocks, book, today).join("\n"))
   sections.join("\n\n")
 }

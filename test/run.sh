@@ -5,4 +5,4 @@ set -eu
 mkdir cards
 printf 'item,pack_size\ngloves,100\n' > items.csv
 printf 'date,entry,quantity,expiry,order\n2020-01-01,counted,70,2020-06,\n' > cards/gloves.csv
-"$PROGRAM" status | grep -q '^gloves  *0  *70  *0  OUT$'
+"$PROGRAM" status | grep -q '^gloves  *0  *70  *0  *0  OUT$'
