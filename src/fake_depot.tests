@@ -12,6 +12,7 @@ pub shared type FakeDepot {
   pub reports: List<Text> = [],
   pub orders: List<Order> = [],
   pub days_behind: Int = 0,
+  pub straggler: Order? = none,  // arrives just before the next order does
 }
 
 pub FakeDepot is Peers {
@@ -60,6 +61,7 @@ pub fn FakeDepot.set_days_behind(edit self, days: Int) { @days_behind = days }
 fn FakeDepot.put_order(edit self, number: Str, request: PeerRequest) -> Text fails json.Error {
   order = json.decode_strict<Order>(request.body)
   expect "{order.number}" == number and order.number <= @orders.size + 1
+  if @straggler.take() is some(earlier) { @orders.push(earlier) }
   if order.number > @orders.size { @orders.push(order) }
   json.encode(@orders[order.number - 1])
 }
@@ -71,6 +73,8 @@ pub fn FakeDepot.answer(edit self, number: Int, item: Str, approved: Packs, ship
 }
 
 pub fn FakeDepot.set_due(edit self, number: Int, due: Date) { @orders[number - 1].due = due }
+
+pub fn FakeDepot.delay(edit self, take order: Order) { @straggler = order }
 
 pub fn FakeDepot.lose_orders(edit self) { @orders.clear() }
 

@@ -1,10 +1,12 @@
 // These tests run the real main on a simulated machine. Each begins on 2027-03-01.
+import tasks
+import time
 import server/scenarios {
   Behavior, CommandResult, Peers, peer_address, set_peer, set_peer_behavior, check_all_or_nothing,
-  day, move_clock, read_file, remove_file, run_command, write_file,
+  check_concurrent, day, move_clock, read_file, remove_file, run_command, wait, write_file,
 }
 import ./fake_depot { FakeDepot, token }
-import ./samples { card_text, date }
+import ./samples { card_text, date, glove_order }
 
 with scenarios
 with Peers = FakeDepot {}
@@ -365,4 +367,128 @@ test "status follows a partial approval from the depot to the shelf, without a c
       """
     expect run_command("status") == CommandResult { stdout: later }
   })
+}
+
+// ## Failures and races
+
+fn expect_filed_once() {
+  expect Peers.reports.size == 3
+  expect Peers.requested("gloves") == [5] and Peers.requested("gauze") == [3]
+}
+
+test "whatever fails, each report and the order are filed once" {
+  set_time_limit(120s)
+  in_clinic(() => {
+    _ = run_command("order")
+    _ = simulate(() => run_command("sync"))
+    printed = sync()
+    expect_filed_once()
+
+    // Nothing is left waiting or in doubt.
+    expect printed.ends_with("\n\nLast heard from the depot on 2027-03-01.\n")
+  })
+}
+
+test "whatever fails, the reports join up though the card changes between tries" {
+  set_time_limit(120s)
+  in_clinic(() => {
+    _ = simulate(() => run_command("sync"))
+    write_gloves(["2026-12-20,issued,1,,", "2027-01-20,issued,2,,", "2027-02-20,issued,4,,"])
+    _ = sync()
+
+    // The fake checks each opening count. The order is the first try's or the second's.
+    expect Peers.reports.size == 3
+    expect Peers.requested("gloves") is [5] | [6] and Peers.requested("gauze") == [3]
+  })
+}
+
+test "an order that arrives late, just ahead of its replacement, is the one that counts" {
+  in_clinic(() => {
+    Peers.delay(glove_order(1, 4, none, 0))
+    expect sync().contains("Placed order 1:\n  gloves  4  x 100\n")
+    _ = run_command("order")
+    _ = sync()
+    expect Peers.requested("gloves") == [4, 1] and Peers.requested("gauze") == [0, 3]
+  })
+}
+
+test "three people can sync at once over a bad line" {
+  set_time_limit(120s)
+  in_clinic(() => {
+    set_peer("depot", :flaky(30))
+    _ = simulate(only: [], () => tasks.map_index(3, _ => run_command("sync")))
+    set_peer("depot", :ok)
+    _ = sync()
+    expect_filed_once()
+  })
+}
+
+test "queuing an order is safe beside another command" {
+  in_clinic(() => check_concurrent("order", each("order", "status"), reads: ["status"]))
+}
+
+type Happening =
+  | use_some
+  | correct_card
+  | month_passes
+  | queue
+  | sync_badly
+  | approve_half
+  | deliver
+
+type Story = List<Happening> where it.size <= 12
+
+// The minimum is far above three months' use, so the right amount is known without a forecast.
+test "whatever happens, the gloves held and coming end at the minimum, and never pass it by a pack" (
+  story: Story,
+) {
+  set_time_limit(120s)
+  in_clinic(() => {
+    write_file("items.csv", "item,pack_size,minimum\ngloves,100,3000\n")
+    remove_file("cards/gauze.csv")
+    var rows = glove_rows.map(row => "{row}"), on_shelf = 400, answered = 0, delivered = 0
+    for happening in story + [Happening.queue] {
+      today = time.date(Clock.now())
+      match happening {
+        :use_some | :correct_card => {
+          rows.push("{if happening is :use_some { today } else { date("2026-12-31") }},issued,30,,")
+          on_shelf -= 30
+        }
+        :month_passes => move_clock(day * 31)
+        :queue => expect run_command("order").exit_code == 0
+        :sync_badly => {
+          set_peer("depot", :flaky(40))
+          _ = run_command("sync")
+          set_peer("depot", :ok)
+        }
+        :approve_half => if answered < Peers.orders.size {
+          packs = Peers.requested("gloves")[answered] / 2
+          answered += 1
+          Peers.answer(answered, "gloves", packs, packs)
+        }
+        :deliver => if delivered < answered {
+          units = Peers.requested("gloves")[delivered] / 2 * 100
+          delivered += 1
+          rows.push("{today},received,{units},never,{delivered}")
+          on_shelf += units
+        }
+      }
+
+      write_file("cards/gloves.csv", card_text(rows.map(row => row[..])))
+      expect on_shelf + gloves_owed(answered, delivered) < 3100
+    }
+
+    // The first sync brings the depot's answers, so that the queued order knows of them.
+    wait(1m)
+    _ = sync()
+    _ = run_command("order")
+    _ = sync()
+    expect 3000 <= on_shelf + gloves_owed(answered, delivered) < 3100
+    expect Peers.reports.size == date("2026-12-01").months_until(time.date(Clock.now()))
+  })
+}
+
+fn gloves_owed(answered: Int, delivered: Int) -> Int {
+  packs = Peers.requested("gloves")
+  100 * (packs[delivered..answered].sum(count => count / 2) + packs[answered..].sum())
 }
