@@ -1,0 +1,61 @@
+#!/usr/bin/env python3
+# Runs the built program against the stand-in depot over a real socket, for a clinic far larger than
+# any real one: 500 items, each with five years of daily entries, none of them reported yet.
+import datetime
+import os
+import pathlib
+import subprocess
+import sys
+
+sys.dont_write_bytecode = True
+sys.path.insert(0, str(pathlib.Path(__file__).resolve().parent.parent / "example"))
+import depot
+
+ITEMS, DAYS = 500, 5 * 365
+port = int(os.environ["PORT"])
+settings = {**os.environ, "DEPOT_URL": f"http://127.0.0.1:{port}", "DEPOT_TOKEN": depot.TOKEN}
+
+
+def run(command, exit_code=0):
+    done = subprocess.run([os.environ["PROGRAM"], command], env=settings, capture_output=True, text=True)
+    assert done.returncode == exit_code, done
+    return done.stdout
+
+
+# Ten units are used each day, from a gift that comes every 100 days. The last is used up today.
+today = datetime.date.today()
+start = today - datetime.timedelta(days=DAYS)
+rows = ["date,entry,quantity,expiry,order"]
+for day in range(DAYS + 1):
+    date = start + datetime.timedelta(days=day)
+    if day % 100 == 0:
+        rows.append(f"{date},donated,{10 * min(100, DAYS + 1 - day)},{date.year + 2}-01,")
+    rows.append(f"{date},issued,10,,")
+
+codes = [f"item-{number}" for number in range(ITEMS)]
+pathlib.Path("items.csv").write_text("item,pack_size\n" + "".join(f"{code},80\n" for code in codes))
+os.mkdir("cards")
+for code in codes:
+    pathlib.Path(f"cards/{code}.csv").write_text("\r\n".join(rows))
+
+# Nothing is listening yet.
+assert "Queued an order" in run("order")
+run("sync", exit_code=3)
+
+server = depot.Depot(port, first_month=str(start)[:7])
+assert "Placed order 1, in place of the unsent order of" in run("sync")
+
+reports = list(server.held["reports"].values())
+months = [report["month"] for report in reports]
+assert months == sorted(months) and len(months) >= (today.year - start.year) * 12 + today.month - start.month
+for earlier, later in zip(reports, reports[1:]):
+    for code in codes:
+        assert later["items"][code]["opening"] == earlier["items"][code]["closing"]
+        assert later["items"][code]["corrected"] == 0
+
+# Three months is 900 units, or 12 packs. The depot approves 8, and only the other 4 are asked for again.
+run("sync")
+run("order")
+run("sync")
+requested = [{line["requested"] for line in order["items"].values()} for order in server.held["orders"].values()]
+assert requested == [{12}, {4}], requested
