@@ -5,6 +5,7 @@ import system
 import time { Date }
 import zone
 import ./clinic
+import ./depot { Depot }
 import ./failure
 import ./items { Stock }
 import ./ledger { Unsent }
@@ -21,6 +22,11 @@ type Command =
   | sync    // file overdue reports, and then one current order
 
 Options is cli.Cli { command as "COMMAND" }
+
+// Reports and orders leave only through the two functions whose claims say what may be sent.
+claim never uses Depot.file_report except [sync.file_reports]
+claim never uses Depot.place_order except [sync.place_order]
+claim never uses network except [Depot.account, Depot.file_report, Depot.place_order]
 
 fn local_date() -> Date {
   here = zone.local(system.time_zone()) catch e { fail failure.of(:bad_setting, "{e}") }

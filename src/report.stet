@@ -1,7 +1,7 @@
 // A month's stock report, which carries on from the one that the depot already has.
 import json { Json }
 import time { Date, YearMonth }
-import ./history { Day, History }
+import ./history { History, Totals }
 import ./items { Stock }
 
 pub data Line is Json {
@@ -47,7 +47,7 @@ fn line_for(history: History, month: YearMonth, opening: Size?) -> Line {
   claim if opening is some(count) { result.opening == count }
 
   eve = month.first_day().plus_days(-1)
-  start = if eve is some(date) { history.end_of(date).totals } else { Day {}.totals }
+  start = if eve is some(date) { history.end_of(date).totals } else { Totals {} }
   end = history.end_of(month.last_day())
   opens_with = opening else start.on_hand()
   Line {
