@@ -2,13 +2,16 @@
 
 ## Open questions
 - **What does the depot's server look like?** SPEC.md doesn't say, so this project defines a small
-  API. It leans on one promise: the depot keeps the first report that it gets for a month, and the
+  API, in DEPOT.md. It leans on one promise: the depot keeps the first report that it gets for a month, and the
   first order that it gets for a number. A real depot has to be checked against that.
-- **How much should the clinic hold?** Taken as three months of use.
+- **How much should the clinic hold?** Taken as three months of use, counting what's coming, or the
+  item's minimum if that's more. Nothing is added for the time that a delivery takes.
 - **May the part of an order that the depot turned down be asked for again?** Taken as yes, in the
   next order, since it isn't approved, on the road or unanswered.
 - **Does a report's closing count include expired stock that's still on the shelf?** Taken as yes,
   so that it matches the paper card. The report gives what's available as a separate figure.
+- **Should a month wait until its cards have been written up?** The program can't tell, so it reports
+  every month that has ended. Entries that are added later go in the next report as a correction.
 
 ## Rules that must always hold
 1. Each report opens with exactly the count that the report before it closed with, even if a card
@@ -20,3 +23,24 @@
 5. Orders are in whole packs: enough to meet the need, and never a whole pack more.
 6. Expired stock never counts as available.
 7. Days with an empty shelf never make an item look less needed.
+
+## Other rules
+- Monthly use is 30 days at the rate of the latest 90 days in stock before today, rounded up. Fewer
+  than 7 days in stock count as 7. Only issues are use.
+- Stock that will expire before it can be used doesn't count against three months' use.
+- How long an item lasts is for its shelf alone, without deliveries, and looks a year ahead.
+- `sync` places one order in a calendar month, and another only if one has been queued. `order` goes
+  by what the depot last said, and a second one on the same day replaces the first.
+- An order whose reply was lost counts as coming until the depot is next reached. If the depot
+  doesn't have it then, it's replaced like any unsent order.
+- A report that's refused holds back the later reports and the order.
+- Nothing is sent if the computer's date is more than a day from the depot's. A month is reported
+  once it has ended by both.
+- Nothing is sent if the depot has lost an order that it once had. If that order really isn't coming,
+  deleting saved/ledger.json clears this, and loses only the queued orders.
+- No order is sent while a card names an order that the depot doesn't have.
+- An item can leave items.csv only after a report has closed it at 0.
+- A card's rows are taken by date, and within a day as written. Every command stops at a row that's
+  in the future or takes more than is there, and at a card or an item without the other.
+- A row can have up to a billion units. A pack can have up to a million, and an order's line up to a
+  million packs.
