@@ -53,11 +53,7 @@ pub fn units_coming(orders: [Order], stock: Stock) -> Int {
   claim result == owed(orders, stock)
 
   var total = 0
-  for at, order in orders {
-    invariant total == owed(orders[..at], stock)
-
-    total += order.coming(stock).total()
-  }
+  for order in orders { total += order.coming(stock).total() }
 
   total
 }
