@@ -57,15 +57,15 @@ Proved, for every input:
 - Each report that's sent is for the month after the one that the depot last said it holds, and
   opens with that one's closing counts. No item with stock drops out, and each line adds up.
 - A sync sends at most one order, and saves a note of it first.
-- That order counts all that's approved, on the road or unanswered in the orders that the program
-  knows of. With those, its whole packs fill each item's shortfall, and one pack fewer wouldn't. Once
+- That order counts all that's approved, on the road or unanswered in the orders that the depot has
+  just listed. With those, its whole packs fill each item's shortfall, and one pack fewer wouldn't. Once
   they're on order, the same card asks for nothing more, unless some are turned down.
 - Expired lots are never counted in what's available today, or toward filling a shortfall.
 
 Only tested:
 - Reading the cards into lots and monthly figures, the estimate of monthly use, how much of the good
   stock counts against the need, how long it lasts, and all that's printed.
-- That the orders which the program knows of are all that the depot has, and that every report and
-  one order do get there, once each. This is tried against a fake depot with lost replies, late
-  calls, power cuts and several syncs at once, and over a real socket with 500 items and five years
-  of daily entries. It relies on the depot keeping the promise in DEPOT.md.
+- That an order whose reply was lost never counts twice, and that every report and one order do get
+  to the depot, once each. This is tried against a fake depot with lost replies, late calls, power
+  cuts and several syncs at once, and over a real socket with 500 items and five years of daily
+  entries. It relies on the depot keeping the promise in DEPOT.md.

@@ -45,6 +45,7 @@ pub fn Ledger.requeue_unconfirmed(edit self) {
 // Fails if the depot has lost an order, since its supplies may be on the road all the same.
 pub fn Ledger.learn(edit self, take account: Account, today: Date) {
   claim if succeeds { identical(@orders, (old account).orders) }
+  claim if succeeds { identical(@last_report, (old account).last_report) }
 
   for known in @orders {
     if not account.orders.any(order => order.number == known.number) {

@@ -7,7 +7,7 @@ import ./failure
 import ./items { Stock }
 import ./ledger { Ledger }
 import ./orders { Order }
-import ./report { DroppedItem, Report, follows }
+import ./report { DroppedItem, Report, adds_up, follows }
 import ./request
 import ./summary
 
@@ -29,6 +29,10 @@ fn file_reports(
   today: Date,
   edit latest: Report?,
 ) {
+  claim before Depot.file_report(_, sent) {
+    every _, line in sent.items { adds_up(line) }
+  }
+
   // Each report that's sent carries on from the one that the depot last said it holds.
   claim before Depot.file_report(_, sent) {
     if Depot.file_report called {
@@ -129,6 +133,16 @@ fn place_order(depot: Depot, stocks: [Stock], today: Date, edit book: Ledger) {
 
 // Returns the ledger as it was left.
 pub fn run(stocks: [Stock], today: Date) -> Ledger {
+  // Both steps start from what the depot has just said, and never from an older copy of it.
+  claim file_reports.calls.size <= 1 and place_order.calls.size <= 1
+  claim before file_reports(_, _, _, _, latest) {
+    last Depot.account returned given and identical(latest, given.last_report)
+  }
+
+  claim before place_order(_, _, _, known) {
+    last Depot.account returned given and identical(known.orders, given.orders)
+  }
+
   depot = depot.from_settings()
   _lock = ledger.lock()
   var book = ledger.load()
