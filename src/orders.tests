@@ -21,6 +21,18 @@ test "what has arrived or gone missing is no longer coming" {
   expect glove_order(1, 9, none, 0).coming(stock) == Coming { unanswered: 600 }
 }
 
+test "an order that arrives in several deliveries is settled by all of them" {
+  order = glove_order(1, 9, 9, 9)
+  rows: [Str] = [
+    "2026-12-10,received,400,never,1",
+    "2026-12-11,missing,100,,1",
+    "2026-12-20,received,300,2029-01,1",
+    "2026-12-21,missing,100,,1",
+  ]
+  (written, on_the_road) = each((1, 500), (2, 400), (3, 100), (4, 0))
+  expect order.coming(gloves(rows[..written])) == Coming { on_the_road }
+}
+
 test "a surplus on one order isn't taken off another" {
   stock = gloves(["2026-12-20,received,500,never,1", "2026-12-21,received,100,never,8"])
   orders = [glove_order(1, 3, 3, 3), glove_order(2, 4, none, 0)]

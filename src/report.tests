@@ -35,6 +35,22 @@ test "a report has the month's movements, from its first day to its last" {
   }
 }
 
+test "a report leaves out the movements and empty days of earlier months" {
+  // November had ten empty days. December has only expired stock from the 2nd to the 20th.
+  stock = stock_on(today, "gloves", rows + ["2026-12-21,donated,40,2026-12,"])
+  expect after(november(), [stock])?.items.get("gloves") == Line {
+    opening: 185,
+    corrected: 0,
+    received: 40,
+    issued: 5,
+    discarded: 0,
+    adjusted: 0,
+    closing: 220,
+    available: 40,
+    empty_days: 19,
+  }
+}
+
 test "a month is due from the day after it ends" {
   first = YearMonth { year: 2026, month: 11 }
   expect month_due(none, first, date("2026-11-30")) is none
