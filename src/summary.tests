@@ -1,0 +1,66 @@
+import ./samples { date, glove_order, stock_on }
+
+const today = "2027-01-01"
+
+// Gloves that are used at ten a day, with this many left.
+fn gloves(left: Int) -> Stock {
+  stock_on(today, "gloves", ["2026-12-02,donated,{300 + left},never,", "2026-12-31,issued,300,,"])
+}
+
+fn due_on(day: Str, take order: Order) -> Order { Order { ..order, due: date(day) } }
+
+test "an order whose reply was lost is shown as coming, beside the depot's" {
+  book = Ledger { orders: [glove_order(1, 3, 2, 2)], unconfirmed: glove_order(2, 4, none, 0) }
+  expect status([gloves(50)], book, date(today)) == """
+    Item    Available  Expired  Monthly use  Coming  Lasts
+    gloves         50        0          300     600  5 days
+
+    Order  Item    Unanswered  Approved  On the road  Turned down  Due
+    1      gloves           0         0          200          100
+    2      gloves         400         0            0            0
+
+    Not heard from the depot yet, so what's coming is unknown.
+    Order 2 may not have reached the depot. It's counted as coming.
+    """
+}
+
+test "the days short run to the first delivery that brings anything" {
+  turned_down = due_on("2027-01-07", glove_order(1, 3, 0, 0))
+  undated = glove_order(2, 3, none, 0)
+  first = due_on("2027-01-09", glove_order(3, 3, 3, 3))
+  later = due_on("2027-01-30", glove_order(4, 3, 3, 0))
+  expect days_short(gloves(50), [turned_down, undated, first, later]) == 3
+  expect days_short(gloves(50), [later, first]) == 3
+  expect days_short(gloves(70), [first, later]) == 1
+  expect days_short(gloves(80), [first, later]) is none
+  expect days_short(gloves(50), [turned_down, undated]) is none
+}
+
+test "how long an item lasts is put in words" {
+  (left, words) =
+    each((0, "OUT"), (9, "under a day"), (10, "1 day"), (3599, "359 days"), (3600, "over a year"))
+  expect outlook_row(gloves(left), []).last() == words
+}
+
+test "items are listed by how soon they run out, and not by how many are left" {
+  stocks = [
+    stock_on(today, "splints", ["2026-01-01,donated,1,never,"]),
+    stock_on(today, "tape", ["2026-01-01,donated,2,2027-01,"]),
+    gloves(50),
+  ]
+  names = outlook(stocks, []).lines().map(line => "{line.cut(' ').0}")
+  expect names == ["Item", "gloves", "tape", "splints"]
+}
+
+test "what an older order had turned down drops from view once nothing more is coming" {
+  placed = [glove_order(1, 3, 0, 0), glove_order(2, 5, 0, 0)]
+  expect deliveries([gloves(50)], placed) == """
+    Order  Item    Unanswered  Approved  On the road  Turned down  Due
+    2      gloves           0         0            0          500
+    """
+}
+
+test "a delivery is late from the day after it's due" {
+  (day, shown) = each(("2027-01-01", "2027-01-01"), ("2026-12-31", "2026-12-31 (late)"))
+  expect delivery_row(due_on(day, glove_order(1, 3, 3, 3)), gloves(50), true)?.last() == shown
+}
