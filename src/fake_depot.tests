@@ -12,7 +12,8 @@ pub shared type FakeDepot {
   pub reports: List<Text> = [],
   pub orders: List<Order> = [],
   pub days_behind: Int = 0,
-  pub straggler: Order? = none,  // arrives just before the next order does
+  pub straggler: Order? = none,   // arrives just before the next order does
+  pub late_report: Text? = none,  // arrives just before the next report does
 }
 
 pub FakeDepot is Peers {
@@ -41,6 +42,7 @@ fn FakeDepot.account(self, now: Moment) -> Text {
 fn FakeDepot.put_report(edit self, name: Str, request: PeerRequest) -> Text fails json.Error {
   month = YearMonth.parse(name) else panic("that isn't a month")
   position = first_month.months_until(month)
+  if @late_report.take() is some(earlier) { @reports.push(earlier) }
   if position < @reports.size { return @reports[position] }
 
   expect position == @reports.size and request.text_at("month") == name
@@ -75,6 +77,8 @@ pub fn FakeDepot.answer(edit self, number: Int, item: Str, approved: Packs, ship
 pub fn FakeDepot.set_due(edit self, number: Int, due: Date) { @orders[number - 1].due = due }
 
 pub fn FakeDepot.delay(edit self, take order: Order) { @straggler = order }
+
+pub fn FakeDepot.delay_report(edit self, take report: Text) { @late_report = report }
 
 pub fn FakeDepot.lose_orders(edit self) { @orders.clear() }
 

@@ -1,4 +1,5 @@
 // These tests run the real main on a simulated machine. Each begins on 2027-03-01.
+import json
 import tasks
 import time
 import server/scenarios {
@@ -200,6 +201,23 @@ test "a month isn't reported until it's over by the depot's clock too" {
   })
 }
 
+test "a month isn't reported early because the depot's clock is ahead" {
+  in_clinic(() => {
+    move_clock(day * 30)
+    Peers.set_days_behind(-2)
+    expect_failure(
+      "sync",
+      2,
+      "this computer's date is 2027-03-31 but the depot's is 2027-04-02, so check the clock",
+    )
+    expect Peers.reports.is_empty() and Peers.orders.is_empty()
+
+    Peers.set_days_behind(-1)
+    _ = sync()
+    expect Peers.reports.size == 3
+  })
+}
+
 test "the exit code tells a bad connection from a refusal or a bad setting" {
   in_clinic(() => {
     expect_failure(
@@ -208,11 +226,13 @@ test "the exit code tells a bad connection from a refusal or a bad setting" {
       "can't reach the depot: the depot said 401 unknown clinic",
     )
     expect run_command("DEPOT_URL=nowhere sync").exit_code == 2
+    expect run_command("send").exit_code == 2
 
     set_peer_behavior(
       "depot",
       each(
         Behavior { response: :status(500) },
+        Behavior { response: :status(408) },
         Behavior { response: :status(429) },
         Behavior { response: :drop },
         Behavior { body: "<html>Buy more airtime</html>" },
@@ -223,11 +243,34 @@ test "the exit code tells a bad connection from a refusal or a bad setting" {
   })
 }
 
-test "a report that's refused holds back the later ones" {
+test "a report that's refused holds back the later ones, and the order" {
   in_clinic(() => {
-    set_peer_behavior("depot", Behavior { path: "/reports/2027-01", response: :status(422) })
+    status = each(400, 422, 499)
+    set_peer_behavior("depot", Behavior { path: "/reports/2027-01", response: :status(status) })
     expect run_command("sync").exit_code == 4 and Peers.reports.size == 1
+    expect Peers.orders.is_empty()
     expect run_command("status").stdout.ends_with("2 reports, from 2027-01.\n")
+  })
+}
+
+test "a reply for another month isn't taken for the report" {
+  in_clinic(() => {
+    month = each("2026-12", "2026-01", "2027-02", "2028-01")
+    body = "\{\"month\":\"{month}\",\"items\":\{}}"
+    set_peer_behavior("depot", Behavior { path: "/reports/2027-01", body })
+    expect_failure("sync", 4, "can't file the report for 2027-01: the depot answered for {month}")
+    expect run_command("status").stdout.ends_with("2 reports, from 2027-01.\n")
+  })
+}
+
+test "a report that arrives late, just ahead of its replacement, is the one that's carried on from" {
+  in_clinic(() => {
+    Peers.delay_report(
+      `{"month":"2026-12","items":{"gloves":{"opening":0,"corrected":0,"received":0,"issued":300,`
+        + `"discarded":0,"adjusted":1310,"closing":1010,"available":1010,"empty_days":0}}}`
+    )
+    _ = sync()
+    expect Peers.reports[1].contains(`"gloves":{"opening":1010,"corrected":-10,`)
   })
 }
 
@@ -283,6 +326,42 @@ test "what was turned down waits for next month's order, unless one is queued" {
   })
 }
 
+test "an order doesn't hold back the one for the same month of the next year" {
+  in_clinic(() => {
+    _ = sync()
+    Peers.answer(1, "gauze", 1, 1)
+    move_clock(day * 366)
+    expect sync().contains("Filed the report for 2028-02.\nPlaced order 2:")
+    expect Peers.requested("gauze") == [3, 2]
+  })
+}
+
+test "a month's order holds back another until the month's last day" {
+  in_clinic(() => {
+    _ = sync()
+    Peers.answer(1, "gauze", 1, 1)
+    move_clock(day * 30)
+    _ = sync()
+    expect Peers.requested("gauze") == [3]
+  })
+}
+
+test "a reply for another number isn't taken for the order" {
+  in_clinic(() => {
+    _ = sync()
+    Peers.answer(1, "gauze", 1, 1)
+    move_clock(day * 31)
+    number = each(1, 3)
+    body = json.encode(glove_order(number, 7, none, 0))
+    set_peer_behavior("depot", Behavior { path: "/orders", body })
+    expect_failure("sync", 4, "can't place order 2: the depot answered for order {number}")
+
+    // The depot did keep it, so the next sync finds it there.
+    set_peer("depot", :ok)
+    expect not sync().contains("Placed") and Peers.requested("gauze") == [3, 2]
+  })
+}
+
 test "an order whose reply was lost counts as coming, and isn't sent again" {
   in_clinic(() => {
     set_peer_behavior("depot", Behavior { path: "/orders", delay: 5m })
@@ -323,6 +402,11 @@ test "nothing is ordered from a depot that has lost an order" {
     Peers.lose_orders()
     expect_failure("sync", 4, "the depot no longer has order 1, so ask them about it")
     expect Peers.orders.is_empty()
+
+    // It stays that way until someone deletes the ledger.
+    expect run_command("sync").exit_code == 4 and Peers.orders.is_empty()
+    remove_file("saved/ledger.json")
+    expect sync().contains("Placed order 1:")
   })
 }
 
@@ -405,8 +489,16 @@ test "whatever fails, the reports join up though the card changes between tries"
 test "an order that arrives late, just ahead of its replacement, is the one that counts" {
   in_clinic(() => {
     Peers.delay(glove_order(1, 4, none, 0))
-    expect sync().contains("Placed order 1:\n  gloves  4  x 100\n")
-    _ = run_command("order")
+    printed = sync()
+    expect printed.contains("Placed order 1:\n  gloves  4  x 100\n")
+
+    // What's coming is the depot's four packs, and not the five and the gauze that were just sent.
+    outlook = """
+      gauze           0       25           40       0  OUT
+      gloves        400        0          300     400  40 days
+      """
+    expect printed.contains(outlook) and run_command("status").stdout.contains(outlook)
+    expect run_command("order").stdout.ends_with(":\n  gloves  1  x 100\n  gauze   3  x 50\n")
     _ = sync()
     expect Peers.requested("gloves") == [4, 1] and Peers.requested("gauze") == [0, 3]
   })
