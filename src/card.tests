@@ -29,6 +29,13 @@ test "a row that was added late takes its place by date" {
   expect parse(card_text(rows)).map(entry => entry.line) == [3, 2, 4]
 }
 
+test "columns are found by name, as a spreadsheet may save them" {
+  text = "\u{feff}order,note,expiry,quantity,entry,date\r\n3,\"wet, torn\",never,5,received,2026-10-01\r\n"
+  expect parse(text) == [
+    Entry { line: 2, date: date("2026-10-01"), event: :received(:never_expires, 3), quantity: 5 },
+  ]
+}
+
 test "a row that leaves its lot or its order in doubt is refused" {
   row = each(
     "2026-10-01,received,5,2028-01,",
@@ -56,4 +63,5 @@ test "a cell that makes no sense is refused" {
 test "a new card has a heading and no rows, but an emptied file is refused" {
   expect parse(card_text([])).is_empty()
   expect parse("") fails Mistake { line: 1, .. }
+  expect parse("date,entry,quantity,expiry\n") fails Mistake { line: 1, .. }
 }

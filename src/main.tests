@@ -95,6 +95,37 @@ test "the list of items and the cards have to agree" {
   })
 }
 
+test "a file that isn't CSV is reported by name" {
+  in_clinic(() => {
+    (name, text) = each(
+      ("items.csv", "item,pack_size\n\"gloves,100\n"),
+      ("cards/gauze.csv", card_text(["\"2027-01-02,issued,5,,"])),
+    )
+    write_file(name, text)
+    run = run_command("status")
+    expect run.exit_code == 1 and run.stderr.starts_with("requisition: {name}: ")
+  })
+}
+
+test "an editor's own files among the cards are passed over" {
+  in_clinic(() => {
+    before = run_command("status")
+    write_file("cards/._gloves.csv", "")
+    write_file("cards/gloves.csv.bak", "")
+    expect run_command("status") == before
+  })
+}
+
+test "today is the clinic's own date, and not the one in Greenwich" {
+  in_clinic(() => {
+    // This is just after 23:00 in Greenwich, and 01:00 the next day in Zambia.
+    move_clock(14h)
+    write_file("cards/gauze.csv", card_text(["2027-03-01,donated,25,2027-03-01,"]))
+    expect run_command("TZ=UTC status").stdout.contains("gauze          25        0")
+    expect run_command("TZ=CAT-2 status").stdout.contains("gauze           0       25")
+  })
+}
+
 // ## Ordering without a connection
 
 test "orders wait in a queue, one for each day that they were made" {

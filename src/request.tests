@@ -44,6 +44,16 @@ test "an item that isn't used is kept at its minimum" {
   expect packs(stock, [glove_order(1, 2, none, 0)]) is none
 }
 
+test "a line can have a million packs, and no more" {
+  item = Item { code: "gloves", pack_size: 1, minimum: 1_000_001 }
+  one_held = history_on("2027-01-01", ["2027-01-01,donated,1,never,"])
+  expect packs(Stock { item, history: one_held }, []) == 1_000_000
+  expect packs(Stock { item, history: history_on("2027-01-01", []) }, []) fails failure.Failure {
+    cause: :bad_file,
+    ..,
+  }
+}
+
 test "an order that's too large to be real is refused" {
   rows = ["2026-12-31,donated,1000000000,never,", "2026-12-31,issued,1000000000,,"]
   expect packs(gloves(rows), []) fails failure.Failure {
