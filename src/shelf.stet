@@ -1,5 +1,5 @@
 // What's on the shelf for one item, in lots that are told apart by when they expire.
-import time { Date }
+import time { Date, epoch_day }
 
 // A number of single units, such as gloves. The limit keeps sums far from overflowing.
 pub type Quantity = Int where 0 <= it <= 1_000_000_000
@@ -24,15 +24,21 @@ fn Expiry.rank(self) -> Int {
 
 pub data Lot { expiry: Expiry, units: Size }
 
-// The lots are kept with the soonest to expire first, and none of them is empty.
 pub type Shelf { pub readonly lots: List<Lot> = [] }
+  // Issuing and the forecast both take the lots in this order.
+  claim soonest_first(@lots)
+  claim every lot in @lots { lot.units > 0 }
 
 pub data NotEnough { held: Int }
 
 pub fn Shelf.new() -> Shelf { Shelf {} }
 
 // Everything that's there, expired or not.
-pub fn Shelf.on_hand(self) -> Int { @lots.sum(lot => lot.units) }
+pub fn Shelf.on_hand(self) -> Int {
+  claim result == good_on(@lots, before_any_date)
+
+  @lots.sum(lot => lot.units)
+}
 
 pub spec fn unexpired_units(lots: [Lot], date: Date) -> Int {
   lots.sum(lot => if lot.expiry is :last_day(last) and last < date { 0 } else { lot.units })
@@ -40,15 +46,23 @@ pub spec fn unexpired_units(lots: [Lot], date: Date) -> Int {
 
 pub fn Shelf.available(self, date: Date) -> Int {
   claim result == unexpired_units(@lots, date)
+  claim result == good_on(@lots, epoch_day(date))
 
   @lots.sum(lot => if lot.expiry.is_good_on(date) { lot.units } else { 0 })
 }
 
 pub fn Shelf.units_in(self, expiry: Expiry) -> Size {
+  claim result == good_on(@lots, last_good_day(expiry)) - good_on(@lots, last_good_day(expiry) + 1)
+
   @lots.first_where(lot => lot.expiry == expiry)?.units else 0
 }
 
 pub fn Shelf.set(edit self, expiry: Expiry, units: Size) {
+  claim every day: Int {
+    good_on(@lots, day)
+      == good_on(old @lots, day) + if_good(expiry, day, units - (old self).units_in(expiry))
+  }
+
   @lots.retain(lot => lot.expiry != expiry)
   if units == 0 { return }
 
@@ -57,10 +71,21 @@ pub fn Shelf.set(edit self, expiry: Expiry, units: Size) {
 }
 
 pub fn Shelf.add(edit self, expiry: Expiry, units: Quantity) {
+  claim every day: Int {
+    good_on(@lots, day) == good_on(old @lots, day) + if_good(expiry, day, units)
+  }
+
   @set(expiry, @units_in(expiry) + units)
 }
 
 pub fn Shelf.remove(edit self, expiry: Expiry, units: Quantity) {
+  claim fails == (units > (old self).units_in(expiry))
+  claim if succeeds {
+    every day: Int {
+      good_on(@lots, day) == good_on(old @lots, day) - if_good(expiry, day, units)
+    }
+  }
+
   held = @units_in(expiry)
   if units > held { fail NotEnough { held } }
 
@@ -69,11 +94,31 @@ pub fn Shelf.remove(edit self, expiry: Expiry, units: Quantity) {
 
 // Takes what expires soonest, as a storekeeper is taught to, and leaves what has expired.
 pub fn Shelf.issue(edit self, date: Date, units: Quantity) {
+  claim fails == (units > unexpired_units(old @lots, date))
+  claim if succeeds {
+    every day: Int {
+      good_on(@lots, day) == after_issue(old @lots, epoch_day(date), units, day)
+    }
+  }
+
   held = @available(date)
   if units > held { fail NotEnough { held } }
 
   var left: Int = units
-  for edit lot in @lots {
+  spec today = epoch_day(date)
+  for at, edit lot in @lots {
+    invariant @lots.size == (old @lots).size
+    invariant every i in 0..@lots.size { @lots[i].expiry == (old @lots)[i].expiry }
+    invariant every i in at..@lots.size { @lots[i] == (old @lots)[i] }
+    invariant left == max(units - good_on((old @lots)[..at], today), 0)
+    invariant every day: Int {
+      good_on(@lots[..at], day) == after_issue((old @lots)[..at], today, units - left, day)
+    }
+
+    prove every day: Int {
+      day <= last_good_day(lot.expiry) or good_on((old @lots)[..at], day) == 0
+    }
+
     if not lot.expiry.is_good_on(date) { continue }
     taken = min(left, lot.units)
     lot.units -= taken
@@ -81,4 +126,48 @@ pub fn Shelf.issue(edit self, date: Date, units: Quantity) {
   }
 
   @lots.retain(lot => lot.units > 0)
+}
+
+// ## The shelf, in the words of the claims
+// Claims count days from 1970, as `epoch_day` does. Knowing how many units are good on every day is
+// the same as knowing every lot.
+
+// Nothing has expired by this day, so what's good on it is everything that's there.
+pub const before_any_date = -1_000_000
+
+const after_any_date = 3_000_000
+
+pub spec fn last_good_day(expiry: Expiry) -> Int {
+  match expiry {
+    :never_expires => after_any_date
+    :last_day(last) => epoch_day(last)
+  }
+}
+
+pub spec fn if_good(expiry: Expiry, day: Int, units: Int) -> Int {
+  if day <= last_good_day(expiry) { units } else { 0 }
+}
+
+// The units that won't have expired by this day.
+pub spec fn good_on(lots: [Lot], day: Int) -> Int {
+  lots.sum(lot => if_good(lot.expiry, day, lot.units))
+}
+
+// What's still good on `day`, once units have been issued `today`. They come out of what's good
+// today, and reach what lasts longer only when all that expires sooner has gone.
+pub spec fn after_issue(lots: [Lot], today: Int, units: Int, day: Int) -> Int {
+  if day <= today {
+    good_on(lots, day) - units
+  } else {
+    min(good_on(lots, day), good_on(lots, today) - units)
+  }
+}
+
+// No two lots have the same expiry, either.
+pub spec fn soonest_first(lots: [Lot]) -> Bool {
+  every i in 0..lots.size {
+    every j in i + 1..lots.size {
+      last_good_day(lots[i].expiry) < last_good_day(lots[j].expiry)
+    }
+  }
 }

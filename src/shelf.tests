@@ -32,3 +32,14 @@ test "more than is there can't be taken" {
   expect shelf.remove(through("2027-02-28"), 1) fails NotEnough { held: 0 }
   expect shelf.lots == mixed_shelf().lots
 }
+
+test "lots are kept by expiry however they're added, and one that's counted at 0 goes" {
+  var shelf = mixed_shelf()
+  shelf.add(through("2027-03-31"), 7)
+  shelf.set(through("2027-01-31"), 0)
+  expect shelf.lots == [
+    Lot { expiry: through("2027-03-31"), units: 7 },
+    Lot { expiry: through("2027-06-30"), units: 30 },
+    Lot { expiry: :never_expires, units: 100 },
+  ]
+}
