@@ -1,7 +1,7 @@
 // Estimates how fast an item is used, and how far the stock on its shelf will go.
-import time { Date }
+import time { Date, epoch_day }
 import ./history { History }
-import ./shelf { Shelf, unexpired_units }
+import ./shelf { Lot, Shelf, good_on, last_good_day, unexpired_units }
 
 const days_in_month = 30
 const sample_days = 90
@@ -21,17 +21,50 @@ pub fn monthly_use(history: History) -> Size {
 // How much of the shelf will be used before it expires, in the given months from today. The answer
 // is in thirtieths of a unit, so that a day's use is exactly `monthly_use` of them.
 fn usable_thirtieths(shelf: Shelf, today: Date, monthly_use: Size, months: Size) -> Int {
+  proved require months <= outlook_months
   claim 0 <= result <= unexpired_units(shelf.lots, today) * days_in_month
+
+  // It's the tightest of the limits that the period's days set.
+  claim result <= monthly_use * months * 30
+  claim every passed in 0..months * 30 {
+    result <= use_limit(shelf.lots, today, monthly_use, passed)
+  }
+
+  claim result == monthly_use * months * 30
+    or any passed in 0..months * 30 { result == use_limit(shelf.lots, today, monthly_use, passed) }
 
   days = months * days_in_month
   var used = 0
+  spec var tightest = 0
   for at, lot in shelf.lots {
     invariant 0 <= used <= unexpired_units(shelf.lots[..at], today) * days_in_month
+    invariant used <= monthly_use * days
+    invariant every passed in 0..days {
+      used <= use_limit(shelf.lots[..at], today, monthly_use, passed)
+    }
+
+    invariant 0 <= tightest <= days
+    invariant used
+      == if tightest == days {
+        monthly_use * days
+      } else {
+        use_limit(shelf.lots[..at], today, monthly_use, tightest)
+      }
+
+    invariant tightest == 0 or every i in at..shelf.lots.size {
+      epoch_day(today) + tightest <= last_good_day(shelf.lots[i].expiry)
+    }
 
     if not lot.expiry.is_good_on(today) { continue }
     good_days = match lot.expiry {
       :never_expires => days
       :last_day(last) => min(days, time.days_between(today, last) + 1)
+    }
+
+    spec tightest = if used + lot.units * 30 > monthly_use * good_days {
+      good_days
+    } else {
+      tightest
     }
 
     used = min(used + lot.units * days_in_month, monthly_use * good_days)
@@ -42,13 +75,27 @@ fn usable_thirtieths(shelf: Shelf, today: Date, monthly_use: Size, months: Size)
 
 // The units on the shelf that will be used within `months`, before they expire.
 pub fn usable(shelf: Shelf, today: Date, monthly_use: Size, months: Size) -> Int {
+  proved require months <= outlook_months
   claim 0 <= result <= unexpired_units(shelf.lots, today)
+
+  // The rest of those months' use is exactly what has to be added for the shelf to last.
+  claim result <= monthly_use * months
+  claim lasts(shelf.lots, monthly_use * months - result, today, monthly_use, months * 30)
+  claim result == monthly_use * months
+    or not lasts(shelf.lots, monthly_use * months - result - 1, today, monthly_use, months * 30)
 
   usable_thirtieths(shelf, today, monthly_use, months) / days_in_month
 }
 
 // The full days that the shelf lasts if nothing arrives, or none if that's a year or more.
 pub fn days_left(shelf: Shelf, today: Date, monthly_use: Size) -> Int? {
+  claim if monthly_use > 0 {
+    lasts(shelf.lots, 0, today, monthly_use, result else 360)
+      and if result is some(days) {
+        0 <= days < 360 and not lasts(shelf.lots, 0, today, monthly_use, days + 1)
+      }
+  }
+
   days = if monthly_use > 0 {
     usable_thirtieths(shelf, today, monthly_use, outlook_months) / monthly_use
   } else {
@@ -59,4 +106,19 @@ pub fn days_left(shelf: Shelf, today: Date, monthly_use: Size) -> Int? {
   }
 
   if days < outlook_months * days_in_month { days } else { none }
+}
+
+// ## How long stock lasts, in the words of the claims
+
+// Whether the lots, with `extra` units that keep, meet every day's use for so many days from today.
+// On each of those days, what's still good has to be enough for all the days that are left.
+pub spec fn lasts(lots: [Lot], extra: Int, today: Date, monthly_use: Int, days: Int) -> Bool {
+  every passed in 0..days {
+    (good_on(lots, epoch_day(today) + passed) + extra) * 30 >= monthly_use * (days - passed)
+  }
+}
+
+// No more thirtieths can be used than the first days' use, and then all that's still good.
+spec fn use_limit(lots: [Lot], today: Date, monthly_use: Int, passed: Int) -> Int {
+  monthly_use * passed + good_on(lots, epoch_day(today) + passed) * 30
 }

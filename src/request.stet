@@ -1,6 +1,6 @@
 // Decides what to ask the depot for today.
 import ./failure
-import ./forecast
+import ./forecast { lasts }
 import ./items { PackSize, Stock }
 import ./orders { Line, Order, Packs, owed }
 import ./shelf { unexpired_units }
@@ -12,6 +12,10 @@ fn shortfall(stock: Stock) -> Int {
   // However much expired stock there is, the clinic asks for all that its good stock doesn't cover.
   claim result >= target(stock) - unexpired_units(stock.history.shelf.lots, stock.history.today)
   claim result <= target(stock)
+
+  // It's the fewest units that would be enough.
+  claim result >= 0 and is_enough(stock, result)
+  claim result == 0 or not is_enough(stock, result - 1)
 
   history = stock.history
   monthly_use = forecast.monthly_use(history)
@@ -26,12 +30,25 @@ spec fn target(stock: Stock) -> Int {
   max(3 * forecast.monthly_use(stock.history), stock.item.minimum else 0)
 }
 
+// With `extra` more units, the item is at its minimum and wouldn't run out for 90 days.
+pub spec fn is_enough(stock: Stock, extra: Int) -> Bool {
+  lots = stock.history.shelf.lots
+  today = stock.history.today
+  unexpired_units(lots, today) + extra >= (stock.item.minimum else 0)
+    and lasts(lots, extra, today, forecast.monthly_use(stock.history), 90)
+}
+
 fn packs_needed(stock: Stock, placed: [Order]) -> Int {
   claim result >= 0
 
   // With what's coming, the packs fill the shortfall, and one pack fewer wouldn't.
   claim owed(placed, stock) + result * stock.item.pack_size >= shortfall(stock)
   claim result == 0 or owed(placed, stock) + (result - 1) * stock.item.pack_size < shortfall(stock)
+
+  // The clinic is neither left short nor sent a pack that it could do without.
+  claim is_enough(stock, owed(placed, stock) + result * stock.item.pack_size)
+  claim result == 0
+    or not is_enough(stock, owed(placed, stock) + (result - 1) * stock.item.pack_size)
 
   lacking = shortfall(stock) - orders.units_coming(placed, stock)
   if lacking > 0 { lacking.ceil_div(stock.item.pack_size) } else { 0 }
@@ -40,12 +57,16 @@ fn packs_needed(stock: Stock, placed: [Order]) -> Int {
 // The lines of the one order that brings every item up to date. It doesn't depend on how many
 // months were missed, or on any order that was never sent.
 pub fn lines(stocks: [Stock], placed: [Order]) -> Map<Text, Line> {
+  claim fails == any stock in stocks { packs_needed(stock, placed) > 1_000_000 }
   claim if succeeds {
     every code, line in result {
       any stock in stocks {
         stock.item.code == code
           and line.pack_size == stock.item.pack_size
           and line.requested == packs_needed(stock, placed)
+          and line.requested > 0
+          and line.approved is none
+          and line.shipped == 0
       }
     }
   }

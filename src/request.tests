@@ -1,5 +1,6 @@
+import time { Date }
 import ./items { Item }
-import ./samples { glove_order, history_on, stock_on }
+import ./samples { date, glove_order, history_on, stock_on }
 
 // Gloves that are used at 300 a month, so that 900 should be held, and then these rows.
 fn gloves(rows: [Str]) -> Stock {
@@ -20,6 +21,29 @@ test "the need is rounded up to whole packs" {
 test "stock that has expired, or will before it's used, doesn't fill the need" {
   expect packs(gloves(["2027-01-01,donated,5000,2026-12-31,"]), []) == 9
   expect packs(gloves(["2027-01-01,donated,5000,2027-01-20,"]), []) == 7
+}
+
+// Issues ten gloves a day, once `extra` that never expire have been added.
+fn lasts_90_days(stock: Stock, extra: Int) -> Bool {
+  var shelf = copy stock.history.shelf
+  shelf.add(:never_expires, extra)
+  for passed in 0..90 {
+    shelf.issue(days_on(passed), 10) catch _ { return false }
+  }
+
+  true
+}
+
+fn days_on(days: Int) -> Date { Date.from_day_number(date("2027-01-01").day_number() + days) }
+
+test "the shortfall is the fewest units that get the shelf through 90 days of issues" (
+  lots: List<(u8, u8)>,
+) {
+  rows = lots.map(((life, units)) => "2027-01-01,donated,{units},{days_on(Int(life) / 2 - 5)},")
+  stock = gloves(rows.map(row => row[..]))
+  lacking = shortfall(stock)
+  expect lasts_90_days(stock, lacking)
+  expect lacking == 0 or not lasts_90_days(stock, lacking - 1)
 }
 
 test "only what the depot turned down is asked for again" {
