@@ -1,7 +1,10 @@
 // Replays a stock card a day at a time, to find how the item stood at the end of each day.
-import time { Date }
+part proofs/history
+
+import time { Date, epoch_day }
 import ./card { Entry, Mistake, OrderNumber }
-import ./shelf { NotEnough, Shelf }
+import ./card_spec { can_take, left_good, left_on_hand, settled_units }
+import ./shelf { Lot, NotEnough, Shelf, after_issue, good_on, if_good, in_lot }
 
 // Running totals since the card began, so any period's figures are the difference of two of these.
 pub data Totals {
@@ -27,9 +30,20 @@ pub type History {
   // For each order, the units that have either arrived or been given up as missing.
   pub readonly settled: Map<OrderNumber, Int> = Map(),
   totals: Totals = Totals {},
+  // The rows that were replayed.
+  pub readonly card: ProofOnly<List<Entry>> = proof_only([]),
 }
+  claim every day: Int { good_on(@shelf.lots, day) == left_good(@card, day) }
+  claim @totals.received - @totals.issued - @totals.discarded + @totals.adjusted
+    == left_on_hand(@card)
+  claim every order: OrderNumber { (@settled.get(order) else 0) == settled_units(@card, order) }
 
 fn History.apply(edit self, entry: Entry) {
+  claim succeeds == can_take(old @card, entry)
+  claim if succeeds { @card == old @card + [entry] }
+  claim @today == old @today
+
+  proof one_more_row(@shelf.lots, @card, entry)
   units = entry.quantity
   match entry.event {
     :received(expiry, order) => {
@@ -60,6 +74,8 @@ fn History.apply(edit self, entry: Entry) {
       @shelf.set(expiry, units)
     }
   }
+
+  @card = proof_only(@card + [entry])
 }
 
 // The day on which the last unit was issued still counts as a day in stock.
@@ -77,11 +93,20 @@ fn History.end_day(edit self, date: Date) {
 
 // The entries have to be in order of date, as `card.parse` returns them.
 pub fn replay(entries: [Entry], today: Date) -> History {
+  claim if succeeds { result.card == entries and result.today == today }
+  claim succeeds
+    == every at, entry in entries { entry.date <= today and can_take(entries[..at], entry) }
+
   var history = History { today }
   first = entries.first() else return history
 
   var open_day = first.date.day_number()
-  for entry in entries {
+  for at, entry in entries {
+    invariant history.card == entries[..at] and history.today == today
+    invariant every i in 0..at {
+      entries[i].date <= today and can_take(entries[..i], entries[i])
+    }
+
     if entry.date > today {
       fail Mistake { line: entry.line, message: "{entry.date} is after today, {today}" }
     }

@@ -2,6 +2,7 @@
 import json { Json }
 import time { Date }
 import ./card { OrderNumber }
+import ./card_spec { settled_units }
 import ./items { PackSize, Stock }
 
 pub type Packs = Int where 0 <= it <= 1_000_000
@@ -78,7 +79,7 @@ spec fn undelivered(line: Line, settled: Int) -> Int {
 
 spec fn owed_by(order: Order, stock: Stock) -> Int {
   line = order.items.get(stock.item.code) else return 0
-  undelivered(line, stock.history.settled.get(order.number) else 0)
+  undelivered(line, settled_units(stock.history.card, order.number))
 }
 
 // The units that are approved, on the road or in an unanswered order.

@@ -1,4 +1,6 @@
 // What's on the shelf for one item, in lots that are told apart by when they expire.
+part proofs/shelf
+
 import time { Date, epoch_day }
 
 // A number of single units, such as gloves. The limit keeps sums far from overflowing.
@@ -52,22 +54,28 @@ pub fn Shelf.available(self, date: Date) -> Int {
 }
 
 pub fn Shelf.units_in(self, expiry: Expiry) -> Size {
-  claim result == good_on(@lots, last_good_day(expiry)) - good_on(@lots, last_good_day(expiry) + 1)
+  claim result == in_lot(@lots, expiry)
 
+  proof lot_by_expiry(@lots, expiry)
   @lots.first_where(lot => lot.expiry == expiry)?.units else 0
 }
 
 pub fn Shelf.set(edit self, expiry: Expiry, units: Size) {
   claim every day: Int {
     good_on(@lots, day)
-      == good_on(old @lots, day) + if_good(expiry, day, units - (old self).units_in(expiry))
+      == good_on(old @lots, day) + if_good(expiry, day, units - in_lot(old @lots, expiry))
   }
 
+  proof without_lot(@lots, expiry)
   @lots.retain(lot => lot.expiry != expiry)
+  spec others = @lots
   if units == 0 { return }
 
   position = @lots.partition_point(lot => lot.expiry.rank() < expiry.rank())
   @lots.insert(position, Lot { expiry, units })
+  prove every day: Int {
+    good_on(@lots, day) == good_on(others, day) + if_good(expiry, day, units)
+  }
 }
 
 pub fn Shelf.add(edit self, expiry: Expiry, units: Quantity) {
@@ -79,7 +87,8 @@ pub fn Shelf.add(edit self, expiry: Expiry, units: Quantity) {
 }
 
 pub fn Shelf.remove(edit self, expiry: Expiry, units: Quantity) {
-  claim fails == (units > (old self).units_in(expiry))
+  claim fails == (units > in_lot(old @lots, expiry))
+  claim if fails { @lots == old @lots }
   claim if succeeds {
     every day: Int {
       good_on(@lots, day) == good_on(old @lots, day) - if_good(expiry, day, units)
@@ -94,7 +103,8 @@ pub fn Shelf.remove(edit self, expiry: Expiry, units: Quantity) {
 
 // Takes what expires soonest, as a storekeeper is taught to, and leaves what has expired.
 pub fn Shelf.issue(edit self, date: Date, units: Quantity) {
-  claim fails == (units > unexpired_units(old @lots, date))
+  claim fails == (units > good_on(old @lots, epoch_day(date)))
+  claim if fails { @lots == old @lots }
   claim if succeeds {
     every day: Int {
       good_on(@lots, day) == after_issue(old @lots, epoch_day(date), units, day)
@@ -138,6 +148,8 @@ pub const before_any_date = -1_000_000
 const after_any_date = 3_000_000
 
 pub spec fn last_good_day(expiry: Expiry) -> Int {
+  claim before_any_date < result <= after_any_date
+
   match expiry {
     :never_expires => after_any_date
     :last_day(last) => epoch_day(last)
@@ -151,6 +163,10 @@ pub spec fn if_good(expiry: Expiry, day: Int, units: Int) -> Int {
 // The units that won't have expired by this day.
 pub spec fn good_on(lots: [Lot], day: Int) -> Int {
   lots.sum(lot => if_good(lot.expiry, day, lot.units))
+}
+
+pub spec fn in_lot(lots: [Lot], expiry: Expiry) -> Int {
+  good_on(lots, last_good_day(expiry)) - good_on(lots, last_good_day(expiry) + 1)
 }
 
 // What's still good on `day`, once units have been issued `today`. They come out of what's good

@@ -1,0 +1,54 @@
+// What a stock card's rows mean, for claims to compare the code with. None of this runs, and it
+// shares nothing with the code that replays a card. Days count from 1970, as `epoch_day` does.
+import time { epoch_day }
+import ./card { Entry, OrderNumber }
+import ./shelf { Expiry, before_any_date, if_good, last_good_day }
+
+// ## The shelf
+
+// Of the units that these rows leave on the shelf, those that won't have expired by this day.
+pub spec fn left_good(rows: [Entry], day: Int) -> Int {
+  row = rows.last() else return 0
+  earlier = rows[..rows.size - 1]
+  had = left_good(earlier, day)
+  match row.event {
+    :received(expiry, _) | :donated(expiry) => had + if_good(expiry, day, row.quantity)
+    :issued(some(expiry)) | :discarded(expiry) => had - if_good(expiry, day, row.quantity)
+    :issued(none) => if day <= epoch_day(row.date) {
+      had - row.quantity
+    } else {
+      min(had, left_good(earlier, epoch_day(row.date)) - row.quantity)
+    }
+    :counted(expiry) => {
+      last = last_good_day(expiry)
+      in_lot = left_good(earlier, last) - left_good(earlier, last + 1)
+      had + if_good(expiry, day, row.quantity - in_lot)
+    }
+    :missing(_) => had
+  }
+}
+
+// All that these rows leave on the shelf, expired or not.
+pub spec fn left_on_hand(rows: [Entry]) -> Int { left_good(rows, before_any_date) }
+
+// Whether the earlier rows leave all that this one takes.
+pub spec fn can_take(earlier: [Entry], row: Entry) -> Bool {
+  match row.event {
+    :issued(some(expiry)) | :discarded(expiry) => {
+      last = last_good_day(expiry)
+      row.quantity <= left_good(earlier, last) - left_good(earlier, last + 1)
+    }
+    :issued(none) => row.quantity <= left_good(earlier, epoch_day(row.date))
+    :received(_, _) | :donated(_) | :counted(_) | :missing(_) => true
+  }
+}
+
+// ## Deliveries
+
+// The units of an order that have arrived or been given up as missing, in any number of rows.
+pub spec fn settled_units(rows: [Entry], order: OrderNumber) -> Int {
+  rows.sum(row => match row.event {
+    :received(_, number) | :missing(number) if number == order => row.quantity
+    else => 0
+  })
+}
