@@ -56,9 +56,15 @@ fn Row.event(self, line: Int) -> Event {
   }
 }
 
+pub spec fn is_by_date(entries: [Entry]) -> Bool {
+  every i in 1..entries.size { entries[i - 1].date <= entries[i].date }
+}
+
 // Returns the entries by date, so a forgotten one can be added at the end of the card. Those of one
 // day stay in the order they were written.
 pub fn parse(text: Str) -> List<Entry> {
+  claim if succeeds { is_by_date(result) }
+
   var reader = csv.named_reader(text, ','), entries = List<Entry>()
 
   // An emptied file would otherwise be reported to the depot as an empty shelf.

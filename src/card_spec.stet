@@ -43,7 +43,19 @@ pub spec fn can_take(earlier: [Entry], row: Entry) -> Bool {
   }
 }
 
-// ## Deliveries
+// ## What came and went
+
+pub spec fn received_in(rows: [Entry]) -> Int {
+  rows.sum(row => if row.event is :received(_, _) | :donated(_) { row.quantity } else { 0 })
+}
+
+pub spec fn issued_in(rows: [Entry]) -> Int {
+  rows.sum(row => if row.event is :issued(_) { row.quantity } else { 0 })
+}
+
+pub spec fn discarded_in(rows: [Entry]) -> Int {
+  rows.sum(row => if row.event is :discarded(_) { row.quantity } else { 0 })
+}
 
 // The units of an order that have arrived or been given up as missing, in any number of rows.
 pub spec fn settled_units(rows: [Entry], order: OrderNumber) -> Int {
@@ -52,3 +64,15 @@ pub spec fn settled_units(rows: [Entry], order: OrderNumber) -> Int {
     else => 0
   })
 }
+
+// ## The card over time
+
+pub spec fn rows_through(card: [Entry], day: Int) -> [Entry] {
+  card.filter(row => epoch_day(row.date) <= day)
+}
+
+// What's on the shelf at the end of a day, expired or not.
+pub spec fn on_hand_at(card: [Entry], day: Int) -> Int { left_on_hand(rows_through(card, day)) }
+
+// What's on the shelf at the end of a day, and hasn't expired.
+pub spec fn available_at(card: [Entry], day: Int) -> Int { left_good(rows_through(card, day), day) }

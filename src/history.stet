@@ -2,9 +2,12 @@
 part proofs/history
 
 import time { Date, epoch_day }
-import ./card { Entry, Mistake, OrderNumber }
-import ./card_spec { can_take, left_good, left_on_hand, settled_units }
-import ./shelf { Lot, NotEnough, Shelf, after_issue, good_on, if_good, in_lot }
+import ./card { Entry, Mistake, OrderNumber, is_by_date }
+import ./card_spec {
+  available_at, can_take, discarded_in, issued_in, left_good, left_on_hand, received_in,
+  rows_through, settled_units,
+}
+import ./shelf { Lot, NotEnough, Shelf, after_issue, before_any_date, good_on, if_good, in_lot }
 
 // Running totals since the card began, so any period's figures are the difference of two of these.
 pub data Totals {
@@ -20,6 +23,18 @@ pub fn Totals.on_hand(self) -> Int { @received - @issued - @discarded + @adjuste
 // The end of one day.
 pub data Day { totals: Totals = Totals {}, available: Int = 0 }
 
+pub spec fn are_totals_of(totals: Totals, rows: [Entry]) -> Bool {
+  totals.received == received_in(rows)
+    and totals.issued == issued_in(rows)
+    and totals.discarded == discarded_in(rows)
+    and totals.received - totals.issued - totals.discarded + totals.adjusted == left_on_hand(rows)
+}
+
+pub spec fn is_end_of(record: Day, card: [Entry], day: Int) -> Bool {
+  record.available == available_at(card, day)
+    and are_totals_of(record.totals, rows_through(card, day))
+}
+
 pub type History {
   pub readonly today: Date,
   // Every day from the card's first entry to yesterday. Today isn't over, so it's left out.
@@ -34,16 +49,25 @@ pub type History {
   pub readonly card: ProofOnly<List<Entry>> = proof_only([]),
 }
   claim every day: Int { good_on(@shelf.lots, day) == left_good(@card, day) }
-  claim @totals.received - @totals.issued - @totals.discarded + @totals.adjusted
-    == left_on_hand(@card)
+  claim are_totals_of(@totals, @card)
   claim every order: OrderNumber { (@settled.get(order) else 0) == settled_units(@card, order) }
 
+  // No row is outside the days that were recorded, and each day ends as the card says.
+  claim every row in @card {
+    epoch_day(@today) - @days.size <= epoch_day(row.date) <= epoch_day(@today)
+  }
+  claim every at, record in @days {
+    is_end_of(record, @card, epoch_day(@today) - @days.size + at)
+  }
+
 fn History.apply(edit self, entry: Entry) {
+  proved require entry.date == @today
   claim succeeds == can_take(old @card, entry)
   claim if succeeds { @card == old @card + [entry] }
   claim @today == old @today
 
   proof one_more_row(@shelf.lots, @card, entry)
+  proof earlier_days_stand(@card, entry)
   units = entry.quantity
   match entry.event {
     :received(expiry, order) => {
@@ -75,12 +99,23 @@ fn History.apply(edit self, entry: Entry) {
     }
   }
 
+  prove every day: Int {
+    good_on(@shelf.lots, day) == good_after(old @shelf.lots, entry, day)
+  }
+
+  prove left_on_hand(@card + [entry]) == good_after(old @shelf.lots, entry, before_any_date)
+  prove left_on_hand(@card) == good_on(old @shelf.lots, before_any_date)
+  prove before_any_date < epoch_day(entry.date)
   @card = proof_only(@card + [entry])
 }
 
 // The day on which the last unit was issued still counts as a day in stock.
-fn History.end_day(edit self, date: Date) {
-  available = @shelf.available(date)
+fn History.end_day(edit self, tomorrow: Date) {
+  proved require epoch_day(tomorrow) == epoch_day(@today) + 1
+  claim @today == tomorrow and @card == old @card
+
+  proof all_rows_count(@card, epoch_day(@today))
+  available = @shelf.available(@today)
   issued = @totals.issued - (@days.last()?.totals.issued else 0)
   if available == 0 and issued == 0 {
     @totals.empty_days += 1
@@ -89,20 +124,31 @@ fn History.end_day(edit self, date: Date) {
   }
 
   @days.push(Day { totals: @totals, available })
+  @today = tomorrow
 }
 
-// The entries have to be in order of date, as `card.parse` returns them.
+fn History.advance_to(edit self, date: Date) {
+  proved require @today <= date
+  claim @today == date and @card == old @card
+
+  for day in @today.day_number()..date.day_number() {
+    invariant epoch_day(@today) == day and @card == old @card
+
+    @end_day(Date.from_day_number(day + 1))
+  }
+}
+
 pub fn replay(entries: [Entry], today: Date) -> History {
+  proved require is_by_date(entries)
   claim if succeeds { result.card == entries and result.today == today }
   claim succeeds
     == every at, entry in entries { entry.date <= today and can_take(entries[..at], entry) }
 
-  var history = History { today }
-  first = entries.first() else return history
-
-  var open_day = first.date.day_number()
+  var history = History { today: entries.first()?.date else today }
   for at, entry in entries {
-    invariant history.card == entries[..at] and history.today == today
+    invariant history.card == entries[..at]
+    invariant at == 0 or history.today == entries[at - 1].date
+    invariant at > 0 or history.today == (entries.first()?.date else today)
     invariant every i in 0..at {
       entries[i].date <= today and can_take(entries[..i], entries[i])
     }
@@ -111,21 +157,21 @@ pub fn replay(entries: [Entry], today: Date) -> History {
       fail Mistake { line: entry.line, message: "{entry.date} is after today, {today}" }
     }
 
-    for day in open_day..entry.date.day_number() { history.end_day(Date.from_day_number(day)) }
-    open_day = entry.date.day_number()
+    history.advance_to(entry.date)
     history.apply(entry) catch NotEnough { held } {
       message = "{entry.quantity} can't be taken on {entry.date}, when the card has {held} to take"
       fail Mistake { line: entry.line, message }
     }
   }
 
-  for day in open_day..today.day_number() { history.end_day(Date.from_day_number(day)) }
+  history.advance_to(today)
   history
 }
 
 // Before a card began, the item had no stock.
 pub fn History.end_of(self, date: Date) -> Day {
   require date < @today
+  claim is_end_of(result, @card, epoch_day(date))
 
   days_ago = time.days_between(date, @today)
   if days_ago > @days.size { Day {} } else { @days[@days.size - days_ago] }

@@ -22,3 +22,14 @@ spec fn good_after(lots: [Lot], row: Entry, day: Int) -> Int {
     :missing(_) => had
   }
 }
+
+proof fn earlier_days_stand(card: [Entry], row: Entry) {
+  claim every day: Int {
+    day >= epoch_day(row.date) or rows_through(card + [row], day) == rows_through(card, day)
+  }
+}
+
+proof fn all_rows_count(card: [Entry], day: Int) {
+  require every row in card { epoch_day(row.date) <= day }
+  claim rows_through(card, day) == card
+}
