@@ -1,5 +1,7 @@
 // What a stock card's rows mean, for claims to compare the code with. None of this runs, and it
 // shares nothing with the code that replays a card. Days count from 1970, as `epoch_day` does.
+part proofs/card_spec
+
 import time { epoch_day }
 import ./card { Entry, OrderNumber }
 import ./shelf { Expiry, before_any_date, if_good, last_good_day }
@@ -69,6 +71,10 @@ pub spec fn settled_units(rows: [Entry], order: OrderNumber) -> Int {
 
 pub spec fn rows_through(card: [Entry], day: Int) -> [Entry] {
   card.filter(row => epoch_day(row.date) <= day)
+}
+
+pub spec fn rows_between(card: [Entry], first: Int, last: Int) -> [Entry] {
+  card.filter(row => first <= epoch_day(row.date) <= last)
 }
 
 // What's on the shelf at the end of a day, expired or not.

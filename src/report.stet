@@ -1,6 +1,11 @@
 // A month's stock report, which carries on from the one that the depot already has.
 import json { Json }
-import time { Date, YearMonth }
+import time { Date, YearMonth, epoch_day }
+import ./card { Entry }
+import ./card_spec {
+  available_at, discarded_in, issued_in, on_hand_at, period_is_a_difference, received_in,
+  rows_between,
+}
 import ./history { History, Totals }
 import ./items { Stock }
 
@@ -35,6 +40,30 @@ pub spec fn adds_up(line: Line) -> Bool {
     == line.closing
 }
 
+// The line's counts are the shelf's at each end of the month, and its movements are that month's
+// rows. With `adds_up`, that leaves `adjusted` only one value too.
+pub spec fn agrees_with(line: Line, card: [Entry], month: YearMonth) -> Bool {
+  first = epoch_day(month.first_day())
+  last = epoch_day(month.last_day())
+  rows = rows_between(card, first, last)
+  line.closing == on_hand_at(card, last)
+    and line.available == available_at(card, last)
+    and line.opening + line.corrected == on_hand_at(card, first - 1)
+    and line.received == received_in(rows)
+    and line.issued == issued_in(rows)
+    and line.discarded == discarded_in(rows)
+}
+
+// Every item has a line, and every line agrees with its own item's card.
+pub spec fn is_true_of(report: Report, stocks: [Stock]) -> Bool {
+  (every stock in stocks { report.items.has(stock.item.code) })
+    and (every code, line in report.items {
+      any stock in stocks {
+        stock.item.code == code and agrees_with(line, stock.history.card, report.month)
+      }
+    })
+}
+
 // The oldest month that has ended and hasn't been reported.
 pub fn month_due(previous: Report?, first_month: YearMonth, today: Date) -> YearMonth? {
   month = if previous is some(report) { try report.month.plus_months(1) } else { first_month }
@@ -44,8 +73,14 @@ pub fn month_due(previous: Report?, first_month: YearMonth, today: Date) -> Year
 // `opening` is none in the clinic's very first report, which opens with what the card says.
 fn line_for(history: History, month: YearMonth, opening: Size?) -> Line {
   claim adds_up(result)
-  claim if opening is some(count) { result.opening == count }
+  claim if opening is some(count) { result.opening == count } else { result.corrected == 0 }
+  claim agrees_with(result, history.card, month)
 
+  proof period_is_a_difference(
+    history.card,
+    epoch_day(month.first_day()),
+    epoch_day(month.last_day()),
+  )
   eve = month.first_day().plus_days(-1)
   start = if eve is some(date) { history.end_of(date).totals } else { Totals {} }
   end = history.end_of(month.last_day())
@@ -71,9 +106,11 @@ pub fn next(stocks: [Stock], previous: Report?, first_month: YearMonth, today: D
       and if previous is some(earlier) {
         follows(earlier, report)
       } else {
-        report.month == first_month
+        report.month == first_month and every _, line in report.items { line.corrected == 0 }
       }
   }
+
+  claim if succeeds and result is some(report) { is_true_of(report, stocks) }
 
   month = try month_due(previous, first_month, today)
   var lines = Map<Text, Line>()

@@ -7,7 +7,7 @@ import ./failure
 import ./items { Stock }
 import ./ledger { Ledger }
 import ./orders { Order }
-import ./report { DroppedItem, Report, adds_up, follows }
+import ./report { DroppedItem, Report, adds_up, follows, is_true_of }
 import ./request
 import ./summary
 
@@ -31,6 +31,10 @@ fn file_reports(
 ) {
   claim before Depot.file_report(_, sent) {
     every _, line in sent.items { adds_up(line) }
+  }
+
+  claim before Depot.file_report(_, sent) {
+    is_true_of(sent, stocks) and sent.month.last_day() < today
   }
 
   // Each report that's sent carries on from the one that the depot last said it holds.
