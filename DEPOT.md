@@ -31,7 +31,8 @@ Counts are in single units, and
 - `corrected` is the effect of changes to the card that are dated in months already reported.
 - `received` includes gifts, and `adjusted` is what stock counts added or took away.
 - `available` is `closing` less what had expired by the month's last day.
-- `empty_days` is the days on which nothing was issued and nothing was available.
+- `empty_days` is the days on which nothing was issued and nothing was available. Days before the
+  card's first row aren't counted.
 
 ## PUT /orders/1
 

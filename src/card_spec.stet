@@ -82,3 +82,34 @@ pub spec fn on_hand_at(card: [Entry], day: Int) -> Int { left_on_hand(rows_throu
 
 // What's on the shelf at the end of a day, and hasn't expired.
 pub spec fn available_at(card: [Entry], day: Int) -> Int { left_good(rows_through(card, day), day) }
+
+// ## Days in stock
+
+pub spec fn issued_on(card: [Entry], day: Int) -> Int { issued_in(rows_between(card, day, day)) }
+
+// The day on which the last unit was issued still counts.
+pub spec fn is_in_stock(card: [Entry], day: Int) -> Bool {
+  available_at(card, day) > 0 or issued_on(card, day) > 0
+}
+
+// The days before a card began aren't known to have been empty.
+pub spec fn is_empty_day(card: [Entry], day: Int) -> Bool {
+  rows_through(card, day).size > 0 and not is_in_stock(card, day)
+}
+
+pub spec fn empty_days_between(card: [Entry], first: Int, last: Int) -> Int {
+  opaque
+  range_list(first, last + 1).count(day => is_empty_day(card, day))
+}
+
+pub spec fn empty_days_through(card: [Entry], day: Int) -> Int {
+  empty_days_between(card, before_any_date, day)
+}
+
+// What was issued on each day in stock before today, oldest first.
+pub spec fn daily_use(card: [Entry], today: Int) -> [Int] {
+  opaque
+  range_list(before_any_date, today)
+    .filter(day => is_in_stock(card, day))
+    .map(day => issued_on(card, day))
+}

@@ -4,8 +4,9 @@ part proofs/history
 import time { Date, epoch_day }
 import ./card { Entry, Mistake, OrderNumber, is_by_date }
 import ./card_spec {
-  available_at, can_take, discarded_in, issued_in, left_good, left_on_hand, received_in,
-  rows_through, settled_units,
+  available_at, before_the_card, can_take, daily_use, empty_days_through, is_empty_day, is_in_stock,
+  issued_on, one_more_day, period_is_a_difference, same_day, same_empty_days, same_use,
+  discarded_in, issued_in, left_good, left_on_hand, received_in, rows_through, settled_units,
 }
 import ./shelf { Lot, NotEnough, Shelf, after_issue, before_any_date, good_on, if_good, in_lot }
 
@@ -33,6 +34,7 @@ pub spec fn are_totals_of(totals: Totals, rows: [Entry]) -> Bool {
 pub spec fn is_end_of(record: Day, card: [Entry], day: Int) -> Bool {
   record.available == available_at(card, day)
     and are_totals_of(record.totals, rows_through(card, day))
+    and record.totals.empty_days == empty_days_through(card, day)
 }
 
 pub type History {
@@ -52,6 +54,9 @@ pub type History {
   claim are_totals_of(@totals, @card)
   claim every order: OrderNumber { (@settled.get(order) else 0) == settled_units(@card, order) }
 
+  claim @totals.empty_days == empty_days_through(@card, epoch_day(@today) - 1)
+  claim @issued_while_stocked == daily_use(@card, epoch_day(@today))
+
   // No row is outside the days that were recorded, and each day ends as the card says.
   claim every row in @card {
     epoch_day(@today) - @days.size <= epoch_day(row.date) <= epoch_day(@today)
@@ -67,7 +72,7 @@ fn History.apply(edit self, entry: Entry) {
   claim @today == old @today
 
   proof one_more_row(@shelf.lots, @card, entry)
-  proof earlier_days_stand(@card, entry)
+  proof records_stand(@days, @card, entry)
   units = entry.quantity
   match entry.event {
     :received(expiry, order) => {
@@ -111,12 +116,18 @@ fn History.apply(edit self, entry: Entry) {
 
 // The day on which the last unit was issued still counts as a day in stock.
 fn History.end_day(edit self, tomorrow: Date) {
-  proved require epoch_day(tomorrow) == epoch_day(@today) + 1
+  proved require epoch_day(tomorrow) == epoch_day(@today) + 1 and @card.size > 0
   claim @today == tomorrow and @card == old @card
 
+  proof time.epoch_day_round_trip(@today)
   proof all_rows_count(@card, epoch_day(@today))
+  proof one_more_day(@card, epoch_day(@today))
+  proof period_is_a_difference(@card, epoch_day(@today), epoch_day(@today))
+  prove good_on(@shelf.lots, epoch_day(@today)) == left_good(@card, epoch_day(@today))
   available = @shelf.available(@today)
   issued = @totals.issued - (@days.last()?.totals.issued else 0)
+  prove issued == issued_on(@card, epoch_day(@today)) and issued >= 0
+  prove available == available_at(@card, epoch_day(@today)) and available >= 0
   if available == 0 and issued == 0 {
     @totals.empty_days += 1
   } else {
@@ -128,7 +139,7 @@ fn History.end_day(edit self, tomorrow: Date) {
 }
 
 fn History.advance_to(edit self, date: Date) {
-  proved require @today <= date
+  proved require @today == date or (@today < date and @card.size > 0)
   claim @today == date and @card == old @card
 
   for day in @today.day_number()..date.day_number() {
@@ -144,6 +155,7 @@ pub fn replay(entries: [Entry], today: Date) -> History {
   claim succeeds
     == every at, entry in entries { entry.date <= today and can_take(entries[..at], entry) }
 
+  proof before_the_card([], epoch_day(entries.first()?.date else today) - 1)
   var history = History { today: entries.first()?.date else today }
   for at, entry in entries {
     invariant history.card == entries[..at]
@@ -174,5 +186,9 @@ pub fn History.end_of(self, date: Date) -> Day {
   claim is_end_of(result, @card, epoch_day(date))
 
   days_ago = time.days_between(date, @today)
+  prove if days_ago > @days.size { is_end_of(Day {}, @card, epoch_day(date)) } by {
+    before_the_card(@card, epoch_day(date))
+  }
+
   if days_ago > @days.size { Day {} } else { @days[@days.size - days_ago] }
 }

@@ -3,10 +3,10 @@ import json { Json }
 import time { Date, YearMonth, epoch_day }
 import ./card { Entry }
 import ./card_spec {
-  available_at, discarded_in, issued_in, on_hand_at, period_is_a_difference, received_in,
-  rows_between,
+  available_at, before_the_card, discarded_in, empty_days_through, rows_through, empty_days_between,
+  issued_in, on_hand_at, period_is_a_difference, received_in, rows_between,
 }
-import ./history { History, Totals }
+import ./history { History, Totals, are_totals_of }
 import ./items { Stock }
 
 pub data Line is Json {
@@ -52,6 +52,7 @@ pub spec fn agrees_with(line: Line, card: [Entry], month: YearMonth) -> Bool {
     and line.received == received_in(rows)
     and line.issued == issued_in(rows)
     and line.discarded == discarded_in(rows)
+    and line.empty_days == empty_days_between(card, first, last)
 }
 
 // Every item has a line, and every line agrees with its own item's card.
@@ -83,6 +84,17 @@ fn line_for(history: History, month: YearMonth, opening: Size?) -> Line {
   )
   eve = month.first_day().plus_days(-1)
   start = if eve is some(date) { history.end_of(date).totals } else { Totals {} }
+  prove if eve is none { epoch_day(month.first_day()) == -719_528 } by {
+    time.epoch_day_round_trip(month.first_day())
+  }
+
+  prove if eve is some(date) { epoch_day(date) == epoch_day(month.first_day()) - 1 }
+  prove are_totals_of(start, rows_through(history.card, epoch_day(month.first_day()) - 1))
+      and start.empty_days
+        == empty_days_through(history.card, epoch_day(month.first_day()) - 1) by {
+    if eve is none { before_the_card(history.card, -719_529) }
+  }
+
   end = history.end_of(month.last_day())
   opens_with = opening else start.on_hand()
   Line {

@@ -51,6 +51,11 @@ test "a report leaves out the movements and empty days of earlier months" {
   }
 }
 
+test "the days before a card began aren't reported as empty" {
+  stock = stock_on(today, "gloves", ["2026-11-21,counted,0,never,"])
+  expect after(none, [stock])?.items.get("gloves")?.empty_days == 10
+}
+
 test "a month is due from the day after it ends" {
   first = YearMonth { year: 2026, month: 11 }
   expect month_due(none, first, date("2026-11-30")) is none

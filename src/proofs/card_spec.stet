@@ -11,4 +11,77 @@ pub proof fn period_is_a_difference(card: [Entry], first: Int, last: Int) {
   claim received_in(during) == received_in(all) - received_in(before)
   claim issued_in(during) == issued_in(all) - issued_in(before)
   claim discarded_in(during) == discarded_in(all) - discarded_in(before)
+  claim if before_any_date <= first {
+    empty_days_between(card, first, last)
+      == empty_days_through(card, last) - empty_days_through(card, first - 1)
+  }
+}
+
+// Rows that are dated today or later don't change any earlier day.
+pub proof fn same_day(a: [Entry], b: [Entry], today: Int, day: Int) {
+  require rows_through(a, today - 1) == rows_through(b, today - 1), day < today
+  claim rows_through(a, day) == rows_through(b, day)
+  claim issued_on(a, day) == issued_on(b, day)
+  claim is_in_stock(a, day) == is_in_stock(b, day) and is_empty_day(a, day) == is_empty_day(b, day)
+
+  within_the_past(a, today, day)
+  within_the_past(b, today, day)
+}
+
+proof fn within_the_past(card: [Entry], today: Int, day: Int) {
+  require day < today
+  claim rows_through(card, day) == rows_through(rows_through(card, today - 1), day)
+  claim rows_between(card, day, day) == rows_between(rows_through(card, today - 1), day, day)
+}
+
+pub proof fn same_empty_days(a: [Entry], b: [Entry], today: Int, day: Int) {
+  require rows_through(a, today - 1) == rows_through(b, today - 1), day < today
+  claim empty_days_through(a, day) == empty_days_through(b, day)
+  decreases day + 1 - before_any_date
+
+  if day >= before_any_date {
+    same_empty_days(a, b, today, day - 1)
+    same_day(a, b, today, day)
+    one_more_day(a, day)
+    one_more_day(b, day)
+  }
+}
+
+pub proof fn same_use(a: [Entry], b: [Entry], today: Int, day: Int) {
+  require rows_through(a, today - 1) == rows_through(b, today - 1), day <= today
+  claim daily_use(a, day) == daily_use(b, day)
+  decreases day - before_any_date
+
+  if day > before_any_date {
+    same_use(a, b, today, day - 1)
+    same_day(a, b, today, day - 1)
+    one_more_day(a, day - 1)
+    one_more_day(b, day - 1)
+  }
+}
+
+pub proof fn one_more_day(card: [Entry], day: Int) {
+  require before_any_date <= day
+  claim empty_days_through(card, day)
+    == empty_days_through(card, day - 1) + Int(is_empty_day(card, day))
+  claim daily_use(card, day + 1)
+    == if is_in_stock(card, day) {
+      daily_use(card, day) + [issued_on(card, day)]
+    } else {
+      daily_use(card, day)
+    }
+}
+
+pub proof fn before_the_card(card: [Entry], day: Int) {
+  require every row in card { day < epoch_day(row.date) }
+  claim rows_through(card, day).size == 0
+  claim empty_days_through(card, day) == 0 and daily_use(card, day + 1).size == 0
+  decreases day + 1 - before_any_date
+
+  prove rows_between(card, day, day).size == 0
+
+  if day >= before_any_date {
+    before_the_card(card, day - 1)
+    one_more_day(card, day)
+  }
 }

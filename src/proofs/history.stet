@@ -23,13 +23,27 @@ spec fn good_after(lots: [Lot], row: Entry, day: Int) -> Int {
   }
 }
 
-proof fn earlier_days_stand(card: [Entry], row: Entry) {
-  claim every day: Int {
-    day >= epoch_day(row.date) or rows_through(card + [row], day) == rows_through(card, day)
-  }
-}
-
 proof fn all_rows_count(card: [Entry], day: Int) {
   require every row in card { epoch_day(row.date) <= day }
   claim rows_through(card, day) == card
+}
+
+// One of today's rows changes nothing that was recorded of earlier days.
+proof fn records_stand(days: [Day], card: [Entry], row: Entry) {
+  spec today = epoch_day(row.date)
+
+  require every at, record in days { is_end_of(record, card, today - days.size + at) }
+
+  claim every at, record in days { is_end_of(record, card + [row], today - days.size + at) } by {
+    same_day(card, card + [row], today, today - days.size + at)
+    same_empty_days(card, card + [row], today, today - days.size + at)
+  }
+
+  claim empty_days_through(card + [row], today - 1) == empty_days_through(card, today - 1) by {
+    same_empty_days(card, card + [row], today, today - 1)
+  }
+
+  claim daily_use(card + [row], today) == daily_use(card, today) by {
+    same_use(card, card + [row], today, today)
+  }
 }
