@@ -1,5 +1,7 @@
 // Estimates how fast an item is used, and how far the stock on its shelf will go.
 import time { Date, epoch_day }
+import ./card { Entry }
+import ./card_spec { daily_use }
 import ./history { History }
 import ./shelf { Lot, Shelf, good_on, last_good_day, unexpired_units }
 
@@ -14,6 +16,8 @@ const outlook_months = 12
 // Averages the latest days in stock, however long ago they were, so an item that has been out for
 // months is still known to be needed.
 pub fn monthly_use(history: History) -> Size {
+  claim result == estimate(history.card, epoch_day(history.today))
+
   sample = history.issued_while_stocked.last_items(sample_days)
   (sample.sum() * days_in_month).ceil_div(max(sample.size, fewest_sample_days))
 }
@@ -108,7 +112,14 @@ pub fn days_left(shelf: Shelf, today: Date, monthly_use: Size) -> Int? {
   if days < outlook_months * days_in_month { days } else { none }
 }
 
-// ## How long stock lasts, in the words of the claims
+// ## Use, and how long stock lasts, in the words of the claims
+
+// Thirty days at the rate of the latest 90 in stock, rounded up. Fewer than 7 count as 7.
+pub spec fn estimate(card: [Entry], today: Int) -> Int {
+  all = daily_use(card, today)
+  latest = all[max(all.size - 90, 0)..]
+  (latest.sum() * 30).ceil_div(max(latest.size, 7))
+}
 
 // Whether the lots, with `extra` units that keep, meet every day's use for so many days from today.
 // On each of those days, what's still good has to be enough for all the days that are left.

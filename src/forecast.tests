@@ -6,6 +6,25 @@ test "days with an empty shelf are left out of the average" {
   expect monthly_use(history_on(each("2026-01-11", "2026-02-01", "2027-06-01"), rows)) == 300
 }
 
+test "a spell with an empty shelf, or only expired stock, doesn't change the estimate" (gap: u16) {
+  // Ten days at 10 a day, then the gap, and then ten days at 20 a day.
+  restocked = date("2026-01-11").day_number() + gap
+  rows = [
+    "2026-01-01,donated,150,2026-01-10,",
+    "2026-01-10,issued,100,,",
+    "{Date.from_day_number(restocked)},donated,200,never,",
+    "{Date.from_day_number(restocked + 9)},issued,200,,",
+  ]
+  today = "{Date.from_day_number(restocked + 10)}"
+  expect monthly_use(history_on(today, rows.map(row => row[..]))) == 450
+}
+
+test "a day on which only expired stock was issued counts as a day in stock" {
+  rows = ["2026-01-01,donated,71,2026-01-07,", "2026-01-07,issued,70,,"]
+  expect monthly_use(history_on("2026-02-01", rows)) == 300
+  expect monthly_use(history_on("2026-02-01", rows + ["2026-01-20,issued,1,2026-01-07,"])) == 267
+}
+
 test "only the latest 90 days in stock are averaged" {
   rows = ["2026-01-01,donated,1000,never,", "2026-01-01,issued,600,,", "2026-01-02,issued,91,,"]
   expect monthly_use(history_on("2026-04-01", rows)) == 231

@@ -1,6 +1,8 @@
 // Decides what to ask the depot for today.
+import time { epoch_day }
+import ./card_spec { empty_days_add_no_use, is_in_stock, rows_through }
 import ./failure
-import ./forecast { lasts }
+import ./forecast { estimate, lasts }
 import ./items { PackSize, Stock }
 import ./orders { Line, Order, Packs, owed }
 import ./shelf { unexpired_units }
@@ -26,16 +28,18 @@ fn shortfall(stock: Stock) -> Int {
   )
 }
 
-spec fn target(stock: Stock) -> Int {
-  max(3 * forecast.monthly_use(stock.history), stock.item.minimum else 0)
+spec fn estimated_use(stock: Stock) -> Int {
+  estimate(stock.history.card, epoch_day(stock.history.today))
 }
+
+spec fn target(stock: Stock) -> Int { max(3 * estimated_use(stock), stock.item.minimum else 0) }
 
 // With `extra` more units, the item is at its minimum and wouldn't run out for 90 days.
 pub spec fn is_enough(stock: Stock, extra: Int) -> Bool {
   lots = stock.history.shelf.lots
   today = stock.history.today
   unexpired_units(lots, today) + extra >= (stock.item.minimum else 0)
-    and lasts(lots, extra, today, forecast.monthly_use(stock.history), 90)
+    and lasts(lots, extra, today, estimated_use(stock), 90)
 }
 
 fn packs_needed(stock: Stock, placed: [Order]) -> Int {
@@ -106,4 +110,23 @@ pub proof fn nothing_is_requested_twice(
     and line.requested == packs_needed(stock, placed)
     and (line.approved is none or line.approved == line.requested)
   claim packs_needed(stock, more) == 0
+}
+
+// However long an item has been out, and whatever was written on its card meanwhile, it looks no
+// less needed than it did when that began.
+pub proof fn empty_days_never_lower_the_need(then: Stock, now: Stock) {
+  spec first_empty_day = epoch_day(then.history.today)
+  spec today = epoch_day(now.history.today)
+
+  require now.item.minimum == then.item.minimum and first_empty_day <= today
+  require rows_through(now.history.card, first_empty_day - 1)
+    == rows_through(then.history.card, first_empty_day - 1)
+  require every day in first_empty_day..today { not is_in_stock(now.history.card, day) }
+
+  claim estimated_use(now) == estimated_use(then)
+  claim if shortfall(then) returns before and shortfall(now) returns after {
+    unexpired_units(now.history.shelf.lots, now.history.today) > 0 or after >= before
+  }
+
+  empty_days_add_no_use(then.history.card, first_empty_day, now.history.card, today)
 }

@@ -85,3 +85,18 @@ pub proof fn before_the_card(card: [Entry], day: Int) {
     one_more_day(card, day)
   }
 }
+
+pub proof fn empty_days_add_no_use(a: [Entry], first: Int, b: [Entry], today: Int) {
+  require before_any_date <= first <= today
+  require rows_through(a, first - 1) == rows_through(b, first - 1)
+  require every day in first..today { not is_in_stock(b, day) }
+  claim daily_use(a, first) == daily_use(b, today)
+  decreases today - first
+
+  if today == first {
+    same_use(a, b, first, first)
+  } else {
+    empty_days_add_no_use(a, first, b, today - 1)
+    one_more_day(b, today - 1)
+  }
+}
