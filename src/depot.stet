@@ -56,6 +56,8 @@ pub fn Depot.account(self) -> Account {
 // Returns the report that the depot holds for that month. It's an earlier one if that got there
 // first.
 pub fn Depot.file_report(self, report: Report) -> Report {
+  claim if succeeds { result.month == report.month }
+
   task = "file the report for {report.month}"
   body = json.encode(report)
   put = web.Request { method: "PUT", body: :json(body) }

@@ -65,8 +65,27 @@ pub spec fn is_true_of(report: Report, stocks: [Stock]) -> Bool {
     })
 }
 
+// Whether every month that ended before today has been reported.
+pub spec fn is_up_to_date(latest: Report?, first_month: YearMonth, today: Date) -> Bool {
+  unreported = if latest is some(report) {
+    report.month.year * 12 + report.month.month + 1
+  } else {
+    first_month.year * 12 + first_month.month
+  }
+
+  unreported >= today.year * 12 + today.month
+}
+
+spec fn drops_stock(previous: Report?, stocks: [Stock]) -> Bool {
+  previous is some(report) and any code, line in report.items {
+    line.closing > 0 and not any stock in stocks { stock.item.code == code }
+  }
+}
+
 // The oldest month that has ended and hasn't been reported.
 pub fn month_due(previous: Report?, first_month: YearMonth, today: Date) -> YearMonth? {
+  claim (result is none) == is_up_to_date(previous, first_month, today)
+
   month = if previous is some(report) { try report.month.plus_months(1) } else { first_month }
   if month.last_day() < today { month } else { none }
 }
@@ -123,6 +142,13 @@ pub fn next(stocks: [Stock], previous: Report?, first_month: YearMonth, today: D
   }
 
   claim if succeeds and result is some(report) { is_true_of(report, stocks) }
+
+  // A month that's due gets its report, unless an item with stock has left the list.
+  claim if succeeds {
+    (result is none) == is_up_to_date(previous, first_month, today)
+  }
+
+  claim if fails { drops_stock(previous, stocks) }
 
   month = try month_due(previous, first_month, today)
   var lines = Map<Text, Line>()

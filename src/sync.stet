@@ -7,7 +7,7 @@ import ./failure
 import ./items { Stock }
 import ./ledger { Ledger }
 import ./orders { Order }
-import ./report { DroppedItem, Report, adds_up, follows, is_true_of }
+import ./report { DroppedItem, Report, adds_up, follows, is_true_of, is_up_to_date }
 import ./request
 import ./summary
 
@@ -43,6 +43,15 @@ fn file_reports(
       last Depot.file_report returned held and follows(held, sent)
     } else {
       if old latest is some(held) { follows(held, sent) } else { sent.month == first_month }
+    }
+  }
+
+  // It doesn't succeed until the depot has said that it holds the last month that's over.
+  claim if succeeds {
+    if Depot.file_report called {
+      last Depot.file_report returned held and is_up_to_date(held, first_month, today)
+    } else {
+      is_up_to_date(old latest, first_month, today)
     }
   }
 
@@ -139,9 +148,18 @@ fn place_order(depot: Depot, stocks: [Stock], today: Date, edit book: Ledger) {
 pub fn run(stocks: [Stock], today: Date) -> Ledger {
   // Both steps start from what the depot has just said, and never from an older copy of it.
   claim file_reports.calls.size <= 1 and place_order.calls.size <= 1
-  claim before file_reports(_, _, _, _, latest) {
-    last Depot.account returned given and identical(latest, given.last_report)
+  claim before file_reports(_, reported, first_month, until, latest) {
+    last Depot.account returned given
+      and identical(latest, given.last_report)
+      and first_month == given.first_month
+      and until == min(today, given.today)
+      and -1 <= time.days_between(today, given.today) <= 1
+      and identical(reported, stocks)
   }
+
+  // Every report goes in before the order does.
+  claim if succeeds { file_reports returned _ }
+  claim before place_order(_, _, _, _) { file_reports returned _ }
 
   claim before place_order(_, _, _, known) {
     last Depot.account returned given and identical(known.orders, given.orders)
