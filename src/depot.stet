@@ -72,6 +72,8 @@ pub fn Depot.file_report(self, report: Report) -> Report {
 // Returns the order that the depot holds under that number. It's an earlier one if that got there
 // first, which is what makes it safe to replace an order whose reply was lost.
 pub fn Depot.place_order(self, order: Order) -> Order {
+  claim if succeeds { result.number == order.number }
+
   task = "place order {order.number}"
   body = json.encode(order)
   put = web.Request { method: "PUT", body: :json(body) }

@@ -28,6 +28,12 @@ pub Ledger is Json { is_saved = true }
 
 // Every order that the depot has, or may have.
 pub fn Ledger.placed(self) -> List<Order> {
+  claim if @unconfirmed is some(order) {
+    identical(result, @orders + [order])
+  } else {
+    identical(result, @orders)
+  }
+
   if @unconfirmed is some(order) { @orders + [order] } else { @orders }
 }
 
@@ -46,6 +52,10 @@ pub fn Ledger.requeue_unconfirmed(edit self) {
 pub fn Ledger.learn(edit self, take account: Account, today: Date) {
   claim if succeeds { identical(@orders, (old account).orders) }
   claim if succeeds { identical(@last_report, (old account).last_report) }
+  claim if succeeds { @unconfirmed is none }
+  claim succeeds == every known in old @orders {
+    any order in (old account).orders { order.number == known.number }
+  }
 
   for known in @orders {
     if not account.orders.any(order => order.number == known.number) {

@@ -34,6 +34,11 @@ fn local_date() -> Date {
 }
 
 fn queue_order(stocks: [Stock], today: Date) {
+  // It allows for an order whose reply was lost, as well as those that the depot is known to have.
+  claim before request.lines(_, placed) {
+    last ledger.load returned saved and identical(placed, saved.placed()[..])
+  }
+
   _lock = ledger.lock()
   var book = ledger.load()
   items = request.lines(stocks, book.placed())

@@ -75,6 +75,11 @@ fn file_reports(
 
 // The depot gets one order a month, and another only if the storekeeper queues it.
 fn is_order_due(book: Ledger, today: Date) -> Bool {
+  claim result
+    == (book.unsent.size > 0 or every order in book.orders {
+      order.date.year != today.year or order.date.month != today.month
+    })
+
   not book.unsent.is_empty()
     or not book.orders.any(order => order.date.year_month() == today.year_month())
 }
@@ -107,13 +112,34 @@ fn place_order(depot: Depot, stocks: [Stock], today: Date, edit book: Ledger) {
   // Only one order is sent. It allows for every order that the depot has, and is saved first.
   claim Depot.place_order.calls.size <= 1
   claim before Depot.place_order(_, sent) {
-    last request.lines(_, placed) returned items
+    last request.lines(counted, placed) returned items
+      and identical(counted, stocks)
       and identical(sent.items, items)
       and identical(placed, (old book).orders[..])
   }
 
   claim before Depot.place_order(_, sent) {
     last ledger.save(saved) returned _ and identical(saved.unconfirmed, some(sent))
+  }
+
+  claim before Depot.place_order(_, sent) {
+    sent.date == today and every order in (old book).orders { order.number < sent.number }
+  }
+
+  // It succeeds only by placing an order, or finding that nothing is needed.
+  claim if succeeds { book.unsent.size == 0 }
+  claim if succeeds and not Depot.place_order called {
+    last request.lines(counted, placed) returned items
+      and items.size == 0
+      and identical(counted, stocks)
+      and identical(placed, (old book).orders[..])
+  }
+
+  // What's recorded is the order that the depot holds, which may not be the one that was sent.
+  claim if succeeds and Depot.place_order called {
+    last Depot.place_order returned held
+      and identical(book.orders, (old book).orders + [held])
+      and book.unconfirmed is none
   }
 
   check_order_numbers(stocks, book)
@@ -161,9 +187,16 @@ pub fn run(stocks: [Stock], today: Date) -> Ledger {
   claim if succeeds { file_reports returned _ }
   claim before place_order(_, _, _, _) { file_reports returned _ }
 
-  claim before place_order(_, _, _, known) {
-    last Depot.account returned given and identical(known.orders, given.orders)
+  claim before place_order(_, counted, date, known) {
+    last Depot.account returned given
+      and identical(known.orders, given.orders)
+      and identical(counted, stocks)
+      and date == today
   }
+
+  // An order is worked out if one is due, and only then.
+  claim before place_order(_, _, _, known) { is_order_due(known, today) }
+  claim if succeeds { place_order returned _ or not is_order_due(result, today) }
 
   depot = depot.from_settings()
   _lock = ledger.lock()
