@@ -5,8 +5,8 @@ import time { Date, epoch_day }
 import ./card { Entry, Mistake, OrderNumber, is_by_date }
 import ./card_spec {
   available_at, before_the_card, can_take, daily_use, empty_days_through, is_empty_day, is_in_stock,
-  issued_on, one_more_day, period_is_a_difference, same_day, same_empty_days, same_use,
-  discarded_in, issued_in, left_good, left_on_hand, received_in, rows_through, settled_units,
+  issued_on, one_more_day, period_is_a_difference, same_empty_days, same_use, discarded_in,
+  issued_in, left_good, left_on_hand, received_in, rows_through, settled_units,
 }
 import ./shelf { Lot, NotEnough, Shelf, after_issue, before_any_date, good_on, if_good, in_lot }
 
@@ -123,7 +123,6 @@ fn History.end_day(edit self, tomorrow: Date) {
   proof all_rows_count(@card, epoch_day(@today))
   proof one_more_day(@card, epoch_day(@today))
   proof period_is_a_difference(@card, epoch_day(@today), epoch_day(@today))
-  prove good_on(@shelf.lots, epoch_day(@today)) == left_good(@card, epoch_day(@today))
   available = @shelf.available(@today)
   issued = @totals.issued - (@days.last()?.totals.issued else 0)
   prove issued == issued_on(@card, epoch_day(@today)) and issued >= 0
@@ -160,7 +159,6 @@ pub fn replay(entries: [Entry], today: Date) -> History {
   for at, entry in entries {
     invariant history.card == entries[..at]
     invariant at == 0 or history.today == entries[at - 1].date
-    invariant at > 0 or history.today == (entries.first()?.date else today)
     invariant every i in 0..at {
       entries[i].date <= today and can_take(entries[..i], entries[i])
     }

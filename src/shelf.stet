@@ -117,14 +117,13 @@ pub fn Shelf.issue(edit self, date: Date, units: Quantity) {
   var left: Int = units
   spec today = epoch_day(date)
   for at, edit lot in @lots {
-    invariant @lots.size == (old @lots).size
-    invariant every i in 0..@lots.size { @lots[i].expiry == (old @lots)[i].expiry }
     invariant every i in at..@lots.size { @lots[i] == (old @lots)[i] }
     invariant left == max(units - good_on((old @lots)[..at], today), 0)
     invariant every day: Int {
       good_on(@lots[..at], day) == after_issue((old @lots)[..at], today, units - left, day)
     }
 
+    // The lots are sorted, so every earlier one has expired by the time that this one has.
     prove every day: Int {
       day <= last_good_day(lot.expiry) or good_on((old @lots)[..at], day) == 0
     }

@@ -18,7 +18,9 @@ pub proof fn period_is_a_difference(card: [Entry], first: Int, last: Int) {
 }
 
 // Rows that are dated today or later don't change any earlier day.
-pub proof fn same_day(a: [Entry], b: [Entry], today: Int, day: Int) {
+// Two cards that agree before today say the same of every earlier day. The lemmas after this carry
+// that over to the empty days and the daily use.
+proof fn same_day(a: [Entry], b: [Entry], today: Int, day: Int) {
   require rows_through(a, today - 1) == rows_through(b, today - 1), day < today
   claim rows_through(a, day) == rows_through(b, day)
   claim issued_on(a, day) == issued_on(b, day)
@@ -42,8 +44,6 @@ pub proof fn same_empty_days(a: [Entry], b: [Entry], today: Int, day: Int) {
   if day >= before_any_date {
     same_empty_days(a, b, today, day - 1)
     same_day(a, b, today, day)
-    one_more_day(a, day)
-    one_more_day(b, day)
   }
 }
 
@@ -78,8 +78,6 @@ pub proof fn before_the_card(card: [Entry], day: Int) {
   claim empty_days_through(card, day) == 0 and daily_use(card, day + 1).size == 0
   decreases day + 1 - before_any_date
 
-  prove rows_between(card, day, day).size == 0
-
   if day >= before_any_date {
     before_the_card(card, day - 1)
     one_more_day(card, day)
@@ -97,6 +95,6 @@ pub proof fn empty_days_add_no_use(a: [Entry], first: Int, b: [Entry], today: In
     same_use(a, b, first, first)
   } else {
     empty_days_add_no_use(a, first, b, today - 1)
-    one_more_day(b, today - 1)
+    one_more_day(b, today - 1)  // That day was empty, so it adds nothing.
   }
 }

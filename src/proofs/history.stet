@@ -35,7 +35,6 @@ proof fn records_stand(days: [Day], card: [Entry], row: Entry) {
   require every at, record in days { is_end_of(record, card, today - days.size + at) }
 
   claim every at, record in days { is_end_of(record, card + [row], today - days.size + at) } by {
-    same_day(card, card + [row], today, today - days.size + at)
     same_empty_days(card, card + [row], today, today - days.size + at)
   }
 
