@@ -39,7 +39,7 @@ fn usable_thirtieths(shelf: Shelf, today: Date, monthly_use: Size, months: Size)
 
   days = months * days_in_month
   var used = 0
-  spec var tightest = 0
+  spec var tightest = 0  // the days until the latest lot that can't all be used has expired
   for at, lot in shelf.lots {
     invariant 0 <= used <= unexpired_units(shelf.lots[..at], today) * days_in_month
     invariant used <= monthly_use * days

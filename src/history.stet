@@ -4,9 +4,9 @@ part proofs/history
 import time { Date, epoch_day }
 import ./card { Entry, Mistake, OrderNumber, is_by_date }
 import ./card_spec {
-  available_at, before_the_card, can_take, daily_use, empty_days_through, is_empty_day, is_in_stock,
-  issued_on, one_more_day, period_is_a_difference, same_empty_days, same_use, discarded_in,
-  issued_in, left_good, left_on_hand, received_in, rows_through, settled_units,
+  available_at, before_the_card, can_take, daily_use, discarded_in, empty_days_through,
+  is_empty_day, is_in_stock, issued_in, issued_on, left_good, left_on_hand, one_more_day,
+  period_is_a_difference, received_in, rows_through, same_empty_days, same_use, settled_units,
 }
 import ./shelf { Lot, NotEnough, Shelf, after_issue, before_any_date, good_on, if_good, in_lot }
 
@@ -50,10 +50,12 @@ pub type History {
   // The rows that were replayed.
   pub readonly card: ProofOnly<List<Entry>> = proof_only([]),
 }
+  // The shelf, the totals and the deliveries are what the card's rows make them.
   claim every day: Int { good_on(@shelf.lots, day) == left_good(@card, day) }
   claim are_totals_of(@totals, @card)
   claim every order: OrderNumber { (@settled.get(order) else 0) == settled_units(@card, order) }
 
+  // Every day is either counted as empty or sampled for the estimate of use.
   claim @totals.empty_days == empty_days_through(@card, epoch_day(@today) - 1)
   claim @issued_while_stocked == daily_use(@card, epoch_day(@today))
 
@@ -189,4 +191,17 @@ pub fn History.end_of(self, date: Date) -> Day {
   }
 
   if days_ago > @days.size { Day {} } else { @days[@days.size - days_ago] }
+}
+
+// The totals as a day began.
+pub fn History.totals_before(self, date: Date) -> Totals {
+  claim are_totals_of(result, rows_through(@card, epoch_day(date) - 1))
+  claim result.empty_days == empty_days_through(@card, epoch_day(date) - 1)
+
+  eve = date.plus_days(-1) else {
+    proof before_the_card(@card, epoch_day(date) - 1)
+    return Totals {}
+  }
+
+  @end_of(eve).totals
 }

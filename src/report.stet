@@ -3,10 +3,10 @@ import json { Json }
 import time { Date, YearMonth, epoch_day }
 import ./card { Entry }
 import ./card_spec {
-  available_at, before_the_card, discarded_in, empty_days_through, rows_through, empty_days_between,
-  issued_in, on_hand_at, period_is_a_difference, received_in, rows_between,
+  available_at, discarded_in, empty_days_between, issued_in, on_hand_at, period_is_a_difference,
+  received_in, rows_between,
 }
-import ./history { History, Totals, are_totals_of }
+import ./history { History }
 import ./items { Stock }
 
 pub data Line is Json {
@@ -101,19 +101,7 @@ fn line_for(history: History, month: YearMonth, opening: Size?) -> Line {
     epoch_day(month.first_day()),
     epoch_day(month.last_day()),
   )
-  eve = month.first_day().plus_days(-1)
-  start = if eve is some(date) { history.end_of(date).totals } else { Totals {} }
-  prove if eve is none { epoch_day(month.first_day()) == -719_528 } by {
-    time.epoch_day_round_trip(month.first_day())
-  }
-
-  prove if eve is some(date) { epoch_day(date) == epoch_day(month.first_day()) - 1 }
-  prove are_totals_of(start, rows_through(history.card, epoch_day(month.first_day()) - 1))
-      and start.empty_days
-        == empty_days_through(history.card, epoch_day(month.first_day()) - 1) by {
-    if eve is none { before_the_card(history.card, -719_529) }
-  }
-
+  start = history.totals_before(month.first_day())
   end = history.end_of(month.last_day())
   opens_with = opening else start.on_hand()
   Line {
