@@ -42,6 +42,9 @@ test "a row that leaves its lot or its order in doubt is refused" {
     "2026-10-01,received,5,,1",
     "2026-10-01,missing,5,,",
     "2026-10-01,donated,5,never,1",
+    "2026-10-01,counted,5,never,1",
+    "2026-10-01,issued,5,,1",
+    "2026-10-01,discarded,5,never,1",
     "2026-10-01,counted,5,,",
     "2026-10-01,discarded,5,,",
     "2026-10-01,issued,5,soon,",

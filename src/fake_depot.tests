@@ -14,6 +14,7 @@ pub shared type FakeDepot {
   pub days_behind: Int = 0,
   pub straggler: Order? = none,   // arrives just before the next order does
   pub late_report: Text? = none,  // arrives just before the next report does
+  pub wrong_reply: Text? = none,  // answers the next report, which isn't kept
 }
 
 pub FakeDepot is Peers {
@@ -42,6 +43,7 @@ fn FakeDepot.account(self, now: Moment) -> Text {
 fn FakeDepot.put_report(edit self, name: Str, request: PeerRequest) -> Text fails json.Error {
   month = YearMonth.parse(name) else panic("that isn't a month")
   position = first_month.months_until(month)
+  if @wrong_reply.take() is some(reply) { return reply }
   if @late_report.take() is some(earlier) { @reports.push(earlier) }
   if position < @reports.size { return @reports[position] }
 
@@ -79,6 +81,8 @@ pub fn FakeDepot.set_due(edit self, number: Int, due: Date) { @orders[number - 1
 pub fn FakeDepot.delay(edit self, take order: Order) { @straggler = order }
 
 pub fn FakeDepot.delay_report(edit self, take report: Text) { @late_report = report }
+
+pub fn FakeDepot.reply_wrongly(edit self, take reply: Text) { @wrong_reply = reply }
 
 pub fn FakeDepot.lose_orders(edit self) { @orders.clear() }
 

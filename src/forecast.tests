@@ -63,6 +63,14 @@ test "an item that isn't used lasts until it expires" {
   expect days_left(Shelf.new(), date("2026-01-01"), 0) == 0
 }
 
+test "an item that isn't used lasts as long as its latest lot" {
+  rows = ["2026-01-01,donated,9,2026-01-20,", "2026-01-01,donated,9,2026-01-10,"]
+  today = date("2026-01-01")
+  expect days_left(history_on("2026-01-01", rows).shelf, today, 0) == 20
+  expect days_left(history_on("2026-01-01", rows + ["2026-01-01,donated,1,never,"]).shelf, today, 0)
+    is none
+}
+
 test "the days left match issuing from the shelf a day at a time" (
   lots: List<(u8, u8)>,
   daily_use: u8,

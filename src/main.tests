@@ -84,6 +84,9 @@ test "the list of items and the cards have to agree" {
     write_file("items.csv", "item,pack_size\ngloves,100\ngloves,50\n")
     expect_failure("status", 1, "items.csv lists gloves twice")
 
+    write_file("items.csv", "item,pack_size\ngloves,100\ngauze,50\ngloves,50\n")
+    expect_failure("status", 1, "items.csv lists gloves twice")
+
     write_file("items.csv", "item,pack_size\n")
     expect_failure("status", 1, "items.csv lists no items")
 
@@ -164,6 +167,14 @@ test "a damaged ledger is reported, and left as it is" {
     run = run_command("order")
     expect run.exit_code == 1 and run.stderr.contains("saved/ledger.json is damaged")
     expect read_file("saved/ledger.json") == `{"unsent": [`
+  })
+}
+
+test "a ledger that can't be read isn't taken for a new one" {
+  in_clinic(() => {
+    write_file("saved/ledger.json/stray", "")
+    run = run_command("status")
+    expect run.exit_code == 1 and run.stderr.starts_with("requisition: saved/ledger.json: ")
   })
 }
 
@@ -266,11 +277,16 @@ test "the exit code tells a bad connection from a refusal or a bad setting" {
         Behavior { response: :status(408) },
         Behavior { response: :status(429) },
         Behavior { response: :drop },
+        Behavior {
+          response: :status(503),
+          body: `{"today":"2027-03-01","first_month":"2027-03","orders":[]}`,
+        },
         Behavior { body: "<html>Buy more airtime</html>" },
         Behavior { body: `{"today":"2027-03-01","first_month":"2026-12"}` },
       ),
     )
     expect run_command("sync").exit_code == 3 and Peers.reports.is_empty()
+    expect run_command("status").stdout.contains("Not heard from the depot yet")
   })
 }
 
@@ -286,11 +302,10 @@ test "a report that's refused holds back the later ones, and the order" {
 
 test "a reply for another month isn't taken for the report" {
   in_clinic(() => {
-    month = each("2026-12", "2026-01", "2027-02", "2028-01")
-    body = "\{\"month\":\"{month}\",\"items\":\{}}"
-    set_peer_behavior("depot", Behavior { path: "/reports/2027-01", body })
-    expect_failure("sync", 4, "can't file the report for 2027-01: the depot answered for {month}")
-    expect run_command("status").stdout.ends_with("2 reports, from 2027-01.\n")
+    month = each("2026-11", "2025-12", "2027-01", "2027-12")
+    Peers.reply_wrongly("\{\"month\":\"{month}\",\"items\":\{}}")
+    expect_failure("sync", 4, "can't file the report for 2026-12: the depot answered for {month}")
+    expect run_command("status").stdout.ends_with("3 reports, from 2026-12.\n")
   })
 }
 
@@ -427,6 +442,17 @@ test "nothing is ordered while a card names an order that the depot doesn't have
   })
 }
 
+test "a card can't name the number that the next order will get" {
+  in_clinic(() => {
+    _ = sync()
+    move_clock(day * 31)
+    write_gloves(["2027-03-10,received,100,never,1", "2027-03-11,missing,100,,2"])
+    expect_failure("sync", 1, "cards/gloves.csv names order 2, which the depot doesn't have")
+    expect Peers.orders.size == 1
+    expect run_command("status").stdout.contains("Last heard from the depot on 2027-04-01.")
+  })
+}
+
 test "nothing is ordered from a depot that has lost an order" {
   in_clinic(() => {
     _ = sync()
@@ -542,6 +568,22 @@ test "three people can sync at once over a bad line" {
     _ = simulate(only: [], () => tasks.map_index(3, _ => run_command("sync")))
     set_peer("depot", :ok)
     _ = sync()
+    expect_filed_once()
+  })
+}
+
+test "an order that's queued during a slow sync waits for it, and allows for what it placed" {
+  in_clinic(() => {
+    set_peer("depot", :slow(20s))
+    runs = tasks.map_index(2, person => {
+      if person == 0 { return run_command("sync") }
+      wait(5s)
+      run_command("order")
+    })
+
+    expect runs[0].exit_code == 0
+    expect runs[1].exit_code == 0 and runs[1].stdout == "Nothing needs ordering.\n"
+    expect runs[1].stderr.starts_with("waiting for the lock on saved/")
     expect_filed_once()
   })
 }

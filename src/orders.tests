@@ -1,4 +1,4 @@
-import ./samples { glove_order, stock_on }
+import ./samples { date, glove_order, stock_on }
 
 fn gloves(rows: [Str]) -> Stock { stock_on("2027-01-01", "gloves", rows) }
 
@@ -43,4 +43,17 @@ test "a surplus on one order isn't taken off another" {
 
 test "an order for something else brings nothing" {
   expect units_coming([glove_order(1, 9, none, 0)], stock_on("2027-01-01", "tape", [])) == 0
+}
+
+// The fake depot shares these types, so it wouldn't notice if their JSON changed.
+test "an order is written and read as DEPOT.md gives it" {
+  sent = `{"number":1,"date":"2026-12-01","items":{"gloves":`
+    + `{"pack_size":100,"requested":9,"shipped":0}}}`
+  expect json.encode(glove_order(1, 9, none, 0)) == sent
+  expect json.decode<Order>(sent) == glove_order(1, 9, none, 0)
+
+  answered = `{"number":1,"date":"2026-12-01","due":"2027-01-20","items":{"gloves":`
+    + `{"pack_size":100,"requested":9,"approved":6,"shipped":4}}}`
+  expect json.decode<Order>(answered)
+    == Order { ..glove_order(1, 9, 6, 4), due: date("2027-01-20") }
 }

@@ -1,3 +1,4 @@
+import ./items { Item }
 import ./samples { date, glove_order, stock_on }
 
 const today = "2027-01-01"
@@ -63,4 +64,16 @@ test "what an older order had turned down drops from view once nothing more is c
 test "a delivery is late from the day after it's due" {
   (day, shown) = each(("2027-01-01", "2027-01-01"), ("2026-12-31", "2026-12-31 (late)"))
   expect delivery_row(due_on(day, glove_order(1, 3, 3, 3)), gloves(50), true)?.last() == shown
+}
+
+test "an order is shown in its own pack size, if the list's has changed since" {
+  repacked = Stock { ..gloves(50), item: Item { code: "gloves", pack_size: 40 } }
+  expect delivery_row(glove_order(1, 9, 6, 4), repacked, true)
+    == ["1", "gloves", "0", "200", "400", "300", ""]
+}
+
+test "a delivery from an order whose reply was lost isn't queried" {
+  stock = stock_on(today, "gloves", ["2026-12-20,received,400,never,1"])
+  book = Ledger { unconfirmed: glove_order(1, 4, none, 0) }
+  expect not status([stock], book, date(today)).contains("Check")
 }
