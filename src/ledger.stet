@@ -53,6 +53,7 @@ pub fn Ledger.learn(edit self, take account: Account, today: Date) {
   claim if succeeds { identical(@orders, (old account).orders) }
   claim if succeeds { identical(@last_report, (old account).last_report) }
   claim if succeeds { @unconfirmed is none }
+  claim if (old @unsent).size > 0 { @unsent.size > 0 }
   claim succeeds == every known in old @orders {
     any order in (old account).orders { order.number == known.number }
   }

@@ -198,6 +198,20 @@ pub fn run(stocks: [Stock], today: Date) -> Ledger {
   claim before place_order(_, _, _, known) { is_order_due(known, today) }
   claim if succeeds { place_order returned _ or not is_order_due(result, today) }
 
+  // A queued order is never just forgotten, and the ledger that's returned is the one on disk.
+  claim if succeeds {
+    last ledger.load returned loaded and (loaded.unsent.size == 0 or place_order returned _)
+  }
+
+  claim if succeeds {
+    place_order returned _
+      or (last Depot.account returned given and identical(result.orders, given.orders))
+  }
+
+  claim if succeeds {
+    last ledger.save(saved) returned _ and identical(saved, result)
+  }
+
   depot = depot.from_settings()
   _lock = ledger.lock()
   var book = ledger.load()
