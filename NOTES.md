@@ -12,6 +12,9 @@
   so that it matches the paper card. The report gives what's available as a separate figure.
 - **Should a month wait until its cards have been written up?** The program can't tell, so it reports
   every month that has ended. Entries that are added later go in the next report as a correction.
+- **Is the shelf empty on a day when only expired stock is issued?** Taken as no, since something was
+  used. So a clinic that ekes out expired stock lowers its estimate of use, which goes against the aim
+  of rule 7. Leaving those days out would hide the use of an item that has only ever had expired stock.
 
 ## Rules that must always hold
 1. Each report opens with exactly the count that the report before it closed with, even if a card
@@ -32,7 +35,9 @@
 - `sync` places one order in a calendar month, and another only if one has been queued. `order` goes
   by what the depot last said, and a second one on the same day replaces the first.
 - An order whose reply was lost counts as coming until the depot is next reached. If the depot
-  doesn't have it then, it's replaced like any unsent order.
+  doesn't have it then, it's replaced like any unsent order. If it still gets there ahead of its
+  replacement, it's the one that counts, and what it lacks waits for the next order.
+- `order` and `sync` take turns, so one waits while another is running.
 - A report that's refused holds back the later reports and the order.
 - Nothing is sent if the computer's date is more than a day from the depot's. A month is reported
   once it has ended by both.

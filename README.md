@@ -53,19 +53,42 @@ records in saved/, and never changes a card.
 
 ## What's proved, and what's tested
 
+The proofs start from each card's rows, today's date and the depot's replies, once those have been
+read. They end at the report or order that's handed over to be sent. src/card_spec.stet says what
+they take a card's rows to mean.
+
 Proved, for every input:
-- Each report that's sent is for the month after the one that the depot last said it holds, and
-  opens with that one's closing counts. No item with stock drops out, and each line adds up.
-- A sync sends at most one order, and saves a note of it first.
-- That order counts all that's approved, on the road or unanswered in the orders that the depot has
-  just listed. With those, its whole packs fill each item's shortfall, and one pack fewer wouldn't. Once
-  they're on order, the same card asks for nothing more, unless some are turned down.
-- Expired lots are never counted in what's available today, or toward filling a shortfall.
+- **The shelf** holds just what the card's rows leave, lot by lot. An issue that names no lot takes
+  the good stock that expires soonest. Rows are refused if, and only if, one is in the future or takes
+  more than is there. Expired lots never count as available.
+- **Each report** is for the month after the one that the depot last said it holds, and opens with
+  that one's closing counts. Every item has a line, none with stock drops out, and each line adds up.
+  `closing` and `available` are the shelf's on the month's last day, and the movements and empty days
+  are that month's alone.
+- **A sync that succeeds** has heard from the depot that it holds the last month that's over by both
+  clocks. No order is sent before that, and a reply for another month or number is refused.
+- **Monthly use** is as NOTES.md defines it, from the days in stock alone. However long an item has
+  been out, the estimate stays what it was, and the shortfall is no smaller.
+- **A sync sends at most one order,** and saves a note of it first. It works one out only if one is
+  queued or the depot has none for this month, and can't then succeed without placing it, unless
+  nothing is needed. It records the order that the depot says it holds.
+- **That order** counts all that's approved, on the road or unanswered in the orders that the depot
+  has just listed, less every delivery on the card. With those, its whole packs bring each item to
+  its minimum and keep it from running out for 90 days, as its lots expire. One pack fewer wouldn't.
+  This takes what's coming to be here today, and to keep. Once the packs are on order, the same card
+  asks for nothing more, unless some are turned down.
+- **The days that an item lasts,** if it's in use, are the most for which its shelf meets each day's use.
+
+Checked on every run: the limits on a row, a pack and an order's line, and that no sum overflows. An
+overflow would stop the program, and the proofs don't rule that out.
 
 Only tested:
-- Reading the cards into lots and monthly figures, the estimate of monthly use, how much of the good
-  stock counts against the need, how long it lasts, and all that's printed.
+- Reading items.csv, the cards, the ledger and the clock, which includes giving each item its own card
+  and refusing an item that's listed twice. The JSON and HTTP to and from the depot.
+- All that's printed, including what `status` shows as coming, the days short of a delivery, and how
+  long an unused item lasts.
+- That no order is sent while a card names one that the depot doesn't have.
 - That an order whose reply was lost never counts twice, and that every report and one order do get
   to the depot, once each. This is tried against a fake depot with lost replies, late calls, power
-  cuts and several syncs at once, and over a real socket with 500 items and five years of daily
+  cuts and several commands at once, and over a real socket with 500 items and five years of daily
   entries. It relies on the depot keeping the promise in DEPOT.md.
