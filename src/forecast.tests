@@ -19,10 +19,22 @@ test "a spell with an empty shelf, or only expired stock, doesn't change the est
   expect monthly_use(history_on(today, rows.map(row => row[..]))) == 450
 }
 
-test "a day on which only expired stock was issued counts as a day in stock" {
-  rows = ["2026-01-01,donated,71,2026-01-07,", "2026-01-07,issued,70,,"]
-  expect monthly_use(history_on("2026-02-01", rows)) == 300
-  expect monthly_use(history_on("2026-02-01", rows + ["2026-01-20,issued,1,2026-01-07,"])) == 267
+test "eking out expired stock doesn't lower the estimate" {
+  // Ten a day were used through the lot's last good day, and then one a day.
+  var rows: List<Text> = ["2026-01-01,donated,160,2026-01-07,", "2026-01-07,issued,70,2026-01-07,"]
+  for passed in 1..=each(0, 1, 90) {
+    day = Date.from_day_number(date("2026-01-07").day_number() + passed)
+    rows.push("{day},issued,1,2026-01-07,")
+  }
+
+  expect monthly_use(history_on("2026-05-01", rows.map(row => row[..]))) == 300
+}
+
+test "issues of expired stock still show a need that the days with good stock don't" {
+  // It had expired before it came, or else wasn't wanted until after its six good days.
+  expiry = each("2025-12", "2026-01-06")
+  rows = ["2026-01-01,donated,90,{expiry},", "2026-01-20,issued,70,{expiry},"]
+  expect monthly_use(history_on("2026-02-01", rows.map(row => row[..]))) == 300
 }
 
 test "only the latest 90 days in stock are averaged" {
