@@ -92,6 +92,19 @@ pub spec fn is_in_stock(card: [Entry], day: Int) -> Bool {
   available_at(card, day) > 0 or issued_on(card, day) > 0
 }
 
+pub spec fn issued_expired_in(rows: [Entry]) -> Int {
+  rows.sum(row => match row.event {
+    :issued(some(expiry)) if last_good_day(expiry) < epoch_day(row.date) => row.quantity
+    else => 0
+  })
+}
+
+// The same as being in stock, except that issuing expired stock doesn't count.
+pub spec fn has_good_stock(card: [Entry], day: Int) -> Bool {
+  available_at(card, day) > 0
+    or issued_on(card, day) > issued_expired_in(rows_between(card, day, day))
+}
+
 // The days before a card began aren't known to have been empty.
 pub spec fn is_empty_day(card: [Entry], day: Int) -> Bool {
   rows_through(card, day).size > 0 and not is_in_stock(card, day)

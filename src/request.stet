@@ -1,11 +1,11 @@
 // Decides what to ask the depot for today.
 import time { epoch_day }
-import ./card_spec { empty_days_add_no_use, is_in_stock, rows_through }
+import ./card_spec { empty_days_add_no_use, has_good_stock, is_in_stock, rows_through }
 import ./failure
 import ./forecast { estimate, lasts }
 import ./items { PackSize, Stock }
 import ./orders { Line, Order, Packs, owed }
-import ./shelf { unexpired_units }
+import ./shelf { before_any_date, unexpired_units }
 
 const months_to_hold = 3
 
@@ -129,4 +129,22 @@ pub proof fn empty_days_never_lower_the_need(then: Stock, now: Stock) {
   }
 
   empty_days_add_no_use(then.history.card, first_empty_day, now.history.card, today)
+}
+
+// Once the good stock has gone, making do with expired stock can't make an item look less used than
+// it did before the clinic first had to.
+pub proof fn expired_stock_never_lowers_the_estimate(then: Stock, now: Stock) {
+  spec ran_out = epoch_day(then.history.today)
+  spec today = epoch_day(now.history.today)
+
+  require ran_out <= today
+  require rows_through(now.history.card, ran_out - 1)
+    == rows_through(then.history.card, ran_out - 1)
+  require every day in before_any_date..ran_out {
+    is_in_stock(then.history.card, day) == has_good_stock(then.history.card, day)
+  }
+
+  require every day in ran_out..today { not has_good_stock(now.history.card, day) }
+
+  claim estimated_use(now) >= estimated_use(then)
 }
