@@ -12,9 +12,8 @@
   so that it matches the paper card. The report gives what's available as a separate figure.
 - **Should a month wait until its cards have been written up?** The program can't tell, so it reports
   every month that has ended. Entries that are added later go in the next report as a correction.
-- **Is the shelf empty on a day when only expired stock is issued?** Taken as no, since something was
-  used. So a clinic that ekes out expired stock lowers its estimate of use, which goes against the aim
-  of rule 7. Leaving those days out would hide the use of an item that has only ever had expired stock.
+- **Should a report count a day as empty if only expired stock was issued?** Taken as no, as DEPOT.md
+  says. A depot that works out use from `empty_days` would then get too low a figure.
 
 ## Rules that must always hold
 1. Each report opens with exactly the count that the report before it closed with, even if a card
@@ -25,11 +24,13 @@
 4. However many months were missed, the depot gets one request, for what's needed today.
 5. Orders are in whole packs: enough to meet the need, and never a whole pack more.
 6. Expired stock never counts as available.
-7. Days with an empty shelf never make an item look less needed.
+7. Days with an empty shelf, or only expired stock, never take an item's estimated use below what it
+   was on the days with good stock.
 
 ## Other rules
 - Monthly use is 30 days at the rate of the latest 90 days in stock before today, rounded up. Fewer
-  than 7 days in stock count as 7. Only issues are use.
+  than 7 days in stock count as 7. Only issues are use. It's worked out with and without the days on
+  which there was only expired stock to issue, and the higher figure is taken.
 - Stock that will expire before it can be used doesn't count against three months' use.
 - How long an item lasts is for its shelf alone, without deliveries, and looks a year ahead.
 - `sync` places one order in a calendar month, and another only if one has been queued. `order` goes

@@ -68,7 +68,8 @@ Proved, for every input:
 - **A sync that succeeds** has heard from the depot that it holds the last month that's over by both
   clocks. No order is sent before that, and a reply for another month or number is refused.
 - **Monthly use** is as NOTES.md defines it, from the days in stock alone. However long an item has
-  been out, the estimate stays what it was, and the shortfall is no smaller.
+  been out with nothing issued, the estimate stays what it was, and the shortfall is no smaller.
+  Issuing expired stock meanwhile can't take the estimate below that of the days with good stock.
 - **A sync sends at most one order,** and saves a note of it first. It works one out only if one is
   queued or the depot has none for this month, and can't then succeed without placing it, unless
   nothing is needed. It records the order that the depot says it holds.

@@ -126,3 +126,11 @@ pub spec fn daily_use(card: [Entry], today: Int) -> [Int] {
     .filter(day => is_in_stock(card, day))
     .map(day => issued_on(card, day))
 }
+
+// The same, for only the days with good stock.
+pub spec fn daily_good_use(card: [Entry], today: Int) -> [Int] {
+  opaque
+  range_list(before_any_date, today)
+    .filter(day => has_good_stock(card, day))
+    .map(day => issued_on(card, day))
+}

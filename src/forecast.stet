@@ -1,7 +1,7 @@
 // Estimates how fast an item is used, and how far the stock on its shelf will go.
 import time { Date, epoch_day }
 import ./card { Entry }
-import ./card_spec { daily_use }
+import ./card_spec { daily_good_use, daily_use }
 import ./history { History }
 import ./shelf { Lot, Shelf, good_on, last_good_day, unexpired_units }
 
@@ -13,13 +13,20 @@ const fewest_sample_days = 7
 
 const outlook_months = 12
 
-// Averages the latest days in stock, however long ago they were, so an item that has been out for
+// Averages the latest of these days, however long ago they were, so an item that has been out for
 // months is still known to be needed.
+fn monthly_average(issued_each_day: [Int]) -> Size {
+  claim result == monthly_rate(issued_each_day)
+
+  sample = issued_each_day.last_items(sample_days)
+  (sample.sum() * days_in_month).ceil_div(max(sample.size, fewest_sample_days))
+}
+
+// Expired stock is eked out, so its issues can show a need, but not that the need has fallen.
 pub fn monthly_use(history: History) -> Size {
   claim result == estimate(history.card, epoch_day(history.today))
 
-  sample = history.issued_while_stocked.last_items(sample_days)
-  (sample.sum() * days_in_month).ceil_div(max(sample.size, fewest_sample_days))
+  max(monthly_average(history.issued_while_good), monthly_average(history.issued_while_stocked))
 }
 
 // How much of the shelf will be used before it expires, in the given months from today. The answer
@@ -114,10 +121,13 @@ pub fn days_left(shelf: Shelf, today: Date, monthly_use: Size) -> Int? {
 
 // ## Use, and how long stock lasts, in the words of the claims
 
-// Thirty days at the rate of the latest 90 in stock, rounded up. Fewer than 7 count as 7.
 pub spec fn estimate(card: [Entry], today: Int) -> Int {
-  all = daily_use(card, today)
-  latest = all[max(all.size - 90, 0)..]
+  max(monthly_rate(daily_good_use(card, today)), monthly_rate(daily_use(card, today)))
+}
+
+// Thirty days at the rate of the latest 90, rounded up. Fewer than 7 count as 7.
+spec fn monthly_rate(days: [Int]) -> Int {
+  latest = days[max(days.size - 90, 0)..]
   (latest.sum() * 30).ceil_div(max(latest.size, 7))
 }
 

@@ -4,9 +4,10 @@ part proofs/history
 import time { Date, epoch_day }
 import ./card { Entry, Mistake, OrderNumber, is_by_date }
 import ./card_spec {
-  available_at, before_the_card, can_take, daily_use, discarded_in, empty_days_through,
-  is_empty_day, is_in_stock, issued_in, issued_on, left_good, left_on_hand, one_more_day,
-  period_is_a_difference, received_in, rows_through, same_empty_days, same_use, settled_units,
+  available_at, before_the_card, can_take, daily_good_use, daily_use, discarded_in,
+  empty_days_through, is_empty_day, is_in_stock, issued_expired_in, issued_in, issued_on, left_good,
+  left_on_hand, one_more_day, period_is_a_difference, received_in, rows_through, same_empty_days,
+  same_use, settled_units,
 }
 import ./shelf { Lot, NotEnough, Shelf, after_issue, before_any_date, good_on, if_good, in_lot }
 
@@ -14,6 +15,7 @@ import ./shelf { Lot, NotEnough, Shelf, after_issue, before_any_date, good_on, i
 pub data Totals {
   received: Int = 0,
   issued: Int = 0,
+  issued_expired: Int = 0,  // the part of `issued` that was past its last good day
   discarded: Int = 0,
   adjusted: Int = 0,  // what stock counts added or took away
   empty_days: Int = 0,
@@ -27,6 +29,7 @@ pub data Day { totals: Totals = Totals {}, available: Int = 0 }
 pub spec fn are_totals_of(totals: Totals, rows: [Entry]) -> Bool {
   totals.received == received_in(rows)
     and totals.issued == issued_in(rows)
+    and totals.issued_expired == issued_expired_in(rows)
     and totals.discarded == discarded_in(rows)
     and totals.received - totals.issued - totals.discarded + totals.adjusted == left_on_hand(rows)
 }
@@ -43,6 +46,8 @@ pub type History {
   pub readonly days: List<Day> = [],
   // What was issued on each of those days, leaving out the days with an empty shelf.
   pub readonly issued_while_stocked: List<Int> = [],
+  // The same, also leaving out the days on which there was only expired stock to issue.
+  pub readonly issued_while_good: List<Int> = [],
   pub readonly shelf: Shelf = Shelf.new(),
   // For each order, the units that have either arrived or been given up as missing.
   pub readonly settled: Map<OrderNumber, Int> = Map(),
@@ -58,6 +63,7 @@ pub type History {
   // Every day is either counted as empty or sampled for the estimate of use.
   claim @totals.empty_days == empty_days_through(@card, epoch_day(@today) - 1)
   claim @issued_while_stocked == daily_use(@card, epoch_day(@today))
+  claim @issued_while_good == daily_good_use(@card, epoch_day(@today))
 
   // No row is outside the days that were recorded, and each day ends as the card says.
   claim every row in @card {
@@ -90,6 +96,7 @@ fn History.apply(edit self, entry: Entry) {
     :issued(lot) => {
       if lot is some(expiry) {
         @shelf.remove(expiry, units)
+        if not expiry.is_good_on(entry.date) { @totals.issued_expired += units }
       } else {
         @shelf.issue(entry.date, units)
       }
@@ -126,7 +133,9 @@ fn History.end_day(edit self, tomorrow: Date) {
   proof one_more_day(@card, epoch_day(@today))
   proof period_is_a_difference(@card, epoch_day(@today), epoch_day(@today))
   available = @shelf.available(@today)
-  issued = @totals.issued - (@days.last()?.totals.issued else 0)
+  yesterday = @days.last()?.totals else Totals {}
+  issued = @totals.issued - yesterday.issued
+  issued_expired = @totals.issued_expired - yesterday.issued_expired
   prove issued == issued_on(@card, epoch_day(@today)) and issued >= 0
   prove available == available_at(@card, epoch_day(@today)) and available >= 0
   if available == 0 and issued == 0 {
@@ -134,6 +143,8 @@ fn History.end_day(edit self, tomorrow: Date) {
   } else {
     @issued_while_stocked.push(issued)
   }
+
+  if available > 0 or issued > issued_expired { @issued_while_good.push(issued) }
 
   @days.push(Day { totals: @totals, available })
   @today = tomorrow

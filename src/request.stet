@@ -1,6 +1,9 @@
 // Decides what to ask the depot for today.
 import time { epoch_day }
-import ./card_spec { empty_days_add_no_use, has_good_stock, is_in_stock, rows_through }
+import ./card_spec {
+  all_use_is_good, empty_days_add_no_use, expired_days_add_no_good_use, has_good_stock, is_in_stock,
+  rows_through,
+}
 import ./failure
 import ./forecast { estimate, lasts }
 import ./items { PackSize, Stock }
@@ -147,4 +150,7 @@ pub proof fn expired_stock_never_lowers_the_estimate(then: Stock, now: Stock) {
   require every day in ran_out..today { not has_good_stock(now.history.card, day) }
 
   claim estimated_use(now) >= estimated_use(then)
+
+  all_use_is_good(then.history.card, ran_out)
+  expired_days_add_no_good_use(then.history.card, ran_out, now.history.card, today)
 }

@@ -10,6 +10,8 @@ pub type Quantity = Int where 0 <= it <= 1_000_000_000
 pub type Expiry = never_expires | last_day(Date)
 
 pub fn Expiry.is_good_on(self, date: Date) -> Bool {
+  claim result == (epoch_day(date) <= last_good_day(self))
+
   match self {
     :never_expires => true
     :last_day(last) => date <= last

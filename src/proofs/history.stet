@@ -45,4 +45,8 @@ proof fn records_stand(days: [Day], card: [Entry], row: Entry) {
   claim daily_use(card + [row], today) == daily_use(card, today) by {
     same_use(card, card + [row], today, today)
   }
+
+  claim daily_good_use(card + [row], today) == daily_good_use(card, today) by {
+    same_use(card, card + [row], today, today)
+  }
 }
