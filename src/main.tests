@@ -453,6 +453,38 @@ test "a card can't name the number that the next order will get" {
   })
 }
 
+test "a back order isn't requested again because a card gives it up as missing" {
+  in_clinic(() => {
+    _ = sync()
+    Peers.answer(1, "gloves", 5, 2)
+    move_clock(day * each(31, 11))
+    write_gloves([
+      "2027-03-10,issued,100,,",
+      "2027-03-12,received,200,never,1",
+      "2027-03-12,missing,300,,1",
+    ])
+    run = run_command("sync")
+    expect Peers.requested("gloves") == [5]
+    expect run.exit_code == 1
+    expect run.stderr
+      == "requisition: cards/gloves.csv has more missing from order 1 than the depot has shipped, "
+        + "and the rest is still to come\n"
+  })
+}
+
+test "what was shipped and never came is requested again, though the rest is still to come" {
+  in_clinic(() => {
+    _ = sync()
+    Peers.answer(1, "gloves", 5, 2)
+    write_gloves(["2027-03-01,received,100,never,1", "2027-03-01,missing,100,,1"])
+
+    // This is queued before the clinic has heard that anything was shipped.
+    expect run_command("order").stdout.ends_with(":\n  gloves  1  x 100\n")
+    _ = sync()
+    expect Peers.requested("gloves") == [5, 1]
+  })
+}
+
 test "nothing is ordered from a depot that has lost an order" {
   in_clinic(() => {
     _ = sync()
