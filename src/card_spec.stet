@@ -67,6 +67,14 @@ pub spec fn settled_units(rows: [Entry], order: OrderNumber) -> Int {
   })
 }
 
+pub spec fn arrived_units(rows: [Entry], order: OrderNumber) -> Int {
+  rows.sum(row => if row.event is :received(_, number) and number == order {
+    row.quantity
+  } else {
+    0
+  })
+}
+
 // ## The card over time
 
 pub spec fn rows_through(card: [Entry], day: Int) -> [Entry] {

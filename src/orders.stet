@@ -2,7 +2,7 @@
 import json { Json }
 import time { Date }
 import ./card { OrderNumber }
-import ./card_spec { settled_units }
+import ./card_spec { arrived_units, settled_units }
 import ./items { PackSize, Stock }
 
 pub type Packs = Int where 0 <= it <= 1_000_000
@@ -85,4 +85,11 @@ spec fn owed_by(order: Order, stock: Stock) -> Int {
 // The units that are approved, on the road or in an unanswered order.
 pub spec fn owed(orders: [Order], stock: Stock) -> Int {
   orders.sum(order => owed_by(order, stock))
+}
+
+// Whatever is approved or unanswered, and has neither left the depot nor arrived, counts as owed.
+pub spec fn owes_all_unshipped(order: Order, stock: Stock) -> Bool {
+  line = order.items.get(stock.item.code) else return true
+  gone = max(line.shipped * line.pack_size, arrived_units(stock.history.card, order.number))
+  owed_by(order, stock) >= (line.approved else line.requested) * line.pack_size - gone
 }

@@ -6,7 +6,7 @@ import ./depot { Account, Depot }
 import ./failure
 import ./items { Stock }
 import ./ledger { Ledger }
-import ./orders { Order }
+import ./orders { Order, owes_all_unshipped }
 import ./report { DroppedItem, Report, adds_up, follows, is_true_of, is_up_to_date }
 import ./request
 import ./summary
@@ -192,6 +192,13 @@ pub fn run(stocks: [Stock], today: Date) -> Ledger {
       and identical(known.orders, given.orders)
       and identical(counted, stocks)
       and date == today
+  }
+
+  // Whatever the cards say, what the depot has yet to ship isn't requested again.
+  claim before place_order(_, counted, _, known) {
+    every stock in counted {
+      every order in known.orders { owes_all_unshipped(order, stock) }
+    }
   }
 
   // An order is worked out if one is due, and only then.
