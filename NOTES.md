@@ -45,6 +45,8 @@
 - Nothing is sent if the depot has lost an order that it once had. If that order really isn't coming,
   deleting saved/ledger.json clears this, and loses only the queued orders.
 - No order is sent while a card names an order that the depot doesn't have.
+- A sync stops after the reports, with no order, while a card's `missing` rows give up supplies that
+  the depot says it has yet to ship.
 - An item can leave items.csv only after a report has closed it at 0.
 - A card's rows are taken by date, and within a day as written. Every command stops at a row that's
   in the future or takes more than is there, and at a card or an item without the other.

@@ -43,7 +43,7 @@ however few are used. Other columns are passed over, here and on the cards.
 |-|-|-|
 | `counted` | A stock count found this many with that expiry. Begin a card with these. | expiry |
 | `received` | They came from the depot. | expiry, order |
-| `missing` | They left the depot but will never arrive, so they can be ordered again. | order |
+| `missing` | They left the depot but will never arrive, so they can be ordered again. The rest of a short delivery isn't missing if it's still to be shipped. | order |
 | `donated` | They came from anywhere else, or from an order that this program didn't place. | expiry |
 | `issued` | They were used. With no expiry, they're the good ones that expire soonest. | |
 | `discarded` | They left the shelf unused: expired, damaged or given away. | expiry |
@@ -78,6 +78,8 @@ Proved, for every input:
   its minimum and keep it from running out for 90 days, as its lots expire. One pack fewer wouldn't.
   This takes what's coming to be here today, and to keep. Once the packs are on order, the same card
   asks for nothing more, unless some are turned down.
+- **What the depot has yet to ship** counts as coming in that order, unless the card says it arrived.
+  Every sync checks this after its reports, and stops if `missing` rows would have it requested again.
 - **The days that an item lasts,** if it's in use, are the most for which its shelf meets each day's use.
 
 Checked on every run: the limits on a row, a pack and an order's line, and that no sum overflows. An

@@ -4,7 +4,7 @@ part proofs/history
 import time { Date, epoch_day }
 import ./card { Entry, Mistake, OrderNumber, is_by_date }
 import ./card_spec {
-  available_at, before_the_card, can_take, daily_good_use, daily_use, discarded_in,
+  arrived_units, available_at, before_the_card, can_take, daily_good_use, daily_use, discarded_in,
   empty_days_through, is_empty_day, is_in_stock, issued_expired_in, issued_in, issued_on, left_good,
   left_on_hand, one_more_day, period_is_a_difference, received_in, rows_through, same_empty_days,
   same_use, settled_units,
@@ -51,6 +51,8 @@ pub type History {
   pub readonly shelf: Shelf = Shelf.new(),
   // For each order, the units that have either arrived or been given up as missing.
   pub readonly settled: Map<OrderNumber, Int> = Map(),
+  // For each order, just the units that arrived.
+  pub readonly arrived: Map<OrderNumber, Int> = Map(),
   totals: Totals = Totals {},
   // The rows that were replayed.
   pub readonly card: ProofOnly<List<Entry>> = proof_only([]),
@@ -59,6 +61,7 @@ pub type History {
   claim every day: Int { good_on(@shelf.lots, day) == left_good(@card, day) }
   claim are_totals_of(@totals, @card)
   claim every order: OrderNumber { (@settled.get(order) else 0) == settled_units(@card, order) }
+  claim every order: OrderNumber { (@arrived.get(order) else 0) == arrived_units(@card, order) }
 
   // Every day is either counted as empty or sampled for the estimate of use.
   claim @totals.empty_days == empty_days_through(@card, epoch_day(@today) - 1)
@@ -87,6 +90,7 @@ fn History.apply(edit self, entry: Entry) {
       @shelf.add(expiry, units)
       @totals.received += units
       @settled.get_or_insert(order, 0) += units
+      @arrived.get_or_insert(order, 0) += units
     }
     :missing(order) => @settled.get_or_insert(order, 0) += units
     :donated(expiry) => {

@@ -67,6 +67,15 @@ pub fn overfilled(orders: [Order], stock: Stock) -> List<OrderNumber> {
   })
 }
 
+// Whether the card gives up as missing some of what the depot has yet to ship.
+pub fn Order.is_given_up_early(self, stock: Stock) -> Bool {
+  claim result == not owes_all_unshipped(self, stock)
+
+  line = @items.get(stock.item.code) else return false
+  gone = max(line.shipped * line.pack_size, stock.history.arrived.get(@number) else 0)
+  gone < min(line.promised(), stock.history.settled.get(@number) else 0)
+}
+
 // ## What's owed, in the spec's words
 
 spec fn undelivered(line: Line, settled: Int) -> Int {

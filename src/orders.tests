@@ -41,6 +41,19 @@ test "a surplus on one order isn't taken off another" {
   expect overfilled(orders, gloves(["2026-12-20,received,300,never,1"])).is_empty()
 }
 
+test "only what has left the depot can be given up as missing" {
+  (order, arrived, missing, is_early) = each(
+    (glove_order(1, 9, 9, 4), 300, 100, false),
+    (glove_order(1, 9, 9, 4), 300, 101, true),
+    (glove_order(1, 9, none, 0), 0, 1, true),
+    // More may arrive than the depot has recorded, or turn up after it was given up.
+    (glove_order(1, 9, 9, 4), 600, 0, false),
+    (glove_order(1, 9, 4, 4), 400, 100, false),
+  )
+  stock = gloves(["2026-12-20,received,{arrived},never,1", "2026-12-20,missing,{missing},,1"])
+  expect order.is_given_up_early(stock) == is_early
+}
+
 test "an order for something else brings nothing" {
   expect units_coming([glove_order(1, 9, none, 0)], stock_on("2027-01-01", "tape", [])) == 0
 }

@@ -97,6 +97,24 @@ fn check_order_numbers(stocks: [Stock], book: Ledger) {
   }
 }
 
+// A back order that's written off as missing would be requested again. Only a list that the depot
+// has just given can show that, since a truck may come before word of it does.
+fn check_missing(stocks: [Stock], placed: [Order]) {
+  claim succeeds == every stock in stocks {
+    every order in placed { owes_all_unshipped(order, stock) }
+  }
+
+  for stock in stocks {
+    for order in placed {
+      if order.is_given_up_early(stock) {
+        message = "cards/{stock.item.code}.csv has more missing from order {order.number} than the "
+          + "depot has shipped, and the rest is still to come"
+        fail failure.of(:bad_file, message)
+      }
+    }
+  }
+}
+
 // The number depends on the depot's list alone. So if an earlier order is still on its way there,
 // this one gets the same number, and the depot keeps only one of the two.
 fn next_number(placed: [Order]) -> OrderNumber {
@@ -234,6 +252,7 @@ pub fn run(stocks: [Stock], today: Date) -> Ledger {
       min(today, account.today),
       edit book.last_report,
     )
+    check_missing(stocks, book.orders)
     if is_order_due(book, today) { place_order(depot, stocks, today, edit book) }
   } catch e {
     // What was learned is kept even if the connection drops, for `status` to show.
