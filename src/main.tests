@@ -402,7 +402,9 @@ test "a reply for another number isn't taken for the order" {
     set_peer_behavior("depot", Behavior { path: "/orders", body })
     expect_failure("sync", 4, "can't place order 2: the depot answered for order {number}")
 
-    // The depot did keep it, so the next sync finds it there.
+    // The depot did keep it, so it counts as coming, and the next sync finds it there.
+    expect run_command("order").stdout == "Nothing needs ordering.\n"
+    expect run_command("status").stdout.contains("Order 2 may not have reached the depot.")
     set_peer("depot", :ok)
     expect not sync().contains("Placed") and Peers.requested("gauze") == [3, 2]
   })
