@@ -29,6 +29,11 @@ pub fn from_settings() -> Depot {
   Depot { api: web.Client { ..api, timeout: 2m, retry } }
 }
 
+// Whether the latest call got a 4xx, which is the only word that the depot kept nothing.
+pub spec fn kept_nothing() -> Bool {
+  last web.Client.send returned :response(response) and 400 <= response.status < 500
+}
+
 // A reply that can't be read is most likely a hotspot's sign-in page, or one that was cut off.
 fn Depot.call<T: Json + Owned>(self, task: Str, path: Url, request: web.Request) -> T {
   outcome = @api.send(path, request)

@@ -2,7 +2,7 @@
 // short anywhere can simply be run again.
 import time { Date, YearMonth }
 import ./card { OrderNumber }
-import ./depot { Account, Depot }
+import ./depot { Account, Depot, kept_nothing }
 import ./failure
 import ./items { Stock }
 import ./ledger { Ledger }
@@ -158,6 +158,11 @@ fn place_order(depot: Depot, stocks: [Stock], today: Date, edit book: Ledger) {
     last Depot.place_order returned held
       and identical(book.orders, (old book).orders + [held])
       and book.unconfirmed is none
+  }
+
+  // An order that the depot may have goes on counting as coming.
+  claim if fails {
+    Depot.place_order never called or book.unconfirmed is not none or kept_nothing()
   }
 
   check_order_numbers(stocks, book)
