@@ -14,6 +14,9 @@
   every month that has ended. Entries that are added later go in the next report as a correction.
 - **Should a report count a day as empty if only expired stock was issued?** Taken as no, as DEPOT.md
   says. A depot that works out use from `empty_days` would then get too low a figure.
+- **If a late order gets to the depot just ahead of its replacement, should the difference be sent?**
+  Taken as no, to keep to one request. The late one counts, the queue is cleared, and what it lacks
+  waits for next month or for `order`, even for an item that's out.
 
 ## Rules that must always hold
 1. Each report opens with exactly the count that the report before it closed with, even if a card
@@ -35,9 +38,8 @@
 - How long an item lasts is for its shelf alone, without deliveries, and looks a year ahead.
 - `sync` places one order in a calendar month, and another only if one has been queued. `order` goes
   by what the depot last said, and a second one on the same day replaces the first.
-- An order whose reply was lost counts as coming until the depot is next reached. If the depot
-  doesn't have it then, it's replaced like any unsent order. If it still gets there ahead of its
-  replacement, it's the one that counts, and what it lacks waits for the next order.
+- An order whose reply was lost or muddled counts as coming until the depot is next reached. If the
+  depot doesn't have it then, it's replaced like any unsent order.
 - `order` and `sync` take turns, so one waits while another is running.
 - A report that's refused holds back the later reports and the order.
 - Nothing is sent if the computer's date is more than a day from the depot's. A month is reported

@@ -72,7 +72,8 @@ Proved, for every input:
   Issuing expired stock meanwhile can't take the estimate below that of the days with good stock.
 - **A sync sends at most one order,** and saves a note of it first. It works one out only if one is
   queued or the depot has none for this month, and can't then succeed without placing it, unless
-  nothing is needed. It records the order that the depot says it holds.
+  nothing is needed. It records the order that the depot says it holds, which is an earlier one if that
+  got there first. If sending fails with anything but a 4xx, the order stays noted as in doubt.
 - **That order** counts all that's approved, on the road or unanswered in the orders that the depot
   has just listed, less every delivery on the card. With those, its whole packs bring each item to
   its minimum and keep it from running out for 90 days, as its lots expire. One pack fewer wouldn't.

@@ -68,7 +68,7 @@ pub fn Depot.file_report(self, report: Report) -> Report {
   put = web.Request { method: "PUT", body: :json(body) }
   held = @call<Report>(task, "/reports/{report.month}", put)
   if held.month != report.month {
-    fail failure.of(:refused, "can't {task}: the depot answered for {held.month}")
+    fail failure.of(:bad_reply, "can't {task}: the depot answered for {held.month}")
   }
 
   held
@@ -84,7 +84,7 @@ pub fn Depot.place_order(self, order: Order) -> Order {
   put = web.Request { method: "PUT", body: :json(body) }
   held = @call<Order>(task, "/orders/{order.number}", put)
   if held.number != order.number {
-    fail failure.of(:refused, "can't {task}: the depot answered for order {held.number}")
+    fail failure.of(:bad_reply, "can't {task}: the depot answered for order {held.number}")
   }
 
   held

@@ -4,7 +4,8 @@ pub table Cause | exit_code: u8 {
   bad_file      | 1
   bad_setting   | 2
   offline       | 3
-  refused       | 4
+  refused       | 4  // the depot said no, and kept nothing
+  bad_reply     | 4  // what the depot said can't be right
 }
 
 pub data Failure { cause: Cause, message: Text }

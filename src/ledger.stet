@@ -61,7 +61,7 @@ pub fn Ledger.learn(edit self, take account: Account, today: Date) {
   for known in @orders {
     if not account.orders.any(order => order.number == known.number) {
       fail failure.of(
-        :refused,
+        :bad_reply,
         "the depot no longer has order {known.number}, so ask them about it",
       )
     }

@@ -25,6 +25,6 @@ test "a lost order is noticed among others, and nothing is learned" {
   known = Ledger { orders: [glove_order(1, 3, 3, 3), glove_order(2, 4, none, 0)] }
   var book = copy known
   account = account_with([glove_order(each(1, 2), 3, 3, 3), glove_order(3, 4, none, 0)])
-  expect book.learn(account, date("2027-01-05")) fails failure.Failure { cause: :refused, .. }
+  expect book.learn(account, date("2027-01-05")) fails failure.Failure { cause: :bad_reply, .. }
   expect book == known
 }

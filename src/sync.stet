@@ -123,7 +123,8 @@ fn next_number(placed: [Order]) -> OrderNumber {
   }
 
   highest = placed.map(order => order.number).max() else 0
-  OrderNumber.of(highest + 1) else fail failure.of(:refused, "the depot has no order numbers left")
+  OrderNumber.of(highest + 1)
+    else fail failure.of(:bad_reply, "the depot has no order numbers left")
 }
 
 fn place_order(depot: Depot, stocks: [Stock], today: Date, edit book: Ledger) {
