@@ -98,6 +98,13 @@ test "the list of items and the cards have to agree" {
   })
 }
 
+test "a card that isn't listed is noticed, even if its name ends in capitals" {
+  in_clinic(() => {
+    write_file("cards/tape.CSV", card_text([]))
+    expect_failure("status", 1, "cards/tape.CSV is for an item that isn't in items.csv")
+  })
+}
+
 test "a file that isn't CSV is reported by name" {
   in_clinic(() => {
     (name, text) = each(
