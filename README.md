@@ -30,7 +30,7 @@ the depot can't be reached, and 4 if someone should talk to the depot.
 ## The clinic's files
 
 **items.csv** has the columns `item` and `pack_size`. It may also have `minimum`, the units to keep
-however few are used. Other columns are passed over, here and on the cards.
+however few are used. Its headings can have capitals. Other columns are passed over, here and on the cards.
 
 **cards/ITEM.csv** is each item's stock card. Quantities are in single units.
 

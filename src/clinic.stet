@@ -35,7 +35,8 @@ fn check_all_listed(listed: [Item]) {
   names = io.list_names("cards") catch e { fail failure.of(:bad_file, "{e.unquoted()}") }
   codes = Set.of(listed.map(item => item.code))
   for name in names {
-    if name.strip_suffix(".csv") is some(code)
+    if name.cut_last('.') is (code, some(extension))
+        and extension.equals_no_case_ascii("csv")
         and not name.starts_with(".")
         and not codes.has(code) {
       fail failure.of(:bad_file, "cards/{name} is for an item that isn't in items.csv")

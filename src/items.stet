@@ -27,8 +27,18 @@ pub data Stock { item: Item, history: History }
 pub type ListMistake = no_items | listed_twice(Code)
 
 pub fn parse(text: Str) -> List<Item> {
-  items =
-    csv.decode<Item>(text, ',', csv.RecordOptions { allow_missing: ["minimum"], trim_cells: true })
+  var reader = csv.named_reader(text, ','), items = List<Item>()
+
+  // The heading Minimum would otherwise be passed over as some other column.
+  reader.rename_columns(name => name.trim().lower_ascii())
+  while reader.next() {
+    if reader.row.all(cell => cell.is_blank()) { continue }
+    items.push(reader.decode<Item>(csv.RecordOptions {
+      allow_missing: ["minimum"],
+      trim_cells: true,
+    }))
+  }
+
   if items.is_empty() { fail ListMistake.no_items }
 
   var seen = Set<Text>()
