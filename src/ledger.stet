@@ -96,6 +96,8 @@ pub fn load() -> Ledger {
 }
 
 pub fn save(ledger: Ledger) {
+  claim if succeeds { io.save returned _ }
+
   io.save("saved/ledger.json", json.encode(ledger)) catch e {
     fail failure.of(:bad_file, "{e.unquoted()}")
   }
