@@ -12,6 +12,15 @@
   so that it matches the paper card. The report gives what's available as a separate figure.
 - **Should a month wait until its cards have been written up?** The program can't tell, so it reports
   every month that has ended. Entries that are added later go in the next report as a correction.
+  The days that aren't written up also count as days without use, so the order is too small: a card
+  that's 30 days behind turns 300 a month into 200.
+- **Is an issue use, or may it be a handover to a ward?** Taken as use, on that day. If each month's
+  300 are issued on the day that they come, the shelf is empty on all the others, so the estimate
+  rises to 9,000 a month. A cap would stop that, but would also hold down an item that's really short.
+- **May a card be started afresh?** Taken as no. Its rows are the only record that an order arrived, so
+  without them every past order counts as on the road, and the item isn't ordered. The same goes for
+  an order that the depot lists and the card has as `donated`. Passing over orders older than the card
+  would request again any that really are on the road.
 - **Should a report count a day as empty if only expired stock was issued?** Taken as no, as DEPOT.md
   says. A depot that works out use from `empty_days` would then get too low a figure.
 - **If a late order gets to the depot just ahead of its replacement, should the difference be sent?**
@@ -49,7 +58,8 @@
 - No order is sent while a card names an order that the depot doesn't have.
 - A sync stops after the reports, with no order, while a card's `missing` rows give up supplies that
   the depot says it has yet to ship.
-- An item can leave items.csv only after a report has closed it at 0.
+- An item can leave items.csv only after a report has closed it at 0. `status` then no longer shows
+  what's on order for it.
 - A card's rows are taken by date, and within a day as written. Every command stops at a row that's
   in the future or takes more than is there, and at a card or an item without the other.
 - A row can have up to a billion units. A pack can have up to a million, and an order's line up to a

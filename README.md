@@ -51,6 +51,9 @@ however few are used. Its headings can have capitals. Other columns are passed o
 An expiry is the last good day, a month (good to its end), or `never`. The program keeps its own
 records in saved/, and never changes a card.
 
+A count sets one lot's total and leaves the other lots alone, so write each expiry as the card already
+has it, and count a lot that has gone as 0. Keep a card's old rows: they say which orders have arrived.
+
 ## What's proved, and what's tested
 
 The proofs start from each card's rows, today's date and the depot's replies, once those have been
@@ -88,7 +91,8 @@ overflow would stop the program, and the proofs don't rule that out.
 
 Only tested:
 - Reading items.csv, the cards, the ledger and the clock, which includes giving each item its own card
-  and refusing an item that's listed twice. The JSON and HTTP to and from the depot.
+  and refusing an item that's listed twice. The ledger's JSON, and the JSON and HTTP to and from the
+  depot.
 - All that's printed, including what `status` shows as coming, the days short of a delivery, and how
   long an unused item lasts.
 - That no order is sent while a card names one that the depot doesn't have.
