@@ -119,6 +119,7 @@ pub fn Shelf.issue(edit self, date: Date, units: Quantity) {
   var left: Int = units
   spec today = epoch_day(date)
   for at, edit lot in @lots {
+    // The later lots haven't been touched yet.
     invariant every i in at..@lots.size { @lots[i] == (old @lots)[i] }
     invariant left == max(units - good_on((old @lots)[..at], today), 0)
     invariant every day: Int {

@@ -121,7 +121,7 @@ pub proof fn expired_days_add_no_good_use(a: [Entry], first: Int, b: [Entry], to
     same_use(a, b, first, first)
   } else {
     expired_days_add_no_good_use(a, first, b, today - 1)
-    one_more_day(b, today - 1)
+    one_more_day(b, today - 1)  // That day had no good stock, so it adds nothing.
   }
 }
 
@@ -133,8 +133,5 @@ pub proof fn all_use_is_good(card: [Entry], today: Int) {
   claim daily_use(card, today) == daily_good_use(card, today)
   decreases today - before_any_date
 
-  if today > before_any_date {
-    all_use_is_good(card, today - 1)
-    one_more_day(card, today - 1)
-  }
+  if today > before_any_date { all_use_is_good(card, today - 1) }
 }

@@ -46,7 +46,5 @@ proof fn records_stand(days: [Day], card: [Entry], row: Entry) {
     same_use(card, card + [row], today, today)
   }
 
-  claim daily_good_use(card + [row], today) == daily_good_use(card, today) by {
-    same_use(card, card + [row], today, today)
-  }
+  claim daily_good_use(card + [row], today) == daily_good_use(card, today)
 }
