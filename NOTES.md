@@ -36,8 +36,8 @@
 4. However many months were missed, the depot gets one request, for what's needed today.
 5. Orders are in whole packs: enough to meet the need, and never a whole pack more.
 6. Expired stock never counts as available.
-7. Days with an empty shelf, or only expired stock, never take an item's estimated use below what it
-   was on the days with good stock.
+7. Days with an empty shelf never make an item look less needed, and issuing expired stock never takes
+   its estimated use below that of the days with good stock.
 
 ## Other rules
 - Monthly use is 30 days at the rate of the latest 90 days in stock before today, rounded up. Fewer

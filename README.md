@@ -30,7 +30,8 @@ the depot can't be reached, and 4 if someone should talk to the depot.
 ## The clinic's files
 
 **items.csv** has the columns `item` and `pack_size`. It may also have `minimum`, the units to keep
-however few are used. Its headings can have capitals. Other columns are passed over, here and on the cards.
+however few are used. Its headings can have capitals. Other columns are passed over, here and on
+the cards.
 
 **cards/ITEM.csv** is each item's stock card. Quantities are in single units.
 
@@ -83,7 +84,7 @@ Proved, for every input:
   This takes what's coming to be here today, and to keep. Once the packs are on order, the same card
   asks for nothing more, unless some are turned down.
 - **What the depot has yet to ship** counts as coming in that order, unless the card says it arrived.
-  Every sync checks this after its reports, and stops if `missing` rows would have it requested again.
+  That's checked before every order, and the sync stops if `missing` rows would have it requested again.
 - **The days that an item lasts,** if it's in use, are the most for which its shelf meets each day's use.
 
 Checked on every run: the limits on a row, a pack and an order's line, and that no sum overflows. An
