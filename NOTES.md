@@ -1,15 +1,6 @@
 # Notes
 
 ## Open questions
-- **What does the depot's server look like?** SPEC.md doesn't say, so this project defines a small
-  API, in DEPOT.md. It leans on one promise: the depot keeps the first report that it gets for a month, and the
-  first order that it gets for a number. A real depot has to be checked against that.
-- **How much should the clinic hold?** Taken as three months of use, counting what's coming, or the
-  item's minimum if that's more. Nothing is added for the time that a delivery takes.
-- **May the part of an order that the depot turned down be asked for again?** Taken as yes, in the
-  next order, since it isn't approved, on the road or unanswered.
-- **Does a report's closing count include expired stock that's still on the shelf?** Taken as yes,
-  so that it matches the paper card. The report gives what's available as a separate figure.
 - **Should a month wait until its cards have been written up?** The program can't tell, so it reports
   every month that has ended. Entries that are added later go in the next report as a correction.
   The days that aren't written up also count as days without use, so the order is too small: a card
@@ -21,8 +12,6 @@
   without them every past order counts as on the road, and the item isn't ordered. The same goes for
   an order that the depot lists and the card has as `donated`. Passing over orders older than the card
   would request again any that really are on the road.
-- **Should a report count a day as empty if only expired stock was issued?** Taken as no, as DEPOT.md
-  says. A depot that works out use from `empty_days` would then get too low a figure.
 - **If a late order gets to the depot just ahead of its replacement, should the difference be sent?**
   Taken as no, to keep to one request. The late one counts, the queue is cleared, and what it lacks
   waits for next month or for `order`, even for an item that's out.
@@ -40,11 +29,19 @@
    its estimated use below that of the days with good stock.
 
 ## Other rules
+- The depot has the API in DEPOT.md. It has to keep the first report that it gets for a month, and the
+  first order that it gets for a number.
+- The clinic holds three months of use, counting what's coming, or the item's minimum if that's more.
+  Nothing is added for the time that a delivery takes.
+- What the depot turned down may be asked for again, in the next order.
+- A report's closing count includes expired stock that's still on the shelf, as the paper card does.
+  What's available is a separate figure.
+- A report doesn't count a day as empty if expired stock was issued on it.
 - Monthly use is 30 days at the rate of the latest 90 days in stock before today, rounded up. Fewer
   than 7 days in stock count as 7. Only issues are use. It's worked out with and without the days on
   which there was only expired stock to issue, and the higher figure is taken.
 - Stock that will expire before it can be used doesn't count against three months' use.
-- How long an item lasts is for its shelf alone, without deliveries, and looks a year ahead.
+- How long an item lasts is for its shelf alone, without deliveries. "Over a year" starts at 360 days.
 - `sync` places one order in a calendar month, and another only if one has been queued. `order` goes
   by what the depot last said, and a second one on the same day replaces the first.
 - An order whose reply was lost or muddled counts as coming until the depot is next reached. If the
