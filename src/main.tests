@@ -38,6 +38,14 @@ fn in_clinic(story: fn()) {
   scenarios.run(main, autostart: false, settings: settings, files: files, story)
 }
 
+// Replaces the clinic's list of items, and all its cards.
+fn stock_only(list: Str, cards: [(Str, Text)]) {
+  remove_file("cards/gloves.csv")
+  remove_file("cards/gauze.csv")
+  write_file("items.csv", list)
+  for (code, text) in cards { write_file("cards/{code}.csv", text) }
+}
+
 fn expect_failure(command: Str, exit_code: Int, message: Str) {
   run = run_command(command)
   expect run.stderr == "requisition: {message}\n" and run.exit_code == exit_code
@@ -70,6 +78,40 @@ test "a mistake on a card is reported with its file and line" {
 
     write_file("cards/gauze.csv", card_text(["2027-01-02,issued,five,,"]))
     expect_failure("status", 1, "cards/gauze.csv: quantity: must be a whole number, on line 2")
+  })
+}
+
+test "a count that writes a lot's expiry another way is refused by every command" {
+  in_clinic(() => {
+    rows = ["2025-03-01,counted,400,2099-06-15,", "2025-04-01,counted,400,2099-06,"]
+    stock_only("item,pack_size\ngloves,100\n", [("gloves", card_text(rows))])
+    expect_failure(
+      each("status", "order", "sync"),
+      1,
+      "cards/gloves.csv: line 3: the card has stock under 2099-06-15, so write that expiry, or "
+        + "count that lot on the same day",
+    )
+    expect Peers.reports.is_empty() and read_file("saved/ledger.json") is none
+  })
+}
+
+test "a count can move stock to another expiry, if it counts the old lot too" {
+  in_clinic(() => {
+    rows = [
+      "2025-03-01,counted,400,2099-06-15,",
+      "2025-04-01,counted,400,2099-06,",
+      "2025-04-01,counted,0,2099-06-15,",
+      "2025-04-02,counted,50,2099-07-01,",
+    ]
+    stock_only("item,pack_size\ngloves,100\n", [("gloves", card_text(rows))])
+    stdout = """
+      Item    Available  Expired  Monthly use  Coming  Lasts
+      gloves        450        0            0       0  over a year
+
+      Not heard from the depot yet, so what's coming is unknown.
+
+      """
+    expect run_command("status") == CommandResult { stdout }
   })
 }
 
