@@ -2,7 +2,7 @@
 // shares nothing with the code that replays a card. Days count from 1970, as `epoch_day` does.
 part proofs/card_spec
 
-import time { epoch_day }
+import time { Date, epoch_day }
 import ./card { Entry, OrderNumber }
 import ./shelf { Expiry, before_any_date, if_good, last_good_day }
 
@@ -42,6 +42,26 @@ pub spec fn can_take(earlier: [Entry], row: Entry) -> Bool {
     }
     :issued(none) => row.quantity <= left_good(earlier, epoch_day(row.date))
     :received(_, _) | :donated(_) | :counted(_) | :missing(_) => true
+  }
+}
+
+pub spec fn left_in_lot(rows: [Entry], last_day: Date) -> Int {
+  left_good(rows, epoch_day(last_day)) - left_good(rows, epoch_day(last_day) + 1)
+}
+
+pub spec fn is_counted_on(card: [Entry], date: Date, expiry: Expiry) -> Bool {
+  any row in card { row.date == date and row.event == :counted(expiry) }
+}
+
+// Whether this row counts a lot that the earlier rows leave empty, while they leave stock in
+// another lot of the same month that the card doesn't count on that day.
+pub spec fn may_count_twice(card: [Entry], earlier: [Entry], row: Entry) -> Bool {
+  :counted(:last_day(own)) = row.event else return false
+  left_in_lot(earlier, own) == 0 and any other: Date {
+    other.year == own.year
+      and other.month == own.month
+      and left_in_lot(earlier, other) > 0
+      and not is_counted_on(card, row.date, :last_day(other))
   }
 }
 

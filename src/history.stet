@@ -6,8 +6,8 @@ import ./card { Entry, Mistake, OrderNumber, is_by_date }
 import ./card_spec {
   arrived_units, available_at, before_the_card, can_take, daily_good_use, daily_use, discarded_in,
   empty_days_through, is_empty_day, is_in_stock, issued_expired_in, issued_in, issued_on, left_good,
-  left_on_hand, one_more_day, period_is_a_difference, received_in, rows_through, same_empty_days,
-  same_use, settled_units,
+  left_on_hand, may_count_twice, one_more_day, period_is_a_difference, received_in, rows_through,
+  same_empty_days, same_use, settled_units,
 }
 import ./shelf { Lot, NotEnough, Shelf, after_issue, before_any_date, good_on, if_good, in_lot }
 
@@ -168,8 +168,11 @@ fn History.advance_to(edit self, date: Date) {
 pub fn replay(entries: [Entry], today: Date) -> History {
   proved require is_by_date(entries)
   claim if succeeds { result.card == entries and result.today == today }
-  claim succeeds
-    == every at, entry in entries { entry.date <= today and can_take(entries[..at], entry) }
+  claim succeeds == every at, entry in entries {
+    entry.date <= today
+      and can_take(entries[..at], entry)
+      and not may_count_twice(entries, entries[..at], entry)
+  }
 
   proof before_the_card([], epoch_day(entries.first()?.date else today) - 1)
   var history = History { today: entries.first()?.date else today }

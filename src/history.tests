@@ -88,3 +88,23 @@ test "the shelf and the totals match a model that follows each unit" (steps: Lis
   expect last.available == units.count(unit => unit >= day)
   expect last.totals.on_hand() == units.size and history.shelf.on_hand() == units.size
 }
+
+type June = Int where 28 <= it <= 30
+
+test "a day's counts that open a lot never leave more of its month than they found" (
+  given: List<(June, Few)>,
+  found: List<(June, Few)>,
+) {
+  rows = given.map(((last, units)) => "2026-10-01,donated,{units},2029-06-{last},")
+    + found.map(((last, units)) => "2026-10-02,counted,{units},2029-06-{last},")
+  opens_a_lot = found.any(count => not given.any(gift => gift.0 == count.0 and gift.1 > 0))
+  counts_every_lot = given.all(gift => gift.1 == 0 or found.any(count => count.0 == gift.0))
+  history = history_on("2026-10-10", rows.map(row => row[..])) catch Mistake { .. } {
+    expect not counts_every_lot
+    return
+  }
+
+  if opens_a_lot {
+    expect history.shelf.on_hand() <= found.sum(count => Int(count.1))
+  }
+}
