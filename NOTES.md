@@ -59,5 +59,8 @@
   what's on order for it.
 - A card's rows are taken by date, and within a day as written. Every command stops at a row that's
   in the future or takes more than is there, and at a card or an item without the other.
+- Every command also stops at a count, even of 0, whose lot is empty just before it while another lot
+  of the same calendar month has stock, expired or not, unless each such lot is counted that day too.
+  `never` is in no month. The message gives the soonest such lot, as a full date.
 - A row can have up to a billion units. A pack can have up to a million, and an order's line up to a
   million packs.

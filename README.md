@@ -53,7 +53,12 @@ An expiry is the last good day, a month (good to its end), or `never`. The progr
 records in saved/, and never changes a card.
 
 A count sets one lot's total and leaves the other lots alone, so write each expiry as the card already
-has it, and count a lot that has gone as 0. Keep a card's old rows: they say which orders have arrived.
+has it, and count a lot that has gone as 0. A count of an empty lot is refused while another lot that
+expires in the same month has stock. If they're the same stock, write the expiry that the message
+gives. If they aren't, count the other lot on that day too. This can't detect an expiry that's written
+in the wrong month or as `never`, or as that of another lot that has stock, so those still count twice.
+
+Keep a card's old rows: they say which orders have arrived.
 
 ## What's proved, and what's tested
 
@@ -63,8 +68,8 @@ they take a card's rows to mean.
 
 Proved, for every input:
 - **The shelf** holds just what the card's rows leave, lot by lot. An issue that names no lot takes
-  the good stock that expires soonest. Rows are refused if, and only if, one is in the future or takes
-  more than is there. Expired lots never count as available.
+  the good stock that expires soonest. Rows are refused if, and only if, one is in the future, takes
+  more than is there, or is a count that's refused as above. Expired lots never count as available.
 - **Each report** is for the month after the one that the depot last said it holds, and opens with
   that one's closing counts. Every item has a line, none with stock drops out, and each line adds up.
   `closing` and `available` are the shelf's on the month's last day, and the movements and empty days

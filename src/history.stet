@@ -5,11 +5,13 @@ import time { Date, epoch_day }
 import ./card { Entry, Mistake, OrderNumber, is_by_date }
 import ./card_spec {
   arrived_units, available_at, before_the_card, can_take, daily_good_use, daily_use, discarded_in,
-  empty_days_through, is_empty_day, is_in_stock, issued_expired_in, issued_in, issued_on, left_good,
-  left_on_hand, may_count_twice, one_more_day, period_is_a_difference, received_in, rows_through,
-  same_empty_days, same_use, settled_units,
+  empty_days_through, is_counted_on, is_empty_day, is_in_stock, issued_expired_in, issued_in,
+  issued_on, left_good, left_in_lot, left_on_hand, may_count_twice, one_more_day,
+  period_is_a_difference, received_in, rows_through, same_empty_days, same_use, settled_units,
 }
-import ./shelf { Lot, NotEnough, Shelf, after_issue, before_any_date, good_on, if_good, in_lot }
+import ./shelf {
+  Expiry, Lot, NotEnough, Shelf, after_issue, before_any_date, good_on, if_good, in_lot,
+}
 
 // Running totals since the card began, so any period's figures are the difference of two of these.
 pub data Totals {
@@ -165,6 +167,39 @@ fn History.advance_to(edit self, date: Date) {
   }
 }
 
+// Each day on which a lot was counted, with that lot.
+fn counted_lots(entries: [Entry]) -> Set<(Date, Expiry)> {
+  claim every date: Date, lot: Expiry {
+    result.has((date, lot)) == is_counted_on(entries, date, lot)
+  }
+
+  var counted = Set<(Date, Expiry)>()
+  for entry in entries {
+    if entry.event is :counted(lot) { counted.add((entry.date, lot)) }
+  }
+
+  counted
+}
+
+// A count of an empty lot may really be of another lot of that month, with its expiry written
+// another way. Returns that lot's last day, unless it has a count of its own on the same day.
+fn History.lot_counted_twice(self, entry: Entry, counted: Set<(Date, Expiry)>) -> Date? {
+  claim (result is not none)
+    == (entry.event is :counted(:last_day(own))
+      and left_in_lot(@card, own) == 0
+      and any other: Date {
+        other.year == own.year
+          and other.month == own.month
+          and left_in_lot(@card, other) > 0
+          and not counted.has((entry.date, :last_day(other)))
+      })
+
+  :counted(:last_day(own)) = entry.event else return none
+  if @shelf.units_in(:last_day(own)) > 0 { return none }
+  @shelf.last_days_in(own.year_month())
+    .first_where(other => not counted.has((entry.date, :last_day(other))))
+}
+
 pub fn replay(entries: [Entry], today: Date) -> History {
   proved require is_by_date(entries)
   claim if succeeds { result.card == entries and result.today == today }
@@ -175,16 +210,25 @@ pub fn replay(entries: [Entry], today: Date) -> History {
   }
 
   proof before_the_card([], epoch_day(entries.first()?.date else today) - 1)
+  counted = counted_lots(entries)
   var history = History { today: entries.first()?.date else today }
   for at, entry in entries {
     invariant history.card == entries[..at]
     invariant at == 0 or history.today == entries[at - 1].date
     invariant every i in 0..at {
-      entries[i].date <= today and can_take(entries[..i], entries[i])
+      entries[i].date <= today
+        and can_take(entries[..i], entries[i])
+        and not may_count_twice(entries, entries[..i], entries[i])
     }
 
     if entry.date > today {
       fail Mistake { line: entry.line, message: "{entry.date} is after today, {today}" }
+    }
+
+    if history.lot_counted_twice(entry, counted) is some(other) {
+      message = "the card has stock under {other}, so write that expiry, or count that lot on the "
+        + "same day"
+      fail Mistake { line: entry.line, message }
     }
 
     history.advance_to(entry.date)

@@ -45,6 +45,49 @@ test "an entry in the future is refused" {
   expect history_on("2026-10-10", ["2026-10-11,donated,5,never,"]) fails Mistake { line: 2, .. }
 }
 
+test "a count of an empty lot is refused while another lot of its month has stock" {
+  (gift, count) = each(
+    ("2029-06-15", "9,2029-06"),
+    ("2029-06", "9,2029-06-01"),
+    ("2029-06-15", "0,2029-06"),
+    ("2026-06-15", "9,2026-06"),
+  )
+  rows = ["2026-10-01,donated,5,{gift},", "2026-10-02,counted,{count},"]
+  expect history_on("2026-10-10", rows.map(row => row[..])) fails Mistake { line: 3, .. }
+}
+
+test "a count is allowed if its lot has stock, or no other lot of its month has" {
+  (earlier, expiry, on_hand) = each(
+    ("donated,1,2029-06", "2029-06-30", 14),
+    ("issued,5,", "2029-06", 9),
+    ("issued,0,", "2029-07-01", 14),
+    ("issued,0,", "2030-06", 14),
+    ("issued,0,", "never", 14),
+  )
+  rows = [
+    "2026-10-01,donated,5,2029-06-15,",
+    "2026-10-02,{earlier},",
+    "2026-10-02,counted,9,{expiry},",
+  ]
+  expect history_on("2026-10-10", rows.map(row => row[..])).shelf.on_hand() == on_hand
+}
+
+test "every other lot of the month has to be counted on the same day, before or after" {
+  rows: [Str] = [
+    "2026-10-01,counted,5,2029-06-10,",
+    "2026-10-01,counted,5,2029-06-20,",
+    "2026-10-02,counted,4,2029-06-10,",
+    "2026-10-02,counted,9,2029-06,",
+    "2026-10-03,counted,5,2029-06-20,",
+  ]
+  expect history_on("2026-10-10", rows) fails Mistake {
+    line: 5,
+    message: "the card has stock under 2029-06-20, so write that expiry, or count that lot on the same day",
+  }
+
+  expect history_on("2026-10-10", rows + ["2026-10-02,counted,5,2029-06-20,"]).shelf.on_hand() == 18
+}
+
 type Few = Int where 0 <= it <= 6
 type Action = give | issue | count | discard
 data Step { days_later: Few, action: Action, units: Few, good_until: Few }
@@ -72,7 +115,6 @@ test "the shelf and the totals match a model that follows each unit" (steps: Lis
     }
 
     if not is_possible { continue }
-    units = after
     event: Event = match step.action {
       :give => :donated(expiry)
       :issue => :issued(none)
@@ -80,7 +122,19 @@ test "the shelf and the totals match a model that follows each unit" (steps: Lis
       :discard => :discarded(expiry)
     }
 
-    entries.push(Entry { line: 0, date: Date.from_day_number(day), event, quantity: step.units })
+    entry = Entry { line: 0, date: Date.from_day_number(day), event, quantity: step.units }
+    is_month_counted = units.map(unit => Date.from_day_number(unit)).all(other => {
+      other.month != Date.from_day_number(last_day).month
+        or entries.any(row => row.date == entry.date and row.event == :counted(:last_day(other)))
+    })
+
+    if step.action is :count and not units.has(last_day) and not is_month_counted {
+      expect replay(entries + [entry], entry.date) fails Mistake { .. }
+      continue
+    }
+
+    units = after
+    entries.push(entry)
   }
 
   history = replay(entries, Date.from_day_number(day + 1))

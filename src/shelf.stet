@@ -1,7 +1,7 @@
 // What's on the shelf for one item, in lots that are told apart by when they expire.
 part proofs/shelf
 
-import time { Date, epoch_day }
+import time { Date, YearMonth, epoch_day }
 
 // A number of single units, such as gloves. The limit keeps sums far from overflowing.
 pub type Quantity = Int where 0 <= it <= 1_000_000_000
@@ -60,6 +60,20 @@ pub fn Shelf.units_in(self, expiry: Expiry) -> Size {
 
   proof lot_by_expiry(@lots, expiry)
   @lots.first_where(lot => lot.expiry == expiry)?.units else 0
+}
+
+// The last good days of the lots that expire in this month.
+pub fn Shelf.last_days_in(self, month: YearMonth) -> List<Date> {
+  claim every last: Date {
+    result.has(last) == (last.year_month() == month and in_lot(@lots, :last_day(last)) > 0)
+  } by {
+    lot_by_expiry(@lots, :last_day(last))
+  }
+
+  @lots.filter_map(lot => match lot.expiry {
+    :last_day(last) if last.year_month() == month => last
+    else => none
+  })
 }
 
 pub fn Shelf.set(edit self, expiry: Expiry, units: Size) {
