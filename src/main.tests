@@ -550,6 +550,113 @@ test "nothing is ordered from a depot that has lost an order" {
   })
 }
 
+// ## Monthly use that's doubtful, or given
+
+// For a year, each month's 300 went to a ward on the day that they came.
+fn handed_over() -> Text {
+  var rows = List<Text>()
+  for month in 1..=12 {
+    rows.push("2025-{month.zero_pad(2)}-01,donated,300,never,")
+    rows.push("2025-{month.zero_pad(2)}-01,issued,300,,")
+  }
+
+  card_text(rows.map(row => row[..]))
+}
+
+const too_high =
+  "Check cards/gloves.csv: 9000 a month looks too high. Give its monthly_use in items.csv."
+
+test "nothing is queued on a doubtful estimate, and status says why" {
+  in_clinic(() => {
+    stock_only("item,pack_size\ngloves,100\n", [("gloves", handed_over())])
+    expect run_command("order")
+      == CommandResult { exit_code: 1, stderr: "requisition: {too_high}\n" }
+    stdout = """
+      Item    Available  Expired  Monthly use  Coming  Lasts
+      gloves          0        0         9000       0  OUT
+
+      Not heard from the depot yet, so what's coming is unknown.
+      {too_high}
+
+      """
+    expect run_command("status") == CommandResult { stdout }
+  })
+}
+
+test "on a doubtful estimate, a sync files the reports and keeps the queue" {
+  in_clinic(() => {
+    _ = run_command("order")
+    write_file("cards/gloves.csv", handed_over())
+    expect_failure("sync", 1, too_high)
+    expect Peers.reports.size == 3 and Peers.orders.is_empty()
+    expect run_command("status").stdout.ends_with("the unsent order of 2027-03-01.\n{too_high}\n")
+
+    write_file("items.csv", "item,pack_size,monthly_use\ngloves,100,300\ngauze,50,\n")
+    expect not sync().contains("too high")
+    expect Peers.requested("gloves") == [9] and Peers.requested("gauze") == [3]
+  })
+}
+
+test "a doubtful item that needs nothing doesn't hold back the others" {
+  in_clinic(() => {
+    write_file("cards/gloves.csv", handed_over() + "2027-03-01,donated,27000,never,\n")
+    expect run_command("order").stdout.ends_with(":\n  gauze  3  x 50\n")
+    expect sync().ends_with("{too_high}\n")
+    expect Peers.requested("gloves") == [0] and Peers.requested("gauze") == [3]
+  })
+}
+
+test "an estimate is doubtful above five times the most issued in 30 days" {
+  in_clinic(() => {
+    stock_only("item,pack_size\ngloves,100\nswabs,100\ntape,10\n", [
+      ("gloves", two_handovers("2025-03-31", 100)),
+      ("swabs", two_handovers("2025-03-31", 101)),
+      ("tape", two_handovers("2025-03-30", 101)),
+    ])
+    stdout = """
+      Item    Available  Expired  Monthly use  Coming  Lasts
+      gloves          0        0         3000       0  OUT
+      swabs           0        0         3005       0  OUT
+      tape            0        0         3005       0  OUT
+
+      Not heard from the depot yet, so what's coming is unknown.
+      Check cards/swabs.csv: 3005 a month looks too high. Give its monthly_use in items.csv.
+
+      """
+    expect run_command("status") == CommandResult { stdout }
+  })
+}
+
+fn two_handovers(second: Str, units: Int) -> Text {
+  card_text(["2025-03-01,donated,600,never,", "2025-03-01,issued,600,,"])
+    + "{second},donated,{units},never,\n{second},issued,{units},,\n"
+}
+
+test "a monthly use in items.csv, even 0, replaces the estimate, and a blank keeps it" {
+  in_clinic(() => {
+    stock_only("item,pack_size,minimum,monthly_use\ngloves,100,,300\nswabs,100,,\ntape,10,50,0\n", [
+      ("gloves", handed_over()),
+      ("swabs", card_text(["2025-03-01,donated,70,never,", "2025-03-01,issued,70,,"])),
+      ("tape", handed_over()),
+    ])
+    stdout = """
+      Queued an order, which will be brought up to date when it's sent:
+        gloves  9  x 100
+        swabs   9  x 100
+        tape    5  x 10
+
+      """
+    expect run_command("order") == CommandResult { stdout }
+
+    outlook = """
+      gloves          0        0          300       0  OUT
+      swabs           0        0          300       0  OUT
+      tape            0        0            0       0  OUT
+      """
+    expect run_command("status").stdout.contains(outlook)
+  })
+}
+
 // ## What's coming
 
 test "status follows a partial approval from the depot to the shelf, without a connection" {
