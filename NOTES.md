@@ -37,9 +37,9 @@
 - A report's closing count includes expired stock that's still on the shelf, as the paper card does.
   What's available is a separate figure.
 - A report doesn't count a day as empty if expired stock was issued on it.
-- Monthly use is 30 days at the rate of the latest 90 days in stock before today, rounded up. Fewer
-  than 7 days in stock count as 7. Only issues are use. It's worked out with and without the days on
-  which there was only expired stock to issue, and the higher figure is taken.
+- The estimate of monthly use is 30 days at the rate of the latest 90 days in stock before today,
+  rounded up. Fewer than 7 days in stock count as 7. Only issues are use. It's worked out with and
+  without the days on which there was only expired stock to issue, and the higher figure is taken.
 - Stock that will expire before it can be used doesn't count against three months' use.
 - How long an item lasts is for its shelf alone, without deliveries. "Over a year" starts at 360 days.
 - `sync` places one order in a calendar month, and another only if one has been queued. `order` goes

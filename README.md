@@ -30,8 +30,9 @@ the depot can't be reached, and 4 if someone should talk to the depot.
 ## The clinic's files
 
 **items.csv** has the columns `item` and `pack_size`. It may also have `minimum`, the units to keep
-however few are used. Its headings can have capitals. Other columns are passed over, here and on
-the cards.
+however few are used, and `monthly_use`. A figure there, even 0, replaces the estimate from the card in
+`status` and in orders, but changes no report. A blank keeps the estimate. Its headings can have
+capitals. Other columns are passed over, here and on the cards.
 
 **cards/ITEM.csv** is each item's stock card. Quantities are in single units.
 
@@ -76,9 +77,10 @@ Proved, for every input:
   are that month's alone.
 - **A sync that succeeds** has heard from the depot that it holds the last month that's over by both
   clocks. No order is sent before that, and a reply for another month or number is refused.
-- **Monthly use** is as NOTES.md defines it, from the days in stock alone. However long an item has
-  been out with nothing issued, the estimate stays what it was, and the shortfall is no smaller.
-  Issuing expired stock meanwhile can't take the estimate below that of the days with good stock.
+- **Monthly use** is the figure in items.csv, or else the estimate that NOTES.md defines, from the days
+  in stock alone. However long an item has been out with nothing issued, the estimate stays what it
+  was, and the shortfall is no smaller. Issuing expired stock meanwhile can't take the estimate below
+  that of the days with good stock.
 - **A sync sends at most one order,** and saves a note of it first. It works one out only if one is
   queued or the depot has none for this month, and can't then succeed without placing it, unless
   nothing is needed. It records the order that the depot says it holds, which is an earlier one if that

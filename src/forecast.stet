@@ -3,6 +3,7 @@ import time { Date, epoch_day }
 import ./card { Entry }
 import ./card_spec { daily_good_use, daily_use }
 import ./history { History }
+import ./items { Stock }
 import ./shelf { Lot, Shelf, good_on, last_good_day, unexpired_units }
 
 const days_in_month = 30
@@ -23,10 +24,16 @@ fn monthly_average(issued_each_day: [Int]) -> Size {
 }
 
 // Expired stock is eked out, so its issues can show a need, but not that the need has fallen.
-pub fn monthly_use(history: History) -> Size {
+fn estimate_use(history: History) -> Size {
   claim result == estimate(history.card, epoch_day(history.today))
 
   max(monthly_average(history.issued_while_good), monthly_average(history.issued_while_stocked))
+}
+
+pub fn monthly_use(stock: Stock) -> Size {
+  claim result == expected_use(stock)
+
+  stock.item.monthly_use else estimate_use(stock.history)
 }
 
 // How much of the shelf will be used before it expires, in the given months from today. The answer
@@ -121,7 +128,13 @@ pub fn days_left(shelf: Shelf, today: Date, monthly_use: Size) -> Int? {
 
 // ## Use, and how long stock lasts, in the words of the claims
 
-pub spec fn estimate(card: [Entry], today: Int) -> Int {
+pub spec fn expected_use(stock: Stock) -> Int { stock.item.monthly_use else estimated_use(stock) }
+
+pub spec fn estimated_use(stock: Stock) -> Int {
+  estimate(stock.history.card, epoch_day(stock.history.today))
+}
+
+spec fn estimate(card: [Entry], today: Int) -> Int {
   max(monthly_rate(daily_good_use(card, today)), monthly_rate(daily_use(card, today)))
 }
 

@@ -3,7 +3,7 @@ import ./samples { date, history_on }
 test "days with an empty shelf are left out of the average" {
   // 100 were used in the ten days that there were any.
   rows = ["2026-01-01,donated,100,never,", "2026-01-10,issued,100,,"]
-  expect monthly_use(history_on(each("2026-01-11", "2026-02-01", "2027-06-01"), rows)) == 300
+  expect estimate_use(history_on(each("2026-01-11", "2026-02-01", "2027-06-01"), rows)) == 300
 }
 
 test "a spell with an empty shelf, or only expired stock, doesn't change the estimate" (gap: u16) {
@@ -16,7 +16,7 @@ test "a spell with an empty shelf, or only expired stock, doesn't change the est
     "{Date.from_day_number(restocked + 9)},issued,200,,",
   ]
   today = "{Date.from_day_number(restocked + 10)}"
-  expect monthly_use(history_on(today, rows.map(row => row[..]))) == 450
+  expect estimate_use(history_on(today, rows.map(row => row[..]))) == 450
 }
 
 test "eking out expired stock doesn't lower the estimate" {
@@ -27,27 +27,27 @@ test "eking out expired stock doesn't lower the estimate" {
     rows.push("{day},issued,1,2026-01-07,")
   }
 
-  expect monthly_use(history_on("2026-05-01", rows.map(row => row[..]))) == 300
+  expect estimate_use(history_on("2026-05-01", rows.map(row => row[..]))) == 300
 }
 
 test "issues of expired stock still show a need that the days with good stock don't" {
   // It had expired before it came, or else wasn't wanted until after its six good days.
   expiry = each("2025-12", "2026-01-06")
   rows = ["2026-01-01,donated,90,{expiry},", "2026-01-20,issued,70,{expiry},"]
-  expect monthly_use(history_on("2026-02-01", rows.map(row => row[..]))) == 300
+  expect estimate_use(history_on("2026-02-01", rows.map(row => row[..]))) == 300
 }
 
 test "only the latest 90 days in stock are averaged" {
   rows = ["2026-01-01,donated,1000,never,", "2026-01-01,issued,600,,", "2026-01-02,issued,91,,"]
-  expect monthly_use(history_on("2026-04-01", rows)) == 231
-  expect monthly_use(history_on("2026-04-02", rows)) == 31
+  expect estimate_use(history_on("2026-04-01", rows)) == 231
+  expect estimate_use(history_on("2026-04-02", rows)) == 31
 }
 
 test "a day or two on a new card is spread over a week" {
   rows = ["2026-01-01,donated,100,never,", "2026-01-01,issued,70,,"]
-  expect monthly_use(history_on("2026-01-02", rows)) == 300
-  expect monthly_use(history_on("2026-01-01", rows)) == 0
-  expect monthly_use(history_on("2026-01-01", [])) == 0
+  expect estimate_use(history_on("2026-01-02", rows)) == 300
+  expect estimate_use(history_on("2026-01-01", rows)) == 0
+  expect estimate_use(history_on("2026-01-01", [])) == 0
 }
 
 test "what's discarded or found missing in a count isn't use" {
@@ -56,7 +56,7 @@ test "what's discarded or found missing in a count isn't use" {
     "2026-01-05,discarded,40,never,",
     "2026-01-06,counted,10,never,",
   ]
-  expect monthly_use(history_on("2026-02-01", rows)) == 0
+  expect estimate_use(history_on("2026-02-01", rows)) == 0
 }
 
 test "stock that will expire before it's used doesn't last" {

@@ -17,6 +17,8 @@ pub data Item {
   pack_size: PackSize,
   // units to keep however few are used, as for a new or an emergency item
   minimum: Quantity? = none,
+  // replaces the estimate from the card, as for stock that goes straight to a ward
+  monthly_use: Quantity? = none,
 }
 
 Item is csv.Csv { code as "item" }
@@ -34,7 +36,7 @@ pub fn parse(text: Str) -> List<Item> {
   while reader.next() {
     if reader.row.all(cell => cell.is_blank()) { continue }
     items.push(reader.decode<Item>(csv.RecordOptions {
-      allow_missing: ["minimum"],
+      allow_missing: ["minimum", "monthly_use"],
       trim_cells: true,
     }))
   }

@@ -10,6 +10,21 @@ test "the minimum isn't passed over for the capitals in its heading" {
     == [Item { code: "splint", pack_size: 1, minimum: 4 }]
 }
 
+test "the monthly use is read just as the minimum is" {
+  cell = each("", " ", "0", " 300 ", "1000000000", "1000000001", "-1", "1.5", "lots")
+  use = parse("item,pack_size, Monthly_Use\ngloves,100,{cell}\n")
+      .map(item => item.monthly_use) catch _ {
+    []
+  }
+
+  minimum = parse("item,pack_size, Minimum\ngloves,100,{cell}\n")
+      .map(item => item.minimum) catch _ {
+    []
+  }
+
+  expect use == minimum and use.is_empty() == (cell is "1000000001" | "-1" | "1.5" | "lots")
+}
+
 test "a spreadsheet's blank rows are passed over" {
   expect parse("item,pack_size\n,\ngloves,100\n,\n") == [Item { code: "gloves", pack_size: 100 }]
 }

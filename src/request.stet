@@ -5,7 +5,7 @@ import ./card_spec {
   rows_through,
 }
 import ./failure
-import ./forecast { estimate, lasts }
+import ./forecast { estimated_use, expected_use, lasts }
 import ./items { PackSize, Stock }
 import ./orders { Line, Order, Packs, owed }
 import ./shelf { before_any_date, unexpired_units }
@@ -23,7 +23,7 @@ fn shortfall(stock: Stock) -> Int {
   claim result == 0 or not is_enough(stock, result - 1)
 
   history = stock.history
-  monthly_use = forecast.monthly_use(history)
+  monthly_use = forecast.monthly_use(stock)
   usable = forecast.usable(history.shelf, history.today, monthly_use, months_to_hold)
   max(
     monthly_use * months_to_hold - usable,
@@ -31,18 +31,14 @@ fn shortfall(stock: Stock) -> Int {
   )
 }
 
-spec fn estimated_use(stock: Stock) -> Int {
-  estimate(stock.history.card, epoch_day(stock.history.today))
-}
-
-spec fn target(stock: Stock) -> Int { max(3 * estimated_use(stock), stock.item.minimum else 0) }
+spec fn target(stock: Stock) -> Int { max(3 * expected_use(stock), stock.item.minimum else 0) }
 
 // With `extra` more units, the item is at its minimum and wouldn't run out for 90 days.
 pub spec fn is_enough(stock: Stock, extra: Int) -> Bool {
   lots = stock.history.shelf.lots
   today = stock.history.today
   unexpired_units(lots, today) + extra >= (stock.item.minimum else 0)
-    and lasts(lots, extra, today, estimated_use(stock), 90)
+    and lasts(lots, extra, today, expected_use(stock), 90)
 }
 
 fn packs_needed(stock: Stock, placed: [Order]) -> Int {
@@ -121,7 +117,8 @@ pub proof fn empty_days_never_lower_the_need(then: Stock, now: Stock) {
   spec first_empty_day = epoch_day(then.history.today)
   spec today = epoch_day(now.history.today)
 
-  require now.item.minimum == then.item.minimum and first_empty_day <= today
+  require now.item.minimum == then.item.minimum and now.item.monthly_use == then.item.monthly_use
+  require first_empty_day <= today
   require rows_through(now.history.card, first_empty_day - 1)
     == rows_through(then.history.card, first_empty_day - 1)
   require every day in first_empty_day..today { not is_in_stock(now.history.card, day) }

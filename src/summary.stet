@@ -9,7 +9,7 @@ import ./report
 
 fn days_left(stock: Stock) -> Int? {
   history = stock.history
-  forecast.days_left(history.shelf, history.today, forecast.monthly_use(history))
+  forecast.days_left(history.shelf, history.today, forecast.monthly_use(stock))
 }
 
 // The days for which the shelf will be empty before the first delivery that has a date.
@@ -36,7 +36,7 @@ fn outlook_row(stock: Stock, placed: [Order]) -> List<Text> {
     stock.item.code,
     "{available}",
     "{history.shelf.on_hand() - available}",
-    "{forecast.monthly_use(history)}",
+    "{forecast.monthly_use(stock)}",
     "{orders.units_coming(placed, stock)}",
     lasts,
   ]

@@ -43,6 +43,12 @@ test "how long an item lasts is put in words" {
   expect outlook_row(gloves(left), []).last() == words
 }
 
+test "a monthly use that's given decides how long an item lasts" {
+  (monthly_use, lasts) = each((600, "5 days"), (30, "100 days"), (0, "over a year"))
+  stock = Stock { ..gloves(100), item: Item { code: "gloves", pack_size: 100, monthly_use } }
+  expect outlook_row(stock, []) == ["gloves", "100", "0", "{monthly_use}", "0", lasts]
+}
+
 test "items are listed by how soon they run out, and not by how many are left" {
   stocks = [
     stock_on(today, "splints", ["2026-01-01,donated,1,never,"]),
