@@ -111,6 +111,10 @@ pub spec fn on_hand_at(card: [Entry], day: Int) -> Int { left_on_hand(rows_throu
 // What's on the shelf at the end of a day, and hasn't expired.
 pub spec fn available_at(card: [Entry], day: Int) -> Int { left_good(rows_through(card, day), day) }
 
+pub spec fn issued_in_30_days(card: [Entry], last: Int) -> Int {
+  issued_in(rows_between(card, last - 29, last))
+}
+
 // ## Days in stock
 
 pub spec fn issued_on(card: [Entry], day: Int) -> Int { issued_in(rows_between(card, day, day)) }

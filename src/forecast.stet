@@ -1,7 +1,7 @@
 // Estimates how fast an item is used, and how far the stock on its shelf will go.
 import time { Date, epoch_day }
 import ./card { Entry }
-import ./card_spec { daily_good_use, daily_use }
+import ./card_spec { daily_good_use, daily_use, issued_in_30_days }
 import ./history { History }
 import ./items { Stock }
 import ./shelf { Lot, Shelf, good_on, last_good_day, unexpired_units }
@@ -132,6 +132,15 @@ pub spec fn expected_use(stock: Stock) -> Int { stock.item.monthly_use else esti
 
 pub spec fn estimated_use(stock: Stock) -> Int {
   estimate(stock.history.card, epoch_day(stock.history.today))
+}
+
+// No figure is given, and the estimate is over five times what was issued in any 30 days before today.
+pub spec fn rests_on_doubt(stock: Stock) -> Bool {
+  stock.item.monthly_use is none and every last: Int {
+    if last < epoch_day(stock.history.today) {
+      estimated_use(stock) > 5 * issued_in_30_days(stock.history.card, last)
+    }
+  }
 }
 
 spec fn estimate(card: [Entry], today: Int) -> Int {

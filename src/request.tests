@@ -85,3 +85,20 @@ test "an order that's too large to be real is refused" {
     message: "cards/gloves.csv calls for over a million packs, so check it",
   }
 }
+
+// Three months at five times the busiest is the most that isn't doubtful.
+test "however stock is handed over, an order is never for years of it" (handovers: List<u8>) {
+  var rows = List<Text>()
+  for months_ago, units in handovers {
+    day = days_on(-1 - 30 * months_ago)
+    rows.append(["{day},donated,{units},never,", "{day},issued,{units},,"])
+  }
+
+  stock = stock_on("2027-01-01", "gloves", rows.map(row => row[..]))
+  ordered = packs(stock, []) catch failure.Failure { message, .. } {
+    expect message.contains("looks too high")
+    return
+  }
+
+  expect (ordered else 0) * 100 < 15 * Int(handovers.max() else 0) + 100
+}

@@ -4,6 +4,7 @@ import time { Date, YearMonth }
 import ./card { OrderNumber }
 import ./depot { Account, Depot, kept_nothing }
 import ./failure
+import ./forecast { rests_on_doubt }
 import ./items { Stock }
 import ./ledger { Ledger }
 import ./orders { Order, owes_all_unshipped }
@@ -143,6 +144,13 @@ fn place_order(depot: Depot, stocks: [Stock], today: Date, edit book: Ledger) {
 
   claim before Depot.place_order(_, sent) {
     sent.date == today and every order in (old book).orders { order.number < sent.number }
+  }
+
+  // No line of it rests on a doubtful estimate.
+  claim before Depot.place_order(_, sent) {
+    every code, _ in sent.items {
+      any stock in stocks { stock.item.code == code and not rests_on_doubt(stock) }
+    }
   }
 
   // It succeeds only by placing an order, or finding that nothing is needed.
