@@ -5,9 +5,6 @@
   every month that has ended. Entries that are added later go in the next report as a correction.
   The days that aren't written up also count as days without use, so the order is too small: a card
   that's 30 days behind turns 300 a month into 200.
-- **Is an issue use, or may it be a handover to a ward?** Taken as use, on that day. If each month's
-  300 are issued on the day that they come, the shelf is empty on all the others, so the estimate
-  rises to 9,000 a month. A cap would stop that, but would also hold down an item that's really short.
 - **May a card be started afresh?** Taken as no. Its rows are the only record that an order arrived, so
   without them every past order counts as on the road, and the item isn't ordered. The same goes for
   an order that the depot lists and the card has as `donated`. Passing over orders older than the card
@@ -27,6 +24,7 @@
 6. Expired stock never counts as available.
 7. Days with an empty shelf never make an item look less needed, and issuing expired stock never takes
    its estimated use below that of the days with good stock.
+8. No order goes to the depot on a doubtful estimate.
 
 ## Other rules
 - The depot has the API in DEPOT.md. It has to keep the first report that it gets for a month, and the
@@ -40,6 +38,9 @@
 - The estimate of monthly use is 30 days at the rate of the latest 90 days in stock before today,
   rounded up. Fewer than 7 days in stock count as 7. Only issues are use. It's worked out with and
   without the days on which there was only expired stock to issue, and the higher figure is taken.
+- An issue is use on that day, even if it's a handover to a ward. The estimate has no cap.
+- A doubtful item holds back the whole order, but only if it would be in it. The message names the
+  first such item in items.csv. A sync that has no order due isn't stopped.
 - Stock that will expire before it can be used doesn't count against three months' use.
 - How long an item lasts is for its shelf alone, without deliveries. "Over a year" starts at 360 days.
 - `sync` places one order in a calendar month, and another only if one has been queued. `order` goes

@@ -61,6 +61,18 @@ in the wrong month or as `never`, or as that of another lot that has stock, so t
 
 Keep a card's old rows: they say which orders have arrived.
 
+## When `status` says to check a card
+
+These lines come last, also after a `sync`.
+
+**"9000 a month looks too high."** The estimate is doubtful: it's more than five times the most that
+was issued in any 30 days in a row before today. That happens when stock goes to a ward as it comes.
+Put what's really used in a month under `monthly_use` in items.csv. Until then, if the item would be in
+the order, `order` and `sync` exit with 1 and queue or place nothing new. `sync` still files the
+reports, and keeps the queue. This can't detect an estimate that's too high by five times or less, as
+with weekly handovers, or one that's hidden by a very large issue, however long ago. Nor does it check
+a `monthly_use` that's wrong or out of date.
+
 ## What's proved, and what's tested
 
 The proofs start from each card's rows, today's date and the depot's replies, once those have been
@@ -90,6 +102,8 @@ Proved, for every input:
   its minimum and keep it from running out for 90 days, as its lots expire. One pack fewer wouldn't.
   This takes what's coming to be here today, and to keep. Once the packs are on order, the same card
   asks for nothing more, unless some are turned down.
+- **No order is sent on a doubtful estimate.** Working out an order fails if, and only if, it would have
+  a doubtful item or over a million packs of one.
 - **What the depot has yet to ship** counts as coming in that order, unless the card says it arrived.
   That's checked before every order, and the sync stops if `missing` rows would have it requested again.
 - **The days that an item lasts,** if it's in use, are the most for which its shelf meets each day's use.

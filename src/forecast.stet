@@ -12,6 +12,9 @@ const sample_days = 90
 // One busy day on a new card would otherwise pass for thirty.
 const fewest_sample_days = 7
 
+// An estimate is doubtful above this many times the most that was issued in any 30 days.
+const doubtful_multiple = 5
+
 const outlook_months = 12
 
 // Averages the latest of these days, however long ago they were, so an item that has been out for
@@ -34,6 +37,18 @@ pub fn monthly_use(stock: Stock) -> Size {
   claim result == expected_use(stock)
 
   stock.item.monthly_use else estimate_use(stock.history)
+}
+
+// Stock that's handed over as it comes leaves so few days in stock that the estimate runs away. An
+// item that's really short looks the same, so a person has to decide. Returns what to tell them.
+pub fn doubt(stock: Stock) -> Text? {
+  claim (result is not none) == rests_on_doubt(stock)
+
+  if stock.item.monthly_use is not none { return none }
+  estimated = estimate_use(stock.history)
+  if estimated <= doubtful_multiple * stock.history.most_issued_in_30_days() { return none }
+  "Check cards/{stock.item.code}.csv: {estimated} a month looks too high. "
+    + "Give its monthly_use in items.csv."
 }
 
 // How much of the shelf will be used before it expires, in the given months from today. The answer
@@ -134,7 +149,8 @@ pub spec fn estimated_use(stock: Stock) -> Int {
   estimate(stock.history.card, epoch_day(stock.history.today))
 }
 
-// No figure is given, and the estimate is over five times what was issued in any 30 days before today.
+// No figure is given, and the estimate is over five times what was issued in any 30 days before
+// today.
 pub spec fn rests_on_doubt(stock: Stock) -> Bool {
   stock.item.monthly_use is none and every last: Int {
     if last < epoch_day(stock.history.today) {

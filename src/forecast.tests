@@ -1,4 +1,4 @@
-import ./samples { date, history_on }
+import ./samples { date, history_on, stock_on }
 
 test "days with an empty shelf are left out of the average" {
   // 100 were used in the ten days that there were any.
@@ -57,6 +57,19 @@ test "what's discarded or found missing in a count isn't use" {
     "2026-01-06,counted,10,never,",
   ]
   expect estimate_use(history_on("2026-02-01", rows)) == 0
+}
+
+test "a busy month at any time before today takes an estimate out of doubt" {
+  handovers: [Str] = [
+    "2026-01-01,donated,70,never,",
+    "2026-01-01,issued,70,,",
+    "2026-02-01,donated,70,never,",
+    "2026-02-01,issued,70,,",
+  ]
+  day = each("2020-01-01", "2026-05-31", "2026-06-01")
+  busy = ["{day},donated,900,never,", "{day},issued,900,,"]
+  stock = stock_on("2026-06-01", "gloves", handovers + busy.map(row => row[..]))
+  expect (doubt(stock) is none) == (day != "2026-06-01")
 }
 
 test "stock that will expire before it's used doesn't last" {

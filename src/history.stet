@@ -6,7 +6,7 @@ import ./card { Entry, Mistake, OrderNumber, is_by_date }
 import ./card_spec {
   arrived_units, available_at, before_the_card, can_take, daily_good_use, daily_use, discarded_in,
   empty_days_through, is_counted_on, is_empty_day, is_in_stock, issued_expired_in, issued_in,
-  issued_on, left_good, left_in_lot, left_on_hand, may_count_twice, one_more_day,
+  issued_in_30_days, issued_on, left_good, left_in_lot, left_on_hand, may_count_twice, one_more_day,
   period_is_a_difference, received_in, rows_through, same_empty_days, same_use, settled_units,
 }
 import ./shelf {
@@ -266,4 +266,42 @@ pub fn History.totals_before(self, date: Date) -> Totals {
   }
 
   @end_of(eve).totals
+}
+
+// The most that was issued in any 30 days in a row before today.
+pub fn History.most_issued_in_30_days(self) -> Int {
+  spec today = epoch_day(@today)
+  spec first = today - @days.size
+  claim every last: Int {
+    if last < today { issued_in_30_days(@card, last) <= result }
+  }
+
+  claim any last: Int { last < today and issued_in_30_days(@card, last) == result }
+
+  prove every last: Int {
+    if last < first { issued_in_30_days(@card, last) == 0 }
+  } by {
+    period_is_a_difference(@card, last - 29, last)
+  }
+
+  var most = 0
+  spec var busiest = first - 1
+  for at, day in @days {
+    invariant every last: Int {
+      if last < first + at { issued_in_30_days(@card, last) <= most }
+    }
+
+    invariant first - 1 <= busiest < first + at and issued_in_30_days(@card, busiest) == most
+
+    issued = day.totals.issued - if at < 30 { 0 } else { @days[at - 30].totals.issued }
+    prove issued == issued_in_30_days(@card, first + at) by {
+      period_is_a_difference(@card, first + at - 29, first + at)
+      if at < 30 { before_the_card(@card, first + at - 30) }
+    }
+
+    spec busiest = if issued > most { first + at } else { busiest }
+    most = max(most, issued)
+  }
+
+  most
 }

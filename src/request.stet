@@ -5,7 +5,7 @@ import ./card_spec {
   rows_through,
 }
 import ./failure
-import ./forecast { estimated_use, expected_use, lasts }
+import ./forecast { estimated_use, expected_use, lasts, rests_on_doubt }
 import ./items { PackSize, Stock }
 import ./orders { Line, Order, Packs, owed }
 import ./shelf { before_any_date, unexpired_units }
@@ -60,11 +60,16 @@ fn packs_needed(stock: Stock, placed: [Order]) -> Int {
 // The lines of the one order that brings every item up to date. It doesn't depend on how many
 // months were missed, or on any order that was never sent.
 pub fn lines(stocks: [Stock], placed: [Order]) -> Map<Text, Line> {
-  claim fails == any stock in stocks { packs_needed(stock, placed) > 1_000_000 }
+  claim fails == any stock in stocks {
+    packs_needed(stock, placed) > 1_000_000
+      or (packs_needed(stock, placed) > 0 and rests_on_doubt(stock))
+  }
+
   claim if succeeds {
     every code, line in result {
       any stock in stocks {
         stock.item.code == code
+          and not rests_on_doubt(stock)
           and line.pack_size == stock.item.pack_size
           and line.requested == packs_needed(stock, placed)
           and line.requested > 0
@@ -83,13 +88,15 @@ pub fn lines(stocks: [Stock], placed: [Order]) -> Map<Text, Line> {
   var wanted = Map<Text, Line>()
   for stock in stocks {
     code = stock.item.code
-    requested = Packs.of(packs_needed(stock, placed)) else fail failure.of(
+    packs = packs_needed(stock, placed)
+    if packs == 0 { continue }
+    if forecast.doubt(stock) is some(message) { fail failure.of(:bad_file, message) }
+
+    requested = Packs.of(packs) else fail failure.of(
       :bad_file,
       "cards/{code}.csv calls for over a million packs, so check it",
     )
-    if requested > 0 {
-      wanted[code] = Line { pack_size: stock.item.pack_size, requested }
-    }
+    wanted[code] = Line { pack_size: stock.item.pack_size, requested }
   }
 
   wanted

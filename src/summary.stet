@@ -132,6 +132,10 @@ fn reminders(stocks: [Stock], book: Ledger, today: Date) -> List<Text> {
     }
   }
 
+  for stock in stocks {
+    if forecast.doubt(stock) is some(line) { lines.push(line) }
+  }
+
   lines
 }
 
