@@ -5,7 +5,7 @@ import time { Date, YearMonth }
 import ./card { OrderNumber }
 import ./depot { Account }
 import ./failure
-import ./orders { Line, Order }
+import ./orders { Line, Order, asks_for_all }
 import ./report { Report }
 
 // An order that's waiting for a connection. It's never sent as it is, since it will be out of date.
@@ -56,6 +56,13 @@ pub fn Ledger.learn(edit self, take account: Account, today: Date) {
   claim if (old @unsent).size > 0 { @unsent.size > 0 }
   claim succeeds == every known in old @orders {
     any order in (old account).orders { order.number == known.number }
+  }
+
+  // An order in doubt goes back in the queue, unless all of it did get ordered.
+  claim if succeeds and (old @unconfirmed) is some(sent) {
+    @unsent.size > 0 or any held in @orders {
+      held.number == sent.number and asks_for_all(held, sent.items)
+    }
   }
 
   for known in @orders {

@@ -811,6 +811,17 @@ test "what a late order lacks is ordered, even if the reply that told of it was 
   })
 }
 
+test "whatever fails, what was queued behind a late order is ordered once" {
+  set_time_limit(120s)
+  in_clinic(() => {
+    cut_off_glove_order()
+    queue_tape()
+    _ = simulate(() => run_command("sync"))
+    if sync().contains("Run sync again") { _ = sync() }
+    expect_tape_ordered_alone()
+  })
+}
+
 test "nothing stays queued if a late order has all that's needed" {
   in_clinic(() => {
     cut_off_glove_order()

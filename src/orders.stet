@@ -102,3 +102,10 @@ pub spec fn owes_all_unshipped(order: Order, stock: Stock) -> Bool {
   gone = max(line.shipped * line.pack_size, arrived_units(stock.history.card, order.number))
   owed_by(order, stock) >= (line.approved else line.requested) * line.pack_size - gone
 }
+
+pub spec fn asks_for_all(order: Order, needed: Map<Text, Line>) -> Bool {
+  every code, line in needed {
+    order.items.get(code) is some(asked)
+      and asked.requested * asked.pack_size >= line.requested * line.pack_size
+  }
+}

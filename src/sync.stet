@@ -7,7 +7,7 @@ import ./failure
 import ./forecast { rests_on_doubt }
 import ./items { Stock }
 import ./ledger { Ledger }
-import ./orders { Order, owes_all_unshipped }
+import ./orders { Order, asks_for_all, owes_all_unshipped }
 import ./report { DroppedItem, Report, adds_up, follows, is_true_of, is_up_to_date }
 import ./request
 import ./summary
@@ -160,6 +160,23 @@ fn place_order(depot: Depot, stocks: [Stock], today: Date, edit book: Ledger) {
       and items.size == 0
       and identical(counted, stocks)
       and identical(placed, (old book).orders[..])
+  }
+
+  // What was queued stays queued, or in doubt, until the depot has an order for all that's needed.
+  claim if succeeds and book.unsent.size == 0 {
+    last request.lines(counted, placed) returned needed
+      and identical(counted, stocks)
+      and if needed.size == 0 {
+        identical(placed, book.orders[..])
+      } else {
+        identical(placed, (old book).orders[..])
+          and last Depot.place_order returned held
+          and asks_for_all(held, needed)
+      }
+  }
+
+  claim if fails and (old book).unsent.size > 0 {
+    book.unsent.size > 0 or book.unconfirmed is not none
   }
 
   // What's recorded is the order that the depot holds, which may not be the one that was sent.
