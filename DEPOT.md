@@ -39,7 +39,8 @@ Counts are in single units, and
     {"number": 1, "date": "2027-01-08", "items": {"gloves": {
       "pack_size": 100, "requested": 9, "shipped": 0}}}
 
-Counts are in packs. The depot then fills in the rest:
+Counts are in packs. The depot keeps `date`, `pack_size` and `requested` as they were sent, since
+the clinic tells an earlier order from its own by them. It then fills in the rest:
 
 - `approved`, on each line that it has answered. It's 0 for a line that's turned down, and the line
   stays in the order. What isn't approved may be requested again, so a back order that the depot

@@ -9,22 +9,21 @@
   without them every past order counts as on the road, and the item isn't ordered. The same goes for
   an order that the depot lists and the card has as `donated`. Passing over orders older than the card
   would request again any that really are on the road.
-- **If a late order gets to the depot just ahead of its replacement, should the difference be sent?**
-  Taken as no, to keep to one request. The late one counts, the queue is cleared, and what it lacks
-  waits for next month or for `order`, even for an item that's out.
 
 ## Rules that must always hold
 1. Each report opens with exactly the count that the report before it closed with, even if a card
    was corrected in between.
 2. The depot gets one report for each finished month, oldest first, whatever the connection does.
-3. What's approved, on the road or in an unanswered order is never requested again, even if a reply
-   is lost or the power fails.
+3. What's approved, on the road or in an unanswered order is never requested again, however old it is,
+   even if a reply is lost or the power fails.
 4. However many months were missed, the depot gets one request, for what's needed today.
 5. Orders are in whole packs: enough to meet the need, and never a whole pack more.
 6. Expired stock never counts as available.
 7. Days with an empty shelf never make an item look less needed, and issuing expired stock never takes
    its estimated use below that of the days with good stock.
 8. No order goes to the depot on a doubtful estimate.
+9. What was queued stays queued until it's ordered or no longer needed. While the order that carries
+   it is in doubt, it's kept as that order.
 
 ## Other rules
 - The depot has the API in DEPOT.md. It has to keep the first report that it gets for a month, and the
@@ -46,7 +45,11 @@
 - `sync` places one order in a calendar month, and another only if one has been queued. `order` goes
   by what the depot last said, and a second one on the same day replaces the first.
 - An order whose reply was lost or muddled counts as coming until the depot is next reached. If the
-  depot doesn't have it then, it's replaced like any unsent order.
+  depot doesn't have it then, or has an earlier one under its number, it's replaced like any unsent
+  order.
+- If an earlier order gets to the depot just ahead of its replacement, the earlier one counts, and
+  whatever is still needed is queued under today's date. If nothing is, it's shown as the order that
+  was placed. It's known by its date, or what it requests, not being what was sent.
 - `order` and `sync` take turns, so one waits while another is running.
 - A report that's refused holds back the later reports and the order.
 - Nothing is sent if the computer's date is more than a day from the depot's. A month is reported

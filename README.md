@@ -7,7 +7,7 @@ many weeks without a connection. It reads the clinic's stock cards, and is run i
 |-|-|
 | `status` | Shows what may run out first, and what's coming. It needs no connection. |
 | `order` | Queues an order. It needs no connection. |
-| `sync` | Files the overdue reports, oldest first. Then it sends one current order, in place of any that are queued. If it's cut short, run it again. |
+| `sync` | Files the overdue reports, oldest first. Then it sends one current order, in place of any that are queued. If it's cut short, or says that an earlier order had already reached the depot, run it again. |
 
 `sync` needs `DEPOT_URL`, which has to be https unless it's on this computer, and the clinic's
 `DEPOT_TOKEN`. DEPOT.md describes the depot's side.
@@ -97,7 +97,10 @@ Proved, for every input:
   queued or the depot has none for this month, and can't then succeed without placing it, unless
   nothing is needed. It records the order that the depot says it holds, which is an earlier one if that
   got there first. If sending fails with anything but a 4xx, the order stays noted as in doubt.
-- **That order** counts all that's approved, on the road or unanswered in the orders that the depot
+- **A sync that works out an order empties the queue** only if nothing more is needed, or the depot has
+  said that it holds an order for all that is. If sending fails, the order is queued or in doubt. One in
+  doubt goes back in the queue, unless the depot lists an order with its number that asks for all of it.
+- **Its order** counts all that's approved, on the road or unanswered in the orders that the depot
   has just listed, less every delivery on the card. With those, its whole packs bring each item to
   its minimum and keep it from running out for 90 days, as its lots expire. One pack fewer wouldn't.
   This takes what's coming to be here today, and to keep. Once the packs are on order, the same card

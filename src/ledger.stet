@@ -77,7 +77,10 @@ pub fn Ledger.learn(edit self, take account: Account, today: Date) {
   @contact = Contact { date: today, first_month: account.first_month }
   @last_report = account.last_report
   @orders = account.orders
-  if @unconfirmed is some(order) and @has_order(order.number) { @unconfirmed = none }
+  if @unconfirmed is some(sent) and @orders.any(held => held.is_copy_of(sent)) {
+    @unconfirmed = none
+  }
+
   @requeue_unconfirmed()
 }
 

@@ -59,7 +59,8 @@ fn run(command: Command) {
     :order => queue_order(stocks, today)
     :sync => {
       book = sync.run(stocks, today)
-      Console.print("The depot is up to date.\n\n{summary.status(stocks, book, today)}")
+      if book.unsent.is_empty() { Console.print("The depot is up to date.") }
+      Console.print("\n{summary.status(stocks, book, today)}")
     }
   }
 }

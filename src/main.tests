@@ -738,7 +738,7 @@ test "an order that arrives late, just ahead of its replacement, is the one that
   in_clinic(() => {
     Peers.delay(glove_order(1, 4, none, 0))
     printed = sync()
-    expect printed.contains("Placed order 1:\n  gloves  4  x 100\n")
+    expect printed.contains("2027-02.\nOrder 1 had already reached the depot. Run sync again")
 
     // What's coming is the depot's four packs, and not the five and the gauze that were just sent.
     outlook = """

@@ -22,6 +22,21 @@ pub data Order is Json {
   due: Date? = none,  // when the depot expects to deliver
 }
 
+// Whether this is the order that was sent, apart from what the depot fills in. Its number doesn't
+// show that, since an order that was cut off shares it with its replacement.
+pub fn Order.is_copy_of(self, sent: Order) -> Bool {
+  claim if result { @number == sent.number and asks_for_all(self, sent.items) }
+
+  @number == sent.number
+    and @date == sent.date
+    and @items.size == sent.items.size
+    and sent.items.all((code, line) => {
+      @items.get(code) is some(held)
+        and held.pack_size == line.pack_size
+        and held.requested == line.requested
+    })
+}
+
 // Units that haven't arrived yet, by how far they've got.
 pub data Coming { unanswered: Size = 0, approved: Size = 0, on_the_road: Size = 0 }
 

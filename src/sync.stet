@@ -6,7 +6,7 @@ import ./depot { Account, Depot, kept_nothing }
 import ./failure
 import ./forecast { rests_on_doubt }
 import ./items { Stock }
-import ./ledger { Ledger }
+import ./ledger { Ledger, Unsent }
 import ./orders { Order, asks_for_all, owes_all_unshipped }
 import ./report { DroppedItem, Report, adds_up, follows, is_true_of, is_up_to_date }
 import ./request
@@ -154,7 +154,6 @@ fn place_order(depot: Depot, stocks: [Stock], today: Date, edit book: Ledger) {
   }
 
   // It succeeds only by placing an order, or finding that nothing is needed.
-  claim if succeeds { book.unsent.size == 0 }
   claim if succeeds and not Depot.place_order called {
     last request.lines(counted, placed) returned items
       and items.size == 0
@@ -177,6 +176,17 @@ fn place_order(depot: Depot, stocks: [Stock], today: Date, edit book: Ledger) {
 
   claim if fails and (old book).unsent.size > 0 {
     book.unsent.size > 0 or book.unconfirmed is not none
+  }
+
+  // It leaves an order queued only if an earlier one got there first, and something is still
+  // needed.
+  claim if succeeds and book.unsent.size > 0 {
+    last Depot.place_order(_, sent) returned held
+      and not held.is_copy_of(sent)
+      and last request.lines(counted, placed) returned rest
+      and rest.size > 0
+      and identical(counted, stocks)
+      and identical(placed, book.orders[..])
   }
 
   // What's recorded is the order that the depot holds, which may not be the one that was sent.
@@ -214,7 +224,17 @@ fn place_order(depot: Depot, stocks: [Stock], today: Date, edit book: Ledger) {
     fail e
   }
 
-  Console.print("Placed order {held.number}{replacing}:\n{summary.order_lines(held.items)}")
+  // Only an earlier order leaves a rest. What's turned down of this one waits for the next order.
+  rest = if held.is_copy_of(order) { Map() } else { request.lines(stocks, book.orders + [held]) }
+  if rest.is_empty() {
+    Console.print("Placed order {held.number}{replacing}:\n{summary.order_lines(held.items)}")
+  } else {
+    book.unsent.push(Unsent { date: today, items: rest })
+    Console.print(
+      "Order {held.number} had already reached the depot. Run sync again to order the rest."
+    )
+  }
+
   book.unconfirmed = none
   book.orders.push(held)
 }
