@@ -701,6 +701,32 @@ test "status follows a partial approval from the depot to the shelf, without a c
   })
 }
 
+test "an old order that a fresh card doesn't have is pointed out, and still counts" {
+  in_clinic(() => {
+    rows = ["2025-06-01,counted,70,never,", "2025-06-01,issued,70,,"]
+    stock_only("item,pack_size\ngloves,100\n", [("gloves", card_text(rows))])
+    write_file(
+      "saved/ledger.json",
+      `{"contact": {"date": "2025-06-01", "first_month": "2099-01"}, "last_report": null, `
+        + `"orders": [{"number": 1, "date": "2025-03-01", "items": {"gloves": {"pack_size": 100, `
+        + `"requested": 9, "approved": 9, "shipped": 9}}}], "unconfirmed": null, "unsent": []}`,
+    )
+    stdout = """
+      Item    Available  Expired  Monthly use  Coming  Lasts
+      gloves          0        0          300     900  OUT
+
+      Order  Item    Unanswered  Approved  On the road  Turned down  Due
+      1      gloves           0         0          900            0
+
+      Last heard from the depot on 2025-06-01.
+      Check cards/gloves.csv: 900 from order 1 of 2025-03-01 still count as coming.
+
+      """
+    expect run_command("status") == CommandResult { stdout }
+    expect run_command("order").stdout == "Nothing needs ordering.\n"
+  })
+}
+
 // ## Failures and races
 
 fn expect_filed_once() {
