@@ -83,3 +83,44 @@ test "a delivery from an order whose reply was lost isn't queried" {
   book = Ledger { unconfirmed: glove_order(1, 4, none, 0) }
   expect not status([stock], book, date(today)).contains("Check")
 }
+
+// ## What to check
+
+fn days_ago(days: Int) -> Date { Date.from_day_number(date(today).day_number() - days) }
+
+fn checks(stocks: [Stock], book: Ledger) -> List<Text> {
+  printed = status(stocks, book, date(today))
+  printed.lines().filter(line => line.starts_with("Check")).map(line => "{line}")
+}
+
+data PastOrder { age: u8, requested: u8, approved: u8?, shipped: u8, arrived: u8 }
+
+test "all that holds back an order is either recent or pointed out" (
+  past: List<PastOrder>,
+  is_last_in_doubt: Bool,
+) {
+  var book = Ledger {}, rows = List<Text>(), expected = List<Text>()
+  for at, order in past {
+    placed = glove_order(at + 1, order.requested, order.approved, order.shipped)
+    book.orders.push(Order { ..placed, date: days_ago(order.age) })
+    promised = 100 * Int(max(order.approved else order.requested, order.shipped))
+    arrived = min(70 * Int(order.arrived), promised)
+    rows.push("{today},received,{arrived},never,{at + 1}")
+    if order.age > 90 and arrived < promised {
+      source = "order {at + 1} of {days_ago(order.age)}"
+      expected.push(
+        "Check cards/gloves.csv: {promised - arrived} from {source} still count as coming."
+      )
+    }
+  }
+
+  if is_last_in_doubt { book.unconfirmed = book.orders.pop() }
+  stocks = [stock_on(today, "tape", []), stock_on(today, "gloves", rows.map(row => row[..]))]
+  expect checks(stocks, book) == expected
+}
+
+test "an order is old after 90 days" {
+  (age, lines) = each((-1, 0), (90, 0), (91, 1))
+  book = Ledger { orders: [Order { ..glove_order(1, 3, none, 0), date: days_ago(age) }] }
+  expect checks([gloves(50)], book).size == lines
+}
