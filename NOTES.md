@@ -5,10 +5,6 @@
   every month that has ended. Entries that are added later go in the next report as a correction.
   The days that aren't written up also count as days without use, so the order is too small: a card
   that's 30 days behind turns 300 a month into 200.
-- **May a card be started afresh?** Taken as no. Its rows are the only record that an order arrived, so
-  without them every past order counts as on the road, and the item isn't ordered. The same goes for
-  an order that the depot lists and the card has as `donated`. Passing over orders older than the card
-  would request again any that really are on the road.
 
 ## Rules that must always hold
 1. Each report opens with exactly the count that the report before it closed with, even if a card
@@ -56,6 +52,8 @@
   once it has ended by both.
 - Nothing is sent if the depot has lost an order that it once had. If that order really isn't coming,
   deleting saved/ledger.json clears this, and loses only the queued orders.
+- A card mustn't be started afresh. An order counts as coming until the card has it as `received` or
+  `missing`, and a `donated` row doesn't settle it.
 - No order is sent while a card names an order that the depot doesn't have.
 - A sync stops after the reports, with no order, while a card's `missing` rows give up supplies that
   the depot says it has yet to ship.

@@ -73,6 +73,12 @@ reports, and keeps the queue. This can't detect an estimate that's too high by f
 with weekly handovers, or one that's hidden by a very large issue, however long ago. Nor does it check
 a `monthly_use` that's wrong or out of date.
 
+**"900 from order 1 of 2025-03-01 still count as coming."** That order is more than 90 days old, and
+those units won't be ordered again while they count. If they came, put back the card's old rows, or
+correct the row that should say `received`. If they were shipped and never came, or the old rows are
+lost, add a `missing` row for that order, which leaves the shelf as it is. If they haven't been shipped,
+ask the depot to send them or turn them down, and then run `sync`.
+
 ## What's proved, and what's tested
 
 The proofs start from each card's rows, today's date and the depot's replies, once those have been

@@ -7,6 +7,8 @@ import ./ledger { Ledger }
 import ./orders { Line, Order }
 import ./report
 
+const old_order_days = 90
+
 fn days_left(stock: Stock) -> Int? {
   history = stock.history
   forecast.days_left(history.shelf, history.today, forecast.monthly_use(stock))
@@ -103,6 +105,23 @@ pub fn unsent_orders(book: Ledger) -> Text {
   "the unsent {noun} of {book.unsent.map(unsent => "{unsent.date}").join(", ")}"
 }
 
+// What may be making an item's order wrong, and only the storekeeper can settle.
+fn warnings(stock: Stock, placed: [Order]) -> List<Text> {
+  history = stock.history
+  check = "Check cards/{stock.item.code}.csv:"
+  var lines = List<Text>()
+  if forecast.doubt(stock) is some(line) { lines.push(line) }
+
+  for order in placed {
+    units = order.coming(stock).total()
+    if units > 0 and time.days_between(order.date, history.today) > old_order_days {
+      lines.push("{check} {units} from order {order.number} of {order.date} still count as coming.")
+    }
+  }
+
+  lines
+}
+
 fn reminders(stocks: [Stock], book: Ledger, today: Date) -> List<Text> {
   var lines = List<Text>()
   if book.contact is some(contact) {
@@ -132,9 +151,7 @@ fn reminders(stocks: [Stock], book: Ledger, today: Date) -> List<Text> {
     }
   }
 
-  for stock in stocks {
-    if forecast.doubt(stock) is some(line) { lines.push(line) }
-  }
+  for stock in stocks { lines.append(warnings(stock, placed)) }
 
   lines
 }
