@@ -68,6 +68,25 @@ test "status puts what runs out first at the top" {
   })
 }
 
+test "a card that's behind is pointed out, and its figures stay" {
+  in_clinic(() => {
+    stock_only("item,pack_size,monthly_use\ngloves,100,300\ntape,10,20\n", [
+      ("gloves", card_text(["2025-03-01,issued,100,,", "2025-02-01,counted,500,never,"])),
+      ("tape", card_text(["2025-02-01,counted,0,never,"])),
+    ])
+    stdout = """
+      Item    Available  Expired  Monthly use  Coming  Lasts
+      tape            0        0           20       0  OUT
+      gloves        400        0          300       0  40 days
+
+      Not heard from the depot yet, so what's coming is unknown.
+      Check cards/gloves.csv: nothing has been written since 2025-03-01.
+
+      """
+    expect run_command("status") == CommandResult { stdout }
+  })
+}
+
 test "a mistake on a card is reported with its file and line" {
   in_clinic(() => {
     write_file("cards/gauze.csv", card_text(["2027-01-02,issued,5,,"]))
