@@ -1,5 +1,5 @@
 import ./items { Item }
-import ./samples { date, glove_order, stock_on }
+import ./samples { date, glove_order, history_on, stock_on }
 
 const today = "2027-01-01"
 
@@ -123,4 +123,49 @@ test "an order is old after 90 days" {
   (age, lines) = each((-1, 0), (90, 0), (91, 1))
   book = Ledger { orders: [Order { ..glove_order(1, 3, none, 0), date: days_ago(age) }] }
   expect checks([gloves(50)], book).size == lines
+}
+
+type Age = Int where 0 <= it <= 60
+type Written = gift | expired_gift | issue | count | discard | loss
+
+table row_for(written: Written) -> Str {
+  :gift         => "donated,5,never,"
+  :expired_gift => "donated,5,2020-01,"
+  :issue        => "issued,0,,"
+  :count        => "counted,0,2030-01,"
+  :discard      => "discarded,0,never,"
+  :loss         => "missing,0,,1"
+}
+
+test "stock that's in use is never shown without a warning from a card over 30 days behind" (
+  card: List<(Age, Written)>,
+  monthly_use: u8,
+) {
+  rows = card.map(((age, written)) => "{days_ago(age)},{row_for(written)}")
+  item = Item { code: "gloves", pack_size: 100, monthly_use }
+  stock = Stock { item, history: history_on(today, rows.map(row => row[..])) }
+  lines = checks([stock], Ledger {})
+  is_in_use = monthly_use > 0 and card.any(row => row.1 is :gift)
+  if is_in_use and card.map(row => row.0).min() is some(age) and age > 30 {
+    expect lines == ["Check cards/gloves.csv: nothing has been written since {days_ago(age)}."]
+  } else {
+    expect lines.is_empty()
+  }
+}
+
+test "a card is behind after 30 days, if its estimate is above 0" {
+  (age, issued, lines) = each((30, 1, 0), (31, 1, 1), (31, 0, 0))
+  rows = ["2026-11-01,donated,9,never,", "{days_ago(age)},issued,{issued},,"]
+  expect checks([stock_on(today, "gloves", rows.map(row => row[..]))], Ledger {}).size == lines
+}
+
+test "each item's warnings come together, after every other line" {
+  gauze = stock_on(today, "gauze", ["2026-12-20,received,1,never,9"])
+  stock = stock_on(today, "gloves", ["2026-11-01,donated,9,never,", "2026-11-02,issued,1,,"])
+  book = Ledger { orders: [Order { ..glove_order(1, 3, none, 0), date: date("2026-01-01") }] }
+  expect checks([stock, gauze], book) == [
+    "Check cards/gauze.csv: it has more from order 9 than was expected.",
+    "Check cards/gloves.csv: 300 from order 1 of 2026-01-01 still count as coming.",
+    "Check cards/gloves.csv: nothing has been written since 2026-11-02.",
+  ]
 }
