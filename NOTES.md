@@ -1,10 +1,7 @@
 # Notes
 
 ## Open questions
-- **Should a month wait until its cards have been written up?** The program can't tell, so it reports
-  every month that has ended. Entries that are added later go in the next report as a correction.
-  The days that aren't written up also count as days without use, so the order is too small: a card
-  that's 30 days behind turns 300 a month into 200.
+None.
 
 ## Rules that must always hold
 1. Each report opens with exactly the count that the report before it closed with, even if a card
@@ -47,6 +44,10 @@
   whatever is still needed is queued under today's date. If nothing is, it's shown as the order that
   was placed. It's known by its date, or what it requests, not being what was sent.
 - `order` and `sync` take turns, so one waits while another is running.
+- A month is reported whether or not its cards have been written up. Rows that are added later go in
+  the next report as a correction. Until then, their days count as days without use.
+- The Check lines that README.md explains come by item, as items.csv lists them, and then in README.md's
+  order. Each old order has its own line, even one that's in doubt.
 - A report that's refused holds back the later reports and the order.
 - Nothing is sent if the computer's date is more than a day from the depot's. A month is reported
   once it has ended by both.

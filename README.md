@@ -79,6 +79,13 @@ correct the row that should say `received`. If they were shipped and never came,
 lost, add a `missing` row for that order, which leaves the shelf as it is. If they haven't been shipped,
 ask the depot to send them or turn them down, and then run `sync`.
 
+**"nothing has been written since 2025-03-01."** The item has stock available and is in use, but its
+latest row is more than 30 days old. The shelf may hold less than is shown, and the order would be too
+small. Write up the issues under their own dates, and then run `order`. If there really were none, count
+the shelf and write that. This can't detect a card that's behind by 30 days or less, rows that are left
+out before a recent one, or an item whose monthly use shows as 0. The estimate falls to 0 after 90 days
+in stock with no issue, so the line then goes away, unless items.csv gives a `monthly_use`.
+
 ## What's proved, and what's tested
 
 The proofs start from each card's rows, today's date and the depot's replies, once those have been
@@ -124,10 +131,11 @@ Only tested:
 - Reading items.csv, the cards, the ledger and the clock, which includes giving each item its own card
   and refusing an item that's listed twice. The ledger's JSON, and the JSON and HTTP to and from the
   depot.
-- All that's printed, including what `status` shows as coming, the days short of a delivery, and how
-  long an unused item lasts.
+- All that's printed, including what `status` shows as coming, the days short of a delivery, how
+  long an unused item lasts, and the Check lines.
 - That no order is sent while a card names one that the depot doesn't have.
-- That an order whose reply was lost never counts twice, and that every report and one order do get
-  to the depot, once each. This is tried against a fake depot with lost replies, late calls, power
-  cuts and several commands at once, and over a real socket with 500 items and five years of daily
-  entries. It relies on the depot keeping the promise in DEPOT.md.
+- That an order whose reply was lost never counts twice, that the queue lasts from one run to the
+  next, and that every report and one order do get to the depot, once each, as does what a late order
+  lacks. This is tried against a fake depot with lost replies, late calls, power cuts and several
+  commands at once, and over a real socket with 500 items and five years of daily entries. It
+  relies on the depot keeping the promise in DEPOT.md.

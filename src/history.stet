@@ -44,6 +44,8 @@ pub spec fn is_end_of(record: Day, card: [Entry], day: Int) -> Bool {
 
 pub type History {
   pub readonly today: Date,
+  // The date of the card's latest row.
+  pub readonly last_written: Date? = none,
   // Every day from the card's first entry to yesterday. Today isn't over, so it's left out.
   pub readonly days: List<Day> = [],
   // What was issued on each of those days, leaving out the days with an empty shelf.
@@ -62,6 +64,7 @@ pub type History {
   // The shelf, the totals and the deliveries are what the card's rows make them.
   claim every day: Int { good_on(@shelf.lots, day) == left_good(@card, day) }
   claim are_totals_of(@totals, @card)
+  claim @last_written == @card.last()?.date
   claim every order: OrderNumber { (@settled.get(order) else 0) == settled_units(@card, order) }
   claim every order: OrderNumber { (@arrived.get(order) else 0) == arrived_units(@card, order) }
 
@@ -126,6 +129,7 @@ fn History.apply(edit self, entry: Entry) {
   prove left_on_hand(@card + [entry]) == good_after(old @shelf.lots, entry, before_any_date)
   prove left_on_hand(@card) == good_on(old @shelf.lots, before_any_date)
   prove before_any_date < epoch_day(entry.date)
+  @last_written = entry.date
   @card = proof_only(@card + [entry])
 }
 

@@ -213,7 +213,10 @@ test "orders wait in a queue, one for each day that they were made" {
 
     move_clock(day * 31)
     expect run_command("order").exit_code == 0
-    expect run_command("status").stdout.ends_with("the unsent orders of 2027-03-01, 2027-04-01.\n")
+    expect run_command("status").stdout.ends_with(
+      "the unsent orders of 2027-03-01, 2027-04-01.\n"
+        + "Check cards/gloves.csv: nothing has been written since 2027-02-15.\n"
+    )
   })
 }
 

@@ -8,6 +8,7 @@ import ./orders { Line, Order }
 import ./report
 
 const old_order_days = 90
+const quiet_card_days = 30
 
 fn days_left(stock: Stock) -> Int? {
   history = stock.history
@@ -117,6 +118,13 @@ fn warnings(stock: Stock, placed: [Order]) -> List<Text> {
     if units > 0 and time.days_between(order.date, history.today) > old_order_days {
       lines.push("{check} {units} from order {order.number} of {order.date} still count as coming.")
     }
+  }
+
+  if history.last_written is some(date)
+      and time.days_between(date, history.today) > quiet_card_days
+      and history.shelf.available(history.today) > 0
+      and forecast.monthly_use(stock) > 0 {
+    lines.push("{check} nothing has been written since {date}.")
   }
 
   lines
