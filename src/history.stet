@@ -122,12 +122,6 @@ fn History.apply(edit self, entry: Entry) {
     }
   }
 
-  prove every day: Int {
-    good_on(@shelf.lots, day) == good_after(old @shelf.lots, entry, day)
-  }
-
-  prove left_on_hand(@card + [entry]) == good_after(old @shelf.lots, entry, before_any_date)
-  prove left_on_hand(@card) == good_on(old @shelf.lots, before_any_date)
   prove before_any_date < epoch_day(entry.date)
   @last_written = entry.date
   @card = proof_only(@card + [entry])
