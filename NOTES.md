@@ -9,7 +9,8 @@ None.
 2. The depot gets one report for each finished month, oldest first, whatever the connection does.
 3. What's approved, on the road or in an unanswered order is never requested again, however old it is,
    even if a reply is lost or the power fails.
-4. However many months were missed, the depot gets one request, for what's needed today.
+4. However many months were missed, the depot gets one request, for what's needed today. If an
+   earlier one gets there first, the next sync asks for the rest.
 5. Orders are in whole packs: enough to meet the need, and never a whole pack more.
 6. Expired stock never counts as available.
 7. Days with an empty shelf never make an item look less needed, and issuing expired stock never takes

@@ -69,7 +69,7 @@ These lines come last, also after a `sync`.
 was issued in any 30 days in a row before today. That happens when stock goes to a ward as it comes.
 Put what's really used in a month under `monthly_use` in items.csv. Until then, if the item would be in
 the order, `order` and `sync` exit with 1 and queue or place nothing new. `sync` still files the
-reports, and keeps the queue. This can't detect an estimate that's too high by five times or less, as
+reports, and keeps the queue. This can't detect an estimate that's too high but within that limit, as
 with weekly handovers, or one that's hidden by a very large issue, however long ago. Nor does it check
 a `monthly_use` that's wrong or out of date.
 
@@ -77,7 +77,8 @@ a `monthly_use` that's wrong or out of date.
 those units won't be ordered again while they count. If they came, put back the card's old rows, or
 correct the row that should say `received`. If they were shipped and never came, or the old rows are
 lost, add a `missing` row for that order, which leaves the shelf as it is. If they haven't been shipped,
-ask the depot to send them or turn them down, and then run `sync`.
+ask the depot to send them or turn them down, and then run `sync`. A card without its old rows has also
+lost its issues, so give the item a `monthly_use` if that shows as too low.
 
 **"nothing has been written since 2025-03-01."** The item has stock available and is in use, but its
 latest row is more than 30 days old. The shelf may hold less than is shown, and the order would be too
@@ -111,17 +112,18 @@ Proved, for every input:
   nothing is needed. It records the order that the depot says it holds, which is an earlier one if that
   got there first. If sending fails with anything but a 4xx, the order stays noted as in doubt.
 - **A sync that works out an order empties the queue** only if nothing more is needed, or the depot has
-  said that it holds an order for all that is. If sending fails, the order is queued or in doubt. One in
-  doubt goes back in the queue, unless the depot lists an order with its number that asks for all of it.
+  said that it holds an order for all that is. If sending fails, a queued order is still queued, or in
+  doubt. One in doubt goes back in the queue, unless the depot lists an order with its number that asks
+  for all of it.
 - **Its order** counts all that's approved, on the road or unanswered in the orders that the depot
   has just listed, less every delivery on the card. With those, its whole packs bring each item to
   its minimum and keep it from running out for 90 days, as its lots expire. One pack fewer wouldn't.
   This takes what's coming to be here today, and to keep. Once the packs are on order, the same card
   asks for nothing more, unless some are turned down.
-- **No order is sent on a doubtful estimate.** Working out an order fails if, and only if, it would have
-  a doubtful item or over a million packs of one.
 - **What the depot has yet to ship** counts as coming in that order, unless the card says it arrived.
   That's checked before every order, and the sync stops if `missing` rows would have it requested again.
+- **No order is sent on a doubtful estimate.** Working out an order fails if, and only if, it would have
+  a doubtful item or over a million packs of one.
 - **The days that an item lasts,** if it's in use, are the most for which its shelf meets each day's use.
 
 Checked on every run: the limits on a row, a pack and an order's line, and that no sum overflows. An
