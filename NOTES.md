@@ -7,23 +7,37 @@ None.
 1. Each report opens with exactly the count that the report before it closed with, even if a card
    was corrected in between.
 2. The depot gets one report for each finished month, oldest first, whatever the connection does.
-3. What's approved, on the road or in an unanswered order is never requested again, however old it is,
-   even if a reply is lost or the power fails.
+3. What's approved, on the road or in an unanswered order is never requested again, however old it is
+   and however late it's expected, even if a reply is lost or the power fails.
 4. However many months were missed, the depot gets one request, for what's needed today. If an
    earlier one gets there first, the next sync asks for the rest.
-5. Orders are in whole packs: enough to meet the need, and never a whole pack more.
+5. Orders are in whole packs. Counting all that's coming, an order lasts through its whole period,
+   closed days included, and has no pack that it could do without.
 6. Expired stock never counts as available.
 7. Days with an empty shelf never make an item look less needed, and issuing expired stock never takes
    its estimated use below that of the days with good stock.
 8. No order goes to the depot on a doubtful estimate.
 9. What was queued stays queued until it's ordered or no longer needed. While the order that carries
    it is in doubt, it's kept as that order.
+10. `plan` shows every short day, and just the packs that `order` would queue.
 
 ## Other rules
 - The depot has the API in DEPOT.md. It has to keep the first report that it gets for a month, and the
   first order that it gets for a number.
-- The clinic holds three months of use, counting what's coming, or the item's minimum if that's more.
-  Nothing is added for the time that a delivery takes.
+- A short day still uses what little there is. Thirtieths of a unit carry over from day to day, and
+  aren't rounded up to meet the minimum.
+- An order that's expected today counts as here today. An overdue one is expected when today's order
+  would arrive, even if nothing needs ordering.
+- If the depot's due date brings an order forward into days that would have been short, some of it is
+  used on those days, and the next order makes that up.
+- road.csv needs all four columns, even if it has no rows. A row is wrong if it fills in a cell that its
+  entry doesn't use. Blank rows and other columns are passed over.
+- `status` calls a delivery late from the day after its moved due date. It shows no date for an order
+  that the depot hasn't dated.
+- `plan` with a date, even today's, leaves out later rows, but still stops at one that can't be read. It
+  uses items.csv, road.csv and the depot's answers as they are now.
+- `plan` passes over queued orders, since today's would replace them. It shows the short days of a
+  doubtful item that needs no packs.
 - What the depot turned down may be asked for again, in the next order.
 - A report's closing count includes expired stock that's still on the shelf, as the paper card does.
   What's available is a separate figure.
@@ -34,7 +48,6 @@ None.
 - An issue is use on that day, even if it's a handover to a ward. The estimate has no cap.
 - A doubtful item holds back the whole order, but only if it would be in it. The message names the
   first such item in items.csv. A sync that has no order due isn't stopped.
-- Stock that will expire before it can be used doesn't count against three months' use.
 - How long an item lasts is for its shelf alone, without deliveries. "Over a year" starts at 360 days.
 - `sync` places one order in a calendar month, and another only if one has been queued. `order` goes
   by what the depot last said, and a second one on the same day replaces the first.
