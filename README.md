@@ -81,11 +81,11 @@ ask the depot to send them or turn them down, and then run `sync`. A card withou
 lost its issues, so give the item a `monthly_use` if that shows as too low.
 
 **"nothing has been written since 2025-03-01."** The item has stock available and is in use, but its
-latest row is more than 30 days old. The shelf may hold less than is shown, and the order would be too
+latest row is more than 30 days old. It's in use if its `monthly_use` is above 0, or if that's blank and
+the card has ever issued a unit. The shelf may hold less than is shown, and the order would be too
 small. Write up the issues under their own dates, and then run `order`. If there really were none, count
 the shelf and write that. This can't detect a card that's behind by 30 days or less, rows that are left
-out before a recent one, or an item whose monthly use shows as 0. The estimate falls to 0 after 90 days
-in stock with no issue, so the line then goes away, unless items.csv gives a `monthly_use`.
+out before a recent one, or an item that isn't known to be in use.
 
 ## What's proved, and what's tested
 

@@ -106,6 +106,12 @@ pub fn unsent_orders(book: Ledger) -> Text {
   "the unsent {noun} of {book.unsent.map(unsent => "{unsent.date}").join(", ")}"
 }
 
+// This doesn't go by the estimate, which falls to 0 on a card that's far enough behind.
+fn is_in_use(stock: Stock) -> Bool {
+  if stock.item.monthly_use is some(given) { return given > 0 }
+  stock.history.totals_before(stock.history.today).issued > 0
+}
+
 // What may be making an item's order wrong, and only the storekeeper can settle.
 fn warnings(stock: Stock, placed: [Order]) -> List<Text> {
   history = stock.history
@@ -123,7 +129,7 @@ fn warnings(stock: Stock, placed: [Order]) -> List<Text> {
   if history.last_written is some(date)
       and time.days_between(date, history.today) > quiet_card_days
       and history.shelf.available(history.today) > 0
-      and forecast.monthly_use(stock) > 0 {
+      and is_in_use(stock) {
     lines.push("{check} nothing has been written since {date}.")
   }
 

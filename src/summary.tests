@@ -153,10 +153,18 @@ test "stock that's in use is never shown without a warning from a card over 30 d
   }
 }
 
-test "a card is behind after 30 days, if its estimate is above 0" {
+test "a card is behind after 30 days, if it has issued a unit" {
   (age, issued, lines) = each((30, 1, 0), (31, 1, 1), (31, 0, 0))
   rows = ["2026-11-01,donated,9,never,", "{days_ago(age)},issued,{issued},,"]
   expect checks([stock_on(today, "gloves", rows.map(row => row[..]))], Ledger {}).size == lines
+}
+
+test "a card is still behind once its estimate has fallen to 0, unless its monthly use is 0" {
+  (issued, monthly_use, lines) = each((1, none, 1), (0, none, 0), (1, some(0), 0))
+  rows = ["2025-02-01,donated,9,never,", "2025-03-01,issued,{issued},,"]
+  item = Item { code: "gloves", pack_size: 100, monthly_use }
+  stock = Stock { item, history: history_on(today, rows.map(row => row[..])) }
+  expect forecast.monthly_use(stock) == 0 and checks([stock], Ledger {}).size == lines
 }
 
 test "each item's warnings come together, after every other line" {
