@@ -1,4 +1,5 @@
-// Reads the files that the storekeeper keeps: items.csv, and a card for each item in cards/.
+// Reads the files that the storekeeper keeps: items.csv, a card for each item in cards/, and
+// perhaps road.csv.
 import csv
 import io
 import time { Date }
@@ -6,6 +7,7 @@ import ./card
 import ./failure
 import ./history { History }
 import ./items { Code, Item, ListMistake, Stock }
+import ./road { Road }
 
 fn read_items() -> List<Item> {
   items.parse(io.read_text("items.csv")) catch e {
@@ -48,4 +50,16 @@ pub fn read_stock(today: Date) -> List<Stock> {
   listed = read_items()
   check_all_listed(listed)
   listed.map(item => Stock { item, history: read_card(item.code, today) })
+}
+
+pub fn read_road() -> Road {
+  road.parse(io.read_text("road.csv")) catch e {
+    fail failure.of(:bad_file, match e {
+      io.Error(error) if error.reason is :missing => return Road()
+      io.Error(reason) => "{reason.unquoted()}"
+      csv.ParseError(reason) => "road.csv: {reason}"
+      csv.RecordError(reason) => "road.csv: {reason}"
+      road.Mistake(mistake) => "road.csv: line {mistake.line}: {mistake.message}"
+    })
+  }
 }

@@ -54,6 +54,7 @@ fn queue_order(stocks: [Stock], today: Date) {
 fn run(command: Command) {
   today = local_date()
   stocks = clinic.read_stock(today)
+  _ = clinic.read_road()
   match command {
     :status => Console.print(summary.status(stocks, ledger.load(), today))
     :order => queue_order(stocks, today)

@@ -8,7 +8,7 @@ import server/scenarios {
 }
 import ./fake_depot { FakeDepot, token }
 import ./orders { Order }
-import ./samples { card_text, date, glove_order }
+import ./samples { card_text, date, glove_order, road_text }
 
 with scenarios
 with Peers = FakeDepot {}
@@ -746,6 +746,67 @@ test "an old order that a fresh card doesn't have is pointed out, and still coun
       """
     expect run_command("status") == CommandResult { stdout }
     expect run_command("order").stdout == "Nothing needs ordering.\n"
+  })
+}
+
+// ## The road
+
+fn write_road(rows: [Str]) { write_file("road.csv", road_text(rows)) }
+
+test "a wrong row in road.csv stops every command" {
+  in_clinic(() => {
+    write_road(["delivery,30,,", "closed,,2025-12-15,2026-12-15"])
+    expect_failure(
+      each("status", "order", "sync"),
+      1,
+      "road.csv: line 3: a closed row has to span 1 to 365 days",
+    )
+    expect Peers.reports.is_empty() and read_file("saved/ledger.json") is none
+  })
+}
+
+test "each kind of wrong row in road.csv is reported with its line" {
+  in_clinic(() => {
+    wrong_rows = [
+      "delivery,366,,",
+      "delivery,-1,,",
+      "delivery,1.5,,",
+      "delivery,,,",
+      "delivery,30,2025-12-15,",
+      "delivery,30,,2025-12-15",
+      "delivery,30",
+      "closed,,2025-12-15,2025-12-14",
+      "closed,,2025-12-15,",
+      "closed,,,2025-12-15",
+      "closed,,2026-02-01,2026-02-29",
+      "closed,1,2025-12-15,2025-12-15",
+      "flooded,,2025-12-15,2025-12-15",
+      ",30,,",
+    ]
+    for row in wrong_rows {
+      write_road(["closed,,2024-12-15,2025-03-31", row])
+      run = run_command("status")
+      expect run.exit_code == 1 and run.stdout == ""
+      expect run.stderr.starts_with("requisition: road.csv: ") and run.stderr.contains("line 3")
+    }
+
+    write_road(["delivery,0,,", "delivery,0,,"])
+    expect_failure("status", 1, "road.csv: line 3: there can only be one delivery row")
+  })
+}
+
+test "a road.csv without its headings isn't taken for an open road" {
+  in_clinic(() => {
+    write_file("road.csv", each("", "closed,,2025-12-15,2026-03-31\n"))
+    expect_failure("order", 1, "road.csv: line 1: the columns have to be entry,days,from,to")
+  })
+}
+
+test "a road.csv that can't be read isn't taken for an open road" {
+  in_clinic(() => {
+    write_file("road.csv/stray", "")
+    run = run_command("order")
+    expect run.exit_code == 1 and run.stderr.starts_with("requisition: road.csv: ")
   })
 }
 

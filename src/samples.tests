@@ -4,6 +4,7 @@ import ./card { OrderNumber }
 import ./history { History }
 import ./items { Item, Stock }
 import ./orders { Line, Order, Packs }
+import ./road { Closure }
 
 pub fn date(text: Str) -> Date { Date.read(text) else panic("a test has a bad date") }
 
@@ -27,3 +28,7 @@ pub fn glove_order(
   line = Line { pack_size: 100, requested, approved, shipped }
   Order { number, date: date("2026-12-01"), items: Map.of_pairs([("gloves", line)]) }
 }
+
+pub fn road_text(rows: [Str]) -> Text { "entry,days,from,to\n{rows.join("\n")}\n" }
+
+pub fn closed(from: Str, to: Str) -> Closure { Closure { from: date(from), to: date(to) } }

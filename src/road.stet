@@ -1,0 +1,69 @@
+// The road from the depot: how long a delivery takes, and when nothing can get through.
+import csv
+import time { Date }
+
+const longest_closure_days = 365
+
+pub type DeliveryDays = Int where 0 <= it <= 365
+
+// The road is closed on both dates, and on every day between them.
+pub data Closure { from: Date, to: Date }
+
+pub type Road { pub readonly delivery_days: DeliveryDays, closures: List<Closure> }
+  claim every i in 0..@closures.size {
+    every j in i..@closures.size { @closures[i].from <= @closures[j].from }
+  }
+
+// With no arguments, this is the road of a clinic that keeps no road.csv.
+pub fn Road.new(delivery_days: DeliveryDays = 0, closures: [Closure] = []) -> Road {
+  Road { delivery_days, closures: closures.sorted_by(closure => closure.from) }
+}
+
+// ## Reading road.csv
+
+// Something in the file that a person has to put right.
+pub data Mistake { line: Int, message: Text }
+
+type Kind = delivery | closed
+
+data Row { entry: Kind, days: DeliveryDays?, from: Date?, to: Date? }
+Row is csv.Csv
+
+fn Row.delivery_days(self, line: Int) -> DeliveryDays {
+  (some(days), none, none) = (@days, @from, @to)
+    else fail Mistake { line, message: "a delivery row needs its days, and no dates" }
+  days
+}
+
+fn Row.closure(self, line: Int) -> Closure {
+  (none, some(from), some(to)) = (@days, @from, @to)
+    else fail Mistake { line, message: "a closed row needs both its dates, and no days" }
+  if not (0 <= time.days_between(from, to) < longest_closure_days) {
+    fail Mistake { line, message: "a closed row has to span 1 to {longest_closure_days} days" }
+  }
+
+  Closure { from, to }
+}
+
+pub fn parse(text: Str) -> Road {
+  var reader = csv.named_reader(text, ','), closures = List<Closure>()
+  var delivery_days: DeliveryDays? = none
+
+  // An emptied file would otherwise pass for a road that never closes.
+  if not csv.column_names<Row>().all(name => reader.names.has(name)) {
+    fail Mistake { line: 1, message: "the columns have to be entry,days,from,to" }
+  }
+
+  while reader.next() {
+    if reader.row.all(cell => cell.is_blank()) { continue }
+    row = reader.decode<Row>(csv.RecordOptions { trim_cells: true })
+    line = reader.line
+    match row.entry {
+      :delivery if delivery_days is none => delivery_days = row.delivery_days(line)
+      :delivery => fail Mistake { line, message: "there can only be one delivery row" }
+      :closed => closures.push(row.closure(line))
+    }
+  }
+
+  Road(delivery_days else 0, closures)
+}
