@@ -54,14 +54,14 @@ fn queue_order(stocks: [Stock], today: Date) {
 fn run(command: Command) {
   today = local_date()
   stocks = clinic.read_stock(today)
-  _ = clinic.read_road()
+  road = clinic.read_road()
   match command {
-    :status => Console.print(summary.status(stocks, ledger.load(), today))
+    :status => Console.print(summary.status(stocks, ledger.load(), today, road))
     :order => queue_order(stocks, today)
     :sync => {
       book = sync.run(stocks, today)
       if book.unsent.is_empty() { Console.print("The depot is up to date.") }
-      Console.print("\n{summary.status(stocks, book, today)}")
+      Console.print("\n{summary.status(stocks, book, today, road)}")
     }
   }
 }

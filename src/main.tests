@@ -7,6 +7,7 @@ import server/scenarios {
   check_concurrent, day, move_clock, read_file, remove_file, run_command, wait, write_file,
 }
 import ./fake_depot { FakeDepot, token }
+import ./ledger { Contact, Ledger }
 import ./orders { Order }
 import ./samples { card_text, date, glove_order, road_text }
 
@@ -807,6 +808,35 @@ test "a road.csv that can't be read isn't taken for an open road" {
     write_file("road.csv/stray", "")
     run = run_command("order")
     expect run.exit_code == 1 and run.stderr.starts_with("requisition: road.csv: ")
+  })
+}
+
+// No report is due.
+fn write_ledger(last_heard: Str, take orders: List<Order>, take unconfirmed: Order? = none) {
+  contact = Contact { date: date(last_heard), first_month: date("2099-01-01").year_month() }
+  write_file("saved/ledger.json", json.encode(Ledger { contact, orders, unconfirmed }))
+}
+
+test "status moves a due date off the closed road, and points out a card that's far behind" {
+  in_clinic(() => {
+    rows = ["2025-02-01,counted,500,never,", "2025-03-01,issued,100,,"]
+    stock_only("item,pack_size,minimum,monthly_use\ngloves,100,,\n", [("gloves", card_text(rows))])
+    write_road(["delivery,30,,", "closed,,2098-12-15,2099-03-31"])
+    order = Order { ..glove_order(1, 9, 9, 0), date: date("2025-03-01"), due: date("2099-01-10") }
+    write_ledger("2025-03-01", [order])
+    stdout = """
+      Item    Available  Expired  Monthly use  Coming  Lasts
+      gloves        400        0            0     900  over a year
+
+      Order  Item    Unanswered  Approved  On the road  Turned down  Due
+      1      gloves           0       900            0            0  2099-04-01
+
+      Last heard from the depot on 2025-03-01.
+      Check cards/gloves.csv: 900 from order 1 of 2025-03-01 still count as coming.
+      Check cards/gloves.csv: nothing has been written since 2025-03-01.
+
+      """
+    expect run_command("status") == CommandResult { stdout }
   })
 }
 

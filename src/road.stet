@@ -1,22 +1,58 @@
-// The road from the depot: how long a delivery takes, and when nothing can get through.
+// The road from the depot: how long a delivery takes, and when nothing can get through. Days count
+// from 1970, as `epoch_day` does. They aren't Dates, since the road may open after the last of
+// those.
 import csv
-import time { Date }
+import time { Date, DayNumber, epoch_day }
 
 const longest_closure_days = 365
+
+// The calendar repeats after this long.
+const days_in_400_years = 146_097
 
 pub type DeliveryDays = Int where 0 <= it <= 365
 
 // The road is closed on both dates, and on every day between them.
 pub data Closure { from: Date, to: Date }
 
-pub type Road { pub readonly delivery_days: DeliveryDays, closures: List<Closure> }
+pub type Road { pub readonly delivery_days: DeliveryDays, pub readonly closures: List<Closure> }
   claim every i in 0..@closures.size {
     every j in i..@closures.size { @closures[i].from <= @closures[j].from }
   }
 
 // With no arguments, this is the road of a clinic that keeps no road.csv.
 pub fn Road.new(delivery_days: DeliveryDays = 0, closures: [Closure] = []) -> Road {
+  claim result.delivery_days == delivery_days and is_permutation(result.closures, closures)
+
   Road { delivery_days, closures: closures.sorted_by(closure => closure.from) }
+}
+
+pub spec fn is_closed(road: Road, day: Int) -> Bool {
+  any closure in road.closures { epoch_day(closure.from) <= day <= epoch_day(closure.to) }
+}
+
+// Whether `open` is the first day on or after `day` on which the road is open.
+pub spec fn is_next_open(road: Road, day: Int, open: Int) -> Bool {
+  day <= open and not is_closed(road, open) and every shut in day..open { is_closed(road, shut) }
+}
+
+pub fn Road.next_open(self, day: Int) -> Int {
+  claim is_next_open(self, day, result)
+
+  // One pass is enough, since the closures are sorted.
+  var open = day
+  for closure in @closures {
+    if closure.from.day_number() > open { break }
+    open = max(open, closure.to.day_number() + 1)
+  }
+
+  open
+}
+
+// Writes a day as a Date is written, even if it's after the year 9999.
+pub fn date_text(day: Int) -> Text {
+  if DayNumber.of(day) is some(number) { return "{Date.from_day_number(number)}" }
+  date = Date.from_day_number(day - days_in_400_years)
+  "{date.year + 400}-{date.month.zero_pad(2)}-{date.day.zero_pad(2)}"
 }
 
 // ## Reading road.csv

@@ -1,4 +1,4 @@
-import ./samples { closed, road_text }
+import ./samples { closed, date, road_text }
 
 test "the rows can come in any order, and a missing delivery row means 0 days" {
   rains = closed("2025-12-15", "2026-03-31")
@@ -16,4 +16,24 @@ test "a delivery and a closure can each take 365 days" {
 
 test "a spreadsheet's blank rows, spaces and other columns are passed over" {
   expect parse("entry,days,from,to,note\r\n,,,,\r\n\r\n delivery , 7 , , ,by truck\r\n") == Road(7)
+}
+
+fn day_of(text: Str) -> Int { date(text).day_number() }
+
+test "closures that overlap, nest or touch keep the road closed" {
+  rains = Road(0, [
+    closed("2026-02-11", "2026-03-31"),
+    closed("2026-01-05", "2026-01-06"),
+    closed("2026-01-01", "2026-02-10"),
+    closed("2025-12-15", "2026-01-02"),
+  ])
+  shut = each("2025-12-15", "2026-01-06", "2026-03-31")
+  expect rains.next_open(day_of(shut)) == day_of("2026-04-01")
+  open = each("2025-12-14", "2026-04-01")
+  expect rains.next_open(day_of(open)) == day_of(open)
+}
+
+test "a road that's closed on the last date there is opens on the day after" {
+  last = Road(0, [closed("9999-12-01", "9999-12-31")])
+  expect date_text(last.next_open(day_of("9999-12-31"))) == "10000-01-01"
 }

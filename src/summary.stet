@@ -6,6 +6,7 @@ import ./items { Stock }
 import ./ledger { Ledger }
 import ./orders { Line, Order }
 import ./report
+import ./road { Road, date_text }
 
 const old_order_days = 90
 const quiet_card_days = 30
@@ -15,14 +16,20 @@ fn days_left(stock: Stock) -> Int? {
   forecast.days_left(history.shelf, history.today, forecast.monthly_use(stock))
 }
 
+// The depot's date for the rest of an order, moved off a closed road.
+fn due_day(order: Order, stock: Stock, road: Road) -> Int? {
+  if order.coming(stock).total() == 0 { return none }
+  road.next_open((try order.due).day_number())
+}
+
 // The days for which the shelf will be empty before the first delivery that has a date.
-fn days_short(stock: Stock, placed: [Order]) -> Int? {
-  dates = placed.filter_map(order => if order.coming(stock).total() > 0 { order.due } else { none })
-  gap = time.days_between(stock.history.today, try dates.min()) - try days_left(stock)
+fn days_short(stock: Stock, placed: [Order], road: Road) -> Int? {
+  first = try placed.filter_map(order => due_day(order, stock, road)).min()
+  gap = first - stock.history.today.day_number() - try days_left(stock)
   if gap > 0 { gap } else { none }
 }
 
-fn outlook_row(stock: Stock, placed: [Order]) -> List<Text> {
+fn outlook_row(stock: Stock, placed: [Order], road: Road) -> List<Text> {
   history = stock.history
   available = history.shelf.available(history.today)
   var lasts = match days_left(stock) {
@@ -31,7 +38,7 @@ fn outlook_row(stock: Stock, placed: [Order]) -> List<Text> {
     some(days) => days.with_noun("day", "days")
   }
 
-  if days_short(stock, placed) is some(gap) {
+  if days_short(stock, placed, road) is some(gap) {
     lasts += " ({gap.with_noun("day", "days")} short of its delivery)"
   }
 
@@ -46,29 +53,26 @@ fn outlook_row(stock: Stock, placed: [Order]) -> List<Text> {
 }
 
 // Lists every item, beginning with what may run out first.
-fn outlook(stocks: [Stock], placed: [Order]) -> Text {
+fn outlook(stocks: [Stock], placed: [Order], road: Road) -> Text {
   var rows: List<List<Text>> = [["Item", "Available", "Expired", "Monthly use", "Coming", "Lasts"]]
   var ranked =
-    stocks.map(stock => (days_left(stock) else Int.max_value(), outlook_row(stock, placed)))
+    stocks.map(stock => (days_left(stock) else Int.max_value(), outlook_row(stock, placed, road)))
   ranked.sort_by(((days, _)) => days)
   for (_, row) in take ranked { rows.push(row) }
   unicode.format_table(rows, [:left, :right, :right, :right, :right, :left]).trim_end()
 }
 
 // Returns none once nothing more is coming. The latest order's refusals stay in view, though.
-fn delivery_row(order: Order, stock: Stock, is_latest: Bool) -> List<Text>? {
+fn delivery_row(order: Order, stock: Stock, is_latest: Bool, road: Road) -> List<Text>? {
   line = try order.items.get(stock.item.code)
   coming = order.coming(stock)
   turned_down = max(line.requested * line.pack_size - line.promised(), 0)
   if coming.total() == 0 and not (is_latest and turned_down > 0) { return none }
 
-  due = match order.due {
-    some(date) if coming.total() > 0 => if date < stock.history.today {
-      "{date} (late)"
-    } else {
-      "{date}"
-    }
-    else => ""
+  due = match due_day(order, stock, road) {
+    some(day) if day < stock.history.today.day_number() => "{date_text(day)} (late)"
+    some(day) => date_text(day)
+    none => ""
   }
 
   [
@@ -82,13 +86,15 @@ fn delivery_row(order: Order, stock: Stock, is_latest: Bool) -> List<Text>? {
   ]
 }
 
-fn deliveries(stocks: [Stock], placed: [Order]) -> Text? {
+fn deliveries(stocks: [Stock], placed: [Order], road: Road) -> Text? {
   var rows: List<List<Text>> = [
     ["Order", "Item", "Unanswered", "Approved", "On the road", "Turned down", "Due"],
   ]
   latest = placed.map(order => order.number).max()
   for order in placed {
-    rows.append(stocks.filter_map(stock => delivery_row(order, stock, order.number == latest)))
+    rows.append(
+      stocks.filter_map(stock => delivery_row(order, stock, order.number == latest, road))
+    )
   }
 
   if rows.size == 1 { return none }
@@ -170,10 +176,10 @@ fn reminders(stocks: [Stock], book: Ledger, today: Date) -> List<Text> {
   lines
 }
 
-pub fn status(stocks: [Stock], book: Ledger, today: Date) -> Text {
+pub fn status(stocks: [Stock], book: Ledger, today: Date, road: Road) -> Text {
   placed = book.placed()
-  var sections: List<Text> = [outlook(stocks, placed)]
-  if deliveries(stocks, placed) is some(section) { sections.push(section) }
+  var sections: List<Text> = [outlook(stocks, placed, road)]
+  if deliveries(stocks, placed, road) is some(section) { sections.push(section) }
   sections.push(reminders(stocks, book, today).join("\n"))
   sections.join("\n\n")
 }

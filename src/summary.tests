@@ -1,5 +1,5 @@
 import ./items { Item }
-import ./samples { date, glove_order, history_on, stock_on }
+import ./samples { closed, date, glove_order, history_on, stock_on }
 
 const today = "2027-01-01"
 
@@ -12,7 +12,7 @@ fn due_on(day: Str, take order: Order) -> Order { Order { ..order, due: date(day
 
 test "an order whose reply was lost is shown as coming, beside the depot's" {
   book = Ledger { orders: [glove_order(1, 3, 2, 2)], unconfirmed: glove_order(2, 4, none, 0) }
-  expect status([gloves(50)], book, date(today)) == """
+  expect status([gloves(50)], book, date(today), Road()) == """
     Item    Available  Expired  Monthly use  Coming  Lasts
     gloves         50        0          300     600  5 days
 
@@ -30,23 +30,23 @@ test "the days short run to the first delivery that brings anything" {
   undated = glove_order(2, 3, none, 0)
   first = due_on("2027-01-09", glove_order(3, 3, 3, 3))
   later = due_on("2027-01-30", glove_order(4, 3, 3, 0))
-  expect days_short(gloves(50), [turned_down, undated, first, later]) == 3
-  expect days_short(gloves(50), [later, first]) == 3
-  expect days_short(gloves(70), [first, later]) == 1
-  expect days_short(gloves(80), [first, later]) is none
-  expect days_short(gloves(50), [turned_down, undated]) is none
+  expect days_short(gloves(50), [turned_down, undated, first, later], Road()) == 3
+  expect days_short(gloves(50), [later, first], Road()) == 3
+  expect days_short(gloves(70), [first, later], Road()) == 1
+  expect days_short(gloves(80), [first, later], Road()) is none
+  expect days_short(gloves(50), [turned_down, undated], Road()) is none
 }
 
 test "how long an item lasts is put in words" {
   (left, words) =
     each((0, "OUT"), (9, "under a day"), (10, "1 day"), (3599, "359 days"), (3600, "over a year"))
-  expect outlook_row(gloves(left), []).last() == words
+  expect outlook_row(gloves(left), [], Road()).last() == words
 }
 
 test "a monthly use that's given decides how long an item lasts" {
   (monthly_use, lasts) = each((600, "5 days"), (30, "100 days"), (0, "over a year"))
   stock = Stock { ..gloves(100), item: Item { code: "gloves", pack_size: 100, monthly_use } }
-  expect outlook_row(stock, []) == ["gloves", "100", "0", "{monthly_use}", "0", lasts]
+  expect outlook_row(stock, [], Road()) == ["gloves", "100", "0", "{monthly_use}", "0", lasts]
 }
 
 test "items are listed by how soon they run out, and not by how many are left" {
@@ -55,13 +55,13 @@ test "items are listed by how soon they run out, and not by how many are left" {
     stock_on(today, "tape", ["2026-01-01,donated,2,2027-01,"]),
     gloves(50),
   ]
-  names = outlook(stocks, []).lines().map(line => "{line.cut(' ').0}")
+  names = outlook(stocks, [], Road()).lines().map(line => "{line.cut(' ').0}")
   expect names == ["Item", "gloves", "tape", "splints"]
 }
 
 test "what an older order had turned down drops from view once nothing more is coming" {
   placed = [glove_order(1, 3, 0, 0), glove_order(2, 5, 0, 0)]
-  expect deliveries([gloves(50)], placed) == """
+  expect deliveries([gloves(50)], placed, Road()) == """
     Order  Item    Unanswered  Approved  On the road  Turned down  Due
     2      gloves           0         0            0          500
     """
@@ -69,19 +69,39 @@ test "what an older order had turned down drops from view once nothing more is c
 
 test "a delivery is late from the day after it's due" {
   (day, shown) = each(("2027-01-01", "2027-01-01"), ("2026-12-31", "2026-12-31 (late)"))
-  expect delivery_row(due_on(day, glove_order(1, 3, 3, 3)), gloves(50), true)?.last() == shown
+  expect delivery_row(due_on(day, glove_order(1, 3, 3, 3)), gloves(50), true, Road())?.last()
+    == shown
+}
+
+test "a due date on a closed road moves to the next open day, and is late from then" {
+  (last_closed, shown, gap) = each(
+    ("2026-12-19", "2026-12-20 (late)", none),
+    ("2026-12-30", "2026-12-31 (late)", none),
+    ("2026-12-31", "2027-01-01", none),
+    ("2027-01-10", "2027-01-11", some(5)),
+  )
+  rains = Road(30, [closed("2026-12-15", last_closed)])
+  order = due_on("2026-12-20", glove_order(1, 3, 3, 3))
+  expect delivery_row(order, gloves(50), true, rains)?.last() == shown
+  expect days_short(gloves(50), [order], rains) == gap
+}
+
+test "the delivery time doesn't give an order a due date" {
+  undated = glove_order(1, 3, 3, 3)
+  expect delivery_row(undated, gloves(50), true, Road(60))?.last() == ""
+  expect days_short(gloves(50), [undated], Road(60)) is none
 }
 
 test "an order is shown in its own pack size, if the list's has changed since" {
   repacked = Stock { ..gloves(50), item: Item { code: "gloves", pack_size: 40 } }
-  expect delivery_row(glove_order(1, 9, 6, 4), repacked, true)
+  expect delivery_row(glove_order(1, 9, 6, 4), repacked, true, Road())
     == ["1", "gloves", "0", "200", "400", "300", ""]
 }
 
 test "a delivery from an order whose reply was lost isn't queried" {
   stock = stock_on(today, "gloves", ["2026-12-20,received,400,never,1"])
   book = Ledger { unconfirmed: glove_order(1, 4, none, 0) }
-  expect not status([stock], book, date(today)).contains("Check")
+  expect not status([stock], book, date(today), Road()).contains("Check")
 }
 
 // ## What to check
@@ -89,7 +109,7 @@ test "a delivery from an order whose reply was lost isn't queried" {
 fn days_ago(days: Int) -> Date { Date.from_day_number(date(today).day_number() - days) }
 
 fn checks(stocks: [Stock], book: Ledger) -> List<Text> {
-  printed = status(stocks, book, date(today))
+  printed = status(stocks, book, date(today), Road())
   printed.lines().filter(line => line.starts_with("Check")).map(line => "{line}")
 }
 
