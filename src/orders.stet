@@ -1,9 +1,10 @@
 // Orders as the depot holds them, and what each has still to deliver.
 import json { Json }
-import time { Date }
+import time { Date, epoch_day }
 import ./card { OrderNumber }
 import ./card_spec { arrived_units, settled_units }
 import ./items { PackSize, Stock }
+import ./road { Road, first_open }
 
 pub type Packs = Int where 0 <= it <= 1_000_000
 
@@ -74,6 +75,30 @@ pub fn units_coming(orders: [Order], stock: Stock) -> Int {
   total
 }
 
+// One that's overdue is expected with today's order.
+fn Order.expected(self, road: Road, today: Date) -> Int {
+  claim result == expected_day(self, road, today)
+
+  day = if @due is some(due) { road.next_open(due.day_number()) } else { road.arrival(@date) }
+  if day < today.day_number() { road.arrival(today) } else { day }
+}
+
+pub data Delivery { day: Int, units: Size }
+
+// What's still to come of an item, and when.
+pub fn deliveries(orders: [Order], stock: Stock, road: Road) -> List<Delivery> {
+  claim result == owed_deliveries(orders, stock, road)
+
+  orders.filter_map(order => {
+    units = order.coming(stock).total()
+    if units > 0 {
+      Delivery { day: order.expected(road, stock.history.today), units }
+    } else {
+      none
+    }
+  })
+}
+
 // The orders for which the card has more than was promised, which suggests a mistyped number.
 pub fn overfilled(orders: [Order], stock: Stock) -> List<OrderNumber> {
   stock.history.settled.filter_map((number, settled) => {
@@ -109,6 +134,23 @@ spec fn owed_by(order: Order, stock: Stock) -> Int {
 // The units that are approved, on the road or in an unanswered order.
 pub spec fn owed(orders: [Order], stock: Stock) -> Int {
   orders.sum(order => owed_by(order, stock))
+}
+
+spec fn expected_day(order: Order, road: Road, today: Date) -> Int {
+  day = first_open(road, match order.due {
+    some(due) => epoch_day(due)
+    none => epoch_day(order.date) + road.delivery_days
+  })
+
+  if day < epoch_day(today) { first_open(road, epoch_day(today) + road.delivery_days) } else { day }
+}
+
+pub spec fn owed_deliveries(orders: [Order], stock: Stock, road: Road) -> [Delivery] {
+  orders
+    .map(order => {
+      Delivery { day: expected_day(order, road, stock.history.today), units: owed_by(order, stock) }
+    })
+    .filter(delivery => delivery.units > 0)
 }
 
 // Whatever is approved or unanswered, and has neither left the depot nor arrived, counts as owed.

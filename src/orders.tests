@@ -1,4 +1,4 @@
-import ./samples { date, glove_order, stock_on }
+import ./samples { closed, date, glove_order, stock_on }
 
 fn gloves(rows: [Str]) -> Stock { stock_on("2027-01-01", "gloves", rows) }
 
@@ -56,6 +56,26 @@ test "only what has left the depot can be given up as missing" {
 
 test "an order for something else brings nothing" {
   expect units_coming([glove_order(1, 9, none, 0)], stock_on("2027-01-01", "tape", [])) == 0
+}
+
+test "an order is expected on its due date or after the delivery time, once the road is open" {
+  // Today's order would arrive on 2027-02-06.
+  rains = Road(30, [closed("2026-12-25", "2026-12-31"), closed("2027-01-20", "2027-02-05")])
+  (ordered, due, expected) = each(
+    ("2026-12-10", none, "2027-01-09"),
+    ("2026-12-21", none, "2027-02-06"),
+    ("2026-11-25", none, "2027-01-01"),
+    ("2026-12-10", some(date("2027-01-03")), "2027-01-03"),
+    ("2026-12-10", some(date("2027-01-20")), "2027-02-06"),
+    ("2026-12-10", some(date("9999-12-31")), "9999-12-31"),
+    // These are overdue.
+    ("2026-11-24", none, "2027-02-06"),
+    ("2026-12-10", some(date("2026-12-24")), "2027-02-06"),
+  )
+  order = Order { ..glove_order(1, 9, 6, 4), date: date(ordered), due }
+  stock = gloves(["2026-12-22,received,250,never,1"])
+  expect deliveries([order, glove_order(2, 9, 0, 0)], stock, rains)
+    == [Delivery { day: date(expected).day_number(), units: 350 }]
 }
 
 // The fake depot shares these types, so it wouldn't notice if their JSON changed.

@@ -4,6 +4,7 @@
 import csv
 import time { Date, DayNumber, epoch_day }
 
+const open_days_to_cover = 90
 const longest_closure_days = 365
 
 // The calendar repeats after this long.
@@ -26,17 +27,8 @@ pub fn Road.new(delivery_days: DeliveryDays = 0, closures: [Closure] = []) -> Ro
   Road { delivery_days, closures: closures.sorted_by(closure => closure.from) }
 }
 
-pub spec fn is_closed(road: Road, day: Int) -> Bool {
-  any closure in road.closures { epoch_day(closure.from) <= day <= epoch_day(closure.to) }
-}
-
-// Whether `open` is the first day on or after `day` on which the road is open.
-pub spec fn is_next_open(road: Road, day: Int, open: Int) -> Bool {
-  day <= open and not is_closed(road, open) and every shut in day..open { is_closed(road, shut) }
-}
-
 pub fn Road.next_open(self, day: Int) -> Int {
-  claim is_next_open(self, day, result)
+  claim result == first_open(self, day)
 
   // One pass is enough, since the closures are sorted.
   var open = day
@@ -46,6 +38,32 @@ pub fn Road.next_open(self, day: Int) -> Int {
   }
 
   open
+}
+
+// When an order that's placed on this date arrives.
+pub fn Road.arrival(self, ordered: Date) -> Int {
+  @next_open(ordered.day_number() + @delivery_days)
+}
+
+// The days that an order has to last through, beginning with the one that it arrives on.
+pub data Period { first: Int, last: Int }
+
+pub fn Road.period(self, ordered: Date) -> Period {
+  claim result.first == first_open(self, epoch_day(ordered) + @delivery_days)
+  claim not is_closed(self, result.last) and open_days(self, result.first, result.last) == 90
+  claim epoch_day(ordered) <= result.first <= result.last
+
+  first = @arrival(ordered)
+  var last = first
+  for counted in 1..open_days_to_cover {
+    invariant first <= last
+      and not is_closed(self, last)
+      and open_days(self, first, last) == counted
+
+    last = @next_open(last + 1)
+  }
+
+  Period { first, last }
 }
 
 // Writes a day as a Date is written, even if it's after the year 9999.
@@ -102,4 +120,22 @@ pub fn parse(text: Str) -> Road {
   }
 
   Road(delivery_days else 0, closures)
+}
+
+// ## The road, in the words of the claims
+
+pub spec fn is_closed(road: Road, day: Int) -> Bool {
+  any closure in road.closures { epoch_day(closure.from) <= day <= epoch_day(closure.to) }
+}
+
+pub spec fn first_open(road: Road, day: Int) -> Int {
+  decreases 3_000_000 - day  // No date is this late.
+  claim day <= result and not is_closed(road, result)
+  claim every shut in day..result { is_closed(road, shut) }
+
+  if is_closed(road, day) { first_open(road, day + 1) } else { day }
+}
+
+spec fn open_days(road: Road, first: Int, last: Int) -> Int {
+  range_list(first, last + 1).count(day => not is_closed(road, day))
 }
