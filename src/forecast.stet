@@ -6,7 +6,7 @@ import ./history { History }
 import ./items { Stock }
 import ./shelf { Lot, Shelf, good_on, last_good_day, unexpired_units }
 
-const days_in_month = 30
+pub const days_in_month = 30
 const sample_days = 90
 
 // One busy day on a new card would otherwise pass for thirty.

@@ -55,6 +55,14 @@ pub fn Shelf.available(self, date: Date) -> Int {
   @lots.sum(lot => if lot.expiry.is_good_on(date) { lot.units } else { 0 })
 }
 
+// The same, for a day that's counted from 1970.
+pub fn Shelf.good_on_day(self, day: Int) -> Int {
+  require day <= after_any_date
+  claim result == good_on(@lots, day)
+
+  @lots.sum(lot => if day <= lot.expiry.rank() { lot.units } else { 0 })
+}
+
 pub fn Shelf.units_in(self, expiry: Expiry) -> Size {
   claim result == in_lot(@lots, expiry)
 
