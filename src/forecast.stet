@@ -106,20 +106,6 @@ fn usable_thirtieths(shelf: Shelf, today: Date, monthly_use: Size, months: Size)
   used
 }
 
-// The units on the shelf that will be used within `months`, before they expire.
-pub fn usable(shelf: Shelf, today: Date, monthly_use: Size, months: Size) -> Int {
-  proved require months <= outlook_months
-  claim 0 <= result <= unexpired_units(shelf.lots, today)
-
-  // The rest of those months' use is exactly what has to be added for the shelf to last.
-  claim result <= monthly_use * months
-  claim lasts(shelf.lots, monthly_use * months - result, today, monthly_use, months * 30)
-  claim result == monthly_use * months
-    or not lasts(shelf.lots, monthly_use * months - result - 1, today, monthly_use, months * 30)
-
-  usable_thirtieths(shelf, today, monthly_use, months) / days_in_month
-}
-
 // The full days that the shelf lasts if nothing arrives, or none if that's a year or more.
 pub fn days_left(shelf: Shelf, today: Date, monthly_use: Size) -> Int? {
   claim if monthly_use > 0 {

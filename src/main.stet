@@ -10,6 +10,7 @@ import ./failure
 import ./items { Stock }
 import ./ledger { Unsent }
 import ./request
+import ./road { Road }
 import ./summary
 import ./sync
 
@@ -33,15 +34,15 @@ fn local_date() -> Date {
   here.to_local(Clock.now()).date
 }
 
-fn queue_order(stocks: [Stock], today: Date) {
+fn queue_order(stocks: [Stock], today: Date, road: Road) {
   // It allows for an order whose reply was lost, as well as those that the depot is known to have.
-  claim before request.lines(_, placed) {
+  claim before request.lines(_, placed, _) {
     last ledger.load returned saved and identical(placed, saved.placed()[..])
   }
 
   _lock = ledger.lock()
   var book = ledger.load()
-  items = request.lines(stocks, book.placed())
+  items = request.lines(stocks, book.placed(), road)
   if items.is_empty() { return Console.print("Nothing needs ordering.") }
 
   book.unsent.retain(unsent => unsent.date != today)
@@ -57,9 +58,9 @@ fn run(command: Command) {
   road = clinic.read_road()
   match command {
     :status => Console.print(summary.status(stocks, ledger.load(), today, road))
-    :order => queue_order(stocks, today)
+    :order => queue_order(stocks, today, road)
     :sync => {
-      book = sync.run(stocks, today)
+      book = sync.run(stocks, today, road)
       if book.unsent.is_empty() { Console.print("The depot is up to date.") }
       Console.print("\n{summary.status(stocks, book, today, road)}")
     }

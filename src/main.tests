@@ -840,6 +840,43 @@ test "status moves a due date off the closed road, and points out a card that's 
   })
 }
 
+const item_columns = "item,pack_size,minimum,monthly_use"
+
+fn counted_on(when: Str, units: Int) -> Text { card_text(["{when},counted,{units},never,"]) }
+
+test "an order allows for what's used before it arrives" {
+  in_clinic(() => {
+    stock_only("{item_columns}\ngloves,100,,300\nswabs,100,,300\ntape,10,,30\n", [
+      ("gloves", counted_on("2025-03-01", 400)),
+      ("swabs", counted_on("2025-03-01", 0)),
+      ("tape", counted_on("2025-03-01", 120)),
+    ])
+    write_road(["delivery,30,,"])
+    stdout = """
+      Queued an order, which will be brought up to date when it's sent:
+        gloves  8  x 100
+        swabs   9  x 100
+
+      """
+    expect run_command("order") == CommandResult { stdout }
+  })
+}
+
+test "a sync orders for the closed days too, and only once" {
+  in_clinic(() => {
+    write_road(["delivery,30,,", "closed,,2027-04-01,2027-05-10"])
+    _ = sync()
+    expect Peers.requested("gloves") == [12] and Peers.requested("gauze") == [4]
+
+    // The order is held up until the road opens.
+    Peers.set_due(1, date("2027-04-01"))
+    printed = sync()
+    expect printed.contains("40 days (31 days short of its delivery)")
+    expect printed.contains("  2027-05-11\n")
+    expect run_command("order").stdout == "Nothing needs ordering.\n"
+  })
+}
+
 // ## Failures and races
 
 fn expect_filed_once() {

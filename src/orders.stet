@@ -85,6 +85,10 @@ fn Order.expected(self, road: Road, today: Date) -> Int {
 
 pub data Delivery { day: Int, units: Size }
 
+pub fn Delivery.no_later_than(self, day: Int) -> Delivery {
+  Delivery { ..self, day: min(@day, day) }
+}
+
 // What's still to come of an item, and when.
 pub fn deliveries(orders: [Order], stock: Stock, road: Road) -> List<Delivery> {
   claim result == owed_deliveries(orders, stock, road)
@@ -136,7 +140,7 @@ pub spec fn owed(orders: [Order], stock: Stock) -> Int {
   orders.sum(order => owed_by(order, stock))
 }
 
-spec fn expected_day(order: Order, road: Road, today: Date) -> Int {
+pub spec fn expected_day(order: Order, road: Road, today: Date) -> Int {
   day = first_open(road, match order.due {
     some(due) => epoch_day(due)
     none => epoch_day(order.date) + road.delivery_days

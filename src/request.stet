@@ -5,64 +5,67 @@ import ./card_spec {
   rows_through,
 }
 import ./failure
-import ./forecast { estimated_use, expected_use, lasts, rests_on_doubt }
+import ./forecast { days_in_month, estimated_use, expected_use, rests_on_doubt }
 import ./items { PackSize, Stock }
-import ./orders { Line, Order, Packs, owed }
+import ./orders { Delivery, Line, Order, Packs, expected_day, owed, owed_deliveries }
+import ./road { Period, Road, first_open }
 import ./shelf { before_any_date, unexpired_units }
+import ./supply { available_on, unmet_on }
 
-const months_to_hold = 3
-
-// What the shelf lacks, before any deliveries. Stock that expires unused doesn't fill the need.
-fn shortfall(stock: Stock) -> Int {
-  // However much expired stock there is, the clinic asks for all that its good stock doesn't cover.
-  claim result >= target(stock) - unexpired_units(stock.history.shelf.lots, stock.history.today)
-  claim result <= target(stock)
-
-  // It's the fewest units that would be enough.
-  claim result >= 0 and is_enough(stock, result)
-  claim result == 0 or not is_enough(stock, result - 1)
-
-  history = stock.history
-  monthly_use = forecast.monthly_use(stock)
-  usable = forecast.usable(history.shelf, history.today, monthly_use, months_to_hold)
-  max(
-    monthly_use * months_to_hold - usable,
-    (stock.item.minimum else 0) - history.shelf.available(history.today),
-  )
-}
-
-spec fn target(stock: Stock) -> Int { max(3 * expected_use(stock), stock.item.minimum else 0) }
-
-// With `extra` more units, the item is at its minimum and wouldn't run out for 90 days.
-pub spec fn is_enough(stock: Stock, extra: Int) -> Bool {
-  lots = stock.history.shelf.lots
-  today = stock.history.today
-  unexpired_units(lots, today) + extra >= (stock.item.minimum else 0)
-    and lasts(lots, extra, today, expected_use(stock), 90)
-}
-
-fn packs_needed(stock: Stock, placed: [Order]) -> Int {
+// The fewest units that have to arrive on the period's first day, beside what's coming by then.
+fn shortfall(stock: Stock, coming: [Delivery], period: Period) -> Int {
+  proved require is_in_time(stock, coming, period)
   claim result >= 0
+  claim every units: Size { is_enough(stock, coming, period, units) == (units >= result) }
 
-  // With what's coming, the packs fill the shortfall, and one pack fewer wouldn't.
-  claim owed(placed, stock) + result * stock.item.pack_size >= shortfall(stock)
-  claim result == 0 or owed(placed, stock) + (result - 1) * stock.item.pack_size < shortfall(stock)
+  days = supply.levels(stock, coming, period.last)
+  arrival = period.first - stock.history.today.day_number()
+
+  // What's ordered is used last, so all of it goes to the days that would have been short.
+  unmet = days[arrival..].sum(day => day.unmet)
+  below_minimum = (stock.item.minimum else 0) * days_in_month - days[arrival].available
+  max(unmet, below_minimum).ceil_div(days_in_month)
+}
+
+spec fn is_in_time(stock: Stock, coming: [Delivery], period: Period) -> Bool {
+  today = epoch_day(stock.history.today)
+  today <= period.first and every delivery in coming { today <= delivery.day <= period.first }
+}
+
+// With these units on the period's first day, the item is at its minimum then, and no day is short.
+spec fn is_enough(stock: Stock, coming: [Delivery], period: Period, units: Size) -> Bool {
+  all = coming + [Delivery { day: period.first, units }]
+  available_on(stock, all, period.first) >= 30 * (stock.item.minimum else 0)
+    and every day in period.first..=period.last { unmet_on(stock, all, day) == 0 }
+}
+
+// All that's owed, with whatever is expected after today's order counted as arriving with it.
+spec fn counted_deliveries(stock: Stock, placed: [Order], road: Road, arrival: Int) -> [Delivery] {
+  owed_deliveries(placed, stock, road).map(delivery => delivery.no_later_than(arrival))
+}
+
+fn packs_needed(stock: Stock, placed: [Order], road: Road) -> Int {
+  spec covered = road.period(stock.history.today)
+  spec counted = counted_deliveries(stock, placed, road, covered.first)
 
   // The clinic is neither left short nor sent a pack that it could do without.
-  claim is_enough(stock, owed(placed, stock) + result * stock.item.pack_size)
-  claim result == 0
-    or not is_enough(stock, owed(placed, stock) + (result - 1) * stock.item.pack_size)
+  claim result >= 0
+  claim every packs: Packs {
+    is_enough(stock, counted, covered, packs * stock.item.pack_size) == (packs >= result)
+  }
 
-  lacking = shortfall(stock) - orders.units_coming(placed, stock)
-  if lacking > 0 { lacking.ceil_div(stock.item.pack_size) } else { 0 }
+  period = road.period(stock.history.today)
+  coming =
+    orders.deliveries(placed, stock, road).map(delivery => delivery.no_later_than(period.first))
+  shortfall(stock, coming, period).ceil_div(stock.item.pack_size)
 }
 
 // The lines of the one order that brings every item up to date. It doesn't depend on how many
 // months were missed, or on any order that was never sent.
-pub fn lines(stocks: [Stock], placed: [Order]) -> Map<Text, Line> {
+pub fn lines(stocks: [Stock], placed: [Order], road: Road) -> Map<Text, Line> {
   claim fails == any stock in stocks {
-    packs_needed(stock, placed) > 1_000_000
-      or (packs_needed(stock, placed) > 0 and rests_on_doubt(stock))
+    packs_needed(stock, placed, road) > 1_000_000
+      or (packs_needed(stock, placed, road) > 0 and rests_on_doubt(stock))
   }
 
   claim if succeeds {
@@ -71,7 +74,7 @@ pub fn lines(stocks: [Stock], placed: [Order]) -> Map<Text, Line> {
         stock.item.code == code
           and not rests_on_doubt(stock)
           and line.pack_size == stock.item.pack_size
-          and line.requested == packs_needed(stock, placed)
+          and line.requested == packs_needed(stock, placed, road)
           and line.requested > 0
           and line.approved is none
           and line.shipped == 0
@@ -81,14 +84,14 @@ pub fn lines(stocks: [Stock], placed: [Order]) -> Map<Text, Line> {
 
   claim if succeeds {
     every stock in stocks {
-      packs_needed(stock, placed) == 0 or result.has(stock.item.code)
+      packs_needed(stock, placed, road) == 0 or result.has(stock.item.code)
     }
   }
 
   var wanted = Map<Text, Line>()
   for stock in stocks {
     code = stock.item.code
-    packs = packs_needed(stock, placed)
+    packs = packs_needed(stock, placed, road)
     if packs == 0 { continue }
     if forecast.doubt(stock) is some(message) { fail failure.of(:bad_file, message) }
 
@@ -102,25 +105,34 @@ pub fn lines(stocks: [Stock], placed: [Order]) -> Map<Text, Line> {
   wanted
 }
 
-// Once an order has been placed, asking again asks for nothing, until the depot turns some down.
+// Once an order has been placed, asking again asks for nothing, until the depot turns some down or
+// brings it forward. That holds however late it's expected.
 pub proof fn nothing_is_requested_twice(
   stock: Stock,
   placed: [Order],
   order: Order,
   more: [Order],
+  road: Road,
 ) {
   require more == placed + [order]
   require not stock.history.settled.has(order.number)
   require order.items.get(stock.item.code) is some(line)
     and line.pack_size == stock.item.pack_size
-    and line.requested == packs_needed(stock, placed)
+    and line.requested == packs_needed(stock, placed, road)
     and (line.approved is none or line.approved == line.requested)
-  claim packs_needed(stock, more) == 0
+  require expected_day(order, road, stock.history.today)
+    >= first_open(road, epoch_day(stock.history.today) + road.delivery_days)
+  claim packs_needed(stock, more, road) == 0
 }
 
 // However long an item has been out, and whatever was written on its card meanwhile, it looks no
-// less needed than it did when that began.
-pub proof fn empty_days_never_lower_the_need(then: Stock, now: Stock) {
+// less needed than it did when that began, for a period that's as long.
+pub proof fn empty_days_never_lower_the_need(
+  then: Stock,
+  now: Stock,
+  earlier: Period,
+  later: Period,
+) {
   spec first_empty_day = epoch_day(then.history.today)
   spec today = epoch_day(now.history.today)
 
@@ -131,7 +143,11 @@ pub proof fn empty_days_never_lower_the_need(then: Stock, now: Stock) {
   require every day in first_empty_day..today { not is_in_stock(now.history.card, day) }
 
   claim estimated_use(now) == estimated_use(then)
-  claim if shortfall(then) returns before and shortfall(now) returns after {
+  claim if first_empty_day <= earlier.first
+      and today <= later.first
+      and later.last - later.first >= earlier.last - earlier.first
+      and shortfall(then, [], earlier) returns before
+      and shortfall(now, [], later) returns after {
     unexpired_units(now.history.shelf.lots, now.history.today) > 0 or after >= before
   }
 

@@ -1,6 +1,8 @@
 import time { Date }
 import ./items { Item }
 import ./samples { date, glove_order, history_on, stock_on }
+import ./slow_road { DrawnOrder, DrawnRoad, orders_for }
+import ./slow_shelf { Drawn }
 
 // Gloves that are used at 300 a month, so that 900 should be held, and then these rows.
 fn gloves(rows: [Str]) -> Stock {
@@ -8,7 +10,9 @@ fn gloves(rows: [Str]) -> Stock {
   stock_on("2027-01-01", "gloves", used_up + rows)
 }
 
-fn packs(stock: Stock, placed: [Order]) -> Int? { lines([stock], placed).get("gloves")?.requested }
+fn packs(stock: Stock, placed: [Order]) -> Int? {
+  lines([stock], placed, Road()).get("gloves")?.requested
+}
 
 test "the need is rounded up to whole packs" {
   expect packs(gloves([]), []) == 9
@@ -41,7 +45,7 @@ test "the shortfall is the fewest units that get the shelf through 90 days of is
 ) {
   rows = lots.map(((life, units)) => "2027-01-01,donated,{units},{days_on(Int(life) / 2 - 5)},")
   stock = gloves(rows.map(row => row[..]))
-  lacking = shortfall(stock)
+  lacking = shortfall(stock, [], Road().period(days_on(0)))
   expect lasts_90_days(stock, lacking)
   expect lacking == 0 or not lasts_90_days(stock, lacking - 1)
 }
@@ -101,4 +105,35 @@ test "however stock is handed over, an order is never for years of it" (handover
   }
 
   expect (ordered else 0) * 100 < 15 * Int(handovers.max() else 0) + 100
+}
+
+// ## With a road
+
+test "an order lasts through its period, and has no pack that it could do without" (
+  drawn: Drawn,
+  route: DrawnRoad,
+  earlier: List<DrawnOrder>,
+) {
+  stock = drawn.stock("gloves")
+  ordered = packs_needed(stock, orders_for("gloves", earlier), route.road())
+  (first, last) = route.period()
+  coming = earlier.map(order => (min(route.expected(order), first), Int(order.units)))
+  for count in max(ordered - 1, 0)..=ordered {
+    days = drawn.live_through(coming + [(first, count * stock.item.pack_size)], last)
+    lasts = days[first].0 >= 30 * Int(drawn.minimum) and days[first..].all(day => day.1 == 0)
+    expect lasts == (count == ordered)
+  }
+}
+
+test "what's coming isn't requested again, however late or overdue it is" {
+  due = each(none, some(date("2026-12-31")), some(date("2027-06-01")), some(date("9999-12-31")))
+  order = each(glove_order(1, 9, none, 0), glove_order(1, 9, 9, 0), glove_order(1, 9, 9, 9))
+  expect packs_needed(gloves([]), [], Road(30)) == 9
+  expect packs_needed(gloves([]), [Order { ..order, due }], Road(30)) == 0
+}
+
+test "what comes before today's order is used from the day that it comes" {
+  (due, needed) = each(("2027-01-01", 3), ("2027-01-21", 1), ("2027-01-30", 1), ("2027-01-31", 0))
+  order = Order { ..glove_order(1, 9, 9, 9), due: date(due) }
+  expect packs_needed(gloves([]), [order], Road(30)) == needed
 }

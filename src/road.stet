@@ -46,12 +46,11 @@ pub fn Road.arrival(self, ordered: Date) -> Int {
 }
 
 // The days that an order has to last through, beginning with the one that it arrives on.
-pub data Period { first: Int, last: Int }
+pub data Period { first: Int, last: Int } where first <= last
 
 pub fn Road.period(self, ordered: Date) -> Period {
   claim result.first == first_open(self, epoch_day(ordered) + @delivery_days)
   claim not is_closed(self, result.last) and open_days(self, result.first, result.last) == 90
-  claim epoch_day(ordered) <= result.first <= result.last
 
   first = @arrival(ordered)
   var last = first

@@ -10,6 +10,7 @@ import ./ledger { Ledger, Unsent }
 import ./orders { Order, asks_for_all, owes_all_unshipped }
 import ./report { DroppedItem, Report, adds_up, follows, is_true_of, is_up_to_date }
 import ./request
+import ./road { Road }
 import ./summary
 
 // A clock that has jumped ahead would file reports for months that haven't happened, for good. A
@@ -128,12 +129,13 @@ fn next_number(placed: [Order]) -> OrderNumber {
     else fail failure.of(:bad_reply, "the depot has no order numbers left")
 }
 
-fn place_order(depot: Depot, stocks: [Stock], today: Date, edit book: Ledger) {
+fn place_order(depot: Depot, stocks: [Stock], today: Date, road: Road, edit book: Ledger) {
   // Only one order is sent. It allows for every order that the depot has, and is saved first.
   claim Depot.place_order.calls.size <= 1
   claim before Depot.place_order(_, sent) {
-    last request.lines(counted, placed) returned items
+    last request.lines(counted, placed, route) returned items
       and identical(counted, stocks)
+      and route == road
       and identical(sent.items, items)
       and identical(placed, (old book).orders[..])
   }
@@ -155,16 +157,18 @@ fn place_order(depot: Depot, stocks: [Stock], today: Date, edit book: Ledger) {
 
   // It succeeds only by placing an order, or finding that nothing is needed.
   claim if succeeds and not Depot.place_order called {
-    last request.lines(counted, placed) returned items
+    last request.lines(counted, placed, route) returned items
       and items.size == 0
       and identical(counted, stocks)
+      and route == road
       and identical(placed, (old book).orders[..])
   }
 
   // What was queued stays queued, or in doubt, until the depot has an order for all that's needed.
   claim if succeeds and book.unsent.size == 0 {
-    last request.lines(counted, placed) returned needed
+    last request.lines(counted, placed, route) returned needed
       and identical(counted, stocks)
+      and route == road
       and if needed.size == 0 {
         identical(placed, book.orders[..])
       } else {
@@ -183,9 +187,10 @@ fn place_order(depot: Depot, stocks: [Stock], today: Date, edit book: Ledger) {
   claim if succeeds and book.unsent.size > 0 {
     last Depot.place_order(_, sent) returned held
       and not held.is_copy_of(sent)
-      and last request.lines(counted, placed) returned rest
+      and last request.lines(counted, placed, route) returned rest
       and rest.size > 0
       and identical(counted, stocks)
+      and route == road
       and identical(placed, book.orders[..])
   }
 
@@ -202,7 +207,7 @@ fn place_order(depot: Depot, stocks: [Stock], today: Date, edit book: Ledger) {
   }
 
   check_order_numbers(stocks, book)
-  items = request.lines(stocks, book.orders)
+  items = request.lines(stocks, book.orders, road)
   if items.is_empty() {
     book.unsent.clear()
     return Console.print("Nothing needs ordering.")
@@ -225,7 +230,12 @@ fn place_order(depot: Depot, stocks: [Stock], today: Date, edit book: Ledger) {
   }
 
   // Only an earlier order leaves a rest. What's turned down of this one waits for the next order.
-  rest = if held.is_copy_of(order) { Map() } else { request.lines(stocks, book.orders + [held]) }
+  rest = if held.is_copy_of(order) {
+    Map()
+  } else {
+    request.lines(stocks, book.orders + [held], road)
+  }
+
   if rest.is_empty() {
     Console.print("Placed order {held.number}{replacing}:\n{summary.order_lines(held.items)}")
   } else {
@@ -240,7 +250,7 @@ fn place_order(depot: Depot, stocks: [Stock], today: Date, edit book: Ledger) {
 }
 
 // Returns the ledger as it was left.
-pub fn run(stocks: [Stock], today: Date) -> Ledger {
+pub fn run(stocks: [Stock], today: Date, road: Road) -> Ledger {
   // Both steps start from what the depot has just said, and never from an older copy of it.
   claim file_reports.calls.size <= 1 and place_order.calls.size <= 1
   claim before file_reports(_, reported, first_month, until, latest) {
@@ -254,24 +264,25 @@ pub fn run(stocks: [Stock], today: Date) -> Ledger {
 
   // Every report goes in before the order does.
   claim if succeeds { file_reports returned _ }
-  claim before place_order(_, _, _, _) { file_reports returned _ }
+  claim before place_order(_, _, _, _, _) { file_reports returned _ }
 
-  claim before place_order(_, counted, date, known) {
+  claim before place_order(_, counted, date, route, known) {
     last Depot.account returned given
       and identical(known.orders, given.orders)
       and identical(counted, stocks)
+      and route == road
       and date == today
   }
 
   // Whatever the cards say, what the depot has yet to ship isn't requested again.
-  claim before place_order(_, counted, _, known) {
+  claim before place_order(_, counted, _, _, known) {
     every stock in counted {
       every order in known.orders { owes_all_unshipped(order, stock) }
     }
   }
 
   // An order is worked out if one is due, and only then.
-  claim before place_order(_, _, _, known) { is_order_due(known, today) }
+  claim before place_order(_, _, _, _, known) { is_order_due(known, today) }
   claim if succeeds { place_order returned _ or not is_order_due(result, today) }
 
   // A queued order is never just forgotten, and the ledger that's returned is the one on disk.
@@ -304,7 +315,7 @@ pub fn run(stocks: [Stock], today: Date) -> Ledger {
       edit book.last_report,
     )
     check_missing(stocks, book.orders)
-    if is_order_due(book, today) { place_order(depot, stocks, today, edit book) }
+    if is_order_due(book, today) { place_order(depot, stocks, today, road, edit book) }
   } catch e {
     // What was learned is kept even if the connection drops, for `status` to show.
     ledger.save(book)
