@@ -9,6 +9,7 @@ import ./depot { Depot }
 import ./failure
 import ./items { Stock }
 import ./ledger { Unsent }
+import ./plan
 import ./request
 import ./road { Road }
 import ./summary
@@ -19,6 +20,7 @@ data Options { command: Command }
 
 type Command =
   | status  // show what's coming, and what may run out first
+  | plan    // show today's order and what to borrow, and save nothing
   | order   // queue an order, which needs no connection
   | sync    // file overdue reports, and then one current order
 
@@ -52,12 +54,25 @@ fn queue_order(stocks: [Stock], today: Date, road: Road) {
   Console.print(summary.order_lines(items))
 }
 
+fn show_plan(stocks: [Stock], today: Date, road: Road) {
+  // It starts from the same orders as `queue_order` does.
+  claim before plan.make(_, placed, _, _) {
+    last ledger.load returned saved and identical(placed, saved.placed()[..])
+  }
+
+  claim never uses network
+  claim never uses files except [files.read]
+
+  Console.print(summary.plan_text(plan.make(stocks, ledger.load().placed(), today, road)))
+}
+
 fn run(command: Command) {
   today = local_date()
   stocks = clinic.read_stock(today)
   road = clinic.read_road()
   match command {
     :status => Console.print(summary.status(stocks, ledger.load(), today, road))
+    :plan => show_plan(stocks, today, road)
     :order => queue_order(stocks, today, road)
     :sync => {
       book = sync.run(stocks, today, road)

@@ -107,7 +107,7 @@ test "a count that writes a lot's expiry another way is refused by every command
     rows = ["2025-03-01,counted,400,2099-06-15,", "2025-04-01,counted,400,2099-06,"]
     stock_only("item,pack_size\ngloves,100\n", [("gloves", card_text(rows))])
     expect_failure(
-      each("status", "order", "sync"),
+      each("status", "plan", "order", "sync"),
       1,
       "cards/gloves.csv: line 3: the card has stock under 2099-06-15, so write that expiry, or "
         + "count that lot on the same day",
@@ -758,7 +758,7 @@ test "a wrong row in road.csv stops every command" {
   in_clinic(() => {
     write_road(["delivery,30,,", "closed,,2025-12-15,2026-12-15"])
     expect_failure(
-      each("status", "order", "sync"),
+      each("status", "plan", "order", "sync"),
       1,
       "road.csv: line 3: a closed row has to span 1 to 365 days",
     )
@@ -874,6 +874,45 @@ test "a sync orders for the closed days too, and only once" {
     expect printed.contains("40 days (31 days short of its delivery)")
     expect printed.contains("  2027-05-11\n")
     expect run_command("order").stdout == "Nothing needs ordering.\n"
+  })
+}
+
+// ## Planning
+
+test "plan shows the packs that order queues, and saves nothing" {
+  in_clinic(() => {
+    write_road(["delivery,45,,", "closed,,2027-05-01,2027-05-10"])
+    packs = "  gloves  10  x 100\n  gauze    3  x 50"
+    stdout = """
+      An order placed on 2027-03-01 arrives on 2027-04-15 and has to last through 2027-07-23.
+      {packs}
+      Order and sync by 2027-03-16 to beat the road closing on 2027-05-01.
+      gauze will be short from 2027-03-01 to 2027-04-14: borrow 60.
+      gloves will be short from 2027-04-10 to 2027-04-14: borrow 50.
+
+      """
+    expect run_command("DEPOT_URL=nowhere plan") == CommandResult { stdout }
+    expect read_file("saved/ledger.json") is none
+    expect run_command("order").stdout.ends_with(":\n{packs}\n")
+
+    // A queued order changes nothing, and a placed one only the packs.
+    expect run_command("plan") == CommandResult { stdout }
+    _ = sync()
+    expect run_command("plan").stdout == stdout.replace(packs, "Nothing needs ordering.")
+  })
+}
+
+test "plan refuses whatever order would" {
+  in_clinic(() => {
+    (name, text): (Str, Text) = each(
+      ("cards/gloves.csv", handed_over()),
+      ("cards/gloves.csv", counted_on("2027-03-02", 5)),
+      ("items.csv", "{item_columns}\ngloves,1,2000000,\ngauze,50,,\n"),
+      ("saved/ledger.json", "["),
+    )
+    write_file(name, text)
+    refusal = run_command("plan")
+    expect refusal.exit_code == 1 and refusal == run_command("order")
   })
 }
 

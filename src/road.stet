@@ -65,6 +65,17 @@ pub fn Road.period(self, ordered: Date) -> Period {
   Period { first, last }
 }
 
+// A period's first closed day, and the last day on which an order would arrive before that.
+pub data Deadline { closes: Int, order_by: Int }
+
+pub fn Road.deadline(self, period: Period) -> Deadline? {
+  // A period begins on an open day, so its first closed day begins a closure.
+  closure = try @closures.first_where(closure => closure.from.day_number() > period.first)
+  closes = closure.from.day_number()
+  if closes > period.last { return none }
+  Deadline { closes, order_by: closes - 1 - @delivery_days }
+}
+
 // Writes a day as a Date is written, even if it's after the year 9999.
 pub fn date_text(day: Int) -> Text {
   if DayNumber.of(day) is some(number) { return "{Date.from_day_number(number)}" }

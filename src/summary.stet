@@ -5,6 +5,7 @@ import ./forecast
 import ./items { Stock }
 import ./ledger { Ledger }
 import ./orders { Line, Order }
+import ./plan { Plan }
 import ./report
 import ./road { Road, date_text }
 
@@ -182,4 +183,26 @@ pub fn status(stocks: [Stock], book: Ledger, today: Date, road: Road) -> Text {
   if deliveries(stocks, placed, road) is some(section) { sections.push(section) }
   sections.push(reminders(stocks, book, today).join("\n"))
   sections.join("\n\n")
+}
+
+pub fn plan_text(plan: Plan) -> Text {
+  var lines: List<Text> = [
+    "An order placed on {plan.today} arrives on {date_text(plan.period.first)} "
+      + "and has to last through {date_text(plan.period.last)}.",
+    if plan.items.is_empty() { "Nothing needs ordering." } else { order_lines(plan.items) },
+  ]
+  if plan.deadline is some(deadline) {
+    lines.push(
+      "Order and sync by {date_text(deadline.order_by)} "
+        + "to beat the road closing on {date_text(deadline.closes)}."
+    )
+  }
+
+  for shortage in plan.shortages {
+    days = "from {date_text(shortage.first)} to {date_text(shortage.last)}"
+    lines.push("{shortage.code} will be short {days}: borrow {shortage.to_borrow}.")
+  }
+
+  if plan.shortages.is_empty() { lines.push("Nothing will run short.") }
+  lines.join("\n")
 }

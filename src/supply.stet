@@ -7,7 +7,7 @@ import ./orders { Delivery }
 import ./shelf { good_on }
 
 // One day, in thirtieths. What's available includes that day's deliveries, and is before its use.
-pub data Level { available: Int, unmet: Int }
+pub data Level { available: Int, unmet: Size }
 
 // Every day from today through `last`.
 pub fn levels(stock: Stock, coming: [Delivery], last: Int) -> List<Level> {
@@ -46,6 +46,10 @@ pub spec fn available_on(stock: Stock, coming: [Delivery], day: Int) -> Int {
 // A day is short if this is above 0.
 pub spec fn unmet_on(stock: Stock, coming: [Delivery], day: Int) -> Int {
   max(expected_use(stock) - available_on(stock, coming, day), 0)
+}
+
+pub spec fn unmet_in(stock: Stock, coming: [Delivery], first: Int, last: Int) -> Int {
+  range_list(first, last + 1).sum(day => unmet_on(stock, coming, day))
 }
 
 // Of the thirtieths that are there before `day`'s use, those that won't have expired by `later`.

@@ -10,6 +10,6 @@ test "a short day uses what there is, and its unmet use isn't made up from the n
 test "the levels match taking each day's use from the lots" (drawn: Drawn, loads: List<(u8, u8)>) {
   coming = loads.map(((day, units)) => Delivery { day: day_number(day), units })
   found = levels(drawn.stock("tape"), coming, day_number(260))
-  expect found.map(level => (level.available, level.unmet))
+  expect found.map(level => (level.available, Int(level.unmet)))
     == drawn.live_through(loads.map(((day, units)) => (Int(day), Int(units))), 260)
 }
