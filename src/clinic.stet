@@ -21,8 +21,12 @@ fn read_items() -> List<Item> {
   }
 }
 
-fn read_card(code: Code, today: Date) -> History {
-  history.replay(card.parse(io.read_text("cards/{code}.csv")), today) catch e {
+fn read_card(code: Code, today: Date, cutoff: Date?) -> History {
+  {
+    var entries = card.parse(io.read_text("cards/{code}.csv"))
+    if cutoff is some(date) { entries.retain(entry => entry.date <= date) }
+    history.replay(entries, today)
+  } catch e {
     fail failure.of(:bad_file, match e {
       io.Error(reason) => "{reason.unquoted()}"
       csv.ParseError(reason) => "cards/{code}.csv: {reason}"
@@ -46,10 +50,11 @@ fn check_all_listed(listed: [Item]) {
   }
 }
 
-pub fn read_stock(today: Date) -> List<Stock> {
+// Leaves out the rows that are dated after the cutoff, if there is one.
+pub fn read_stock(today: Date, cutoff: Date?) -> List<Stock> {
   listed = read_items()
   check_all_listed(listed)
-  listed.map(item => Stock { item, history: read_card(item.code, today) })
+  listed.map(item => Stock { item, history: read_card(item.code, today, cutoff) })
 }
 
 pub fn read_road() -> Road {

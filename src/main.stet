@@ -19,10 +19,10 @@ import ./sync
 data Options { command: Command }
 
 type Command =
-  | status  // show what's coming, and what may run out first
-  | plan    // show today's order and what to borrow, and save nothing
-  | order   // queue an order, which needs no connection
-  | sync    // file overdue reports, and then one current order
+  | status             // show what's coming, and what may run out first
+  | plan(date: Date?)  // show the order and what to borrow, as of today or an earlier date
+  | order              // queue an order, which needs no connection
+  | sync               // file overdue reports, and then one current order
 
 Options is cli.Cli { command as "COMMAND" }
 
@@ -54,25 +54,34 @@ fn queue_order(stocks: [Stock], today: Date, road: Road) {
   Console.print(summary.order_lines(items))
 }
 
-fn show_plan(stocks: [Stock], today: Date, road: Road) {
-  // It starts from the same orders as `queue_order` does.
-  claim before plan.make(_, placed, _, _) {
-    last ledger.load returned saved and identical(placed, saved.placed()[..])
+fn show_plan(stocks: [Stock], today: Date, road: Road, cutoff: Date?) {
+  // With no date, it starts from the same orders as `queue_order` does.
+  claim before plan.make(_, counted, _, _) {
+    cutoff is not none
+      or (last ledger.load returned saved and identical(counted, saved.placed()[..]))
   }
 
   claim never uses network
   claim never uses files except [files.read]
 
-  Console.print(summary.plan_text(plan.make(stocks, ledger.load().placed(), today, road)))
+  var placed = ledger.load().placed()
+  if cutoff is some(date) { placed.retain(order => order.date <= date) }
+  Console.print(summary.plan_text(plan.make(stocks, placed, today, road)))
 }
 
 fn run(command: Command) {
-  today = local_date()
-  stocks = clinic.read_stock(today)
+  now = local_date()
+  cutoff = if command is :plan(date) { date } else { none }
+  today = cutoff else now
+  if today > now {
+    fail failure.of(:bad_setting, "{today} is after today, {now}")
+  }
+
+  stocks = clinic.read_stock(today, cutoff)
   road = clinic.read_road()
   match command {
     :status => Console.print(summary.status(stocks, ledger.load(), today, road))
-    :plan => show_plan(stocks, today, road)
+    :plan(_) => show_plan(stocks, today, road, cutoff)
     :order => queue_order(stocks, today, road)
     :sync => {
       book = sync.run(stocks, today, road)

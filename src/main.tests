@@ -8,7 +8,7 @@ import server/scenarios {
 }
 import ./fake_depot { FakeDepot, token }
 import ./ledger { Contact, Ledger }
-import ./orders { Order }
+import ./orders { Line, Order }
 import ./samples { card_text, date, glove_order, road_text }
 
 with scenarios
@@ -913,6 +913,152 @@ test "plan refuses whatever order would" {
     write_file(name, text)
     refusal = run_command("plan")
     expect refusal.exit_code == 1 and refusal == run_command("order")
+  })
+}
+
+fn expect_plan(as_of: Str, printed: Str) {
+  expect run_command("plan {as_of}") == CommandResult { stdout: "{printed}\n" }
+}
+
+fn order_of(number: Int, ordered: Str, code: Str, line: Line, due: Str? = none) -> Order {
+  items = Map.of_pairs([("{code}", line)])
+  Order { number, date: date(ordered), items, due: due.map(text => date(text)) }
+}
+
+test "a plan before the rains lasts through them, and says when to order by" {
+  in_clinic(() => {
+    stock_only("{item_columns}\ngloves,100,,300\n", [("gloves", counted_on("2025-11-01", 50))])
+    write_road(["delivery,30,,", "closed,,2025-12-15,2026-03-31"])
+    expect_plan(
+      "2025-11-01",
+      """
+        An order placed on 2025-11-01 arrives on 2025-12-01 and has to last through 2026-06-15.
+          gloves  20  x 100
+        Order and sync by 2025-11-14 to beat the road closing on 2025-12-15.
+        gloves will be short from 2025-11-06 to 2025-11-30: borrow 250.
+        """,
+    )
+  })
+}
+
+test "a late delivery isn't ordered again, and the plan shows the gap that it leaves" {
+  in_clinic(() => {
+    stock_only("{item_columns}\ngloves,10,,300\ntape,10,,30\n", [
+      ("gloves", counted_on("2025-06-01", 50)),
+      ("tape", counted_on("2025-06-01", 2)),
+    ])
+    write_road(["delivery,14,,"])
+    shipped = Line { pack_size: 10, requested: 1, approved: 1, shipped: 1 }
+    approved = Line { pack_size: 10, requested: 90, approved: 90 }
+    cut = Line { pack_size: 10, requested: 9, approved: 6 }
+    write_ledger("2025-05-20", [
+      order_of(1, "2025-04-01", "gloves", shipped, due: "2025-06-03"),
+      order_of(2, "2025-05-01", "gloves", approved, due: "2025-07-16"),
+      order_of(3, "2025-05-20", "tape", cut, due: "2026-01-01"),
+    ])
+    expect_plan(
+      "2025-06-01",
+      """
+        An order placed on 2025-06-01 arrives on 2025-06-15 and has to last through 2025-09-12.
+          tape  3  x 10
+        tape will be short from 2025-06-03 to 2025-06-14: borrow 12.
+        gloves will be short from 2025-06-07 to 2025-07-15: borrow 390.
+        tape will be short from 2025-07-15 to 2025-09-12: borrow 60.
+        """,
+    )
+  })
+}
+
+test "an order that misses the road waits for it to open, while the shelf expires" {
+  in_clinic(() => {
+    splints = ["2025-11-20,counted,5,2026-03-31,", "2025-11-20,counted,3,2026-04-01,"]
+    stock_only("{item_columns}\ngauze,1,,20\nsplints,2,6,0\ntape,10,200,30\n", [
+      ("gauze", card_text(["2025-11-20,counted,500,2026-01-31,"])),
+      ("splints", card_text(splints)),
+      ("tape", counted_on("2025-11-20", 200)),
+    ])
+    write_road([
+      "delivery,30,,",
+      "closed,,2026-02-01,2026-03-31",
+      "closed,,2025-12-15,2026-02-10",
+      "closed,,2026-06-30,2026-07-05",
+    ])
+    expect_plan(
+      "2025-11-20",
+      """
+        An order placed on 2025-11-20 arrives on 2026-04-01 and has to last through 2026-06-29.
+          gauze    60  x 1
+          splints   2  x 2
+          tape     14  x 10
+        gauze will be short from 2026-02-01 to 2026-03-31: borrow 40.
+        """,
+    )
+  })
+}
+
+test "a plan expects each undated order on its own day, or with today's if it's overdue" {
+  in_clinic(() => {
+    stock_only("{item_columns}\ntape,10,,30\ngloves,100,,300\n", [
+      ("tape", counted_on("2025-06-01", 0)),
+      ("gloves", counted_on("2025-06-01", 0)),
+    ])
+    write_road(["delivery,30,,", "closed,,2025-06-08,2025-06-11"])
+    shipped = Line { pack_size: 10, requested: 4, approved: 4, shipped: 4 }
+    overdue = order_of(1, "2025-04-01", "tape", shipped)
+    held_up = order_of(2, "2025-05-10", "gloves", Line { pack_size: 100, requested: 1 })
+    in_doubt = order_of(3, "2025-05-27", "gloves", Line { pack_size: 100, requested: 2 })
+    write_ledger("2025-05-10", [overdue, held_up], in_doubt)
+    expect_plan(
+      "2025-06-01",
+      """
+        An order placed on 2025-06-01 arrives on 2025-07-01 and has to last through 2025-09-28.
+          tape    5  x 10
+          gloves  8  x 100
+        tape will be short from 2025-06-01 to 2025-06-30: borrow 30.
+        gloves will be short from 2025-06-01 to 2025-06-11: borrow 110.
+        gloves will be short from 2025-06-22 to 2025-06-25: borrow 40.
+        """,
+    )
+  })
+}
+
+test "a plan for an earlier date leaves out the rows and orders after it" {
+  in_clinic(() => {
+    rows = [
+      "2025-03-01,counted,500,never,",
+      "2025-03-05,issued,100,,",
+      "2025-03-12,issued,400,,",
+      "2025-04-10,received,200,never,1",
+    ]
+    stock_only("{item_columns}\ngloves,100,,\n", [("gloves", card_text(rows))])
+    order = Order { ..glove_order(1, 9, 9, 9), date: date("2025-03-12") }
+    if each(true, false) {
+      write_ledger("2025-03-12", [order])
+    } else {
+      write_ledger("2025-03-12", [], order)
+    }
+
+    expect_plan(
+      "2025-03-11",
+      """
+        An order placed on 2025-03-11 arrives on 2025-03-11 and has to last through 2025-06-08.
+          gloves  5  x 100
+        Nothing will run short.
+        """,
+    )
+
+    // That day's own row and order count, so the shelf is empty and 900 are coming.
+    write_file("items.csv", "{item_columns}\ngloves,100,1000,\n")
+    expect run_command("plan 2025-03-12").stdout.contains("  gloves  1  x 100\n")
+  })
+}
+
+test "a plan's date can be today, but not malformed or in the future" {
+  in_clinic(() => {
+    expect run_command("plan 2027-03-01") == run_command("plan")
+    expect_failure("plan 2027-03-02", 2, "2027-03-02 is after today, 2027-03-01")
+    run = run_command("plan {each("soon", "2027-02-29", "2027-2-1", "2027-01-01 2027-01-02")}")
+    expect run.exit_code == 2 and run.stdout == ""
   })
 }
 
