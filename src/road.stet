@@ -15,29 +15,44 @@ pub type DeliveryDays = Int where 0 <= it <= 365
 // The road is closed on both dates, and on every day between them.
 pub data Closure { from: Date, to: Date }
 
-pub type Road { pub readonly delivery_days: DeliveryDays, pub readonly closures: List<Closure> }
-  claim every i in 0..@closures.size {
-    every j in i..@closures.size { @closures[i].from <= @closures[j].from }
-  }
+// Days in a row, including both of these.
+pub data Period { first: Int, last: Int } where first <= last
+
+// Closures that overlap or touch are joined, so the road is open on the day after each spell.
+pub type Road { pub readonly delivery_days: DeliveryDays, pub readonly spells: List<Period> }
+  claim are_apart(@spells)
 
 // With no arguments, this is the road of a clinic that keeps no road.csv.
 pub fn Road.new(delivery_days: DeliveryDays = 0, closures: [Closure] = []) -> Road {
-  claim result.delivery_days == delivery_days and is_permutation(result.closures, closures)
+  claim result.delivery_days == delivery_days
+  claim every day: Int { is_closed(result, day) == is_in_closure(closures, day) }
 
-  Road { delivery_days, closures: closures.sorted_by(closure => closure.from) }
+  sorted = closures.sorted_by(closure => closure.from)
+  var spells = List<Period>()
+  for closure in sorted {
+    join(edit spells, Period { first: closure.from.day_number(), last: closure.to.day_number() })
+  }
+
+  Road { delivery_days, spells }
+}
+
+fn join(edit spells: List<Period>, next: Period) {
+  if spells.last() is some(latest) and next.first <= latest.last + 1 {
+    spells[spells.size - 1] = Period { ..latest, last: max(latest.last, next.last) }
+  } else {
+    spells.push(next)
+  }
+}
+
+// The first spell that hasn't ended by this day.
+fn Road.next_spell(self, day: Int) -> Period? {
+  @spells.get(@spells.partition_point(spell => spell.last < day))
 }
 
 pub fn Road.next_open(self, day: Int) -> Int {
   claim result == first_open(self, day)
 
-  // One pass is enough, since the closures are sorted.
-  var open = day
-  for closure in @closures {
-    if closure.from.day_number() > open { break }
-    open = max(open, closure.to.day_number() + 1)
-  }
-
-  open
+  if @next_spell(day) is some(spell) and spell.first <= day { spell.last + 1 } else { day }
 }
 
 // When an order that's placed on this date arrives.
@@ -46,8 +61,6 @@ pub fn Road.arrival(self, ordered: Date) -> Int {
 }
 
 // The days that an order has to last through, beginning with the one that it arrives on.
-pub data Period { first: Int, last: Int } where first <= last
-
 pub fn Road.period(self, ordered: Date) -> Period {
   claim result.first == first_open(self, epoch_day(ordered) + @delivery_days)
   claim not is_closed(self, result.last) and open_days(self, result.first, result.last) == 90
@@ -69,9 +82,7 @@ pub fn Road.period(self, ordered: Date) -> Period {
 pub data Deadline { closes: Int, order_by: Int }
 
 pub fn Road.deadline(self, period: Period) -> Deadline? {
-  // A period begins on an open day, so its first closed day begins a closure.
-  closure = try @closures.first_where(closure => closure.from.day_number() > period.first)
-  closes = closure.from.day_number()
+  closes = (try @next_spell(period.first)).first
   if closes > period.last { return none }
   Deadline { closes, order_by: closes - 1 - @delivery_days }
 }
@@ -134,8 +145,20 @@ pub fn parse(text: Str) -> Road {
 
 // ## The road, in the words of the claims
 
-pub spec fn is_closed(road: Road, day: Int) -> Bool {
-  any closure in road.closures { epoch_day(closure.from) <= day <= epoch_day(closure.to) }
+pub spec fn is_closed(road: Road, day: Int) -> Bool { is_in_spell(road.spells, day) }
+
+spec fn is_in_closure(closures: [Closure], day: Int) -> Bool {
+  any closure in closures { epoch_day(closure.from) <= day <= epoch_day(closure.to) }
+}
+
+spec fn is_in_spell(spells: [Period], day: Int) -> Bool {
+  any spell in spells { spell.first <= day <= spell.last }
+}
+
+spec fn are_apart(spells: [Period]) -> Bool {
+  every i in 0..spells.size {
+    every j in i + 1..spells.size { spells[i].last + 1 < spells[j].first }
+  }
 }
 
 pub spec fn first_open(road: Road, day: Int) -> Int {
