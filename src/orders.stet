@@ -5,6 +5,7 @@ import ./card { OrderNumber }
 import ./card_spec { arrived_units, settled_units }
 import ./items { PackSize, Stock }
 import ./road { Road, first_open }
+import ./shelf { after_any_date }
 
 pub type Packs = Int where 0 <= it <= 1_000_000
 
@@ -93,14 +94,17 @@ pub fn Delivery.no_later_than(self, day: Int) -> Delivery {
 pub fn deliveries(orders: [Order], stock: Stock, road: Road) -> List<Delivery> {
   claim result == owed_deliveries(orders, stock, road)
 
-  orders.filter_map(order => {
+  var coming = List<Delivery>()
+  for at, order in orders {
+    invariant coming == owed_deliveries(orders[..at], stock, road)
+
     units = order.coming(stock).total()
     if units > 0 {
-      Delivery { day: order.expected(road, stock.history.today), units }
-    } else {
-      none
+      coming.push(Delivery { day: order.expected(road, stock.history.today), units })
     }
-  })
+  }
+
+  coming
 }
 
 // The orders for which the card has more than was promised, which suggests a mistyped number.
@@ -131,6 +135,8 @@ spec fn undelivered(line: Line, settled: Int) -> Int {
 }
 
 spec fn owed_by(order: Order, stock: Stock) -> Int {
+  claim 0 <= result <= 1_000_000 * 1_000_000
+
   line = order.items.get(stock.item.code) else return 0
   undelivered(line, settled_units(stock.history.card, order.number))
 }
@@ -141,6 +147,8 @@ pub spec fn owed(orders: [Order], stock: Stock) -> Int {
 }
 
 pub spec fn expected_day(order: Order, road: Road, today: Date) -> Int {
+  claim epoch_day(today) <= result <= after_any_date
+
   day = first_open(road, match order.due {
     some(due) => epoch_day(due)
     none => epoch_day(order.date) + road.delivery_days
@@ -150,11 +158,16 @@ pub spec fn expected_day(order: Order, road: Road, today: Date) -> Int {
 }
 
 pub spec fn owed_deliveries(orders: [Order], stock: Stock, road: Road) -> [Delivery] {
-  orders
-    .map(order => {
-      Delivery { day: expected_day(order, road, stock.history.today), units: owed_by(order, stock) }
-    })
-    .filter(delivery => delivery.units > 0)
+  orders.map(order => owed_delivery(order, stock, road)).filter(delivery => delivery.units > 0)
+}
+
+pub spec fn owed_delivery(order: Order, stock: Stock, road: Road) -> Delivery {
+  opaque
+
+  claim result.day == expected_day(order, road, stock.history.today)
+  claim result.units == owed_by(order, stock)
+
+  Delivery { day: expected_day(order, road, stock.history.today), units: owed_by(order, stock) }
 }
 
 // Whatever is approved or unanswered, and has neither left the depot nor arrived, counts as owed.

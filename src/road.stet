@@ -1,8 +1,11 @@
 // The road from the depot: how long a delivery takes, and when nothing can get through. Days count
 // from 1970, as `epoch_day` does. They aren't Dates, since the road may open after the last of
 // those.
+part proofs/road
+
 import csv
 import time { Date, DayNumber, epoch_day }
+import ./shelf { after_any_date }
 
 const open_days_to_cover = 90
 const longest_closure_days = 365
@@ -21,6 +24,7 @@ pub data Period { first: Int, last: Int } where first <= last
 // Closures that overlap or touch are joined, so the road is open on the day after each spell.
 pub type Road { pub readonly delivery_days: DeliveryDays, pub readonly spells: List<Period> }
   claim are_apart(@spells)
+  claim every spell in @spells { spell.last < after_any_date }
 
 // With no arguments, this is the road of a clinic that keeps no road.csv.
 pub fn Road.new(delivery_days: DeliveryDays = 0, closures: [Closure] = []) -> Road {
@@ -29,14 +33,30 @@ pub fn Road.new(delivery_days: DeliveryDays = 0, closures: [Closure] = []) -> Ro
 
   sorted = closures.sorted_by(closure => closure.from)
   var spells = List<Period>()
-  for closure in sorted {
+  for at, closure in sorted {
+    invariant are_apart(spells)
+    invariant every day: Int { is_in_spell(spells, day) == is_in_closure(sorted[..at], day) }
+    invariant if spells.last() is some(latest) {
+      every i in at..sorted.size { latest.first <= epoch_day(sorted[i].from) }
+    }
+
     join(edit spells, Period { first: closure.from.day_number(), last: closure.to.day_number() })
+  }
+
+  prove every spell in spells {
+    is_in_spell(spells, spell.last) and spell.last < after_any_date
   }
 
   Road { delivery_days, spells }
 }
 
 fn join(edit spells: List<Period>, next: Period) {
+  proved require are_apart(spells) and (spells.last()?.first else next.first) <= next.first
+  claim are_apart(spells) and spells.last() is some(latest) and latest.first <= next.first
+  claim every day: Int {
+    is_in_spell(spells, day) == (is_in_spell(old spells, day) or next.first <= day <= next.last)
+  }
+
   if spells.last() is some(latest) and next.first <= latest.last + 1 {
     spells[spells.size - 1] = Period { ..latest, last: max(latest.last, next.last) }
   } else {
@@ -46,13 +66,23 @@ fn join(edit spells: List<Period>, next: Period) {
 
 // The first spell that hasn't ended by this day.
 fn Road.next_spell(self, day: Int) -> Period? {
+  claim if result is some(spell) {
+    day <= spell.last
+      and not is_closed(self, spell.last + 1)
+      and every other in day..=spell.last { is_closed(self, other) == (other >= spell.first) }
+  } else {
+    every other: Int { other < day or not is_closed(self, other) }
+  }
+
   @spells.get(@spells.partition_point(spell => spell.last < day))
 }
 
 pub fn Road.next_open(self, day: Int) -> Int {
   claim result == first_open(self, day)
 
-  if @next_spell(day) is some(spell) and spell.first <= day { spell.last + 1 } else { day }
+  open = if @next_spell(day) is some(spell) and spell.first <= day { spell.last + 1 } else { day }
+  proof opens_on(self, day, open)
+  open
 }
 
 // When an order that's placed on this date arrives.
@@ -82,6 +112,18 @@ pub fn Road.period(self, ordered: Date) -> Period {
 pub data Deadline { closes: Int, order_by: Int }
 
 pub fn Road.deadline(self, period: Period) -> Deadline? {
+  proved require not is_closed(self, period.first)
+  claim every day in period.first..(result?.closes else (period.last + 1)) {
+    not is_closed(self, day)
+  }
+
+  claim if result is some(deadline) {
+    period.first < deadline.closes <= period.last
+      and is_closed(self, deadline.closes)
+      and first_open(self, deadline.order_by + @delivery_days) < deadline.closes
+      and first_open(self, deadline.order_by + 1 + @delivery_days) > deadline.closes
+  }
+
   closes = (try @next_spell(period.first)).first
   if closes > period.last { return none }
   Deadline { closes, order_by: closes - 1 - @delivery_days }
@@ -162,8 +204,8 @@ spec fn are_apart(spells: [Period]) -> Bool {
 }
 
 pub spec fn first_open(road: Road, day: Int) -> Int {
-  decreases 3_000_000 - day  // No date is this late.
-  claim day <= result and not is_closed(road, result)
+  decreases after_any_date - day
+  claim day <= result <= max(day, after_any_date) and not is_closed(road, result)
   claim every shut in day..result { is_closed(road, shut) }
 
   if is_closed(road, day) { first_open(road, day + 1) } else { day }

@@ -169,7 +169,7 @@ pub fn Shelf.issue(edit self, date: Date, units: Quantity) {
 // Nothing has expired by this day, so what's good on it is everything that's there.
 pub const before_any_date = -1_000_000
 
-const after_any_date = 3_000_000
+pub const after_any_date = 3_000_000
 
 pub spec fn last_good_day(expiry: Expiry) -> Int {
   claim before_any_date < result <= after_any_date
