@@ -158,6 +158,9 @@ pub spec fn expected_day(order: Order, road: Road, today: Date) -> Int {
 }
 
 pub spec fn owed_deliveries(orders: [Order], stock: Stock, road: Road) -> [Delivery] {
+  claim result.sum(delivery => delivery.units) == owed(orders, stock)
+  claim every delivery in result { delivery.day >= epoch_day(stock.history.today) }
+
   orders.map(order => owed_delivery(order, stock, road)).filter(delivery => delivery.units > 0)
 }
 

@@ -1,4 +1,6 @@
 // Decides what to ask the depot for today.
+part proofs/request
+
 import time { epoch_day }
 import ./card_spec {
   all_use_is_good, empty_days_add_no_use, expired_days_add_no_good_use, has_good_stock, is_in_stock,
@@ -15,8 +17,16 @@ import ./supply { available_on, unmet_on }
 // The fewest units that have to arrive on the period's first day, beside what's coming by then.
 fn shortfall(stock: Stock, coming: [Delivery], period: Period) -> Int {
   proved require is_in_time(stock, coming, period)
+
+  // However much expired stock there is, the clinic asks for all that its good stock doesn't cover.
+  spec good = unexpired_units(stock.history.shelf.lots, stock.history.today)
+  claim 30 * (result + good + coming.sum(delivery => delivery.units)) >= target(stock, period)
+  claim 30 * (result - 1) < target(stock, period)
+
   claim result >= 0
-  claim every units: Size { is_enough(stock, coming, period, units) == (units >= result) }
+  claim every units: Size { is_enough(stock, coming, period, units) == (units >= result) } by {
+    what_is_enough(stock, coming, period, units)
+  }
 
   days = supply.levels(stock, coming, period.last)
   arrival = period.first - stock.history.today.day_number()
@@ -24,7 +34,22 @@ fn shortfall(stock: Stock, coming: [Delivery], period: Period) -> Int {
   // What's ordered is used last, so all of it goes to the days that would have been short.
   unmet = days[arrival..].sum(day => day.unmet)
   below_minimum = (stock.item.minimum else 0) * days_in_month - days[arrival].available
+  proof supply.levels_add_up(stock, coming, days, arrival, days.size)
+  proof supply.use_comes_from_good_stock(stock, coming, period.first, period.first)
+  proof supply.use_comes_from_good_stock(stock, coming, period.first, period.last + 1)
+  spec today = epoch_day(stock.history.today)
+  prove unmet == supply.unmet_in(stock, coming, period.first, period.last)
+  prove days[arrival].available == available_on(stock, coming, period.first)
+  prove good == shelf.good_on(stock.history.shelf.lots, today)
+  prove supply.delivered_in(coming, today, period.first) == coming.sum(delivery => delivery.units)
+  prove supply.delivered_in(coming, today, period.last + 1)
+    == coming.sum(delivery => delivery.units)
   max(unmet, below_minimum).ceil_div(days_in_month)
+}
+
+// The period's use or the minimum, in thirtieths.
+spec fn target(stock: Stock, period: Period) -> Int {
+  max(expected_use(stock) * (period.last + 1 - period.first), 30 * (stock.item.minimum else 0))
 }
 
 spec fn is_in_time(stock: Stock, coming: [Delivery], period: Period) -> Bool {
@@ -48,8 +73,12 @@ fn packs_needed(stock: Stock, placed: [Order], road: Road) -> Int {
   spec covered = road.period(stock.history.today)
   spec counted = counted_deliveries(stock, placed, road, covered.first)
 
+  // Every unit that's owed is counted, and none as coming after these packs.
+  claim counted.sum(delivery => delivery.units) == owed(placed, stock)
+  claim is_in_time(stock, counted, covered)
+
   // The clinic is neither left short nor sent a pack that it could do without.
-  claim result >= 0
+  claim result >= 0 and (result == 0) == is_enough(stock, counted, covered, 0)
   claim every packs: Packs {
     is_enough(stock, counted, covered, packs * stock.item.pack_size) == (packs >= result)
   }
@@ -57,6 +86,7 @@ fn packs_needed(stock: Stock, placed: [Order], road: Road) -> Int {
   period = road.period(stock.history.today)
   coming =
     orders.deliveries(placed, stock, road).map(delivery => delivery.no_later_than(period.first))
+  prove coming == counted and period == covered
   shortfall(stock, coming, period).ceil_div(stock.item.pack_size)
 }
 
@@ -114,7 +144,7 @@ pub proof fn nothing_is_requested_twice(
   more: [Order],
   road: Road,
 ) {
-  require more == placed + [order]
+  require identical(more, placed + [order])
   require not stock.history.settled.has(order.number)
   require order.items.get(stock.item.code) is some(line)
     and line.pack_size == stock.item.pack_size
@@ -122,7 +152,11 @@ pub proof fn nothing_is_requested_twice(
     and (line.approved is none or line.approved == line.requested)
   require expected_day(order, road, stock.history.today)
     >= first_open(road, epoch_day(stock.history.today) + road.delivery_days)
-  claim packs_needed(stock, more, road) == 0
+  claim packs_needed(stock, more, road) == 0 by {
+    period = road.period(stock.history.today)
+    units = packs_needed(stock, placed, road) * stock.item.pack_size
+    enough_once_placed(stock, placed, order, road, period, units)
+  }
 }
 
 // However long an item has been out, and whatever was written on its card meanwhile, it looks no

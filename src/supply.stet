@@ -1,5 +1,7 @@
 // Follows an item's stock from today, as it's used, expires and is delivered. Stock is counted in
 // thirtieths of a unit, so that a day's use is exactly `monthly_use` of them.
+part proofs/supply
+
 import time { epoch_day }
 import ./forecast { days_in_month, expected_use }
 import ./items { Stock }
@@ -24,12 +26,30 @@ pub fn levels(stock: Stock, coming: [Delivery], last: Int) -> List<Level> {
   var left = history.shelf.available(history.today) * days_in_month
   var days = List<Level>(), delivered = 0
   for day in history.today.day_number()..last + 1 {
+    invariant days.size == day - first and delivered == delivered_in(coming, first, day - 1)
+    invariant left
+      == if day == first {
+        30 * good_on(history.shelf.lots, day)
+      } else {
+        max(available_on(stock, coming, day - 1) - daily_use, 0)
+      }
+
+    invariant every passed, level in days {
+      level.available == available_on(stock, coming, first + passed)
+        and level.unmet == unmet_on(stock, coming, first + passed)
+    }
+
     arriving = coming.sum(delivery => if delivery.day == day { delivery.units } else { 0 })
     delivered += arriving
 
     // What expires soonest was used first, so what's left is the stock that keeps longest.
     unexpired = history.shelf.good_on_day(day) + delivered
     available = min(left + arriving * days_in_month, unexpired * days_in_month)
+    prove delivered == delivered_in(coming, first, day)
+    prove available == available_on(stock, coming, day) by {
+      if day > first { longest_keeping_is_left(stock, coming, day - 1, day) }
+    }
+
     days.push(Level { available, unmet: max(daily_use - available, 0) })
     left = max(available - daily_use, 0)
   }
@@ -56,6 +76,7 @@ pub spec fn unmet_in(stock: Stock, coming: [Delivery], first: Int, last: Int) ->
 // Each day's use reaches them only when all that expires sooner has gone.
 spec fn still_good(stock: Stock, coming: [Delivery], day: Int, later: Int) -> Int {
   decreases day - epoch_day(stock.history.today)
+  claim result >= 0
 
   kept = if day <= epoch_day(stock.history.today) {
     30 * good_on(stock.history.shelf.lots, later)
@@ -67,6 +88,6 @@ spec fn still_good(stock: Stock, coming: [Delivery], day: Int, later: Int) -> In
   kept + 30 * delivered_in(coming, day, day)
 }
 
-spec fn delivered_in(coming: [Delivery], first: Int, last: Int) -> Int {
+pub spec fn delivered_in(coming: [Delivery], first: Int, last: Int) -> Int {
   coming.sum(delivery => if first <= delivery.day <= last { delivery.units } else { 0 })
 }

@@ -1,0 +1,82 @@
+// Lemmas for the claims in request.stet.
+part of request
+
+proof fn enough_once_ordered(stock: Stock, coming: [Delivery], period: Period, units: Size) {
+  spec more = coming + [Delivery { day: period.first, units }]
+
+  require epoch_day(stock.history.today) <= period.first
+
+  claim is_enough(stock, more, period, 0) == is_enough(stock, coming, period, units)
+
+  nothing = Delivery { day: period.first, units: 0 }
+  prove every day in period.first..=period.last {
+    available_on(stock, more + [nothing], day) == available_on(stock, more, day)
+  } by {
+    supply.extra_is_used_last(stock, more, nothing, day, day)
+  }
+}
+
+proof fn one_more_order(stock: Stock, placed: [Order], order: Order, road: Road, arrival: Int) {
+  spec asked = orders.owed_delivery(order, stock, road).no_later_than(arrival)
+  spec counted = counted_deliveries(stock, placed, road, arrival)
+
+  require before_any_date <= arrival <= shelf.after_any_date
+  require not stock.history.settled.has(order.number)
+
+  claim if order.items.get(stock.item.code) is some(line) {
+    asked.units >= (line.approved else line.requested) * line.pack_size
+  } by {
+    prove card_spec.settled_units(stock.history.card, order.number) == 0
+  }
+
+  claim counted_deliveries(stock, placed + [order], road, arrival)
+    == if asked.units > 0 { counted + [asked] } else { counted }
+}
+
+proof fn more_is_enough(stock: Stock, coming: [Delivery], period: Period, fewer: Size, more: Size) {
+  require epoch_day(stock.history.today) <= period.first and fewer <= more
+  require is_enough(stock, coming, period, fewer)
+  claim is_enough(stock, coming, period, more)
+
+  what_is_enough(stock, coming, period, fewer)
+  what_is_enough(stock, coming, period, more)
+}
+
+proof fn what_is_enough(stock: Stock, coming: [Delivery], period: Period, units: Size) {
+  require epoch_day(stock.history.today) <= period.first
+  claim is_enough(stock, coming, period, units)
+    == (30 * units >= supply.unmet_in(stock, coming, period.first, period.last)
+      and 30 * units + available_on(stock, coming, period.first)
+        >= 30 * (stock.item.minimum else 0))
+
+  extra = Delivery { day: period.first, units }
+  supply.extra_is_used_last(stock, coming, extra, period.first, period.first)
+  supply.extra_meets_the_unmet(stock, coming, extra, period.last)
+}
+
+proof fn enough_once_placed(
+  stock: Stock,
+  placed: [Order],
+  order: Order,
+  road: Road,
+  period: Period,
+  units: Size,
+) {
+  spec counted = counted_deliveries(stock, placed, road, period.first)
+
+  require not stock.history.settled.has(order.number)
+  require epoch_day(stock.history.today)
+    <= period.first
+    <= expected_day(order, road, stock.history.today)
+  require order.items.get(stock.item.code) is some(line)
+    and (line.approved else line.requested) * line.pack_size == units
+  require is_enough(stock, counted, period, units)
+
+  claim is_enough(stock, counted_deliveries(stock, placed + [order], road, period.first), period, 0)
+
+  asked = orders.owed_delivery(order, stock, road).no_later_than(period.first)
+  one_more_order(stock, placed, order, road, period.first)
+  more_is_enough(stock, counted, period, units, asked.units)
+  enough_once_ordered(stock, counted, period, asked.units)
+  prove asked == Delivery { day: period.first, units: asked.units }
+}
