@@ -42,6 +42,8 @@ fn queue_order(stocks: [Stock], today: Date, road: Road) {
     last ledger.load returned saved and identical(placed, saved.placed()[..])
   }
 
+  claim before request.lines(counted, _, route) { identical(counted, stocks) and route == road }
+
   _lock = ledger.lock()
   var book = ledger.load()
   items = request.lines(stocks, book.placed(), road)
@@ -59,6 +61,10 @@ fn show_plan(stocks: [Stock], today: Date, road: Road, cutoff: Date?) {
   claim before plan.make(_, counted, _, _) {
     cutoff is not none
       or (last ledger.load returned saved and identical(counted, saved.placed()[..]))
+  }
+
+  claim before plan.make(counted, _, date, route) {
+    identical(counted, stocks) and date == today and route == road
   }
 
   claim never uses network

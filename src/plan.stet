@@ -30,6 +30,17 @@ fn short_runs(days: [Level]) -> List<(Int, Int)> {
 
   var runs = List<(Int, Int)>(), start = 0
   for at, day in days {
+    invariant 0 <= start <= at and (start == 0 or days[start - 1].unmet == 0)
+    invariant every i in start..at { days[i].unmet > 0 }
+    invariant every run in runs { is_short_run(days, run.0, run.1) }
+
+    // Each short day so far is in a run, unless its run is still going on.
+    invariant every i in 0..at {
+      days[i].unmet == 0
+        or (i >= start and at < days.size and days[at].unmet > 0)
+        or any run in runs { run.0 <= i <= run.1 }
+    }
+
     if day.unmet == 0 {
       start = at + 1
     } else if at + 1 == days.size or days[at + 1].unmet == 0 {
@@ -61,7 +72,7 @@ pub fn make(stocks: [Stock], placed: [Order], today: Date, road: Road) -> Plan {
   claim if succeeds { result.period == road.period(today) }
   claim if succeeds {
     every stock in stocks {
-      coming = all_coming(result, stock, placed, road)
+      coming = all_coming(stock, placed, road, result.items, result.period)
       shows_every_short_day(result.shortages, stock, coming, result.period.last)
     }
   }
@@ -69,7 +80,8 @@ pub fn make(stocks: [Stock], placed: [Order], today: Date, road: Road) -> Plan {
   claim if succeeds {
     every shortage in result.shortages {
       any stock in stocks {
-        is_shortage_of(shortage, stock, all_coming(result, stock, placed, road), result.period.last)
+        coming = all_coming(stock, placed, road, result.items, result.period)
+        is_shortage_of(shortage, stock, coming, result.period.last)
       }
     }
   }
@@ -77,31 +89,53 @@ pub fn make(stocks: [Stock], placed: [Order], today: Date, road: Road) -> Plan {
   items = request.lines(stocks, placed, road)
   period = road.period(today)
   var shortages = List<Shortage>()
-  for stock in stocks {
-    var coming = orders.deliveries(placed, stock, road)
-    coming.push(Delivery {
-      day: period.first,
-      units: items.get(stock.item.code)?.promised() else 0,
-    })
+  for at, stock in stocks {
+    invariant every done in stocks[..at] {
+      shows_every_short_day(
+        shortages,
+        done,
+        all_coming(done, placed, road, items, period),
+        period.last,
+      )
+    }
 
+    invariant every shortage in shortages {
+      any done in stocks {
+        is_shortage_of(shortage, done, all_coming(done, placed, road, items, period), period.last)
+      }
+    }
+
+    units = if items.get(stock.item.code) is some(line) {
+      line.requested * line.pack_size
+    } else {
+      0
+    }
+
+    coming = orders.deliveries(placed, stock, road) + [Delivery { day: period.first, units }]
+    prove coming == all_coming(stock, placed, road, items, period)
     shortages.append(shortages_of(stock, coming, period.last))
   }
 
+  spec unsorted = shortages
   shortages.sort_by(shortage => shortage.first)
+  prove every run in unsorted { shortages.has(run) }
+  prove every run in shortages { unsorted.has(run) }
   Plan { today, period, items, deadline: road.deadline(period), shortages }
 }
 
 // ## Shortages, in the words of the claims
 
 // Today's order is placed, and every delivery comes on its own day.
-spec fn all_coming(plan: Plan, stock: Stock, placed: [Order], road: Road) -> [Delivery] {
-  units = if plan.items.get(stock.item.code) is some(line) {
-    line.requested * line.pack_size
-  } else {
-    0
-  }
-
-  owed_deliveries(placed, stock, road) + [Delivery { day: plan.period.first, units }]
+spec fn all_coming(
+  stock: Stock,
+  placed: [Order],
+  road: Road,
+  items: Map<Text, Line>,
+  period: Period,
+) -> [Delivery] {
+  opaque
+  units = if items.get(stock.item.code) is some(line) { line.requested * line.pack_size } else { 0 }
+  owed_deliveries(placed, stock, road) + [Delivery { day: period.first, units }]
 }
 
 spec fn is_short_run(days: [Level], start: Int, end: Int) -> Bool {
