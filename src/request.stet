@@ -7,7 +7,7 @@ import ./card_spec {
   rows_through,
 }
 import ./failure
-import ./forecast { days_in_month, estimated_use, expected_use, rests_on_doubt }
+import ./forecast { days_in_month, estimated_use, expected_use, lasts, rests_on_doubt }
 import ./items { PackSize, Stock }
 import ./orders { Delivery, Line, Order, Packs, expected_day, owed, owed_deliveries }
 import ./road { Period, Road, first_open }
@@ -156,6 +156,36 @@ pub proof fn nothing_is_requested_twice(
     period = road.period(stock.history.today)
     units = packs_needed(stock, placed, road) * stock.item.pack_size
     enough_once_placed(stock, placed, order, road, period, units)
+  }
+}
+
+// Without road.csv, the period is 90 days from today, and all that's coming counts as here already.
+pub proof fn no_road_means_90_days(
+  stock: Stock,
+  placed: [Order],
+  road: Road,
+  period: Period,
+  units: Size,
+) {
+  spec today = stock.history.today
+  spec lots = stock.history.shelf.lots
+  spec counted = counted_deliveries(stock, placed, road, period.first)
+  spec extra = owed(placed, stock) + units
+
+  require period.first == epoch_day(today) and period.last == period.first + 89
+
+  claim if forecast.monthly_use(stock) returns monthly_use {
+    is_enough(stock, counted, period, units)
+      == (unexpired_units(lots, today) + extra >= (stock.item.minimum else 0)
+        and lasts(lots, extra, today, monthly_use, 90))
+  } by {
+    all = counted + [Delivery { day: period.first, units }]
+    prove every delivery in all { delivery.day == period.first }
+    prove all.sum(delivery => delivery.units) == extra
+    shelf.unexpired_is_good(lots, today)
+    supply.all_here_today(stock, all, 89, expected_use(stock))
+    prove supply.delivered_in(all, period.first, period.first) == extra
+    prove available_on(stock, all, period.first) == 30 * (unexpired_units(lots, today) + extra)
   }
 }
 

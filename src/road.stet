@@ -94,6 +94,9 @@ pub fn Road.arrival(self, ordered: Date) -> Int {
 pub fn Road.period(self, ordered: Date) -> Period {
   claim result.first == first_open(self, epoch_day(ordered) + @delivery_days)
   claim not is_closed(self, result.last) and open_days(self, result.first, result.last) == 90
+  claim if @delivery_days == 0 and @spells.size == 0 {
+    result.first == epoch_day(ordered) and result.last == result.first + 89
+  }
 
   first = @arrival(ordered)
   var last = first

@@ -13,3 +13,7 @@ proof fn without_lot(lots: [Lot], expiry: Expiry) {
 
   lot_by_expiry(lots, expiry)
 }
+
+pub proof fn unexpired_is_good(lots: [Lot], date: Date) {
+  claim unexpired_units(lots, date) == good_on(lots, epoch_day(date))
+}

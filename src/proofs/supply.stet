@@ -109,3 +109,27 @@ pub proof fn levels_add_up(stock: Stock, coming: [Delivery], days: [Level], star
     one_more_unmet(stock, coming, today + start, today + end - 1)
   }
 }
+
+// With no later deliveries, what it takes to get through some days and still have `spare`.
+pub proof fn all_here_today(stock: Stock, coming: [Delivery], days: Int, spare: Int) {
+  spec today = epoch_day(stock.history.today)
+  spec extra = coming.sum(delivery => delivery.units)
+
+  require days >= 0 and expected_use(stock) >= 0 and spare >= 0
+  require every delivery in coming { delivery.day == today }
+  decreases days
+
+  claim (available_on(stock, coming, today + days) >= spare
+      and every day in today..today + days { unmet_on(stock, coming, day) == 0 })
+    == every passed in 0..=days {
+      (good_on(stock.history.shelf.lots, today + passed) + extra) * 30
+        >= expected_use(stock) * (days - passed) + spare
+    }
+
+  prove delivered_in(coming, today, today + days) == extra
+  if days > 0 {
+    all_here_today(stock, coming, days - 1, spare + expected_use(stock))
+    longest_keeping_is_left(stock, coming, today + days - 1, today + days)
+    prove delivered_in(coming, today + days, today + days) == 0
+  }
+}
