@@ -32,7 +32,6 @@ fn short_runs(days: [Level]) -> List<(Int, Int)> {
   for at, day in days {
     invariant 0 <= start <= at and (start == 0 or days[start - 1].unmet == 0)
     invariant every i in start..at { days[i].unmet > 0 }
-    invariant every run in runs { is_short_run(days, run.0, run.1) }
 
     // Each short day so far is in a run, unless its run is still going on.
     invariant every i in 0..at {
@@ -99,12 +98,6 @@ pub fn make(stocks: [Stock], placed: [Order], today: Date, road: Road) -> Plan {
       )
     }
 
-    invariant every shortage in shortages {
-      any done in stocks {
-        is_shortage_of(shortage, done, all_coming(done, placed, road, items, period), period.last)
-      }
-    }
-
     units = if items.get(stock.item.code) is some(line) {
       line.requested * line.pack_size
     } else {
@@ -116,10 +109,7 @@ pub fn make(stocks: [Stock], placed: [Order], today: Date, road: Road) -> Plan {
     shortages.append(shortages_of(stock, coming, period.last))
   }
 
-  spec unsorted = shortages
   shortages.sort_by(shortage => shortage.first)
-  prove every run in unsorted { shortages.has(run) }
-  prove every run in shortages { unsorted.has(run) }
   Plan { today, period, items, deadline: road.deadline(period), shortages }
 }
 

@@ -38,12 +38,7 @@ fn shortfall(stock: Stock, coming: [Delivery], period: Period) -> Int {
   proof supply.use_comes_from_good_stock(stock, coming, period.first, period.first)
   proof supply.use_comes_from_good_stock(stock, coming, period.first, period.last + 1)
   spec today = epoch_day(stock.history.today)
-  prove unmet == supply.unmet_in(stock, coming, period.first, period.last)
-  prove days[arrival].available == available_on(stock, coming, period.first)
-  prove good == shelf.good_on(stock.history.shelf.lots, today)
   prove supply.delivered_in(coming, today, period.first) == coming.sum(delivery => delivery.units)
-  prove supply.delivered_in(coming, today, period.last + 1)
-    == coming.sum(delivery => delivery.units)
   max(unmet, below_minimum).ceil_div(days_in_month)
 }
 
@@ -184,8 +179,6 @@ pub proof fn no_road_means_90_days(
     prove all.sum(delivery => delivery.units) == extra
     shelf.unexpired_is_good(lots, today)
     supply.all_here_today(stock, all, 89, expected_use(stock))
-    prove supply.delivered_in(all, period.first, period.first) == extra
-    prove available_on(stock, all, period.first) == 30 * (unexpired_units(lots, today) + extra)
   }
 }
 

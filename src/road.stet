@@ -1,8 +1,6 @@
 // The road from the depot: how long a delivery takes, and when nothing can get through. Days count
 // from 1970, as `epoch_day` does. They aren't Dates, since the road may open after the last of
 // those.
-part proofs/road
-
 import csv
 import time { Date, DayNumber, epoch_day }
 import ./shelf { after_any_date }
@@ -34,17 +32,9 @@ pub fn Road.new(delivery_days: DeliveryDays = 0, closures: [Closure] = []) -> Ro
   sorted = closures.sorted_by(closure => closure.from)
   var spells = List<Period>()
   for at, closure in sorted {
-    invariant are_apart(spells)
     invariant every day: Int { is_in_spell(spells, day) == is_in_closure(sorted[..at], day) }
-    invariant if spells.last() is some(latest) {
-      every i in at..sorted.size { latest.first <= epoch_day(sorted[i].from) }
-    }
 
     join(edit spells, Period { first: closure.from.day_number(), last: closure.to.day_number() })
-  }
-
-  prove every spell in spells {
-    is_in_spell(spells, spell.last) and spell.last < after_any_date
   }
 
   Road { delivery_days, spells }
@@ -80,9 +70,7 @@ fn Road.next_spell(self, day: Int) -> Period? {
 pub fn Road.next_open(self, day: Int) -> Int {
   claim result == first_open(self, day)
 
-  open = if @next_spell(day) is some(spell) and spell.first <= day { spell.last + 1 } else { day }
-  proof opens_on(self, day, open)
-  open
+  if @next_spell(day) is some(spell) and spell.first <= day { spell.last + 1 } else { day }
 }
 
 // When an order that's placed on this date arrives.

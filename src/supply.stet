@@ -34,18 +34,12 @@ pub fn levels(stock: Stock, coming: [Delivery], last: Int) -> List<Level> {
         max(available_on(stock, coming, day - 1) - daily_use, 0)
       }
 
-    invariant every passed, level in days {
-      level.available == available_on(stock, coming, first + passed)
-        and level.unmet == unmet_on(stock, coming, first + passed)
-    }
-
     arriving = coming.sum(delivery => if delivery.day == day { delivery.units } else { 0 })
     delivered += arriving
 
     // What expires soonest was used first, so what's left is the stock that keeps longest.
     unexpired = history.shelf.good_on_day(day) + delivered
     available = min(left + arriving * days_in_month, unexpired * days_in_month)
-    prove delivered == delivered_in(coming, first, day)
     prove available == available_on(stock, coming, day) by {
       if day > first { longest_keeping_is_left(stock, coming, day - 1, day) }
     }

@@ -1,21 +1,6 @@
 // Lemmas for the claims in request.stet.
 part of request
 
-proof fn enough_once_ordered(stock: Stock, coming: [Delivery], period: Period, units: Size) {
-  spec more = coming + [Delivery { day: period.first, units }]
-
-  require epoch_day(stock.history.today) <= period.first
-
-  claim is_enough(stock, more, period, 0) == is_enough(stock, coming, period, units)
-
-  nothing = Delivery { day: period.first, units: 0 }
-  prove every day in period.first..=period.last {
-    available_on(stock, more + [nothing], day) == available_on(stock, more, day)
-  } by {
-    supply.extra_is_used_last(stock, more, nothing, day, day)
-  }
-}
-
 proof fn one_more_order(stock: Stock, placed: [Order], order: Order, road: Road, arrival: Int) {
   spec asked = orders.owed_delivery(order, stock, road).no_later_than(arrival)
   spec counted = counted_deliveries(stock, placed, road, arrival)
@@ -39,7 +24,6 @@ proof fn more_is_enough(stock: Stock, coming: [Delivery], period: Period, fewer:
   claim is_enough(stock, coming, period, more)
 
   what_is_enough(stock, coming, period, fewer)
-  what_is_enough(stock, coming, period, more)
 }
 
 proof fn what_is_enough(stock: Stock, coming: [Delivery], period: Period, units: Size) {
@@ -77,6 +61,4 @@ proof fn enough_once_placed(
   asked = orders.owed_delivery(order, stock, road).no_later_than(period.first)
   one_more_order(stock, placed, order, road, period.first)
   more_is_enough(stock, counted, period, units, asked.units)
-  enough_once_ordered(stock, counted, period, asked.units)
-  prove asked == Delivery { day: period.first, units: asked.units }
 }

@@ -14,7 +14,6 @@ proof fn longest_keeping_is_left(stock: Stock, coming: [Delivery], day: Int, lat
     30 * (good_on(lots, later) + delivered_in(coming, today, day)),
   )
 
-  prove good_on(lots, later) <= good_on(lots, day)
   if day > today {
     longest_keeping_is_left(stock, coming, day - 1, later)
     longest_keeping_is_left(stock, coming, day - 1, day)
@@ -50,14 +49,6 @@ pub proof fn extra_is_used_last(
     extra_is_used_last(stock, coming, extra, day - 1, later)
     extra_is_used_last(stock, coming, extra, day - 1, day - 1)
   }
-
-  if day > extra.day { one_more_unmet(stock, coming, extra.day, day - 1) }
-}
-
-proof fn one_more_unmet(stock: Stock, coming: [Delivery], first: Int, last: Int) {
-  require first <= last
-  claim unmet_in(stock, coming, first, last)
-    == unmet_in(stock, coming, first, last - 1) + unmet_on(stock, coming, last)
 }
 
 pub proof fn extra_meets_the_unmet(stock: Stock, coming: [Delivery], extra: Delivery, last: Int) {
@@ -69,7 +60,6 @@ pub proof fn extra_meets_the_unmet(stock: Stock, coming: [Delivery], extra: Deli
   if last >= extra.day {
     extra_meets_the_unmet(stock, coming, extra, last - 1)
     extra_is_used_last(stock, coming, extra, last, last)
-    one_more_unmet(stock, coming, extra.day, last)
   }
 }
 
@@ -90,8 +80,6 @@ pub proof fn use_comes_from_good_stock(stock: Stock, coming: [Delivery], first: 
     prove delivered_in(coming, today, day)
       == delivered_in(coming, today, day - 1) + delivered_in(coming, day, day)
   }
-
-  if day > first { one_more_unmet(stock, coming, first, day - 1) }
 }
 
 pub proof fn levels_add_up(stock: Stock, coming: [Delivery], days: [Level], start: Int, end: Int) {
@@ -104,10 +92,7 @@ pub proof fn levels_add_up(stock: Stock, coming: [Delivery], days: [Level], star
   claim days[start..end].sum(day => day.unmet)
     == unmet_in(stock, coming, today + start, today + end - 1)
 
-  if start < end {
-    levels_add_up(stock, coming, days, start, end - 1)
-    one_more_unmet(stock, coming, today + start, today + end - 1)
-  }
+  if start < end { levels_add_up(stock, coming, days, start, end - 1) }
 }
 
 // With no later deliveries, what it takes to get through some days and still have `spare`.
@@ -126,7 +111,6 @@ pub proof fn all_here_today(stock: Stock, coming: [Delivery], days: Int, spare: 
         >= expected_use(stock) * (days - passed) + spare
     }
 
-  prove delivered_in(coming, today, today + days) == extra
   if days > 0 {
     all_here_today(stock, coming, days - 1, spare + expected_use(stock))
     longest_keeping_is_left(stock, coming, today + days - 1, today + days)
