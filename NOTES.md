@@ -14,8 +14,8 @@ None.
 5. Orders are in whole packs. Counting all that's coming, an order lasts through its whole period,
    closed days included, and has no pack that it could do without.
 6. Expired stock never counts as available.
-7. Days with an empty shelf never make an item look less needed, and issuing expired stock never takes
-   its estimated use below that of the days with good stock.
+7. Days with an empty shelf never make an item look less needed for a period of the same length, and
+   issuing expired stock never takes its estimated use below that of the days with good stock.
 8. No order goes to the depot on a doubtful estimate.
 9. What was queued stays queued until it's ordered or no longer needed. While the order that carries
    it is in doubt, it's kept as that order.

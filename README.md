@@ -6,20 +6,22 @@ many weeks without a connection. It reads the clinic's stock cards, and is run i
 | Command | What it does |
 |-|-|
 | `status` | Shows what may run out first, and what's coming. It needs no connection. |
+| `plan [DATE]` | Shows today's order, and what to borrow. It needs no connection, and saves nothing. |
 | `order` | Queues an order. It needs no connection. |
 | `sync` | Files the overdue reports, oldest first. Then it sends one current order, in place of any that are queued. If it's cut short, or says that an earlier order had already reached the depot, run it again. |
 
 `sync` needs `DEPOT_URL`, which has to be https unless it's on this computer, and the clinic's
 `DEPOT_TOKEN`. DEPOT.md describes the depot's side.
 
-The exit code is 1 for a file that needs putting right, 2 for a wrong command, setting or clock, 3 if
-the depot can't be reached, and 4 if someone should talk to the depot.
+The exit code is 1 for a file that needs putting right, 2 for a wrong command, date, setting or clock,
+3 if the depot can't be reached, and 4 if someone should talk to the depot.
 
 ## Try it
 
     stet build
     cd example
     ../tmp/main status
+    ../tmp/main plan
     ../tmp/main order
     python3 depot.py 8470 & sleep 1
     export DEPOT_URL=http://127.0.0.1:8470 DEPOT_TOKEN=demo
@@ -61,6 +63,46 @@ in the wrong month or as `never`, or as that of another lot that has stock, so t
 
 Keep a card's old rows: they say which orders have arrived.
 
+**road.csv**, if the clinic keeps one, says how long a delivery takes and when the road is closed.
+
+    entry,days,from,to
+    delivery,30,,
+    closed,,2025-12-15,2026-03-31
+
+It can have one `delivery` row, of 0 to 365 days, and none means 0. A `closed` row includes both its
+dates, and spans 1 to 365 days. Those rows may overlap, and come in any order. A wrong row stops every
+command. **Each year's closure has to be written in,** since none repeats by itself. Write it well ahead,
+because an order looks forward by the delivery time and then 90 days of open road.
+
+## What's ordered
+
+An order arrives on the depot's due date, or else the delivery days after its own date. If the road is
+closed then, it arrives on the next open day, and `status` moves a due date in the same way. One that's
+overdue is expected with today's order.
+
+Today's order covers a period from its arrival through the 90th day of open road. Every day, open or
+closed, uses a thirtieth of the monthly use, soonest expiry first. The order has the fewest packs with
+which no day of the period is short, and the minimum is there on the day that it arrives. Deliveries are
+taken not to expire. Anything that's expected later counts as arriving with it, so it's never requested
+again. Without road.csv, the period is the 90 days from today.
+
+## Planning
+
+With the road above, and 50 gloves in stock that are used at 300 a month, `plan` prints:
+
+    An order placed on 2025-11-01 arrives on 2025-12-01 and has to last through 2026-06-15.
+      gloves  20  x 100
+    Order and sync by 2025-11-14 to beat the road closing on 2025-12-15.
+    gloves will be short from 2025-11-06 to 2025-11-30: borrow 250.
+
+The packs are those that `order` would queue, and `plan` refuses whatever `order` would. The third line
+appears if the road closes during the period. Then comes each run of days that will be short even with
+this order, and the units to borrow from another clinic. Here every delivery comes on its own expected
+day, so a late one can leave short days inside the period.
+
+To try out past rains, give a date, as in `plan 2025-11-01`. That's taken as today, and the card rows
+and orders after it are left out.
+
 ## When `status` says to check a card
 
 These lines come last, also after a `sync`.
@@ -89,9 +131,9 @@ out before a recent one, or an item that isn't known to be in use.
 
 ## What's proved, and what's tested
 
-The proofs start from each card's rows, today's date and the depot's replies, once those have been
-read. They end at the report or order that's handed over to be sent. src/card_spec.stet says what
-they take a card's rows to mean.
+The proofs start from the rows of the cards and road.csv, today's date and the depot's replies, once
+those have been read. They end at the report, order or plan that's handed over to be sent or printed.
+src/card_spec.stet says what they take a card's rows to mean, and src/supply.stet the days ahead.
 
 Proved, for every input:
 - **The shelf** holds just what the card's rows leave, lot by lot. An issue that names no lot takes
@@ -116,10 +158,17 @@ Proved, for every input:
   doubt. One in doubt goes back in the queue, unless the depot lists an order with its number that asks
   for all of it.
 - **Its order** counts all that's approved, on the road or unanswered in the orders that the depot
-  has just listed, less every delivery on the card. With those, its whole packs bring each item to
-  its minimum and keep it from running out for 90 days, as its lots expire. One pack fewer wouldn't.
-  This takes what's coming to be here today, and to keep. Once the packs are on order, the same card
-  asks for nothing more, unless some are turned down.
+  has just listed, less every delivery on the card. Their arrivals and its period are as under "What's
+  ordered". Counting those, with none later than itself, its whole packs bring each item to its minimum
+  on arrival and leave no day of the period short, as its lots expire. Fewer packs wouldn't. Once they're
+  on order, the same card asks for nothing more that day, however late they're expected, unless some are
+  turned down or the depot brings them forward. With no delivery time and no closure, this is 90 days'
+  use from today, with all that's coming taken to be here.
+- **A plan** has just the packs of the order that's worked out from the same stock, orders and road,
+  and fails just when that does. Its runs have every short day through the period's end, and no other.
+  Each is as long as it can be, and borrows its unmet use, rounded up. It gives the period's first closed
+  day, if there is one, and the last day on which an order would beat it. Making and showing it writes no
+  file and makes no connection.
 - **What the depot has yet to ship** counts as coming in that order, unless the card says it arrived.
   That's checked before every order, and the sync stops if `missing` rows would have it requested again.
 - **No order is sent on a doubtful estimate.** Working out an order fails if, and only if, it would have
@@ -130,11 +179,11 @@ Checked on every run: the limits on a row, a pack and an order's line, and that 
 overflow would stop the program, and the proofs don't rule that out.
 
 Only tested:
-- Reading items.csv, the cards, the ledger and the clock, which includes giving each item its own card
-  and refusing an item that's listed twice. The ledger's JSON, and the JSON and HTTP to and from the
-  depot.
-- All that's printed, including what `status` shows as coming, the days short of a delivery, how
-  long an unused item lasts, and the Check lines.
+- Reading items.csv, road.csv, the cards, the ledger and the clock, which includes giving each item its
+  own card, refusing an item that's listed twice, and leaving out what's after a plan's date. The
+  ledger's JSON, and the JSON and HTTP to and from the depot.
+- All that's printed, including what `status` shows as coming and due, the days short of a delivery,
+  how long an unused item lasts, the Check lines, and the order of a plan's lines.
 - That no order is sent while a card names one that the depot doesn't have.
 - That an order whose reply was lost never counts twice, that the queue lasts from one run to the
   next, and that every report and one order do get to the depot, once each, as does what a late order
