@@ -68,7 +68,11 @@ fn shortages_of(stock: Stock, coming: [Delivery], last: Int) -> List<Shortage> {
 pub fn make(stocks: [Stock], placed: [Order], today: Date, road: Road) -> Plan {
   claim succeeds == (request.lines(stocks, placed, road) returns _)
   claim if succeeds { identical(result.items, request.lines(stocks, placed, road)) }
-  claim if succeeds { result.period == road.period(today) }
+  claim if succeeds {
+    result.today == today and result.period == road.period(today)
+  }
+
+  claim if succeeds { result.deadline == road.deadline(result.period) }
   claim if succeeds {
     every stock in stocks {
       coming = all_coming(stock, placed, road, result.items, result.period)
