@@ -1,14 +1,20 @@
 # Notes
 
 ## Open questions
-None.
+- Does the depot join an item's name to its new code? The first report under a code opens with the
+  count that the last one closed with under the name, as rule 1 asks. A depot that takes the code for a
+  new item would expect 0.
+- If a code moves from one item to another, whose are the orders and counts that were sent under it?
+  They're taken to be the new holder's, since the depot ships by the code. That suits a code that was
+  on the wrong row, but not one that the depot has given a new meaning.
 
 ## Rules that must always hold
 1. Each report opens with exactly the count that the report before it closed with, even if a card
-   was corrected in between.
+   was corrected in between, or the item's code was given, changed or taken out.
 2. The depot gets one report for each finished month, oldest first, whatever the connection does.
 3. What's approved, on the road or in an unanswered order is never requested again, however old it is
-   and however late it's expected, even if a reply is lost or the power fails.
+   and however late it's expected, even if a reply is lost, the power fails, or the item's code is
+   given, changed or taken out.
 4. However many months were missed, the depot gets one request, for what's needed today. If an
    earlier one gets there first, the next sync asks for the rest.
 5. Orders are in whole packs. Counting all that's coming, an order lasts through its whole period,
@@ -20,10 +26,18 @@ None.
 9. What was queued stays queued until it's ordered or no longer needed. While the order that carries
    it is in doubt, it's kept as that order.
 10. `plan` shows every short day, and just the packs that `order` would queue.
+11. No report or order that we send has an item twice, or two items under one name.
+12. A clinic that has never given a code gets every answer as before.
 
 ## Other rules
 - The depot has the API in DEPOT.md. It has to keep the first report that it gets for a month, and the
   first order that it gets for a number.
+- A line in the depot's orders and reports is an item's if it's under its code, its name, or a code that
+  it had at an earlier sync. An earlier code stops being its own once another item has that as its code
+  or name. A line that's no item's is passed over in an order.
+- If one order or report has several lines that are one item's, they're added up.
+- "Placed order" lists the lines as the depot's reply does. One that's no item's keeps the depot's name
+  for it.
 - A short day still uses what little there is. Thirtieths of a unit carry over from day to day, and
   aren't rounded up to meet the minimum.
 - An order that's expected today counts as here today. An overdue one is expected when today's order
@@ -73,7 +87,7 @@ None.
 - A sync stops after the reports, with no order, while a card's `missing` rows give up supplies that
   the depot says it has yet to ship.
 - An item can leave items.csv only after a report has closed it at 0. `status` then no longer shows
-  what's on order for it.
+  what's on order for it. If it leaves too soon, the message gives both its name and its code.
 - A card's rows are taken by date, and within a day as written. Every command stops at a row that's
   in the future or takes more than is there, and at a card or an item without the other.
 - Every command also stops at a count, even of 0, whose lot is empty just before it while another lot
