@@ -6,7 +6,7 @@ import time { Date }
 import ./card
 import ./failure
 import ./history { History }
-import ./items { Code, Item, ListMistake, Stock }
+import ./items { Item, ListMistake, Name, Stock }
 import ./road { Road }
 
 fn read_items() -> List<Item> {
@@ -16,36 +16,36 @@ fn read_items() -> List<Item> {
       csv.ParseError(reason) => "items.csv: {reason}"
       csv.RecordError(reason) => "items.csv: {reason}"
       ListMistake(:no_items) => "items.csv lists no items"
-      ListMistake(:listed_twice(code)) => "items.csv lists {code} twice"
+      ListMistake(:listed_twice(name)) => "items.csv lists {name} twice"
     })
   }
 }
 
-fn read_card(code: Code, today: Date, cutoff: Date?) -> History {
+fn read_card(name: Name, today: Date, cutoff: Date?) -> History {
   {
-    var entries = card.parse(io.read_text("cards/{code}.csv"))
+    var entries = card.parse(io.read_text("cards/{name}.csv"))
     if cutoff is some(date) { entries.retain(entry => entry.date <= date) }
     history.replay(entries, today)
   } catch e {
     fail failure.of(:bad_file, match e {
       io.Error(reason) => "{reason.unquoted()}"
-      csv.ParseError(reason) => "cards/{code}.csv: {reason}"
-      csv.RecordError(reason) => "cards/{code}.csv: {reason}"
-      card.Mistake(mistake) => "cards/{code}.csv: line {mistake.line}: {mistake.message}"
+      csv.ParseError(reason) => "cards/{name}.csv: {reason}"
+      csv.RecordError(reason) => "cards/{name}.csv: {reason}"
+      card.Mistake(mistake) => "cards/{name}.csv: line {mistake.line}: {mistake.message}"
     })
   }
 }
 
 // A card that isn't listed would never be reported or ordered. Hidden files are editors' own.
 fn check_all_listed(listed: [Item]) {
-  names = io.list_names("cards") catch e { fail failure.of(:bad_file, "{e.unquoted()}") }
-  codes = Set.of(listed.map(item => item.code))
-  for name in names {
-    if name.cut_last('.') is (code, some(extension))
+  files = io.list_names("cards") catch e { fail failure.of(:bad_file, "{e.unquoted()}") }
+  names = Set.of(listed.map(item => item.name))
+  for file in files {
+    if file.cut_last('.') is (name, some(extension))
         and extension.equals_no_case_ascii("csv")
-        and not name.starts_with(".")
-        and not codes.has(code) {
-      fail failure.of(:bad_file, "cards/{name} is for an item that isn't in items.csv")
+        and not file.starts_with(".")
+        and not names.has(name) {
+      fail failure.of(:bad_file, "cards/{file} is for an item that isn't in items.csv")
     }
   }
 }
@@ -54,7 +54,7 @@ fn check_all_listed(listed: [Item]) {
 pub fn read_stock(today: Date, cutoff: Date?) -> List<Stock> {
   listed = read_items()
   check_all_listed(listed)
-  listed.map(item => Stock { item, history: read_card(item.code, today, cutoff) })
+  listed.map(item => Stock { item, history: read_card(item.name, today, cutoff) })
 }
 
 pub fn read_road() -> Road {

@@ -47,7 +47,7 @@ pub fn doubt(stock: Stock) -> Text? {
   if stock.item.monthly_use is not none { return none }
   estimated = estimate_use(stock.history)
   if estimated <= doubtful_multiple * stock.history.most_issued_in_30_days() { return none }
-  "Check cards/{stock.item.code}.csv: {estimated} a month looks too high. "
+  "Check cards/{stock.item.name}.csv: {estimated} a month looks too high. "
     + "Give its monthly_use in items.csv."
 }
 

@@ -3,17 +3,17 @@ import csv
 import ./history { History }
 import ./shelf { Quantity }
 
-const code_bytes = ascii_set("abcdefghijklmnopqrstuvwxyz0123456789-_")
+const name_bytes = ascii_set("abcdefghijklmnopqrstuvwxyz0123456789-_")
 
-// The depot's name for an item, which is also the name of its card's file.
-pub type Code = Text
-  where not it.is_empty() and it.bytes.all(byte => code_bytes.has(byte)),
+// The clinic's name for an item, which is also the name of its card's file.
+pub type Name = Text
+  where not it.is_empty() and it.bytes.all(byte => name_bytes.has(byte)),
     "can only have a to z, digits, - and _"
 
 pub type PackSize = Int where 1 <= it <= 1_000_000
 
 pub data Item {
-  code: Code,
+  name: Name,
   pack_size: PackSize,
   // units to keep however few are used, as for a new or an emergency item
   minimum: Quantity? = none,
@@ -21,12 +21,12 @@ pub data Item {
   monthly_use: Quantity? = none,
 }
 
-Item is csv.Csv { code as "item" }
+Item is csv.Csv { name as "item" }
 
 // An item, with what its card says.
 pub data Stock { item: Item, history: History }
 
-pub type ListMistake = no_items | listed_twice(Code)
+pub type ListMistake = no_items | listed_twice(Name)
 
 pub fn parse(text: Str) -> List<Item> {
   var reader = csv.named_reader(text, ','), items = List<Item>()
@@ -45,8 +45,8 @@ pub fn parse(text: Str) -> List<Item> {
 
   var seen = Set<Text>()
   for item in items {
-    if seen.has(item.code) { fail ListMistake.listed_twice(item.code) }
-    seen.add(item.code)
+    if seen.has(item.name) { fail ListMistake.listed_twice(item.name) }
+    seen.add(item.name)
   }
 
   items

@@ -45,7 +45,7 @@ fn stock_only(list: Str, cards: [(Str, Text)]) {
   remove_file("cards/gloves.csv")
   remove_file("cards/gauze.csv")
   write_file("items.csv", list)
-  for (code, text) in cards { write_file("cards/{code}.csv", text) }
+  for (name, text) in cards { write_file("cards/{name}.csv", text) }
 }
 
 fn expect_failure(command: Str, exit_code: Int, message: Str) {
@@ -920,8 +920,8 @@ fn expect_plan(as_of: Str, printed: Str) {
   expect run_command("plan {as_of}") == CommandResult { stdout: "{printed}\n" }
 }
 
-fn order_of(number: Int, ordered: Str, code: Str, line: Line, due: Str? = none) -> Order {
-  items = Map.of_pairs([("{code}", line)])
+fn order_of(number: Int, ordered: Str, name: Str, line: Line, due: Str? = none) -> Order {
+  items = Map.of_pairs([("{name}", line)])
   Order { number, date: date(ordered), items, due: due.map(text => date(text)) }
 }
 

@@ -32,8 +32,8 @@ pub fn Order.is_copy_of(self, sent: Order) -> Bool {
   @number == sent.number
     and @date == sent.date
     and @items.size == sent.items.size
-    and sent.items.all((code, line) => {
-      @items.get(code) is some(held)
+    and sent.items.all((name, line) => {
+      @items.get(name) is some(held)
         and held.pack_size == line.pack_size
         and held.requested == line.requested
     })
@@ -63,7 +63,7 @@ fn Line.coming(self, settled: Int) -> Coming {
 pub fn Order.coming(self, stock: Stock) -> Coming {
   claim result.total() == owed_by(self, stock)
 
-  line = @items.get(stock.item.code) else return Coming {}
+  line = @items.get(stock.item.name) else return Coming {}
   line.coming(stock.history.settled.get(@number) else 0)
 }
 
@@ -110,7 +110,7 @@ pub fn deliveries(orders: [Order], stock: Stock, road: Road) -> List<Delivery> {
 // The orders for which the card has more than was promised, which suggests a mistyped number.
 pub fn overfilled(orders: [Order], stock: Stock) -> List<OrderNumber> {
   stock.history.settled.filter_map((number, settled) => {
-    line = orders.first_where(order => order.number == number)?.items.get(stock.item.code)
+    line = orders.first_where(order => order.number == number)?.items.get(stock.item.name)
     if settled > (line?.promised() else 0) { number } else { none }
   })
 }
@@ -119,7 +119,7 @@ pub fn overfilled(orders: [Order], stock: Stock) -> List<OrderNumber> {
 pub fn Order.is_given_up_early(self, stock: Stock) -> Bool {
   claim result == not owes_all_unshipped(self, stock)
 
-  line = @items.get(stock.item.code) else return false
+  line = @items.get(stock.item.name) else return false
   gone = max(line.shipped * line.pack_size, stock.history.arrived.get(@number) else 0)
   gone < min(line.promised(), stock.history.settled.get(@number) else 0)
 }
@@ -137,7 +137,7 @@ spec fn undelivered(line: Line, settled: Int) -> Int {
 spec fn owed_by(order: Order, stock: Stock) -> Int {
   claim 0 <= result <= 1_000_000 * 1_000_000
 
-  line = order.items.get(stock.item.code) else return 0
+  line = order.items.get(stock.item.name) else return 0
   undelivered(line, settled_units(stock.history.card, order.number))
 }
 
@@ -175,14 +175,14 @@ pub spec fn owed_delivery(order: Order, stock: Stock, road: Road) -> Delivery {
 
 // Whatever is approved or unanswered, and has neither left the depot nor arrived, counts as owed.
 pub spec fn owes_all_unshipped(order: Order, stock: Stock) -> Bool {
-  line = order.items.get(stock.item.code) else return true
+  line = order.items.get(stock.item.name) else return true
   gone = max(line.shipped * line.pack_size, arrived_units(stock.history.card, order.number))
   owed_by(order, stock) >= (line.approved else line.requested) * line.pack_size - gone
 }
 
 pub spec fn asks_for_all(order: Order, needed: Map<Text, Line>) -> Bool {
-  every code, line in needed {
-    order.items.get(code) is some(asked)
+  every name, line in needed {
+    order.items.get(name) is some(asked)
       and asked.requested * asked.pack_size >= line.requested * line.pack_size
   }
 }

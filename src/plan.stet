@@ -1,14 +1,14 @@
 // Today's order, and the days on which the clinic will be short even with it.
 import time { Date, epoch_day }
 import ./forecast { days_in_month }
-import ./items { Code, Stock }
+import ./items { Name, Stock }
 import ./orders { Delivery, Line, Order, owed_deliveries }
 import ./request
 import ./road { Deadline, Period, Road }
 import ./supply { Level, unmet_in, unmet_on }
 
 // An unbroken run of short days.
-pub data Shortage { code: Code, first: Int, last: Int, to_borrow: Int }
+pub data Shortage { name: Name, first: Int, last: Int, to_borrow: Int }
 
 pub data Plan {
   today: Date,
@@ -57,7 +57,7 @@ fn shortages_of(stock: Stock, coming: [Delivery], last: Int) -> List<Shortage> {
   today = stock.history.today.day_number()
   days = supply.levels(stock, coming, last)
   short_runs(days).map(((start, end)) => Shortage {
-    code: stock.item.code,
+    name: stock.item.name,
     first: today + start,
     last: today + end,
     to_borrow: days[start..end + 1].sum(day => day.unmet).ceil_div(days_in_month),
@@ -102,7 +102,7 @@ pub fn make(stocks: [Stock], placed: [Order], today: Date, road: Road) -> Plan {
       )
     }
 
-    units = if items.get(stock.item.code) is some(line) {
+    units = if items.get(stock.item.name) is some(line) {
       line.requested * line.pack_size
     } else {
       0
@@ -128,7 +128,7 @@ spec fn all_coming(
   period: Period,
 ) -> [Delivery] {
   opaque
-  units = if items.get(stock.item.code) is some(line) { line.requested * line.pack_size } else { 0 }
+  units = if items.get(stock.item.name) is some(line) { line.requested * line.pack_size } else { 0 }
   owed_deliveries(placed, stock, road) + [Delivery { day: period.first, units }]
 }
 
@@ -147,14 +147,14 @@ spec fn shows_every_short_day(
 ) -> Bool {
   every day in epoch_day(stock.history.today)..=last {
     unmet_on(stock, coming, day) == 0
-      or any run in shown { run.code == stock.item.code and run.first <= day <= run.last }
+      or any run in shown { run.name == stock.item.name and run.first <= day <= run.last }
   }
 }
 
 // Each of its days is short, it couldn't be any longer, and it borrows their unmet use.
 spec fn is_shortage_of(run: Shortage, stock: Stock, coming: [Delivery], last: Int) -> Bool {
   today = epoch_day(stock.history.today)
-  run.code == stock.item.code
+  run.name == stock.item.name
     and today <= run.first <= run.last <= last
     and (run.first == today or unmet_on(stock, coming, run.first - 1) == 0)
     and (run.last == last or unmet_on(stock, coming, run.last + 1) == 0)

@@ -21,7 +21,7 @@ test "a plan has the order's packs, and every day that's short even with them" (
     unmet = run.sum(day => day.1)
     if unmet > 0 {
       expected.push(Shortage {
-        code: "tape",
+        name: "tape",
         first: day_number(passed),
         last: day_number(passed + run.size - 1),
         to_borrow: (unmet + 29) / 30,

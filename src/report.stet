@@ -24,15 +24,15 @@ pub data Line is Json {
 pub data Report is Json { month: YearMonth, items: Map<Text, Line> }
 
 // An item can't leave the reports while it still has stock, or its count would vanish.
-pub data DroppedItem { code: Text, closing: Int }
+pub data DroppedItem { name: Text, closing: Int }
 
 // Nothing is gained or lost between two reports. An item that isn't listed has a count of 0.
 pub spec fn follows(earlier: Report, later: Report) -> Bool {
   later.month.year * 12 + later.month.month == earlier.month.year * 12 + earlier.month.month + 1
-    and (every code, line in later.items {
-      line.opening == (earlier.items.get(code)?.closing else 0)
+    and (every name, line in later.items {
+      line.opening == (earlier.items.get(name)?.closing else 0)
     })
-    and (every code, line in earlier.items { line.closing == 0 or later.items.has(code) })
+    and (every name, line in earlier.items { line.closing == 0 or later.items.has(name) })
 }
 
 pub spec fn adds_up(line: Line) -> Bool {
@@ -57,10 +57,10 @@ pub spec fn agrees_with(line: Line, card: [Entry], month: YearMonth) -> Bool {
 
 // Every item has a line, and every line agrees with its own item's card.
 pub spec fn is_true_of(report: Report, stocks: [Stock]) -> Bool {
-  (every stock in stocks { report.items.has(stock.item.code) })
-    and (every code, line in report.items {
+  (every stock in stocks { report.items.has(stock.item.name) })
+    and (every name, line in report.items {
       any stock in stocks {
-        stock.item.code == code and agrees_with(line, stock.history.card, report.month)
+        stock.item.name == name and agrees_with(line, stock.history.card, report.month)
       }
     })
 }
@@ -77,8 +77,8 @@ pub spec fn is_up_to_date(latest: Report?, first_month: YearMonth, today: Date) 
 }
 
 spec fn drops_stock(previous: Report?, stocks: [Stock]) -> Bool {
-  previous is some(report) and any code, line in report.items {
-    line.closing > 0 and not any stock in stocks { stock.item.code == code }
+  previous is some(report) and any name, line in report.items {
+    line.closing > 0 and not any stock in stocks { stock.item.name == name }
   }
 }
 
@@ -141,15 +141,15 @@ pub fn next(stocks: [Stock], previous: Report?, first_month: YearMonth, today: D
   month = try month_due(previous, first_month, today)
   var lines = Map<Text, Line>()
   for stock in stocks {
-    code = stock.item.code
-    opening = previous.map(report => report.items.get(code)?.closing else 0)
-    lines[code] = line_for(stock.history, month, opening)
+    name = stock.item.name
+    opening = previous.map(report => report.items.get(name)?.closing else 0)
+    lines[name] = line_for(stock.history, month, opening)
   }
 
   if previous is some(report) {
-    for code, line in report.items {
-      if line.closing > 0 and not lines.has(code) {
-        fail DroppedItem { code, closing: line.closing }
+    for name, line in report.items {
+      if line.closing > 0 and not lines.has(name) {
+        fail DroppedItem { name, closing: line.closing }
       }
     }
   }

@@ -81,6 +81,6 @@ test "an item that's new to the reports opens at 0" {
 
 test "an item can only leave the reports once it has closed at 0" {
   tape = stock_on(today, "tape", [])
-  expect after(november(), [tape]) fails DroppedItem { code: "gloves", closing: 185 }
+  expect after(november(), [tape]) fails DroppedItem { name: "gloves", closing: 185 }
   expect after(after(none, [tape]), [stock_on(today, "gloves", rows)])?.items.size == 1
 }

@@ -94,9 +94,9 @@ pub fn lines(stocks: [Stock], placed: [Order], road: Road) -> Map<Text, Line> {
   }
 
   claim if succeeds {
-    every code, line in result {
+    every name, line in result {
       any stock in stocks {
-        stock.item.code == code
+        stock.item.name == name
           and not rests_on_doubt(stock)
           and line.pack_size == stock.item.pack_size
           and line.requested == packs_needed(stock, placed, road)
@@ -109,22 +109,22 @@ pub fn lines(stocks: [Stock], placed: [Order], road: Road) -> Map<Text, Line> {
 
   claim if succeeds {
     every stock in stocks {
-      packs_needed(stock, placed, road) == 0 or result.has(stock.item.code)
+      packs_needed(stock, placed, road) == 0 or result.has(stock.item.name)
     }
   }
 
   var wanted = Map<Text, Line>()
   for stock in stocks {
-    code = stock.item.code
+    name = stock.item.name
     packs = packs_needed(stock, placed, road)
     if packs == 0 { continue }
     if forecast.doubt(stock) is some(message) { fail failure.of(:bad_file, message) }
 
     requested = Packs.of(packs) else fail failure.of(
       :bad_file,
-      "cards/{code}.csv calls for over a million packs, so check it",
+      "cards/{name}.csv calls for over a million packs, so check it",
     )
-    wanted[code] = Line { pack_size: stock.item.pack_size, requested }
+    wanted[name] = Line { pack_size: stock.item.pack_size, requested }
   }
 
   wanted
@@ -141,7 +141,7 @@ pub proof fn nothing_is_requested_twice(
 ) {
   require identical(more, placed + [order])
   require not stock.history.settled.has(order.number)
-  require order.items.get(stock.item.code) is some(line)
+  require order.items.get(stock.item.name) is some(line)
     and line.pack_size == stock.item.pack_size
     and line.requested == packs_needed(stock, placed, road)
     and (line.approved is none or line.approved == line.requested)

@@ -65,7 +65,7 @@ test "a delivery counts once, on the road or on the shelf" {
 }
 
 test "an item that isn't used is kept at its minimum" {
-  item = Item { code: "gloves", pack_size: 100, minimum: 250 }
+  item = Item { name: "gloves", pack_size: 100, minimum: 250 }
   rows = ["2026-01-01,donated,100,never,", "2026-01-01,donated,500,2026-06,"]
   stock = Stock { item, history: history_on("2027-01-01", rows) }
   expect packs(stock, []) == 2
@@ -73,7 +73,7 @@ test "an item that isn't used is kept at its minimum" {
 }
 
 test "a line can have a million packs, and no more" {
-  item = Item { code: "gloves", pack_size: 1, minimum: 1_000_001 }
+  item = Item { name: "gloves", pack_size: 1, minimum: 1_000_001 }
   one_held = history_on("2027-01-01", ["2027-01-01,donated,1,never,"])
   expect packs(Stock { item, history: one_held }, []) == 1_000_000
   expect packs(Stock { item, history: history_on("2027-01-01", []) }, []) fails failure.Failure {

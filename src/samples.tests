@@ -15,8 +15,8 @@ pub fn history_on(today: Str, rows: [Str]) -> History {
 }
 
 // The item comes in packs of 100.
-pub fn stock_on(today: Str, code: Str, rows: [Str]) -> Stock {
-  Stock { item: Item { code, pack_size: 100 }, history: history_on(today, rows) }
+pub fn stock_on(today: Str, name: Str, rows: [Str]) -> Stock {
+  Stock { item: Item { name, pack_size: 100 }, history: history_on(today, rows) }
 }
 
 pub fn glove_order(

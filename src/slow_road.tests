@@ -18,11 +18,11 @@ pub fn DrawnRoad.road(self) -> Road {
   Road(@delivery_days, closures)
 }
 
-pub fn orders_for(code: Str, drawn: [DrawnOrder]) -> List<Order> {
+pub fn orders_for(name: Str, drawn: [DrawnOrder]) -> List<Order> {
   List.filled_by(drawn.size, at => Order {
     number: at + 1,
     date: date_after(-drawn[at].age),
-    items: Map.of_pairs([("{code}", Line { pack_size: 1, requested: drawn[at].units })]),
+    items: Map.of_pairs([("{name}", Line { pack_size: 1, requested: drawn[at].units })]),
     due: drawn[at].due.map(day => date_after(day)),
   })
 }

@@ -15,14 +15,14 @@ fn last_good_day(life: u8?) -> Int {
   if life is some(days) { Int(days) - 5 } else { 1_000_000 }
 }
 
-pub fn Drawn.stock(self, code: Str) -> Stock {
+pub fn Drawn.stock(self, name: Str) -> Stock {
   rows = @lots.map(((life, units)) => {
     expiry: Text = if life is none { "never" } else { "{date_after(last_good_day(life))}" }
     "2027-01-01,donated,{units},{expiry},"
   })
 
   pack_size = Int(@pack_size) % 12 + 1
-  item = Item { code, pack_size, minimum: Int(@minimum), monthly_use: Int(@monthly_use) }
+  item = Item { name, pack_size, minimum: Int(@minimum), monthly_use: Int(@monthly_use) }
   Stock { item, history: history_on("2027-01-01", rows.map(row => row[..])) }
 }
 

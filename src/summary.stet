@@ -44,7 +44,7 @@ fn outlook_row(stock: Stock, placed: [Order], road: Road) -> List<Text> {
   }
 
   [
-    stock.item.code,
+    stock.item.name,
     "{available}",
     "{history.shelf.on_hand() - available}",
     "{forecast.monthly_use(stock)}",
@@ -65,7 +65,7 @@ fn outlook(stocks: [Stock], placed: [Order], road: Road) -> Text {
 
 // Returns none once nothing more is coming. The latest order's refusals stay in view, though.
 fn delivery_row(order: Order, stock: Stock, is_latest: Bool, road: Road) -> List<Text>? {
-  line = try order.items.get(stock.item.code)
+  line = try order.items.get(stock.item.name)
   coming = order.coming(stock)
   turned_down = max(line.requested * line.pack_size - line.promised(), 0)
   if coming.total() == 0 and not (is_latest and turned_down > 0) { return none }
@@ -78,7 +78,7 @@ fn delivery_row(order: Order, stock: Stock, is_latest: Bool, road: Road) -> List
 
   [
     "{order.number}",
-    stock.item.code,
+    stock.item.name,
     "{coming.unanswered}",
     "{coming.approved}",
     "{coming.on_the_road}",
@@ -104,7 +104,7 @@ fn deliveries(stocks: [Stock], placed: [Order], road: Road) -> Text? {
 
 pub fn order_lines(items: Map<Text, Line>) -> Text {
   rows =
-    items.map<List<Text>>((code, line) => ["  {code}", "{line.requested}", "x {line.pack_size}"])
+    items.map<List<Text>>((name, line) => ["  {name}", "{line.requested}", "x {line.pack_size}"])
   unicode.format_table(rows, [:left, :right, :left]).trim_end()
 }
 
@@ -122,7 +122,7 @@ fn is_in_use(stock: Stock) -> Bool {
 // What may be making an item's order wrong, and only the storekeeper can settle.
 fn warnings(stock: Stock, placed: [Order]) -> List<Text> {
   history = stock.history
-  check = "Check cards/{stock.item.code}.csv:"
+  check = "Check cards/{stock.item.name}.csv:"
   var lines = List<Text>()
   if forecast.doubt(stock) is some(line) { lines.push(line) }
 
@@ -167,7 +167,7 @@ fn reminders(stocks: [Stock], book: Ledger, today: Date) -> List<Text> {
   for stock in stocks {
     for number in orders.overfilled(placed, stock) {
       lines.push(
-        "Check cards/{stock.item.code}.csv: it has more from order {number} than was expected."
+        "Check cards/{stock.item.name}.csv: it has more from order {number} than was expected."
       )
     }
   }
@@ -200,7 +200,7 @@ pub fn plan_text(plan: Plan) -> Text {
 
   for shortage in plan.shortages {
     days = "from {date_text(shortage.first)} to {date_text(shortage.last)}"
-    lines.push("{shortage.code} will be short {days}: borrow {shortage.to_borrow}.")
+    lines.push("{shortage.name} will be short {days}: borrow {shortage.to_borrow}.")
   }
 
   if plan.shortages.is_empty() { lines.push("Nothing will run short.") }

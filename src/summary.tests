@@ -45,7 +45,7 @@ test "how long an item lasts is put in words" {
 
 test "a monthly use that's given decides how long an item lasts" {
   (monthly_use, lasts) = each((600, "5 days"), (30, "100 days"), (0, "over a year"))
-  stock = Stock { ..gloves(100), item: Item { code: "gloves", pack_size: 100, monthly_use } }
+  stock = Stock { ..gloves(100), item: Item { name: "gloves", pack_size: 100, monthly_use } }
   expect outlook_row(stock, [], Road()) == ["gloves", "100", "0", "{monthly_use}", "0", lasts]
 }
 
@@ -93,7 +93,7 @@ test "the delivery time doesn't give an order a due date" {
 }
 
 test "an order is shown in its own pack size, if the list's has changed since" {
-  repacked = Stock { ..gloves(50), item: Item { code: "gloves", pack_size: 40 } }
+  repacked = Stock { ..gloves(50), item: Item { name: "gloves", pack_size: 40 } }
   expect delivery_row(glove_order(1, 9, 6, 4), repacked, true, Road())
     == ["1", "gloves", "0", "200", "400", "300", ""]
 }
@@ -162,7 +162,7 @@ test "stock that's in use is never shown without a warning from a card over 30 d
   monthly_use: u8,
 ) {
   rows = card.map(((age, written)) => "{days_ago(age)},{row_for(written)}")
-  item = Item { code: "gloves", pack_size: 100, monthly_use }
+  item = Item { name: "gloves", pack_size: 100, monthly_use }
   stock = Stock { item, history: history_on(today, rows.map(row => row[..])) }
   lines = checks([stock], Ledger {})
   is_in_use = monthly_use > 0 and card.any(row => row.1 is :gift)
@@ -182,7 +182,7 @@ test "a card is behind after 30 days, if it has issued a unit" {
 test "a card is still behind once its estimate has fallen to 0, unless its monthly use is 0" {
   (issued, monthly_use, lines) = each((1, none, 1), (0, none, 0), (1, some(0), 0))
   rows = ["2025-02-01,donated,9,never,", "2025-03-01,issued,{issued},,"]
-  item = Item { code: "gloves", pack_size: 100, monthly_use }
+  item = Item { name: "gloves", pack_size: 100, monthly_use }
   stock = Stock { item, history: history_on(today, rows.map(row => row[..])) }
   expect forecast.monthly_use(stock) == 0 and checks([stock], Ledger {}).size == lines
 }

@@ -64,8 +64,8 @@ fn file_reports(
       identical(latest, old latest)
     }
 
-    due = report.next(stocks, latest, first_month, today) catch DroppedItem { code, closing } {
-      message = "items.csv has to list {code}, since its last report closed with {closing}"
+    due = report.next(stocks, latest, first_month, today) catch DroppedItem { name, closing } {
+      message = "items.csv has to list {name}, since its last report closed with {closing}"
       fail failure.of(:bad_file, message)
     }
 
@@ -92,7 +92,7 @@ fn check_order_numbers(stocks: [Stock], book: Ledger) {
   for stock in stocks {
     for number, _ in stock.history.settled {
       if not book.has_order(number) {
-        message = "cards/{stock.item.code}.csv names order {number}, which the depot doesn't have"
+        message = "cards/{stock.item.name}.csv names order {number}, which the depot doesn't have"
         fail failure.of(:bad_file, message)
       }
     }
@@ -109,7 +109,7 @@ fn check_missing(stocks: [Stock], placed: [Order]) {
   for stock in stocks {
     for order in placed {
       if order.is_given_up_early(stock) {
-        message = "cards/{stock.item.code}.csv has more missing from order {order.number} than the "
+        message = "cards/{stock.item.name}.csv has more missing from order {order.number} than the "
           + "depot has shipped, and the rest is still to come"
         fail failure.of(:bad_file, message)
       }
@@ -150,8 +150,8 @@ fn place_order(depot: Depot, stocks: [Stock], today: Date, road: Road, edit book
 
   // No line of it rests on a doubtful estimate.
   claim before Depot.place_order(_, sent) {
-    every code, _ in sent.items {
-      any stock in stocks { stock.item.code == code and not rests_on_doubt(stock) }
+    every name, _ in sent.items {
+      any stock in stocks { stock.item.name == name and not rests_on_doubt(stock) }
     }
   }
 
