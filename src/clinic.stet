@@ -17,6 +17,10 @@ fn read_items() -> List<Item> {
       csv.RecordError(reason) => "items.csv: {reason}"
       ListMistake(:no_items) => "items.csv lists no items"
       ListMistake(:listed_twice(name)) => "items.csv lists {name} twice"
+      ListMistake(:bad_code(code)) =>
+        "items.csv: the code {code} can only have A to Z, a to z, digits, - and _"
+      ListMistake(:code_given_twice(code)) => "items.csv gives the code {code} to two items"
+      ListMistake(:code_is_a_name(code)) => "items.csv: the code {code} is another item's name"
     })
   }
 }

@@ -4,6 +4,7 @@ import ./history { History }
 import ./shelf { Quantity }
 
 const name_bytes = ascii_set("abcdefghijklmnopqrstuvwxyz0123456789-_")
+const code_bytes = ascii_set_where(byte => byte is 'a'..='z' | 'A'..='Z' | '0'..='9' | '-' | '_')
 
 // The clinic's name for an item, which is also the name of its card's file.
 pub type Name = Text
@@ -19,6 +20,8 @@ pub data Item {
   minimum: Quantity? = none,
   // replaces the estimate from the card, as for stock that goes straight to a ward
   monthly_use: Quantity? = none,
+  // its number in the depot's catalogue
+  depot_code: Text? = none,
 }
 
 Item is csv.Csv { name as "item" }
@@ -26,7 +29,29 @@ Item is csv.Csv { name as "item" }
 // An item, with what its card says.
 pub data Stock { item: Item, history: History }
 
-pub type ListMistake = no_items | listed_twice(Name)
+pub type ListMistake =
+  | no_items
+  | listed_twice(Name)
+  | bad_code(Text)
+  | code_given_twice(Text)
+  | code_is_a_name(Text)
+
+// No name or code could mean two items. That goes for the name of an item that has a code too,
+// since the depot's older orders and reports still use it.
+fn check_distinct(items: [Item]) {
+  var names = Set<Text>(), codes = Set<Text>()
+  for item in items {
+    if names.has(item.name) { fail ListMistake.listed_twice(item.name) }
+    names.add(item.name)
+  }
+
+  for item in items {
+    code = item.depot_code else continue
+    if codes.has(code) { fail ListMistake.code_given_twice(code) }
+    if code != item.name and names.has(code) { fail ListMistake.code_is_a_name(code) }
+    codes.add(code)
+  }
+}
 
 pub fn parse(text: Str) -> List<Item> {
   var reader = csv.named_reader(text, ','), items = List<Item>()
@@ -36,18 +61,18 @@ pub fn parse(text: Str) -> List<Item> {
   while reader.next() {
     if reader.row.all(cell => cell.is_blank()) { continue }
     items.push(reader.decode<Item>(csv.RecordOptions {
-      allow_missing: ["minimum", "monthly_use"],
+      allow_missing: ["minimum", "monthly_use", "depot_code"],
       trim_cells: true,
     }))
   }
 
   if items.is_empty() { fail ListMistake.no_items }
 
-  var seen = Set<Text>()
   for item in items {
-    if seen.has(item.name) { fail ListMistake.listed_twice(item.name) }
-    seen.add(item.name)
+    code = item.depot_code else continue
+    if not code.bytes.all(byte => code_bytes.has(byte)) { fail ListMistake.bad_code(code) }
   }
 
+  check_distinct(items)
   items
 }

@@ -28,3 +28,36 @@ test "the monthly use is read just as the minimum is" {
 test "a spreadsheet's blank rows are passed over" {
   expect parse("item,pack_size\n,\ngloves,100\n,\n") == [Item { name: "gloves", pack_size: 100 }]
 }
+
+fn codes_in(rows: Str) -> List<Text?> {
+  parse("item,pack_size, Depot_Code\n{rows}\n").map(item => item.depot_code)
+}
+
+test "a code is kept as it's written, apart from spaces around it" {
+  code = each("MS0412", "ms7", "0412", "0", "A-7_b", "-", "1E3", "null", "gloves")
+  cell = each("{code}", "  {code} ", "\" {code} \"")
+  expect codes_in("gloves,100,{cell}") == [some("{code}")]
+}
+
+test "any number of items can have a blank for a code" {
+  expect codes_in("gloves,100,\ntape,10, \ngauze,50,\"\"") == [none, none, none]
+}
+
+test "a code can't have any other character" {
+  code = each("MS/0412", "MS 0412", "4.12", "MS0412é", "'0412", "@", "[", "`", "\{", ":", "a,b")
+  expect codes_in("gloves,100,\"{code}\"") fails ListMistake.bad_code(code)
+}
+
+test "no code can mean two items, whichever is listed first" {
+  (one, other, mistake): (Str, Str, ListMistake) = each(
+    ("gloves,100,MS7", "tape,10, MS7", :code_given_twice("MS7")),
+    ("gloves,100,tape", "tape,10,", :code_is_a_name("tape")),
+    ("gloves,100,tape", "tape,10,MS7", :code_is_a_name("tape")),
+  )
+  rows = each("{one}\ngauze,50,\n{other}", "{other}\ngauze,50,\n{one}")
+  expect codes_in(rows) fails ListMistake(found) and found == mistake
+}
+
+test "codes that differ in case or in a leading 0 are different" {
+  expect codes_in("a,1,412\nb,1,0412\nc,1,ms7\nd,1,MS7\ne,1,A").size == 5
+}

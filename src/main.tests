@@ -1062,6 +1062,27 @@ test "a plan's date can be today, but not malformed or in the future" {
   })
 }
 
+// ## The depot's codes
+
+const coded_columns = "item,pack_size,monthly_use,depot_code"
+
+test "a wrong code stops every command" {
+  in_clinic(() => {
+    (gloves, tape, message) = each(
+      ("MS0412", "MS0412", "items.csv gives the code MS0412 to two items"),
+      ("tape", "MS0099", "items.csv: the code tape is another item's name"),
+      ("MS/0412", "", "items.csv: the code MS/0412 can only have A to Z, a to z, digits, - and _"),
+    )
+    stock_only("{coded_columns}\ngloves,100,300,{gloves}\ntape,10,30,{tape}\n", [
+      ("gloves", counted_on("2025-03-01", 100)),
+      ("tape", counted_on("2025-03-01", 0)),
+    ])
+    expect run_command(each("status", "plan", "order", "sync"))
+      == CommandResult { exit_code: 1, stderr: "requisition: {message}\n" }
+    expect Peers.reports.is_empty() and read_file("saved/ledger.json") is none
+  })
+}
+
 // ## Failures and races
 
 fn expect_filed_once() {
