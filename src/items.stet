@@ -26,8 +26,21 @@ pub data Item {
 
 Item is csv.Csv { name as "item" }
 
+// What it's called in the reports and orders that are sent.
+pub fn Item.depot_name(self) -> Str {
+  if @depot_code is some(code) { code } else { @name }
+}
+
 // An item, with what its card says.
 pub data Stock { item: Item, history: History }
+
+// All that the depot's orders and reports may call it, since some are older than its code.
+pub fn Stock.known_as(self) -> Set<Text> {
+  var names = Set<Text>()
+  names.add(@item.name)
+  names.add(@item.depot_name())
+  names
+}
 
 pub type ListMistake =
   | no_items

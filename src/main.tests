@@ -1083,6 +1083,101 @@ test "a wrong code stops every command" {
   })
 }
 
+test "order allows for the depot's answers under each code, and prints our names" {
+  in_clinic(() => {
+    stock_only("{coded_columns}\ngloves,100,300,MS0412\ntape,10,30,\nswabs,100,300,A-7_b\n", [
+      ("gloves", counted_on("2025-03-01", 100)),
+      ("tape", counted_on("2025-03-01", 0)),
+      ("swabs", counted_on("2025-03-01", 0)),
+    ])
+    items = Map<Text, Line>.of_pairs([
+      ("MS0412", Line { pack_size: 100, requested: 9, approved: 5 }),
+      ("tape", Line { pack_size: 10, requested: 2 }),
+      ("A-7_b", Line { pack_size: 100, requested: 9, approved: 0 }),
+    ])
+    write_ledger("2025-03-01", [Order { number: 1, date: date("2025-03-01"), items }])
+    stdout = """
+      Queued an order, which will be brought up to date when it's sent:
+        gloves  3  x 100
+        tape    7  x 10
+        swabs   9  x 100
+
+      """
+    expect run_command("order") == CommandResult { stdout }
+  })
+}
+
+test "codes are matched exactly as they're written" {
+  in_clinic(() => {
+    rows = "gauze,10,30, 412 \nswabs,10,30,0412\nmasks,10,30,ms7\ncaps,10,30,MS7\ntape,10,30,tape\n"
+    names: [Str] = ["gauze", "swabs", "masks", "caps", "tape"]
+    cards = names.map(name => (name, counted_on("2025-03-01", 0)))
+    stock_only("item,pack_size,monthly_use,Depot_Code\n{rows}", cards)
+    var items = Map<Text, Line>()
+    for at, code in ["0412", "412", "MS7", "ms7", "tape"] {
+      items[code] = Line { pack_size: 10, requested: at + 1 }
+    }
+
+    write_ledger("2025-03-01", [Order { number: 1, date: date("2025-03-01"), items }])
+    stdout = """
+      Queued an order, which will be brought up to date when it's sent:
+        gauze  7  x 10
+        swabs  8  x 10
+        masks  5  x 10
+        caps   6  x 10
+        tape   4  x 10
+
+      """
+    expect run_command("order") == CommandResult { stdout }
+  })
+}
+
+test "status shows by our name what's coming, whether or not the order is older than the code" {
+  in_clinic(() => {
+    rows = ["2025-03-01,counted,100,never,", "2025-04-02,received,200,never,1"]
+    stock_only("{coded_columns}\ngloves,100,300,MS0412\n", [("gloves", card_text(rows))])
+    line = Line { pack_size: 100, requested: 9, approved: 6, shipped: 3 }
+    order = order_of(1, "2025-03-01", each("MS0412", "gloves"), line, due: "2025-04-01")
+    write_ledger("2025-04-02", [order])
+    stdout = """
+      Item    Available  Expired  Monthly use  Coming  Lasts
+      gloves        300        0          300     400  30 days
+
+      Order  Item    Unanswered  Approved  On the road  Turned down  Due
+      1      gloves           0       300          100          300  2025-04-01 (late)
+
+      Last heard from the depot on 2025-04-02.
+      Check cards/gloves.csv: 400 from order 1 of 2025-03-01 still count as coming.
+      Check cards/gloves.csv: nothing has been written since 2025-04-02.
+
+      """
+    expect run_command("status") == CommandResult { stdout }
+  })
+}
+
+test "a plan counts the orders under an item's code or name, and prints its name" {
+  in_clinic(() => {
+    stock_only("{coded_columns}\ngloves,100,300,MS0412\n", [
+      ("gloves", counted_on("2025-06-01", 50)),
+    ])
+    write_road(["delivery,30,,"])
+    shipped = Line { pack_size: 100, requested: 1, approved: 1, shipped: 1 }
+    held = order_of(1, "2025-05-12", each("MS0412", "gloves"), shipped)
+    in_doubt =
+      order_of(2, "2025-05-27", each("MS0412", "gloves"), Line { pack_size: 100, requested: 2 })
+    write_ledger("2025-05-27", [held], in_doubt)
+    expect_plan(
+      "2025-06-01",
+      """
+        An order placed on 2025-06-01 arrives on 2025-07-01 and has to last through 2025-09-28.
+          gloves  8  x 100
+        gloves will be short from 2025-06-06 to 2025-06-10: borrow 50.
+        gloves will be short from 2025-06-21 to 2025-06-25: borrow 50.
+        """,
+    )
+  })
+}
+
 // ## Failures and races
 
 fn expect_filed_once() {

@@ -45,26 +45,33 @@ pub data Coming { unanswered: Size = 0, approved: Size = 0, on_the_road: Size = 
 pub fn Coming.total(self) -> Int { @unanswered + @approved + @on_the_road }
 
 // All that the line will ever bring. What was turned down isn't coming, and what was shipped is.
-pub fn Line.promised(self) -> Size { max(@approved else @requested, @shipped) * @pack_size }
+fn Line.promised(self) -> Size { max(@approved else @requested, @shipped) * @pack_size }
 
-// `settled` is what the card has as received or missing.
-fn Line.coming(self, settled: Int) -> Coming {
-  claim result.total() == undelivered(self, settled)
+// One item's part of an order, in units. What's unanswered leaves out any that's been shipped.
+pub data Share { requested: Size, promised: Size, shipped: Size, unanswered: Size }
 
-  total = max(@promised() - settled, 0)
-  on_the_road = max(@shipped * @pack_size - settled, 0)
-  if @approved is none {
-    Coming { unanswered: total - on_the_road, on_the_road }
-  } else {
-    Coming { approved: total - on_the_road, on_the_road }
+// An item has several lines only if one of its names was another item's when the order was sent.
+pub fn Order.share(self, stock: Stock) -> Share {
+  lines = stock.known_as().keys().filter_map(name => @items.get(name))
+  Share {
+    requested: lines.sum(line => line.requested * line.pack_size),
+    promised: lines.sum(line => line.promised()),
+    shipped: lines.sum(line => line.shipped * line.pack_size),
+    unanswered: lines.sum(line => {
+      if line.approved is none { line.promised() - line.shipped * line.pack_size } else { 0 }
+    }),
   }
 }
 
 pub fn Order.coming(self, stock: Stock) -> Coming {
   claim result.total() == owed_by(self, stock)
 
-  line = @items.get(stock.item.name) else return Coming {}
-  line.coming(stock.history.settled.get(@number) else 0)
+  share = @share(stock)
+  settled = stock.history.settled.get(@number) else 0
+  on_the_road = max(share.shipped - settled, 0)
+  unshipped = max(share.promised - settled, 0) - on_the_road
+  unanswered = min(share.unanswered, unshipped)
+  Coming { unanswered, approved: unshipped - unanswered, on_the_road }
 }
 
 pub fn units_coming(orders: [Order], stock: Stock) -> Int {
@@ -110,8 +117,8 @@ pub fn deliveries(orders: [Order], stock: Stock, road: Road) -> List<Delivery> {
 // The orders for which the card has more than was promised, which suggests a mistyped number.
 pub fn overfilled(orders: [Order], stock: Stock) -> List<OrderNumber> {
   stock.history.settled.filter_map((number, settled) => {
-    line = orders.first_where(order => order.number == number)?.items.get(stock.item.name)
-    if settled > (line?.promised() else 0) { number } else { none }
+    share = orders.first_where(order => order.number == number)?.share(stock)
+    if settled > (share?.promised else 0) { number } else { none }
   })
 }
 
@@ -119,26 +126,29 @@ pub fn overfilled(orders: [Order], stock: Stock) -> List<OrderNumber> {
 pub fn Order.is_given_up_early(self, stock: Stock) -> Bool {
   claim result == not owes_all_unshipped(self, stock)
 
-  line = @items.get(stock.item.name) else return false
-  gone = max(line.shipped * line.pack_size, stock.history.arrived.get(@number) else 0)
-  gone < min(line.promised(), stock.history.settled.get(@number) else 0)
+  share = @share(stock)
+  gone = max(share.shipped, stock.history.arrived.get(@number) else 0)
+  gone < min(share.promised, stock.history.settled.get(@number) else 0)
 }
 
 // ## What's owed, in the spec's words
 
-spec fn undelivered(line: Line, settled: Int) -> Int {
-  on_the_road = line.shipped * line.pack_size - settled
+pub spec fn lines_of(order: Order, stock: Stock) -> [Line] {
+  stock.known_as().keys().filter_map(name => order.items.get(name))
+}
+
+spec fn brings(line: Line) -> Int {
   match line.approved {
-    some(packs) => max(max(packs * line.pack_size - settled, on_the_road), 0)
-    none => max(max(line.requested * line.pack_size - settled, on_the_road), 0)
+    some(packs) => max(packs * line.pack_size, line.shipped * line.pack_size)
+    none => max(line.requested * line.pack_size, line.shipped * line.pack_size)
   }
 }
 
 spec fn owed_by(order: Order, stock: Stock) -> Int {
-  claim 0 <= result <= 1_000_000 * 1_000_000
+  claim 0 <= result <= 1 << 56
 
-  line = order.items.get(stock.item.name) else return 0
-  undelivered(line, settled_units(stock.history.card, order.number))
+  settled = settled_units(stock.history.card, order.number)
+  max(lines_of(order, stock).sum(line => brings(line)) - settled, 0)
 }
 
 // The units that are approved, on the road or in an unanswered order.
@@ -175,9 +185,10 @@ pub spec fn owed_delivery(order: Order, stock: Stock, road: Road) -> Delivery {
 
 // Whatever is approved or unanswered, and has neither left the depot nor arrived, counts as owed.
 pub spec fn owes_all_unshipped(order: Order, stock: Stock) -> Bool {
-  line = order.items.get(stock.item.name) else return true
-  gone = max(line.shipped * line.pack_size, arrived_units(stock.history.card, order.number))
-  owed_by(order, stock) >= (line.approved else line.requested) * line.pack_size - gone
+  lines = lines_of(order, stock)
+  shipped = lines.sum(line => line.shipped * line.pack_size)
+  gone = max(shipped, arrived_units(stock.history.card, order.number))
+  owed_by(order, stock) >= lines.sum(line => brings(line)) - gone
 }
 
 pub spec fn asks_for_all(order: Order, needed: Map<Text, Line>) -> Bool {

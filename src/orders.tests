@@ -1,4 +1,4 @@
-import ./samples { closed, date, glove_order, stock_on }
+import ./samples { closed, date, glove_order, stock_on, with_code }
 
 fn gloves(rows: [Str]) -> Stock { stock_on("2027-01-01", "gloves", rows) }
 
@@ -56,6 +56,46 @@ test "only what has left the depot can be given up as missing" {
 
 test "an order for something else brings nothing" {
   expect units_coming([glove_order(1, 9, none, 0)], stock_on("2027-01-01", "tape", [])) == 0
+}
+
+fn order_with(lines: [(Text, Line)]) -> Order {
+  Order { number: 1, date: date("2026-12-01"), items: Map.of_pairs(lines) }
+}
+
+test "a line is an item's under its code or its name, exactly as they're written" {
+  (code, name, units) = each(
+    ("MS7", "MS7", 900),
+    ("MS7", "gloves", 900),
+    ("gloves", "gloves", 900),
+    ("MS7", "ms7", 0),
+    ("0412", "412", 0),
+  )
+  order = order_with([(name, Line { pack_size: 100, requested: 9 })])
+  expect units_coming([order], with_code(gloves([]), code)) == units
+}
+
+test "the lines under an item's code and its name add up, and a delivery is taken off once" {
+  order = order_with([
+    ("gloves", Line { pack_size: 100, requested: 9, approved: 6, shipped: 4 }),
+    ("MS7", Line { pack_size: 10, requested: 5, shipped: 1 }),
+  ])
+  (arrived, coming) = each(
+    (0, Coming { unanswered: 40, approved: 200, on_the_road: 410 }),
+    (300, Coming { unanswered: 40, approved: 200, on_the_road: 110 }),
+    (620, Coming { unanswered: 30 }),
+    (651, Coming {}),
+  )
+  stock = with_code(gloves(["2026-12-20,received,{arrived},never,1"]), "MS7")
+  expect order.coming(stock) == coming
+  expect overfilled([order], stock).is_empty() == (arrived <= 650)
+}
+
+test "a back order can't be given up as missing, under an item's code or its name" {
+  line = Line { pack_size: 100, requested: 9, approved: 9, shipped: 4 }
+  order = order_with([(each("MS7", "gloves"), line)])
+  missing = each(400, 401)
+  stock = with_code(gloves(["2026-12-20,missing,{missing},,1"]), "MS7")
+  expect order.is_given_up_early(stock) == (missing == 401)
 }
 
 test "an order is expected on its due date or after the delivery time, once the road is open" {

@@ -19,6 +19,11 @@ pub fn stock_on(today: Str, name: Str, rows: [Str]) -> Stock {
   Stock { item: Item { name, pack_size: 100 }, history: history_on(today, rows) }
 }
 
+pub fn with_code(take stock: Stock, code: Str) -> Stock {
+  stock.item.depot_code = "{code}"
+  stock
+}
+
 pub fn glove_order(
   number: OrderNumber,
   requested: Packs,

@@ -65,9 +65,9 @@ fn outlook(stocks: [Stock], placed: [Order], road: Road) -> Text {
 
 // Returns none once nothing more is coming. The latest order's refusals stay in view, though.
 fn delivery_row(order: Order, stock: Stock, is_latest: Bool, road: Road) -> List<Text>? {
-  line = try order.items.get(stock.item.name)
+  share = order.share(stock)
   coming = order.coming(stock)
-  turned_down = max(line.requested * line.pack_size - line.promised(), 0)
+  turned_down = max(share.requested - share.promised, 0)
   if coming.total() == 0 and not (is_latest and turned_down > 0) { return none }
 
   due = match due_day(order, stock, road) {
