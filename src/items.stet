@@ -42,6 +42,16 @@ pub fn Stock.known_as(self) -> Set<Text> {
   names
 }
 
+// The clinic's name for each of the depot's.
+pub fn our_names(stocks: [Stock]) -> Map<Text, Name> {
+  var names = Map<Text, Name>()
+  for stock in stocks {
+    for known in stock.known_as() { names[known] = stock.item.name }
+  }
+
+  names
+}
+
 pub type ListMistake =
   | no_items
   | listed_twice(Name)

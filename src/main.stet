@@ -53,7 +53,7 @@ fn queue_order(stocks: [Stock], today: Date, road: Road) {
   book.unsent.push(Unsent { date: today, items })
   ledger.save(book)
   Console.print("Queued an order, which will be brought up to date when it's sent:")
-  Console.print(summary.order_lines(items))
+  Console.print(summary.order_lines(items, stocks))
 }
 
 fn show_plan(stocks: [Stock], today: Date, road: Road, cutoff: Date?) {
@@ -72,7 +72,7 @@ fn show_plan(stocks: [Stock], today: Date, road: Road, cutoff: Date?) {
 
   var placed = ledger.load().placed()
   if cutoff is some(date) { placed.retain(order => order.date <= date) }
-  Console.print(summary.plan_text(plan.make(stocks, placed, today, road)))
+  Console.print(summary.plan_text(plan.make(stocks, placed, today, road), stocks))
 }
 
 fn run(command: Command) {

@@ -1178,6 +1178,52 @@ test "a plan counts the orders under an item's code or name, and prints its name
   })
 }
 
+fn give_codes(gloves: Str, gauze: Str) {
+  write_file("items.csv", "item,pack_size,depot_code\ngloves,100,{gloves}\ngauze,50,{gauze}\n")
+}
+
+test "an order is sent by code, saved as the depot gave it, and shown by name" {
+  in_clinic(() => {
+    give_codes("MS0412", "")
+    printed = sync()
+    expect printed.contains("Placed order 1:\n  gloves  5  x 100\n  gauze   3  x 50\n")
+    expect not printed.contains("MS0412")
+    expect Peers.orders[0].items.keys() == ["MS0412", "gauze"]
+
+    Peers.answer(1, "MS0412", 2, 2)
+    _ = sync()
+    expect saved_ledger().orders == Peers.orders
+    expect run_command("order").stdout.ends_with(":\n  gloves  3  x 100\n")
+  })
+}
+
+fn saved_ledger() -> Ledger {
+  json.decode<Ledger>(read_file("saved/ledger.json") else panic("it was saved"))
+}
+
+test "what was ordered by name isn't requested again by code" {
+  in_clinic(() => {
+    _ = sync()
+    Peers.answer(1, "gloves", 4, 1)
+    give_codes("MS0412", "MS0077")
+    _ = sync()
+    _ = run_command("order")
+    _ = sync()
+    expect Peers.requested("gloves") == [5, 0] and Peers.orders[1].items.keys() == ["MS0412"]
+    expect Peers.requested("MS0412") == [0, 1] and saved_ledger().orders == Peers.orders
+  })
+}
+
+test "an order by name that arrives late, just ahead of its replacement by code, counts once" {
+  in_clinic(() => {
+    cut_off_glove_order()
+    write_file("items.csv", "item,pack_size,depot_code\ngloves,100,MS0412\ntape,10,\n")
+    expect sync().contains("gloves  5  x 100\nThe depot is up to date.")
+    expect run_command("order").stdout == "Nothing needs ordering.\n"
+    expect Peers.requested("gloves") == [5] and Peers.requested("MS0412") == [0]
+  })
+}
+
 // ## Failures and races
 
 fn expect_filed_once() {

@@ -102,7 +102,7 @@ pub fn make(stocks: [Stock], placed: [Order], today: Date, road: Road) -> Plan {
       )
     }
 
-    units = if items.get(stock.item.name) is some(line) {
+    units = if items.get(stock.item.depot_name()) is some(line) {
       line.requested * line.pack_size
     } else {
       0
@@ -128,7 +128,12 @@ spec fn all_coming(
   period: Period,
 ) -> [Delivery] {
   opaque
-  units = if items.get(stock.item.name) is some(line) { line.requested * line.pack_size } else { 0 }
+  units = if items.get(stock.item.depot_name()) is some(line) {
+    line.requested * line.pack_size
+  } else {
+    0
+  }
+
   owed_deliveries(placed, stock, road) + [Delivery { day: period.first, units }]
 }
 

@@ -1,3 +1,4 @@
+import ./samples { with_code }
 import ./slow_road { DrawnOrder, DrawnRoad, orders_for }
 import ./slow_shelf { Drawn, date_after, day_number }
 
@@ -6,8 +7,10 @@ test "a plan has the order's packs, and every day that's short even with them" (
   route: DrawnRoad,
   earlier: List<DrawnOrder>,
 ) {
-  stocks = [drawn.stock("tape")]
-  placed = orders_for("tape", earlier)
+  (code, ordered_as) = each((none, "tape"), (some("MS7"), "tape"), (some("MS7"), "MS7"))
+  stock = drawn.stock("tape")
+  stocks = [if code is some(given) { with_code(stock, given) } else { stock }]
+  placed = orders_for(ordered_as, earlier)
   plan = make(stocks, placed, date_after(0), route.road())
   expect plan.items == request.lines(stocks, placed, route.road())
 

@@ -85,8 +85,8 @@ fn packs_needed(stock: Stock, placed: [Order], road: Road) -> Int {
   shortfall(stock, coming, period).ceil_div(stock.item.pack_size)
 }
 
-// The lines of the one order that brings every item up to date. It doesn't depend on how many
-// months were missed, or on any order that was never sent.
+// The lines of the one order that brings every item up to date, by the depot's names. It doesn't
+// depend on how many months were missed, or on any order that was never sent.
 pub fn lines(stocks: [Stock], placed: [Order], road: Road) -> Map<Text, Line> {
   claim fails == any stock in stocks {
     packs_needed(stock, placed, road) > 1_000_000
@@ -96,7 +96,7 @@ pub fn lines(stocks: [Stock], placed: [Order], road: Road) -> Map<Text, Line> {
   claim if succeeds {
     every name, line in result {
       any stock in stocks {
-        stock.item.name == name
+        stock.item.depot_name() == name
           and not rests_on_doubt(stock)
           and line.pack_size == stock.item.pack_size
           and line.requested == packs_needed(stock, placed, road)
@@ -109,22 +109,21 @@ pub fn lines(stocks: [Stock], placed: [Order], road: Road) -> Map<Text, Line> {
 
   claim if succeeds {
     every stock in stocks {
-      packs_needed(stock, placed, road) == 0 or result.has(stock.item.name)
+      packs_needed(stock, placed, road) == 0 or result.has(stock.item.depot_name())
     }
   }
 
   var wanted = Map<Text, Line>()
   for stock in stocks {
-    name = stock.item.name
     packs = packs_needed(stock, placed, road)
     if packs == 0 { continue }
     if forecast.doubt(stock) is some(message) { fail failure.of(:bad_file, message) }
 
     requested = Packs.of(packs) else fail failure.of(
       :bad_file,
-      "cards/{name}.csv calls for over a million packs, so check it",
+      "cards/{stock.item.name}.csv calls for over a million packs, so check it",
     )
-    wanted[name] = Line { pack_size: stock.item.pack_size, requested }
+    wanted[stock.item.depot_name()] = Line { pack_size: stock.item.pack_size, requested }
   }
 
   wanted
@@ -141,7 +140,7 @@ pub proof fn nothing_is_requested_twice(
 ) {
   require identical(more, placed + [order])
   require not stock.history.settled.has(order.number)
-  require order.items.get(stock.item.name) is some(line)
+  require order.items.get(stock.item.depot_name()) is some(line)
     and line.pack_size == stock.item.pack_size
     and line.requested == packs_needed(stock, placed, road)
     and (line.approved is none or line.approved == line.requested)

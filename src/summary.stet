@@ -2,7 +2,7 @@
 import time { Date }
 import unicode
 import ./forecast
-import ./items { Stock }
+import ./items { Stock, our_names }
 import ./ledger { Ledger }
 import ./orders { Line, Order }
 import ./plan { Plan }
@@ -102,9 +102,13 @@ fn deliveries(stocks: [Stock], placed: [Order], road: Road) -> Text? {
   unicode.format_table(rows, [:left, :left, :right, :right, :right, :right, :left]).trim_end()
 }
 
-pub fn order_lines(items: Map<Text, Line>) -> Text {
-  rows =
-    items.map<List<Text>>((name, line) => ["  {name}", "{line.requested}", "x {line.pack_size}"])
+// A late order may have a line for an item that's no longer listed.
+pub fn order_lines(items: Map<Text, Line>, stocks: [Stock]) -> Text {
+  ours = our_names(stocks)
+  rows = items.map<List<Text>>((name, line) => {
+    ["  {ours.get(name) else name}", "{line.requested}", "x {line.pack_size}"]
+  })
+
   unicode.format_table(rows, [:left, :right, :left]).trim_end()
 }
 
@@ -185,11 +189,11 @@ pub fn status(stocks: [Stock], book: Ledger, today: Date, road: Road) -> Text {
   sections.join("\n\n")
 }
 
-pub fn plan_text(plan: Plan) -> Text {
+pub fn plan_text(plan: Plan, stocks: [Stock]) -> Text {
   var lines: List<Text> = [
     "An order placed on {plan.today} arrives on {date_text(plan.period.first)} "
       + "and has to last through {date_text(plan.period.last)}.",
-    if plan.items.is_empty() { "Nothing needs ordering." } else { order_lines(plan.items) },
+    if plan.items.is_empty() { "Nothing needs ordering." } else { order_lines(plan.items, stocks) },
   ]
   if plan.deadline is some(deadline) {
     lines.push(

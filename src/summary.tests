@@ -1,5 +1,5 @@
 import ./items { Item }
-import ./samples { closed, date, glove_order, history_on, stock_on }
+import ./samples { closed, date, glove_order, history_on, stock_on, with_code }
 
 const today = "2027-01-01"
 
@@ -196,4 +196,11 @@ test "each item's warnings come together, after every other line" {
     "Check cards/gloves.csv: 300 from order 1 of 2026-01-01 still count as coming.",
     "Check cards/gloves.csv: nothing has been written since 2026-11-02.",
   ]
+}
+
+test "an order's lines keep their order, and one that's no item's keeps the depot's name" {
+  line = Line { pack_size: 100, requested: 2 }
+  items = Map<Text, Line>.of_pairs([("MS9", line), ("MS7", line)])
+  expect order_lines(items, [with_code(gloves(0), "MS7")])
+    == "  MS9     2  x 100\n  gloves  2  x 100"
 }

@@ -151,7 +151,9 @@ fn place_order(depot: Depot, stocks: [Stock], today: Date, road: Road, edit book
   // No line of it rests on a doubtful estimate.
   claim before Depot.place_order(_, sent) {
     every name, _ in sent.items {
-      any stock in stocks { stock.item.name == name and not rests_on_doubt(stock) }
+      any stock in stocks {
+        stock.item.depot_name() == name and not rests_on_doubt(stock)
+      }
     }
   }
 
@@ -237,7 +239,9 @@ fn place_order(depot: Depot, stocks: [Stock], today: Date, road: Road, edit book
   }
 
   if rest.is_empty() {
-    Console.print("Placed order {held.number}{replacing}:\n{summary.order_lines(held.items)}")
+    Console.print(
+      "Placed order {held.number}{replacing}:\n{summary.order_lines(held.items, stocks)}"
+    )
   } else {
     book.unsent.push(Unsent { date: today, items: rest })
     Console.print(

@@ -8,7 +8,7 @@ proof fn one_more_order(stock: Stock, placed: [Order], order: Order, road: Road,
   require before_any_date <= arrival <= shelf.after_any_date
   require not stock.history.settled.has(order.number)
 
-  claim if order.items.get(stock.item.name) is some(line) {
+  claim if order.items.get(stock.item.depot_name()) is some(line) {
     asked.units >= (line.approved else line.requested) * line.pack_size
   } by {
     prove card_spec.settled_units(stock.history.card, order.number) == 0
@@ -52,7 +52,7 @@ proof fn enough_once_placed(
   require epoch_day(stock.history.today)
     <= period.first
     <= expected_day(order, road, stock.history.today)
-  require order.items.get(stock.item.name) is some(line)
+  require order.items.get(stock.item.depot_name()) is some(line)
     and (line.approved else line.requested) * line.pack_size == units
   require is_enough(stock, counted, period, units)
 
