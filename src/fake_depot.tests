@@ -12,9 +12,10 @@ pub shared type FakeDepot {
   pub reports: List<Text> = [],
   pub orders: List<Order> = [],
   pub days_behind: Int = 0,
-  pub straggler: Order? = none,   // arrives just before the next order does
-  pub late_report: Text? = none,  // arrives just before the next report does
-  pub wrong_reply: Text? = none,  // answers the next report, which isn't kept
+  pub straggler: Order? = none,            // arrives just before the next order does
+  pub late_report: Text? = none,           // arrives just before the next report does
+  pub wrong_reply: Text? = none,           // answers the next report, which isn't kept
+  pub new_names: Map<Text, Text> = Map(),  // for the items of its last report
 }
 
 pub FakeDepot is Peers {
@@ -52,13 +53,19 @@ fn FakeDepot.put_report(edit self, name: Str, request: PeerRequest) -> Text fail
   if @reports.last() is some(last) {
     earlier = json.parse(last)
     for item in earlier.at("items").entries() {
-      expect request.int_at("items.{item.name}.opening") == item.value.at("closing").int()
+      called = @new_names.get(item.name) else item.name
+      expect request.int_at("items.{called}.opening") == item.value.at("closing").int()
     }
+
+    @new_names.clear()
   }
 
   @reports.push(request.body)
   request.body
 }
+
+// The next report has to carry that item's count on under the new name.
+pub fn FakeDepot.rename(edit self, from: Str, to: Str) { @new_names[from] = to }
 
 pub fn FakeDepot.set_days_behind(edit self, days: Int) { @days_behind = days }
 

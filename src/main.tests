@@ -9,6 +9,7 @@ import server/scenarios {
 import ./fake_depot { FakeDepot, token }
 import ./ledger { Contact, Ledger }
 import ./orders { Line, Order }
+import ./report { Report }
 import ./samples { card_text, date, glove_order, road_text }
 
 with scenarios
@@ -1221,6 +1222,36 @@ test "an order by name that arrives late, just ahead of its replacement by code,
     expect sync().contains("gloves  5  x 100\nThe depot is up to date.")
     expect run_command("order").stdout == "Nothing needs ordering.\n"
     expect Peers.requested("gloves") == [5] and Peers.requested("MS0412") == [0]
+  })
+}
+
+fn reported_names() -> List<List<Text>> {
+  Peers.reports.map(text => json.decode<Report>(text).items.keys())
+}
+
+test "the reports go over to a code, with each item once and its count carried on" {
+  in_clinic(() => {
+    _ = sync()
+    give_codes("MS0412", "")
+    Peers.rename("gloves", "MS0412")
+    move_clock(day * 61)
+    _ = sync()
+    expect reported_names()[2..] == [["gloves", "gauze"], ["MS0412", "gauze"], ["MS0412", "gauze"]]
+    expect Peers.reports[3..].all(text => text.contains(`"MS0412":{"opening":400,"corrected":0,`))
+    expect saved_ledger().last_report == json.decode<Report>(Peers.reports[4])
+  })
+}
+
+test "a report by name that arrives late, just ahead of its replacement by code, is carried on" {
+  in_clinic(() => {
+    give_codes("MS0412", "")
+    Peers.rename("gloves", "MS0412")
+    Peers.delay_report(
+      `{"month":"2026-12","items":{"gloves":{"opening":0,"corrected":0,"received":0,"issued":300,`
+        + `"discarded":0,"adjusted":1310,"closing":1010,"available":1010,"empty_days":0}}}`
+    )
+    _ = sync()
+    expect Peers.reports[1].contains(`"MS0412":{"opening":1010,"corrected":-10,`)
   })
 }
 

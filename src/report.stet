@@ -7,7 +7,7 @@ import ./card_spec {
   received_in, rows_between,
 }
 import ./history { History }
-import ./items { Stock }
+import ./items { Stock, our_names }
 
 pub data Line is Json {
   opening: Size,
@@ -26,13 +26,24 @@ pub data Report is Json { month: YearMonth, items: Map<Text, Line> }
 // An item can't leave the reports while it still has stock, or its count would vanish.
 pub data DroppedItem { name: Text, closing: Int }
 
-// Nothing is gained or lost between two reports. An item that isn't listed has a count of 0.
-pub spec fn follows(earlier: Report, later: Report) -> Bool {
+// An item's closing count, whatever the report called it. It's 0 if the item isn't listed.
+spec fn closed_with(report: Report, stock: Stock) -> Int {
+  stock.known_as().keys().sum(name => report.items.get(name)?.closing else 0)
+}
+
+// Nothing is gained or lost between two reports.
+pub spec fn follows(earlier: Report, later: Report, stocks: [Stock]) -> Bool {
   later.month.year * 12 + later.month.month == earlier.month.year * 12 + earlier.month.month + 1
     and (every name, line in later.items {
-      line.opening == (earlier.items.get(name)?.closing else 0)
+      any stock in stocks {
+        stock.item.depot_name() == name and line.opening == closed_with(earlier, stock)
+      }
     })
-    and (every name, line in earlier.items { line.closing == 0 or later.items.has(name) })
+    and (every name, line in earlier.items {
+      line.closing == 0 or any stock in stocks {
+        stock.known_as().has(name) and later.items.has(stock.item.depot_name())
+      }
+    })
 }
 
 pub spec fn adds_up(line: Line) -> Bool {
@@ -57,10 +68,10 @@ pub spec fn agrees_with(line: Line, card: [Entry], month: YearMonth) -> Bool {
 
 // Every item has a line, and every line agrees with its own item's card.
 pub spec fn is_true_of(report: Report, stocks: [Stock]) -> Bool {
-  (every stock in stocks { report.items.has(stock.item.name) })
+  (every stock in stocks { report.items.has(stock.item.depot_name()) })
     and (every name, line in report.items {
       any stock in stocks {
-        stock.item.name == name and agrees_with(line, stock.history.card, report.month)
+        stock.item.depot_name() == name and agrees_with(line, stock.history.card, report.month)
       }
     })
 }
@@ -78,7 +89,7 @@ pub spec fn is_up_to_date(latest: Report?, first_month: YearMonth, today: Date) 
 
 spec fn drops_stock(previous: Report?, stocks: [Stock]) -> Bool {
   previous is some(report) and any name, line in report.items {
-    line.closing > 0 and not any stock in stocks { stock.item.name == name }
+    line.closing > 0 and not any stock in stocks { stock.known_as().has(name) }
   }
 }
 
@@ -88,6 +99,12 @@ pub fn month_due(previous: Report?, first_month: YearMonth, today: Date) -> Year
 
   month = if previous is some(report) { try report.month.plus_months(1) } else { first_month }
   if month.last_day() < today { month } else { none }
+}
+
+fn Report.closing(self, stock: Stock) -> Size {
+  claim result == closed_with(self, stock)
+
+  stock.known_as().keys().sum(name => @items.get(name)?.closing else 0)
 }
 
 // `opening` is none in the clinic's very first report, which opens with what the card says.
@@ -123,7 +140,7 @@ pub fn next(stocks: [Stock], previous: Report?, first_month: YearMonth, today: D
     report.month.last_day() < today
       and (every _, line in report.items { adds_up(line) })
       and if previous is some(earlier) {
-        follows(earlier, report)
+        follows(earlier, report, stocks)
       } else {
         report.month == first_month and every _, line in report.items { line.corrected == 0 }
       }
@@ -141,14 +158,14 @@ pub fn next(stocks: [Stock], previous: Report?, first_month: YearMonth, today: D
   month = try month_due(previous, first_month, today)
   var lines = Map<Text, Line>()
   for stock in stocks {
-    name = stock.item.name
-    opening = previous.map(report => report.items.get(name)?.closing else 0)
-    lines[name] = line_for(stock.history, month, opening)
+    opening = previous.map(report => report.closing(stock))
+    lines[stock.item.depot_name()] = line_for(stock.history, month, opening)
   }
 
   if previous is some(report) {
+    listed = our_names(stocks)
     for name, line in report.items {
-      if line.closing > 0 and not lines.has(name) {
+      if line.closing > 0 and not listed.has(name) {
         fail DroppedItem { name, closing: line.closing }
       }
     }

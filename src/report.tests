@@ -1,4 +1,4 @@
-import ./samples { date, stock_on }
+import ./samples { date, stock_on, with_code }
 
 const today = "2027-01-01"
 
@@ -83,4 +83,19 @@ test "an item can only leave the reports once it has closed at 0" {
   tape = stock_on(today, "tape", [])
   expect after(november(), [tape]) fails DroppedItem { name: "gloves", closing: 185 }
   expect after(after(none, [tape]), [stock_on(today, "gloves", rows)])?.items.size == 1
+}
+
+test "an item's first report by code opens with what it closed with by name" {
+  code = each("MS0412", "gloves")
+  stock = stock_on(today, "gloves", rows + ["2026-11-25,issued,30,,"])
+  by_name = after(november(), [stock]) else panic("it's due")
+  by_code = after(november(), [with_code(stock, code)]) else panic("it's due")
+  expect by_code.items.keys() == [code] and by_code.items.values() == by_name.items.values()
+}
+
+test "the counts under an item's code and its name add up, so that neither is lost" {
+  tape = stock_on(today, "tape", ["2026-11-05,counted,8,never,"])
+  gloves = stock_on(today, "gloves", rows)
+  line = after(after(none, [gloves, tape]), [with_code(gloves, "tape")])?.items.get("tape")
+  expect line is some(Line { opening: 193, corrected: -8, .. })
 }

@@ -42,9 +42,9 @@ fn file_reports(
   // Each report that's sent carries on from the one that the depot last said it holds.
   claim before Depot.file_report(_, sent) {
     if Depot.file_report called {
-      last Depot.file_report returned held and follows(held, sent)
+      last Depot.file_report returned held and follows(held, sent, stocks)
     } else {
-      if old latest is some(held) { follows(held, sent) } else { sent.month == first_month }
+      if old latest is some(held) { follows(held, sent, stocks) } else { sent.month == first_month }
     }
   }
 
