@@ -31,12 +31,12 @@ pub fn Item.depot_name(self) -> Str {
   if @depot_code is some(code) { code } else { @name }
 }
 
-// An item, with what its card says.
-pub data Stock { item: Item, history: History }
+// An item, with what its card says, and the codes that it had at earlier syncs.
+pub data Stock { item: Item, history: History, former_codes: List<Text> = [] }
 
 // All that the depot's orders and reports may call it, since some are older than its code.
 pub fn Stock.known_as(self) -> Set<Text> {
-  var names = Set<Text>()
+  var names = Set.of(@former_codes)
   names.add(@item.name)
   names.add(@item.depot_name())
   names

@@ -5,6 +5,7 @@ import system
 import time { Date }
 import zone
 import ./clinic
+import ./codes
 import ./depot { Depot }
 import ./failure
 import ./items { Stock }
@@ -44,7 +45,6 @@ fn queue_order(stocks: [Stock], today: Date, road: Road) {
 
   claim before request.lines(counted, _, route) { identical(counted, stocks) and route == road }
 
-  _lock = ledger.lock()
   var book = ledger.load()
   items = request.lines(stocks, book.placed(), road)
   if items.is_empty() { return Console.print("Nothing needs ordering.") }
@@ -83,14 +83,20 @@ fn run(command: Command) {
     fail failure.of(:bad_setting, "{today} is after today, {now}")
   }
 
-  stocks = clinic.read_stock(today, cutoff)
+  listed = clinic.read_stock(today, cutoff)
   road = clinic.read_road()
   match command {
-    :status => Console.print(summary.status(stocks, ledger.load(), today, road))
-    :plan(_) => show_plan(stocks, today, road, cutoff)
-    :order => queue_order(stocks, today, road)
+    :status => Console.print(summary.status(codes.recall(listed), ledger.load(), today, road))
+    :plan(_) => show_plan(codes.recall(listed), today, road, cutoff)
+    :order => {
+      _lock = ledger.lock()
+      queue_order(codes.recall(listed), today, road)
+    }
     :sync => {
-      book = sync.run(stocks, today, road)
+      depot = depot.from_settings()
+      _lock = ledger.lock()
+      stocks = codes.recall(listed)
+      book = sync.run(depot, stocks, today, road)
       if book.unsent.is_empty() { Console.print("The depot is up to date.") }
       Console.print("\n{summary.status(stocks, book, today, road)}")
     }

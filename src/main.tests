@@ -1255,6 +1255,69 @@ test "a report by name that arrives late, just ahead of its replacement by code,
   })
 }
 
+test "a code that's changed or taken out keeps its orders and count, even without the ledger" {
+  in_clinic(() => {
+    give_codes("MS0421", "")
+    _ = sync()
+    before = (run_command("status"), run_command("plan"))
+    (code, called) = each(("MS0412", "MS0412"), ("", "gloves"))
+    give_codes(code, "")
+    expect (run_command("status"), run_command("plan")) == before
+    expect run_command("order").stdout == "Nothing needs ordering.\n"
+
+    remove_file("saved/ledger.json")
+    Peers.rename("MS0421", called)
+    move_clock(day * 31)
+    expect sync().contains("Nothing needs ordering.") and Peers.orders.size == 1
+    expect reported_names()[3] == [called, "gauze"]
+  })
+}
+
+test "a code that was on the wrong row takes its orders to the right one" {
+  in_clinic(() => {
+    write_file("cards/gauze.csv", card_text([]))
+    give_codes("MS0077", "")
+    _ = sync()
+    give_codes("MS0412", "MS0077")
+    expect run_command("order").stdout.ends_with(":\n  gloves  5  x 100\n")
+    expect run_command("status").stdout.contains("1      gauze         500")
+  })
+}
+
+test "an item with a code can't be dropped while it has stock, and is named by both" {
+  in_clinic(() => {
+    give_codes("", "MS0077")
+    _ = sync()
+    write_file("items.csv", "item,pack_size\ngloves,100\n")
+    remove_file("cards/gauze.csv")
+    move_clock(day * 31)
+    expect_failure(
+      "sync",
+      1,
+      "items.csv has to list gauze (MS0077), since its last report closed with 25",
+    )
+  })
+}
+
+test "a column of blanks changes no answer, and saves no codes" {
+  in_clinic(() => {
+    _ = sync()
+    before = (sync(), run_command("plan"), read_file("saved/ledger.json"))
+    give_codes("", "")
+    expect (sync(), run_command("plan"), read_file("saved/ledger.json")) == before
+    expect read_file("saved/codes.json") is none
+  })
+}
+
+test "codes that are damaged or can't be read aren't taken for none" {
+  in_clinic(() => {
+    write_file(each("saved/codes.json", "saved/codes.json/stray"), `{"holders": `)
+    run = run_command(each("status", "plan", "order", "sync"))
+    expect run.exit_code == 1 and run.stderr.starts_with("requisition: saved/codes.json")
+    expect Peers.reports.is_empty()
+  })
+}
+
 // ## Failures and races
 
 fn expect_filed_once() {
@@ -1421,6 +1484,37 @@ test "an order that's queued during a slow sync waits for it, and allows for wha
     expect runs[1].exit_code == 0 and runs[1].stdout == "Nothing needs ordering.\n"
     expect runs[1].stderr.starts_with("waiting for the lock on saved/")
     expect_filed_once()
+  })
+}
+
+test "a command that waits for a sync knows the code that it sent, though that has since changed" {
+  in_clinic(() => {
+    give_codes("MS0421", "")
+    set_peer("depot", :slow(20s))
+    runs = tasks.map_index(2, person => {
+      if person == 0 { return run_command("sync") }
+      wait(5s)
+      give_codes("MS0412", "")
+      run_command("order")
+    })
+
+    expect runs[0].exit_code == 0 and Peers.requested("MS0421") == [5]
+    expect runs[1].exit_code == 0 and runs[1].stdout == "Nothing needs ordering.\n"
+  })
+}
+
+test "whatever fails, an order is placed once though its code changes between tries" {
+  set_time_limit(120s)
+  in_clinic(() => {
+    give_codes("MS0421", "")
+    _ = simulate(() => run_command("sync"))
+    give_codes("MS0412", "")
+    Peers.rename("MS0421", "MS0412")
+    _ = sync()
+    _ = run_command("order")
+    _ = sync()
+    expect Peers.reports.size == 3 and Peers.requested("gauze") == [3]
+    expect Peers.requested("MS0421").sum() + Peers.requested("MS0412").sum() == 5
   })
 }
 

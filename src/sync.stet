@@ -2,6 +2,7 @@
 // short anywhere can simply be run again.
 import time { Date, YearMonth }
 import ./card { OrderNumber }
+import ./codes
 import ./depot { Account, Depot, kept_nothing }
 import ./failure
 import ./forecast { rests_on_doubt }
@@ -65,7 +66,8 @@ fn file_reports(
     }
 
     due = report.next(stocks, latest, first_month, today) catch DroppedItem { name, closing } {
-      message = "items.csv has to list {name}, since its last report closed with {closing}"
+      item = codes.describe(name)
+      message = "items.csv has to list {item}, since its last report closed with {closing}"
       fail failure.of(:bad_file, message)
     }
 
@@ -253,8 +255,8 @@ fn place_order(depot: Depot, stocks: [Stock], today: Date, road: Road, edit book
   book.orders.push(held)
 }
 
-// Returns the ledger as it was left.
-pub fn run(stocks: [Stock], today: Date, road: Road) -> Ledger {
+// Returns the ledger as it was left. The caller holds its lock.
+pub fn run(depot: Depot, stocks: [Stock], today: Date, road: Road) -> Ledger {
   // Both steps start from what the depot has just said, and never from an older copy of it.
   claim file_reports.calls.size <= 1 and place_order.calls.size <= 1
   claim before file_reports(_, reported, first_month, until, latest) {
@@ -264,6 +266,11 @@ pub fn run(stocks: [Stock], today: Date, road: Road) -> Ledger {
       and until == min(today, given.today)
       and -1 <= time.days_between(today, given.today) <= 1
       and identical(reported, stocks)
+  }
+
+  // No code is sent before it has been remembered.
+  claim before file_reports(_, _, _, _, _) {
+    last codes.remember(remembered) returned _ and identical(remembered, stocks)
   }
 
   // Every report goes in before the order does.
@@ -303,14 +310,13 @@ pub fn run(stocks: [Stock], today: Date, road: Road) -> Ledger {
     last ledger.save(saved) returned _ and identical(saved, result)
   }
 
-  depot = depot.from_settings()
-  _lock = ledger.lock()
   var book = ledger.load()
   account = depot.account()
   check_clock(today, account)
   book.learn(account, today)
 
   {
+    codes.remember(stocks)
     file_reports(
       depot,
       stocks,
