@@ -15,7 +15,7 @@ pub shared type FakeDepot {
   pub straggler: Order? = none,            // arrives just before the next order does
   pub late_report: Text? = none,           // arrives just before the next report does
   pub wrong_reply: Text? = none,           // answers the next report, which isn't kept
-  pub new_names: Map<Text, Text> = Map(),  // for the items of its last report
+  pub catalogue: Map<Text, Text> = Map(),  // the item that each code means
 }
 
 pub FakeDepot is Peers {
@@ -52,20 +52,24 @@ fn FakeDepot.put_report(edit self, name: Str, request: PeerRequest) -> Text fail
   expect month.last_day() < time.date(request.at - 24h * @days_behind)
   if @reports.last() is some(last) {
     earlier = json.parse(last)
+    sent = json.parse(request.body)
+    names = sent.at("items").entries().map(item => "{item.name}")
     for item in earlier.at("items").entries() {
-      called = @new_names.get(item.name) else item.name
-      expect request.int_at("items.{called}.opening") == item.value.at("closing").int()
+      called = names.filter(other => @meaning(other) == @meaning(item.name))
+      expect called.size == 1
+      expect request.int_at("items.{called[0]}.opening") == item.value.at("closing").int()
     }
-
-    @new_names.clear()
   }
 
   @reports.push(request.body)
   request.body
 }
 
-// The next report has to carry that item's count on under the new name.
-pub fn FakeDepot.rename(edit self, from: Str, to: Str) { @new_names[from] = to }
+fn FakeDepot.meaning(self, name: Str) -> Text { @catalogue.get(name) else name }
+
+pub fn FakeDepot.add_codes(edit self, item: Str, codes: [Str]) {
+  for code in codes { @catalogue[code] = item }
+}
 
 pub fn FakeDepot.set_days_behind(edit self, days: Int) { @days_behind = days }
 

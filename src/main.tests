@@ -1233,7 +1233,7 @@ test "the reports go over to a code, with each item once and its count carried o
   in_clinic(() => {
     _ = sync()
     give_codes("MS0412", "")
-    Peers.rename("gloves", "MS0412")
+    Peers.add_codes("gloves", ["MS0412"])
     move_clock(day * 61)
     _ = sync()
     expect reported_names()[2..] == [["gloves", "gauze"], ["MS0412", "gauze"], ["MS0412", "gauze"]]
@@ -1245,7 +1245,7 @@ test "the reports go over to a code, with each item once and its count carried o
 test "a report by name that arrives late, just ahead of its replacement by code, is carried on" {
   in_clinic(() => {
     give_codes("MS0412", "")
-    Peers.rename("gloves", "MS0412")
+    Peers.add_codes("gloves", ["MS0412"])
     Peers.delay_report(
       `{"month":"2026-12","items":{"gloves":{"opening":0,"corrected":0,"received":0,"issued":300,`
         + `"discarded":0,"adjusted":1310,"closing":1010,"available":1010,"empty_days":0}}}`
@@ -1266,7 +1266,7 @@ test "a code that's changed or taken out keeps its orders and count, even withou
     expect run_command("order").stdout == "Nothing needs ordering.\n"
 
     remove_file("saved/ledger.json")
-    Peers.rename("MS0421", called)
+    Peers.add_codes("gloves", ["MS0421", "MS0412"])
     move_clock(day * 31)
     expect sync().contains("Nothing needs ordering.") and Peers.orders.size == 1
     expect reported_names()[3] == [called, "gauze"]
@@ -1509,7 +1509,7 @@ test "whatever fails, an order is placed once though its code changes between tr
     give_codes("MS0421", "")
     _ = simulate(() => run_command("sync"))
     give_codes("MS0412", "")
-    Peers.rename("MS0421", "MS0412")
+    Peers.add_codes("gloves", ["MS0421", "MS0412"])
     _ = sync()
     _ = run_command("order")
     _ = sync()
@@ -1530,6 +1530,7 @@ type Happening =
   | sync_badly
   | approve_half
   | deliver
+  | change_code
 
 type Story = List<Happening> where it.size <= 12
 
@@ -1541,6 +1542,8 @@ test "whatever happens, the gloves held and coming end at the minimum, and never
   in_clinic(() => {
     write_file("items.csv", "item,pack_size,minimum\ngloves,100,3000\n")
     remove_file("cards/gauze.csv")
+    Peers.add_codes("gloves", ["MS0421", "MS0412"])
+    var in_turn: List<Text> = ["MS0421", "MS0412", ""]
     var rows = glove_rows.map(row => "{row}"), on_shelf = 400, answered = 0, delivered = 0
     for happening in story + [Happening.queue] {
       today = time.date(Clock.now())
@@ -1557,15 +1560,21 @@ test "whatever happens, the gloves held and coming end at the minimum, and never
           set_peer("depot", :ok)
         }
         :approve_half => if answered < Peers.orders.size {
-          packs = Peers.requested("gloves")[answered] / 2
+          packs = glove_packs()[answered] / 2
+          name = Peers.orders[answered].items.keys()[0]
           answered += 1
-          Peers.answer(answered, "gloves", packs, packs)
+          Peers.answer(answered, name, packs, packs)
         }
         :deliver => if delivered < answered {
-          units = Peers.requested("gloves")[delivered] / 2 * 100
+          units = glove_packs()[delivered] / 2 * 100
           delivered += 1
           rows.push("{today},received,{units},never,{delivered}")
           on_shelf += units
+        }
+        :change_code => {
+          code = in_turn.remove(0)
+          write_file("items.csv", "item,pack_size,minimum,depot_code\ngloves,100,3000,{code}\n")
+          in_turn.push(code)
         }
       }
 
@@ -1579,11 +1588,18 @@ test "whatever happens, the gloves held and coming end at the minimum, and never
     _ = run_command("order")
     _ = sync()
     expect 3000 <= on_shelf + gloves_owed(answered, delivered) < 3100
+    expect reported_names().all(names => names.size == 1)
+    expect Peers.orders.all(order => order.items.size == 1)
     expect Peers.reports.size == date("2026-12-01").months_until(time.date(Clock.now()))
   })
 }
 
+// The packs in each order, whatever it calls them.
+fn glove_packs() -> List<Int> {
+  Peers.orders.map(order => order.items.values().sum(line => line.requested))
+}
+
 fn gloves_owed(answered: Int, delivered: Int) -> Int {
-  packs = Peers.requested("gloves")
+  packs = glove_packs()
   100 * (packs[delivered..answered].sum(count => count / 2) + packs[answered..].sum())
 }

@@ -32,11 +32,11 @@ for day in range(DAYS + 1):
         rows.append(f"{date},donated,{10 * min(100, DAYS + 1 - day)},{date.year + 2}-01,")
     rows.append(f"{date},issued,10,,")
 
-codes = [f"item-{number}" for number in range(ITEMS)]
-pathlib.Path("items.csv").write_text("item,pack_size\n" + "".join(f"{code},80\n" for code in codes))
+names = [f"item-{number}" for number in range(ITEMS)]
+pathlib.Path("items.csv").write_text("item,pack_size\n" + "".join(f"{name},80\n" for name in names))
 os.mkdir("cards")
-for code in codes:
-    pathlib.Path(f"cards/{code}.csv").write_text("\r\n".join(rows))
+for name in names:
+    pathlib.Path(f"cards/{name}.csv").write_text("\r\n".join(rows))
 
 # Nothing is listening yet.
 assert "Queued an order" in run("order")
@@ -49,9 +49,9 @@ reports = list(server.held["reports"].values())
 months = [report["month"] for report in reports]
 assert months == sorted(months) and len(months) >= (today.year - start.year) * 12 + today.month - start.month
 for earlier, later in zip(reports, reports[1:]):
-    for code in codes:
-        assert later["items"][code]["opening"] == earlier["items"][code]["closing"]
-        assert later["items"][code]["corrected"] == 0
+    for name in names:
+        assert later["items"][name]["opening"] == earlier["items"][name]["closing"]
+        assert later["items"][name]["corrected"] == 0
 
 # Three months is 900 units, or 12 packs. The depot approves 8, and only the other 4 are asked for again.
 run("sync")
@@ -59,3 +59,21 @@ run("order")
 run("sync")
 requested = [{line["requested"] for line in order["items"].values()} for order in server.held["orders"].values()]
 assert requested == [{12}, {4}], requested
+
+# Every item gets a code, and later another. Each time, only what was last turned down is asked for:
+# 1 pack of the 4, and then nothing.
+def give_codes(prefix):
+    codes = [f"{prefix}{number:04}" for number in range(ITEMS)]
+    lines = "".join(f"{name},80,{code}\n" for name, code in zip(names, codes))
+    pathlib.Path("items.csv").write_text("item,pack_size,depot_code\n" + lines)
+    return codes
+
+
+codes = give_codes("MS")
+printed = run("sync") + run("order") + run("sync")
+assert "Placed order 3" in printed and "MS" not in printed
+assert [(code, line["requested"]) for code, line in server.held["orders"]["3"]["items"].items()] == [(code, 1) for code in codes]
+
+give_codes("ZM")
+run("sync")
+assert run("order") == "Nothing needs ordering.\n"
