@@ -6,10 +6,12 @@ import time { Date }
 import ./card
 import ./failure
 import ./history { History }
-import ./items { Item, ListMistake, Name, Stock }
+import ./items { Item, ListMistake, Name, Stock, are_as_listed, are_distinct }
 import ./road { Road }
 
 fn read_items() -> List<Item> {
+  claim if succeeds { are_distinct(result) }
+
   items.parse(io.read_text("items.csv")) catch e {
     fail failure.of(:bad_file, match e {
       io.Error(reason) => "{reason.unquoted()}"
@@ -56,9 +58,21 @@ fn check_all_listed(listed: [Item]) {
 
 // Leaves out the rows that are dated after the cutoff, if there is one.
 pub fn read_stock(today: Date, cutoff: Date?) -> List<Stock> {
+  claim if succeeds { are_as_listed(result) }
+
   listed = read_items()
   check_all_listed(listed)
-  listed.map(item => Stock { item, history: read_card(item.name, today, cutoff) })
+  var stocks = List<Stock>()
+  for at, item in listed {
+    invariant stocks.size == at
+    invariant every i in 0..at {
+      stocks[i].item == listed[i] and stocks[i].former_codes.size == 0
+    }
+
+    stocks.push(Stock { item, history: read_card(item.name, today, cutoff) })
+  }
+
+  stocks
 }
 
 pub fn read_road() -> Road {

@@ -3,7 +3,7 @@
 import io
 import json { Json }
 import ./failure
-import ./items { Stock, our_names }
+import ./items { Stock, are_as_listed, has_no_repeats, our_names, share_no_name }
 
 // For each code, the item that last had it at a sync.
 data Codes { holders: Map<Text, Text> = Map() }
@@ -31,9 +31,24 @@ fn Codes.record(edit self, stocks: [Stock]) {
 
 // A code that's now in items.csv, as a code or a name, means what it says there.
 fn Codes.hand_out(self, take stocks: List<Stock>) -> List<Stock> {
+  spec listed = old stocks
+  proved require are_as_listed(stocks)
+  claim share_no_name(result)
+  claim result.size == listed.size
+  claim every at, stock in result { is_given_its_codes(stock, listed[at], self, listed) }
+
   in_use = our_names(stocks)
   retired = @holders.keys().filter(code => not in_use.has(code))
-  for edit stock in stocks {
+  prove has_no_repeats(retired)
+  prove every code: Text {
+    retired.has(code) == (@holders.has(code) and not is_listed(code, listed))
+  }
+
+  for at, edit stock in stocks {
+    invariant every i in 0..at { is_given_its_codes(stocks[i], listed[i], self, listed) }
+    invariant stocks.size == listed.size
+      and every i in at..stocks.size { identical(stocks[i], listed[i]) }
+
     stock.former_codes = retired.filter(code => @holders.get(code) == stock.item.name)
   }
 
@@ -42,7 +57,12 @@ fn Codes.hand_out(self, take stocks: List<Stock>) -> List<Stock> {
 
 // Gives each item its former codes. A command that takes the ledger's lock has to do that first,
 // since the sync that it waited for may have sent a code that's new to it.
-pub fn recall(take stocks: List<Stock>) -> List<Stock> { load().hand_out(stocks) }
+pub fn recall(take stocks: List<Stock>) -> List<Stock> {
+  proved require are_as_listed(stocks)
+  claim if succeeds { share_no_name(result) }
+
+  load().hand_out(stocks)
+}
 
 // Writes nothing for a clinic that has never given a code.
 pub fn remember(stocks: [Stock]) {
@@ -59,4 +79,21 @@ pub fn remember(stocks: [Stock]) {
 // Names an item that has left items.csv, given what the depot calls it.
 pub fn describe(depot_name: Str) -> Text {
   if load().holders.get(depot_name) is some(name) { "{name} ({depot_name})" } else { depot_name }
+}
+
+// ## Former codes, in the words of the claims
+
+spec fn is_listed(name: Text, stocks: [Stock]) -> Bool {
+  any stock in stocks { stock.item.name == name or stock.item.depot_code == name }
+}
+
+// It has every code that it was the last to hold and that's no longer listed. Nothing else changes.
+spec fn is_given_its_codes(stock: Stock, before: Stock, codes: Codes, listed: [Stock]) -> Bool {
+  stock.item == before.item
+    and identical(stock.history, before.history)
+    and has_no_repeats(stock.former_codes)
+    and every code: Text {
+      stock.former_codes.has(code)
+        == (codes.holders.get(code) == stock.item.name and not is_listed(code, listed))
+    }
 }

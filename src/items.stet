@@ -28,22 +28,32 @@ Item is csv.Csv { name as "item" }
 
 // What it's called in the reports and orders that are sent.
 pub fn Item.depot_name(self) -> Str {
+  claim if @depot_code is some(code) { result == code } else { result == @name }
+
   if @depot_code is some(code) { code } else { @name }
 }
 
-// An item, with what its card says, and the codes that it had at earlier syncs.
-pub data Stock { item: Item, history: History, former_codes: List<Text> = [] }
+// The codes that an item had at earlier syncs. The limit only keeps an order's sums within a Size.
+pub type FormerCodes = List<Text> where it.size <= 70_000
+
+// An item, with what its card says.
+pub data Stock { item: Item, history: History, former_codes: FormerCodes = [] }
 
 // All that the depot's orders and reports may call it, since some are older than its code.
-pub fn Stock.known_as(self) -> Set<Text> {
-  var names = Set.of(@former_codes)
-  names.add(@item.name)
-  names.add(@item.depot_name())
-  names
+pub fn Stock.known_as(self) -> List<Text> {
+  claim result == names_of(self)
+
+  var names: List<Text> = [@item.name]
+  if @item.depot_code is some(code) and code != @item.name { names.push(code) }
+  names + @former_codes
 }
 
 // The clinic's name for each of the depot's.
 pub fn our_names(stocks: [Stock]) -> Map<Text, Name> {
+  claim every name: Text {
+    result.has(name) == any stock in stocks { names_of(stock).has(name) }
+  }
+
   var names = Map<Text, Name>()
   for stock in stocks {
     for known in stock.known_as() { names[known] = stock.item.name }
@@ -62,13 +72,37 @@ pub type ListMistake =
 // No name or code could mean two items. That goes for the name of an item that has a code too,
 // since the depot's older orders and reports still use it.
 fn check_distinct(items: [Item]) {
+  claim succeeds == are_distinct(items)
+
   var names = Set<Text>(), codes = Set<Text>()
-  for item in items {
+  for at, item in items {
+    invariant every name: Text {
+      names.has(name) == any i in 0..at { items[i].name == name }
+    }
+
+    invariant every i in 0..at {
+      every j in 0..i { items[i].name != items[j].name }
+    }
+
     if names.has(item.name) { fail ListMistake.listed_twice(item.name) }
     names.add(item.name)
   }
 
-  for item in items {
+  for at, item in items {
+    invariant every code: Text {
+      codes.has(code) == any i in 0..at { items[i].depot_code == code }
+    }
+
+    invariant every i in 0..at {
+      every j in 0..items.size {
+        i == j
+          or (items[i].depot_code != items[j].name
+            and (j >= at
+              or items[i].depot_code is none
+              or items[i].depot_code != items[j].depot_code))
+      }
+    }
+
     code = item.depot_code else continue
     if codes.has(code) { fail ListMistake.code_given_twice(code) }
     if code != item.name and names.has(code) { fail ListMistake.code_is_a_name(code) }
@@ -77,6 +111,8 @@ fn check_distinct(items: [Item]) {
 }
 
 pub fn parse(text: Str) -> List<Item> {
+  claim if succeeds { are_distinct(result) }
+
   var reader = csv.named_reader(text, ','), items = List<Item>()
 
   // The heading Minimum would otherwise be passed over as some other column.
@@ -98,4 +134,74 @@ pub fn parse(text: Str) -> List<Item> {
 
   check_distinct(items)
   items
+}
+
+// ## Names, in the words of the claims
+
+pub spec fn names_of(stock: Stock) -> [Text] {
+  opaque
+
+  claim result.size <= stock.former_codes.size + 2
+  claim if has_no_repeats(stock.former_codes) and every code in stock.former_codes {
+    stock.item.name != code and stock.item.depot_code != code
+  } {
+    has_no_repeats(result)
+  }
+
+  claim every name: Text {
+    result.has(name)
+      == (stock.item.name == name or stock.item.depot_code == name or stock.former_codes.has(name))
+  }
+
+  name: Text = stock.item.name
+  code = stock.item.depot_code else name
+  (if code == name { [name] } else { [name, code] }) + stock.former_codes
+}
+
+pub spec fn are_distinct(items: [Item]) -> Bool {
+  every i, one in items {
+    every j, other in items {
+      i == j
+        or (one.name != other.name
+          and one.depot_code != other.name
+          and (one.depot_code is none or one.depot_code != other.depot_code))
+    }
+  }
+}
+
+// They're as items.csv gives them, with no former codes yet.
+pub spec fn are_as_listed(stocks: [Stock]) -> Bool {
+  are_distinct(stocks.map(stock => stock.item))
+    and every stock in stocks { stock.former_codes.size == 0 }
+}
+
+// No line of an order or a report can count for two items, or twice for one.
+pub spec fn share_no_name(stocks: [Stock]) -> Bool {
+  (every stock in stocks { has_no_repeats(names_of(stock)) }) and every i, one in stocks {
+    every j, other in stocks {
+      i == j or every name in names_of(one) { not names_of(other).has(name) }
+    }
+  }
+}
+
+pub spec fn has_no_repeats(names: [Text]) -> Bool {
+  every i in 0..names.size {
+    every j in 0..i { names[j] != names[i] }
+  }
+}
+
+// Each of these is what an item is sent as. None means two items, and no two mean the same one.
+pub spec fn has_each_item_once(sent: [Text], stocks: [Stock]) -> Bool {
+  (every name in sent {
+    any stock in stocks { stock.item.depot_name() == name }
+  })
+    and every i, one in stocks {
+      every j, other in stocks {
+        every a in sent {
+          every b in sent {
+            if names_of(one).has(a) and names_of(other).has(b) { (i == j) == (a == b) }
+          }
+        }
+      }
+    }
 }

@@ -3,7 +3,7 @@ import json { Json }
 import time { Date, epoch_day }
 import ./card { OrderNumber }
 import ./card_spec { arrived_units, settled_units }
-import ./items { PackSize, Stock }
+import ./items { PackSize, Stock, names_of }
 import ./road { Road, first_open }
 import ./shelf { after_any_date }
 
@@ -52,7 +52,12 @@ pub data Share { requested: Size, promised: Size, shipped: Size, unanswered: Siz
 
 // An item has several lines only if one of its names was another item's when the order was sent.
 pub fn Order.share(self, stock: Stock) -> Share {
-  lines = stock.known_as().keys().filter_map(name => @items.get(name))
+  spec held = lines_of(self, stock)
+  claim result.promised == held.sum(line => brings(line))
+  claim result.shipped == held.sum(line => line.shipped * line.pack_size)
+  claim result.shipped <= result.promised
+
+  lines = stock.known_as().filter_map(name => @items.get(name))
   Share {
     requested: lines.sum(line => line.requested * line.pack_size),
     promised: lines.sum(line => line.promised()),
@@ -133,11 +138,15 @@ pub fn Order.is_given_up_early(self, stock: Stock) -> Bool {
 
 // ## What's owed, in the spec's words
 
-pub spec fn lines_of(order: Order, stock: Stock) -> [Line] {
-  stock.known_as().keys().filter_map(name => order.items.get(name))
+spec fn lines_of(order: Order, stock: Stock) -> [Line] {
+  claim result.size <= stock.former_codes.size + 2
+
+  names_of(stock).filter_map(name => order.items.get(name))
 }
 
 spec fn brings(line: Line) -> Int {
+  claim 0 <= result <= 1_000_000 * 1_000_000
+
   match line.approved {
     some(packs) => max(packs * line.pack_size, line.shipped * line.pack_size)
     none => max(line.requested * line.pack_size, line.shipped * line.pack_size)
@@ -146,6 +155,9 @@ spec fn brings(line: Line) -> Int {
 
 spec fn owed_by(order: Order, stock: Stock) -> Int {
   claim 0 <= result <= 1 << 56
+  claim if order.items.get(stock.item.depot_name()) is some(line) {
+    result >= brings(line) - settled_units(stock.history.card, order.number)
+  }
 
   settled = settled_units(stock.history.card, order.number)
   max(lines_of(order, stock).sum(line => brings(line)) - settled, 0)

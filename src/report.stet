@@ -7,7 +7,7 @@ import ./card_spec {
   received_in, rows_between,
 }
 import ./history { History }
-import ./items { Stock, our_names }
+import ./items { Stock, names_of, our_names }
 
 pub data Line is Json {
   opening: Size,
@@ -28,20 +28,23 @@ pub data DroppedItem { name: Text, closing: Int }
 
 // An item's closing count, whatever the report called it. It's 0 if the item isn't listed.
 spec fn closed_with(report: Report, stock: Stock) -> Int {
-  stock.known_as().keys().sum(name => report.items.get(name)?.closing else 0)
+  opaque
+  names_of(stock).sum(name => report.items.get(name)?.closing else 0)
+}
+
+spec fn carries_on(name: Text, line: Line, earlier: Report, stocks: [Stock]) -> Bool {
+  any stock in stocks {
+    stock.item.depot_name() == name and line.opening == closed_with(earlier, stock)
+  }
 }
 
 // Nothing is gained or lost between two reports.
 pub spec fn follows(earlier: Report, later: Report, stocks: [Stock]) -> Bool {
   later.month.year * 12 + later.month.month == earlier.month.year * 12 + earlier.month.month + 1
-    and (every name, line in later.items {
-      any stock in stocks {
-        stock.item.depot_name() == name and line.opening == closed_with(earlier, stock)
-      }
-    })
+    and (every name, line in later.items { carries_on(name, line, earlier, stocks) })
     and (every name, line in earlier.items {
       line.closing == 0 or any stock in stocks {
-        stock.known_as().has(name) and later.items.has(stock.item.depot_name())
+        names_of(stock).has(name) and later.items.has(stock.item.depot_name())
       }
     })
 }
@@ -89,7 +92,7 @@ pub spec fn is_up_to_date(latest: Report?, first_month: YearMonth, today: Date) 
 
 spec fn drops_stock(previous: Report?, stocks: [Stock]) -> Bool {
   previous is some(report) and any name, line in report.items {
-    line.closing > 0 and not any stock in stocks { stock.known_as().has(name) }
+    line.closing > 0 and not any stock in stocks { names_of(stock).has(name) }
   }
 }
 
@@ -104,7 +107,7 @@ pub fn month_due(previous: Report?, first_month: YearMonth, today: Date) -> Year
 fn Report.closing(self, stock: Stock) -> Size {
   claim result == closed_with(self, stock)
 
-  stock.known_as().keys().sum(name => @items.get(name)?.closing else 0)
+  stock.known_as().sum(name => @items.get(name)?.closing else 0)
 }
 
 // `opening` is none in the clinic's very first report, which opens with what the card says.
@@ -158,12 +161,17 @@ pub fn next(stocks: [Stock], previous: Report?, first_month: YearMonth, today: D
   month = try month_due(previous, first_month, today)
   var lines = Map<Text, Line>()
   for stock in stocks {
+    invariant if previous is some(earlier) {
+      every name, line in lines { carries_on(name, line, earlier, stocks) }
+    }
+
     opening = previous.map(report => report.closing(stock))
     lines[stock.item.depot_name()] = line_for(stock.history, month, opening)
   }
 
   if previous is some(report) {
     listed = our_names(stocks)
+    prove every stock in stocks { lines.has(stock.item.depot_name()) }
     for name, line in report.items {
       if line.closing > 0 and not listed.has(name) {
         fail DroppedItem { name, closing: line.closing }

@@ -6,7 +6,7 @@ import ./codes
 import ./depot { Account, Depot, kept_nothing }
 import ./failure
 import ./forecast { rests_on_doubt }
-import ./items { Stock }
+import ./items { Stock, has_each_item_once, share_no_name }
 import ./ledger { Ledger, Unsent }
 import ./orders { Order, asks_for_all, owes_all_unshipped }
 import ./report { DroppedItem, Report, adds_up, follows, is_true_of, is_up_to_date }
@@ -32,6 +32,8 @@ fn file_reports(
   today: Date,
   edit latest: Report?,
 ) {
+  proved require share_no_name(stocks)
+  claim before Depot.file_report(_, sent) { has_each_item_once(sent.items.keys(), stocks) }
   claim before Depot.file_report(_, sent) {
     every _, line in sent.items { adds_up(line) }
   }
@@ -132,6 +134,9 @@ fn next_number(placed: [Order]) -> OrderNumber {
 }
 
 fn place_order(depot: Depot, stocks: [Stock], today: Date, road: Road, edit book: Ledger) {
+  proved require share_no_name(stocks)
+  claim before Depot.place_order(_, sent) { has_each_item_once(sent.items.keys(), stocks) }
+
   // Only one order is sent. It allows for every order that the depot has, and is saved first.
   claim Depot.place_order.calls.size <= 1
   claim before Depot.place_order(_, sent) {
@@ -257,6 +262,8 @@ fn place_order(depot: Depot, stocks: [Stock], today: Date, road: Road, edit book
 
 // Returns the ledger as it was left. The caller holds its lock.
 pub fn run(depot: Depot, stocks: [Stock], today: Date, road: Road) -> Ledger {
+  proved require share_no_name(stocks)
+
   // Both steps start from what the depot has just said, and never from an older copy of it.
   claim file_reports.calls.size <= 1 and place_order.calls.size <= 1
   claim before file_reports(_, reported, first_month, until, latest) {
