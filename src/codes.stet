@@ -22,7 +22,17 @@ fn load() -> Codes {
 }
 
 fn Codes.record(edit self, stocks: [Stock]) {
-  for stock in stocks {
+  proved require share_no_name(stocks)
+
+  // Each code in items.csv is now its item's, and a code that isn't there stays whose it was.
+  claim every stock in stocks { is_recorded(stock, self) }
+  claim every code: Text {
+    is_listed(code, stocks) or @holders.get(code) == (old @holders).get(code)
+  }
+
+  for at, stock in stocks {
+    invariant every i in 0..at { is_recorded(stocks[i], self) }
+
     item = stock.item
     _ = @holders.swap_remove(item.name)
     if item.depot_name() != item.name { @holders[item.depot_name()] = item.name }
@@ -66,6 +76,8 @@ pub fn recall(take stocks: List<Stock>) -> List<Stock> {
 
 // Writes nothing for a clinic that has never given a code.
 pub fn remember(stocks: [Stock]) {
+  proved require share_no_name(stocks)
+
   known = load()
   var codes = copy known
   codes.record(stocks)
@@ -85,6 +97,13 @@ pub fn describe(depot_name: Str) -> Text {
 
 spec fn is_listed(name: Text, stocks: [Stock]) -> Bool {
   any stock in stocks { stock.item.name == name or stock.item.depot_code == name }
+}
+
+// A name needs no record.
+spec fn is_recorded(stock: Stock, codes: Codes) -> Bool {
+  item = stock.item
+  not codes.holders.has(item.name)
+    and (item.depot_name() == item.name or codes.holders.get(item.depot_name()) == item.name)
 }
 
 // It has every code that it was the last to hold and that's no longer listed. Nothing else changes.

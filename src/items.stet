@@ -142,6 +142,7 @@ pub spec fn names_of(stock: Stock) -> [Text] {
   opaque
 
   claim result.size <= stock.former_codes.size + 2
+  claim if has_no_code(stock) { result.size == 1 and result[0] == stock.item.name }
   claim if has_no_repeats(stock.former_codes) and every code in stock.former_codes {
     stock.item.name != code and stock.item.depot_code != code
   } {
@@ -156,6 +157,10 @@ pub spec fn names_of(stock: Stock) -> [Text] {
   name: Text = stock.item.name
   code = stock.item.depot_code else name
   (if code == name { [name] } else { [name, code] }) + stock.former_codes
+}
+
+pub spec fn has_no_code(stock: Stock) -> Bool {
+  stock.item.depot_code is none and stock.former_codes.size == 0
 }
 
 pub spec fn are_distinct(items: [Item]) -> Bool {

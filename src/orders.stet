@@ -3,7 +3,7 @@ import json { Json }
 import time { Date, epoch_day }
 import ./card { OrderNumber }
 import ./card_spec { arrived_units, settled_units }
-import ./items { PackSize, Stock, names_of }
+import ./items { PackSize, Stock, has_no_code, names_of }
 import ./road { Road, first_open }
 import ./shelf { after_any_date }
 
@@ -161,6 +161,20 @@ spec fn owed_by(order: Order, stock: Stock) -> Int {
 
   settled = settled_units(stock.history.card, order.number)
   max(lines_of(order, stock).sum(line => brings(line)) - settled, 0)
+}
+
+// An item that has never had a code is owed what the line under its name has yet to bring.
+pub proof fn no_code_means_one_line(order: Order, stock: Stock) {
+  spec settled = settled_units(stock.history.card, order.number)
+
+  require has_no_code(stock)
+
+  claim owed_by(order, stock)
+    == if order.items.get(stock.item.name) is some(line) {
+      max(brings(line) - settled, 0)
+    } else {
+      0
+    }
 }
 
 // The units that are approved, on the road or in an unanswered order.

@@ -7,7 +7,7 @@ import ./card_spec {
   received_in, rows_between,
 }
 import ./history { History }
-import ./items { Stock, names_of, our_names }
+import ./items { Stock, has_no_code, names_of, our_names }
 
 pub data Line is Json {
   opening: Size,
@@ -29,6 +29,11 @@ pub data DroppedItem { name: Text, closing: Int }
 // An item's closing count, whatever the report called it. It's 0 if the item isn't listed.
 spec fn closed_with(report: Report, stock: Stock) -> Int {
   opaque
+
+  claim if has_no_code(stock) {
+    result == (report.items.get(stock.item.name)?.closing else 0)
+  }
+
   names_of(stock).sum(name => report.items.get(name)?.closing else 0)
 }
 
