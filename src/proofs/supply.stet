@@ -43,8 +43,6 @@ pub proof fn extra_is_used_last(
         max(30 * extra.units - unmet_in(stock, coming, extra.day, day - 1), 0)
       }
 
-  prove delivered_in(coming + [extra], day, day)
-    == delivered_in(coming, day, day) + if day == extra.day { extra.units } else { 0 }
   if day > today {
     extra_is_used_last(stock, coming, extra, day - 1, later)
     extra_is_used_last(stock, coming, extra, day - 1, day - 1)
