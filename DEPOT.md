@@ -10,6 +10,13 @@ the clinic can replace something whose reply was lost without it counting twice.
 A 4xx other than 408 or 429 is a refusal, which means that the depot kept nothing. Its body is shown
 to the storekeeper. Any other failure is taken for a bad connection.
 
+**What an item is called.** Reports and orders name an item by its `depot_code` in items.csv, such as
+`MS0412`, or by the clinic's name for it, such as `gloves`, if it has none. Case and leading zeros
+matter. None has an item twice, or two items under one name.
+
+The depot needn't rename what it already holds. The clinic takes a line for an item's if it's under that
+item's code, its name, or a code that it had before and that no other item has taken.
+
 ## GET /account
 
     {"today": "2027-01-08", "first_month": "2026-10", "last_report": null, "orders": []}
@@ -26,8 +33,9 @@ if there's none. `orders` has every order that it has ever placed, as each stand
 Counts are in single units, and
 `opening + corrected + received - issued - discarded + adjusted = closing`.
 
-- `opening` is the last report's `closing`, or 0 for an item that it didn't have. The clinic's very
-  first report opens with what the cards say.
+- `opening` is the last report's `closing`, or 0 for an item that it didn't have. That holds even if the
+  last report called the item something else: `MS0412` opens with what `gloves` closed with, and `gloves`
+  gets no line. The clinic's very first report opens with what the cards say.
 - `corrected` is the effect of changes to the card that are dated in months already reported.
 - `received` includes gifts, and `adjusted` is what stock counts added or took away.
 - `available` is `closing` less what had expired by the month's last day.

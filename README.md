@@ -36,6 +36,23 @@ however few are used, and `monthly_use`. A figure there, even 0, replaces the es
 `status` and in orders, but changes no report. A blank keeps the estimate. Its headings can have
 capitals. Other columns are passed over, here and on the cards.
 
+It may also have `depot_code`, the depot's catalogue number:
+
+    item,pack_size,depot_code
+    gloves,100,MS0412
+    tape,10,
+
+Reports and orders then say `MS0412`, while the cards and the screen still say `gloves`. An item with a
+blank goes by its name. A code can have A to Z in either case, digits, `-` and `_`. It's used exactly as
+written, apart from spaces around it, so check that a spreadsheet hasn't turned `0412` into `412`. Every
+command stops at a code that has any other character, is given to two items, or is another item's name.
+
+A code can be given, changed or taken out at any time. What was ordered under the item's name or an
+earlier code still counts as coming, and its next report opens with its last closing count. But a code
+that's given to another item takes its orders and its count with it. `sync` keeps the earlier codes in
+saved/codes.json, so **don't delete that file.** If it's lost, put each earlier code back in items.csv for
+one `sync`, or what's on order under it will be requested again.
+
 **cards/ITEM.csv** is each item's stock card. Quantities are in single units.
 
     date,entry,quantity,expiry,order
@@ -131,8 +148,8 @@ out before a recent one, or an item that isn't known to be in use.
 
 ## What's proved, and what's tested
 
-The proofs start from the rows of the cards and road.csv, today's date and the depot's replies, once
-those have been read. They end at the report, order or plan that's handed over to be sent or printed.
+The proofs start from the rows of the cards and road.csv, today's date, the saved codes and the depot's
+replies, once those have been read. They end at the report, order or plan that's handed over to be sent or printed.
 src/card_spec.stet says what they take a card's rows to mean, and src/supply.stet the days ahead.
 
 Proved, for every input:
@@ -140,9 +157,13 @@ Proved, for every input:
   the good stock that expires soonest. Rows are refused if, and only if, one is in the future, takes
   more than is there, or is a count that's refused as above. Expired lots never count as available.
 - **Each report** is for the month after the one that the depot last said it holds, and opens with
-  that one's closing counts. Every item has a line, none with stock drops out, and each line adds up.
-  `closing` and `available` are the shelf's on the month's last day, and the movements and empty days
-  are that month's alone.
+  that one's closing counts, item by item. Every item has a line, none with stock drops out, and each
+  line adds up. `closing` and `available` are the shelf's on the month's last day, and the movements and
+  empty days are that month's alone.
+- **Each report and order names an item once,** by its code or else its name, and no two items share a
+  name in it. A line from the depot counts for the item that has it as its code, its name or a saved
+  earlier code, and never for two items or twice for one. An item with no code, now or saved, goes by
+  its name alone.
 - **A sync that succeeds** has heard from the depot that it holds the last month that's over by both
   clocks. No order is sent before that, and a reply for another month or number is refused.
 - **Monthly use** is the figure in items.csv, or else the estimate that NOTES.md defines, from the days
@@ -175,15 +196,18 @@ Proved, for every input:
   a doubtful item or over a million packs of one.
 - **The days that an item lasts,** if it's in use, are the most for which its shelf meets each day's use.
 
-Checked on every run: the limits on a row, a pack and an order's line, and that no sum overflows. An
-overflow would stop the program, and the proofs don't rule that out.
+Checked on every run: the limits on a row, a pack and an order's line, and that no sum overflows, which
+allows an item 70,000 earlier codes. An overflow would stop the program, and the proofs don't rule that
+out.
 
 Only tested:
 - Reading items.csv, road.csv, the cards, the ledger and the clock, which includes giving each item its
-  own card, refusing an item that's listed twice, and leaving out what's after a plan's date. The
-  ledger's JSON, and the JSON and HTTP to and from the depot.
-- All that's printed, including what `status` shows as coming and due, the days short of a delivery,
-  how long an unused item lasts, the Check lines, and the order of a plan's lines.
+  own card, and leaving out what's after a plan's date. The ledger's JSON, and the JSON and HTTP to and
+  from the depot.
+- Reading a code and checking its characters, and that every command gets the codes that earlier syncs
+  saved. That a clinic with no codes gets every answer as before.
+- All that's printed, including our names for the codes, what `status` shows as coming and due, the days
+  short of a delivery, how long an unused item lasts, the Check lines, and the order of a plan's lines.
 - That no order is sent while a card names one that the depot doesn't have.
 - That an order whose reply was lost never counts twice, that the queue lasts from one run to the
   next, and that every report and one order do get to the depot, once each, as does what a late order
