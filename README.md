@@ -149,8 +149,14 @@ out before a recent one, or an item that isn't known to be in use.
 ## What's proved, and what's tested
 
 The proofs start from the rows of the cards and road.csv, today's date, the saved codes and the depot's
-replies, once those have been read. They end at the report, order or plan that's handed over to be sent or printed.
-src/card_spec.stet says what they take a card's rows to mean, and src/supply.stet the days ahead.
+replies, once those have been read. They end at the report, order or plan that's handed over to be sent
+or printed. src/card_spec.stet says what they take a card's rows to mean, and src/supply.stet the days
+ahead.
+
+An item's orders and last count are the depot's lines under its name, its code or its saved earlier
+codes, added up. **It isn't proved that those are the lines that were sent for it.** If an item is
+renamed, a code moves to another item or saved/codes.json is lost, a line can count for the wrong item
+or for none. Supplies can then be ordered twice or not at all, and a report can open with a wrong count.
 
 Proved, for every input:
 - **The shelf** holds just what the card's rows leave, lot by lot. An issue that names no lot takes
@@ -160,16 +166,14 @@ Proved, for every input:
   that one's closing counts, item by item. Every item has a line, none with stock drops out, and each
   line adds up. `closing` and `available` are the shelf's on the month's last day, and the movements and
   empty days are that month's alone.
-- **Each report and order names an item once,** by its code or else its name, and no two items share a
-  name in it. A line from the depot counts for the item that has it as its code, its name or a saved
-  earlier code, and never for two items or twice for one. An item with no code, now or saved, goes by
-  its name alone.
+- **No report or order has an item twice,** or two items under one name. Each goes by its code, or by its
+  name if it has none. No line from the depot counts for two items, or twice for one.
 - **A sync that succeeds** has heard from the depot that it holds the last month that's over by both
   clocks. No order is sent before that, and a reply for another month or number is refused.
 - **Monthly use** is the figure in items.csv, or else the estimate that NOTES.md defines, from the days
   in stock alone. However long an item has been out with nothing issued, the estimate stays what it
-  was, and the shortfall is no smaller. Issuing expired stock meanwhile can't take the estimate below
-  that of the days with good stock.
+  was. With nothing coming, it then needs no less for a period of the same length. Issuing expired
+  stock can't take the estimate below that of the days with good stock.
 - **A sync sends at most one order,** and saves a note of it first. It works one out only if one is
   queued or the depot has none for this month, and can't then succeed without placing it, unless
   nothing is needed. It records the order that the depot says it holds, which is an earlier one if that
@@ -179,33 +183,35 @@ Proved, for every input:
   doubt. One in doubt goes back in the queue, unless the depot lists an order with its number that asks
   for all of it.
 - **Its order** counts all that's approved, on the road or unanswered in the orders that the depot
-  has just listed, less every delivery on the card. Their arrivals and its period are as under "What's
-  ordered". Counting those, with none later than itself, its whole packs bring each item to its minimum
-  on arrival and leave no day of the period short, as its lots expire. Fewer packs wouldn't. Once they're
-  on order, the same card asks for nothing more that day, however late they're expected, unless some are
-  turned down or the depot brings them forward. With no delivery time and no closure, this is 90 days'
-  use from today, with all that's coming taken to be here.
+  has just listed, less what the card has as `received` or `missing`. Their arrivals and its period are
+  as under "What's ordered", so a delivery that's expected after this order counts as arriving with it.
+  On that footing, it has the fewest whole packs that bring each item to its minimum on arrival and leave
+  no day of the period short, as lots expire. With no delivery time and no closure, that's 90 days' use
+  from today, with all that's coming taken to be here.
+- **Once those packs are on order,** the same card asks for nothing more that day, however late they're
+  expected, unless some are turned down or the depot brings them forward.
 - **A plan** has just the packs of the order that's worked out from the same stock, orders and road,
-  and fails just when that does. Its runs have every short day through the period's end, and no other.
-  Each is as long as it can be, and borrows its unmet use, rounded up. It gives the period's first closed
-  day, if there is one, and the last day on which an order would beat it. Making and showing it writes no
-  file and makes no connection.
-- **What the depot has yet to ship** counts as coming in that order, unless the card says it arrived.
+  and fails just when that does. It has every short day through the period's end, and no other. Short
+  days in a row are joined, and what to borrow is what they lack, rounded up. It gives the period's first
+  closed day, if there is one, and the last day on which an order would beat it. Making and showing it
+  writes no file and makes no connection.
+- **What the depot has yet to ship** counts as coming in a sync's order, unless the card says it arrived.
   That's checked before every order, and the sync stops if `missing` rows would have it requested again.
 - **No order is sent on a doubtful estimate.** Working out an order fails if, and only if, it would have
   a doubtful item or over a million packs of one.
-- **The days that an item lasts,** if it's in use, are the most for which its shelf meets each day's use.
+- **The days that an item lasts,** if its monthly use is above 0, are the most for which its shelf meets
+  each day's use, up to 360.
 
-Checked on every run: the limits on a row, a pack and an order's line, and that no sum overflows, which
-allows an item 70,000 earlier codes. An overflow would stop the program, and the proofs don't rule that
-out.
+Checked on every run: the limits on a row, a pack and an order's line, that no item has over 70,000
+earlier codes, and that no sum overflows. An overflow would stop the program, and the proofs don't rule
+that out.
 
 Only tested:
 - Reading items.csv, road.csv, the cards, the ledger and the clock, which includes giving each item its
   own card, and leaving out what's after a plan's date. The ledger's JSON, and the JSON and HTTP to and
   from the depot.
-- Reading a code and checking its characters, and that every command gets the codes that earlier syncs
-  saved. That a clinic with no codes gets every answer as before.
+- Reading a code and checking its characters, that `sync` saves the codes, and that later commands get
+  them back. That a clinic with no codes gets every answer as before.
 - All that's printed, including our names for the codes, what `status` shows as coming and due, the days
   short of a delivery, how long an unused item lasts, the Check lines, and the order of a plan's lines.
 - That no order is sent while a card names one that the depot doesn't have.
