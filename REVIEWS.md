@@ -78,3 +78,77 @@ Each of these was tried, and could hurt a clinic. Most are deliberate, or named 
    - A card that was 30 days behind needed no order.
    - On a card that was started afresh, an order that was 68 days old still counted as 900 coming, so an
      empty shelf got no order.
+
+## 2027-01-08, again, away from the codes
+
+Two bugs, each seen in the built program against a stand-in depot on a real socket. This review looked
+at the connection, the ledger, the estimate of use and `plan`. Today was 2027-01-08. Unless it says
+otherwise, gloves come in packs of 100, with a `monthly_use` of 300, and there's no road.csv.
+
+**Tried, and found right:**
+- About 60 odd line endings, encodings, notes, numbers, dates and expiries in the CSV files, and nine
+  settings of `TZ`.
+- A `DEPOT_URL` with a path or a query, a redirect, a sign-in page, a 204, gzip, `Retry-After`, a depot
+  that never answers, ten years of overdue reports, and a lost reply whose retry gets a 4xx.
+- Ctrl-C, SIGTERM and SIGHUP during an order, a ledger that can't be written, and one cut short at each
+  byte. Nothing was ordered twice.
+- 60 drawn clinics that ordered by `plan DATE` for 30 months, through the rains. Over 896 plans, the
+  short days were just those of a separate day-by-day model.
+- README.md's "Try it".
+
+### Bugs
+
+**1. On a slow but steady line, a clinic with a few years of orders can never sync.**
+- Input: 150 items and 48 monthly orders that each have every item, so the account is 492 KB of compact
+  JSON. December's report and an order are due. The depot doesn't compress, which DEPOT.md doesn't ask
+  it to. The line carries 3.5 KB every second, about what GPRS does, and never drops.
+- Right: the report is filed and the order placed, after the 140 s that the account takes to come. Rule 2
+  says "whatever the connection does", and no limit on speed or size is given anywhere.
+- Did: it broke off the download three times, at two minutes each, while data was still coming. After
+  362 s it exited with 3, having sent nothing. Running it again starts from nothing, and the account only
+  grows. With 36 orders the same sync worked, in 112 s, and with gzip it took 8 s. The log also says that
+  the timeout is "10 s by default".
+
+**2. A lost order goes unnoticed if another has its number, and its supplies are ordered again.**
+- Input: gloves are out, and a `sync` has learned that order 1 of 2026-12-05, for 9 packs, is on the road.
+  The depot loses it, and then lists another order 1, of 2026-12-20, for tape alone. Run `sync`.
+- Right: exit 4, as when the number isn't listed. NOTES.md says "Nothing is sent if the depot has lost an
+  order that it once had", and DEPOT.md tells orders apart by their date and what they request.
+- Did: exit 0 and "Placed order 2" for 9 more packs. The ledger's record of the first 900 was overwritten.
+- It needs no fault at the depot if two clinics share a laptop, and `DEPOT_TOKEN` is still the other's.
+  Ours had 100 gloves, and an order 1 of 2026-12-05. Theirs had an order 1 of 2026-07-01, and closed
+  November at 5000. `sync` exited with 0, and filed our December as theirs for good, with `corrected` at
+  -4900. It also placed an order on their account.
+
+### For the owner to decide
+
+Each of these was tried, and follows the written rules, but could hurt a clinic.
+
+1. **An item that's out can have a use of 0 for good, and never be ordered.** With no `monthly_use`, 905
+   gloves were counted on 2026-06-01, and 10 a day were issued for 90 days. The last 5 were only on paper.
+   In January, the Check line led to a count of 0, as README.md advises. That cleared the line, and left
+   "OUT", a use of 0, "Nothing needs ordering" and "Nothing will run short". Starting from 900, it orders
+   9 packs. A card that begins with a count of 0 gets no order either. Should that have a Check line?
+2. **Last year's date on a delivery is accepted, though it's before its own order.** On the card that
+   starts from 900, 100 were received from an order of 2026-12-01, and 2027-01-05 was written as
+   2026-01-05. The estimate fell from 297 to 7, and the order from 9 packs to none. December was filed
+   with 100 in stock and no empty day, for 0 and 31. There was no Check line.
+3. **`plan` and `order` show no Check lines.** On a card that was 141 days behind, with no `monthly_use`,
+   `plan` said "Nothing needs ordering. Nothing will run short." Only `status` pointed the card out.
+4. **`order` and then `sync` can miss the last truck before the rains.** This month's order for 20 packs
+   had been turned down since the last sync. `order` said "Nothing needs ordering", and `sync` placed
+   nothing and said "The depot is up to date", two days before the deadline. Its table did show the 2000
+   as turned down, but it takes a second `order` and `sync` to ask again.
+5. **`plan` counts on an order that hasn't left the depot.** Deliveries take 30 days, and a sync has just
+   shown an undated order of 29 days ago as unanswered, with nothing shipped. With two days of gloves
+   left, `plan` expects it tomorrow, and says "Nothing will run short".
+6. **A minimum holds only on the day of arrival.** 20 splints, with a minimum of 20 and no use, expire the
+   day after today's order would arrive, and four days later the road closes for 106 days. `plan` says
+   "Nothing needs ordering. Nothing will run short", so the clinic can have none through the rains.
+7. **Supplies that turn up after a `missing` row count against the order twice.** Of 900, the first 400
+   were given up, and then came and were written as `received`. The other 500, on the road, showed as 100,
+   and 400 were requested again, with no Check line. README.md doesn't say to take the `missing` row out,
+   or explain the line "it has more from order 1 than was expected" that a whole order gets.
+8. **`status` and `plan` can disagree about a gap.** With 5 days of gloves, a 30-day delivery and 900 due
+   in 40 days, `status` said "35 days short of its delivery", though an undated 900 was expected tomorrow.
+   With one late pack in place of those, it showed no gap, while `plan` said to borrow 250.
