@@ -364,6 +364,14 @@ test "the exit code tells a bad connection from a refusal or a bad setting" {
   })
 }
 
+test "an account that takes 140 seconds to come is waited for" {
+  in_clinic(() => {
+    set_peer_behavior("depot", Behavior { path: "/account", send_duration: 140s })
+    _ = sync()
+    expect_filed_once()
+  })
+}
+
 test "a report that's refused holds back the later ones, and the order" {
   in_clinic(() => {
     status = each(400, 422, 499)
