@@ -372,6 +372,39 @@ test "an account that takes 140 seconds to come is waited for" {
   })
 }
 
+type Silence = Int where 0 <= it < 120
+type Minutes = Int where 0 <= it <= 10
+
+test "any reply that keeps coming is waited for" (
+  seconds_silent: Silence,
+  minutes_coming: Minutes,
+) {
+  set_time_limit(120s)
+  in_clinic(() => {
+    path = each("/account", "/reports", "/orders")
+    slowly = Behavior { path, delay: 1s * seconds_silent, send_duration: 1m * minutes_coming }
+    set_peer_behavior("depot", slowly)
+    _ = sync()
+    expect_filed_once()
+  })
+}
+
+test "each try is given up after two minutes of silence, before a reply or within it" {
+  in_clinic(() => {
+    // A write that has been answered with a 2xx isn't sent again.
+    (silent, tries) = each(
+      (Behavior { path: "/account", response: :stall }, 3),
+      (Behavior { path: "/reports", response: :stall }, 3),
+      (Behavior { path: "/account", send_duration: day * 30 }, 3),
+      (Behavior { path: "/orders", send_duration: day * 30 }, 1),
+    )
+    set_peer_behavior("depot", silent)
+    began = Clock.now()
+    expect run_command("sync").exit_code == 3
+    expect 2m * tries <= Clock.now() - began < 2m * tries + 10s
+  })
+}
+
 test "a report that's refused holds back the later ones, and the order" {
   in_clinic(() => {
     status = each(400, 422, 499)
