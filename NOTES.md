@@ -76,6 +76,8 @@
   the next report as a correction. Until then, their days count as days without use.
 - The Check lines that README.md explains come by item, as items.csv lists them, and then in README.md's
   order. Each old order has its own line, even one that's in doubt.
+- A reply is waited for as long as it keeps coming. A call is given up after two minutes of silence, and
+  tried up to three times.
 - A report that's refused holds back the later reports and the order.
 - Nothing is sent if the computer's date is more than a day from the depot's. A month is reported
   once it has ended by both.

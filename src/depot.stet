@@ -18,6 +18,7 @@ pub data Account is Json {
 pub type Depot { api: web.Client }
 
 const quoted_reason_bytes = 300
+const longest_silence = 2m
 
 // The token says which clinic is calling, and goes only to this URL's host.
 pub fn from_settings() -> Depot {
@@ -25,18 +26,30 @@ pub fn from_settings() -> Depot {
     fail failure.of(:bad_setting, "{e}")
   }
 
-  retry = web.Retry { max_attempts: 3, first_delay: 2s }
-  Depot { api: web.Client { ..api, timeout: 2m, retry } }
+  Depot { api }
 }
 
 // Whether the latest call got a 4xx, which is the only word that the depot kept nothing.
 pub spec fn kept_nothing() -> Bool {
-  last web.Client.send returned :response(response) and 400 <= response.status < 500
+  last web.with_retries returned :response(response) and 400 <= response.status < 500
+}
+
+// With `open`, the request's timeout limits each wait and not the whole reply, which may be slow.
+fn Depot.try_once(self, path: Url, request: web.Request) -> web.SendResult {
+  {
+    var reply = @api.open(path, request), body = List<u8>(), piece = List<u8>()
+    while reply.next(edit piece) { body.extend(piece) }
+    :response(web.Response { status: reply.response.status, body })
+  } catch outcome {
+    outcome
+  }
 }
 
 // A reply that can't be read is most likely a hotspot's sign-in page, or one that was cut off.
 fn Depot.call<T: Json + Owned>(self, task: Str, path: Url, request: web.Request) -> T {
-  outcome = @api.send(path, request)
+  patient = web.Request { ..request, timeout: longest_silence }
+  retry = web.Retry { max_attempts: 3, first_delay: 2s, retry_truncated: true }
+  outcome = web.with_retries(patient, retry, () => @try_once(path, patient))
   :response(response) = outcome else fail failure.of(:offline, "can't {task}: {outcome.describe()}")
 
   if 400 <= response.status < 500 and response.status is not 408 | 429 {
