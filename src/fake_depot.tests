@@ -97,6 +97,8 @@ pub fn FakeDepot.reply_wrongly(edit self, take reply: Text) { @wrong_reply = rep
 
 pub fn FakeDepot.lose_orders(edit self) { @orders.clear() }
 
+pub fn FakeDepot.set_orders(edit self, take orders: List<Order>) { @orders = orders }
+
 // The packs of an item in each order.
 pub fn FakeDepot.requested(self, item: Str) -> List<Int> {
   @orders.map(order => order.items.get(item)?.requested else 0)

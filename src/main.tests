@@ -616,6 +616,18 @@ test "nothing is ordered from a depot that has lost an order" {
   })
 }
 
+test "nothing is sent to a depot that has another order under our number" {
+  in_clinic(() => {
+    _ = sync()
+    ours = read_file("saved/ledger.json")
+    Peers.set_orders([order_of(1, "2027-03-20", "tape", Line { pack_size: 10, requested: 3 })])
+    move_clock(day * 31)
+    expect_failure("sync", 4, "the depot no longer has order 1, so ask them about it")
+    expect Peers.reports.size == 3 and Peers.orders.size == 1
+    expect read_file("saved/ledger.json") == ours
+  })
+}
+
 // ## Monthly use that's doubtful, or given
 
 // For a year, each month's 300 went to a ward on the day that they came.
