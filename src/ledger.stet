@@ -5,7 +5,7 @@ import time { Date, YearMonth }
 import ./card { OrderNumber }
 import ./depot { Account }
 import ./failure
-import ./orders { Line, Order, asks_for_all }
+import ./orders { Line, Order, asks_for_all, is_same_order }
 import ./report { Report }
 
 // An order that's waiting for a connection. It's never sent as it is, since it will be out of date.
@@ -55,7 +55,7 @@ pub fn Ledger.learn(edit self, take account: Account, today: Date) {
   claim if succeeds { @unconfirmed is none }
   claim if (old @unsent).size > 0 { @unsent.size > 0 }
   claim succeeds == every known in old @orders {
-    any order in (old account).orders { order.number == known.number }
+    any order in (old account).orders { is_same_order(order, known) }
   }
 
   // An order in doubt goes back in the queue, unless all of it did get ordered.

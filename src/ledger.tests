@@ -28,3 +28,26 @@ test "a lost order is noticed among others, and nothing is learned" {
   expect book.learn(account, date("2027-01-05")) fails failure.Failure { cause: :bad_reply, .. }
   expect book == known
 }
+
+fn order_on(day: Str, lines: [(Text, Int, Int)]) -> Order {
+  items = Map.of(lines, ((name, pack_size, requested)) => (name, Line { pack_size, requested }))
+  Order { number: 1, date: date(day), items }
+}
+
+test "a confirmed order is known by its date and its lines' packs, under whatever names" {
+  (day, lines, is_same): (Str, List<(Text, Int, Int)>, Bool) = each(
+    ("2026-12-01", [("MS3", 10, 3), ("MS2", 100, 8), ("MS1", 100, 8)], true),
+    ("2026-12-01", [("a", 10, 3), ("b", 100, 8), ("c", 100, 8)], true),
+    ("2026-12-02", [("a", 100, 8), ("b", 100, 8), ("c", 10, 3)], false),
+    ("2026-12-01", [("a", 100, 8), ("b", 100, 7), ("c", 10, 3)], false),
+    ("2026-12-01", [("a", 100, 8), ("b", 50, 16), ("c", 10, 3)], false),
+    ("2026-12-01", [("a", 100, 8), ("b", 100, 3), ("c", 10, 8)], false),
+    ("2026-12-01", [("a", 100, 8), ("b", 10, 3), ("c", 10, 3)], false),
+    ("2026-12-01", [("a", 100, 8), ("c", 10, 3)], false),
+    ("2026-12-01", [("a", 100, 8), ("b", 100, 8), ("c", 10, 3), ("d", 10, 3)], false),
+  )
+  known = order_on("2026-12-01", [("a", 100, 8), ("b", 100, 8), ("c", 10, 3)])
+  var book = Ledger { orders: [known] }
+  book.learn(account_with([order_on(day, lines)]), date("2027-01-05")) catch _ {}
+  expect (book.contact is not none) == is_same
+}

@@ -217,6 +217,16 @@ pub spec fn owes_all_unshipped(order: Order, stock: Stock) -> Bool {
   owed_by(order, stock) >= lines.sum(line => brings(line)) - gone
 }
 
+// It has the same number and date, and its lines ask for the same packs, under whatever names.
+pub spec fn is_same_order(held: Order, known: Order) -> Bool {
+  held.number == known.number
+    and held.date == known.date
+    and is_permutation(
+      held.items.values().map(line => (line.pack_size, line.requested)),
+      known.items.values().map(line => (line.pack_size, line.requested)),
+    )
+}
+
 pub spec fn asks_for_all(order: Order, needed: Map<Text, Line>) -> Bool {
   every name, line in needed {
     order.items.get(name) is some(asked)

@@ -8,7 +8,7 @@ import ./failure
 import ./forecast { rests_on_doubt }
 import ./items { Stock, has_each_item_once, share_no_name }
 import ./ledger { Ledger, Unsent }
-import ./orders { Order, asks_for_all, owes_all_unshipped }
+import ./orders { Order, asks_for_all, is_same_order, owes_all_unshipped }
 import ./report { DroppedItem, Report, adds_up, follows, is_true_of, is_up_to_date }
 import ./request
 import ./road { Road }
@@ -273,6 +273,15 @@ pub fn run(depot: Depot, stocks: [Stock], today: Date, road: Road) -> Ledger {
       and until == min(today, given.today)
       and -1 <= time.days_between(today, given.today) <= 1
       and identical(reported, stocks)
+  }
+
+  // Nothing is sent unless the depot still has every order that it had confirmed.
+  claim before file_reports(_, _, _, _, _) {
+    last ledger.load returned loaded
+      and last Depot.account returned given
+      and every known in loaded.orders {
+        any held in given.orders { is_same_order(held, known) }
+      }
   }
 
   // No code is sent before it has been remembered.
