@@ -81,8 +81,7 @@
 - A report that's refused holds back the later reports and the order.
 - Nothing is sent if the computer's date is more than a day from the depot's. A month is reported
   once it has ended by both.
-- Nothing is sent if the depot has lost an order that it once had. If that order really isn't coming,
-  deleting saved/ledger.json clears this, and loses only the queued orders.
+- An order to which the depot has added a line, or from which it has removed one, counts as lost.
 - A card mustn't be started afresh. An order counts as coming until the card has it as `received` or
   `missing`, and a `donated` row doesn't settle it.
 - No order is sent while a card names an order that the depot doesn't have.

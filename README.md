@@ -16,6 +16,15 @@ many weeks without a connection. It reads the clinic's stock cards, and is run i
 The exit code is 1 for a file that needs putting right, 2 for a wrong command, date, setting or clock,
 3 if the depot can't be reached, and 4 if someone should talk to the depot.
 
+`sync` sends nothing, and exits with 4, if the depot has lost an order that it had confirmed. That includes
+listing another under its number: an order is the same only if it keeps its date, and each line's pack size
+and requested packs, under whatever name. Check `DEPOT_TOKEN`, and then ask the depot. If that order really
+isn't coming, deleting saved/ledger.json clears this, and loses only the queued orders.
+
+**Another clinic's token is noticed only by those orders.** It can't be noticed before our first order is
+confirmed, after saved/ledger.json is deleted, or if that clinic's orders match all of ours. Our reports and
+order would then be filed as theirs.
+
 ## Try it
 
     stet build
@@ -170,6 +179,8 @@ Proved, for every input:
   name if it has none. No line from the depot counts for two items, or twice for one.
 - **A sync that succeeds** has heard from the depot that it holds the last month that's over by both
   clocks. No order is sent before that, and a reply for another month or number is refused.
+- **Nothing is sent** unless the depot still lists each confirmed order in the ledger, with its date and
+  its lines' packs.
 - **Monthly use** is the figure in items.csv, or else the estimate that NOTES.md defines, from the days
   in stock alone. However long an item has been out with nothing issued, the estimate stays what it
   was. With nothing coming, it then needs no less for a period of the same length. Issuing expired

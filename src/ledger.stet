@@ -48,7 +48,8 @@ pub fn Ledger.requeue_unconfirmed(edit self) {
   @unsent.insert(0, Unsent { date: order.date, items: order.items })
 }
 
-// Fails if the depot has lost an order, since its supplies may be on the road all the same.
+// Fails if the depot has lost an order, since its supplies may be on the road all the same. Another
+// order under its number may also mean that this is another clinic's account.
 pub fn Ledger.learn(edit self, take account: Account, today: Date) {
   claim if succeeds { identical(@orders, (old account).orders) }
   claim if succeeds { identical(@last_report, (old account).last_report) }
@@ -66,7 +67,7 @@ pub fn Ledger.learn(edit self, take account: Account, today: Date) {
   }
 
   for known in @orders {
-    if not account.orders.any(order => order.number == known.number) {
+    if not account.orders.any(order => order.is_still(known)) {
       fail failure.of(
         :bad_reply,
         "the depot no longer has order {known.number}, so ask them about it",

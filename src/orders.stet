@@ -39,6 +39,17 @@ pub fn Order.is_copy_of(self, sent: Order) -> Bool {
     })
 }
 
+fn Order.packs_asked(self) -> List<(PackSize, Packs)> {
+  @items.values().map(line => (line.pack_size, line.requested)).sorted()
+}
+
+// Whether this is still the order that the depot confirmed, though it may have renamed the lines.
+pub fn Order.is_still(self, known: Order) -> Bool {
+  claim result == is_same_order(self, known)
+
+  @number == known.number and @date == known.date and @packs_asked() == known.packs_asked()
+}
+
 // Units that haven't arrived yet, by how far they've got.
 pub data Coming { unanswered: Size = 0, approved: Size = 0, on_the_road: Size = 0 }
 
