@@ -1116,6 +1116,40 @@ test "a plan's date can be today, but not malformed or in the future" {
   })
 }
 
+// ## An item with no use to order by
+
+fn no_use(name: Str) -> Text {
+  "Check cards/{name}.csv: it's out, with no use to order by. Give its monthly_use in items.csv.\n"
+}
+
+test "an item that's out with no use to order by is pointed out, and holds back no order" {
+  in_clinic(() => {
+    rows = [
+      "2025-03-01,counted,305,never,", "2025-03-20,issued,300,,", "2025-10-01,counted,0,never,",
+    ]
+    stock_only("{item_columns}\ngloves,100,,\ntape,10,,0\nsplints,2,6,\ngauze,10,0,\n", [
+      ("gloves", card_text(rows)),
+      ("tape", counted_on("2025-03-01", 0)),
+      ("splints", counted_on("2025-03-01", 0)),
+      ("gauze", counted_on("2025-03-01", 0)),
+    ])
+    checks = no_use("gloves") + no_use("gauze")
+    expect run_command("plan 2025-11-01") == CommandResult {
+      stdout: "An order placed on 2025-11-01 arrives on 2025-11-01 and has to last through "
+        + "2026-01-29.\n  splints  3  x 2\nNothing will run short.\n{checks}",
+    }
+
+    expect run_command("status").stdout.ends_with("is unknown.\n{checks}")
+    expect run_command("order") == CommandResult {
+      stdout: "Queued an order, which will be brought up to date when it's sent:\n"
+        + "  splints  3  x 2\n{checks}",
+    }
+
+    expect sync().ends_with(checks) and Peers.requested("splints") == [3]
+    expect run_command("order") == CommandResult { stdout: "Nothing needs ordering.\n{checks}" }
+  })
+}
+
 // ## The depot's codes
 
 const coded_columns = "item,pack_size,monthly_use,depot_code"
