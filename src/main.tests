@@ -1150,6 +1150,33 @@ test "an item that's out with no use to order by is pointed out, and holds back 
   })
 }
 
+// A lot is counted and some is issued. The rest stays on the card until it's counted away.
+data Spell { counted: u8, issued: u8, days_on_paper: u8, is_expired: Bool, is_counted_away: Bool }
+
+test "an item that's out is ordered or pointed out, unless items.csv says that it isn't used" (
+  spell: Spell,
+  minimum: u8?,
+  monthly_use: u8?,
+) {
+  set_time_limit(120s)
+  in_clinic(() => {
+    lot = if spell.is_expired { "2025-12" } else { "never" }
+    var card = card_text([]) + "2026-01-01,counted,{spell.counted},{lot},\n"
+    card += "2026-01-01,issued,{min(spell.issued, spell.counted)},{lot},\n"
+    found = time.Date.from_day_number(date("2026-01-01").day_number() + spell.days_on_paper)
+    if spell.is_counted_away { card += "{found},counted,0,{lot},\n" }
+    cells = [minimum, monthly_use].map(cell => cell.map(units => "{units}") else "")
+    stock_only("{item_columns}\ngloves,100,{cells.join(",")}\n", [("gloves", card)])
+
+    is_out = spell.is_expired or spell.is_counted_away or spell.issued >= spell.counted
+    is_passed_over = run_command("plan").stdout.contains("Nothing needs ordering.")
+    for command in ["status", "plan", "order"] {
+      expect run_command(command).stdout.ends_with(no_use("gloves"))
+        == (is_out and is_passed_over and monthly_use is none)
+    }
+  })
+}
+
 // ## The depot's codes
 
 const coded_columns = "item,pack_size,monthly_use,depot_code"
