@@ -75,7 +75,9 @@
 - A month is reported whether or not its cards have been written up. Rows that are added later go in
   the next report as a correction. Until then, their days count as days without use.
 - The Check lines that README.md explains come by item, as items.csv lists them, and then in README.md's
-  order. Each old order has its own line, even one that's in doubt.
+  order. Each old order has its own line, even one that's in doubt. Before them all come the lines for a
+  card that has more from an order than was expected, and such a card's "it's out" line moves up to stay
+  its first.
 - A reply is waited for as long as it keeps coming. A call is given up after two minutes of silence, and
   tried up to three times.
 - A report that's refused holds back the later reports and the order.

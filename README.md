@@ -133,6 +133,11 @@ and orders after it are left out.
 
 These lines come last, also after a `sync`.
 
+**"it's out, with no use to order by."** Nothing is available, `monthly_use` is blank, there's no minimum
+above 0, and the estimate is 0, so the item would never be ordered. That happens to a new item, or when the
+last few were only on paper for months. Give its `monthly_use`, or 0 if it really isn't used. `plan` and
+`order` end with these lines too, and they hold back no order.
+
 **"9000 a month looks too high."** The estimate is doubtful: it's more than five times the most that
 was issued in any 30 days in a row before today. That happens when stock goes to a ward as it comes.
 Put what's really used in a month under `monthly_use` in items.csv. Until then, if the item would be in

@@ -51,6 +51,15 @@ pub fn doubt(stock: Stock) -> Text? {
     + "Give its monthly_use in items.csv."
 }
 
+// Such an item would never be ordered, and while it's out its card can't show that it's needed.
+pub fn is_out_with_no_use(stock: Stock) -> Bool {
+  history = stock.history
+  history.shelf.available(history.today) == 0
+    and stock.item.monthly_use is none
+    and (stock.item.minimum else 0) == 0
+    and estimate_use(history) == 0
+}
+
 // How much of the shelf will be used before it expires, in the given months from today. The answer
 // is in thirtieths of a unit, so that a day's use is exactly `monthly_use` of them.
 fn usable_thirtieths(shelf: Shelf, today: Date, monthly_use: Size, months: Size) -> Int {

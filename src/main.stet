@@ -75,6 +75,10 @@ fn show_plan(stocks: [Stock], today: Date, road: Road, cutoff: Date?) {
   Console.print(summary.plan_text(plan.make(stocks, placed, today, road), stocks))
 }
 
+fn warn_of_no_use(stocks: [Stock]) {
+  for line in stocks.filter_map(summary.no_use_warning) { Console.print(line) }
+}
+
 fn run(command: Command) {
   now = local_date()
   cutoff = if command is :plan(date) { date } else { none }
@@ -87,10 +91,14 @@ fn run(command: Command) {
   road = clinic.read_road()
   match command {
     :status => Console.print(summary.status(codes.recall(listed), ledger.load(), today, road))
-    :plan(_) => show_plan(codes.recall(listed), today, road, cutoff)
+    :plan(_) => {
+      show_plan(codes.recall(listed), today, road, cutoff)
+      warn_of_no_use(listed)
+    }
     :order => {
       _lock = ledger.lock()
       queue_order(codes.recall(listed), today, road)
+      warn_of_no_use(listed)
     }
     :sync => {
       depot = depot.from_settings()

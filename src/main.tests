@@ -226,7 +226,8 @@ test "nothing is queued if nothing is needed" {
   in_clinic(() => {
     write_file("cards/gloves.csv", card_text([]))
     write_file("cards/gauze.csv", card_text([]))
-    expect run_command("order") == CommandResult { stdout: "Nothing needs ordering.\n" }
+    stdout = "Nothing needs ordering.\n{no_use("gloves")}{no_use("gauze")}"
+    expect run_command("order") == CommandResult { stdout }
     expect read_file("saved/ledger.json") is none
   })
 }
@@ -1393,7 +1394,7 @@ test "a code that was on the wrong row takes its orders to the right one" {
     give_codes("MS0077", "")
     _ = sync()
     give_codes("MS0412", "MS0077")
-    expect run_command("order").stdout.ends_with(":\n  gloves  5  x 100\n")
+    expect run_command("order").stdout.ends_with(":\n  gloves  5  x 100\n{no_use("gauze")}")
     expect run_command("status").stdout.contains("1      gauze         500")
   })
 }

@@ -123,6 +123,12 @@ fn is_in_use(stock: Stock) -> Bool {
   stock.history.totals_before(stock.history.today).issued > 0
 }
 
+pub fn no_use_warning(stock: Stock) -> Text? {
+  if not forecast.is_out_with_no_use(stock) { return none }
+  "Check cards/{stock.item.name}.csv: it's out, with no use to order by. "
+    + "Give its monthly_use in items.csv."
+}
+
 // What may be making an item's order wrong, and only the storekeeper can settle.
 fn warnings(stock: Stock, placed: [Order]) -> List<Text> {
   history = stock.history
@@ -147,6 +153,25 @@ fn warnings(stock: Stock, placed: [Order]) -> List<Text> {
   lines
 }
 
+// Every item's surpluses come before the warnings, but no use is always an item's first line.
+fn card_checks(stocks: [Stock], placed: [Order]) -> List<Text> {
+  var first = List<Text>(), rest = List<Text>()
+  for stock in stocks {
+    surpluses = orders.overfilled(placed, stock).map(number => {
+      "Check cards/{stock.item.name}.csv: it has more from order {number} than was expected."
+    })
+
+    if no_use_warning(stock) is some(line) {
+      if surpluses.is_empty() { rest.push(line) } else { first.push(line) }
+    }
+
+    first.append(surpluses)
+    rest.append(warnings(stock, placed))
+  }
+
+  first + rest
+}
+
 fn reminders(stocks: [Stock], book: Ledger, today: Date) -> List<Text> {
   var lines = List<Text>()
   if book.contact is some(contact) {
@@ -167,18 +192,7 @@ fn reminders(stocks: [Stock], book: Ledger, today: Date) -> List<Text> {
     lines.push("Order {order.number} may not have reached the depot. It's counted as coming.")
   }
 
-  placed = book.placed()
-  for stock in stocks {
-    for number in orders.overfilled(placed, stock) {
-      lines.push(
-        "Check cards/{stock.item.name}.csv: it has more from order {number} than was expected."
-      )
-    }
-  }
-
-  for stock in stocks { lines.append(warnings(stock, placed)) }
-
-  lines
+  lines + card_checks(stocks, book.placed())
 }
 
 pub fn status(stocks: [Stock], book: Ledger, today: Date, road: Road) -> Text {

@@ -135,7 +135,8 @@ test "all that holds back an order is either recent or pointed out" (
   }
 
   if is_last_in_doubt { book.unconfirmed = book.orders.pop() }
-  stocks = [stock_on(today, "tape", []), stock_on(today, "gloves", rows.map(row => row[..]))]
+  var stocks = [stock_on(today, "tape", []), stock_on(today, "gloves", rows.map(row => row[..]))]
+  for edit stock in stocks { stock.item.monthly_use = 300 }
   expect checks(stocks, book) == expected
 }
 
@@ -195,6 +196,18 @@ test "each item's warnings come together, after every other line" {
     "Check cards/gauze.csv: it has more from order 9 than was expected.",
     "Check cards/gloves.csv: 300 from order 1 of 2026-01-01 still count as coming.",
     "Check cards/gloves.csv: nothing has been written since 2026-11-02.",
+  ]
+}
+
+test "that an item has no use to order by is its first Check line" {
+  rows = ["2025-01-01,received,5,2025-01,9"]
+  book = Ledger { orders: [Order { ..glove_order(1, 3, none, 0), date: date("2026-01-01") }] }
+  no_use = "it's out, with no use to order by. Give its monthly_use in items.csv."
+  expect checks([stock_on(today, "gloves", []), stock_on(today, "gauze", rows)], book) == [
+    "Check cards/gauze.csv: {no_use}",
+    "Check cards/gauze.csv: it has more from order 9 than was expected.",
+    "Check cards/gloves.csv: {no_use}",
+    "Check cards/gloves.csv: 300 from order 1 of 2026-01-01 still count as coming.",
   ]
 }
 
