@@ -12,10 +12,11 @@ pub shared type FakeDepot {
   pub reports: List<Text> = [],
   pub orders: List<Order> = [],
   pub days_behind: Int = 0,
-  pub straggler: Order? = none,            // arrives just before the next order does
-  pub late_report: Text? = none,           // arrives just before the next report does
-  pub wrong_reply: Text? = none,           // answers the next report, which isn't kept
-  pub catalogue: Map<Text, Text> = Map(),  // the item that each code means
+  pub straggler: Order? = none,             // arrives just before the next order does
+  pub late_report: Text? = none,            // arrives just before the next report does
+  pub wrong_reply: Text? = none,            // answers the next report, which isn't kept
+  pub catalogue: Map<Text, Text> = Map(),   // the item that each code means
+  pub last_meant: Map<Text, Text> = Map(),  // the catalogue as it was for the last report
 }
 
 pub FakeDepot is Peers {
@@ -55,13 +56,15 @@ fn FakeDepot.put_report(edit self, name: Str, request: PeerRequest) -> Text fail
     sent = json.parse(request.body)
     names = sent.at("items").entries().map(item => "{item.name}")
     for item in earlier.at("items").entries() {
-      called = names.filter(other => @meaning(other) == @meaning(item.name))
+      meant = @last_meant.get(item.name) else @meaning(item.name)
+      called = names.filter(other => @meaning(other) == meant)
       expect called.size == 1
       expect request.int_at("items.{called[0]}.opening") == item.value.at("closing").int()
     }
   }
 
   @reports.push(request.body)
+  @last_meant = @catalogue
   request.body
 }
 
@@ -91,7 +94,10 @@ pub fn FakeDepot.set_due(edit self, number: Int, due: Date) { @orders[number - 1
 
 pub fn FakeDepot.delay(edit self, take order: Order) { @straggler = order }
 
-pub fn FakeDepot.delay_report(edit self, take report: Text) { @late_report = report }
+pub fn FakeDepot.delay_report(edit self, take report: Text) {
+  @late_report = report
+  @last_meant = @catalogue
+}
 
 pub fn FakeDepot.reply_wrongly(edit self, take reply: Text) { @wrong_reply = reply }
 

@@ -1388,17 +1388,6 @@ test "a code that's changed or taken out keeps its orders and count, even withou
   })
 }
 
-test "a code that was on the wrong row takes its orders to the right one" {
-  in_clinic(() => {
-    write_file("cards/gauze.csv", card_text([]))
-    give_codes("MS0077", "")
-    _ = sync()
-    give_codes("MS0412", "MS0077")
-    expect run_command("order").stdout.ends_with(":\n  gloves  5  x 100\n{no_use("gauze")}")
-    expect run_command("status").stdout.contains("1      gauze         500")
-  })
-}
-
 test "an item with a code can't be dropped while it has stock, and is named by both" {
   in_clinic(() => {
     give_codes("", "MS0077")
@@ -1430,6 +1419,131 @@ test "codes that are damaged or can't be read aren't taken for none" {
     run = run_command(each("status", "plan", "order", "sync"))
     expect run.exit_code == 1 and run.stderr.starts_with("requisition: saved/codes.json")
     expect Peers.reports.is_empty()
+  })
+}
+
+// ## Codes that move
+
+// The depot is told of each change, so that it can check the opening counts.
+fn move_codes(gloves: Str, gauze: Str) {
+  give_codes(gloves, gauze)
+  Peers.add_codes("gloves", [gloves])
+  Peers.add_codes("gauze", [gauze])
+}
+
+fn shipped_line(pack_size: Int, packs: Int) -> Line {
+  Line { pack_size, requested: packs, approved: packs, shipped: packs }
+}
+
+fn first_order(ordered: Str, lines: [(Text, Line)]) -> Order {
+  Order { number: 1, date: date(ordered), items: Map.of_pairs(lines) }
+}
+
+test "an order that an earlier version sent stays with its item when the code moves" {
+  in_clinic(() => {
+    stock_only("{coded_columns}\ngloves,100,300,MS0412\ntape,10,30,MS0413\n", [
+      ("gloves", counted_on("2025-03-01", 0)),
+      ("tape", counted_on("2025-03-01", 20)),
+    ])
+    lines: List<(Text, Line)> = [("MS0413", shipped_line(100, 8)), ("tape", shipped_line(10, 3))]
+    order = first_order("2025-03-01", lines)
+    write_ledger("2025-03-01", [order])
+    write_file("saved/codes.json", `{"holders": {"MS0413": "gloves"}}`)
+    packs = ":\n  gloves  1  x 100\n  tape    4  x 10\n"
+    expect run_command("order").stdout.ends_with(packs)
+
+    // It still does once the code has been sent for its new item.
+    Peers.set_orders([order])
+    expect sync().contains(packs)
+    expect run_command("order").stdout == "Nothing needs ordering.\n"
+  })
+}
+
+test "a swap of codes doesn't bring back what has already arrived" {
+  in_clinic(() => {
+    empty = "2025-04-01,counted,0,never,"
+    stock_only("{coded_columns}\ngloves,100,300,B\ntape,10,30,A\n", [
+      ("gloves", card_text([empty, "2025-05-01,received,900,never,1"])),
+      ("tape", card_text([empty, "2025-05-01,received,90,never,1", "2025-05-20,issued,90,,"])),
+    ])
+    lines: List<(Text, Line)> = [("A", shipped_line(100, 9)), ("B", shipped_line(10, 9))]
+    write_ledger("2025-04-01", [first_order("2025-04-01", lines)])
+    write_file("saved/codes.json", `{"holders": {"A": "gloves", "B": "tape"}}`)
+    expect_plan(
+      "2025-06-01",
+      """
+        An order placed on 2025-06-01 arrives on 2025-06-01 and has to last through 2025-08-29.
+          tape  9  x 10
+        Nothing will run short.
+        """,
+    )
+  })
+}
+
+test "a code that moves to another item leaves its orders and its count behind" {
+  in_clinic(() => {
+    move_codes("", "MS0412")
+    _ = sync()
+    before = run_command("status")
+    move_codes("MS0412", each("", "MS0077"))
+    expect run_command("status") == before
+
+    if each(true, false) { remove_file("saved/ledger.json") }
+    move_clock(day * 31)
+    expect sync().contains("Nothing needs ordering.")
+    expect Peers.reports[3].contains(`"MS0412":{"opening":400,"corrected":0,`)
+  })
+}
+
+test "a slip that's undone leaves no trace" {
+  in_clinic(() => {
+    move_codes("MS1", "")
+    _ = sync()
+    before = run_command("status")
+    move_codes("MS2", "MS1")
+    _ = sync()
+    move_codes("MS2", "")
+    expect run_command("status") == before
+  })
+}
+
+test "an order that arrives late, after a swap of codes, is read as it was sent" {
+  in_clinic(() => {
+    move_codes("A", "B")
+    set_peer_behavior("depot", Behavior { path: "/orders", response: :status(503) })
+    expect run_command("sync").exit_code == 3
+    Peers.delay(saved_ledger().unconfirmed else panic("it's in doubt"))
+    move_codes("B", "A")
+    if each(true, false) {
+      set_peer_behavior("depot", Behavior { path: "/orders", delay: 5m })
+      expect run_command("sync").exit_code == 3
+      set_peer("depot", :ok)
+      expect sync().contains("Nothing needs ordering.")
+    } else {
+      set_peer("depot", :ok)
+      expect sync().contains(":\n  gloves  5  x 100\n  gauze   3  x 50\n")
+    }
+
+    expect Peers.requested("A") == [5] and Peers.requested("B") == [3]
+    expect run_command("order").stdout == "Nothing needs ordering.\n"
+  })
+}
+
+test "a report that arrives late, after a swap of codes, is read as it was sent" {
+  in_clinic(() => {
+    move_codes("A", "B")
+    set_peer_behavior("depot", Behavior { path: "/reports", response: :status(503) })
+    expect run_command("sync").exit_code == 3
+    Peers.delay_report(
+      `{"month":"2026-12","items":{"A":{"opening":0,"corrected":0,"received":0,"issued":300,`
+        + `"discarded":0,"adjusted":1300,"closing":1000,"available":1000,"empty_days":0},`
+        + `"B":{"opening":0,"corrected":0,"received":0,"issued":0,"discarded":0,"adjusted":85,`
+        + `"closing":85,"available":60,"empty_days":0}}}`
+    )
+    move_codes("B", "A")
+    set_peer("depot", :ok)
+    _ = sync()
+    expect Peers.reports[1].contains(`"B":{"opening":1000,"corrected":0,`)
   })
 }
 
