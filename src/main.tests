@@ -1547,6 +1547,68 @@ test "a report that arrives late, after a swap of codes, is read as it was sent"
   })
 }
 
+type CodeCell = blank | a | b
+
+type Turn =
+  | recode(CodeCell, CodeCell)
+  | use_both
+  | next_month
+  | sync_well
+  | sync_with_loss
+  | lose_ledger
+
+type Turns = List<Turn> where it.size <= 8
+
+// The units of an item on order. Its pack size tells its lines apart, whatever they're called.
+fn on_order(pack_size: Int) -> Int {
+  lines = Peers.orders.flat_map(order => order.items.values())
+  lines.filter(line => line.pack_size == pack_size).sum(line => line.requested * pack_size)
+}
+
+test "however codes move, each item is ordered up to its minimum, and no count is corrected" (
+  turns: Turns,
+) {
+  set_time_limit(120s)
+  in_clinic(() => {
+    var cells: List<Text> = ["a", "b"], used = 0
+    var cards = [card_text(glove_rows), counted_on("2026-12-01", 90)]
+    for turn in [Turn.sync_with_loss] + turns + [Turn.next_month, Turn.sync_well] {
+      stock_only(
+        "item,pack_size,minimum,depot_code\ngloves,100,3000,{cells[0]}\ngauze,7,700,{cells[1]}\n",
+        [("gloves", cards[0]), ("gauze", cards[1])],
+      )
+      Peers.add_codes("gloves", [cells[0]])
+      Peers.add_codes("gauze", [cells[1]])
+      match turn {
+        :recode(one, other) => {
+          cells = [one, other].map(cell => if cell is :blank { "" } else { "{cell.name}" })
+          if one == other { cells[1] = "" }
+        }
+        :use_both => {
+          for edit card in cards { card += "{time.date(Clock.now())},issued,10,,\n" }
+          used += 10
+        }
+        :next_month => move_clock(day * 31)
+        :sync_well => _ = sync()
+        :sync_with_loss => {
+          set_peer("depot", :flaky(40))
+          _ = run_command("sync")
+          set_peer("depot", :ok)
+          wait(1m)
+        }
+        :lose_ledger => if read_file("saved/ledger.json") is not none {
+          remove_file("saved/ledger.json")
+        }
+      }
+    }
+
+    expect 3000 <= 400 - used + on_order(100) < 3100 and 700 <= 90 - used + on_order(7) < 707
+    for text in Peers.reports {
+      expect json.decode<Report>(text).items.all((_, line) => line.corrected == 0)
+    }
+  })
+}
+
 // ## Failures and races
 
 fn expect_filed_once() {
