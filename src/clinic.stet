@@ -6,7 +6,7 @@ import time { Date }
 import ./card
 import ./failure
 import ./history { History }
-import ./items { Item, ListMistake, Name, Stock, are_as_listed, are_distinct }
+import ./items { Item, ListMistake, Name, Stock, are_distinct, share_no_name }
 import ./road { Road }
 
 fn read_items() -> List<Item> {
@@ -58,16 +58,14 @@ fn check_all_listed(listed: [Item]) {
 
 // Leaves out the rows that are dated after the cutoff, if there is one.
 pub fn read_stock(today: Date, cutoff: Date?) -> List<Stock> {
-  claim if succeeds { are_as_listed(result) }
+  claim if succeeds { share_no_name(result) }
 
   listed = read_items()
   check_all_listed(listed)
   var stocks = List<Stock>()
   for at, item in listed {
     invariant stocks.size == at
-    invariant every i in 0..at {
-      stocks[i].item == listed[i] and stocks[i].former_codes.size == 0
-    }
+    invariant every i in 0..at { stocks[i].item == listed[i] }
 
     stocks.push(Stock { item, history: read_card(item.name, today, cutoff) })
   }

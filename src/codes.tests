@@ -4,11 +4,12 @@ fn listing(rows: [(Str, Str)]) -> List<Stock> {
   rows.map(((name, code)) => with_code(stock_on("2027-01-01", name, []), code))
 }
 
-// The former codes of the last list's items, after a sync with each list before it.
-fn former_after(lists: [List<Stock>]) -> List<List<Text>> {
+// Whose the lines under these names are with the last list, after a sync with each list before it.
+fn owners_after(lists: [List<Stock>], names: [Text]) -> List<Text> {
   var codes = Codes {}
   for stocks in lists[..lists.size - 1] { codes.record(stocks) }
-  codes.hand_out(lists[lists.size - 1]).map(stock => stock.former_codes.sorted())
+  owners = codes.owners(names, our_names(lists[lists.size - 1]))
+  names.map(name => owners.of_line.get(name) else "")
 }
 
 test "an item keeps every code that it has had, even while it isn't listed" {
@@ -18,14 +19,13 @@ test "an item keeps every code that it has had, even while it isn't listed" {
     listing([("tape", "T")]),
     listing([("gloves", "C"), ("tape", "T")]),
   ]
-  expect former_after(lists) == [["A", "B"], []]
+  expect owners_after(lists, ["A", "B"]) == ["gloves", "gloves"]
 }
 
-test "a code that becomes another item's code or name doesn't go back" {
+test "a line stays with its item when its code becomes another item's code or name" {
   first = listing([("gloves", "a")])
   taken = listing([("gloves", "B"), each(("tape", "a"), ("a", "a"), ("a", "T"))])
-  expect former_after([first, taken]) == [[], []]
-  expect former_after([first, taken, listing([("gloves", "B")])]) == [[]]
+  expect owners_after([first, taken], ["a"]) == ["gloves"]
 }
 
 test "the codes are saved by code" {

@@ -33,30 +33,23 @@ pub fn Item.depot_name(self) -> Str {
   if @depot_code is some(code) { code } else { @name }
 }
 
-// The codes that an item had at earlier syncs. The limit only keeps an order's sums within a Size.
-pub type FormerCodes = List<Text> where it.size <= 70_000
-
 // An item, with what its card says.
-pub data Stock { item: Item, history: History, former_codes: FormerCodes = [] }
+pub data Stock { item: Item, history: History }
 
-// All that the depot's orders and reports may call it, since some are older than its code.
-pub fn Stock.known_as(self) -> List<Text> {
-  claim result == names_of(self)
-
-  var names: List<Text> = [@item.name]
-  if @item.depot_code is some(code) and code != @item.name { names.push(code) }
-  names + @former_codes
-}
-
-// The clinic's name for each of the depot's.
-pub fn our_names(stocks: [Stock]) -> Map<Text, Name> {
+// The item that each name and code in items.csv means.
+pub fn our_names(stocks: [Stock]) -> Map<Text, Text> {
   claim every name: Text {
-    result.has(name) == any stock in stocks { names_of(stock).has(name) }
+    result.has(name) == any stock in stocks { is_called(stock.item, name) }
   }
 
-  var names = Map<Text, Name>()
+  claim every name, item in result {
+    any stock in stocks { stock.item.name == item and is_called(stock.item, name) }
+  }
+
+  var names = Map<Text, Text>()
   for stock in stocks {
-    for known in stock.known_as() { names[known] = stock.item.name }
+    names[stock.item.name] = stock.item.name
+    names[stock.item.depot_name()] = stock.item.name
   }
 
   names
@@ -138,29 +131,8 @@ pub fn parse(text: Str) -> List<Item> {
 
 // ## Names, in the words of the claims
 
-pub spec fn names_of(stock: Stock) -> [Text] {
-  opaque
-
-  claim result.size <= stock.former_codes.size + 2
-  claim if has_no_code(stock) { result.size == 1 and result[0] == stock.item.name }
-  claim if has_no_repeats(stock.former_codes) and every code in stock.former_codes {
-    stock.item.name != code and stock.item.depot_code != code
-  } {
-    has_no_repeats(result)
-  }
-
-  claim every name: Text {
-    result.has(name)
-      == (stock.item.name == name or stock.item.depot_code == name or stock.former_codes.has(name))
-  }
-
-  name: Text = stock.item.name
-  code = stock.item.depot_code else name
-  (if code == name { [name] } else { [name, code] }) + stock.former_codes
-}
-
-pub spec fn has_no_code(stock: Stock) -> Bool {
-  stock.item.depot_code is none and stock.former_codes.size == 0
+pub spec fn is_called(item: Item, name: Text) -> Bool {
+  item.name == name or item.depot_code == name
 }
 
 pub spec fn are_distinct(items: [Item]) -> Bool {
@@ -174,17 +146,13 @@ pub spec fn are_distinct(items: [Item]) -> Bool {
   }
 }
 
-// They're as items.csv gives them, with no former codes yet.
-pub spec fn are_as_listed(stocks: [Stock]) -> Bool {
-  are_distinct(stocks.map(stock => stock.item))
-    and every stock in stocks { stock.former_codes.size == 0 }
-}
-
-// No line of an order or a report can count for two items, or twice for one.
+// Nothing in items.csv can mean two items.
 pub spec fn share_no_name(stocks: [Stock]) -> Bool {
-  (every stock in stocks { has_no_repeats(names_of(stock)) }) and every i, one in stocks {
+  every i, one in stocks {
     every j, other in stocks {
-      i == j or every name in names_of(one) { not names_of(other).has(name) }
+      i == j or every name: Text {
+        not (is_called(one.item, name) and is_called(other.item, name))
+      }
     }
   }
 }
@@ -204,7 +172,7 @@ pub spec fn has_each_item_once(sent: [Text], stocks: [Stock]) -> Bool {
       every j, other in stocks {
         every a in sent {
           every b in sent {
-            if names_of(one).has(a) and names_of(other).has(b) { (i == j) == (a == b) }
+            if is_called(one.item, a) and is_called(other.item, b) { (i == j) == (a == b) }
           }
         }
       }

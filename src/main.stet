@@ -5,10 +5,10 @@ import system
 import time { Date }
 import zone
 import ./clinic
-import ./codes
+import ./codes { Codes }
 import ./depot { Depot }
 import ./failure
-import ./items { Stock }
+import ./items { Stock, our_names }
 import ./ledger { Unsent }
 import ./plan
 import ./request
@@ -37,30 +37,32 @@ fn local_date() -> Date {
   here.to_local(Clock.now()).date
 }
 
-fn queue_order(stocks: [Stock], today: Date, road: Road) {
+fn queue_order(stocks: [Stock], codes: Codes, today: Date, road: Road) {
   // It allows for an order whose reply was lost, as well as those that the depot is known to have.
   claim before request.lines(_, placed, _) {
-    last ledger.load returned saved and identical(placed, saved.placed()[..])
+    last ledger.load returned saved
+      and identical(placed, codes.match_orders(saved.placed(), stocks)[..])
   }
 
   claim before request.lines(counted, _, route) { identical(counted, stocks) and route == road }
 
   var book = ledger.load()
-  items = request.lines(stocks, book.placed(), road)
+  items = request.lines(stocks, codes.match_orders(book.placed(), stocks), road)
   if items.is_empty() { return Console.print("Nothing needs ordering.") }
 
   book.unsent.retain(unsent => unsent.date != today)
   book.unsent.push(Unsent { date: today, items })
   ledger.save(book)
   Console.print("Queued an order, which will be brought up to date when it's sent:")
-  Console.print(summary.order_lines(items, stocks))
+  Console.print(summary.order_lines(items, our_names(stocks)))
 }
 
-fn show_plan(stocks: [Stock], today: Date, road: Road, cutoff: Date?) {
+fn show_plan(stocks: [Stock], codes: Codes, today: Date, road: Road, cutoff: Date?) {
   // With no date, it starts from the same orders as `queue_order` does.
   claim before plan.make(_, counted, _, _) {
     cutoff is not none
-      or (last ledger.load returned saved and identical(counted, saved.placed()[..]))
+      or (last ledger.load returned saved
+        and identical(counted, codes.match_orders(saved.placed(), stocks)[..]))
   }
 
   claim before plan.make(counted, _, date, route) {
@@ -70,8 +72,8 @@ fn show_plan(stocks: [Stock], today: Date, road: Road, cutoff: Date?) {
   claim never uses network
   claim never uses files except [files.read]
 
-  var placed = ledger.load().placed()
-  if cutoff is some(date) { placed.retain(order => order.date <= date) }
+  var placed = codes.match_orders(ledger.load().placed(), stocks)
+  if cutoff is some(date) { placed.retain(one => one.order.date <= date) }
   Console.print(summary.plan_text(plan.make(stocks, placed, today, road), stocks))
 }
 
@@ -87,26 +89,26 @@ fn run(command: Command) {
     fail failure.of(:bad_setting, "{today} is after today, {now}")
   }
 
-  listed = clinic.read_stock(today, cutoff)
+  stocks = clinic.read_stock(today, cutoff)
   road = clinic.read_road()
   match command {
-    :status => Console.print(summary.status(codes.recall(listed), ledger.load(), today, road))
+    :status => Console.print(summary.status(stocks, ledger.load(), codes.load(), today, road))
     :plan(_) => {
-      show_plan(codes.recall(listed), today, road, cutoff)
-      warn_of_no_use(listed)
+      show_plan(stocks, codes.load(), today, road, cutoff)
+      warn_of_no_use(stocks)
     }
     :order => {
       _lock = ledger.lock()
-      queue_order(codes.recall(listed), today, road)
-      warn_of_no_use(listed)
+      queue_order(stocks, codes.load(), today, road)
+      warn_of_no_use(stocks)
     }
     :sync => {
       depot = depot.from_settings()
       _lock = ledger.lock()
-      stocks = codes.recall(listed)
-      book = sync.run(depot, stocks, today, road)
+      var known = codes.load()
+      book = sync.run(depot, stocks, today, road, edit known)
       if book.unsent.is_empty() { Console.print("The depot is up to date.") }
-      Console.print("\n{summary.status(stocks, book, today, road)}")
+      Console.print("\n{summary.status(stocks, book, known, today, road)}")
     }
   }
 }

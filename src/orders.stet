@@ -3,7 +3,8 @@ import json { Json }
 import time { Date, epoch_day }
 import ./card { OrderNumber }
 import ./card_spec { arrived_units, settled_units }
-import ./items { PackSize, Stock, has_no_code, names_of }
+import ./items { PackSize, Stock }
+import ./owners { Owners }
 import ./road { Road, first_open }
 import ./shelf { after_any_date }
 
@@ -50,6 +51,9 @@ pub fn Order.is_still(self, known: Order) -> Bool {
   @number == known.number and @date == known.date and @packs_asked() == known.packs_asked()
 }
 
+// An order can be counted only once it's known whose each line is.
+pub data Placed { order: Order, owners: Owners }
+
 // Units that haven't arrived yet, by how far they've got.
 pub data Coming { unanswered: Size = 0, approved: Size = 0, on_the_road: Size = 0 }
 
@@ -61,14 +65,13 @@ fn Line.promised(self) -> Size { max(@approved else @requested, @shipped) * @pac
 // One item's part of an order, in units. What's unanswered leaves out any that's been shipped.
 pub data Share { requested: Size, promised: Size, shipped: Size, unanswered: Size }
 
-// An item has several lines only if one of its names was another item's when the order was sent.
-pub fn Order.share(self, stock: Stock) -> Share {
+pub fn Placed.share(self, stock: Stock) -> Share {
   spec held = lines_of(self, stock)
   claim result.promised == held.sum(line => brings(line))
   claim result.shipped == held.sum(line => line.shipped * line.pack_size)
   claim result.shipped <= result.promised
 
-  lines = stock.known_as().filter_map(name => @items.get(name))
+  lines = @owners.lines_of(stock).filter_map(name => @order.items.get(name))
   Share {
     requested: lines.sum(line => line.requested * line.pack_size),
     promised: lines.sum(line => line.promised()),
@@ -79,22 +82,22 @@ pub fn Order.share(self, stock: Stock) -> Share {
   }
 }
 
-pub fn Order.coming(self, stock: Stock) -> Coming {
+pub fn Placed.coming(self, stock: Stock) -> Coming {
   claim result.total() == owed_by(self, stock)
 
   share = @share(stock)
-  settled = stock.history.settled.get(@number) else 0
+  settled = stock.history.settled.get(@order.number) else 0
   on_the_road = max(share.shipped - settled, 0)
   unshipped = max(share.promised - settled, 0) - on_the_road
   unanswered = min(share.unanswered, unshipped)
   Coming { unanswered, approved: unshipped - unanswered, on_the_road }
 }
 
-pub fn units_coming(orders: [Order], stock: Stock) -> Int {
+pub fn units_coming(orders: [Placed], stock: Stock) -> Int {
   claim result == owed(orders, stock)
 
   var total = 0
-  for order in orders { total += order.coming(stock).total() }
+  for placed in orders { total += placed.coming(stock).total() }
 
   total
 }
@@ -114,16 +117,16 @@ pub fn Delivery.no_later_than(self, day: Int) -> Delivery {
 }
 
 // What's still to come of an item, and when.
-pub fn deliveries(orders: [Order], stock: Stock, road: Road) -> List<Delivery> {
+pub fn deliveries(orders: [Placed], stock: Stock, road: Road) -> List<Delivery> {
   claim result == owed_deliveries(orders, stock, road)
 
   var coming = List<Delivery>()
-  for at, order in orders {
+  for at, placed in orders {
     invariant coming == owed_deliveries(orders[..at], stock, road)
 
-    units = order.coming(stock).total()
+    units = placed.coming(stock).total()
     if units > 0 {
-      coming.push(Delivery { day: order.expected(road, stock.history.today), units })
+      coming.push(Delivery { day: placed.order.expected(road, stock.history.today), units })
     }
   }
 
@@ -131,28 +134,28 @@ pub fn deliveries(orders: [Order], stock: Stock, road: Road) -> List<Delivery> {
 }
 
 // The orders for which the card has more than was promised, which suggests a mistyped number.
-pub fn overfilled(orders: [Order], stock: Stock) -> List<OrderNumber> {
+pub fn overfilled(orders: [Placed], stock: Stock) -> List<OrderNumber> {
   stock.history.settled.filter_map((number, settled) => {
-    share = orders.first_where(order => order.number == number)?.share(stock)
+    share = orders.first_where(placed => placed.order.number == number)?.share(stock)
     if settled > (share?.promised else 0) { number } else { none }
   })
 }
 
 // Whether the card gives up as missing some of what the depot has yet to ship.
-pub fn Order.is_given_up_early(self, stock: Stock) -> Bool {
+pub fn Placed.is_given_up_early(self, stock: Stock) -> Bool {
   claim result == not owes_all_unshipped(self, stock)
 
   share = @share(stock)
-  gone = max(share.shipped, stock.history.arrived.get(@number) else 0)
-  gone < min(share.promised, stock.history.settled.get(@number) else 0)
+  gone = max(share.shipped, stock.history.arrived.get(@order.number) else 0)
+  gone < min(share.promised, stock.history.settled.get(@order.number) else 0)
 }
 
 // ## What's owed, in the spec's words
 
-spec fn lines_of(order: Order, stock: Stock) -> [Line] {
-  claim result.size <= stock.former_codes.size + 2
+spec fn lines_of(placed: Placed, stock: Stock) -> [Line] {
+  claim result.size <= 70_000
 
-  names_of(stock).filter_map(name => order.items.get(name))
+  placed.owners.lines_of(stock).filter_map(name => placed.order.items.get(name))
 }
 
 spec fn brings(line: Line) -> Int {
@@ -164,24 +167,28 @@ spec fn brings(line: Line) -> Int {
   }
 }
 
-spec fn owed_by(order: Order, stock: Stock) -> Int {
+spec fn owed_by(placed: Placed, stock: Stock) -> Int {
   claim 0 <= result <= 1 << 56
-  claim if order.items.get(stock.item.depot_name()) is some(line) {
-    result >= brings(line) - settled_units(stock.history.card, order.number)
+  claim if placed.owners.of_line.get(stock.item.depot_name()) == stock.item.name
+      and placed.order.items.get(stock.item.depot_name()) is some(line) {
+    result >= brings(line) - settled_units(stock.history.card, placed.order.number)
   }
 
-  settled = settled_units(stock.history.card, order.number)
-  max(lines_of(order, stock).sum(line => brings(line)) - settled, 0)
+  settled = settled_units(stock.history.card, placed.order.number)
+  max(lines_of(placed, stock).sum(line => brings(line)) - settled, 0)
 }
 
 // An item that has never had a code is owed what the line under its name has yet to bring.
-pub proof fn no_code_means_one_line(order: Order, stock: Stock) {
-  spec settled = settled_units(stock.history.card, order.number)
+pub proof fn no_code_means_one_line(placed: Placed, stock: Stock) {
+  spec settled = settled_units(stock.history.card, placed.order.number)
 
-  require has_no_code(stock)
+  require every name: Text {
+    (placed.owners.of_line.get(name) == stock.item.name)
+      == (name == stock.item.name and placed.order.items.has(name))
+  }
 
-  claim owed_by(order, stock)
-    == if order.items.get(stock.item.name) is some(line) {
+  claim owed_by(placed, stock)
+    == if placed.order.items.get(stock.item.name) is some(line) {
       max(brings(line) - settled, 0)
     } else {
       0
@@ -189,8 +196,8 @@ pub proof fn no_code_means_one_line(order: Order, stock: Stock) {
 }
 
 // The units that are approved, on the road or in an unanswered order.
-pub spec fn owed(orders: [Order], stock: Stock) -> Int {
-  orders.sum(order => owed_by(order, stock))
+pub spec fn owed(orders: [Placed], stock: Stock) -> Int {
+  orders.sum(placed => owed_by(placed, stock))
 }
 
 pub spec fn expected_day(order: Order, road: Road, today: Date) -> Int {
@@ -204,28 +211,31 @@ pub spec fn expected_day(order: Order, road: Road, today: Date) -> Int {
   if day < epoch_day(today) { first_open(road, epoch_day(today) + road.delivery_days) } else { day }
 }
 
-pub spec fn owed_deliveries(orders: [Order], stock: Stock, road: Road) -> [Delivery] {
+pub spec fn owed_deliveries(orders: [Placed], stock: Stock, road: Road) -> [Delivery] {
   claim result.sum(delivery => delivery.units) == owed(orders, stock)
   claim every delivery in result { delivery.day >= epoch_day(stock.history.today) }
 
-  orders.map(order => owed_delivery(order, stock, road)).filter(delivery => delivery.units > 0)
+  orders.map(placed => owed_delivery(placed, stock, road)).filter(delivery => delivery.units > 0)
 }
 
-pub spec fn owed_delivery(order: Order, stock: Stock, road: Road) -> Delivery {
+pub spec fn owed_delivery(placed: Placed, stock: Stock, road: Road) -> Delivery {
   opaque
 
-  claim result.day == expected_day(order, road, stock.history.today)
-  claim result.units == owed_by(order, stock)
+  claim result.day == expected_day(placed.order, road, stock.history.today)
+  claim result.units == owed_by(placed, stock)
 
-  Delivery { day: expected_day(order, road, stock.history.today), units: owed_by(order, stock) }
+  Delivery {
+    day: expected_day(placed.order, road, stock.history.today),
+    units: owed_by(placed, stock),
+  }
 }
 
 // Whatever is approved or unanswered, and has neither left the depot nor arrived, counts as owed.
-pub spec fn owes_all_unshipped(order: Order, stock: Stock) -> Bool {
-  lines = lines_of(order, stock)
+pub spec fn owes_all_unshipped(placed: Placed, stock: Stock) -> Bool {
+  lines = lines_of(placed, stock)
   shipped = lines.sum(line => line.shipped * line.pack_size)
-  gone = max(shipped, arrived_units(stock.history.card, order.number))
-  owed_by(order, stock) >= lines.sum(line => brings(line)) - gone
+  gone = max(shipped, arrived_units(stock.history.card, placed.order.number))
+  owed_by(placed, stock) >= lines.sum(line => brings(line)) - gone
 }
 
 // It has the same number and date, and its lines ask for the same packs, under whatever names.

@@ -1,28 +1,30 @@
-import ./samples { closed, date, glove_order, stock_on, with_code }
+import ./samples {
+  closed, date, for_gloves, glove_order, matched, placed_gloves, stock_on, with_code,
+}
 
 fn gloves(rows: [Str]) -> Stock { stock_on("2027-01-01", "gloves", rows) }
 
 test "an order is coming in full until it's answered, and then only what was approved" {
-  expect glove_order(1, 9, none, 0).coming(gloves([])) == Coming { unanswered: 900 }
-  expect glove_order(1, 9, 6, 0).coming(gloves([])) == Coming { approved: 600 }
-  expect glove_order(1, 9, 6, 4).coming(gloves([])) == Coming { approved: 200, on_the_road: 400 }
-  expect glove_order(1, 9, 0, 0).coming(gloves([])) == Coming {}
+  expect placed_gloves(1, 9, none, 0).coming(gloves([])) == Coming { unanswered: 900 }
+  expect placed_gloves(1, 9, 6, 0).coming(gloves([])) == Coming { approved: 600 }
+  expect placed_gloves(1, 9, 6, 4).coming(gloves([])) == Coming { approved: 200, on_the_road: 400 }
+  expect placed_gloves(1, 9, 0, 0).coming(gloves([])) == Coming {}
 }
 
 test "what was shipped is coming, even if the approval is then cut" {
-  expect glove_order(1, 9, 2, 4).coming(gloves([])) == Coming { on_the_road: 400 }
+  expect placed_gloves(1, 9, 2, 4).coming(gloves([])) == Coming { on_the_road: 400 }
 }
 
 test "what has arrived or gone missing is no longer coming" {
   stock = gloves(["2026-12-20,received,250,never,1", "2026-12-20,missing,50,,1"])
-  expect glove_order(1, 9, 6, 4).coming(stock) == Coming { approved: 200, on_the_road: 100 }
+  expect placed_gloves(1, 9, 6, 4).coming(stock) == Coming { approved: 200, on_the_road: 100 }
 
   // The truck can come before the depot's answer does.
-  expect glove_order(1, 9, none, 0).coming(stock) == Coming { unanswered: 600 }
+  expect placed_gloves(1, 9, none, 0).coming(stock) == Coming { unanswered: 600 }
 }
 
 test "an order that arrives in several deliveries is settled by all of them" {
-  order = glove_order(1, 9, 9, 9)
+  order = placed_gloves(1, 9, 9, 9)
   rows: [Str] = [
     "2026-12-10,received,400,never,1",
     "2026-12-11,missing,100,,1",
@@ -35,7 +37,7 @@ test "an order that arrives in several deliveries is settled by all of them" {
 
 test "a surplus on one order isn't taken off another" {
   stock = gloves(["2026-12-20,received,500,never,1", "2026-12-21,received,100,never,8"])
-  orders = [glove_order(1, 3, 3, 3), glove_order(2, 4, none, 0)]
+  orders = [placed_gloves(1, 3, 3, 3), placed_gloves(2, 4, none, 0)]
   expect units_coming(orders, stock) == 400
   expect overfilled(orders, stock) == [1, 8]
   expect overfilled(orders, gloves(["2026-12-20,received,300,never,1"])).is_empty()
@@ -43,19 +45,19 @@ test "a surplus on one order isn't taken off another" {
 
 test "only what has left the depot can be given up as missing" {
   (order, arrived, missing, is_early) = each(
-    (glove_order(1, 9, 9, 4), 300, 100, false),
-    (glove_order(1, 9, 9, 4), 300, 101, true),
-    (glove_order(1, 9, none, 0), 0, 1, true),
+    (placed_gloves(1, 9, 9, 4), 300, 100, false),
+    (placed_gloves(1, 9, 9, 4), 300, 101, true),
+    (placed_gloves(1, 9, none, 0), 0, 1, true),
     // More may arrive than the depot has recorded, or turn up after it was given up.
-    (glove_order(1, 9, 9, 4), 600, 0, false),
-    (glove_order(1, 9, 4, 4), 400, 100, false),
+    (placed_gloves(1, 9, 9, 4), 600, 0, false),
+    (placed_gloves(1, 9, 4, 4), 400, 100, false),
   )
   stock = gloves(["2026-12-20,received,{arrived},never,1", "2026-12-20,missing,{missing},,1"])
   expect order.is_given_up_early(stock) == is_early
 }
 
 test "an order for something else brings nothing" {
-  expect units_coming([glove_order(1, 9, none, 0)], stock_on("2027-01-01", "tape", [])) == 0
+  expect units_coming([placed_gloves(1, 9, none, 0)], stock_on("2027-01-01", "tape", [])) == 0
 }
 
 fn order_with(lines: [(Text, Line)]) -> Order {
@@ -71,7 +73,8 @@ test "a line is an item's under its code or its name, exactly as they're written
     ("0412", "412", 0),
   )
   order = order_with([(name, Line { pack_size: 100, requested: 9 })])
-  expect units_coming([order], with_code(gloves([]), code)) == units
+  stock = with_code(gloves([]), code)
+  expect units_coming([matched(order, stock)], stock) == units
 }
 
 test "the lines under an item's code and its name add up, and a delivery is taken off once" {
@@ -86,8 +89,8 @@ test "the lines under an item's code and its name add up, and a delivery is take
     (651, Coming {}),
   )
   stock = with_code(gloves(["2026-12-20,received,{arrived},never,1"]), "MS7")
-  expect order.coming(stock) == coming
-  expect overfilled([order], stock).is_empty() == (arrived <= 650)
+  expect matched(order, stock).coming(stock) == coming
+  expect overfilled([matched(order, stock)], stock).is_empty() == (arrived <= 650)
 }
 
 test "a back order can't be given up as missing, under an item's code or its name" {
@@ -95,7 +98,7 @@ test "a back order can't be given up as missing, under an item's code or its nam
   order = order_with([(each("MS7", "gloves"), line)])
   missing = each(400, 401)
   stock = with_code(gloves(["2026-12-20,missing,{missing},,1"]), "MS7")
-  expect order.is_given_up_early(stock) == (missing == 401)
+  expect matched(order, stock).is_given_up_early(stock) == (missing == 401)
 }
 
 test "an order is expected on its due date or after the delivery time, once the road is open" {
@@ -114,7 +117,7 @@ test "an order is expected on its due date or after the delivery time, once the 
   )
   order = Order { ..glove_order(1, 9, 6, 4), date: date(ordered), due }
   stock = gloves(["2026-12-22,received,250,never,1"])
-  expect deliveries([order, glove_order(2, 9, 0, 0)], stock, rains)
+  expect deliveries([for_gloves(order), placed_gloves(2, 9, 0, 0)], stock, rains)
     == [Delivery { day: date(expected).day_number(), units: 350 }]
 }
 

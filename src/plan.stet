@@ -2,7 +2,7 @@
 import time { Date, epoch_day }
 import ./forecast { days_in_month }
 import ./items { Name, Stock }
-import ./orders { Delivery, Line, Order, owed_deliveries }
+import ./orders { Delivery, Line, Placed, owed_deliveries }
 import ./request
 import ./road { Deadline, Period, Road }
 import ./supply { Level, unmet_in, unmet_on }
@@ -65,7 +65,7 @@ fn shortages_of(stock: Stock, coming: [Delivery], last: Int) -> List<Shortage> {
 }
 
 // Fails just as working out the order does.
-pub fn make(stocks: [Stock], placed: [Order], today: Date, road: Road) -> Plan {
+pub fn make(stocks: [Stock], placed: [Placed], today: Date, road: Road) -> Plan {
   claim succeeds == (request.lines(stocks, placed, road) returns _)
   claim if succeeds { identical(result.items, request.lines(stocks, placed, road)) }
   claim if succeeds {
@@ -122,7 +122,7 @@ pub fn make(stocks: [Stock], placed: [Order], today: Date, road: Road) -> Plan {
 // Today's order is placed, and every delivery comes on its own day.
 spec fn all_coming(
   stock: Stock,
-  placed: [Order],
+  placed: [Placed],
   road: Road,
   items: Map<Text, Line>,
   period: Period,

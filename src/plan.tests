@@ -1,4 +1,4 @@
-import ./samples { with_code }
+import ./samples { matched, with_code }
 import ./slow_road { DrawnOrder, DrawnRoad, orders_for }
 import ./slow_shelf { Drawn, date_after, day_number }
 
@@ -10,7 +10,7 @@ test "a plan has the order's packs, and every day that's short even with them" (
   (code, ordered_as) = each((none, "tape"), (some("MS7"), "tape"), (some("MS7"), "MS7"))
   stock = drawn.stock("tape")
   stocks = [if code is some(given) { with_code(stock, given) } else { stock }]
-  placed = orders_for(ordered_as, earlier)
+  placed = orders_for(ordered_as, earlier).map(order => matched(order, stocks[0]))
   plan = make(stocks, placed, date_after(0), route.road())
   expect plan.items == request.lines(stocks, placed, route.road())
 

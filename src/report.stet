@@ -7,7 +7,8 @@ import ./card_spec {
   received_in, rows_between,
 }
 import ./history { History }
-import ./items { Stock, has_no_code, names_of, our_names }
+import ./items { Stock }
+import ./owners { Owners, are_listed }
 
 pub data Line is Json {
   opening: Size,
@@ -27,29 +28,38 @@ pub data Report is Json { month: YearMonth, items: Map<Text, Line> }
 pub data DroppedItem { name: Text, closing: Int }
 
 // An item's closing count, whatever the report called it. It's 0 if the item isn't listed.
-spec fn closed_with(report: Report, stock: Stock) -> Int {
+spec fn closed_with(report: Report, owners: Owners, stock: Stock) -> Int {
   opaque
 
-  claim if has_no_code(stock) {
+  claim if every name: Text {
+    (owners.of_line.get(name) == stock.item.name)
+      == (name == stock.item.name and report.items.has(name))
+  } {
     result == (report.items.get(stock.item.name)?.closing else 0)
   }
 
-  names_of(stock).sum(name => report.items.get(name)?.closing else 0)
+  owners.lines_of(stock).sum(name => report.items.get(name)?.closing else 0)
 }
 
-spec fn carries_on(name: Text, line: Line, earlier: Report, stocks: [Stock]) -> Bool {
+spec fn carries_on(
+  name: Text,
+  line: Line,
+  earlier: Report,
+  owners: Owners,
+  stocks: [Stock],
+) -> Bool {
   any stock in stocks {
-    stock.item.depot_name() == name and line.opening == closed_with(earlier, stock)
+    stock.item.depot_name() == name and line.opening == closed_with(earlier, owners, stock)
   }
 }
 
 // Nothing is gained or lost between two reports.
-pub spec fn follows(earlier: Report, later: Report, stocks: [Stock]) -> Bool {
+pub spec fn follows(earlier: Report, owners: Owners, later: Report, stocks: [Stock]) -> Bool {
   later.month.year * 12 + later.month.month == earlier.month.year * 12 + earlier.month.month + 1
-    and (every name, line in later.items { carries_on(name, line, earlier, stocks) })
+    and (every name, line in later.items { carries_on(name, line, earlier, owners, stocks) })
     and (every name, line in earlier.items {
       line.closing == 0 or any stock in stocks {
-        names_of(stock).has(name) and later.items.has(stock.item.depot_name())
+        owners.of_line.get(name) == stock.item.name and later.items.has(stock.item.depot_name())
       }
     })
 }
@@ -95,10 +105,9 @@ pub spec fn is_up_to_date(latest: Report?, first_month: YearMonth, today: Date) 
   unreported >= today.year * 12 + today.month
 }
 
-spec fn drops_stock(previous: Report?, stocks: [Stock]) -> Bool {
-  previous is some(report) and any name, line in report.items {
-    line.closing > 0 and not any stock in stocks { names_of(stock).has(name) }
-  }
+spec fn drops_stock(previous: Report?, owners: Owners) -> Bool {
+  previous is some(report)
+    and any name, line in report.items { line.closing > 0 and not owners.of_line.has(name) }
 }
 
 // The oldest month that has ended and hasn't been reported.
@@ -109,10 +118,10 @@ pub fn month_due(previous: Report?, first_month: YearMonth, today: Date) -> Year
   if month.last_day() < today { month } else { none }
 }
 
-fn Report.closing(self, stock: Stock) -> Size {
-  claim result == closed_with(self, stock)
+fn Report.closing(self, owners: Owners, stock: Stock) -> Size {
+  claim result == closed_with(self, owners, stock)
 
-  stock.known_as().sum(name => @items.get(name)?.closing else 0)
+  owners.lines_of(stock).sum(name => @items.get(name)?.closing else 0)
 }
 
 // `opening` is none in the clinic's very first report, which opens with what the card says.
@@ -142,13 +151,21 @@ fn line_for(history: History, month: YearMonth, opening: Size?) -> Line {
   }
 }
 
-// Returns the report that comes after `previous`, or none if its month isn't over.
-pub fn next(stocks: [Stock], previous: Report?, first_month: YearMonth, today: Date) -> Report? {
+// Returns the report that comes after `previous`, or none if its month isn't over. `owners` says
+// whose the lines of `previous` are.
+pub fn next(
+  stocks: [Stock],
+  previous: Report?,
+  owners: Owners,
+  first_month: YearMonth,
+  today: Date,
+) -> Report? {
+  proved require are_listed(owners, stocks)
   claim if succeeds and result is some(report) {
     report.month.last_day() < today
       and (every _, line in report.items { adds_up(line) })
       and if previous is some(earlier) {
-        follows(earlier, report, stocks)
+        follows(earlier, owners, report, stocks)
       } else {
         report.month == first_month and every _, line in report.items { line.corrected == 0 }
       }
@@ -161,24 +178,23 @@ pub fn next(stocks: [Stock], previous: Report?, first_month: YearMonth, today: D
     (result is none) == is_up_to_date(previous, first_month, today)
   }
 
-  claim if fails { drops_stock(previous, stocks) }
+  claim if fails { drops_stock(previous, owners) }
 
   month = try month_due(previous, first_month, today)
   var lines = Map<Text, Line>()
   for stock in stocks {
     invariant if previous is some(earlier) {
-      every name, line in lines { carries_on(name, line, earlier, stocks) }
+      every name, line in lines { carries_on(name, line, earlier, owners, stocks) }
     }
 
-    opening = previous.map(report => report.closing(stock))
+    opening = previous.map(report => report.closing(owners, stock))
     lines[stock.item.depot_name()] = line_for(stock.history, month, opening)
   }
 
   if previous is some(report) {
-    listed = our_names(stocks)
     prove every stock in stocks { lines.has(stock.item.depot_name()) }
     for name, line in report.items {
-      if line.closing > 0 and not listed.has(name) {
+      if line.closing > 0 and not owners.of_line.has(name) {
         fail DroppedItem { name, closing: line.closing }
       }
     }

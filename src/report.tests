@@ -1,3 +1,4 @@
+import ./codes { Codes }
 import ./samples { date, stock_on, with_code }
 
 const today = "2027-01-01"
@@ -14,7 +15,8 @@ const rows: [Str] = [
 ]
 
 fn after(previous: Report?, stocks: [Stock]) -> Report? {
-  next(stocks, previous, YearMonth { year: 2026, month: 11 }, date(today))
+  owners = Codes {}.match_report(previous, stocks)
+  next(stocks, previous, owners, YearMonth { year: 2026, month: 11 }, date(today))
 }
 
 fn november() -> Report {

@@ -9,7 +9,7 @@ import ./card_spec {
 import ./failure
 import ./forecast { days_in_month, estimated_use, expected_use, lasts, rests_on_doubt }
 import ./items { PackSize, Stock }
-import ./orders { Delivery, Line, Order, Packs, expected_day, owed, owed_deliveries }
+import ./orders { Delivery, Line, Packs, Placed, expected_day, owed, owed_deliveries }
 import ./road { Period, Road, first_open }
 import ./shelf { before_any_date, unexpired_units }
 import ./supply { available_on, unmet_on }
@@ -60,11 +60,11 @@ spec fn is_enough(stock: Stock, coming: [Delivery], period: Period, units: Size)
 }
 
 // All that's owed, with whatever is expected after today's order counted as arriving with it.
-spec fn counted_deliveries(stock: Stock, placed: [Order], road: Road, arrival: Int) -> [Delivery] {
+spec fn counted_deliveries(stock: Stock, placed: [Placed], road: Road, arrival: Int) -> [Delivery] {
   owed_deliveries(placed, stock, road).map(delivery => delivery.no_later_than(arrival))
 }
 
-fn packs_needed(stock: Stock, placed: [Order], road: Road) -> Int {
+fn packs_needed(stock: Stock, placed: [Placed], road: Road) -> Int {
   spec covered = road.period(stock.history.today)
   spec counted = counted_deliveries(stock, placed, road, covered.first)
 
@@ -87,7 +87,7 @@ fn packs_needed(stock: Stock, placed: [Order], road: Road) -> Int {
 
 // The lines of the one order that brings every item up to date, by the depot's names. It doesn't
 // depend on how many months were missed, or on any order that was never sent.
-pub fn lines(stocks: [Stock], placed: [Order], road: Road) -> Map<Text, Line> {
+pub fn lines(stocks: [Stock], placed: [Placed], road: Road) -> Map<Text, Line> {
   claim fails == any stock in stocks {
     packs_needed(stock, placed, road) > 1_000_000
       or (packs_needed(stock, placed, road) > 0 and rests_on_doubt(stock))
@@ -133,30 +133,31 @@ pub fn lines(stocks: [Stock], placed: [Order], road: Road) -> Map<Text, Line> {
 // brings it forward. That holds however late it's expected.
 pub proof fn nothing_is_requested_twice(
   stock: Stock,
-  placed: [Order],
-  order: Order,
-  more: [Order],
+  placed: [Placed],
+  latest: Placed,
+  more: [Placed],
   road: Road,
 ) {
-  require identical(more, placed + [order])
-  require not stock.history.settled.has(order.number)
-  require order.items.get(stock.item.depot_name()) is some(line)
+  require identical(more, placed + [latest])
+  require not stock.history.settled.has(latest.order.number)
+  require latest.owners.of_line.get(stock.item.depot_name()) == stock.item.name
+  require latest.order.items.get(stock.item.depot_name()) is some(line)
     and line.pack_size == stock.item.pack_size
     and line.requested == packs_needed(stock, placed, road)
     and (line.approved is none or line.approved == line.requested)
-  require expected_day(order, road, stock.history.today)
+  require expected_day(latest.order, road, stock.history.today)
     >= first_open(road, epoch_day(stock.history.today) + road.delivery_days)
   claim packs_needed(stock, more, road) == 0 by {
     period = road.period(stock.history.today)
     units = packs_needed(stock, placed, road) * stock.item.pack_size
-    enough_once_placed(stock, placed, order, road, period, units)
+    enough_once_placed(stock, placed, latest, road, period, units)
   }
 }
 
 // Without road.csv, the period is 90 days from today, and all that's coming counts as here already.
 pub proof fn no_road_means_90_days(
   stock: Stock,
-  placed: [Order],
+  placed: [Placed],
   road: Road,
   period: Period,
   units: Size,

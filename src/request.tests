@@ -1,6 +1,7 @@
 import time { Date }
 import ./items { Item }
-import ./samples { date, glove_order, history_on, stock_on }
+import ./orders { Order }
+import ./samples { date, for_gloves, glove_order, history_on, stock_on }
 import ./slow_road { DrawnOrder, DrawnRoad, orders_for }
 import ./slow_shelf { Drawn }
 
@@ -11,7 +12,7 @@ fn gloves(rows: [Str]) -> Stock {
 }
 
 fn packs(stock: Stock, placed: [Order]) -> Int? {
-  lines([stock], placed, Road()).get("gloves")?.requested
+  lines([stock], placed.map(for_gloves), Road()).get("gloves")?.requested
 }
 
 test "the need is rounded up to whole packs" {
@@ -115,7 +116,7 @@ test "an order lasts through its period, and has no pack that it could do withou
   earlier: List<DrawnOrder>,
 ) {
   stock = drawn.stock("gloves")
-  ordered = packs_needed(stock, orders_for("gloves", earlier), route.road())
+  ordered = packs_needed(stock, orders_for("gloves", earlier).map(for_gloves), route.road())
   (first, last) = route.period()
   coming = earlier.map(order => (min(route.expected(order), first), Int(order.units)))
   for count in max(ordered - 1, 0)..=ordered {
@@ -129,11 +130,11 @@ test "what's coming isn't requested again, however late or overdue it is" {
   due = each(none, some(date("2026-12-31")), some(date("2027-06-01")), some(date("9999-12-31")))
   order = each(glove_order(1, 9, none, 0), glove_order(1, 9, 9, 0), glove_order(1, 9, 9, 9))
   expect packs_needed(gloves([]), [], Road(30)) == 9
-  expect packs_needed(gloves([]), [Order { ..order, due }], Road(30)) == 0
+  expect packs_needed(gloves([]), [for_gloves(Order { ..order, due })], Road(30)) == 0
 }
 
 test "what comes before today's order is used from the day that it comes" {
   (due, needed) = each(("2027-01-01", 3), ("2027-01-21", 1), ("2027-01-30", 1), ("2027-01-31", 0))
   order = Order { ..glove_order(1, 9, 9, 9), due: date(due) }
-  expect packs_needed(gloves([]), [order], Road(30)) == needed
+  expect packs_needed(gloves([]), [for_gloves(order)], Road(30)) == needed
 }

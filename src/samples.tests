@@ -1,9 +1,10 @@
 // Helpers that the tests of several modules share.
 import time { Date }
 import ./card { OrderNumber }
+import ./codes { Codes }
 import ./history { History }
 import ./items { Item, Stock }
-import ./orders { Line, Order, Packs }
+import ./orders { Line, Order, Packs, Placed }
 import ./road { Closure }
 
 pub fn date(text: Str) -> Date { Date.read(text) else panic("a test has a bad date") }
@@ -32,6 +33,20 @@ pub fn glove_order(
 ) -> Order {
   line = Line { pack_size: 100, requested, approved, shipped }
   Order { number, date: date("2026-12-01"), items: Map.of_pairs([("gloves", line)]) }
+}
+
+// Its lines go by items.csv, in which this is the only item.
+pub fn matched(order: Order, stock: Stock) -> Placed { Codes {}.match_orders([order], [stock])[0] }
+
+pub fn for_gloves(order: Order) -> Placed { matched(order, stock_on("2027-01-01", "gloves", [])) }
+
+pub fn placed_gloves(
+  number: OrderNumber,
+  requested: Packs,
+  approved: Packs?,
+  shipped: Packs,
+) -> Placed {
+  for_gloves(glove_order(number, requested, approved, shipped))
 }
 
 pub fn road_text(rows: [Str]) -> Text { "entry,days,from,to\n{rows.join("\n")}\n" }

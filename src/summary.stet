@@ -1,10 +1,11 @@
 // What the storekeeper reads.
 import time { Date }
 import unicode
+import ./codes { Codes }
 import ./forecast
 import ./items { Stock, our_names }
 import ./ledger { Ledger }
-import ./orders { Line, Order }
+import ./orders { Line, Placed }
 import ./plan { Plan }
 import ./report
 import ./road { Road, date_text }
@@ -18,19 +19,19 @@ fn days_left(stock: Stock) -> Int? {
 }
 
 // The depot's date for the rest of an order, moved off a closed road.
-fn due_day(order: Order, stock: Stock, road: Road) -> Int? {
-  if order.coming(stock).total() == 0 { return none }
-  road.next_open((try order.due).day_number())
+fn due_day(placed: Placed, stock: Stock, road: Road) -> Int? {
+  if placed.coming(stock).total() == 0 { return none }
+  road.next_open((try placed.order.due).day_number())
 }
 
 // The days for which the shelf will be empty before the first delivery that has a date.
-fn days_short(stock: Stock, placed: [Order], road: Road) -> Int? {
-  first = try placed.filter_map(order => due_day(order, stock, road)).min()
+fn days_short(stock: Stock, placed: [Placed], road: Road) -> Int? {
+  first = try placed.filter_map(one => due_day(one, stock, road)).min()
   gap = first - stock.history.today.day_number() - try days_left(stock)
   if gap > 0 { gap } else { none }
 }
 
-fn outlook_row(stock: Stock, placed: [Order], road: Road) -> List<Text> {
+fn outlook_row(stock: Stock, placed: [Placed], road: Road) -> List<Text> {
   history = stock.history
   available = history.shelf.available(history.today)
   var lasts = match days_left(stock) {
@@ -54,7 +55,7 @@ fn outlook_row(stock: Stock, placed: [Order], road: Road) -> List<Text> {
 }
 
 // Lists every item, beginning with what may run out first.
-fn outlook(stocks: [Stock], placed: [Order], road: Road) -> Text {
+fn outlook(stocks: [Stock], placed: [Placed], road: Road) -> Text {
   var rows: List<List<Text>> = [["Item", "Available", "Expired", "Monthly use", "Coming", "Lasts"]]
   var ranked =
     stocks.map(stock => (days_left(stock) else Int.max_value(), outlook_row(stock, placed, road)))
@@ -64,20 +65,20 @@ fn outlook(stocks: [Stock], placed: [Order], road: Road) -> Text {
 }
 
 // Returns none once nothing more is coming. The latest order's refusals stay in view, though.
-fn delivery_row(order: Order, stock: Stock, is_latest: Bool, road: Road) -> List<Text>? {
-  share = order.share(stock)
-  coming = order.coming(stock)
+fn delivery_row(placed: Placed, stock: Stock, is_latest: Bool, road: Road) -> List<Text>? {
+  share = placed.share(stock)
+  coming = placed.coming(stock)
   turned_down = max(share.requested - share.promised, 0)
   if coming.total() == 0 and not (is_latest and turned_down > 0) { return none }
 
-  due = match due_day(order, stock, road) {
+  due = match due_day(placed, stock, road) {
     some(day) if day < stock.history.today.day_number() => "{date_text(day)} (late)"
     some(day) => date_text(day)
     none => ""
   }
 
   [
-    "{order.number}",
+    "{placed.order.number}",
     stock.item.name,
     "{coming.unanswered}",
     "{coming.approved}",
@@ -87,14 +88,14 @@ fn delivery_row(order: Order, stock: Stock, is_latest: Bool, road: Road) -> List
   ]
 }
 
-fn deliveries(stocks: [Stock], placed: [Order], road: Road) -> Text? {
+fn deliveries(stocks: [Stock], placed: [Placed], road: Road) -> Text? {
   var rows: List<List<Text>> = [
     ["Order", "Item", "Unanswered", "Approved", "On the road", "Turned down", "Due"],
   ]
-  latest = placed.map(order => order.number).max()
-  for order in placed {
+  latest = placed.map(one => one.order.number).max()
+  for one in placed {
     rows.append(
-      stocks.filter_map(stock => delivery_row(order, stock, order.number == latest, road))
+      stocks.filter_map(stock => delivery_row(one, stock, one.order.number == latest, road))
     )
   }
 
@@ -103,8 +104,7 @@ fn deliveries(stocks: [Stock], placed: [Order], road: Road) -> Text? {
 }
 
 // A late order may have a line for an item that's no longer listed.
-pub fn order_lines(items: Map<Text, Line>, stocks: [Stock]) -> Text {
-  ours = our_names(stocks)
+pub fn order_lines(items: Map<Text, Line>, ours: Map<Text, Text>) -> Text {
   rows = items.map<List<Text>>((name, line) => {
     ["  {ours.get(name) else name}", "{line.requested}", "x {line.pack_size}"]
   })
@@ -130,14 +130,15 @@ pub fn no_use_warning(stock: Stock) -> Text? {
 }
 
 // What may be making an item's order wrong, and only the storekeeper can settle.
-fn warnings(stock: Stock, placed: [Order]) -> List<Text> {
+fn warnings(stock: Stock, placed: [Placed]) -> List<Text> {
   history = stock.history
   check = "Check cards/{stock.item.name}.csv:"
   var lines = List<Text>()
   if forecast.doubt(stock) is some(line) { lines.push(line) }
 
-  for order in placed {
-    units = order.coming(stock).total()
+  for one in placed {
+    order = one.order
+    units = one.coming(stock).total()
     if units > 0 and time.days_between(order.date, history.today) > old_order_days {
       lines.push("{check} {units} from order {order.number} of {order.date} still count as coming.")
     }
@@ -154,7 +155,7 @@ fn warnings(stock: Stock, placed: [Order]) -> List<Text> {
 }
 
 // Every item's surpluses come before the warnings, but no use is always an item's first line.
-fn card_checks(stocks: [Stock], placed: [Order]) -> List<Text> {
+fn card_checks(stocks: [Stock], placed: [Placed]) -> List<Text> {
   var first = List<Text>(), rest = List<Text>()
   for stock in stocks {
     surpluses = orders.overfilled(placed, stock).map(number => {
@@ -172,7 +173,7 @@ fn card_checks(stocks: [Stock], placed: [Order]) -> List<Text> {
   first + rest
 }
 
-fn reminders(stocks: [Stock], book: Ledger, today: Date) -> List<Text> {
+fn reminders(stocks: [Stock], book: Ledger, placed: [Placed], today: Date) -> List<Text> {
   var lines = List<Text>()
   if book.contact is some(contact) {
     lines.push("Last heard from the depot on {contact.date}.")
@@ -192,14 +193,14 @@ fn reminders(stocks: [Stock], book: Ledger, today: Date) -> List<Text> {
     lines.push("Order {order.number} may not have reached the depot. It's counted as coming.")
   }
 
-  lines + card_checks(stocks, book.placed())
+  lines + card_checks(stocks, placed)
 }
 
-pub fn status(stocks: [Stock], book: Ledger, today: Date, road: Road) -> Text {
-  placed = book.placed()
+pub fn status(stocks: [Stock], book: Ledger, codes: Codes, today: Date, road: Road) -> Text {
+  placed = codes.match_orders(book.placed(), stocks)
   var sections: List<Text> = [outlook(stocks, placed, road)]
   if deliveries(stocks, placed, road) is some(section) { sections.push(section) }
-  sections.push(reminders(stocks, book, today).join("\n"))
+  sections.push(reminders(stocks, book, placed, today).join("\n"))
   sections.join("\n\n")
 }
 
@@ -207,7 +208,11 @@ pub fn plan_text(plan: Plan, stocks: [Stock]) -> Text {
   var lines: List<Text> = [
     "An order placed on {plan.today} arrives on {date_text(plan.period.first)} "
       + "and has to last through {date_text(plan.period.last)}.",
-    if plan.items.is_empty() { "Nothing needs ordering." } else { order_lines(plan.items, stocks) },
+    if plan.items.is_empty() {
+      "Nothing needs ordering."
+    } else {
+      order_lines(plan.items, our_names(stocks))
+    },
   ]
   if plan.deadline is some(deadline) {
     lines.push(

@@ -1,5 +1,8 @@
 import ./items { Item }
-import ./samples { closed, date, glove_order, history_on, stock_on, with_code }
+import ./orders { Order }
+import ./samples {
+  closed, date, for_gloves, glove_order, history_on, placed_gloves, stock_on, with_code,
+}
 
 const today = "2027-01-01"
 
@@ -8,11 +11,11 @@ fn gloves(left: Int) -> Stock {
   stock_on(today, "gloves", ["2026-12-02,donated,{300 + left},never,", "2026-12-31,issued,300,,"])
 }
 
-fn due_on(day: Str, take order: Order) -> Order { Order { ..order, due: date(day) } }
+fn due_on(day: Str, take order: Order) -> Placed { for_gloves(Order { ..order, due: date(day) }) }
 
 test "an order whose reply was lost is shown as coming, beside the depot's" {
   book = Ledger { orders: [glove_order(1, 3, 2, 2)], unconfirmed: glove_order(2, 4, none, 0) }
-  expect status([gloves(50)], book, date(today), Road()) == """
+  expect status([gloves(50)], book, Codes {}, date(today), Road()) == """
     Item    Available  Expired  Monthly use  Coming  Lasts
     gloves         50        0          300     600  5 days
 
@@ -27,7 +30,7 @@ test "an order whose reply was lost is shown as coming, beside the depot's" {
 
 test "the days short run to the first delivery that brings anything" {
   turned_down = due_on("2027-01-07", glove_order(1, 3, 0, 0))
-  undated = glove_order(2, 3, none, 0)
+  undated = placed_gloves(2, 3, none, 0)
   first = due_on("2027-01-09", glove_order(3, 3, 3, 3))
   later = due_on("2027-01-30", glove_order(4, 3, 3, 0))
   expect days_short(gloves(50), [turned_down, undated, first, later], Road()) == 3
@@ -60,7 +63,7 @@ test "items are listed by how soon they run out, and not by how many are left" {
 }
 
 test "what an older order had turned down drops from view once nothing more is coming" {
-  placed = [glove_order(1, 3, 0, 0), glove_order(2, 5, 0, 0)]
+  placed = [placed_gloves(1, 3, 0, 0), placed_gloves(2, 5, 0, 0)]
   expect deliveries([gloves(50)], placed, Road()) == """
     Order  Item    Unanswered  Approved  On the road  Turned down  Due
     2      gloves           0         0            0          500
@@ -87,21 +90,21 @@ test "a due date on a closed road moves to the next open day, and is late from t
 }
 
 test "the delivery time doesn't give an order a due date" {
-  undated = glove_order(1, 3, 3, 3)
+  undated = placed_gloves(1, 3, 3, 3)
   expect delivery_row(undated, gloves(50), true, Road(60))?.last() == ""
   expect days_short(gloves(50), [undated], Road(60)) is none
 }
 
 test "an order is shown in its own pack size, if the list's has changed since" {
   repacked = Stock { ..gloves(50), item: Item { name: "gloves", pack_size: 40 } }
-  expect delivery_row(glove_order(1, 9, 6, 4), repacked, true, Road())
+  expect delivery_row(placed_gloves(1, 9, 6, 4), repacked, true, Road())
     == ["1", "gloves", "0", "200", "400", "300", ""]
 }
 
 test "a delivery from an order whose reply was lost isn't queried" {
   stock = stock_on(today, "gloves", ["2026-12-20,received,400,never,1"])
   book = Ledger { unconfirmed: glove_order(1, 4, none, 0) }
-  expect not status([stock], book, date(today), Road()).contains("Check")
+  expect not status([stock], book, Codes {}, date(today), Road()).contains("Check")
 }
 
 // ## What to check
@@ -109,7 +112,7 @@ test "a delivery from an order whose reply was lost isn't queried" {
 fn days_ago(days: Int) -> Date { Date.from_day_number(date(today).day_number() - days) }
 
 fn checks(stocks: [Stock], book: Ledger) -> List<Text> {
-  printed = status(stocks, book, date(today), Road())
+  printed = status(stocks, book, Codes {}, date(today), Road())
   printed.lines().filter(line => line.starts_with("Check")).map(line => "{line}")
 }
 
@@ -192,6 +195,7 @@ test "each item's warnings come together, after every other line" {
   gauze = stock_on(today, "gauze", ["2026-12-20,received,1,never,9"])
   stock = stock_on(today, "gloves", ["2026-11-01,donated,9,never,", "2026-11-02,issued,1,,"])
   book = Ledger { orders: [Order { ..glove_order(1, 3, none, 0), date: date("2026-01-01") }] }
+
   expect checks([stock, gauze], book) == [
     "Check cards/gauze.csv: it has more from order 9 than was expected.",
     "Check cards/gloves.csv: 300 from order 1 of 2026-01-01 still count as coming.",
@@ -202,6 +206,7 @@ test "each item's warnings come together, after every other line" {
 test "that an item has no use to order by is its first Check line" {
   rows = ["2025-01-01,received,5,2025-01,9"]
   book = Ledger { orders: [Order { ..glove_order(1, 3, none, 0), date: date("2026-01-01") }] }
+
   no_use = "it's out, with no use to order by. Give its monthly_use in items.csv."
   expect checks([stock_on(today, "gloves", []), stock_on(today, "gauze", rows)], book) == [
     "Check cards/gauze.csv: {no_use}",
@@ -214,6 +219,6 @@ test "that an item has no use to order by is its first Check line" {
 test "an order's lines keep their order, and one that's no item's keeps the depot's name" {
   line = Line { pack_size: 100, requested: 2 }
   items = Map<Text, Line>.of_pairs([("MS9", line), ("MS7", line)])
-  expect order_lines(items, [with_code(gloves(0), "MS7")])
+  expect order_lines(items, our_names([with_code(gloves(0), "MS7")]))
     == "  MS9     2  x 100\n  gloves  2  x 100"
 }

@@ -2,13 +2,13 @@
 // short anywhere can simply be run again.
 import time { Date, YearMonth }
 import ./card { OrderNumber }
-import ./codes
+import ./codes { Codes }
 import ./depot { Account, Depot, kept_nothing }
 import ./failure
 import ./forecast { rests_on_doubt }
 import ./items { Stock, has_each_item_once, share_no_name }
 import ./ledger { Ledger, Unsent }
-import ./orders { Order, asks_for_all, is_same_order, owes_all_unshipped }
+import ./orders { Order, Placed, asks_for_all, is_same_order, owes_all_unshipped }
 import ./report { DroppedItem, Report, adds_up, follows, is_true_of, is_up_to_date }
 import ./request
 import ./road { Road }
@@ -31,6 +31,7 @@ fn file_reports(
   first_month: YearMonth,
   today: Date,
   edit latest: Report?,
+  edit codes: Codes,
 ) {
   proved require share_no_name(stocks)
   claim before Depot.file_report(_, sent) { has_each_item_once(sent.items.keys(), stocks) }
@@ -44,11 +45,18 @@ fn file_reports(
 
   // Each report that's sent carries on from the one that the depot last said it holds.
   claim before Depot.file_report(_, sent) {
-    if Depot.file_report called {
-      last Depot.file_report returned held and follows(held, sent, stocks)
-    } else {
-      if old latest is some(held) { follows(held, sent, stocks) } else { sent.month == first_month }
-    }
+    last Codes.match_report(_, previous, listed) returned owners
+      and identical(listed, stocks)
+      and (if Depot.file_report called {
+        last Depot.file_report returned held and identical(previous, some(held))
+      } else {
+        identical(previous, old latest)
+      })
+      and if previous is some(held) {
+        follows(held, owners, sent, stocks)
+      } else {
+        sent.month == first_month
+      }
   }
 
   // It doesn't succeed until the depot has said that it holds the last month that's over.
@@ -67,7 +75,10 @@ fn file_reports(
       identical(latest, old latest)
     }
 
-    due = report.next(stocks, latest, first_month, today) catch DroppedItem { name, closing } {
+    owners = codes.match_report(latest, stocks)
+    due = report.next(
+      stocks, latest, owners, first_month, today,
+    ) catch DroppedItem { name, closing } {
       item = codes.describe(name)
       message = "items.csv has to list {item}, since its last report closed with {closing}"
       fail failure.of(:bad_file, message)
@@ -105,16 +116,16 @@ fn check_order_numbers(stocks: [Stock], book: Ledger) {
 
 // A back order that's written off as missing would be requested again. Only a list that the depot
 // has just given can show that, since a truck may come before word of it does.
-fn check_missing(stocks: [Stock], placed: [Order]) {
+fn check_missing(stocks: [Stock], orders: [Placed]) {
   claim succeeds == every stock in stocks {
-    every order in placed { owes_all_unshipped(order, stock) }
+    every placed in orders { owes_all_unshipped(placed, stock) }
   }
 
   for stock in stocks {
-    for order in placed {
-      if order.is_given_up_early(stock) {
-        message = "cards/{stock.item.name}.csv has more missing from order {order.number} than the "
-          + "depot has shipped, and the rest is still to come"
+    for placed in orders {
+      if placed.is_given_up_early(stock) {
+        message = "cards/{stock.item.name}.csv has more missing from order {placed.order.number} "
+          + "than the depot has shipped, and the rest is still to come"
         fail failure.of(:bad_file, message)
       }
     }
@@ -133,7 +144,16 @@ fn next_number(placed: [Order]) -> OrderNumber {
     else fail failure.of(:bad_reply, "the depot has no order numbers left")
 }
 
-fn place_order(depot: Depot, stocks: [Stock], today: Date, road: Road, edit book: Ledger) {
+fn place_order(
+  depot: Depot,
+  stocks: [Stock],
+  today: Date,
+  road: Road,
+  edit book: Ledger,
+  edit codes: Codes,
+) {
+  spec listed = (old codes).match_orders((old book).orders, stocks)
+
   proved require share_no_name(stocks)
   claim before Depot.place_order(_, sent) { has_each_item_once(sent.items.keys(), stocks) }
 
@@ -144,7 +164,7 @@ fn place_order(depot: Depot, stocks: [Stock], today: Date, road: Road, edit book
       and identical(counted, stocks)
       and route == road
       and identical(sent.items, items)
-      and identical(placed, (old book).orders[..])
+      and identical(placed, listed[..])
   }
 
   claim before Depot.place_order(_, sent) {
@@ -170,7 +190,7 @@ fn place_order(depot: Depot, stocks: [Stock], today: Date, road: Road, edit book
       and items.size == 0
       and identical(counted, stocks)
       and route == road
-      and identical(placed, (old book).orders[..])
+      and identical(placed, listed[..])
   }
 
   // What was queued stays queued, or in doubt, until the depot has an order for all that's needed.
@@ -179,9 +199,9 @@ fn place_order(depot: Depot, stocks: [Stock], today: Date, road: Road, edit book
       and identical(counted, stocks)
       and route == road
       and if needed.size == 0 {
-        identical(placed, book.orders[..])
+        identical(placed, codes.match_orders(book.orders, stocks)[..])
       } else {
-        identical(placed, (old book).orders[..])
+        identical(placed, listed[..])
           and last Depot.place_order returned held
           and asks_for_all(held, needed)
       }
@@ -200,7 +220,7 @@ fn place_order(depot: Depot, stocks: [Stock], today: Date, road: Road, edit book
       and rest.size > 0
       and identical(counted, stocks)
       and route == road
-      and identical(placed, book.orders[..])
+      and identical(placed, codes.match_orders(book.orders, stocks)[..])
   }
 
   // What's recorded is the order that the depot holds, which may not be the one that was sent.
@@ -216,7 +236,7 @@ fn place_order(depot: Depot, stocks: [Stock], today: Date, road: Road, edit book
   }
 
   check_order_numbers(stocks, book)
-  items = request.lines(stocks, book.orders, road)
+  items = request.lines(stocks, codes.match_orders(book.orders, stocks), road)
   if items.is_empty() {
     book.unsent.clear()
     return Console.print("Nothing needs ordering.")
@@ -238,17 +258,14 @@ fn place_order(depot: Depot, stocks: [Stock], today: Date, road: Road, edit book
     fail e
   }
 
+  now_placed = codes.match_orders(book.orders + [held], stocks)
+
   // Only an earlier order leaves a rest. What's turned down of this one waits for the next order.
-  rest = if held.is_copy_of(order) {
-    Map()
-  } else {
-    request.lines(stocks, book.orders + [held], road)
-  }
+  rest = if held.is_copy_of(order) { Map() } else { request.lines(stocks, now_placed, road) }
 
   if rest.is_empty() {
-    Console.print(
-      "Placed order {held.number}{replacing}:\n{summary.order_lines(held.items, stocks)}"
-    )
+    ours = now_placed[now_placed.size - 1].owners.of_line
+    Console.print("Placed order {held.number}{replacing}:\n{summary.order_lines(held.items, ours)}")
   } else {
     book.unsent.push(Unsent { date: today, items: rest })
     Console.print(
@@ -261,12 +278,12 @@ fn place_order(depot: Depot, stocks: [Stock], today: Date, road: Road, edit book
 }
 
 // Returns the ledger as it was left. The caller holds its lock.
-pub fn run(depot: Depot, stocks: [Stock], today: Date, road: Road) -> Ledger {
+pub fn run(depot: Depot, stocks: [Stock], today: Date, road: Road, edit codes: Codes) -> Ledger {
   proved require share_no_name(stocks)
 
   // Both steps start from what the depot has just said, and never from an older copy of it.
   claim file_reports.calls.size <= 1 and place_order.calls.size <= 1
-  claim before file_reports(_, reported, first_month, until, latest) {
+  claim before file_reports(_, reported, first_month, until, latest, _) {
     last Depot.account returned given
       and identical(latest, given.last_report)
       and first_month == given.first_month
@@ -276,7 +293,7 @@ pub fn run(depot: Depot, stocks: [Stock], today: Date, road: Road) -> Ledger {
   }
 
   // Nothing is sent unless the depot still has every order that it had confirmed.
-  claim before file_reports(_, _, _, _, _) {
+  claim before file_reports(_, _, _, _, _, _) {
     last ledger.load returned loaded
       and last Depot.account returned given
       and every known in loaded.orders {
@@ -285,15 +302,15 @@ pub fn run(depot: Depot, stocks: [Stock], today: Date, road: Road) -> Ledger {
   }
 
   // No code is sent before it has been remembered.
-  claim before file_reports(_, _, _, _, _) {
-    last codes.remember(remembered) returned _ and identical(remembered, stocks)
+  claim before file_reports(_, _, _, _, _, _) {
+    last Codes.remember(_, remembered) returned _ and identical(remembered, stocks)
   }
 
   // Every report goes in before the order does.
   claim if succeeds { file_reports returned _ }
-  claim before place_order(_, _, _, _, _) { file_reports returned _ }
+  claim before place_order(_, _, _, _, _, _) { file_reports returned _ }
 
-  claim before place_order(_, counted, date, route, known) {
+  claim before place_order(_, counted, date, route, known, _) {
     last Depot.account returned given
       and identical(known.orders, given.orders)
       and identical(counted, stocks)
@@ -302,14 +319,16 @@ pub fn run(depot: Depot, stocks: [Stock], today: Date, road: Road) -> Ledger {
   }
 
   // Whatever the cards say, what the depot has yet to ship isn't requested again.
-  claim before place_order(_, counted, _, _, known) {
+  claim before place_order(_, counted, _, _, known, remembered) {
     every stock in counted {
-      every order in known.orders { owes_all_unshipped(order, stock) }
+      every placed in remembered.match_orders(known.orders, counted) {
+        owes_all_unshipped(placed, stock)
+      }
     }
   }
 
   // An order is worked out if one is due, and only then.
-  claim before place_order(_, _, _, _, known) { is_order_due(known, today) }
+  claim before place_order(_, _, _, _, known, _) { is_order_due(known, today) }
   claim if succeeds { place_order returned _ or not is_order_due(result, today) }
 
   // A queued order is never just forgotten, and the ledger that's returned is the one on disk.
@@ -339,9 +358,12 @@ pub fn run(depot: Depot, stocks: [Stock], today: Date, road: Road) -> Ledger {
       account.first_month,
       min(today, account.today),
       edit book.last_report,
+      edit codes,
     )
-    check_missing(stocks, book.orders)
-    if is_order_due(book, today) { place_order(depot, stocks, today, road, edit book) }
+    check_missing(stocks, codes.match_orders(book.orders, stocks))
+    if is_order_due(book, today) {
+      place_order(depot, stocks, today, road, edit book, edit codes)
+    }
   } catch e {
     // What was learned is kept even if the connection drops, for `status` to show.
     ledger.save(book)

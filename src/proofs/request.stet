@@ -1,20 +1,21 @@
 // Lemmas for the claims in request.stet.
 part of request
 
-proof fn one_more_order(stock: Stock, placed: [Order], order: Order, road: Road, arrival: Int) {
-  spec asked = orders.owed_delivery(order, stock, road).no_later_than(arrival)
+proof fn one_more_order(stock: Stock, placed: [Placed], latest: Placed, road: Road, arrival: Int) {
+  spec asked = orders.owed_delivery(latest, stock, road).no_later_than(arrival)
   spec counted = counted_deliveries(stock, placed, road, arrival)
 
   require before_any_date <= arrival <= shelf.after_any_date
-  require not stock.history.settled.has(order.number)
+  require not stock.history.settled.has(latest.order.number)
+  require latest.owners.of_line.get(stock.item.depot_name()) == stock.item.name
 
-  claim if order.items.get(stock.item.depot_name()) is some(line) {
+  claim if latest.order.items.get(stock.item.depot_name()) is some(line) {
     asked.units >= (line.approved else line.requested) * line.pack_size
   } by {
-    prove card_spec.settled_units(stock.history.card, order.number) == 0
+    prove card_spec.settled_units(stock.history.card, latest.order.number) == 0
   }
 
-  claim counted_deliveries(stock, placed + [order], road, arrival)
+  claim counted_deliveries(stock, placed + [latest], road, arrival)
     == if asked.units > 0 { counted + [asked] } else { counted }
 }
 
@@ -40,25 +41,31 @@ proof fn what_is_enough(stock: Stock, coming: [Delivery], period: Period, units:
 
 proof fn enough_once_placed(
   stock: Stock,
-  placed: [Order],
-  order: Order,
+  placed: [Placed],
+  latest: Placed,
   road: Road,
   period: Period,
   units: Size,
 ) {
   spec counted = counted_deliveries(stock, placed, road, period.first)
 
-  require not stock.history.settled.has(order.number)
+  require not stock.history.settled.has(latest.order.number)
   require epoch_day(stock.history.today)
     <= period.first
-    <= expected_day(order, road, stock.history.today)
-  require order.items.get(stock.item.depot_name()) is some(line)
+    <= expected_day(latest.order, road, stock.history.today)
+  require latest.owners.of_line.get(stock.item.depot_name()) == stock.item.name
+  require latest.order.items.get(stock.item.depot_name()) is some(line)
     and (line.approved else line.requested) * line.pack_size == units
   require is_enough(stock, counted, period, units)
 
-  claim is_enough(stock, counted_deliveries(stock, placed + [order], road, period.first), period, 0)
+  claim is_enough(
+    stock,
+    counted_deliveries(stock, placed + [latest], road, period.first),
+    period,
+    0,
+  )
 
-  asked = orders.owed_delivery(order, stock, road).no_later_than(period.first)
-  one_more_order(stock, placed, order, road, period.first)
+  asked = orders.owed_delivery(latest, stock, road).no_later_than(period.first)
+  one_more_order(stock, placed, latest, road, period.first)
   more_is_enough(stock, counted, period, units, asked.units)
 }
