@@ -1,6 +1,6 @@
 // Says whose each of the depot's lines is. Its orders and reports keep a code after items.csv has
-// changed it, so saved/codes.json remembers. That's apart from the ledger, which may have to be
-// deleted.
+// changed or moved it, so saved/codes.json notes the item that each line was sent for. That's apart
+// from the ledger, which may have to be deleted.
 import io
 import json { Json }
 import ./failure
@@ -9,8 +9,34 @@ import ./orders { Order, Placed }
 import ./owners { Owners, are_listed }
 import ./report { Report }
 
-// For each code, the item that last had it at a sync.
-pub data Codes { holders: Map<Text, Text> = Map() }
+// Enough of an order or a report to tell it from another try at sending it.
+pub data Outline { title: Text, figures: Map<Text, Text> }
+
+pub fn of_order(order: Order) -> Outline {
+  claim every name: Text { result.figures.has(name) == order.items.has(name) }
+
+  var figures = Map<Text, Text>()
+  for name, line in order.items { figures[name] = "{line.requested} x {line.pack_size}" }
+  Outline { title: "order {order.number} of {order.date}", figures }
+}
+
+pub fn of_report(report: Report) -> Outline {
+  claim every name: Text { result.figures.has(name) == report.items.has(name) }
+
+  var figures = Map<Text, Text>()
+  for name, line in report.items { figures[name] = "{line.closing}" }
+  Outline { title: "report for {report.month}", figures }
+}
+
+// One try at sending, with the item that each line was for.
+pub data Sent { outline: Outline, items: Map<Text, Text> }
+
+pub data Codes {
+  // Every try is kept, oldest first, since one that was cut off may yet be the one that counts.
+  sent: List<Sent> = [],
+  // For each code, the item that last had it before tries were noted. It's no longer changed.
+  holders: Map<Text, Text> = Map(),
+}
 
 Codes is Json { is_saved = true }
 
@@ -27,30 +53,45 @@ pub fn load() -> Codes {
   }
 }
 
-fn Codes.record(edit self, stocks: [Stock]) {
-  for stock in stocks {
-    item = stock.item
-    _ = @holders.swap_remove(item.name)
-    if item.depot_name() != item.name { @holders[item.depot_name()] = item.name }
+fn Codes.record(edit self, take outline: Outline, stocks: [Stock]) {
+  ours = our_names(stocks)
+  var items = Map<Text, Text>()
+  for name, _ in outline.figures {
+    items[name] = ours.get(name) else panic("only listed items are sent")
   }
+
+  @sent.retain(earlier => earlier.outline != outline)
+  @sent.push(Sent { outline, items })
 }
 
-// Writes nothing for a clinic that has never given a code.
-pub fn Codes.remember(edit self, stocks: [Stock]) {
-  known = copy self
-  @record(stocks)
-  if self == known { return }
+// Call it before sending. It writes nothing for a clinic that has never given a code.
+pub fn Codes.remember(edit self, take outline: Outline, stocks: [Stock]) {
+  if self == Codes {} and stocks.all(stock => stock.item.depot_name() == stock.item.name) { return }
 
+  @record(outline, stocks)
   io.save("saved/codes.json", json.encode(self)) catch e {
     fail failure.of(:bad_file, "{e.unquoted()}")
   }
 }
 
+// The item that each line was sent for, where that's known.
+fn Codes.sent_for(self, held: Outline) -> Map<Text, Text> {
+  if @sent.last_where(sent => sent.outline == held) is some(sent) { return sent.items }
+
+  var items = Map<Text, Text>()
+  for name, _ in held.figures {
+    if @holders.get(name) is some(item) { items[name] = item }
+  }
+
+  items
+}
+
 // A line goes by items.csv only if the item that it was sent for is unknown, or no longer listed.
-fn Codes.owners(self, names: [Text], ours: Map<Text, Text>) -> Owners {
+fn Codes.owners(self, held: Outline, ours: Map<Text, Text>) -> Owners {
+  sent_for = @sent_for(held)
   var owners = Owners()
-  for name in names {
-    item = ours.get(@holders.get(name) else name) else ours.get(name) else continue
+  for name, _ in held.figures {
+    item = ours.get(sent_for.get(name) else name) else ours.get(name) else continue
     owners.give(name, item)
   }
 
@@ -64,17 +105,18 @@ pub fn Codes.match_orders(self, orders: [Order], stocks: [Stock]) -> List<Placed
   }
 
   ours = our_names(stocks)
-  orders.map(order => Placed { order, owners: @owners(order.items.keys(), ours) })
+  orders.map(order => Placed { order, owners: @owners(of_order(order), ours) })
 }
 
 pub fn Codes.match_report(self, held: Report?, stocks: [Stock]) -> Owners {
   claim are_listed(result, stocks)
 
   report = held else return Owners()
-  @owners(report.items.keys(), our_names(stocks))
+  @owners(of_report(report), our_names(stocks))
 }
 
-// Names an item that has left items.csv, given what the depot calls it.
-pub fn Codes.describe(self, depot_name: Str) -> Text {
-  if @holders.get(depot_name) is some(name) { "{name} ({depot_name})" } else { depot_name }
+// Names the item of a report's line, once it has left items.csv.
+pub fn Codes.describe(self, report: Report, name: Str) -> Text {
+  item = @sent_for(of_report(report)).get(name) else name
+  if item == name { name } else { "{item} ({name})" }
 }

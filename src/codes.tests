@@ -1,35 +1,91 @@
-import ./samples { stock_on, with_code }
+import ./orders { Line }
+import ./samples { date, stock_on, with_code }
 
 fn listing(rows: [(Str, Str)]) -> List<Stock> {
   rows.map(((name, code)) => with_code(stock_on("2027-01-01", name, []), code))
 }
 
-// Whose the lines under these names are with the last list, after a sync with each list before it.
-fn owners_after(lists: [List<Stock>], names: [Text]) -> List<Text> {
-  var codes = Codes {}
-  for stocks in lists[..lists.size - 1] { codes.record(stocks) }
-  owners = codes.owners(names, our_names(lists[lists.size - 1]))
-  names.map(name => owners.of_line.get(name) else "")
+// Each line is a name, and its packs of 100.
+fn order_of(number: Int, lines: [(Str, Int)]) -> Outline {
+  items = Map.of(lines, ((name, requested)) => ("{name}", Line { pack_size: 100, requested }))
+  of_order(Order { number, date: date("2027-01-01"), items })
 }
 
-test "an item keeps every code that it has had, even while it isn't listed" {
-  lists = [
-    listing([("gloves", "A")]),
-    listing([("gloves", "B")]),
-    listing([("tape", "T")]),
-    listing([("gloves", "C"), ("tape", "T")]),
-  ]
-  expect owners_after(lists, ["A", "B"]) == ["gloves", "gloves"]
+// A line that's no item's gets a blank.
+fn Codes.whose(self, held: Outline, rows: [(Str, Str)]) -> List<Text> {
+  owners = @owners(held, our_names(listing(rows)))
+  held.figures.keys().map(name => owners.of_line.get(name) else "")
+}
+
+test "an item keeps its lines under every code that it has had, even after it wasn't listed" {
+  var codes = Codes {}
+  codes.record(order_of(1, [("A", 1)]), listing([("gloves", "A")]))
+  codes.record(order_of(2, [("B", 1)]), listing([("gloves", "B")]))
+  codes.record(order_of(3, [("A", 1)]), listing([("tape", "A")]))
+  now = [("gloves", "C"), ("tape", "A")]
+  expect codes.whose(order_of(1, [("A", 1)]), now) == ["gloves"]
+  expect codes.whose(order_of(2, [("B", 1)]), now) == ["gloves"]
+  expect codes.whose(order_of(3, [("A", 1)]), now) == ["tape"]
 }
 
 test "a line stays with its item when its code becomes another item's code or name" {
-  first = listing([("gloves", "a")])
-  taken = listing([("gloves", "B"), each(("tape", "a"), ("a", "a"), ("a", "T"))])
-  expect owners_after([first, taken], ["a"]) == ["gloves"]
+  order = order_of(1, [("a", 1)])
+  var codes = Codes {}
+  if each(true, false) {
+    codes.record(order, listing([("gloves", "a")]))
+  } else {
+    codes = json.decode_saved<Codes>(`{"holders": {"a": "gloves"}}`)
+  }
+
+  taker = each(("tape", "a"), ("a", "a"), ("a", "T"))
+  expect codes.whose(order, [("gloves", "B"), taker]) == ["gloves"]
+
+  // Only once its own item has gone does it go by items.csv.
+  expect codes.whose(order, [taker]) == [taker.0]
+  expect codes.whose(order, [("tape", "T")]) == [""]
 }
 
-test "the codes are saved by code" {
+test "a line that isn't known to have been sent goes by items.csv" {
+  rows = [("gloves", "A"), ("tape", "T")]
+  expect Codes {}.whose(order_of(1, [("A", 1), ("tape", 1), ("B", 1)]), rows)
+    == ["gloves", "tape", ""]
+}
+
+// The codes are turned by so many places, and each item is asked for in 0, 1 or 2 packs.
+type Few = Int where 0 <= it <= 2
+data Attempt { turn: Few, packs: [Few; 3] }
+
+const item_names: [Str] = ["gloves", "tape", "gauze"]
+const code_names: [Str] = ["A", "B", "C"]
+
+fn turned(turn: Few) -> List<(Str, Str)> {
+  List.filled_by(3, at => (item_names[at], code_names[(at + turn) % 3]))
+}
+
+test "whichever try at an order the depot holds, its lines are the items' that they were sent for" (
+  attempts: List<Attempt>,
+  now: Few,
+) {
+  var codes = Codes {}, sent = List<(Outline, List<Text>)>()
+  for attempt in attempts {
+    rows = turned(attempt.turn)
+    asked = [0, 1, 2].filter(at => attempt.packs[at] > 0)
+    order = order_of(1, asked.map(at => (rows[at].1, attempt.packs[at])))
+    codes.record(order, listing(rows))
+
+    // Nothing could tell two tries apart that ask for just the same.
+    sent.retain(earlier => earlier.0 != order)
+    sent.push((order, asked.map(at => "{item_names[at]}")))
+  }
+
+  saved = json.decode_saved<Codes>(json.encode(codes))
+  for (order, items) in sent { expect saved.whose(order, turned(now)) == items }
+}
+
+test "each try is saved with its figures and its items" {
   var codes = Codes {}
-  codes.record(listing([("gloves", "MS0412"), ("tape", "tape")]))
-  expect json.encode(codes) == `{"holders":{"MS0412":"gloves"}}`
+  codes.record(order_of(1, [("MS0412", 8)]), listing([("gloves", "MS0412"), ("tape", "tape")]))
+  expect json.encode(codes)
+    == `{"sent":[{"outline":{"title":"order 1 of 2027-01-01","figures":{"MS0412":"8 x 100"}},`
+      + `"items":{"MS0412":"gloves"}}],"holders":{}}`
 }

@@ -2,7 +2,7 @@
 // short anywhere can simply be run again.
 import time { Date, YearMonth }
 import ./card { OrderNumber }
-import ./codes { Codes }
+import ./codes { Codes, of_order, of_report }
 import ./depot { Account, Depot, kept_nothing }
 import ./failure
 import ./forecast { rests_on_doubt }
@@ -43,6 +43,13 @@ fn file_reports(
     is_true_of(sent, stocks) and sent.month.last_day() < today
   }
 
+  // No report is sent before it's been noted whose its lines are.
+  claim before Depot.file_report(_, sent) {
+    last Codes.remember(_, outline, listed) returned _
+      and identical(outline, of_report(sent))
+      and identical(listed, stocks)
+  }
+
   // Each report that's sent carries on from the one that the depot last said it holds.
   claim before Depot.file_report(_, sent) {
     last Codes.match_report(_, previous, listed) returned owners
@@ -79,12 +86,13 @@ fn file_reports(
     due = report.next(
       stocks, latest, owners, first_month, today,
     ) catch DroppedItem { name, closing } {
-      item = codes.describe(name)
+      item = codes.describe(latest else panic("an item was dropped from it"), name)
       message = "items.csv has to list {item}, since its last report closed with {closing}"
       fail failure.of(:bad_file, message)
     }
 
     next = due else return
+    codes.remember(of_report(next), stocks)
     latest = depot.file_report(next)
     Console.print("Filed the report for {next.month}.")
   }
@@ -175,6 +183,13 @@ fn place_order(
     sent.date == today and every order in (old book).orders { order.number < sent.number }
   }
 
+  // It isn't sent before it's been noted whose its lines are.
+  claim before Depot.place_order(_, sent) {
+    last Codes.remember(_, outline, noted) returned _
+      and identical(outline, of_order(sent))
+      and identical(noted, stocks)
+  }
+
   // No line of it rests on a doubtful estimate.
   claim before Depot.place_order(_, sent) {
     every name, _ in sent.items {
@@ -249,6 +264,7 @@ fn place_order(
   }
 
   order = Order { number: next_number(book.orders), date: today, items }
+  codes.remember(of_order(order), stocks)
   book.unsent.clear()
   book.unconfirmed = order
   ledger.save(book)
@@ -301,11 +317,6 @@ pub fn run(depot: Depot, stocks: [Stock], today: Date, road: Road, edit codes: C
       }
   }
 
-  // No code is sent before it has been remembered.
-  claim before file_reports(_, _, _, _, _, _) {
-    last Codes.remember(_, remembered) returned _ and identical(remembered, stocks)
-  }
-
   // Every report goes in before the order does.
   claim if succeeds { file_reports returned _ }
   claim before place_order(_, _, _, _, _, _) { file_reports returned _ }
@@ -351,7 +362,6 @@ pub fn run(depot: Depot, stocks: [Stock], today: Date, road: Road, edit codes: C
   book.learn(account, today)
 
   {
-    codes.remember(stocks)
     file_reports(
       depot,
       stocks,
