@@ -3,8 +3,10 @@
 // from the ledger, which may have to be deleted.
 import io
 import json { Json }
+import ./depot { Account }
 import ./failure
 import ./items { Stock, our_names }
+import ./ledger { Ledger }
 import ./orders { Order, Placed }
 import ./owners { Owners, are_listed }
 import ./report { Report }
@@ -28,8 +30,24 @@ pub fn of_report(report: Report) -> Outline {
   Outline { title: "report for {report.month}", figures }
 }
 
+fn Outline.has_figures_of(self, other: Outline) -> Bool {
+  @figures.values().sorted() == other.figures.values().sorted()
+}
+
 // One try at sending, with the item that each line was for.
 pub data Sent { outline: Outline, items: Map<Text, Text> }
+
+// The items whose lines the depot no longer has as they were sent, by those lines' figures.
+fn Sent.missing_from(self, held: Outline) -> Map<Text, List<Text>> {
+  var missing = Map<Text, List<Text>>()
+  for name, figures in @outline.figures {
+    if held.figures.get(name) != figures and @items.get(name) is some(item) {
+      missing.get_or_insert(figures, []).push(item)
+    }
+  }
+
+  missing
+}
 
 pub data Codes {
   // Every try is kept, oldest first, since one that was cut off may yet be the one that counts.
@@ -53,6 +71,12 @@ pub fn load() -> Codes {
   }
 }
 
+pub fn Codes.save(self) {
+  io.save("saved/codes.json", json.encode(self)) catch e {
+    fail failure.of(:bad_file, "{e.unquoted()}")
+  }
+}
+
 fn Codes.record(edit self, take outline: Outline, stocks: [Stock]) {
   ours = our_names(stocks)
   var items = Map<Text, Text>()
@@ -69,18 +93,57 @@ pub fn Codes.remember(edit self, take outline: Outline, stocks: [Stock]) {
   if self == Codes {} and stocks.all(stock => stock.item.depot_name() == stock.item.name) { return }
 
   @record(outline, stocks)
-  io.save("saved/codes.json", json.encode(self)) catch e {
-    fail failure.of(:bad_file, "{e.unquoted()}")
+  @save()
+}
+
+// What was sent with no note needs one once the depot has renamed its lines.
+fn Codes.note_if_renamed(edit self, take known: Outline, held: Outline) {
+  if held == known or held.title != known.title or not held.has_figures_of(known) { return }
+  if @sent.any(sent => sent.outline.title == known.title) { return }
+
+  items = Map.of(known.figures.keys(), name => (name, @holders.get(name) else name))
+  @sent.push(Sent { outline: known, items })
+}
+
+// Call it before the account takes the place of the ledger's copies.
+pub fn Codes.learn(edit self, book: Ledger, account: Account) {
+  for known in book.placed() {
+    held = account.orders.first_where(order => order.number == known.number) else continue
+    @note_if_renamed(of_order(known), of_order(held))
+  }
+
+  if book.last_report is some(known) and account.last_report is some(held) {
+    @note_if_renamed(of_report(known), of_report(held))
   }
 }
 
+// The latest of the tries that the depot's copy is most like.
+fn Codes.closest_try(self, held: Outline) -> Sent? {
+  tries = @sent.filter(sent => sent.outline.title == held.title)
+  tries
+    .sorted_by(sent => {
+      kept = held.figures.count((name, figures) => sent.outline.figures.get(name) == figures)
+      (held.has_figures_of(sent.outline), kept)
+    })
+    .last()
+}
+
 // The item that each line was sent for, where that's known.
-fn Codes.sent_for(self, held: Outline) -> Map<Text, Text> {
+fn Codes.sent_for(self, held: Outline, ours: Map<Text, Text>) -> Map<Text, Text> {
   if @sent.last_where(sent => sent.outline == held) is some(sent) { return sent.items }
 
+  closest = @closest_try(held) else Sent { outline: held, items: Map() }
+  missing = closest.missing_from(held)
   var items = Map<Text, Text>()
-  for name, _ in held.figures {
-    if @holders.get(name) is some(item) { items[name] = item }
+  for name, figures in held.figures {
+    if closest.outline.figures.get(name) != figures and missing.get(figures) is some(renamed) {
+      // Figures alone don't vouch for a code that's new to us, or outweigh an item's own name.
+      if renamed is [item] and ours.get(name) is some(listed) and listed != name {
+        items[name] = item
+      }
+    } else if (closest.items.get(name) else @holders.get(name)) is some(item) {
+      items[name] = item
+    }
   }
 
   items
@@ -88,7 +151,7 @@ fn Codes.sent_for(self, held: Outline) -> Map<Text, Text> {
 
 // A line goes by items.csv only if the item that it was sent for is unknown, or no longer listed.
 fn Codes.owners(self, held: Outline, ours: Map<Text, Text>) -> Owners {
-  sent_for = @sent_for(held)
+  sent_for = @sent_for(held, ours)
   var owners = Owners()
   for name, _ in held.figures {
     item = ours.get(sent_for.get(name) else name) else ours.get(name) else continue
@@ -117,6 +180,6 @@ pub fn Codes.match_report(self, held: Report?, stocks: [Stock]) -> Owners {
 
 // Names the item of a report's line, once it has left items.csv.
 pub fn Codes.describe(self, report: Report, name: Str) -> Text {
-  item = @sent_for(of_report(report)).get(name) else name
+  item = @sent_for(of_report(report), Map()).get(name) else name
   if item == name { name } else { "{item} ({name})" }
 }

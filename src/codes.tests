@@ -51,6 +51,29 @@ test "a line that isn't known to have been sent goes by items.csv" {
     == ["gloves", "tape", ""]
 }
 
+test "a line that the depot has renamed is known by its figures, once items.csv has its code" {
+  var codes = Codes {}
+  sent = order_of(1, [("A", 8), ("B", 3), ("C", 3)])
+  codes.record(sent, listing([("gloves", "A"), ("tape", "B"), ("gauze", "C")]))
+  codes.record(order_of(1, [("A", 8)]), listing([("tape", "A")]))
+  (held, whose): (List<(Str, Int)>, List<Text>) = each(
+    ([("T", 8), ("B", 3), ("C", 3)], ["gloves", "tape", "gauze"]),
+    ([("B", 8), ("A", 3), ("C", 3)], ["gloves", "tape", "gauze"]),
+    ([("new", 8), ("B", 3), ("C", 3)], ["", "tape", "gauze"]),
+    // Two lines with the same figures can only go by items.csv.
+    ([("A", 8), ("A2", 3), ("T", 3)], ["gloves", "gauze", "tape"]),
+  )
+  now = [("gloves", "G"), ("tape", "T"), ("gauze", "A2"), ("caps", "A"), ("masks", "B")]
+  expect codes.whose(order_of(1, held), now) == whose
+}
+
+test "a try that was never noted isn't taken for a renamed one" {
+  var codes = Codes {}
+  rows = [("gloves", "A"), ("tape", "B")]
+  codes.record(order_of(1, [("B", 5)]), listing(rows))
+  expect codes.whose(order_of(1, [("gloves", 5)]), rows) == ["gloves"]
+}
+
 // The codes are turned by so many places, and each item is asked for in 0, 1 or 2 packs.
 type Few = Int where 0 <= it <= 2
 data Attempt { turn: Few, packs: [Few; 3] }

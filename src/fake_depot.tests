@@ -105,6 +105,15 @@ pub fn FakeDepot.lose_orders(edit self) { @orders.clear() }
 
 pub fn FakeDepot.set_orders(edit self, take orders: List<Order>) { @orders = orders }
 
+pub fn FakeDepot.rename(edit self, name: Str, code: Str) {
+  for edit order in @orders {
+    if order.items.swap_remove(name) is some(line) { order.items[code] = line }
+  }
+
+  for edit report in @reports { report = report.replace("\"{name}\"", "\"{code}\"") }
+  @last_meant[code] = @meaning(name)
+}
+
 // The packs of an item in each order.
 pub fn FakeDepot.requested(self, item: Str) -> List<Int> {
   @orders.map(order => order.items.get(item)?.requested else 0)

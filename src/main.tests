@@ -1547,6 +1547,21 @@ test "a report that arrives late, after a swap of codes, is read as it was sent"
   })
 }
 
+test "lines that the depot renames stay with their item, though items.csv has the code elsewhere" {
+  in_clinic(() => {
+    _ = sync()
+    Peers.rename("gloves", "MS0412")
+    move_codes("MS0412", "")
+    before = sync()
+    move_codes("", "MS0412")
+    expect sync() == before
+
+    move_clock(day * 31)
+    expect sync().contains("Nothing needs ordering.")
+    expect Peers.reports[3].contains(`"gloves":{"opening":400,"corrected":0,`)
+  })
+}
+
 type CodeCell = blank | a | b
 
 type Turn =

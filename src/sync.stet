@@ -359,7 +359,10 @@ pub fn run(depot: Depot, stocks: [Stock], today: Date, road: Road, edit codes: C
   var book = ledger.load()
   account = depot.account()
   check_clock(today, account)
+  loaded = copy codes
+  codes.learn(book, account)
   book.learn(account, today)
+  if codes != loaded { codes.save() }
 
   {
     file_reports(
