@@ -1624,6 +1624,160 @@ test "however codes move, each item is ordered up to its minimum, and no count i
   })
 }
 
+// ## Lines that are no item's
+
+const aliased_columns = "item,pack_size,depot_code,also_called"
+
+fn rename_gloves(code: Str, also_called: Str) {
+  if read_file("cards/gloves.csv") is some(card) {
+    remove_file("cards/gloves.csv")
+    write_file("cards/exam-gloves.csv", card)
+  }
+
+  write_file("items.csv", "{aliased_columns}\nexam-gloves,100,{code},{also_called}\ngauze,50,,\n")
+}
+
+fn no_items(name: Str, number: Int = 1) -> Text {
+  "Check items.csv: order {number} has {name}, which is no item's."
+}
+
+fn expect_held_back(message: Str) {
+  expect run_command("status").stdout.ends_with("\n{message}\n")
+  for command in ["order", "plan"] {
+    expect run_command(command)
+      == CommandResult { exit_code: 1, stderr: "requisition: {message}\n" }
+  }
+}
+
+test "a renamed item isn't ordered again, and also_called gives it back its orders and count" {
+  in_clinic(() => {
+    _ = sync()
+    rename_gloves("", "")
+    expect_held_back(no_items("gloves"))
+
+    // No order is due this month.
+    expect sync().ends_with("{no_items("gloves")}\n")
+
+    rename_gloves("", "gloves")
+    Peers.add_codes("gloves", ["exam-gloves"])
+    move_clock(day * 31)
+    expect sync().contains("Nothing needs ordering.")
+    expect reported_names()[3] == ["exam-gloves", "gauze"]
+    expect Peers.reports[3].contains(`"exam-gloves":{"opening":400,"corrected":0,`)
+  })
+}
+
+test "once the codes are lost, a sync files the reports and keeps the queue, until they're given" {
+  in_clinic(() => {
+    move_codes("OLD1", "")
+    _ = sync()
+    move_codes("NEW2", "")
+    write_gloves(["2027-03-01,issued,100,,"])
+    move_clock(day * 31)
+    _ = sync()
+    write_gloves(["2027-03-01,issued,100,,", "2027-04-01,discarded,300,2029-01,"])
+    _ = run_command("order")
+    queued = saved_ledger().unsent
+    remove_file("saved/codes.json")
+    move_clock(day * 30)
+    expect_failure("sync", 1, no_items("OLD1"))
+    expect Peers.reports.size == 5 and Peers.orders.size == 1
+    expect queued.size == 1 and saved_ledger().unsent == queued
+
+    write_file("items.csv", "{aliased_columns}\ngloves,100,NEW2,OLD1\ngauze,50,,\n")
+    expect sync().starts_with("Placed order 2")
+    expect Peers.orders[1].items.keys() == ["NEW2"] and Peers.requested("NEW2") == [0, 2]
+  })
+}
+
+test "a line that the depot has renamed holds back the order until items.csv has its code" {
+  in_clinic(() => {
+    _ = sync()
+    move_clock(day * 31)
+    Peers.set_orders(Peers.orders.map(order => Order {
+      ..order,
+      items: Map.of(
+        order.items.entry_list(),
+        line => (line.key.replace("gloves", "MS0412"), line.value),
+      ),
+    }))
+
+    expect_failure("sync", 1, no_items("MS0412"))
+    expect Peers.reports.size == 4
+    expect_held_back(no_items("MS0412"))
+
+    move_codes("MS0412", "")
+    expect sync().starts_with("Nothing needs ordering.")
+  })
+}
+
+test "a line that's no item's is passed over after 365 days, or if it was turned down" {
+  in_clinic(() => {
+    stock_only("{item_columns}\ngloves,100,,300\n", [("gloves", counted_on("2024-06-01", 100))])
+    items = Map<Text, Line>.of_pairs([
+      ("swabs", Line { pack_size: 100, requested: 4, approved: 0 }),
+      ("gloves", Line { pack_size: 100, requested: 2 }),
+    ])
+    write_ledger("2025-05-01", [
+      order_of(1, "2024-06-01", "MS0977", shipped_line(10, 8)),
+      Order { number: 2, date: date("2025-05-01"), items },
+    ])
+    expect_failure("plan 2025-06-01", 1, no_items("MS0977"))
+    expect_plan(
+      "2025-06-02",
+      """
+        An order placed on 2025-06-02 arrives on 2025-06-02 and has to last through 2025-08-30.
+          gloves  6  x 100
+        Nothing will run short.
+        """,
+    )
+  })
+}
+
+test "status ends with each line that's no item's, even in an order that's in doubt" {
+  in_clinic(() => {
+    cut = Line { pack_size: 10, requested: 4, approved: 0, shipped: 1 }
+    held = first_order("2026-11-01", [("b", cut), ("gloves", cut), ("a", shipped_line(1, 1))])
+    write_ledger("2026-11-01", [held], order_of(2, "2027-03-02", "a", Line {
+      pack_size: 1,
+      requested: 1,
+    }))
+
+    expect run_command("status").stdout
+      .ends_with("still count as coming.\n{no_items("b")}\n{no_items("a")}\n{no_items("a", 2)}\n")
+  })
+}
+
+test "the lines under each of an item's other names are its own" {
+  in_clinic(() => {
+    list = "{coded_columns},also_called\nexam-gloves,100,300,MS0412,gloves OLD1\n"
+    rows = ["2025-03-01,counted,0,never,", "2025-04-01,received,100,never,1"]
+    stock_only(list, [("exam-gloves", card_text(rows))])
+    write_ledger("2025-05-01", [
+      order_of(1, "2025-03-01", "gloves", shipped_line(100, 3)),
+      order_of(2, "2025-04-01", "OLD1", shipped_line(100, 2)),
+      order_of(3, "2025-05-01", "MS0412", Line { pack_size: 100, requested: 1 }),
+    ])
+    expect_plan(
+      "2025-06-01",
+      """
+        An order placed on 2025-06-01 arrives on 2025-06-01 and has to last through 2025-08-29.
+          exam-gloves  3  x 100
+        Nothing will run short.
+        """,
+    )
+  })
+}
+
+test "another name that could mean two items stops every command" {
+  in_clinic(() => {
+    write_file("items.csv", "{aliased_columns}\ngloves,100,MS0412,OLD1 MS0099\ngauze,50,MS0099,\n")
+    stderr = "requisition: items.csv: gloves is also_called MS0099, which another row has too\n"
+    expect run_command(each("status", "plan", "order", "sync"))
+      == CommandResult { exit_code: 1, stderr }
+  })
+}
+
 // ## Failures and races
 
 fn expect_filed_once() {
