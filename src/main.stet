@@ -10,6 +10,7 @@ import ./depot { Depot }
 import ./failure
 import ./items { Stock, our_names }
 import ./ledger { Unsent }
+import ./orders { leave_nothing_out }
 import ./plan
 import ./request
 import ./road { Road }
@@ -45,6 +46,7 @@ fn queue_order(stocks: [Stock], codes: Codes, today: Date, road: Road) {
   }
 
   claim before request.lines(counted, _, route) { identical(counted, stocks) and route == road }
+  claim before request.lines(_, placed, _) { leave_nothing_out(placed, today) }
 
   var book = ledger.load()
   items = request.lines(stocks, codes.match_orders(book.placed(), stocks), road)

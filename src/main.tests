@@ -1566,6 +1566,7 @@ type CodeCell = blank | a | b
 
 type Turn =
   | recode(CodeCell, CodeCell)
+  | rename
   | use_both
   | next_month
   | sync_well
@@ -1580,24 +1581,29 @@ fn on_order(pack_size: Int) -> Int {
   lines.filter(line => line.pack_size == pack_size).sum(line => line.requested * pack_size)
 }
 
-test "however codes move, each item is ordered up to its minimum, and no count is corrected" (
+test "however codes and names change, each item is ordered up to its minimum, and no count is corrected" (
   turns: Turns,
 ) {
   set_time_limit(120s)
   in_clinic(() => {
-    var cells: List<Text> = ["a", "b"], used = 0
+    var cells: List<Text> = ["a", "b"], names: List<Text> = ["gloves", "exam-gloves"], used = 0
     var cards = [card_text(glove_rows), counted_on("2026-12-01", 90)]
     for turn in [Turn.sync_with_loss] + turns + [Turn.next_month, Turn.sync_well] {
-      stock_only(
-        "item,pack_size,minimum,depot_code\ngloves,100,3000,{cells[0]}\ngauze,7,700,{cells[1]}\n",
-        [("gloves", cards[0]), ("gauze", cards[1])],
-      )
-      Peers.add_codes("gloves", [cells[0]])
+      rows = "{names[0]},100,3000,{cells[0]},{names[1]}\ngauze,7,700,{cells[1]},\n"
+      stock_only("item,pack_size,minimum,depot_code,also_called\n{rows}", [
+        (names[0], cards[0]),
+        ("gauze", cards[1]),
+      ])
+      Peers.add_codes("gloves", [cells[0], names[0]])
       Peers.add_codes("gauze", [cells[1]])
       match turn {
         :recode(one, other) => {
           cells = [one, other].map(cell => if cell is :blank { "" } else { "{cell.name}" })
           if one == other { cells[1] = "" }
+        }
+        :rename => {
+          remove_file("cards/{names[0]}.csv")
+          names.reverse()
         }
         :use_both => {
           for edit card in cards { card += "{time.date(Clock.now())},issued,10,,\n" }

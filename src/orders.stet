@@ -238,6 +238,17 @@ pub spec fn owes_all_unshipped(placed: Placed, stock: Stock) -> Bool {
   owed_by(placed, stock) >= lines.sum(line => brings(line)) - gone
 }
 
+// Whatever an order of the last 365 days may bring counts for some item.
+pub spec fn leave_nothing_out(orders: [Placed], today: Date) -> Bool {
+  every placed in orders {
+    every name, line in placed.order.items {
+      placed.owners.of_line.has(name)
+        or epoch_day(placed.order.date) < epoch_day(today) - 365
+        or (line.approved == 0 and line.shipped == 0)
+    }
+  }
+}
+
 // It has the same number and date, and its lines ask for the same packs, under whatever names.
 pub spec fn is_same_order(held: Order, known: Order) -> Bool {
   held.number == known.number

@@ -2,7 +2,7 @@
 import time { Date, epoch_day }
 import ./forecast { days_in_month }
 import ./items { Name, Stock }
-import ./orders { Delivery, Line, Placed, owed_deliveries }
+import ./orders { Delivery, Line, Placed, leave_nothing_out, owed_deliveries }
 import ./request
 import ./road { Deadline, Period, Road }
 import ./supply { Level, unmet_in, unmet_on }
@@ -66,7 +66,8 @@ fn shortages_of(stock: Stock, coming: [Delivery], last: Int) -> List<Shortage> {
 
 // Fails just as working out the order does.
 pub fn make(stocks: [Stock], placed: [Placed], today: Date, road: Road) -> Plan {
-  claim succeeds == (request.lines(stocks, placed, road) returns _)
+  claim succeeds
+    == (leave_nothing_out(placed, today) and request.lines(stocks, placed, road) returns _)
   claim if succeeds { identical(result.items, request.lines(stocks, placed, road)) }
   claim if succeeds {
     result.today == today and result.period == road.period(today)

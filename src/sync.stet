@@ -8,7 +8,9 @@ import ./failure
 import ./forecast { rests_on_doubt }
 import ./items { Stock, has_each_item_once, share_no_name }
 import ./ledger { Ledger, Unsent }
-import ./orders { Order, Placed, asks_for_all, is_same_order, owes_all_unshipped }
+import ./orders {
+  Order, Placed, asks_for_all, is_same_order, leave_nothing_out, owes_all_unshipped,
+}
 import ./report { DroppedItem, Report, adds_up, follows, is_true_of, is_up_to_date }
 import ./request
 import ./road { Road }
@@ -189,6 +191,10 @@ fn place_order(
       and identical(outline, of_order(sent))
       and identical(noted, stocks)
   }
+
+  // Nothing is ordered, or found not to be needed, while a recent line is no item's.
+  claim before Depot.place_order(_, _) { leave_nothing_out(listed, today) }
+  claim if succeeds { leave_nothing_out(listed, today) }
 
   // No line of it rests on a doubtful estimate.
   claim before Depot.place_order(_, sent) {
