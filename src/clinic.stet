@@ -6,11 +6,11 @@ import time { Date }
 import ./card
 import ./failure
 import ./history { History }
-import ./items { Item, ListMistake, Name, Stock, are_distinct, share_no_name }
+import ./items { Item, ListMistake, Name, Stock, mean_one_each, share_no_name }
 import ./road { Road }
 
 fn read_items() -> List<Item> {
-  claim if succeeds { are_distinct(result) }
+  claim if succeeds { mean_one_each(result) }
 
   items.parse(io.read_text("items.csv")) catch e {
     fail failure.of(:bad_file, match e {
@@ -23,6 +23,8 @@ fn read_items() -> List<Item> {
         "items.csv: the code {code} can only have A to Z, a to z, digits, - and _"
       ListMistake(:code_given_twice(code)) => "items.csv gives the code {code} to two items"
       ListMistake(:code_is_a_name(code)) => "items.csv: the code {code} is another item's name"
+      ListMistake(:other_name_is_taken(name)) =>
+        "items.csv: {name} is under also_called, but another row has it too"
     })
   }
 }

@@ -22,6 +22,8 @@ pub data Item {
   monthly_use: Quantity? = none,
   // its number in the depot's catalogue
   depot_code: Text? = none,
+  // its other names and codes, with spaces between, which are never sent
+  also_called: Text? = none,
 }
 
 Item is csv.Csv { name as "item" }
@@ -31,6 +33,18 @@ pub fn Item.depot_name(self) -> Str {
   claim if @depot_code is some(code) { result == code } else { result == @name }
 
   if @depot_code is some(code) { code } else { @name }
+}
+
+fn Item.other_names(self) -> List<Text> {
+  cell = @also_called else return []
+  cell.words().map(word => "{word}")
+}
+
+fn Item.names(self) -> List<Text> {
+  claim every name: Text { result.has(name) == is_called(self, name) }
+
+  own: List<Text> = [@name, @depot_name()]
+  own + @other_names()
 }
 
 // An item, with what its card says.
@@ -48,8 +62,7 @@ pub fn our_names(stocks: [Stock]) -> Map<Text, Text> {
 
   var names = Map<Text, Text>()
   for stock in stocks {
-    names[stock.item.name] = stock.item.name
-    names[stock.item.depot_name()] = stock.item.name
+    for name in stock.item.names() { names[name] = stock.item.name }
   }
 
   names
@@ -61,6 +74,7 @@ pub type ListMistake =
   | bad_code(Text)
   | code_given_twice(Text)
   | code_is_a_name(Text)
+  | other_name_is_taken(Text)
 
 // No name or code could mean two items. That goes for the name of an item that has a code too,
 // since the depot's older orders and reports still use it.
@@ -103,8 +117,21 @@ fn check_distinct(items: [Item]) {
   }
 }
 
+// Once names and codes are distinct, whatever two rows share is under also_called in one of them.
+fn check_other_names(items: [Item]) {
+  claim succeeds == mean_one_each(items)
+
+  var rows = Map<Text, Int>()
+  for at, item in items {
+    for name in item.names() {
+      if rows.get(name) is some(row) and row != at { fail ListMistake.other_name_is_taken(name) }
+      rows[name] = at
+    }
+  }
+}
+
 pub fn parse(text: Str) -> List<Item> {
-  claim if succeeds { are_distinct(result) }
+  claim if succeeds { are_distinct(result) and mean_one_each(result) }
 
   var reader = csv.named_reader(text, ','), items = List<Item>()
 
@@ -113,7 +140,7 @@ pub fn parse(text: Str) -> List<Item> {
   while reader.next() {
     if reader.row.all(cell => cell.is_blank()) { continue }
     items.push(reader.decode<Item>(csv.RecordOptions {
-      allow_missing: ["minimum", "monthly_use", "depot_code"],
+      allow_missing: ["minimum", "monthly_use", "depot_code", "also_called"],
       trim_cells: true,
     }))
   }
@@ -126,13 +153,14 @@ pub fn parse(text: Str) -> List<Item> {
   }
 
   check_distinct(items)
+  check_other_names(items)
   items
 }
 
 // ## Names, in the words of the claims
 
 pub spec fn is_called(item: Item, name: Text) -> Bool {
-  item.name == name or item.depot_code == name
+  item.name == name or item.depot_code == name or item.other_names().has(name)
 }
 
 pub spec fn are_distinct(items: [Item]) -> Bool {
@@ -147,14 +175,16 @@ pub spec fn are_distinct(items: [Item]) -> Bool {
 }
 
 // Nothing in items.csv can mean two items.
-pub spec fn share_no_name(stocks: [Stock]) -> Bool {
-  every i, one in stocks {
-    every j, other in stocks {
-      i == j or every name: Text {
-        not (is_called(one.item, name) and is_called(other.item, name))
-      }
+pub spec fn mean_one_each(items: [Item]) -> Bool {
+  every i, one in items {
+    every j, other in items {
+      i == j or every name: Text { not (is_called(one, name) and is_called(other, name)) }
     }
   }
+}
+
+pub spec fn share_no_name(stocks: [Stock]) -> Bool {
+  mean_one_each(stocks.map(stock => stock.item))
 }
 
 pub spec fn has_no_repeats(names: [Text]) -> Bool {

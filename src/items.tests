@@ -61,3 +61,17 @@ test "no code can mean two items, whichever is listed first" {
 test "codes that differ in case or in a leading 0 are different" {
   expect codes_in("a,1,412\nb,1,0412\nc,1,ms7\nd,1,MS7\ne,1,A").size == 5
 }
+
+fn aliased(rows: Str) -> List<Item> { parse("item,pack_size,depot_code, Also_Called\n{rows}\n") }
+
+test "an item's other names have spaces between them, and may repeat its own" {
+  found = aliased("gloves,100,MS7,  old   ms7 MS7 gloves old \ntape,10,,\ngauze,50,, ")
+  expect found.map(item => item.other_names()) == [["old", "ms7", "MS7", "gloves", "old"], [], []]
+}
+
+test "no other name can be another row's name, code or other name, whichever is listed first" {
+  name = each("tape", "MS7", "OLD2")
+  (one, other) = ("gloves,100,,OLD1 {name}", "tape,10,MS7,OLD2 OLD3")
+  rows = each("{one}\ngauze,50,,\n{other}", "{other}\ngauze,50,,\n{one}")
+  expect aliased(rows) fails ListMistake.other_name_is_taken(found) and found == name
+}

@@ -1778,7 +1778,7 @@ test "the lines under each of an item's other names are its own" {
 test "another name that could mean two items stops every command" {
   in_clinic(() => {
     write_file("items.csv", "{aliased_columns}\ngloves,100,MS0412,OLD1 MS0099\ngauze,50,MS0099,\n")
-    stderr = "requisition: items.csv: gloves is also_called MS0099, which another row has too\n"
+    stderr = "requisition: items.csv: MS0099 is under also_called, but another row has it too\n"
     expect run_command(each("status", "plan", "order", "sync"))
       == CommandResult { exit_code: 1, stderr }
   })
