@@ -49,7 +49,9 @@ fn queue_order(stocks: [Stock], codes: Codes, today: Date, road: Road) {
   claim before request.lines(_, placed, _) { leave_nothing_out(placed, today) }
 
   var book = ledger.load()
-  items = request.lines(stocks, codes.match_orders(book.placed(), stocks), road)
+  placed = codes.match_orders(book.placed(), stocks)
+  orders.check_no_strays(placed, today)
+  items = request.lines(stocks, placed, road)
   if items.is_empty() { return Console.print("Nothing needs ordering.") }
 
   book.unsent.retain(unsent => unsent.date != today)

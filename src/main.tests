@@ -1692,7 +1692,9 @@ test "once the codes are lost, a sync files the reports and keeps the queue, unt
 
     write_file("items.csv", "{aliased_columns}\ngloves,100,NEW2,OLD1\ngauze,50,,\n")
     expect sync().starts_with("Placed order 2")
-    expect Peers.orders[1].items.keys() == ["NEW2"] and Peers.requested("NEW2") == [0, 2]
+
+    // 702 are needed at 234 a month, and 500 are coming.
+    expect Peers.orders[1].items.keys() == ["NEW2"] and Peers.requested("NEW2") == [0, 3]
   })
 }
 
@@ -1751,6 +1753,18 @@ test "status ends with each line that's no item's, even in an order that's in do
 
     expect run_command("status").stdout
       .ends_with("still count as coming.\n{no_items("b")}\n{no_items("a")}\n{no_items("a", 2)}\n")
+  })
+}
+
+test "an order that arrives late for an item that's since been renamed holds back the rest" {
+  in_clinic(() => {
+    Peers.delay(Order { ..glove_order(1, 5, none, 0), date: date("2027-03-01") })
+    rename_gloves("", "")
+    expect sync().ends_with("the unsent order of 2027-03-01.\n{no_items("gloves")}\n")
+    expect_failure("sync", 1, no_items("gloves"))
+
+    rename_gloves("", "gloves")
+    expect sync().contains(":\n  gauze  3  x 50\n") and Peers.requested("exam-gloves") == [0, 0]
   })
 }
 

@@ -3,10 +3,14 @@ import json { Json }
 import time { Date, epoch_day }
 import ./card { OrderNumber }
 import ./card_spec { arrived_units, settled_units }
+import ./failure
 import ./items { PackSize, Stock }
 import ./owners { Owners }
 import ./road { Road, first_open }
 import ./shelf { after_any_date }
+
+// An older line may be for an item that's long gone, and is passed over.
+const recent_days = 365
 
 pub type Packs = Int where 0 <= it <= 1_000_000
 
@@ -53,6 +57,32 @@ pub fn Order.is_still(self, known: Order) -> Bool {
 
 // An order can be counted only once it's known whose each line is.
 pub data Placed { order: Order, owners: Owners }
+
+// What to say of each line that may be bringing supplies which no item counts.
+pub fn strays(orders: [Placed], today: Date) -> List<Text> {
+  claim (result.size == 0) == leave_nothing_out(orders, today)
+
+  var found = List<Text>()
+  for placed in orders {
+    order = placed.order
+    if time.days_between(order.date, today) > recent_days { continue }
+    for name, line in order.items {
+      is_turned_down = line.approved == 0 and line.shipped == 0
+      if not is_turned_down and not placed.owners.of_line.has(name) {
+        found.push("Check items.csv: order {order.number} has {name}, which is no item's.")
+      }
+    }
+  }
+
+  found
+}
+
+// Such supplies could be any item's, so nothing can safely be ordered.
+pub fn check_no_strays(orders: [Placed], today: Date) {
+  claim succeeds == leave_nothing_out(orders, today)
+
+  if strays(orders, today).first() is some(message) { fail failure.of(:bad_file, message) }
+}
 
 // Units that haven't arrived yet, by how far they've got.
 pub data Coming { unanswered: Size = 0, approved: Size = 0, on_the_road: Size = 0 }

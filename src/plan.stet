@@ -90,6 +90,7 @@ pub fn make(stocks: [Stock], placed: [Placed], today: Date, road: Road) -> Plan 
     }
   }
 
+  orders.check_no_strays(placed, today)
   items = request.lines(stocks, placed, road)
   period = road.period(today)
   var shortages = List<Shortage>()

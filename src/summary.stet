@@ -193,7 +193,7 @@ fn reminders(stocks: [Stock], book: Ledger, placed: [Placed], today: Date) -> Li
     lines.push("Order {order.number} may not have reached the depot. It's counted as coming.")
   }
 
-  lines + card_checks(stocks, placed)
+  lines + card_checks(stocks, placed) + orders.strays(placed, today)
 }
 
 pub fn status(stocks: [Stock], book: Ledger, codes: Codes, today: Date, road: Road) -> Text {

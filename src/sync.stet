@@ -126,13 +126,13 @@ fn check_order_numbers(stocks: [Stock], book: Ledger) {
 
 // A back order that's written off as missing would be requested again. Only a list that the depot
 // has just given can show that, since a truck may come before word of it does.
-fn check_missing(stocks: [Stock], orders: [Placed]) {
+fn check_missing(stocks: [Stock], held: [Placed]) {
   claim succeeds == every stock in stocks {
-    every placed in orders { owes_all_unshipped(placed, stock) }
+    every placed in held { owes_all_unshipped(placed, stock) }
   }
 
   for stock in stocks {
-    for placed in orders {
+    for placed in held {
       if placed.is_given_up_early(stock) {
         message = "cards/{stock.item.name}.csv has more missing from order {placed.order.number} "
           + "than the depot has shipped, and the rest is still to come"
@@ -257,7 +257,9 @@ fn place_order(
   }
 
   check_order_numbers(stocks, book)
-  items = request.lines(stocks, codes.match_orders(book.orders, stocks), road)
+  placed = codes.match_orders(book.orders, stocks)
+  orders.check_no_strays(placed, today)
+  items = request.lines(stocks, placed, road)
   if items.is_empty() {
     book.unsent.clear()
     return Console.print("Nothing needs ordering.")
