@@ -49,9 +49,13 @@ fn Sent.missing_from(self, held: Outline) -> Map<Text, List<Text>> {
   missing
 }
 
+// An item's name changed, as far as can be told from its keeping this code.
+pub data Rename { code: Text, from: Text, to: Text }
+
 pub data Codes {
   // Every try is kept, oldest first, since one that was cut off may yet be the one that counts.
   sent: List<Sent> = [],
+  renames: List<Rename> = [],
   // For each code, the item that last had it before tries were noted. It's no longer changed.
   holders: Map<Text, Text> = Map(),
 }
@@ -97,7 +101,7 @@ pub fn Codes.remember(edit self, take outline: Outline, stocks: [Stock]) {
 }
 
 // What was sent with no note needs one once the depot has renamed its lines.
-fn Codes.note_if_renamed(edit self, take known: Outline, held: Outline) {
+fn Codes.note_renamed_lines(edit self, take known: Outline, held: Outline) {
   if held == known or held.title != known.title or not held.has_figures_of(known) { return }
   if @sent.any(sent => sent.outline.title == known.title) { return }
 
@@ -105,15 +109,50 @@ fn Codes.note_if_renamed(edit self, take known: Outline, held: Outline) {
   @sent.push(Sent { outline: known, items })
 }
 
+// The present name of an item that was sent under this code, or its last if it's no longer listed.
+fn Codes.name_now(self, item: Text, code: Text, ours: Map<Text, Text>) -> Text {
+  claim if ours.has(item) { result == item }
+
+  var name = item
+  for rename in @renames {
+    if ours.has(name) { break }
+    if rename.code == code and rename.from == name { name = rename.to }
+  }
+
+  name
+}
+
+fn Codes.has_heard_of(self, item: Text) -> Bool {
+  @sent.any(sent => sent.items.any((_, name) => name == item))
+    or @renames.any(rename => rename.to == item)
+    or @holders.any((_, name) => name == item)
+}
+
+// A new name on the code of an item that has left the list is that item, renamed. Nothing prompts
+// anyone to say so in also_called, and the code may yet move.
+fn Codes.note_renamed_items(edit self, stocks: [Stock]) {
+  ours = our_names(stocks)
+  for stock in stocks {
+    code = stock.item.depot_code else continue
+    latest = @sent.last_where(sent => sent.items.has(code))
+    had_it = latest?.items.get(code) else @holders.get(code) else continue
+    from = @name_now(had_it, code, ours)
+    if not ours.has(from) and not @has_heard_of(stock.item.name) {
+      @renames.push(Rename { code, from, to: stock.item.name })
+    }
+  }
+}
+
 // Call it before the account takes the place of the ledger's copies.
-pub fn Codes.learn(edit self, book: Ledger, account: Account) {
+pub fn Codes.learn(edit self, book: Ledger, account: Account, stocks: [Stock]) {
+  @note_renamed_items(stocks)
   for known in book.placed() {
     held = account.orders.first_where(order => order.number == known.number) else continue
-    @note_if_renamed(of_order(known), of_order(held))
+    @note_renamed_lines(of_order(known), of_order(held))
   }
 
   if book.last_report is some(known) and account.last_report is some(held) {
-    @note_if_renamed(of_report(known), of_report(held))
+    @note_renamed_lines(of_report(known), of_report(held))
   }
 }
 
@@ -154,7 +193,8 @@ fn Codes.owners(self, held: Outline, ours: Map<Text, Text>) -> Owners {
   sent_for = @sent_for(held, ours)
   var owners = Owners()
   for name, _ in held.figures {
-    item = ours.get(sent_for.get(name) else name) else ours.get(name) else continue
+    meant = @name_now(sent_for.get(name) else name, name, ours)
+    item = ours.get(meant) else ours.get(name) else continue
     owners.give(name, item)
   }
 

@@ -45,6 +45,26 @@ test "a line stays with its item when its code becomes another item's code or na
   expect codes.whose(order, [("tape", "T")]) == [""]
 }
 
+test "an item that keeps its code through renames keeps its lines when the code moves" {
+  order = order_of(1, [("A", 1)])
+  var codes = Codes { holders: Map.of_pairs([("A", "gloves")]) }
+  if each(true, false) { codes.record(order, listing([("gloves", "A")])) }
+  for name in ["exam-gloves", "exam-gloves", "nitrile"] {
+    codes.note_renamed_items(listing([(name, "A"), ("tape", "B")]))
+  }
+
+  expect codes.whose(order, [("nitrile", "B"), ("tape", "A")]) == ["nitrile"]
+  expect codes.whose(order, [("nitrile", "A"), ("gloves", "B")]) == ["gloves"]
+}
+
+test "an item that was already listed isn't a renamed one for having had a dropped item's code" {
+  order = order_of(1, [("A", 1), ("B", 2)])
+  var codes = Codes {}
+  codes.record(order, listing([("gloves", "A"), ("tape", "B")]))
+  codes.note_renamed_items(listing([("tape", "A")]))
+  expect codes.whose(order, [("tape", "B"), ("gauze", "A")]) == ["gauze", "tape"]
+}
+
 test "a line that isn't known to have been sent goes by items.csv" {
   rows = [("gloves", "A"), ("tape", "T")]
   expect Codes {}.whose(order_of(1, [("A", 1), ("tape", 1), ("B", 1)]), rows)
@@ -110,5 +130,5 @@ test "each try is saved with its figures and its items" {
   codes.record(order_of(1, [("MS0412", 8)]), listing([("gloves", "MS0412"), ("tape", "tape")]))
   expect json.encode(codes)
     == `{"sent":[{"outline":{"title":"order 1 of 2027-01-01","figures":{"MS0412":"8 x 100"}},`
-      + `"items":{"MS0412":"gloves"}}],"holders":{}}`
+      + `"items":{"MS0412":"gloves"}}],"renames":[],"holders":{}}`
 }

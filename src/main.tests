@@ -1673,6 +1673,17 @@ test "a renamed item isn't ordered again, and also_called gives it back its orde
   })
 }
 
+test "an item that's renamed but keeps its code isn't ordered again, even if the code then moves" {
+  in_clinic(() => {
+    give_codes("MS0412", "")
+    _ = sync()
+    rename_gloves("MS0412", "")
+    before = sync()
+    write_file("items.csv", "item,pack_size,depot_code\nexam-gloves,100,\ngauze,50,MS0412\n")
+    expect sync() == before and run_command("order").stdout == "Nothing needs ordering.\n"
+  })
+}
+
 test "once the codes are lost, a sync files the reports and keeps the queue, until they're given" {
   in_clinic(() => {
     move_codes("OLD1", "")

@@ -368,7 +368,7 @@ pub fn run(depot: Depot, stocks: [Stock], today: Date, road: Road, edit codes: C
   account = depot.account()
   check_clock(today, account)
   loaded = copy codes
-  codes.learn(book, account)
+  codes.learn(book, account, stocks)
   book.learn(account, today)
   if codes != loaded { codes.save() }
 
