@@ -5,7 +5,7 @@ import io
 import json { Json }
 import ./depot { Account }
 import ./failure
-import ./items { Stock, our_names }
+import ./items { Stock, is_called, our_names, share_no_name }
 import ./ledger { Ledger }
 import ./orders { Order, Placed }
 import ./owners { Owners, are_listed }
@@ -76,12 +76,21 @@ pub fn load() -> Codes {
 }
 
 pub fn Codes.save(self) {
+  claim if succeeds { io.save returned _ }
+
   io.save("saved/codes.json", json.encode(self)) catch e {
     fail failure.of(:bad_file, "{e.unquoted()}")
   }
 }
 
 fn Codes.record(edit self, take outline: Outline, stocks: [Stock]) {
+  claim if share_no_name(stocks) { is_noted(self, old outline, stocks) }
+
+  // Only a try that's just the same is replaced.
+  claim every earlier in old @sent {
+    earlier.outline == old outline or any sent in @sent { identical(sent, earlier) }
+  }
+
   ours = our_names(stocks)
   var items = Map<Text, Text>()
   for name, _ in outline.figures {
@@ -94,6 +103,14 @@ fn Codes.record(edit self, take outline: Outline, stocks: [Stock]) {
 
 // Call it before sending. It writes nothing for a clinic that has never given a code.
 pub fn Codes.remember(edit self, take outline: Outline, stocks: [Stock]) {
+  claim if succeeds
+      and share_no_name(stocks)
+      and any stock in stocks { stock.item.depot_name() != stock.item.name } {
+    is_noted(self, old outline, stocks)
+      and last Codes.save(saved) returned _
+      and identical(saved, self)
+  }
+
   if self == Codes {} and stocks.all(stock => stock.item.depot_name() == stock.item.name) { return }
 
   @record(outline, stocks)
@@ -111,7 +128,7 @@ fn Codes.note_renamed_lines(edit self, take known: Outline, held: Outline) {
 
 // The present name of an item that was sent under this code, or its last if it's no longer listed.
 fn Codes.name_now(self, item: Text, code: Text, ours: Map<Text, Text>) -> Text {
-  claim if ours.has(item) { result == item }
+  claim if ours.has(item) or @renames.size == 0 { result == item }
 
   var name = item
   for rename in @renames {
@@ -169,6 +186,12 @@ fn Codes.closest_try(self, held: Outline) -> Sent? {
 
 // The item that each line was sent for, where that's known.
 fn Codes.sent_for(self, held: Outline, ours: Map<Text, Text>) -> Map<Text, Text> {
+  claim every name, _ in held.figures {
+    if noted_item(self, held, name) is some(item) { result.get(name) == item }
+  }
+
+  claim if @sent.size == 0 and @holders.size == 0 { result.size == 0 }
+
   if @sent.last_where(sent => sent.outline == held) is some(sent) { return sent.items }
 
   closest = @closest_try(held) else Sent { outline: held, items: Map() }
@@ -190,9 +213,28 @@ fn Codes.sent_for(self, held: Outline, ours: Map<Text, Text>) -> Map<Text, Text>
 
 // A line goes by items.csv only if the item that it was sent for is unknown, or no longer listed.
 fn Codes.owners(self, held: Outline, ours: Map<Text, Text>) -> Owners {
+  claim every _, item in result.of_line {
+    any _, listed in ours { listed == item }
+  }
+
+  claim every name, _ in held.figures {
+    if noted_item(self, held, name) is some(item) and ours.has(item) {
+      result.of_line.get(name) == ours.get(item)
+    }
+  }
+
+  // With nothing noted, every line goes by items.csv.
+  claim if @sent.size == 0 and @renames.size == 0 and @holders.size == 0 {
+    every name: Text {
+      result.of_line.get(name) == if held.figures.has(name) { ours.get(name) } else { none }
+    }
+  }
+
   sent_for = @sent_for(held, ours)
   var owners = Owners()
   for name, _ in held.figures {
+    invariant every done, _ in owners.of_line { held.figures.has(done) and not _rest.has(done) }
+
     meant = @name_now(sent_for.get(name) else name, name, ours)
     item = ours.get(meant) else ours.get(name) else continue
     owners.give(name, item)
@@ -207,12 +249,21 @@ pub fn Codes.match_orders(self, orders: [Order], stocks: [Stock]) -> List<Placed
     identical(placed.order, orders[at]) and are_listed(placed.owners, stocks)
   }
 
+  claim if share_no_name(stocks) {
+    every placed in result {
+      are_as_sent(placed.owners, self, of_order(placed.order), stocks)
+    }
+  }
+
   ours = our_names(stocks)
   orders.map(order => Placed { order, owners: @owners(of_order(order), ours) })
 }
 
 pub fn Codes.match_report(self, held: Report?, stocks: [Stock]) -> Owners {
   claim are_listed(result, stocks)
+  claim if share_no_name(stocks) and held is some(report) {
+    are_as_sent(result, self, of_report(report), stocks)
+  }
 
   report = held else return Owners()
   @owners(of_report(report), our_names(stocks))
@@ -222,4 +273,29 @@ pub fn Codes.match_report(self, held: Report?, stocks: [Stock]) -> Owners {
 pub fn Codes.describe(self, report: Report, name: Str) -> Text {
   item = @sent_for(of_report(report), Map()).get(name) else name
   if item == name { name } else { "{item} ({name})" }
+}
+
+// ## Whose a line is, in the words of the claims
+
+// The item that a line was sent for, if the depot holds a try just as it was noted.
+spec fn noted_item(codes: Codes, held: Outline, name: Text) -> Text? {
+  codes.sent.last_where(sent => sent.outline == held)?.items.get(name)
+}
+
+spec fn is_noted(codes: Codes, sent: Outline, stocks: [Stock]) -> Bool {
+  every stock in stocks {
+    name: Text = stock.item.depot_name()
+    not sent.figures.has(name) or noted_item(codes, sent, name) == stock.item.name
+  }
+}
+
+// Each line that was sent for a listed item is that item's, whoever has its code now.
+spec fn are_as_sent(owners: Owners, codes: Codes, held: Outline, stocks: [Stock]) -> Bool {
+  every name, _ in held.figures {
+    every stock in stocks {
+      if noted_item(codes, held, name) is some(item) and is_called(stock.item, item) {
+        owners.of_line.get(name) == stock.item.name
+      }
+    }
+  }
 }

@@ -123,7 +123,24 @@ fn check_other_names(items: [Item]) {
 
   var rows = Map<Text, Int>()
   for at, item in items {
-    for name in item.names() {
+    invariant every name, row in rows { 0 <= row < at and is_called(items[row], name) }
+    invariant every i in 0..at {
+      every name: Text {
+        if is_called(items[i], name) { rows.get(name) == i }
+      }
+    }
+
+    names = item.names()
+    for done, name in names {
+      invariant every other, row in rows { 0 <= row <= at and is_called(items[row], other) }
+      invariant every i in 0..at {
+        every other: Text {
+          if is_called(items[i], other) { rows.get(other) == i }
+        }
+      }
+
+      invariant every i in 0..done { rows.get(names[i]) == at }
+
       if rows.get(name) is some(row) and row != at { fail ListMistake.other_name_is_taken(name) }
       rows[name] = at
     }
