@@ -77,3 +77,18 @@ assert [(code, line["requested"]) for code, line in server.held["orders"]["3"]["
 give_codes("ZM")
 run("sync")
 assert run("order") == "Nothing needs ordering.\n"
+
+# Each item gets the code that the one before it was sent under, and nothing changes.
+before = run("sync")
+lines = "".join(f"{name},80,{codes[at - 1]}\n" for at, name in enumerate(names))
+pathlib.Path("items.csv").write_text("item,pack_size,depot_code\n" + lines)
+assert run("sync") == before
+
+# Without the saved codes, order 3's lines are no item's until also_called has them.
+give_codes("ZM")
+os.remove("saved/codes.json")
+assert run("status").count("which is no item's") == ITEMS
+run("order", exit_code=1)
+lines = "".join(f"{name},80,{code}\n" for name, code in zip(names, codes))
+pathlib.Path("items.csv").write_text("item,pack_size,also_called\n" + lines)
+assert run("order") == "Nothing needs ordering.\n"
