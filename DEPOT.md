@@ -14,8 +14,11 @@ to the storekeeper. Any other failure is taken for a bad connection.
 `MS0412`, or by the clinic's name for it, such as `gloves`, if it has none. Case and leading zeros
 matter. None has an item twice, or two items under one name.
 
-The depot needn't rename what it already holds. The clinic takes a line for an item's if it's under that
-item's code, its name, or a code that it had before and that no other item has taken.
+The depot joins an item's name to its new code. It needn't rename what it already holds, but it may. The
+clinic takes a line for the item that it was sent for, even if that code has since gone to another item.
+It orders nothing while a recent order has a line that it doesn't know.
+
+A reply may come as slowly as it likes, but the clinic gives up on two minutes of silence.
 
 ## GET /account
 
@@ -48,7 +51,8 @@ Counts are in single units, and
       "pack_size": 100, "requested": 9, "shipped": 0}}}
 
 Counts are in packs. The depot keeps `date`, `pack_size` and `requested` as they were sent, since
-the clinic tells an earlier order from its own by them. It then fills in the rest:
+the clinic tells an earlier order from its own by them. An order in which they change later, or that gains
+or loses a line, is taken for a lost one. The depot then fills in the rest:
 
 - `approved`, on each line that it has answered. It's 0 for a line that's turned down, and the line
   stays in the order. What isn't approved may be requested again, so a back order that the depot

@@ -1,20 +1,17 @@
 # Notes
 
 ## Open questions
-- Does the depot join an item's name to its new code? The first report under a code opens with the
-  count that the last one closed with under the name, as rule 1 asks. A depot that takes the code for a
-  new item would expect 0.
-- If a code moves from one item to another, whose are the orders and counts that were sent under it?
-  They're taken to be the new holder's, since the depot ships by the code. That suits a code that was
-  on the wrong row, but not one that the depot has given a new meaning.
+- Should a renamed item hold back the reports too? If its last report closed above 0 under a name that's
+  now no item's, they wait for `also_called`. The ticket has `sync` still file them, but the next would
+  open at 0, against rule 1.
 
 ## Rules that must always hold
 1. Each report opens with exactly the count that the report before it closed with, even if a card
-   was corrected in between, or the item's code was given, changed or taken out.
+   was corrected in between, or a code was given, changed, moved or taken out.
 2. The depot gets one report for each finished month, oldest first, whatever the connection does.
 3. What's approved, on the road or in an unanswered order is never requested again, however old it is
-   and however late it's expected, even if a reply is lost, the power fails, or the item's code is
-   given, changed or taken out.
+   and however late it's expected, even if a reply is lost, the power fails, or a code is given,
+   changed, moved or taken out. If its line is no item's, as after a rename, that holds for 365 days.
 4. However many months were missed, the depot gets one request, for what's needed today. If an
    earlier one gets there first, the next sync asks for the rest.
 5. Orders are in whole packs. Counting all that's coming, an order lasts through its whole period,
@@ -27,14 +24,24 @@
    it is in doubt, it's kept as that order.
 10. `plan` shows every short day, and just the packs that `order` would queue.
 11. No report or order that we send has an item twice, or two items under one name.
-12. A clinic that has never given a code gets every answer as before.
+12. Codes make no difference to a clinic that has never given one.
+13. With saved/ intact, what was sent for one listed item never counts for another.
+14. Renaming an item never has a recent order's supplies requested again.
 
 ## Other rules
 - The depot has the API in DEPOT.md. It has to keep the first report that it gets for a month, and the
   first order that it gets for a number.
-- A line in the depot's orders and reports is an item's if it's under its code, its name, or a code that
-  it had at an earlier sync. An earlier code stops being its own once another item has that as its code
-  or name. A line that's no item's is passed over in an order.
+- What was sent for a name is that item's whose name, code or `also_called` it now is.
+- If a sync finds a name that's new to it on the code of an item that has left items.csv, it takes that for
+  a rename. The lines that were sent under that code then stay with the new name, even if the code moves.
+- A line that the depot has renamed is known by its packs, or in a report by its closing count, once
+  items.csv has the new code on any row. It goes by items.csv if another renamed line has the same figures,
+  or if it's now under a listed item's name.
+- If two tries at an order or report have the same names and figures, the depot is taken to hold the later.
+- A line that's no item's holds back the order even if it has all arrived, since no card shows that. It's
+  wholly turned down if none is approved or shipped. An order in doubt counts too, and `plan` with a date
+  counts the 365 days back from that date. A refusal names the first such line.
+- `also_called` can have any characters but spaces, and can repeat its own row's name or code.
 - If one order or report has several lines that are one item's, they're added up.
 - "Placed order" lists the lines as the depot's reply does. One that's no item's keeps the depot's name
   for it.
@@ -89,8 +96,8 @@
 - No order is sent while a card names an order that the depot doesn't have.
 - A sync stops after the reports, with no order, while a card's `missing` rows give up supplies that
   the depot says it has yet to ship.
-- An item can leave items.csv only after a report has closed it at 0. `status` then no longer shows
-  what's on order for it. If it leaves too soon, the message gives both its name and its code.
+- If an item leaves items.csv before a report has closed it at 0, the message gives both its name and its
+  code.
 - A card's rows are taken by date, and within a day as written. Every command stops at a row that's
   in the future or takes more than is there, and at a card or an item without the other.
 - Every command also stops at a count, even of 0, whose lot is empty just before it while another lot

@@ -56,11 +56,23 @@ blank goes by its name. A code can have A to Z in either case, digits, `-` and `
 written, apart from spaces around it, so check that a spreadsheet hasn't turned `0412` into `412`. Every
 command stops at a code that has any other character, is given to two items, or is another item's name.
 
-A code can be given, changed or taken out at any time. What was ordered under the item's name or an
-earlier code still counts as coming, and its next report opens with its last closing count. But a code
-that's given to another item takes its orders and its count with it. `sync` keeps the earlier codes in
-saved/codes.json, so **don't delete that file.** If it's lost, put each earlier code back in items.csv for
-one `sync`, or what's on order under it will be requested again.
+A code can be given, changed, moved or taken out at any time. A line in an order or report stays with the
+item that it was sent for, so that item's supplies still count as coming, and its next report opens with
+its last closing count. Only if that item is unknown or no longer listed does the line go by items.csv.
+`sync` notes whose each line is in saved/codes.json, so **don't delete that file.** For what earlier
+versions sent, it knows only the item that had each code at their last sync.
+
+items.csv may also have `also_called`, an item's other names and codes, with spaces between:
+
+    item,pack_size,depot_code,also_called
+    exam-gloves,100,MS0412,gloves OLD1
+
+Lines under them are that item's, unless they were sent for another that's still listed. Nothing is sent
+under them. Every command stops at one that another row has as its name, code or `also_called`.
+
+**To rename an item,** rename its card too, and put its old name in `also_called`. Don't give that name
+to another item, which would be taken for the old one. **To drop an item,** keep it listed, with a
+`monthly_use` of 0 and no minimum, until a report has closed it at 0 and its last order is over 365 days old.
 
 **cards/ITEM.csv** is each item's stock card. Quantities are in single units.
 
@@ -131,7 +143,7 @@ and orders after it are left out.
 
 ## When `status` says to check a card
 
-These lines come last, also after a `sync`.
+These lines come at the end, also after a `sync`.
 
 **"it's out, with no use to order by."** Nothing is available, `monthly_use` is blank, there's no minimum
 above 0, and the estimate is 0, so the item would never be ordered. That happens to a new item, or when the
@@ -160,6 +172,19 @@ small. Write up the issues under their own dates, and then run `order`. If there
 the shelf and write that. This can't detect a card that's behind by 30 days or less, rows that are left
 out before a recent one, or an item that isn't known to be in use.
 
+## When `status` says to check items.csv
+
+**"order 1 has gloves, which is no item's."** These lines come last of all. That line's supplies count for
+nothing in items.csv, and could be ordered again. So `order`, `plan` and a `sync` with an order due exit
+with 1. `sync` still files the reports, and keeps the queue. It happens when an item is renamed or dropped,
+when saved/codes.json is lost, and when the depot renames a line to a code that items.csv doesn't have.
+Put that name or code in the item's `also_called`, or list the dropped item again. That's also the cure if
+`sync` says that items.csv has to list an item that you've renamed, which does hold back the reports.
+
+A line that was wholly turned down is passed over. **So is one in an order that's over 365 days old,** and
+anything that's still to come from it can be ordered again. Nor can this detect a line that items.csv gives
+to the wrong item, as when a code has moved and saved/codes.json is lost.
+
 ## What's proved, and what's tested
 
 The proofs start from the rows of the cards and road.csv, today's date, the saved codes and the depot's
@@ -167,12 +192,16 @@ replies, once those have been read. They end at the report, order or plan that's
 or printed. src/card_spec.stet says what they take a card's rows to mean, and src/supply.stet the days
 ahead.
 
-An item's orders and last count are the depot's lines under its name, its code or its saved earlier
-codes, added up. **It isn't proved that those are the lines that were sent for it.** If an item is
-renamed, a code moves to another item or saved/codes.json is lost, a line can count for the wrong item
-or for none. Supplies can then be ordered twice or not at all, and a report can open with a wrong count.
+An item's orders and last count are the depot's lines that are matched to it, added up. The first two rules
+below say what's proved of that matching, and the rest take it as given.
 
 Proved, for every input:
+- **A line stays with the item that it was sent for,** while that item is listed under its name or
+  `also_called`, if the depot's order or report has the names and figures of a try that was noted. If two
+  tries have the same, it's the later that counts. While any item has a code, each try is noted and saved
+  before it's sent. With nothing noted, every line goes by items.csv.
+- **No order is queued, planned or sent** while an order of the last 365 days has a line that's no listed
+  item's, unless that line was wholly turned down.
 - **The shelf** holds just what the card's rows leave, lot by lot. An issue that names no lot takes
   the good stock that expires soonest. Rows are refused if, and only if, one is in the future, takes
   more than is there, or is a count that's refused as above. Expired lots never count as available.
@@ -181,7 +210,7 @@ Proved, for every input:
   line adds up. `closing` and `available` are the shelf's on the month's last day, and the movements and
   empty days are that month's alone.
 - **No report or order has an item twice,** or two items under one name. Each goes by its code, or by its
-  name if it has none. No line from the depot counts for two items, or twice for one.
+  name if it has none. A list in which a name or code could mean two items is refused. No line from the depot counts for two items, or twice for one.
 - **A sync that succeeds** has heard from the depot that it holds the last month that's over by both
   clocks. No order is sent before that, and a reply for another month or number is refused.
 - **Nothing is sent** unless the depot still lists each confirmed order in the ledger, with its date and
@@ -213,21 +242,24 @@ Proved, for every input:
   writes no file and makes no connection.
 - **What the depot has yet to ship** counts as coming in a sync's order, unless the card says it arrived.
   That's checked before every order, and the sync stops if `missing` rows would have it requested again.
-- **No order is sent on a doubtful estimate.** Working out an order fails if, and only if, it would have
-  a doubtful item or over a million packs of one.
+- **No order is sent on a doubtful estimate.** Once its lines are matched, working out an order fails if,
+  and only if, it would have a doubtful item or over a million packs of one.
 - **The days that an item lasts,** if its monthly use is above 0, are the most for which its shelf meets
   each day's use, up to 360.
 
 Checked on every run: the limits on a row, a pack and an order's line, that no item has over 70,000
-earlier codes, and that no sum overflows. An overflow would stop the program, and the proofs don't rule
+lines in one order or report, and that no sum overflows. An overflow would stop the program, and the proofs don't rule
 that out.
 
 Only tested:
 - Reading items.csv, road.csv, the cards, the ledger and the clock, which includes giving each item its
   own card, and leaving out what's after a plan's date. The ledger's JSON, and the JSON and HTTP to and
   from the depot.
-- Reading a code and checking its characters, that `sync` saves the codes, and that later commands get
-  them back. That a clinic with no codes gets every answer as before.
+- Reading a code and `also_called`, checking a code's characters, and that later commands get back what
+  `sync` noted. That two tries which differ in an order's date or packs, or a closing count, are told apart.
+- Whose a line is if an earlier version sent it, the depot has renamed or changed it, or its item was renamed
+  without `also_called`.
+- That a slow reply is waited for, and a silent one given up. slow/line.py tries that on real sockets.
 - All that's printed, including our names for the codes, what `status` shows as coming and due, the days
   short of a delivery, how long an unused item lasts, the Check lines, and the order of a plan's lines.
 - That no order is sent while a card names one that the depot doesn't have.
