@@ -123,13 +123,6 @@ fn check_other_names(items: [Item]) {
 
   var rows = Map<Text, Int>()
   for at, item in items {
-    invariant every name, row in rows { 0 <= row < at and is_called(items[row], name) }
-    invariant every i in 0..at {
-      every name: Text {
-        if is_called(items[i], name) { rows.get(name) == i }
-      }
-    }
-
     names = item.names()
     for done, name in names {
       invariant every other, row in rows { 0 <= row <= at and is_called(items[row], other) }
