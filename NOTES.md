@@ -40,7 +40,8 @@
 - If two tries at an order or report have the same names and figures, the depot is taken to hold the later.
 - A line that's no item's holds back the order even if it has all arrived, since no card shows that. It's
   wholly turned down if none is approved or shipped. An order in doubt counts too, and `plan` with a date
-  counts the 365 days back from that date. A refusal names the first such line.
+  counts the 365 days back from that date. A refusal names the first such line. If it's in an earlier
+  order that has only just got there first, the rest is queued as usual, and the next sync refuses.
 - `also_called` can have any characters but spaces, and can repeat its own row's name or code.
 - If one order or report has several lines that are one item's, they're added up.
 - "Placed order" lists the lines as the depot's reply does. One that's no item's keeps the depot's name

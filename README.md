@@ -200,8 +200,8 @@ Proved, for every input:
   `also_called`, if the depot's order or report has the names and figures of a try that was noted. If two
   tries have the same, it's the later that counts. While any item has a code, each try is noted and saved
   before it's sent. With nothing noted, every line goes by items.csv.
-- **No order is queued, planned or sent** while an order of the last 365 days has a line that's no listed
-  item's, unless that line was wholly turned down.
+- **`order` and `plan` refuse, and `sync` sends no order,** while a known order of the last 365 days has a
+  line that's no listed item's, unless that line was wholly turned down.
 - **The shelf** holds just what the card's rows leave, lot by lot. An issue that names no lot takes
   the good stock that expires soonest. Rows are refused if, and only if, one is in the future, takes
   more than is there, or is a count that's refused as above. Expired lots never count as available.
