@@ -1,37 +1,97 @@
 # Notes
 
 ## Open questions
-- Should a renamed item hold back the reports too? If its last report closed above 0 under a name that's
-  now no item's, they wait for `also_called`. The ticket has `sync` still file them, but the next would
-  open at 0, against rule 1.
+None.
 
 ## Rules that must always hold
 1. Each report opens with exactly the count that the report before it closed with, even if a card
-   was corrected in between, or a code was given, changed, moved or taken out.
+   was corrected in between, or a code was given, changed, moved or taken out. So if a renamed item
+   last closed above 0 under a name that's now no item's, the reports wait for `also_called`.
 2. The depot gets one report for each finished month, oldest first, whatever the connection does.
-3. What's approved, on the road or in an unanswered order is never requested again, however old it is
-   and however late it's expected, even if a reply is lost, the power fails, or a code is given,
-   changed, moved or taken out. If its line is no item's, as after a rename, that holds for 365 days.
-4. However many months were missed, the depot gets one request, for what's needed today. If an
-   earlier one gets there first, the next sync asks for the rest.
+3. What was sent for one item never counts for another, and what's approved, on the road or in an
+   unanswered order is never requested again. That holds however old or late the order is, and even if
+   a reply is lost, the power fails, a code changes or the item is renamed. There are two exceptions:
+   - A line that's no item's holds back new orders for only 365 days.
+   - A line can count for the wrong item, and its supplies be ordered again, if the name or code that it
+     was sent under is now another item's, and either its own item was renamed without `also_called` or
+     saved/codes.json was lost.
+4. However many months were missed, the depot gets one request, for what's needed today. What was queued
+   stays queued, or in doubt, until it's ordered or no longer needed. So if an earlier order gets there
+   first, the next sync asks for the rest.
 5. Orders are in whole packs. Counting all that's coming, an order lasts through its whole period,
    closed days included, and has no pack that it could do without.
 6. Expired stock never counts as available.
 7. Days with an empty shelf never make an item look less needed for a period of the same length, and
    issuing expired stock never takes its estimated use below that of the days with good stock.
 8. No order goes to the depot on a doubtful estimate.
-9. What was queued stays queued until it's ordered or no longer needed. While the order that carries
-   it is in doubt, it's kept as that order.
-10. `plan` shows every short day, and just the packs that `order` would queue.
-11. No report or order that we send has an item twice, or two items under one name.
-12. Codes make no difference to a clinic that has never given one.
-13. With saved/ intact, what was sent for one listed item never counts for another.
-14. Renaming an item never has a recent order's supplies requested again.
+9. `plan` shows every short day, and just the packs that `order` would queue.
+10. No report or order that we send has an item twice, or two items under one name.
 
 ## Other rules
-- The depot has the API in DEPOT.md. It has to keep the first report that it gets for a month, and the
-  first order that it gets for a number.
-- What was sent for a name is that item's whose name, code or `also_called` it now is.
+
+### The clinic's files
+- A card's rows are taken by date, and within a day as written. Every command stops at a row that's
+  in the future or takes more than is there, and at a card or an item without the other.
+- The refusal of a count of an empty lot applies even to a count of 0, and even if the month's other lot
+  has expired. `never` is in no month. The message gives the soonest such lot, as a full date.
+- A row can have up to a billion units. A pack can have up to a million, and an order's line up to a
+  million packs.
+- `also_called` can have any characters but spaces, and can repeat its own row's name or code.
+- road.csv needs all four columns, even if it has no rows. A row is wrong if it fills in a cell that its
+  entry doesn't use. Blank rows and other columns are passed over.
+
+### Monthly use
+- The estimate is 30 days at the rate of the latest 90 days in stock before today, rounded up, and has
+  no cap. Fewer than 7 days in stock count as 7. It's worked out with and without the days on which
+  there was only expired stock to issue, and the higher figure is taken.
+- Only issues are use. An issue is use on that day, even if it's a handover to a ward.
+- A refusal for a doubtful estimate names the first such item in items.csv. A sync that has no order due
+  isn't stopped by one.
+
+### Orders and plans
+- A short day still uses what little there is. Thirtieths of a unit carry over from day to day, and
+  aren't rounded up to meet the minimum.
+- An order that's expected today counts as here today. An overdue one is expected when today's order
+  would arrive, even if nothing needs ordering.
+- If the depot's due date brings an order forward into days that would have been short, some of it is
+  used on those days, and the next order makes that up.
+- An order counts as coming until the card has it as `received` or `missing`. A `donated` row doesn't
+  settle it.
+- A second `order` on the same day replaces the first.
+- `plan` with a date, even today's, leaves out later rows, but still stops at one that can't be read. It
+  uses items.csv, road.csv and the depot's answers as they are now.
+- `plan` passes over queued orders, since today's would replace them. It shows the short days of a
+  doubtful item that needs no packs.
+
+### Reports
+- A report's closing count includes expired stock that's still on the shelf, as the paper card does.
+  What's available is a separate figure. A day on which expired stock was issued isn't an empty day.
+- A month is reported once it has ended by both the computer's date and the depot's, whether or not its
+  cards have been written up. Rows that are added later go in the next report as a correction. Until
+  then, their days count as days without use.
+- A report that's refused holds back the later reports and the order.
+- If an item leaves items.csv before a report has closed it at 0, the message gives both its name and its
+  code.
+
+### Syncing
+- Nothing is sent if the computer's date is more than a day from the depot's.
+- A reply is waited for as long as it keeps coming. A call is given up after two minutes of silence, and
+  tried up to three times.
+- `order` and `sync` take turns, so one waits while another is running.
+- `sync` places one order in a calendar month, and another only if one has been queued. What the depot
+  turned down may be asked for again in the next.
+- An order whose reply was lost or muddled is in doubt, and counts as coming until the depot is next
+  reached. If the depot doesn't have it then, or has an earlier one under its number, it's replaced like
+  any unsent order.
+- An earlier order that gets to the depot just ahead of its replacement is known by its date, or what it
+  requests, not being what was sent. Whatever is still needed is queued under today's date. If nothing
+  is, the earlier order is shown as the one that was placed.
+- A sync stops after the reports, with no order, while a card names an order that the depot doesn't
+  have, or its `missing` rows give up supplies that the depot says it has yet to ship.
+
+### Whose a line is
+- What was sent for a name is that item's whose name, code or `also_called` it now is. If one order or
+  report has several lines that are one item's, they're added up.
 - If a sync finds a name that's new to it on the code of an item that has left items.csv, it takes that for
   a rename. The lines that were sent under that code then stay with the new name, even if the code moves.
 - A line that the depot has renamed is known by its packs, or in a report by its closing count, once
@@ -42,67 +102,12 @@
   wholly turned down if none is approved or shipped. An order in doubt counts too, and `plan` with a date
   counts the 365 days back from that date. A refusal names the first such line. If it's in an earlier
   order that has only just got there first, the rest is queued as usual, and the next sync refuses.
-- `also_called` can have any characters but spaces, and can repeat its own row's name or code.
-- If one order or report has several lines that are one item's, they're added up.
-- "Placed order" lists the lines as the depot's reply does. One that's no item's keeps the depot's name
-  for it.
-- A short day still uses what little there is. Thirtieths of a unit carry over from day to day, and
-  aren't rounded up to meet the minimum.
-- An order that's expected today counts as here today. An overdue one is expected when today's order
-  would arrive, even if nothing needs ordering.
-- If the depot's due date brings an order forward into days that would have been short, some of it is
-  used on those days, and the next order makes that up.
-- road.csv needs all four columns, even if it has no rows. A row is wrong if it fills in a cell that its
-  entry doesn't use. Blank rows and other columns are passed over.
+
+### What's printed
+- How long an item lasts is for its shelf alone, without deliveries. "Over a year" starts at 360 days.
 - `status` calls a delivery late from the day after its moved due date. It shows no date for an order
   that the depot hasn't dated.
-- `plan` with a date, even today's, leaves out later rows, but still stops at one that can't be read. It
-  uses items.csv, road.csv and the depot's answers as they are now.
-- `plan` passes over queued orders, since today's would replace them. It shows the short days of a
-  doubtful item that needs no packs.
-- What the depot turned down may be asked for again, in the next order.
-- A report's closing count includes expired stock that's still on the shelf, as the paper card does.
-  What's available is a separate figure.
-- A report doesn't count a day as empty if expired stock was issued on it.
-- The estimate of monthly use is 30 days at the rate of the latest 90 days in stock before today,
-  rounded up. Fewer than 7 days in stock count as 7. Only issues are use. It's worked out with and
-  without the days on which there was only expired stock to issue, and the higher figure is taken.
-- An issue is use on that day, even if it's a handover to a ward. The estimate has no cap.
-- A doubtful item holds back the whole order, but only if it would be in it. The message names the
-  first such item in items.csv. A sync that has no order due isn't stopped.
-- How long an item lasts is for its shelf alone, without deliveries. "Over a year" starts at 360 days.
-- `sync` places one order in a calendar month, and another only if one has been queued. `order` goes
-  by what the depot last said, and a second one on the same day replaces the first.
-- An order whose reply was lost or muddled counts as coming until the depot is next reached. If the
-  depot doesn't have it then, or has an earlier one under its number, it's replaced like any unsent
-  order.
-- If an earlier order gets to the depot just ahead of its replacement, the earlier one counts, and
-  whatever is still needed is queued under today's date. If nothing is, it's shown as the order that
-  was placed. It's known by its date, or what it requests, not being what was sent.
-- `order` and `sync` take turns, so one waits while another is running.
-- A month is reported whether or not its cards have been written up. Rows that are added later go in
-  the next report as a correction. Until then, their days count as days without use.
-- The Check lines that README.md explains come by item, as items.csv lists them, and then in README.md's
-  order. Each old order has its own line, even one that's in doubt. Before them all come the lines for a
-  card that has more from an order than was expected, and such a card's "it's out" line moves up to stay
-  its first.
-- A reply is waited for as long as it keeps coming. A call is given up after two minutes of silence, and
-  tried up to three times.
-- A report that's refused holds back the later reports and the order.
-- Nothing is sent if the computer's date is more than a day from the depot's. A month is reported
-  once it has ended by both.
-- An order to which the depot has added a line, or from which it has removed one, counts as lost.
-- A card mustn't be started afresh. An order counts as coming until the card has it as `received` or
-  `missing`, and a `donated` row doesn't settle it.
-- No order is sent while a card names an order that the depot doesn't have.
-- A sync stops after the reports, with no order, while a card's `missing` rows give up supplies that
-  the depot says it has yet to ship.
-- If an item leaves items.csv before a report has closed it at 0, the message gives both its name and its
-  code.
-- A card's rows are taken by date, and within a day as written. Every command stops at a row that's
-  in the future or takes more than is there, and at a card or an item without the other.
-- Every command also stops at a count, even of 0, whose lot is empty just before it while another lot
-  of the same calendar month has stock, expired or not, unless each such lot is counted that day too.
-  `never` is in no month. The message gives the soonest such lot, as a full date.
-- A row can have up to a billion units. A pack can have up to a million, and an order's line up to a
-  million packs.
+- In "Placed order", a line that's no item's keeps the depot's name for it.
+- The Check lines for cards come by item, as items.csv lists them, and then in README.md's order. Each old
+  order has its own line, even one that's in doubt. Before them all come the lines for a card that has
+  more from an order than was expected, and such a card's "it's out" line moves up to stay its first.
