@@ -75,3 +75,16 @@ test "no other name can be another row's name, code or other name, whichever is 
   rows = each("{one}\ngauze,50,,\n{other}", "{other}\ngauze,50,,\n{one}")
   expect aliased(rows) fails ListMistake.other_name_is_taken(found) and found == name
 }
+
+test "of several mistakes, a bad code is told first, then a name, a code, and also_called" {
+  (rows, mistake): (Str, ListMistake) = each(
+    ("a,1,,b\nb,1,X,\nc,1,X,\nc,1,,\nd,1,4.12,", :bad_code("4.12")),
+    ("a,1,,b\nb,1,X,\nc,1,X,\nd,1,,\nd,1,,\nc,1,,", :listed_twice("d")),
+    ("a,1,,b\nb,1,X,\nc,1,X,\nd,1,a,", :code_given_twice("X")),
+    ("a,1,,b\nb,1,X,\nd,1,c,\nc,1,X,", :code_is_a_name("c")),
+    ("a,1,a,\nb,1,a,", :code_given_twice("a")),
+    ("b,1,a,\na,1,a,", :code_is_a_name("a")),
+    ("a,1,,d\nb,1,,c\nc,1,,\nd,1,,", :other_name_is_taken("c")),
+  )
+  expect aliased(rows) fails ListMistake(found) and found == mistake
+}

@@ -232,6 +232,25 @@ test "nothing is queued if nothing is needed" {
   })
 }
 
+test "what's missing is asked for again, with what was turned down, but not a back order" {
+  in_clinic(() => {
+    rows = [
+      "2025-03-01,counted,0,never,", "2025-04-02,received,250,never,1", "2025-04-02,missing,150,,1",
+    ]
+    stock_only("{coded_columns}\ngloves,100,300,\n", [("gloves", card_text(rows))])
+    line = Line { pack_size: 100, requested: 9, approved: 6, shipped: 4 }
+    write_ledger("2025-04-02", [order_of(1, "2025-03-01", "gloves", line)])
+    stdout = """
+      Queued an order, which will be brought up to date when it's sent:
+        gloves  5  x 100
+
+      """
+    expect run_command("order") == CommandResult { stdout }
+    stderr = "requisition: 2099-01-01 is after today, 2027-03-01\n"
+    expect run_command("plan 2099-01-01") == CommandResult { exit_code: 2, stderr }
+  })
+}
+
 test "whatever fails, an order is queued whole or not at all" {
   in_clinic(() => check_all_or_nothing("order", reads: ["status"]))
 }
@@ -1151,6 +1170,32 @@ test "an item that's out with no use to order by is pointed out, and holds back 
   })
 }
 
+test "a card with more than was expected comes first, with its line on having no use" {
+  in_clinic(() => {
+    stock_only("item,pack_size\ngloves,100\ngauze,10\n", [
+      ("gloves", counted_on("2025-03-01", 0)),
+      ("gauze", card_text(["2025-03-10,received,5,2025-04,1"])),
+    ])
+    write_ledger("2025-03-01", [
+      order_of(1, "2025-03-01", "gloves", Line { pack_size: 100, requested: 3 }),
+    ])
+    stdout = """
+      Item    Available  Expired  Monthly use  Coming  Lasts
+      gloves          0        0            0     300  OUT
+      gauze           0        5            0       0  OUT
+
+      Order  Item    Unanswered  Approved  On the road  Turned down  Due
+      1      gloves         300         0            0            0
+
+      Last heard from the depot on 2025-03-01.
+      {no_use("gauze")}Check cards/gauze.csv: it has more from order 1 than was expected.
+      {no_use("gloves")}Check cards/gloves.csv: 300 from order 1 of 2025-03-01 still count as coming.
+
+      """
+    expect run_command("status") == CommandResult { stdout }
+  })
+}
+
 // A lot is counted and some is issued. The rest stays on the card until it's counted away.
 data Spell { counted: u8, issued: u8, days_on_paper: u8, is_expired: Bool, is_counted_away: Bool }
 
@@ -1220,6 +1265,16 @@ test "order allows for the depot's answers under each code, and prints our names
 
       """
     expect run_command("order") == CommandResult { stdout }
+  })
+}
+
+test "a code that's given twice is reported ahead of a mistake under also_called" {
+  in_clinic(() => {
+    rows = "gloves,100,,tape\ntape,10,MS0077,\ngauze,50,MS0077,\n"
+    write_file("items.csv", "{aliased_columns}\n{rows}")
+    write_file("cards/tape.csv", counted_on("2025-06-01", 0))
+    stderr = "requisition: items.csv gives the code MS0077 to two items\n"
+    expect run_command("status") == CommandResult { exit_code: 1, stderr }
   })
 }
 
@@ -1562,6 +1617,65 @@ test "lines that the depot renames stay with their item, though items.csv has th
   })
 }
 
+// Gloves and tape are both out, and order 1 has these lines.
+fn plan_by_saved_codes(gloves: Str, codes: (Str, Str), lines: [(Text, Line)], saved: Str) -> Text {
+  stock_only("{coded_columns}\n{gloves},100,300,{codes.0}\ntape,10,30,{codes.1}\n", [
+    (gloves, counted_on("2025-06-01", 0)),
+    ("tape", counted_on("2025-06-01", 0)),
+  ])
+  write_ledger("2025-05-20", [first_order("2025-05-20", lines)])
+  write_file("saved/codes.json", saved)
+  run = run_command("plan 2025-06-01")
+  expect run.exit_code == 0 and run.stderr == ""
+  run.stdout
+}
+
+fn june_plan(packs: Str) -> Text {
+  "An order placed on 2025-06-01 arrives on 2025-06-01 and has to last through 2025-08-29.\n"
+    + "{packs}\nNothing will run short.\n"
+}
+
+test "an order is read by the saved try that has its figures, and not by a later one" {
+  in_clinic(() => {
+    saved = `{"sent": [{"outline": {"title": "order 1 of 2025-05-20", "figures": `
+      + `{"A": "5 x 100", "B": "3 x 10"}}, "items": {"A": "gloves", "B": "tape"}}, `
+      + `{"outline": {"title": "order 1 of 2025-05-20", "figures": `
+      + `{"B": "9 x 100", "A": "9 x 10"}}, "items": {"B": "gloves", "A": "tape"}}], `
+      + `"renames": [], "holders": {}}`
+    lines: List<(Text, Line)> = [
+      ("A", Line { pack_size: 100, requested: 5 }),
+      ("B", Line { pack_size: 10, requested: 3 }),
+    ]
+    expect plan_by_saved_codes("gloves", ("B", "A"), lines, saved)
+      == june_plan("  gloves  4  x 100\n  tape    6  x 10")
+  })
+}
+
+test "a saved rename keeps a line with its item, though another now has its code" {
+  in_clinic(() => {
+    saved = `{"sent": [{"outline": {"title": "order 1 of 2025-05-20", "figures": `
+      + `{"A": "7 x 100"}}, "items": {"A": "gloves"}}], `
+      + `"renames": [{"code": "A", "from": "gloves", "to": "exam-gloves"}], "holders": {}}`
+    lines: List<(Text, Line)> = [("A", Line { pack_size: 100, requested: 7 })]
+    expect plan_by_saved_codes("exam-gloves", ("", "A"), lines, saved)
+      == june_plan("  exam-gloves  2  x 100\n  tape         9  x 10")
+  })
+}
+
+test "a line that the depot has renamed is known by a saved try's figures" {
+  in_clinic(() => {
+    saved = `{"sent": [{"outline": {"title": "order 1 of 2025-05-20", "figures": `
+      + `{"gloves": "6 x 100", "tape": "2 x 10"}}, `
+      + `"items": {"gloves": "gloves", "tape": "tape"}}], "renames": [], "holders": {}}`
+    lines: List<(Text, Line)> = [
+      ("MS0412", Line { pack_size: 100, requested: 6 }),
+      ("tape", Line { pack_size: 10, requested: 2 }),
+    ]
+    expect plan_by_saved_codes("gloves", ("", "MS0412"), lines, saved)
+      == june_plan("  gloves  3  x 100\n  tape    7  x 10")
+  })
+}
+
 type CodeCell = blank | a | b
 
 type Turn =
@@ -1750,6 +1864,17 @@ test "a line that's no item's is passed over after 365 days, or if it was turned
         Nothing will run short.
         """,
     )
+  })
+}
+
+test "a line that's no item's is reported ahead of a doubtful estimate" {
+  in_clinic(() => {
+    stock_only("item,pack_size\ngloves,100\n", [("gloves", handed_over())])
+    write_ledger("2026-05-20", [
+      order_of(1, "2026-05-20", "MS0977", Line { pack_size: 10, requested: 4 }),
+    ])
+    expect run_command(each("plan 2026-06-01", "order"))
+      == CommandResult { exit_code: 1, stderr: "requisition: {no_items("MS0977")}\n" }
   })
 }
 
