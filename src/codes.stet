@@ -3,10 +3,8 @@
 // from the ledger, which may have to be deleted.
 import io
 import json { Json }
-import ./depot { Account }
 import ./failure
 import ./items { Stock, is_called, our_names, share_no_name }
-import ./ledger { Ledger }
 import ./orders { Order, Placed }
 import ./owners { Owners, are_listed }
 import ./report { Report }
@@ -30,7 +28,7 @@ pub fn of_report(report: Report) -> Outline {
   Outline { title: "report for {report.month}", figures }
 }
 
-fn Outline.has_figures_of(self, other: Outline) -> Bool {
+pub fn Outline.has_figures_of(self, other: Outline) -> Bool {
   @figures.values().sorted() == other.figures.values().sorted()
 }
 
@@ -83,51 +81,8 @@ pub fn Codes.save(self) {
   }
 }
 
-fn Codes.record(edit self, take outline: Outline, stocks: [Stock]) {
-  claim if share_no_name(stocks) { is_noted(self, old outline, stocks) }
-
-  // Only a try that's just the same is replaced.
-  claim every earlier in old @sent {
-    earlier.outline == old outline or any sent in @sent { identical(sent, earlier) }
-  }
-
-  ours = our_names(stocks)
-  var items = Map<Text, Text>()
-  for name, _ in outline.figures {
-    items[name] = ours.get(name) else panic("only listed items are sent")
-  }
-
-  @sent.retain(earlier => earlier.outline != outline)
-  @sent.push(Sent { outline, items })
-}
-
-// Call it before sending. It writes nothing for a clinic that has never given a code.
-pub fn Codes.remember(edit self, take outline: Outline, stocks: [Stock]) {
-  claim if succeeds
-      and share_no_name(stocks)
-      and any stock in stocks { stock.item.depot_name() != stock.item.name } {
-    is_noted(self, old outline, stocks)
-      and last Codes.save(saved) returned _
-      and identical(saved, self)
-  }
-
-  if self == Codes {} and stocks.all(stock => stock.item.depot_name() == stock.item.name) { return }
-
-  @record(outline, stocks)
-  @save()
-}
-
-// What was sent with no note needs one once the depot has renamed its lines.
-fn Codes.note_renamed_lines(edit self, take known: Outline, held: Outline) {
-  if held == known or held.title != known.title or not held.has_figures_of(known) { return }
-  if @sent.any(sent => sent.outline.title == known.title) { return }
-
-  items = Map.of(known.figures.keys(), name => (name, @holders.get(name) else name))
-  @sent.push(Sent { outline: known, items })
-}
-
 // The present name of an item that was sent under this code, or its last if it's no longer listed.
-fn Codes.name_now(self, item: Text, code: Text, ours: Map<Text, Text>) -> Text {
+pub fn Codes.name_now(self, item: Text, code: Text, ours: Map<Text, Text>) -> Text {
   claim if ours.has(item) or @renames.size == 0 { result == item }
 
   var name = item
@@ -139,38 +94,10 @@ fn Codes.name_now(self, item: Text, code: Text, ours: Map<Text, Text>) -> Text {
   name
 }
 
-fn Codes.has_heard_of(self, item: Text) -> Bool {
+pub fn Codes.has_heard_of(self, item: Text) -> Bool {
   @sent.any(sent => sent.items.any((_, name) => name == item))
     or @renames.any(rename => rename.to == item)
     or @holders.any((_, name) => name == item)
-}
-
-// A new name on the code of an item that has left the list is that item, renamed. Nothing prompts
-// anyone to say so in also_called, and the code may yet move.
-fn Codes.note_renamed_items(edit self, stocks: [Stock]) {
-  ours = our_names(stocks)
-  for stock in stocks {
-    code = stock.item.depot_code else continue
-    latest = @sent.last_where(sent => sent.items.has(code))
-    had_it = latest?.items.get(code) else @holders.get(code) else continue
-    from = @name_now(had_it, code, ours)
-    if not ours.has(from) and not @has_heard_of(stock.item.name) {
-      @renames.push(Rename { code, from, to: stock.item.name })
-    }
-  }
-}
-
-// Call it before the account takes the place of the ledger's copies.
-pub fn Codes.learn(edit self, book: Ledger, account: Account, stocks: [Stock]) {
-  @note_renamed_items(stocks)
-  for known in book.placed() {
-    held = account.orders.first_where(order => order.number == known.number) else continue
-    @note_renamed_lines(of_order(known), of_order(held))
-  }
-
-  if book.last_report is some(known) and account.last_report is some(held) {
-    @note_renamed_lines(of_report(known), of_report(held))
-  }
 }
 
 // The latest of the tries that the depot's copy is most like.
@@ -278,15 +205,8 @@ pub fn Codes.describe(self, report: Report, name: Str) -> Text {
 // ## Whose a line is, in the words of the claims
 
 // The item that a line was sent for, if the depot holds a try just as it was noted.
-spec fn noted_item(codes: Codes, held: Outline, name: Text) -> Text? {
+pub spec fn noted_item(codes: Codes, held: Outline, name: Text) -> Text? {
   codes.sent.last_where(sent => sent.outline == held)?.items.get(name)
-}
-
-spec fn is_noted(codes: Codes, sent: Outline, stocks: [Stock]) -> Bool {
-  every stock in stocks {
-    name: Text = stock.item.depot_name()
-    not sent.figures.has(name) or noted_item(codes, sent, name) == stock.item.name
-  }
 }
 
 // Each line that was sent for a listed item is that item's, whoever has its code now.

@@ -1,9 +1,6 @@
+import ./noting { listing, note_sent, note_listed }
 import ./orders { Line }
-import ./samples { date, stock_on, with_code }
-
-fn listing(rows: [(Str, Str)]) -> List<Stock> {
-  rows.map(((name, code)) => with_code(stock_on("2027-01-01", name, []), code))
-}
+import ./samples { date }
 
 // Each line is a name, and its packs of 100.
 fn order_of(number: Int, lines: [(Str, Int)]) -> Outline {
@@ -19,9 +16,9 @@ fn Codes.whose(self, held: Outline, rows: [(Str, Str)]) -> List<Text> {
 
 test "an item keeps its lines under every code that it has had, even after it wasn't listed" {
   var codes = Codes {}
-  codes.record(order_of(1, [("A", 1)]), listing([("gloves", "A")]))
-  codes.record(order_of(2, [("B", 1)]), listing([("gloves", "B")]))
-  codes.record(order_of(3, [("A", 1)]), listing([("tape", "A")]))
+  note_sent(edit codes, order_of(1, [("A", 1)]), [("gloves", "A")])
+  note_sent(edit codes, order_of(2, [("B", 1)]), [("gloves", "B")])
+  note_sent(edit codes, order_of(3, [("A", 1)]), [("tape", "A")])
   now = [("gloves", "C"), ("tape", "A")]
   expect codes.whose(order_of(1, [("A", 1)]), now) == ["gloves"]
   expect codes.whose(order_of(2, [("B", 1)]), now) == ["gloves"]
@@ -32,7 +29,7 @@ test "a line stays with its item when its code becomes another item's code or na
   order = order_of(1, [("a", 1)])
   var codes = Codes {}
   if each(true, false) {
-    codes.record(order, listing([("gloves", "a")]))
+    note_sent(edit codes, order, [("gloves", "a")])
   } else {
     codes = json.decode_saved<Codes>(`{"holders": {"a": "gloves"}}`)
   }
@@ -48,9 +45,9 @@ test "a line stays with its item when its code becomes another item's code or na
 test "an item that keeps its code through renames keeps its lines when the code moves" {
   order = order_of(1, [("A", 1)])
   var codes = Codes { holders: Map.of_pairs([("A", "gloves")]) }
-  if each(true, false) { codes.record(order, listing([("gloves", "A")])) }
+  if each(true, false) { note_sent(edit codes, order, [("gloves", "A")]) }
   for name in ["exam-gloves", "exam-gloves", "nitrile"] {
-    codes.note_renamed_items(listing([(name, "A"), ("tape", "B")]))
+    note_listed(edit codes, [(name, "A"), ("tape", "B")])
   }
 
   expect codes.whose(order, [("nitrile", "B"), ("tape", "A")]) == ["nitrile"]
@@ -60,8 +57,8 @@ test "an item that keeps its code through renames keeps its lines when the code 
 test "an item that was already listed isn't a renamed one for having had a dropped item's code" {
   order = order_of(1, [("A", 1), ("B", 2)])
   var codes = Codes {}
-  codes.record(order, listing([("gloves", "A"), ("tape", "B")]))
-  codes.note_renamed_items(listing([("tape", "A")]))
+  note_sent(edit codes, order, [("gloves", "A"), ("tape", "B")])
+  note_listed(edit codes, [("tape", "A")])
   expect codes.whose(order, [("tape", "B"), ("gauze", "A")]) == ["gauze", "tape"]
 }
 
@@ -74,8 +71,8 @@ test "a line that isn't known to have been sent goes by items.csv" {
 test "a line that the depot has renamed is known by its figures, once items.csv has its code" {
   var codes = Codes {}
   sent = order_of(1, [("A", 8), ("B", 3), ("C", 3)])
-  codes.record(sent, listing([("gloves", "A"), ("tape", "B"), ("gauze", "C")]))
-  codes.record(order_of(1, [("A", 8)]), listing([("tape", "A")]))
+  note_sent(edit codes, sent, [("gloves", "A"), ("tape", "B"), ("gauze", "C")])
+  note_sent(edit codes, order_of(1, [("A", 8)]), [("tape", "A")])
   (held, whose): (List<(Str, Int)>, List<Text>) = each(
     ([("T", 8), ("B", 3), ("C", 3)], ["gloves", "tape", "gauze"]),
     ([("B", 8), ("A", 3), ("C", 3)], ["gloves", "tape", "gauze"]),
@@ -90,7 +87,7 @@ test "a line that the depot has renamed is known by its figures, once items.csv 
 test "a try that was never noted isn't taken for a renamed one" {
   var codes = Codes {}
   rows = [("gloves", "A"), ("tape", "B")]
-  codes.record(order_of(1, [("B", 5)]), listing(rows))
+  note_sent(edit codes, order_of(1, [("B", 5)]), rows)
   expect codes.whose(order_of(1, [("gloves", 5)]), rows) == ["gloves"]
 }
 
@@ -114,7 +111,7 @@ test "whichever try at an order the depot holds, its lines are the items' that t
     rows = turned(attempt.turn)
     asked = [0, 1, 2].filter(at => attempt.packs[at] > 0)
     order = order_of(1, asked.map(at => (rows[at].1, attempt.packs[at])))
-    codes.record(order, listing(rows))
+    note_sent(edit codes, order, rows)
 
     // Nothing could tell two tries apart that ask for just the same.
     sent.retain(earlier => earlier.0 != order)
@@ -127,7 +124,7 @@ test "whichever try at an order the depot holds, its lines are the items' that t
 
 test "each try is saved with its figures and its items" {
   var codes = Codes {}
-  codes.record(order_of(1, [("MS0412", 8)]), listing([("gloves", "MS0412"), ("tape", "tape")]))
+  note_sent(edit codes, order_of(1, [("MS0412", 8)]), [("gloves", "MS0412"), ("tape", "tape")])
   expect json.encode(codes)
     == `{"sent":[{"outline":{"title":"order 1 of 2027-01-01","figures":{"MS0412":"8 x 100"}},`
       + `"items":{"MS0412":"gloves"}}],"renames":[],"holders":{}}`

@@ -8,6 +8,7 @@ import ./failure
 import ./forecast { rests_on_doubt }
 import ./items { Stock, has_each_item_once, share_no_name }
 import ./ledger { Ledger, Unsent }
+import ./noting
 import ./orders {
   Order, Placed, asks_for_all, is_same_order, leave_nothing_out, owes_all_unshipped,
 }
@@ -47,7 +48,7 @@ fn file_reports(
 
   // No report is sent before it's been noted whose its lines are.
   claim before Depot.file_report(_, sent) {
-    last Codes.remember(_, outline, listed) returned _
+    last noting.save_try(_, outline, listed) returned _
       and identical(outline, of_report(sent))
       and identical(listed, stocks)
   }
@@ -94,7 +95,7 @@ fn file_reports(
     }
 
     next = due else return
-    codes.remember(of_report(next), stocks)
+    noting.save_try(edit codes, of_report(next), stocks)
     latest = depot.file_report(next)
     Console.print("Filed the report for {next.month}.")
   }
@@ -187,7 +188,7 @@ fn place_order(
 
   // It isn't sent before it's been noted whose its lines are.
   claim before Depot.place_order(_, sent) {
-    last Codes.remember(_, outline, noted) returned _
+    last noting.save_try(_, outline, noted) returned _
       and identical(outline, of_order(sent))
       and identical(noted, stocks)
   }
@@ -272,7 +273,7 @@ fn place_order(
   }
 
   order = Order { number: next_number(book.orders), date: today, items }
-  codes.remember(of_order(order), stocks)
+  noting.save_try(edit codes, of_order(order), stocks)
   book.unsent.clear()
   book.unconfirmed = order
   ledger.save(book)
@@ -368,7 +369,7 @@ pub fn run(depot: Depot, stocks: [Stock], today: Date, road: Road, edit codes: C
   account = depot.account()
   check_clock(today, account)
   loaded = copy codes
-  codes.learn(book, account, stocks)
+  noting.add_renames(edit codes, book, account, stocks)
   book.learn(account, today)
   if codes != loaded { codes.save() }
 
