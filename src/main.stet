@@ -10,6 +10,7 @@ import ./depot { Depot }
 import ./failure
 import ./items { Stock, our_names }
 import ./ledger { Unsent }
+import ./matching { match_orders }
 import ./orders { leave_nothing_out }
 import ./plan
 import ./request
@@ -42,14 +43,14 @@ fn queue_order(stocks: [Stock], codes: Codes, today: Date, road: Road) {
   // It allows for an order whose reply was lost, as well as those that the depot is known to have.
   claim before request.lines(_, placed, _) {
     last ledger.load returned saved
-      and identical(placed, codes.match_orders(saved.placed(), stocks)[..])
+      and identical(placed, match_orders(codes, saved.placed(), stocks)[..])
   }
 
   claim before request.lines(counted, _, route) { identical(counted, stocks) and route == road }
   claim before request.lines(_, placed, _) { leave_nothing_out(placed, today) }
 
   var book = ledger.load()
-  placed = codes.match_orders(book.placed(), stocks)
+  placed = match_orders(codes, book.placed(), stocks)
   orders.check_no_strays(placed, today)
   items = request.lines(stocks, placed, road)
   if items.is_empty() { return Console.print("Nothing needs ordering.") }
@@ -66,7 +67,7 @@ fn show_plan(stocks: [Stock], codes: Codes, today: Date, road: Road, cutoff: Dat
   claim before plan.make(_, counted, _, _) {
     cutoff is not none
       or (last ledger.load returned saved
-        and identical(counted, codes.match_orders(saved.placed(), stocks)[..]))
+        and identical(counted, match_orders(codes, saved.placed(), stocks)[..]))
   }
 
   claim before plan.make(counted, _, date, route) {
@@ -76,7 +77,7 @@ fn show_plan(stocks: [Stock], codes: Codes, today: Date, road: Road, cutoff: Dat
   claim never uses network
   claim never uses files except [files.read]
 
-  var placed = codes.match_orders(ledger.load().placed(), stocks)
+  var placed = match_orders(codes, ledger.load().placed(), stocks)
   if cutoff is some(date) { placed.retain(one => one.order.date <= date) }
   Console.print(summary.plan_text(plan.make(stocks, placed, today, road), stocks))
 }

@@ -1,4 +1,5 @@
 import ./codes { Codes }
+import ./matching { match_report }
 import ./samples { date, stock_on, with_code }
 
 const today = "2027-01-01"
@@ -15,7 +16,7 @@ const rows: [Str] = [
 ]
 
 fn after(previous: Report?, stocks: [Stock]) -> Report? {
-  owners = Codes {}.match_report(previous, stocks)
+  owners = match_report(Codes {}, previous, stocks)
   next(stocks, previous, owners, YearMonth { year: 2026, month: 11 }, date(today))
 }
 

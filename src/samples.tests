@@ -4,6 +4,7 @@ import ./card { OrderNumber }
 import ./codes { Codes }
 import ./history { History }
 import ./items { Item, Stock }
+import ./matching { match_orders }
 import ./orders { Line, Order, Packs, Placed }
 import ./road { Closure }
 
@@ -36,7 +37,7 @@ pub fn glove_order(
 }
 
 // Its lines go by items.csv, in which this is the only item.
-pub fn matched(order: Order, stock: Stock) -> Placed { Codes {}.match_orders([order], [stock])[0] }
+pub fn matched(order: Order, stock: Stock) -> Placed { match_orders(Codes {}, [order], [stock])[0] }
 
 pub fn for_gloves(order: Order) -> Placed { matched(order, stock_on("2027-01-01", "gloves", [])) }
 

@@ -5,6 +5,7 @@ import ./codes { Codes }
 import ./forecast
 import ./items { Stock, our_names }
 import ./ledger { Ledger }
+import ./matching { match_orders }
 import ./orders { Line, Placed }
 import ./plan { Plan }
 import ./report
@@ -197,7 +198,7 @@ fn reminders(stocks: [Stock], book: Ledger, placed: [Placed], today: Date) -> Li
 }
 
 pub fn status(stocks: [Stock], book: Ledger, codes: Codes, today: Date, road: Road) -> Text {
-  placed = codes.match_orders(book.placed(), stocks)
+  placed = match_orders(codes, book.placed(), stocks)
   var sections: List<Text> = [outlook(stocks, placed, road)]
   if deliveries(stocks, placed, road) is some(section) { sections.push(section) }
   sections.push(reminders(stocks, book, placed, today).join("\n"))

@@ -8,6 +8,7 @@ import ./failure
 import ./forecast { rests_on_doubt }
 import ./items { Stock, has_each_item_once, share_no_name }
 import ./ledger { Ledger, Unsent }
+import ./matching { match_orders, match_report }
 import ./noting
 import ./orders {
   Order, Placed, asks_for_all, is_same_order, leave_nothing_out, owes_all_unshipped,
@@ -55,7 +56,7 @@ fn file_reports(
 
   // Each report that's sent carries on from the one that the depot last said it holds.
   claim before Depot.file_report(_, sent) {
-    last Codes.match_report(_, previous, listed) returned owners
+    last match_report(_, previous, listed) returned owners
       and identical(listed, stocks)
       and (if Depot.file_report called {
         last Depot.file_report returned held and identical(previous, some(held))
@@ -85,11 +86,11 @@ fn file_reports(
       identical(latest, old latest)
     }
 
-    owners = codes.match_report(latest, stocks)
+    owners = match_report(codes, latest, stocks)
     due = report.next(
       stocks, latest, owners, first_month, today,
     ) catch DroppedItem { name, closing } {
-      item = codes.describe(latest else panic("an item was dropped from it"), name)
+      item = matching.describe(codes, latest else panic("an item was dropped from it"), name)
       message = "items.csv has to list {item}, since its last report closed with {closing}"
       fail failure.of(:bad_file, message)
     }
@@ -163,7 +164,7 @@ fn place_order(
   edit book: Ledger,
   edit codes: Codes,
 ) {
-  spec listed = (old codes).match_orders((old book).orders, stocks)
+  spec listed = match_orders(old codes, (old book).orders, stocks)
 
   proved require share_no_name(stocks)
   claim before Depot.place_order(_, sent) { has_each_item_once(sent.items.keys(), stocks) }
@@ -221,7 +222,7 @@ fn place_order(
       and identical(counted, stocks)
       and route == road
       and if needed.size == 0 {
-        identical(placed, codes.match_orders(book.orders, stocks)[..])
+        identical(placed, match_orders(codes, book.orders, stocks)[..])
       } else {
         identical(placed, listed[..])
           and last Depot.place_order returned held
@@ -242,7 +243,7 @@ fn place_order(
       and rest.size > 0
       and identical(counted, stocks)
       and route == road
-      and identical(placed, codes.match_orders(book.orders, stocks)[..])
+      and identical(placed, match_orders(codes, book.orders, stocks)[..])
   }
 
   // What's recorded is the order that the depot holds, which may not be the one that was sent.
@@ -258,7 +259,7 @@ fn place_order(
   }
 
   check_order_numbers(stocks, book)
-  placed = codes.match_orders(book.orders, stocks)
+  placed = match_orders(codes, book.orders, stocks)
   orders.check_no_strays(placed, today)
   items = request.lines(stocks, placed, road)
   if items.is_empty() {
@@ -283,7 +284,7 @@ fn place_order(
     fail e
   }
 
-  now_placed = codes.match_orders(book.orders + [held], stocks)
+  now_placed = match_orders(codes, book.orders + [held], stocks)
 
   // Only an earlier order leaves a rest. What's turned down of this one waits for the next order.
   rest = if held.is_copy_of(order) { Map() } else { request.lines(stocks, now_placed, road) }
@@ -341,7 +342,7 @@ pub fn run(depot: Depot, stocks: [Stock], today: Date, road: Road, edit codes: C
   // Whatever the cards say, what the depot has yet to ship isn't requested again.
   claim before place_order(_, counted, _, _, known, remembered) {
     every stock in counted {
-      every placed in remembered.match_orders(known.orders, counted) {
+      every placed in match_orders(remembered, known.orders, counted) {
         owes_all_unshipped(placed, stock)
       }
     }
@@ -382,7 +383,7 @@ pub fn run(depot: Depot, stocks: [Stock], today: Date, road: Road, edit codes: C
       edit book.last_report,
       edit codes,
     )
-    check_missing(stocks, codes.match_orders(book.orders, stocks))
+    check_missing(stocks, match_orders(codes, book.orders, stocks))
     if is_order_due(book, today) {
       place_order(depot, stocks, today, road, edit book, edit codes)
     }
