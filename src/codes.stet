@@ -8,6 +8,9 @@ import ./orders { Order }
 import ./report { Report }
 
 // Enough of an order or a report to tell it from another try at sending it.
+//
+// Never reword the texts that `of_order` and `of_report` put in it. They're saved, and compared
+// with those that a later version makes, so a clinic's file would no longer match its orders.
 pub data Outline { title: Text, figures: Map<Text, Text> }
 
 pub fn of_order(order: Order) -> Outline {
@@ -40,7 +43,8 @@ pub data Codes {
   // Every try is kept, oldest first, since one that was cut off may yet be the one that counts.
   sent: List<Sent> = [],
   renames: List<Rename> = [],
-  // For each code, the item that last had it before tries were noted. It's no longer changed.
+  // For each code, the item that last had it before tries were noted. It's no longer changed, and
+  // only `item_under` and `has_heard_of` read it.
   holders: Map<Text, Text> = Map(),
 }
 
@@ -67,6 +71,17 @@ pub fn Codes.save(self) {
   }
 }
 
+// The item that went by this name in a try, or else before tries were noted.
+pub fn Codes.item_under(self, name: Text, sent: Sent?) -> Text? {
+  sent?.items.get(name) else @holders.get(name)
+}
+
+pub fn Codes.has_heard_of(self, item: Text) -> Bool {
+  @sent.any(sent => sent.items.any((_, name) => name == item))
+    or @renames.any(rename => rename.to == item)
+    or @holders.any((_, name) => name == item)
+}
+
 // The present name of an item that was sent under this code, or its last if it's no longer listed.
 pub fn Codes.name_now(self, item: Text, code: Text, ours: Map<Text, Text>) -> Text {
   claim if ours.has(item) or @renames.size == 0 { result == item }
@@ -80,15 +95,12 @@ pub fn Codes.name_now(self, item: Text, code: Text, ours: Map<Text, Text>) -> Te
   name
 }
 
-pub fn Codes.has_heard_of(self, item: Text) -> Bool {
-  @sent.any(sent => sent.items.any((_, name) => name == item))
-    or @renames.any(rename => rename.to == item)
-    or @holders.any((_, name) => name == item)
-}
-
 // ## What's noted, in the words of the claims
 
 // The item that a line was sent for, if the depot holds a try just as it was noted.
 pub spec fn noted_item(codes: Codes, held: Outline, name: Text) -> Text? {
   codes.sent.last_where(sent => sent.outline == held)?.items.get(name)
 }
+
+// Nothing says what any line was sent for.
+pub spec fn has_no_lines(codes: Codes) -> Bool { codes.sent.size == 0 and codes.holders.size == 0 }

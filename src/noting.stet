@@ -59,7 +59,7 @@ fn add_renamed_items(edit codes: Codes, stocks: [Stock]) {
   for stock in stocks {
     code = stock.item.depot_code else continue
     latest = codes.sent.last_where(sent => sent.items.has(code))
-    had_it = latest?.items.get(code) else codes.holders.get(code) else continue
+    had_it = codes.item_under(code, latest) else continue
     from = codes.name_now(had_it, code, ours)
     if not ours.has(from) and not codes.has_heard_of(stock.item.name) {
       codes.renames.push(Rename { code, from, to: stock.item.name })
@@ -73,7 +73,7 @@ fn add_try_if_renamed(edit codes: Codes, take known: Outline, held: Outline) {
   if held == known or held.title != known.title or not held.has_figures_of(known) { return }
   if codes.sent.any(sent => sent.outline.title == known.title) { return }
 
-  items = Map.of(known.figures.keys(), name => (name, codes.holders.get(name) else name))
+  items = Map.of(known.figures.keys(), name => (name, codes.item_under(name, none) else name))
   codes.sent.push(Sent { outline: known, items })
 }
 
