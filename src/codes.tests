@@ -1,10 +1,9 @@
 import ./noting { note_sent }
 import ./orders { Line }
-import ./samples { date }
+import ./samples { order_of }
 
 test "each try is saved with its figures and its items" {
-  items = Map<Text, Line>.of_pairs([("MS0412", Line { pack_size: 100, requested: 8 })])
-  order = Order { number: 1, date: date("2027-01-01"), items }
+  order = order_of(1, "2027-01-01", [("MS0412", Line { pack_size: 100, requested: 8 })])
   var codes = Codes {}
   note_sent(edit codes, of_order(order), [("gloves", "MS0412"), ("tape", "tape")])
   expect json.encode(codes)

@@ -1,4 +1,4 @@
-import ./samples { date, glove_order }
+import ./samples { date, glove_order, order_of }
 
 fn account_with(take orders: List<Order>) -> Account {
   first_month = YearMonth { year: 2026, month: 12 }
@@ -29,9 +29,9 @@ test "a lost order is noticed among others, and nothing is learned" {
   expect book == known
 }
 
-fn order_on(day: Str, lines: [(Text, Int, Int)]) -> Order {
-  items = Map.of(lines, ((name, pack_size, requested)) => (name, Line { pack_size, requested }))
-  Order { number: 1, date: date(day), items }
+// Each line is a name, its pack size and its packs.
+fn asking_for(lines: [(Text, Int, Int)]) -> List<(Text, Line)> {
+  lines.map(((name, pack_size, requested)) => (name, Line { pack_size, requested }))
 }
 
 test "a confirmed order is known by its date and its lines' packs, under whatever names" {
@@ -46,8 +46,8 @@ test "a confirmed order is known by its date and its lines' packs, under whateve
     ("2026-12-01", [("a", 100, 8), ("c", 10, 3)], false),
     ("2026-12-01", [("a", 100, 8), ("b", 100, 8), ("c", 10, 3), ("d", 10, 3)], false),
   )
-  known = order_on("2026-12-01", [("a", 100, 8), ("b", 100, 8), ("c", 10, 3)])
+  known = order_of(1, "2026-12-01", asking_for([("a", 100, 8), ("b", 100, 8), ("c", 10, 3)]))
   var book = Ledger { orders: [known] }
-  book.learn(account_with([order_on(day, lines)]), date("2027-01-05")) catch _ {}
+  book.learn(account_with([order_of(1, day, asking_for(lines))]), date("2027-01-05")) catch _ {}
   expect (book.contact is not none) == is_same
 }

@@ -10,7 +10,7 @@ import ./fake_depot { FakeDepot, token }
 import ./ledger { Contact, Ledger }
 import ./orders { Line, Order }
 import ./report { Report }
-import ./samples { card_text, date, glove_order, road_text }
+import ./samples { card_text, date, glove_order, order_of, road_text, shipped_line }
 
 with scenarios
 with Peers = FakeDepot {}
@@ -239,7 +239,7 @@ test "what's missing is asked for again, with what was turned down, but not a ba
     ]
     stock_only("{coded_columns}\ngloves,100,300,\n", [("gloves", card_text(rows))])
     line = Line { pack_size: 100, requested: 9, approved: 6, shipped: 4 }
-    write_ledger("2025-04-02", [order_of(1, "2025-03-01", "gloves", line)])
+    write_ledger("2025-04-02", [order_of(1, "2025-03-01", [("gloves", line)])])
     stdout = """
       Queued an order, which will be brought up to date when it's sent:
         gloves  5  x 100
@@ -640,7 +640,7 @@ test "nothing is sent to a depot that has another order under our number" {
   in_clinic(() => {
     _ = sync()
     ours = read_file("saved/ledger.json")
-    Peers.set_orders([order_of(1, "2027-03-20", "tape", Line { pack_size: 10, requested: 3 })])
+    Peers.set_orders([order_of(1, "2027-03-20", [("tape", Line { pack_size: 10, requested: 3 })])])
     move_clock(day * 31)
     expect_failure("sync", 4, "the depot no longer has order 1, so ask them about it")
     expect Peers.reports.size == 3 and Peers.orders.size == 1
@@ -896,7 +896,7 @@ test "status moves a due date off the closed road, and points out a card that's 
     rows = ["2025-02-01,counted,500,never,", "2025-03-01,issued,100,,"]
     stock_only("item,pack_size,minimum,monthly_use\ngloves,100,,\n", [("gloves", card_text(rows))])
     write_road(["delivery,30,,", "closed,,2098-12-15,2099-03-31"])
-    order = Order { ..glove_order(1, 9, 9, 0), date: date("2025-03-01"), due: date("2099-01-10") }
+    order = Order { ..glove_order(1, 9, 9, 0, "2025-03-01"), due: date("2099-01-10") }
     write_ledger("2025-03-01", [order])
     stdout = """
       Item    Available  Expired  Monthly use  Coming  Lasts
@@ -994,11 +994,6 @@ fn expect_plan(as_of: Str, printed: Str) {
   expect run_command("plan {as_of}") == CommandResult { stdout: "{printed}\n" }
 }
 
-fn order_of(number: Int, ordered: Str, name: Str, line: Line, due: Str? = none) -> Order {
-  items = Map.of_pairs([("{name}", line)])
-  Order { number, date: date(ordered), items, due: due.map(text => date(text)) }
-}
-
 test "a plan before the rains lasts through them, and says when to order by" {
   in_clinic(() => {
     stock_only("{item_columns}\ngloves,100,,300\n", [("gloves", counted_on("2025-11-01", 50))])
@@ -1026,9 +1021,9 @@ test "a late delivery isn't ordered again, and the plan shows the gap that it le
     approved = Line { pack_size: 10, requested: 90, approved: 90 }
     cut = Line { pack_size: 10, requested: 9, approved: 6 }
     write_ledger("2025-05-20", [
-      order_of(1, "2025-04-01", "gloves", shipped, due: "2025-06-03"),
-      order_of(2, "2025-05-01", "gloves", approved, due: "2025-07-16"),
-      order_of(3, "2025-05-20", "tape", cut, due: "2026-01-01"),
+      order_of(1, "2025-04-01", [("gloves", shipped)], due: "2025-06-03"),
+      order_of(2, "2025-05-01", [("gloves", approved)], due: "2025-07-16"),
+      order_of(3, "2025-05-20", [("tape", cut)], due: "2026-01-01"),
     ])
     expect_plan(
       "2025-06-01",
@@ -1078,9 +1073,9 @@ test "a plan expects each undated order on its own day, or with today's if it's 
     ])
     write_road(["delivery,30,,", "closed,,2025-06-08,2025-06-11"])
     shipped = Line { pack_size: 10, requested: 4, approved: 4, shipped: 4 }
-    overdue = order_of(1, "2025-04-01", "tape", shipped)
-    held_up = order_of(2, "2025-05-10", "gloves", Line { pack_size: 100, requested: 1 })
-    in_doubt = order_of(3, "2025-05-27", "gloves", Line { pack_size: 100, requested: 2 })
+    overdue = order_of(1, "2025-04-01", [("tape", shipped)])
+    held_up = order_of(2, "2025-05-10", [("gloves", Line { pack_size: 100, requested: 1 })])
+    in_doubt = order_of(3, "2025-05-27", [("gloves", Line { pack_size: 100, requested: 2 })])
     write_ledger("2025-05-10", [overdue, held_up], in_doubt)
     expect_plan(
       "2025-06-01",
@@ -1105,7 +1100,7 @@ test "a plan for an earlier date leaves out the rows and orders after it" {
       "2025-04-10,received,200,never,1",
     ]
     stock_only("{item_columns}\ngloves,100,,\n", [("gloves", card_text(rows))])
-    order = Order { ..glove_order(1, 9, 9, 9), date: date("2025-03-12") }
+    order = glove_order(1, 9, 9, 9, "2025-03-12")
     if each(true, false) {
       write_ledger("2025-03-12", [order])
     } else {
@@ -1177,7 +1172,7 @@ test "a card with more than was expected comes first, with its line on having no
       ("gauze", card_text(["2025-03-10,received,5,2025-04,1"])),
     ])
     write_ledger("2025-03-01", [
-      order_of(1, "2025-03-01", "gloves", Line { pack_size: 100, requested: 3 }),
+      order_of(1, "2025-03-01", [("gloves", Line { pack_size: 100, requested: 3 })]),
     ])
     stdout = """
       Item    Available  Expired  Monthly use  Coming  Lasts
@@ -1251,12 +1246,12 @@ test "order allows for the depot's answers under each code, and prints our names
       ("tape", counted_on("2025-03-01", 0)),
       ("swabs", counted_on("2025-03-01", 0)),
     ])
-    items = Map<Text, Line>.of_pairs([
+    lines: List<(Text, Line)> = [
       ("MS0412", Line { pack_size: 100, requested: 9, approved: 5 }),
       ("tape", Line { pack_size: 10, requested: 2 }),
       ("A-7_b", Line { pack_size: 100, requested: 9, approved: 0 }),
-    ])
-    write_ledger("2025-03-01", [Order { number: 1, date: date("2025-03-01"), items }])
+    ]
+    write_ledger("2025-03-01", [order_of(1, "2025-03-01", lines)])
     stdout = """
       Queued an order, which will be brought up to date when it's sent:
         gloves  3  x 100
@@ -1284,12 +1279,12 @@ test "codes are matched exactly as they're written" {
     names: [Str] = ["gauze", "swabs", "masks", "caps", "tape"]
     cards = names.map(name => (name, counted_on("2025-03-01", 0)))
     stock_only("item,pack_size,monthly_use,Depot_Code\n{rows}", cards)
-    var items = Map<Text, Line>()
+    var lines = List<(Text, Line)>()
     for at, code in ["0412", "412", "MS7", "ms7", "tape"] {
-      items[code] = Line { pack_size: 10, requested: at + 1 }
+      lines.push((code, Line { pack_size: 10, requested: at + 1 }))
     }
 
-    write_ledger("2025-03-01", [Order { number: 1, date: date("2025-03-01"), items }])
+    write_ledger("2025-03-01", [order_of(1, "2025-03-01", lines)])
     stdout = """
       Queued an order, which will be brought up to date when it's sent:
         gauze  7  x 10
@@ -1308,7 +1303,7 @@ test "status shows by our name what's coming, whether or not the order is older 
     rows = ["2025-03-01,counted,100,never,", "2025-04-02,received,200,never,1"]
     stock_only("{coded_columns}\ngloves,100,300,MS0412\n", [("gloves", card_text(rows))])
     line = Line { pack_size: 100, requested: 9, approved: 6, shipped: 3 }
-    order = order_of(1, "2025-03-01", each("MS0412", "gloves"), line, due: "2025-04-01")
+    order = order_of(1, "2025-03-01", [(each("MS0412", "gloves"), line)], due: "2025-04-01")
     write_ledger("2025-04-02", [order])
     stdout = """
       Item    Available  Expired  Monthly use  Coming  Lasts
@@ -1333,9 +1328,9 @@ test "a plan counts the orders under an item's code or name, and prints its name
     ])
     write_road(["delivery,30,,"])
     shipped = Line { pack_size: 100, requested: 1, approved: 1, shipped: 1 }
-    held = order_of(1, "2025-05-12", each("MS0412", "gloves"), shipped)
+    held = order_of(1, "2025-05-12", [(each("MS0412", "gloves"), shipped)])
     in_doubt =
-      order_of(2, "2025-05-27", each("MS0412", "gloves"), Line { pack_size: 100, requested: 2 })
+      order_of(2, "2025-05-27", [(each("MS0412", "gloves"), Line { pack_size: 100, requested: 2 })])
     write_ledger("2025-05-27", [held], in_doubt)
     expect_plan(
       "2025-06-01",
@@ -1486,14 +1481,6 @@ fn move_codes(gloves: Str, gauze: Str) {
   Peers.add_codes("gauze", [gauze])
 }
 
-fn shipped_line(pack_size: Int, packs: Int) -> Line {
-  Line { pack_size, requested: packs, approved: packs, shipped: packs }
-}
-
-fn first_order(ordered: Str, lines: [(Text, Line)]) -> Order {
-  Order { number: 1, date: date(ordered), items: Map.of_pairs(lines) }
-}
-
 test "an order that an earlier version sent stays with its item when the code moves" {
   in_clinic(() => {
     stock_only("{coded_columns}\ngloves,100,300,MS0412\ntape,10,30,MS0413\n", [
@@ -1501,7 +1488,7 @@ test "an order that an earlier version sent stays with its item when the code mo
       ("tape", counted_on("2025-03-01", 20)),
     ])
     lines: List<(Text, Line)> = [("MS0413", shipped_line(100, 8)), ("tape", shipped_line(10, 3))]
-    order = first_order("2025-03-01", lines)
+    order = order_of(1, "2025-03-01", lines)
     write_ledger("2025-03-01", [order])
     write_file("saved/codes.json", `{"holders": {"MS0413": "gloves"}}`)
     packs = ":\n  gloves  1  x 100\n  tape    4  x 10\n"
@@ -1522,7 +1509,7 @@ test "a swap of codes doesn't bring back what has already arrived" {
       ("tape", card_text([empty, "2025-05-01,received,90,never,1", "2025-05-20,issued,90,,"])),
     ])
     lines: List<(Text, Line)> = [("A", shipped_line(100, 9)), ("B", shipped_line(10, 9))]
-    write_ledger("2025-04-01", [first_order("2025-04-01", lines)])
+    write_ledger("2025-04-01", [order_of(1, "2025-04-01", lines)])
     write_file("saved/codes.json", `{"holders": {"A": "gloves", "B": "tape"}}`)
     expect_plan(
       "2025-06-01",
@@ -1623,7 +1610,7 @@ fn plan_by_saved_codes(gloves: Str, codes: (Str, Str), lines: [(Text, Line)], sa
     (gloves, counted_on("2025-06-01", 0)),
     ("tape", counted_on("2025-06-01", 0)),
   ])
-  write_ledger("2025-05-20", [first_order("2025-05-20", lines)])
+  write_ledger("2025-05-20", [order_of(1, "2025-05-20", lines)])
   write_file("saved/codes.json", saved)
   run = run_command("plan 2025-06-01")
   expect run.exit_code == 0 and run.stderr == ""
@@ -1847,13 +1834,13 @@ test "a line that the depot has renamed holds back the order until items.csv has
 test "a line that's no item's is passed over after 365 days, or if it was turned down" {
   in_clinic(() => {
     stock_only("{item_columns}\ngloves,100,,300\n", [("gloves", counted_on("2024-06-01", 100))])
-    items = Map<Text, Line>.of_pairs([
+    lines: List<(Text, Line)> = [
       ("swabs", Line { pack_size: 100, requested: 4, approved: 0 }),
       ("gloves", Line { pack_size: 100, requested: 2 }),
-    ])
+    ]
     write_ledger("2025-05-01", [
-      order_of(1, "2024-06-01", "MS0977", shipped_line(10, 8)),
-      Order { number: 2, date: date("2025-05-01"), items },
+      order_of(1, "2024-06-01", [("MS0977", shipped_line(10, 8))]),
+      order_of(2, "2025-05-01", lines),
     ])
     expect_failure("plan 2025-06-01", 1, no_items("MS0977"))
     expect_plan(
@@ -1871,7 +1858,7 @@ test "a line that's no item's is reported ahead of a doubtful estimate" {
   in_clinic(() => {
     stock_only("item,pack_size\ngloves,100\n", [("gloves", handed_over())])
     write_ledger("2026-05-20", [
-      order_of(1, "2026-05-20", "MS0977", Line { pack_size: 10, requested: 4 }),
+      order_of(1, "2026-05-20", [("MS0977", Line { pack_size: 10, requested: 4 })]),
     ])
     expect run_command(each("plan 2026-06-01", "order"))
       == CommandResult { exit_code: 1, stderr: "requisition: {no_items("MS0977")}\n" }
@@ -1881,12 +1868,9 @@ test "a line that's no item's is reported ahead of a doubtful estimate" {
 test "status ends with each line that's no item's, even in an order that's in doubt" {
   in_clinic(() => {
     cut = Line { pack_size: 10, requested: 4, approved: 0, shipped: 1 }
-    held = first_order("2026-11-01", [("b", cut), ("gloves", cut), ("a", shipped_line(1, 1))])
-    write_ledger("2026-11-01", [held], order_of(2, "2027-03-02", "a", Line {
-      pack_size: 1,
-      requested: 1,
-    }))
-
+    held = order_of(1, "2026-11-01", [("b", cut), ("gloves", cut), ("a", shipped_line(1, 1))])
+    in_doubt = order_of(2, "2027-03-02", [("a", Line { pack_size: 1, requested: 1 })])
+    write_ledger("2026-11-01", [held], in_doubt)
     expect run_command("status").stdout
       .ends_with("still count as coming.\n{no_items("b")}\n{no_items("a")}\n{no_items("a", 2)}\n")
   })
@@ -1894,7 +1878,7 @@ test "status ends with each line that's no item's, even in an order that's in do
 
 test "an order that arrives late for an item that's since been renamed holds back the rest" {
   in_clinic(() => {
-    Peers.delay(Order { ..glove_order(1, 5, none, 0), date: date("2027-03-01") })
+    Peers.delay(glove_order(1, 5, none, 0, "2027-03-01"))
     rename_gloves("", "")
     expect sync().ends_with("the unsent order of 2027-03-01.\n{no_items("gloves")}\n")
     expect_failure("sync", 1, no_items("gloves"))
@@ -1910,9 +1894,9 @@ test "the lines under each of an item's other names are its own" {
     rows = ["2025-03-01,counted,0,never,", "2025-04-01,received,100,never,1"]
     stock_only(list, [("exam-gloves", card_text(rows))])
     write_ledger("2025-05-01", [
-      order_of(1, "2025-03-01", "gloves", shipped_line(100, 3)),
-      order_of(2, "2025-04-01", "OLD1", shipped_line(100, 2)),
-      order_of(3, "2025-05-01", "MS0412", Line { pack_size: 100, requested: 1 }),
+      order_of(1, "2025-03-01", [("gloves", shipped_line(100, 3))]),
+      order_of(2, "2025-04-01", [("OLD1", shipped_line(100, 2))]),
+      order_of(3, "2025-05-01", [("MS0412", Line { pack_size: 100, requested: 1 })]),
     ])
     expect_plan(
       "2025-06-01",
@@ -1994,7 +1978,7 @@ fn cut_off_glove_order() {
   set_peer_behavior("depot", Behavior { path: "/orders", response: :status(503) })
   expect run_command("sync").exit_code == 3 and Peers.orders.is_empty()
   set_peer("depot", :ok)
-  Peers.delay(Order { ..glove_order(1, 5, none, 0), date: date("2027-03-01") })
+  Peers.delay(glove_order(1, 5, none, 0, "2027-03-01"))
 }
 
 fn queue_tape() {
@@ -2069,7 +2053,7 @@ test "nothing stays queued if a late order has all that's needed" {
 test "an order that's partly turned down at once isn't taken for a late one" {
   in_clinic(() => {
     write_file("cards/gauze.csv", card_text([]))
-    Peers.delay(Order { ..glove_order(1, 5, 2, 1), date: date("2027-03-01") })
+    Peers.delay(glove_order(1, 5, 2, 1, "2027-03-01"))
     printed = sync()
     expect printed.contains("Placed order 1:") and not printed.contains("unsent")
     expect not sync().contains("Placed")

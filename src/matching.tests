@@ -1,12 +1,12 @@
 import json
 import ./noting { listing, note_sent, note_listed }
 import ./orders { Line }
-import ./samples { date }
+import ./samples { order_of }
 
 // Each line is a name, and its packs of 100.
-fn order_of(number: Int, lines: [(Str, Int)]) -> Outline {
-  items = Map.of(lines, ((name, requested)) => ("{name}", Line { pack_size: 100, requested }))
-  of_order(Order { number, date: date("2027-01-01"), items })
+fn outline_of(number: Int, lines: [(Str, Int)]) -> Outline {
+  asked = lines.map(((name, requested)) => ("{name}", Line { pack_size: 100, requested }))
+  of_order(order_of(number, "2027-01-01", asked))
 }
 
 // A line that's no item's gets a blank.
@@ -17,17 +17,17 @@ fn whose(codes: Codes, held: Outline, rows: [(Str, Str)]) -> List<Text> {
 
 test "an item keeps its lines under every code that it has had, even after it wasn't listed" {
   var codes = Codes {}
-  note_sent(edit codes, order_of(1, [("A", 1)]), [("gloves", "A")])
-  note_sent(edit codes, order_of(2, [("B", 1)]), [("gloves", "B")])
-  note_sent(edit codes, order_of(3, [("A", 1)]), [("tape", "A")])
+  note_sent(edit codes, outline_of(1, [("A", 1)]), [("gloves", "A")])
+  note_sent(edit codes, outline_of(2, [("B", 1)]), [("gloves", "B")])
+  note_sent(edit codes, outline_of(3, [("A", 1)]), [("tape", "A")])
   now = [("gloves", "C"), ("tape", "A")]
-  expect whose(codes, order_of(1, [("A", 1)]), now) == ["gloves"]
-  expect whose(codes, order_of(2, [("B", 1)]), now) == ["gloves"]
-  expect whose(codes, order_of(3, [("A", 1)]), now) == ["tape"]
+  expect whose(codes, outline_of(1, [("A", 1)]), now) == ["gloves"]
+  expect whose(codes, outline_of(2, [("B", 1)]), now) == ["gloves"]
+  expect whose(codes, outline_of(3, [("A", 1)]), now) == ["tape"]
 }
 
 test "a line stays with its item when its code becomes another item's code or name" {
-  order = order_of(1, [("a", 1)])
+  order = outline_of(1, [("a", 1)])
   var codes = Codes {}
   if each(true, false) {
     note_sent(edit codes, order, [("gloves", "a")])
@@ -44,7 +44,7 @@ test "a line stays with its item when its code becomes another item's code or na
 }
 
 test "an item that keeps its code through renames keeps its lines when the code moves" {
-  order = order_of(1, [("A", 1)])
+  order = outline_of(1, [("A", 1)])
   var codes = Codes { holders: Map.of_pairs([("A", "gloves")]) }
   if each(true, false) { note_sent(edit codes, order, [("gloves", "A")]) }
   for name in ["exam-gloves", "exam-gloves", "nitrile"] {
@@ -56,7 +56,7 @@ test "an item that keeps its code through renames keeps its lines when the code 
 }
 
 test "an item that was already listed isn't a renamed one for having had a dropped item's code" {
-  order = order_of(1, [("A", 1), ("B", 2)])
+  order = outline_of(1, [("A", 1), ("B", 2)])
   var codes = Codes {}
   note_sent(edit codes, order, [("gloves", "A"), ("tape", "B")])
   note_listed(edit codes, [("tape", "A")])
@@ -65,15 +65,15 @@ test "an item that was already listed isn't a renamed one for having had a dropp
 
 test "a line that isn't known to have been sent goes by items.csv" {
   rows = [("gloves", "A"), ("tape", "T")]
-  expect whose(Codes {}, order_of(1, [("A", 1), ("tape", 1), ("B", 1)]), rows)
+  expect whose(Codes {}, outline_of(1, [("A", 1), ("tape", 1), ("B", 1)]), rows)
     == ["gloves", "tape", ""]
 }
 
 test "a line that the depot has renamed is known by its figures, once items.csv has its code" {
   var codes = Codes {}
-  sent = order_of(1, [("A", 8), ("B", 3), ("C", 3)])
+  sent = outline_of(1, [("A", 8), ("B", 3), ("C", 3)])
   note_sent(edit codes, sent, [("gloves", "A"), ("tape", "B"), ("gauze", "C")])
-  note_sent(edit codes, order_of(1, [("A", 8)]), [("tape", "A")])
+  note_sent(edit codes, outline_of(1, [("A", 8)]), [("tape", "A")])
   (held, items): (List<(Str, Int)>, List<Text>) = each(
     ([("T", 8), ("B", 3), ("C", 3)], ["gloves", "tape", "gauze"]),
     ([("B", 8), ("A", 3), ("C", 3)], ["gloves", "tape", "gauze"]),
@@ -82,14 +82,14 @@ test "a line that the depot has renamed is known by its figures, once items.csv 
     ([("A", 8), ("A2", 3), ("T", 3)], ["gloves", "gauze", "tape"]),
   )
   now = [("gloves", "G"), ("tape", "T"), ("gauze", "A2"), ("caps", "A"), ("masks", "B")]
-  expect whose(codes, order_of(1, held), now) == items
+  expect whose(codes, outline_of(1, held), now) == items
 }
 
 test "a try that was never noted isn't taken for a renamed one" {
   var codes = Codes {}
   rows = [("gloves", "A"), ("tape", "B")]
-  note_sent(edit codes, order_of(1, [("B", 5)]), rows)
-  expect whose(codes, order_of(1, [("gloves", 5)]), rows) == ["gloves"]
+  note_sent(edit codes, outline_of(1, [("B", 5)]), rows)
+  expect whose(codes, outline_of(1, [("gloves", 5)]), rows) == ["gloves"]
 }
 
 // The codes are turned by so many places, and each item is asked for in 0, 1 or 2 packs.
@@ -111,7 +111,7 @@ test "whichever try at an order the depot holds, its lines are the items' that t
   for attempt in attempts {
     rows = turned(attempt.turn)
     asked = [0, 1, 2].filter(at => attempt.packs[at] > 0)
-    order = order_of(1, asked.map(at => (rows[at].1, attempt.packs[at])))
+    order = outline_of(1, asked.map(at => (rows[at].1, attempt.packs[at])))
     note_sent(edit codes, order, rows)
 
     // Nothing could tell two tries apart that ask for just the same.

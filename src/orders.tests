@@ -1,5 +1,5 @@
 import ./samples {
-  closed, date, for_gloves, glove_order, matched, placed_gloves, stock_on, with_code,
+  closed, date, for_gloves, glove_order, matched, order_of, placed_gloves, stock_on, with_code,
 }
 
 fn gloves(rows: [Str]) -> Stock { stock_on("2027-01-01", "gloves", rows) }
@@ -60,10 +60,6 @@ test "an order for something else brings nothing" {
   expect units_coming([placed_gloves(1, 9, none, 0)], stock_on("2027-01-01", "tape", [])) == 0
 }
 
-fn order_with(lines: [(Text, Line)]) -> Order {
-  Order { number: 1, date: date("2026-12-01"), items: Map.of_pairs(lines) }
-}
-
 test "a line is an item's under its code or its name, exactly as they're written" {
   (code, name, units) = each(
     ("MS7", "MS7", 900),
@@ -72,13 +68,13 @@ test "a line is an item's under its code or its name, exactly as they're written
     ("MS7", "ms7", 0),
     ("0412", "412", 0),
   )
-  order = order_with([(name, Line { pack_size: 100, requested: 9 })])
+  order = order_of(1, "2026-12-01", [(name, Line { pack_size: 100, requested: 9 })])
   stock = with_code(gloves([]), code)
   expect units_coming([matched(order, stock)], stock) == units
 }
 
 test "the lines under an item's code and its name add up, and a delivery is taken off once" {
-  order = order_with([
+  order = order_of(1, "2026-12-01", [
     ("gloves", Line { pack_size: 100, requested: 9, approved: 6, shipped: 4 }),
     ("MS7", Line { pack_size: 10, requested: 5, shipped: 1 }),
   ])
@@ -95,7 +91,7 @@ test "the lines under an item's code and its name add up, and a delivery is take
 
 test "a back order can't be given up as missing, under an item's code or its name" {
   line = Line { pack_size: 100, requested: 9, approved: 9, shipped: 4 }
-  order = order_with([(each("MS7", "gloves"), line)])
+  order = order_of(1, "2026-12-01", [(each("MS7", "gloves"), line)])
   missing = each(400, 401)
   stock = with_code(gloves(["2026-12-20,missing,{missing},,1"]), "MS7")
   expect matched(order, stock).is_given_up_early(stock) == (missing == 401)
@@ -115,7 +111,7 @@ test "an order is expected on its due date or after the delivery time, once the 
     ("2026-11-24", none, "2027-02-06"),
     ("2026-12-10", some(date("2026-12-24")), "2027-02-06"),
   )
-  order = Order { ..glove_order(1, 9, 6, 4), date: date(ordered), due }
+  order = Order { ..glove_order(1, 9, 6, 4, ordered), due }
   stock = gloves(["2026-12-22,received,250,never,1"])
   expect deliveries([for_gloves(order), placed_gloves(2, 9, 0, 0)], stock, rains)
     == [Delivery { day: date(expected).day_number(), units: 350 }]

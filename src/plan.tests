@@ -1,6 +1,6 @@
-import ./samples { matched, with_code }
+import ./samples { date_after, day_number, matched, with_code }
 import ./slow_road { DrawnOrder, DrawnRoad, orders_for }
-import ./slow_shelf { Drawn, date_after, day_number }
+import ./slow_shelf { Drawn }
 
 test "a plan has the order's packs, and every day that's short even with them" (
   drawn: Drawn,

@@ -1,7 +1,6 @@
-import time { Date }
 import ./items { Item }
 import ./orders { Order }
-import ./samples { date, for_gloves, glove_order, history_on, stock_on }
+import ./samples { date, date_after, for_gloves, glove_order, history_on, stock_on }
 import ./slow_road { DrawnOrder, DrawnRoad, orders_for }
 import ./slow_shelf { Drawn }
 
@@ -33,20 +32,18 @@ fn lasts_90_days(stock: Stock, extra: Int) -> Bool {
   var shelf = copy stock.history.shelf
   shelf.add(:never_expires, extra)
   for passed in 0..90 {
-    shelf.issue(days_on(passed), 10) catch _ { return false }
+    shelf.issue(date_after(passed), 10) catch _ { return false }
   }
 
   true
 }
 
-fn days_on(days: Int) -> Date { Date.from_day_number(date("2027-01-01").day_number() + days) }
-
 test "the shortfall is the fewest units that get the shelf through 90 days of issues" (
   lots: List<(u8, u8)>,
 ) {
-  rows = lots.map(((life, units)) => "2027-01-01,donated,{units},{days_on(Int(life) / 2 - 5)},")
+  rows = lots.map(((life, units)) => "2027-01-01,donated,{units},{date_after(Int(life) / 2 - 5)},")
   stock = gloves(rows.map(row => row[..]))
-  lacking = shortfall(stock, [], Road().period(days_on(0)))
+  lacking = shortfall(stock, [], Road().period(date_after(0)))
   expect lasts_90_days(stock, lacking)
   expect lacking == 0 or not lasts_90_days(stock, lacking - 1)
 }
@@ -95,7 +92,7 @@ test "an order that's too large to be real is refused" {
 test "however stock is handed over, an order is never for years of it" (handovers: List<u8>) {
   var rows = List<Text>()
   for months_ago, units in handovers {
-    day = days_on(-1 - 30 * months_ago)
+    day = date_after(-1 - 30 * months_ago)
     rows.append(["{day},donated,{units},never,", "{day},issued,{units},,"])
   }
 

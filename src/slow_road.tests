@@ -1,7 +1,7 @@
 // A slow and obvious model of when orders arrive. Its days count from today, as slow_shelf's do.
 import ./orders { Line, Order }
 import ./road { Closure, Road }
-import ./slow_shelf { date_after }
+import ./samples { date_after }
 
 // Each closure is its first day, and what decides its length.
 pub data DrawnRoad { delivery_days: Wait, closures: List<(i8, u8)> }

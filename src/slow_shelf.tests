@@ -1,15 +1,10 @@
 // A slow and obvious model of the days ahead, which takes each day's use from the lots one by one.
 // Its days count from today, which is 2027-01-01.
-import time { Date }
 import ./items { Item, Stock }
-import ./samples { date, history_on }
+import ./samples { date_after, history_on }
 
 // Some lots have expired already.
 pub data Drawn { monthly_use: u8, minimum: u8, pack_size: u8, lots: List<(u8?, u8)> }
-
-pub fn day_number(passed: Int) -> Int { date("2027-01-01").day_number() + passed }
-
-pub fn date_after(passed: Int) -> Date { Date.from_day_number(day_number(passed)) }
 
 fn last_good_day(life: u8?) -> Int {
   if life is some(days) { Int(days) - 5 } else { 1_000_000 }

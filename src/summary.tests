@@ -1,7 +1,7 @@
 import ./items { Item }
 import ./orders { Order }
 import ./samples {
-  closed, date, for_gloves, glove_order, history_on, placed_gloves, stock_on, with_code,
+  closed, date, date_after, for_gloves, glove_order, history_on, placed_gloves, stock_on, with_code,
 }
 
 const today = "2027-01-01"
@@ -109,8 +109,6 @@ test "a delivery from an order whose reply was lost isn't queried" {
 
 // ## What to check
 
-fn days_ago(days: Int) -> Date { Date.from_day_number(date(today).day_number() - days) }
-
 fn checks(stocks: [Stock], book: Ledger) -> List<Text> {
   printed = status(stocks, book, Codes {}, date(today), Road())
   printed.lines().filter(line => line.starts_with("Check")).map(line => "{line}")
@@ -125,12 +123,12 @@ test "all that holds back an order is either recent or pointed out" (
   var book = Ledger {}, rows = List<Text>(), expected = List<Text>()
   for at, order in past {
     placed = glove_order(at + 1, order.requested, order.approved, order.shipped)
-    book.orders.push(Order { ..placed, date: days_ago(order.age) })
+    book.orders.push(Order { ..placed, date: date_after(-Int(order.age)) })
     promised = 100 * Int(max(order.approved else order.requested, order.shipped))
     arrived = min(70 * Int(order.arrived), promised)
     rows.push("{today},received,{arrived},never,{at + 1}")
     if order.age > 90 and arrived < promised {
-      source = "order {at + 1} of {days_ago(order.age)}"
+      source = "order {at + 1} of {date_after(-Int(order.age))}"
       expected.push(
         "Check cards/gloves.csv: {promised - arrived} from {source} still count as coming."
       )
@@ -145,7 +143,7 @@ test "all that holds back an order is either recent or pointed out" (
 
 test "an order is old after 90 days" {
   (age, lines) = each((-1, 0), (90, 0), (91, 1))
-  book = Ledger { orders: [Order { ..glove_order(1, 3, none, 0), date: days_ago(age) }] }
+  book = Ledger { orders: [Order { ..glove_order(1, 3, none, 0), date: date_after(-age) }] }
   expect checks([gloves(50)], book).size == lines
 }
 
@@ -165,13 +163,13 @@ test "stock that's in use is never shown without a warning from a card over 30 d
   card: List<(Age, Written)>,
   monthly_use: u8,
 ) {
-  rows = card.map(((age, written)) => "{days_ago(age)},{row_for(written)}")
+  rows = card.map(((age, written)) => "{date_after(-age)},{row_for(written)}")
   item = Item { name: "gloves", pack_size: 100, monthly_use }
   stock = Stock { item, history: history_on(today, rows.map(row => row[..])) }
   lines = checks([stock], Ledger {})
   is_in_use = monthly_use > 0 and card.any(row => row.1 is :gift)
   if is_in_use and card.map(row => row.0).min() is some(age) and age > 30 {
-    expect lines == ["Check cards/gloves.csv: nothing has been written since {days_ago(age)}."]
+    expect lines == ["Check cards/gloves.csv: nothing has been written since {date_after(-age)}."]
   } else {
     expect lines.is_empty()
   }
@@ -179,7 +177,7 @@ test "stock that's in use is never shown without a warning from a card over 30 d
 
 test "a card is behind after 30 days, if it has issued a unit" {
   (age, issued, lines) = each((30, 1, 0), (31, 1, 1), (31, 0, 0))
-  rows = ["2026-11-01,donated,9,never,", "{days_ago(age)},issued,{issued},,"]
+  rows = ["2026-11-01,donated,9,never,", "{date_after(-age)},issued,{issued},,"]
   expect checks([stock_on(today, "gloves", rows.map(row => row[..]))], Ledger {}).size == lines
 }
 
@@ -194,7 +192,7 @@ test "a card is still behind once its estimate has fallen to 0, unless its month
 test "each item's warnings come together, after every other line" {
   gauze = stock_on(today, "gauze", ["2026-12-20,received,1,never,9"])
   stock = stock_on(today, "gloves", ["2026-11-01,donated,9,never,", "2026-11-02,issued,1,,"])
-  book = Ledger { orders: [Order { ..glove_order(1, 3, none, 0), date: date("2026-01-01") }] }
+  book = Ledger { orders: [glove_order(1, 3, none, 0, "2026-01-01")] }
 
   expect checks([stock, gauze], book) == [
     "Check cards/gauze.csv: it has more from order 9 than was expected.",
@@ -205,7 +203,7 @@ test "each item's warnings come together, after every other line" {
 
 test "that an item has no use to order by is its first Check line" {
   rows = ["2025-01-01,received,5,2025-01,9"]
-  book = Ledger { orders: [Order { ..glove_order(1, 3, none, 0), date: date("2026-01-01") }] }
+  book = Ledger { orders: [glove_order(1, 3, none, 0, "2026-01-01")] }
 
   no_use = "it's out, with no use to order by. Give its monthly_use in items.csv."
   expect checks([stock_on(today, "gloves", []), stock_on(today, "gauze", rows)], book) == [

@@ -1,4 +1,5 @@
-import ./slow_shelf { Drawn, day_number }
+import ./samples { day_number }
+import ./slow_shelf { Drawn }
 
 test "a short day uses what there is, and its unmet use isn't made up from the next delivery" {
   tape = Drawn { monthly_use: 20, minimum: 0, pack_size: 0, lots: [(none, 1)] }.stock("tape")
