@@ -41,11 +41,16 @@ fn in_clinic(story: fn()) {
   scenarios.run(main, autostart: false, settings: settings, files: files, story)
 }
 
-// Replaces the clinic's list of items, and all its cards.
-fn stock_only(list: Str, cards: [(Str, Text)]) {
+// Each row has an item and its pack size, and then these columns.
+fn write_items(rows: [Str], columns: Str = "") {
+  more = if columns.is_empty() { "" } else { ",{columns}" }
+  write_file("items.csv", "item,pack_size{more}\n{rows.map(row => "{row}\n").join("")}")
+}
+
+// Takes away the two cards that the clinic begins with.
+fn replace_cards(cards: [(Str, Text)]) {
   remove_file("cards/gloves.csv")
   remove_file("cards/gauze.csv")
-  write_file("items.csv", list)
   for (name, text) in cards { write_file("cards/{name}.csv", text) }
 }
 
@@ -72,7 +77,8 @@ test "status puts what runs out first at the top" {
 
 test "a card that's behind is pointed out, and its figures stay" {
   in_clinic(() => {
-    stock_only("item,pack_size,monthly_use\ngloves,100,300\ntape,10,20\n", [
+    write_items(["gloves,100,300", "tape,10,20"], columns: "monthly_use")
+    replace_cards([
       ("gloves", card_text(["2025-03-01,issued,100,,", "2025-02-01,counted,500,never,"])),
       ("tape", card_text(["2025-02-01,counted,0,never,"])),
     ])
@@ -106,7 +112,8 @@ test "a mistake on a card is reported with its file and line" {
 test "a count that writes a lot's expiry another way is refused by every command" {
   in_clinic(() => {
     rows = ["2025-03-01,counted,400,2099-06-15,", "2025-04-01,counted,400,2099-06,"]
-    stock_only("item,pack_size\ngloves,100\n", [("gloves", card_text(rows))])
+    write_items(["gloves,100"])
+    replace_cards([("gloves", card_text(rows))])
     expect_failure(
       each("status", "plan", "order", "sync"),
       1,
@@ -125,7 +132,8 @@ test "a count can move stock to another expiry, if it counts the old lot too" {
       "2025-04-01,counted,0,2099-06-15,",
       "2025-04-02,counted,50,2099-07-01,",
     ]
-    stock_only("item,pack_size\ngloves,100\n", [("gloves", card_text(rows))])
+    write_items(["gloves,100"])
+    replace_cards([("gloves", card_text(rows))])
     stdout = """
       Item    Available  Expired  Monthly use  Coming  Lasts
       gloves        450        0            0       0  over a year
@@ -142,22 +150,22 @@ test "the list of items and the cards have to agree" {
     remove_file("cards/gauze.csv")
     expect_failure("status", 1, "cards/gauze.csv: no such file or folder")
 
-    write_file("items.csv", "item,pack_size\ngauze,50\n")
+    write_items(["gauze,50"])
     expect_failure("status", 1, "cards/gloves.csv is for an item that isn't in items.csv")
 
-    write_file("items.csv", "item,pack_size\ngloves,100\ngloves,50\n")
+    write_items(["gloves,100", "gloves,50"])
     expect_failure("status", 1, "items.csv lists gloves twice")
 
-    write_file("items.csv", "item,pack_size\ngloves,100\ngauze,50\ngloves,50\n")
+    write_items(["gloves,100", "gauze,50", "gloves,50"])
     expect_failure("status", 1, "items.csv lists gloves twice")
 
-    write_file("items.csv", "item,pack_size\n")
+    write_items([])
     expect_failure("status", 1, "items.csv lists no items")
 
-    write_file("items.csv", "item,pack_size\n../gloves,100\n")
+    write_items(["../gloves,100"])
     expect_failure("status", 1, "items.csv: item: can only have a to z, digits, - and _, on line 2")
 
-    write_file("items.csv", "item,pack_size\ngloves,0\n")
+    write_items(["gloves,0"])
     expect_failure("status", 1, "items.csv: pack_size: must be 1 to 1000000, on line 2")
   })
 }
@@ -237,7 +245,8 @@ test "what's missing is asked for again, with what was turned down, but not a ba
     rows = [
       "2025-03-01,counted,0,never,", "2025-04-02,received,250,never,1", "2025-04-02,missing,150,,1",
     ]
-    stock_only("{coded_columns}\ngloves,100,300,\n", [("gloves", card_text(rows))])
+    write_items(["gloves,100,300,"], columns: "monthly_use,depot_code")
+    replace_cards([("gloves", card_text(rows))])
     line = Line { pack_size: 100, requested: 9, approved: 6, shipped: 4 }
     write_ledger("2025-04-02", [order_of(1, "2025-03-01", [("gloves", line)])])
     stdout = """
@@ -314,7 +323,7 @@ test "a late correction goes in the next report, even if the ledger was lost" {
 test "an item with stock can't be dropped from the reports" {
   in_clinic(() => {
     _ = sync()
-    write_file("items.csv", "item,pack_size\ngloves,100\n")
+    write_items(["gloves,100"])
     remove_file("cards/gauze.csv")
     move_clock(day * 31)
     expect_failure("sync", 1, "items.csv has to list gauze, since its last report closed with 25")
@@ -666,7 +675,8 @@ const too_high =
 
 test "nothing is queued on a doubtful estimate, and status says why" {
   in_clinic(() => {
-    stock_only("item,pack_size\ngloves,100\n", [("gloves", handed_over())])
+    write_items(["gloves,100"])
+    replace_cards([("gloves", handed_over())])
     expect run_command("order")
       == CommandResult { exit_code: 1, stderr: "requisition: {too_high}\n" }
     stdout = """
@@ -689,7 +699,7 @@ test "on a doubtful estimate, a sync files the reports and keeps the queue" {
     expect Peers.reports.size == 3 and Peers.orders.is_empty()
     expect run_command("status").stdout.ends_with("the unsent order of 2027-03-01.\n{too_high}\n")
 
-    write_file("items.csv", "item,pack_size,monthly_use\ngloves,100,300\ngauze,50,\n")
+    write_items(["gloves,100,300", "gauze,50,"], columns: "monthly_use")
     expect not sync().contains("too high")
     expect Peers.requested("gloves") == [9] and Peers.requested("gauze") == [3]
   })
@@ -706,7 +716,8 @@ test "a doubtful item that needs nothing doesn't hold back the others" {
 
 test "an estimate is doubtful above five times the most issued in 30 days" {
   in_clinic(() => {
-    stock_only("item,pack_size\ngloves,100\nswabs,100\ntape,10\n", [
+    write_items(["gloves,100", "swabs,100", "tape,10"])
+    replace_cards([
       ("gloves", two_handovers("2025-03-31", 100)),
       ("swabs", two_handovers("2025-03-31", 101)),
       ("tape", two_handovers("2025-03-30", 101)),
@@ -732,7 +743,8 @@ fn two_handovers(second: Str, units: Int) -> Text {
 
 test "a monthly use in items.csv, even 0, replaces the estimate, and a blank keeps it" {
   in_clinic(() => {
-    stock_only("item,pack_size,minimum,monthly_use\ngloves,100,,300\nswabs,100,,\ntape,10,50,0\n", [
+    write_items(["gloves,100,,300", "swabs,100,,", "tape,10,50,0"], columns: "minimum,monthly_use")
+    replace_cards([
       ("gloves", handed_over()),
       ("swabs", card_text(["2025-03-01,donated,70,never,", "2025-03-01,issued,70,,"])),
       ("tape", handed_over()),
@@ -801,7 +813,8 @@ test "status follows a partial approval from the depot to the shelf, without a c
 test "an old order that a fresh card doesn't have is pointed out, and still counts" {
   in_clinic(() => {
     rows = ["2025-06-01,counted,70,never,", "2025-06-01,issued,70,,"]
-    stock_only("item,pack_size\ngloves,100\n", [("gloves", card_text(rows))])
+    write_items(["gloves,100"])
+    replace_cards([("gloves", card_text(rows))])
     write_file(
       "saved/ledger.json",
       `{"contact": {"date": "2025-06-01", "first_month": "2099-01"}, "last_report": null, `
@@ -894,7 +907,8 @@ fn write_ledger(last_heard: Str, take orders: List<Order>, take unconfirmed: Ord
 test "status moves a due date off the closed road, and points out a card that's far behind" {
   in_clinic(() => {
     rows = ["2025-02-01,counted,500,never,", "2025-03-01,issued,100,,"]
-    stock_only("item,pack_size,minimum,monthly_use\ngloves,100,,\n", [("gloves", card_text(rows))])
+    write_items(["gloves,100,,"], columns: "minimum,monthly_use")
+    replace_cards([("gloves", card_text(rows))])
     write_road(["delivery,30,,", "closed,,2098-12-15,2099-03-31"])
     order = Order { ..glove_order(1, 9, 9, 0, "2025-03-01"), due: date("2099-01-10") }
     write_ledger("2025-03-01", [order])
@@ -914,13 +928,15 @@ test "status moves a due date off the closed road, and points out a card that's 
   })
 }
 
-const item_columns = "item,pack_size,minimum,monthly_use"
-
 fn counted_on(when: Str, units: Int) -> Text { card_text(["{when},counted,{units},never,"]) }
 
 test "an order allows for what's used before it arrives" {
   in_clinic(() => {
-    stock_only("{item_columns}\ngloves,100,,300\nswabs,100,,300\ntape,10,,30\n", [
+    write_items(
+      ["gloves,100,,300", "swabs,100,,300", "tape,10,,30"],
+      columns: "minimum,monthly_use",
+    )
+    replace_cards([
       ("gloves", counted_on("2025-03-01", 400)),
       ("swabs", counted_on("2025-03-01", 0)),
       ("tape", counted_on("2025-03-01", 120)),
@@ -981,7 +997,7 @@ test "plan refuses whatever order would" {
     (name, text): (Str, Text) = each(
       ("cards/gloves.csv", handed_over()),
       ("cards/gloves.csv", counted_on("2027-03-02", 5)),
-      ("items.csv", "{item_columns}\ngloves,1,2000000,\ngauze,50,,\n"),
+      ("items.csv", "item,pack_size,minimum,monthly_use\ngloves,1,2000000,\ngauze,50,,\n"),
       ("saved/ledger.json", "["),
     )
     write_file(name, text)
@@ -996,7 +1012,8 @@ fn expect_plan(as_of: Str, printed: Str) {
 
 test "a plan before the rains lasts through them, and says when to order by" {
   in_clinic(() => {
-    stock_only("{item_columns}\ngloves,100,,300\n", [("gloves", counted_on("2025-11-01", 50))])
+    write_items(["gloves,100,,300"], columns: "minimum,monthly_use")
+    replace_cards([("gloves", counted_on("2025-11-01", 50))])
     write_road(["delivery,30,,", "closed,,2025-12-15,2026-03-31"])
     expect_plan(
       "2025-11-01",
@@ -1012,10 +1029,8 @@ test "a plan before the rains lasts through them, and says when to order by" {
 
 test "a late delivery isn't ordered again, and the plan shows the gap that it leaves" {
   in_clinic(() => {
-    stock_only("{item_columns}\ngloves,10,,300\ntape,10,,30\n", [
-      ("gloves", counted_on("2025-06-01", 50)),
-      ("tape", counted_on("2025-06-01", 2)),
-    ])
+    write_items(["gloves,10,,300", "tape,10,,30"], columns: "minimum,monthly_use")
+    replace_cards([("gloves", counted_on("2025-06-01", 50)), ("tape", counted_on("2025-06-01", 2))])
     write_road(["delivery,14,,"])
     shipped = Line { pack_size: 10, requested: 1, approved: 1, shipped: 1 }
     approved = Line { pack_size: 10, requested: 90, approved: 90 }
@@ -1041,7 +1056,8 @@ test "a late delivery isn't ordered again, and the plan shows the gap that it le
 test "an order that misses the road waits for it to open, while the shelf expires" {
   in_clinic(() => {
     splints = ["2025-11-20,counted,5,2026-03-31,", "2025-11-20,counted,3,2026-04-01,"]
-    stock_only("{item_columns}\ngauze,1,,20\nsplints,2,6,0\ntape,10,200,30\n", [
+    write_items(["gauze,1,,20", "splints,2,6,0", "tape,10,200,30"], columns: "minimum,monthly_use")
+    replace_cards([
       ("gauze", card_text(["2025-11-20,counted,500,2026-01-31,"])),
       ("splints", card_text(splints)),
       ("tape", counted_on("2025-11-20", 200)),
@@ -1067,10 +1083,8 @@ test "an order that misses the road waits for it to open, while the shelf expire
 
 test "a plan expects each undated order on its own day, or with today's if it's overdue" {
   in_clinic(() => {
-    stock_only("{item_columns}\ntape,10,,30\ngloves,100,,300\n", [
-      ("tape", counted_on("2025-06-01", 0)),
-      ("gloves", counted_on("2025-06-01", 0)),
-    ])
+    write_items(["tape,10,,30", "gloves,100,,300"], columns: "minimum,monthly_use")
+    replace_cards([("tape", counted_on("2025-06-01", 0)), ("gloves", counted_on("2025-06-01", 0))])
     write_road(["delivery,30,,", "closed,,2025-06-08,2025-06-11"])
     shipped = Line { pack_size: 10, requested: 4, approved: 4, shipped: 4 }
     overdue = order_of(1, "2025-04-01", [("tape", shipped)])
@@ -1099,7 +1113,8 @@ test "a plan for an earlier date leaves out the rows and orders after it" {
       "2025-03-12,issued,400,,",
       "2025-04-10,received,200,never,1",
     ]
-    stock_only("{item_columns}\ngloves,100,,\n", [("gloves", card_text(rows))])
+    write_items(["gloves,100,,"], columns: "minimum,monthly_use")
+    replace_cards([("gloves", card_text(rows))])
     order = glove_order(1, 9, 9, 9, "2025-03-12")
     if each(true, false) {
       write_ledger("2025-03-12", [order])
@@ -1117,7 +1132,7 @@ test "a plan for an earlier date leaves out the rows and orders after it" {
     )
 
     // That day's own row and order count, so the shelf is empty and 900 are coming.
-    write_file("items.csv", "{item_columns}\ngloves,100,1000,\n")
+    write_items(["gloves,100,1000,"], columns: "minimum,monthly_use")
     expect run_command("plan 2025-03-12").stdout.contains("  gloves  1  x 100\n")
   })
 }
@@ -1142,7 +1157,11 @@ test "an item that's out with no use to order by is pointed out, and holds back 
     rows = [
       "2025-03-01,counted,305,never,", "2025-03-20,issued,300,,", "2025-10-01,counted,0,never,",
     ]
-    stock_only("{item_columns}\ngloves,100,,\ntape,10,,0\nsplints,2,6,\ngauze,10,0,\n", [
+    write_items(
+      ["gloves,100,,", "tape,10,,0", "splints,2,6,", "gauze,10,0,"],
+      columns: "minimum,monthly_use",
+    )
+    replace_cards([
       ("gloves", card_text(rows)),
       ("tape", counted_on("2025-03-01", 0)),
       ("splints", counted_on("2025-03-01", 0)),
@@ -1167,7 +1186,8 @@ test "an item that's out with no use to order by is pointed out, and holds back 
 
 test "a card with more than was expected comes first, with its line on having no use" {
   in_clinic(() => {
-    stock_only("item,pack_size\ngloves,100\ngauze,10\n", [
+    write_items(["gloves,100", "gauze,10"])
+    replace_cards([
       ("gloves", counted_on("2025-03-01", 0)),
       ("gauze", card_text(["2025-03-10,received,5,2025-04,1"])),
     ])
@@ -1207,7 +1227,8 @@ test "an item that's out is ordered or pointed out, unless items.csv says that i
     found = time.Date.from_day_number(date("2026-01-01").day_number() + spell.days_on_paper)
     if spell.is_counted_away { card += "{found},counted,0,{lot},\n" }
     cells = [minimum, monthly_use].map(cell => cell.map(units => "{units}") else "")
-    stock_only("{item_columns}\ngloves,100,{cells.join(",")}\n", [("gloves", card)])
+    write_items(["gloves,100,{cells.join(",")}"], columns: "minimum,monthly_use")
+    replace_cards([("gloves", card)])
 
     is_out = spell.is_expired or spell.is_counted_away or spell.issued >= spell.counted
     is_passed_over = run_command("plan").stdout.contains("Nothing needs ordering.")
@@ -1220,8 +1241,6 @@ test "an item that's out is ordered or pointed out, unless items.csv says that i
 
 // ## The depot's codes
 
-const coded_columns = "item,pack_size,monthly_use,depot_code"
-
 test "a wrong code stops every command" {
   in_clinic(() => {
     (gloves, tape, message) = each(
@@ -1229,7 +1248,8 @@ test "a wrong code stops every command" {
       ("tape", "MS0099", "items.csv: the code tape is another item's name"),
       ("MS/0412", "", "items.csv: the code MS/0412 can only have A to Z, a to z, digits, - and _"),
     )
-    stock_only("{coded_columns}\ngloves,100,300,{gloves}\ntape,10,30,{tape}\n", [
+    write_items(["gloves,100,300,{gloves}", "tape,10,30,{tape}"], columns: "monthly_use,depot_code")
+    replace_cards([
       ("gloves", counted_on("2025-03-01", 100)),
       ("tape", counted_on("2025-03-01", 0)),
     ])
@@ -1241,7 +1261,11 @@ test "a wrong code stops every command" {
 
 test "order allows for the depot's answers under each code, and prints our names" {
   in_clinic(() => {
-    stock_only("{coded_columns}\ngloves,100,300,MS0412\ntape,10,30,\nswabs,100,300,A-7_b\n", [
+    write_items(
+      ["gloves,100,300,MS0412", "tape,10,30,", "swabs,100,300,A-7_b"],
+      columns: "monthly_use,depot_code",
+    )
+    replace_cards([
       ("gloves", counted_on("2025-03-01", 100)),
       ("tape", counted_on("2025-03-01", 0)),
       ("swabs", counted_on("2025-03-01", 0)),
@@ -1265,8 +1289,10 @@ test "order allows for the depot's answers under each code, and prints our names
 
 test "a code that's given twice is reported ahead of a mistake under also_called" {
   in_clinic(() => {
-    rows = "gloves,100,,tape\ntape,10,MS0077,\ngauze,50,MS0077,\n"
-    write_file("items.csv", "{aliased_columns}\n{rows}")
+    write_items(
+      ["gloves,100,,tape", "tape,10,MS0077,", "gauze,50,MS0077,"],
+      columns: "depot_code,also_called",
+    )
     write_file("cards/tape.csv", counted_on("2025-06-01", 0))
     stderr = "requisition: items.csv gives the code MS0077 to two items\n"
     expect run_command("status") == CommandResult { exit_code: 1, stderr }
@@ -1275,10 +1301,16 @@ test "a code that's given twice is reported ahead of a mistake under also_called
 
 test "codes are matched exactly as they're written" {
   in_clinic(() => {
-    rows = "gauze,10,30, 412 \nswabs,10,30,0412\nmasks,10,30,ms7\ncaps,10,30,MS7\ntape,10,30,tape\n"
     names: [Str] = ["gauze", "swabs", "masks", "caps", "tape"]
     cards = names.map(name => (name, counted_on("2025-03-01", 0)))
-    stock_only("item,pack_size,monthly_use,Depot_Code\n{rows}", cards)
+    write_items(
+      [
+        "gauze,10,30, 412 ", "swabs,10,30,0412", "masks,10,30,ms7", "caps,10,30,MS7",
+        "tape,10,30,tape",
+      ],
+      columns: "monthly_use,Depot_Code",
+    )
+    replace_cards(cards)
     var lines = List<(Text, Line)>()
     for at, code in ["0412", "412", "MS7", "ms7", "tape"] {
       lines.push((code, Line { pack_size: 10, requested: at + 1 }))
@@ -1301,7 +1333,8 @@ test "codes are matched exactly as they're written" {
 test "status shows by our name what's coming, whether or not the order is older than the code" {
   in_clinic(() => {
     rows = ["2025-03-01,counted,100,never,", "2025-04-02,received,200,never,1"]
-    stock_only("{coded_columns}\ngloves,100,300,MS0412\n", [("gloves", card_text(rows))])
+    write_items(["gloves,100,300,MS0412"], columns: "monthly_use,depot_code")
+    replace_cards([("gloves", card_text(rows))])
     line = Line { pack_size: 100, requested: 9, approved: 6, shipped: 3 }
     order = order_of(1, "2025-03-01", [(each("MS0412", "gloves"), line)], due: "2025-04-01")
     write_ledger("2025-04-02", [order])
@@ -1323,9 +1356,8 @@ test "status shows by our name what's coming, whether or not the order is older 
 
 test "a plan counts the orders under an item's code or name, and prints its name" {
   in_clinic(() => {
-    stock_only("{coded_columns}\ngloves,100,300,MS0412\n", [
-      ("gloves", counted_on("2025-06-01", 50)),
-    ])
+    write_items(["gloves,100,300,MS0412"], columns: "monthly_use,depot_code")
+    replace_cards([("gloves", counted_on("2025-06-01", 50))])
     write_road(["delivery,30,,"])
     shipped = Line { pack_size: 100, requested: 1, approved: 1, shipped: 1 }
     held = order_of(1, "2025-05-12", [(each("MS0412", "gloves"), shipped)])
@@ -1344,8 +1376,11 @@ test "a plan counts the orders under an item's code or name, and prints its name
   })
 }
 
+// The depot is told of each change, so that it can check the opening counts.
 fn give_codes(gloves: Str, gauze: Str) {
-  write_file("items.csv", "item,pack_size,depot_code\ngloves,100,{gloves}\ngauze,50,{gauze}\n")
+  write_items(["gloves,100,{gloves}", "gauze,50,{gauze}"], columns: "depot_code")
+  Peers.add_codes("gloves", [gloves])
+  Peers.add_codes("gauze", [gauze])
 }
 
 test "an order is sent by code, saved as the depot gave it, and shown by name" {
@@ -1383,7 +1418,7 @@ test "what was ordered by name isn't requested again by code" {
 test "an order by name that arrives late, just ahead of its replacement by code, counts once" {
   in_clinic(() => {
     cut_off_glove_order()
-    write_file("items.csv", "item,pack_size,depot_code\ngloves,100,MS0412\ntape,10,\n")
+    write_items(["gloves,100,MS0412", "tape,10,"], columns: "depot_code")
     expect sync().contains("gloves  5  x 100\nThe depot is up to date.")
     expect run_command("order").stdout == "Nothing needs ordering.\n"
     expect Peers.requested("gloves") == [5] and Peers.requested("MS0412") == [0]
@@ -1398,7 +1433,6 @@ test "the reports go over to a code, with each item once and its count carried o
   in_clinic(() => {
     _ = sync()
     give_codes("MS0412", "")
-    Peers.add_codes("gloves", ["MS0412"])
     move_clock(day * 61)
     _ = sync()
     expect reported_names()[2..] == [["gloves", "gauze"], ["MS0412", "gauze"], ["MS0412", "gauze"]]
@@ -1410,7 +1444,6 @@ test "the reports go over to a code, with each item once and its count carried o
 test "a report by name that arrives late, just ahead of its replacement by code, is carried on" {
   in_clinic(() => {
     give_codes("MS0412", "")
-    Peers.add_codes("gloves", ["MS0412"])
     Peers.delay_report(
       `{"month":"2026-12","items":{"gloves":{"opening":0,"corrected":0,"received":0,"issued":300,`
         + `"discarded":0,"adjusted":1310,"closing":1010,"available":1010,"empty_days":0}}}`
@@ -1431,7 +1464,6 @@ test "a code that's changed or taken out keeps its orders and count, even withou
     expect run_command("order").stdout == "Nothing needs ordering.\n"
 
     remove_file("saved/ledger.json")
-    Peers.add_codes("gloves", ["MS0421", "MS0412"])
     move_clock(day * 31)
     expect sync().contains("Nothing needs ordering.") and Peers.orders.size == 1
     expect reported_names()[3] == [called, "gauze"]
@@ -1442,7 +1474,7 @@ test "an item with a code can't be dropped while it has stock, and is named by b
   in_clinic(() => {
     give_codes("", "MS0077")
     _ = sync()
-    write_file("items.csv", "item,pack_size\ngloves,100\n")
+    write_items(["gloves,100"])
     remove_file("cards/gauze.csv")
     move_clock(day * 31)
     expect_failure(
@@ -1474,19 +1506,10 @@ test "codes that are damaged or can't be read aren't taken for none" {
 
 // ## Codes that move
 
-// The depot is told of each change, so that it can check the opening counts.
-fn move_codes(gloves: Str, gauze: Str) {
-  give_codes(gloves, gauze)
-  Peers.add_codes("gloves", [gloves])
-  Peers.add_codes("gauze", [gauze])
-}
-
 test "an order that an earlier version sent stays with its item when the code moves" {
   in_clinic(() => {
-    stock_only("{coded_columns}\ngloves,100,300,MS0412\ntape,10,30,MS0413\n", [
-      ("gloves", counted_on("2025-03-01", 0)),
-      ("tape", counted_on("2025-03-01", 20)),
-    ])
+    write_items(["gloves,100,300,MS0412", "tape,10,30,MS0413"], columns: "monthly_use,depot_code")
+    replace_cards([("gloves", counted_on("2025-03-01", 0)), ("tape", counted_on("2025-03-01", 20))])
     lines: List<(Text, Line)> = [("MS0413", shipped_line(100, 8)), ("tape", shipped_line(10, 3))]
     order = order_of(1, "2025-03-01", lines)
     write_ledger("2025-03-01", [order])
@@ -1504,7 +1527,8 @@ test "an order that an earlier version sent stays with its item when the code mo
 test "a swap of codes doesn't bring back what has already arrived" {
   in_clinic(() => {
     empty = "2025-04-01,counted,0,never,"
-    stock_only("{coded_columns}\ngloves,100,300,B\ntape,10,30,A\n", [
+    write_items(["gloves,100,300,B", "tape,10,30,A"], columns: "monthly_use,depot_code")
+    replace_cards([
       ("gloves", card_text([empty, "2025-05-01,received,900,never,1"])),
       ("tape", card_text([empty, "2025-05-01,received,90,never,1", "2025-05-20,issued,90,,"])),
     ])
@@ -1524,10 +1548,10 @@ test "a swap of codes doesn't bring back what has already arrived" {
 
 test "a code that moves to another item leaves its orders and its count behind" {
   in_clinic(() => {
-    move_codes("", "MS0412")
+    give_codes("", "MS0412")
     _ = sync()
     before = run_command("status")
-    move_codes("MS0412", each("", "MS0077"))
+    give_codes("MS0412", each("", "MS0077"))
     expect run_command("status") == before
 
     if each(true, false) { remove_file("saved/ledger.json") }
@@ -1539,23 +1563,23 @@ test "a code that moves to another item leaves its orders and its count behind" 
 
 test "a slip that's undone leaves no trace" {
   in_clinic(() => {
-    move_codes("MS1", "")
+    give_codes("MS1", "")
     _ = sync()
     before = run_command("status")
-    move_codes("MS2", "MS1")
+    give_codes("MS2", "MS1")
     _ = sync()
-    move_codes("MS2", "")
+    give_codes("MS2", "")
     expect run_command("status") == before
   })
 }
 
 test "an order that arrives late, after a swap of codes, is read as it was sent" {
   in_clinic(() => {
-    move_codes("A", "B")
+    give_codes("A", "B")
     set_peer_behavior("depot", Behavior { path: "/orders", response: :status(503) })
     expect run_command("sync").exit_code == 3
     Peers.delay(saved_ledger().unconfirmed else panic("it's in doubt"))
-    move_codes("B", "A")
+    give_codes("B", "A")
     if each(true, false) {
       set_peer_behavior("depot", Behavior { path: "/orders", delay: 5m })
       expect run_command("sync").exit_code == 3
@@ -1573,7 +1597,7 @@ test "an order that arrives late, after a swap of codes, is read as it was sent"
 
 test "a report that arrives late, after a swap of codes, is read as it was sent" {
   in_clinic(() => {
-    move_codes("A", "B")
+    give_codes("A", "B")
     set_peer_behavior("depot", Behavior { path: "/reports", response: :status(503) })
     expect run_command("sync").exit_code == 3
     Peers.delay_report(
@@ -1582,7 +1606,7 @@ test "a report that arrives late, after a swap of codes, is read as it was sent"
         + `"B":{"opening":0,"corrected":0,"received":0,"issued":0,"discarded":0,"adjusted":85,`
         + `"closing":85,"available":60,"empty_days":0}}}`
     )
-    move_codes("B", "A")
+    give_codes("B", "A")
     set_peer("depot", :ok)
     _ = sync()
     expect Peers.reports[1].contains(`"B":{"opening":1000,"corrected":0,`)
@@ -1593,9 +1617,9 @@ test "lines that the depot renames stay with their item, though items.csv has th
   in_clinic(() => {
     _ = sync()
     Peers.rename("gloves", "MS0412")
-    move_codes("MS0412", "")
+    give_codes("MS0412", "")
     before = sync()
-    move_codes("", "MS0412")
+    give_codes("", "MS0412")
     expect sync() == before
 
     move_clock(day * 31)
@@ -1606,10 +1630,11 @@ test "lines that the depot renames stay with their item, though items.csv has th
 
 // Gloves and tape are both out, and order 1 has these lines.
 fn plan_by_saved_codes(gloves: Str, codes: (Str, Str), lines: [(Text, Line)], saved: Str) -> Text {
-  stock_only("{coded_columns}\n{gloves},100,300,{codes.0}\ntape,10,30,{codes.1}\n", [
-    (gloves, counted_on("2025-06-01", 0)),
-    ("tape", counted_on("2025-06-01", 0)),
-  ])
+  write_items(
+    ["{gloves},100,300,{codes.0}", "tape,10,30,{codes.1}"],
+    columns: "monthly_use,depot_code",
+  )
+  replace_cards([(gloves, counted_on("2025-06-01", 0)), ("tape", counted_on("2025-06-01", 0))])
   write_ledger("2025-05-20", [order_of(1, "2025-05-20", lines)])
   write_file("saved/codes.json", saved)
   run = run_command("plan 2025-06-01")
@@ -1690,11 +1715,11 @@ test "however codes and names change, each item is ordered up to its minimum, an
     var cells: List<Text> = ["a", "b"], names: List<Text> = ["gloves", "exam-gloves"], used = 0
     var cards = [card_text(glove_rows), counted_on("2026-12-01", 90)]
     for turn in [Turn.sync_with_loss] + turns + [Turn.next_month, Turn.sync_well] {
-      rows = "{names[0]},100,3000,{cells[0]},{names[1]}\ngauze,7,700,{cells[1]},\n"
-      stock_only("item,pack_size,minimum,depot_code,also_called\n{rows}", [
-        (names[0], cards[0]),
-        ("gauze", cards[1]),
-      ])
+      write_items(
+        ["{names[0]},100,3000,{cells[0]},{names[1]}", "gauze,7,700,{cells[1]},"],
+        columns: "minimum,depot_code,also_called",
+      )
+      replace_cards([(names[0], cards[0]), ("gauze", cards[1])])
       Peers.add_codes("gloves", [cells[0], names[0]])
       Peers.add_codes("gauze", [cells[1]])
       match turn {
@@ -1733,15 +1758,16 @@ test "however codes and names change, each item is ordered up to its minimum, an
 
 // ## Lines that are no item's
 
-const aliased_columns = "item,pack_size,depot_code,also_called"
-
 fn rename_gloves(code: Str, also_called: Str) {
   if read_file("cards/gloves.csv") is some(card) {
     remove_file("cards/gloves.csv")
     write_file("cards/exam-gloves.csv", card)
   }
 
-  write_file("items.csv", "{aliased_columns}\nexam-gloves,100,{code},{also_called}\ngauze,50,,\n")
+  write_items(
+    ["exam-gloves,100,{code},{also_called}", "gauze,50,,"],
+    columns: "depot_code,also_called",
+  )
 }
 
 fn no_items(name: Str, number: Int = 1) -> Text {
@@ -1780,16 +1806,16 @@ test "an item that's renamed but keeps its code isn't ordered again, even if the
     _ = sync()
     rename_gloves("MS0412", "")
     before = sync()
-    write_file("items.csv", "item,pack_size,depot_code\nexam-gloves,100,\ngauze,50,MS0412\n")
+    write_items(["exam-gloves,100,", "gauze,50,MS0412"], columns: "depot_code")
     expect sync() == before and run_command("order").stdout == "Nothing needs ordering.\n"
   })
 }
 
 test "once the codes are lost, a sync files the reports and keeps the queue, until they're given" {
   in_clinic(() => {
-    move_codes("OLD1", "")
+    give_codes("OLD1", "")
     _ = sync()
-    move_codes("NEW2", "")
+    give_codes("NEW2", "")
     write_gloves(["2027-03-01,issued,100,,"])
     move_clock(day * 31)
     _ = sync()
@@ -1802,7 +1828,7 @@ test "once the codes are lost, a sync files the reports and keeps the queue, unt
     expect Peers.reports.size == 5 and Peers.orders.size == 1
     expect queued.size == 1 and saved_ledger().unsent == queued
 
-    write_file("items.csv", "{aliased_columns}\ngloves,100,NEW2,OLD1\ngauze,50,,\n")
+    write_items(["gloves,100,NEW2,OLD1", "gauze,50,,"], columns: "depot_code,also_called")
     expect sync().starts_with("Placed order 2")
 
     // 702 are needed at 234 a month, and 500 are coming.
@@ -1826,14 +1852,15 @@ test "a line that the depot has renamed holds back the order until items.csv has
     expect Peers.reports.size == 4
     expect_held_back(no_items("MS0412"))
 
-    move_codes("MS0412", "")
+    give_codes("MS0412", "")
     expect sync().starts_with("Nothing needs ordering.")
   })
 }
 
 test "a line that's no item's is passed over after 365 days, or if it was turned down" {
   in_clinic(() => {
-    stock_only("{item_columns}\ngloves,100,,300\n", [("gloves", counted_on("2024-06-01", 100))])
+    write_items(["gloves,100,,300"], columns: "minimum,monthly_use")
+    replace_cards([("gloves", counted_on("2024-06-01", 100))])
     lines: List<(Text, Line)> = [
       ("swabs", Line { pack_size: 100, requested: 4, approved: 0 }),
       ("gloves", Line { pack_size: 100, requested: 2 }),
@@ -1856,7 +1883,8 @@ test "a line that's no item's is passed over after 365 days, or if it was turned
 
 test "a line that's no item's is reported ahead of a doubtful estimate" {
   in_clinic(() => {
-    stock_only("item,pack_size\ngloves,100\n", [("gloves", handed_over())])
+    write_items(["gloves,100"])
+    replace_cards([("gloves", handed_over())])
     write_ledger("2026-05-20", [
       order_of(1, "2026-05-20", [("MS0977", Line { pack_size: 10, requested: 4 })]),
     ])
@@ -1890,9 +1918,12 @@ test "an order that arrives late for an item that's since been renamed holds bac
 
 test "the lines under each of an item's other names are its own" {
   in_clinic(() => {
-    list = "{coded_columns},also_called\nexam-gloves,100,300,MS0412,gloves OLD1\n"
     rows = ["2025-03-01,counted,0,never,", "2025-04-01,received,100,never,1"]
-    stock_only(list, [("exam-gloves", card_text(rows))])
+    write_items(
+      ["exam-gloves,100,300,MS0412,gloves OLD1"],
+      columns: "monthly_use,depot_code,also_called",
+    )
+    replace_cards([("exam-gloves", card_text(rows))])
     write_ledger("2025-05-01", [
       order_of(1, "2025-03-01", [("gloves", shipped_line(100, 3))]),
       order_of(2, "2025-04-01", [("OLD1", shipped_line(100, 2))]),
@@ -1911,7 +1942,10 @@ test "the lines under each of an item's other names are its own" {
 
 test "another name that could mean two items stops every command" {
   in_clinic(() => {
-    write_file("items.csv", "{aliased_columns}\ngloves,100,MS0412,OLD1 MS0099\ngauze,50,MS0099,\n")
+    write_items(
+      ["gloves,100,MS0412,OLD1 MS0099", "gauze,50,MS0099,"],
+      columns: "depot_code,also_called",
+    )
     stderr = "requisition: items.csv: MS0099 is under also_called, but another row has it too\n"
     expect run_command(each("status", "plan", "order", "sync"))
       == CommandResult { exit_code: 1, stderr }
@@ -1971,7 +2005,8 @@ test "an order that arrives late, just ahead of its replacement, is the one that
 
 // An order for five packs of gloves is cut off, and will reach the depot just ahead of the next.
 fn cut_off_glove_order() {
-  stock_only("item,pack_size,minimum\ngloves,100,\ntape,10,50\n", [
+  write_items(["gloves,100,", "tape,10,50"], columns: "minimum")
+  replace_cards([
     ("gloves", card_text(glove_rows)),
     ("tape", card_text(["2027-02-01,counted,50,never,"])),
   ])
@@ -2109,7 +2144,6 @@ test "whatever fails, an order is placed once though its code changes between tr
     give_codes("MS0421", "")
     _ = simulate(() => run_command("sync"))
     give_codes("MS0412", "")
-    Peers.add_codes("gloves", ["MS0421", "MS0412"])
     _ = sync()
     _ = run_command("order")
     _ = sync()
@@ -2140,7 +2174,7 @@ test "whatever happens, the gloves held and coming end at the minimum, and never
 ) {
   set_time_limit(120s)
   in_clinic(() => {
-    write_file("items.csv", "item,pack_size,minimum\ngloves,100,3000\n")
+    write_items(["gloves,100,3000"], columns: "minimum")
     remove_file("cards/gauze.csv")
     Peers.add_codes("gloves", ["MS0421", "MS0412"])
     var in_turn: List<Text> = ["MS0421", "MS0412", ""]
@@ -2173,7 +2207,7 @@ test "whatever happens, the gloves held and coming end at the minimum, and never
         }
         :change_code => {
           code = in_turn.remove(0)
-          write_file("items.csv", "item,pack_size,minimum,depot_code\ngloves,100,3000,{code}\n")
+          write_items(["gloves,100,3000,{code}"], columns: "minimum,depot_code")
           in_turn.push(code)
         }
       }
