@@ -94,8 +94,17 @@ pub fn FakeDepot.set_due(edit self, number: Int, due: Date) { @orders[number - 1
 
 pub fn FakeDepot.delay(edit self, take order: Order) { @straggler = order }
 
-pub fn FakeDepot.delay_report(edit self, take report: Text) {
-  @late_report = report
+// One item in the clinic's first report. It opens at 0, and a stock count explains the rest.
+pub data FirstLine { name: Text, issued: Int, closing: Int, expired: Int = 0 }
+
+pub fn FakeDepot.delay_first_report(edit self, lines: [FirstLine]) {
+  items = lines.map(line => {
+    "\"{line.name}\":\{\"opening\":0,\"corrected\":0,\"received\":0,\"issued\":{line.issued},"
+      + "\"discarded\":0,\"adjusted\":{line.issued + line.closing},\"closing\":{line.closing},"
+      + "\"available\":{line.closing - line.expired},\"empty_days\":0}"
+  })
+
+  @late_report = "\{\"month\":\"{first_month}\",\"items\":\{{items.join(",")}}}"
   @last_meant = @catalogue
 }
 
@@ -105,11 +114,15 @@ pub fn FakeDepot.lose_orders(edit self) { @orders.clear() }
 
 pub fn FakeDepot.set_orders(edit self, take orders: List<Order>) { @orders = orders }
 
-pub fn FakeDepot.rename(edit self, name: Str, code: Str) {
+pub fn FakeDepot.rename_in_orders(edit self, name: Str, code: Str) {
   for edit order in @orders {
     if order.items.swap_remove(name) is some(line) { order.items[code] = line }
   }
+}
 
+// In its reports too.
+pub fn FakeDepot.rename(edit self, name: Str, code: Str) {
+  @rename_in_orders(name, code)
   for edit report in @reports { report = report.replace("\"{name}\"", "\"{code}\"") }
   @last_meant[code] = @meaning(name)
 }

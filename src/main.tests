@@ -6,7 +6,7 @@ import server/scenarios {
   Behavior, CommandResult, Peers, peer_address, set_peer, set_peer_behavior, check_all_or_nothing,
   check_concurrent, day, move_clock, read_file, remove_file, run_command, wait, write_file,
 }
-import ./fake_depot { FakeDepot, token }
+import ./fake_depot { FakeDepot, FirstLine, token }
 import ./ledger { Contact, Ledger }
 import ./orders { Line, Order }
 import ./report { Report }
@@ -455,10 +455,7 @@ test "a reply for another month isn't taken for the report" {
 
 test "a report that arrives late, just ahead of its replacement, is the one that's carried on from" {
   in_clinic(() => {
-    Peers.delay_report(
-      `{"month":"2026-12","items":{"gloves":{"opening":0,"corrected":0,"received":0,"issued":300,`
-        + `"discarded":0,"adjusted":1310,"closing":1010,"available":1010,"empty_days":0}}}`
-    )
+    Peers.delay_first_report([FirstLine { name: "gloves", issued: 300, closing: 1010 }])
     _ = sync()
     expect Peers.reports[1].contains(`"gloves":{"opening":1010,"corrected":-10,`)
   })
@@ -1444,10 +1441,7 @@ test "the reports go over to a code, with each item once and its count carried o
 test "a report by name that arrives late, just ahead of its replacement by code, is carried on" {
   in_clinic(() => {
     give_codes("MS0412", "")
-    Peers.delay_report(
-      `{"month":"2026-12","items":{"gloves":{"opening":0,"corrected":0,"received":0,"issued":300,`
-        + `"discarded":0,"adjusted":1310,"closing":1010,"available":1010,"empty_days":0}}}`
-    )
+    Peers.delay_first_report([FirstLine { name: "gloves", issued: 300, closing: 1010 }])
     _ = sync()
     expect Peers.reports[1].contains(`"MS0412":{"opening":1010,"corrected":-10,`)
   })
@@ -1600,12 +1594,10 @@ test "a report that arrives late, after a swap of codes, is read as it was sent"
     give_codes("A", "B")
     set_peer_behavior("depot", Behavior { path: "/reports", response: :status(503) })
     expect run_command("sync").exit_code == 3
-    Peers.delay_report(
-      `{"month":"2026-12","items":{"A":{"opening":0,"corrected":0,"received":0,"issued":300,`
-        + `"discarded":0,"adjusted":1300,"closing":1000,"available":1000,"empty_days":0},`
-        + `"B":{"opening":0,"corrected":0,"received":0,"issued":0,"discarded":0,"adjusted":85,`
-        + `"closing":85,"available":60,"empty_days":0}}}`
-    )
+    Peers.delay_first_report([
+      FirstLine { name: "A", issued: 300, closing: 1000 },
+      FirstLine { name: "B", issued: 0, closing: 85, expired: 25 },
+    ])
     give_codes("B", "A")
     set_peer("depot", :ok)
     _ = sync()
@@ -1840,14 +1832,7 @@ test "a line that the depot has renamed holds back the order until items.csv has
   in_clinic(() => {
     _ = sync()
     move_clock(day * 31)
-    Peers.set_orders(Peers.orders.map(order => Order {
-      ..order,
-      items: Map.of(
-        order.items.entry_list(),
-        line => (line.key.replace("gloves", "MS0412"), line.value),
-      ),
-    }))
-
+    Peers.rename_in_orders("gloves", "MS0412")
     expect_failure("sync", 1, no_items("MS0412"))
     expect Peers.reports.size == 4
     expect_held_back(no_items("MS0412"))
