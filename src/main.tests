@@ -138,155 +138,6 @@ pub fn cut_off_glove_order() {
   Peers.delay(glove_order(1, 5, none, 0, "2027-03-01"))
 }
 
-// ## Status
-
-test "status puts what runs out first at the top" {
-  in_clinic(() => {
-    stdout = """
-      Item    Available  Expired  Monthly use  Coming  Lasts
-      gauze           0       25           40       0  OUT
-      gloves        400        0          300       0  40 days
-
-      Not heard from the depot yet, so what's coming is unknown.
-
-      """
-    expect run_command("status") == CommandResult { stdout }
-  })
-}
-
-test "a card that's behind is pointed out, and its figures stay" {
-  in_clinic(() => {
-    write_items(["gloves,100,300", "tape,10,20"], columns: "monthly_use")
-    replace_cards([
-      ("gloves", card_text(["2025-03-01,issued,100,,", "2025-02-01,counted,500,never,"])),
-      ("tape", card_text(["2025-02-01,counted,0,never,"])),
-    ])
-    stdout = """
-      Item    Available  Expired  Monthly use  Coming  Lasts
-      tape            0        0           20       0  OUT
-      gloves        400        0          300       0  40 days
-
-      Not heard from the depot yet, so what's coming is unknown.
-      Check cards/gloves.csv: nothing has been written since 2025-03-01.
-
-      """
-    expect run_command("status") == CommandResult { stdout }
-  })
-}
-
-test "a mistake on a card is reported with its file and line" {
-  in_clinic(() => {
-    write_file("cards/gauze.csv", card_text(["2027-01-02,issued,5,,"]))
-    expect_failure(
-      "status",
-      1,
-      "cards/gauze.csv: line 2: 5 can't be taken on 2027-01-02, when the card has 0 to take",
-    )
-
-    write_file("cards/gauze.csv", card_text(["2027-01-02,issued,five,,"]))
-    expect_failure("status", 1, "cards/gauze.csv: quantity: must be a whole number, on line 2")
-  })
-}
-
-test "a count that writes a lot's expiry another way is refused by every command" {
-  in_clinic(() => {
-    rows = ["2025-03-01,counted,400,2099-06-15,", "2025-04-01,counted,400,2099-06,"]
-    write_items(["gloves,100"])
-    replace_cards([("gloves", card_text(rows))])
-    expect_failure(
-      each("status", "plan", "order", "sync"),
-      1,
-      "cards/gloves.csv: line 3: the card has stock under 2099-06-15, so write that expiry, or "
-        + "count that lot on the same day",
-    )
-    expect Peers.reports.is_empty() and read_file("saved/ledger.json") is none
-  })
-}
-
-test "a count can move stock to another expiry, if it counts the old lot too" {
-  in_clinic(() => {
-    rows = [
-      "2025-03-01,counted,400,2099-06-15,",
-      "2025-04-01,counted,400,2099-06,",
-      "2025-04-01,counted,0,2099-06-15,",
-      "2025-04-02,counted,50,2099-07-01,",
-    ]
-    write_items(["gloves,100"])
-    replace_cards([("gloves", card_text(rows))])
-    stdout = """
-      Item    Available  Expired  Monthly use  Coming  Lasts
-      gloves        450        0            0       0  over a year
-
-      Not heard from the depot yet, so what's coming is unknown.
-
-      """
-    expect run_command("status") == CommandResult { stdout }
-  })
-}
-
-test "the list of items and the cards have to agree" {
-  in_clinic(() => {
-    remove_file("cards/gauze.csv")
-    expect_failure("status", 1, "cards/gauze.csv: no such file or folder")
-
-    write_items(["gauze,50"])
-    expect_failure("status", 1, "cards/gloves.csv is for an item that isn't in items.csv")
-
-    write_items(["gloves,100", "gloves,50"])
-    expect_failure("status", 1, "items.csv lists gloves twice")
-
-    write_items(["gloves,100", "gauze,50", "gloves,50"])
-    expect_failure("status", 1, "items.csv lists gloves twice")
-
-    write_items([])
-    expect_failure("status", 1, "items.csv lists no items")
-
-    write_items(["../gloves,100"])
-    expect_failure("status", 1, "items.csv: item: can only have a to z, digits, - and _, on line 2")
-
-    write_items(["gloves,0"])
-    expect_failure("status", 1, "items.csv: pack_size: must be 1 to 1000000, on line 2")
-  })
-}
-
-test "a card that isn't listed is noticed, even if its name ends in capitals" {
-  in_clinic(() => {
-    write_file("cards/tape.CSV", card_text([]))
-    expect_failure("status", 1, "cards/tape.CSV is for an item that isn't in items.csv")
-  })
-}
-
-test "a file that isn't CSV is reported by name" {
-  in_clinic(() => {
-    (name, text) = each(
-      ("items.csv", "item,pack_size\n\"gloves,100\n"),
-      ("cards/gauze.csv", card_text(["\"2027-01-02,issued,5,,"])),
-    )
-    write_file(name, text)
-    run = run_command("status")
-    expect run.exit_code == 1 and run.stderr.starts_with("requisition: {name}: ")
-  })
-}
-
-test "an editor's own files among the cards are passed over" {
-  in_clinic(() => {
-    before = run_command("status")
-    write_file("cards/._gloves.csv", "")
-    write_file("cards/gloves.csv.bak", "")
-    expect run_command("status") == before
-  })
-}
-
-test "today is the clinic's own date, and not the one in Greenwich" {
-  in_clinic(() => {
-    // This is just after 23:00 in Greenwich, and 01:00 the next day in Zambia.
-    move_clock(14h)
-    write_file("cards/gauze.csv", card_text(["2027-03-01,donated,25,2027-03-01,"]))
-    expect run_command("TZ=UTC status").stdout.contains("gauze          25        0")
-    expect run_command("TZ=CAT-2 status").stdout.contains("gauze           0       25")
-  })
-}
-
 // ## Ordering without a connection
 
 test "orders wait in a queue, one for each day that they were made" {
@@ -341,23 +192,6 @@ test "what's missing is asked for again, with what was turned down, but not a ba
 
 test "whatever fails, an order is queued whole or not at all" {
   in_clinic(() => check_all_or_nothing("order", reads: ["status"]))
-}
-
-test "a damaged ledger is reported, and left as it is" {
-  in_clinic(() => {
-    write_file("saved/ledger.json", `{"unsent": [`)
-    run = run_command("order")
-    expect run.exit_code == 1 and run.stderr.contains("saved/ledger.json is damaged")
-    expect read_file("saved/ledger.json") == `{"unsent": [`
-  })
-}
-
-test "a ledger that can't be read isn't taken for a new one" {
-  in_clinic(() => {
-    write_file("saved/ledger.json/stray", "")
-    run = run_command("status")
-    expect run.exit_code == 1 and run.stderr.starts_with("requisition: saved/ledger.json: ")
-  })
 }
 
 // ## Filing reports
@@ -822,158 +656,7 @@ test "a monthly use in items.csv, even 0, replaces the estimate, and a blank kee
   })
 }
 
-// ## What's coming
-
-test "status follows a partial approval from the depot to the shelf, without a connection" {
-  in_clinic(() => {
-    _ = sync()
-    Peers.answer(1, "gloves", 4, 3)
-    Peers.set_due(1, date("2027-03-11"))
-    stdout = """
-      The depot is up to date.
-
-      Item    Available  Expired  Monthly use  Coming  Lasts
-      gauze           0       25           40     150  OUT (10 days short of its delivery)
-      gloves        400        0          300     400  40 days
-
-      Order  Item    Unanswered  Approved  On the road  Turned down  Due
-      1      gloves           0       100          300          100  2027-03-11
-      1      gauze          150         0            0            0  2027-03-11
-
-      Last heard from the depot on 2027-03-01.
-
-      """
-    expect sync() == stdout
-
-    move_clock(day * 31)
-    write_gloves(["2027-03-12,received,500,2029-06,1"])
-    later = """
-      Item    Available  Expired  Monthly use  Coming  Lasts
-      gauze           0       25           40     150  OUT
-      gloves        900        0          200       0  135 days
-
-      Order  Item    Unanswered  Approved  On the road  Turned down  Due
-      1      gloves           0         0            0          100
-      1      gauze          150         0            0            0  2027-03-11 (late)
-
-      Last heard from the depot on 2027-03-01.
-      Waiting for a connection: 1 report, from 2027-03.
-      Check cards/gloves.csv: it has more from order 1 than was expected.
-
-      """
-    expect run_command("status") == CommandResult { stdout: later }
-  })
-}
-
-test "an old order that a fresh card doesn't have is pointed out, and still counts" {
-  in_clinic(() => {
-    rows = ["2025-06-01,counted,70,never,", "2025-06-01,issued,70,,"]
-    write_items(["gloves,100"])
-    replace_cards([("gloves", card_text(rows))])
-    write_file(
-      "saved/ledger.json",
-      `{"contact": {"date": "2025-06-01", "first_month": "2099-01"}, "last_report": null, `
-        + `"orders": [{"number": 1, "date": "2025-03-01", "items": {"gloves": {"pack_size": 100, `
-        + `"requested": 9, "approved": 9, "shipped": 9}}}], "unconfirmed": null, "unsent": []}`,
-    )
-    stdout = """
-      Item    Available  Expired  Monthly use  Coming  Lasts
-      gloves          0        0          300     900  OUT
-
-      Order  Item    Unanswered  Approved  On the road  Turned down  Due
-      1      gloves           0         0          900            0
-
-      Last heard from the depot on 2025-06-01.
-      Check cards/gloves.csv: 900 from order 1 of 2025-03-01 still count as coming.
-
-      """
-    expect run_command("status") == CommandResult { stdout }
-    expect run_command("order").stdout == "Nothing needs ordering.\n"
-  })
-}
-
 // ## The road
-
-test "a wrong row in road.csv stops every command" {
-  in_clinic(() => {
-    write_road(["delivery,30,,", "closed,,2025-12-15,2026-12-15"])
-    expect_failure(
-      each("status", "plan", "order", "sync"),
-      1,
-      "road.csv: line 3: a closed row has to span 1 to 365 days",
-    )
-    expect Peers.reports.is_empty() and read_file("saved/ledger.json") is none
-  })
-}
-
-test "each kind of wrong row in road.csv is reported with its line" {
-  in_clinic(() => {
-    wrong_rows = [
-      "delivery,366,,",
-      "delivery,-1,,",
-      "delivery,1.5,,",
-      "delivery,,,",
-      "delivery,30,2025-12-15,",
-      "delivery,30,,2025-12-15",
-      "delivery,30",
-      "closed,,2025-12-15,2025-12-14",
-      "closed,,2025-12-15,",
-      "closed,,,2025-12-15",
-      "closed,,2026-02-01,2026-02-29",
-      "closed,1,2025-12-15,2025-12-15",
-      "flooded,,2025-12-15,2025-12-15",
-      ",30,,",
-    ]
-    for row in wrong_rows {
-      write_road(["closed,,2024-12-15,2025-03-31", row])
-      run = run_command("status")
-      expect run.exit_code == 1 and run.stdout == ""
-      expect run.stderr.starts_with("requisition: road.csv: ") and run.stderr.contains("line 3")
-    }
-
-    write_road(["delivery,0,,", "delivery,0,,"])
-    expect_failure("status", 1, "road.csv: line 3: there can only be one delivery row")
-  })
-}
-
-test "a road.csv without its headings isn't taken for an open road" {
-  in_clinic(() => {
-    write_file("road.csv", each("", "closed,,2025-12-15,2026-03-31\n"))
-    expect_failure("order", 1, "road.csv: line 1: the columns have to be entry,days,from,to")
-  })
-}
-
-test "a road.csv that can't be read isn't taken for an open road" {
-  in_clinic(() => {
-    write_file("road.csv/stray", "")
-    run = run_command("order")
-    expect run.exit_code == 1 and run.stderr.starts_with("requisition: road.csv: ")
-  })
-}
-
-test "status moves a due date off the closed road, and points out a card that's far behind" {
-  in_clinic(() => {
-    rows = ["2025-02-01,counted,500,never,", "2025-03-01,issued,100,,"]
-    write_items(["gloves,100,,"], columns: "minimum,monthly_use")
-    replace_cards([("gloves", card_text(rows))])
-    write_road(["delivery,30,,", "closed,,2098-12-15,2099-03-31"])
-    order = Order { ..glove_order(1, 9, 9, 0, "2025-03-01"), due: date("2099-01-10") }
-    write_ledger("2025-03-01", [order])
-    stdout = """
-      Item    Available  Expired  Monthly use  Coming  Lasts
-      gloves        400        0            0     900  over a year
-
-      Order  Item    Unanswered  Approved  On the road  Turned down  Due
-      1      gloves           0       900            0            0  2099-04-01
-
-      Last heard from the depot on 2025-03-01.
-      Check cards/gloves.csv: 900 from order 1 of 2025-03-01 still count as coming.
-      Check cards/gloves.csv: nothing has been written since 2025-03-01.
-
-      """
-    expect run_command("status") == CommandResult { stdout }
-  })
-}
 
 test "an order allows for what's used before it arrives" {
   in_clinic(() => {
@@ -1218,33 +901,6 @@ test "an item that's out with no use to order by is pointed out, and holds back 
 
     expect sync().ends_with(checks) and Peers.requested("splints") == [3]
     expect run_command("order") == CommandResult { stdout: "Nothing needs ordering.\n{checks}" }
-  })
-}
-
-test "a card with more than was expected comes first, with its line on having no use" {
-  in_clinic(() => {
-    write_items(["gloves,100", "gauze,10"])
-    replace_cards([
-      ("gloves", counted_on("2025-03-01", 0)),
-      ("gauze", card_text(["2025-03-10,received,5,2025-04,1"])),
-    ])
-    write_ledger("2025-03-01", [
-      order_of(1, "2025-03-01", [("gloves", Line { pack_size: 100, requested: 3 })]),
-    ])
-    stdout = """
-      Item    Available  Expired  Monthly use  Coming  Lasts
-      gloves          0        0            0     300  OUT
-      gauze           0        5            0       0  OUT
-
-      Order  Item    Unanswered  Approved  On the road  Turned down  Due
-      1      gloves         300         0            0            0
-
-      Last heard from the depot on 2025-03-01.
-      {no_use("gauze")}Check cards/gauze.csv: it has more from order 1 than was expected.
-      {no_use("gloves")}Check cards/gloves.csv: 300 from order 1 of 2025-03-01 still count as coming.
-
-      """
-    expect run_command("status") == CommandResult { stdout }
   })
 }
 

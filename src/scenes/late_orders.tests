@@ -2,7 +2,6 @@
 import server/scenarios { Behavior, Peers, run_command, set_peer, set_peer_behavior, write_file }
 import ../fake_depot { FakeDepot }
 import ../main { cut_off_glove_order, in_clinic, sync, write_gloves }
-import ../orders { Order }
 import ../samples { card_text, glove_order }
 
 with scenarios
