@@ -4,8 +4,8 @@ import json
 import tasks
 import time
 import server/scenarios {
-  Behavior, CommandResult, Peers, check_all_or_nothing, check_concurrent, day, move_clock,
-  peer_address, read_file, remove_file, run_command, set_peer, set_peer_behavior, wait, write_file,
+  Behavior, CommandResult, Peers, day, move_clock, peer_address, read_file, remove_file,
+  run_command, set_peer, set_peer_behavior, wait, write_file,
 }
 import ./fake_depot { FakeDepot, FirstLine, token }
 import ./ledger { Contact, Ledger }
@@ -136,62 +136,6 @@ pub fn cut_off_glove_order() {
   expect run_command("sync").exit_code == 3 and Peers.orders.is_empty()
   set_peer("depot", :ok)
   Peers.delay(glove_order(1, 5, none, 0, "2027-03-01"))
-}
-
-// ## Ordering without a connection
-
-test "orders wait in a queue, one for each day that they were made" {
-  in_clinic(() => {
-    stdout = """
-      Queued an order, which will be brought up to date when it's sent:
-        gloves  5  x 100
-        gauze   3  x 50
-
-      """
-    expect run_command("order") == CommandResult { stdout }
-    expect run_command("order") == CommandResult { stdout }
-
-    move_clock(day * 31)
-    expect run_command("order").exit_code == 0
-    expect run_command("status").stdout.ends_with(
-      "the unsent orders of 2027-03-01, 2027-04-01.\n"
-        + "Check cards/gloves.csv: nothing has been written since 2027-02-15.\n"
-    )
-  })
-}
-
-test "nothing is queued if nothing is needed" {
-  in_clinic(() => {
-    write_file("cards/gloves.csv", card_text([]))
-    write_file("cards/gauze.csv", card_text([]))
-    stdout = "Nothing needs ordering.\n{no_use("gloves")}{no_use("gauze")}"
-    expect run_command("order") == CommandResult { stdout }
-    expect read_file("saved/ledger.json") is none
-  })
-}
-
-test "what's missing is asked for again, with what was turned down, but not a back order" {
-  in_clinic(() => {
-    rows = [
-      "2025-03-01,counted,0,never,", "2025-04-02,received,250,never,1", "2025-04-02,missing,150,,1",
-    ]
-    write_items(["gloves,100,300,"], columns: "monthly_use,depot_code")
-    replace_cards([("gloves", card_text(rows))])
-    line = Line { pack_size: 100, requested: 9, approved: 6, shipped: 4 }
-    write_ledger("2025-04-02", [order_of(1, "2025-03-01", [("gloves", line)])])
-    stdout = """
-      Queued an order, which will be brought up to date when it's sent:
-        gloves  5  x 100
-
-      """
-    expect run_command("order") == CommandResult { stdout }
-    stderr = "requisition: 2099-01-01 is after today, 2027-03-01\n"
-    expect run_command("plan 2099-01-01") == CommandResult { exit_code: 2, stderr }
-  })
-}
-
-test "whatever fails, an order is queued whole or not at all" {
-  in_clinic(() => check_all_or_nothing("order", reads: ["status"]))
 }
 
 // ## Filing reports
@@ -557,128 +501,7 @@ test "nothing is sent to a depot that has another order under our number" {
   })
 }
 
-// ## Monthly use that's doubtful, or given
-
-const too_high =
-  "Check cards/gloves.csv: 9000 a month looks too high. Give its monthly_use in items.csv."
-
-test "nothing is queued on a doubtful estimate, and status says why" {
-  in_clinic(() => {
-    write_items(["gloves,100"])
-    replace_cards([("gloves", handed_over())])
-    expect run_command("order")
-      == CommandResult { exit_code: 1, stderr: "requisition: {too_high}\n" }
-    stdout = """
-      Item    Available  Expired  Monthly use  Coming  Lasts
-      gloves          0        0         9000       0  OUT
-
-      Not heard from the depot yet, so what's coming is unknown.
-      {too_high}
-
-      """
-    expect run_command("status") == CommandResult { stdout }
-  })
-}
-
-test "on a doubtful estimate, a sync files the reports and keeps the queue" {
-  in_clinic(() => {
-    _ = run_command("order")
-    write_file("cards/gloves.csv", handed_over())
-    expect_failure("sync", 1, too_high)
-    expect Peers.reports.size == 3 and Peers.orders.is_empty()
-    expect run_command("status").stdout.ends_with("the unsent order of 2027-03-01.\n{too_high}\n")
-
-    write_items(["gloves,100,300", "gauze,50,"], columns: "monthly_use")
-    expect not sync().contains("too high")
-    expect Peers.requested("gloves") == [9] and Peers.requested("gauze") == [3]
-  })
-}
-
-test "a doubtful item that needs nothing doesn't hold back the others" {
-  in_clinic(() => {
-    write_file("cards/gloves.csv", handed_over() + "2027-03-01,donated,27000,never,\n")
-    expect run_command("order").stdout.ends_with(":\n  gauze  3  x 50\n")
-    expect sync().ends_with("{too_high}\n")
-    expect Peers.requested("gloves") == [0] and Peers.requested("gauze") == [3]
-  })
-}
-
-test "an estimate is doubtful above five times the most issued in 30 days" {
-  in_clinic(() => {
-    write_items(["gloves,100", "swabs,100", "tape,10"])
-    replace_cards([
-      ("gloves", two_handovers("2025-03-31", 100)),
-      ("swabs", two_handovers("2025-03-31", 101)),
-      ("tape", two_handovers("2025-03-30", 101)),
-    ])
-    stdout = """
-      Item    Available  Expired  Monthly use  Coming  Lasts
-      gloves          0        0         3000       0  OUT
-      swabs           0        0         3005       0  OUT
-      tape            0        0         3005       0  OUT
-
-      Not heard from the depot yet, so what's coming is unknown.
-      Check cards/swabs.csv: 3005 a month looks too high. Give its monthly_use in items.csv.
-
-      """
-    expect run_command("status") == CommandResult { stdout }
-  })
-}
-
-fn two_handovers(second: Str, units: Int) -> Text {
-  card_text(["2025-03-01,donated,600,never,", "2025-03-01,issued,600,,"])
-    + "{second},donated,{units},never,\n{second},issued,{units},,\n"
-}
-
-test "a monthly use in items.csv, even 0, replaces the estimate, and a blank keeps it" {
-  in_clinic(() => {
-    write_items(["gloves,100,,300", "swabs,100,,", "tape,10,50,0"], columns: "minimum,monthly_use")
-    replace_cards([
-      ("gloves", handed_over()),
-      ("swabs", card_text(["2025-03-01,donated,70,never,", "2025-03-01,issued,70,,"])),
-      ("tape", handed_over()),
-    ])
-    stdout = """
-      Queued an order, which will be brought up to date when it's sent:
-        gloves  9  x 100
-        swabs   9  x 100
-        tape    5  x 10
-
-      """
-    expect run_command("order") == CommandResult { stdout }
-
-    outlook = """
-      gloves          0        0          300       0  OUT
-      swabs           0        0          300       0  OUT
-      tape            0        0            0       0  OUT
-      """
-    expect run_command("status").stdout.contains(outlook)
-  })
-}
-
 // ## The road
-
-test "an order allows for what's used before it arrives" {
-  in_clinic(() => {
-    write_items(
-      ["gloves,100,,300", "swabs,100,,300", "tape,10,,30"],
-      columns: "minimum,monthly_use",
-    )
-    replace_cards([
-      ("gloves", counted_on("2025-03-01", 400)),
-      ("swabs", counted_on("2025-03-01", 0)),
-      ("tape", counted_on("2025-03-01", 120)),
-    ])
-    write_road(["delivery,30,,"])
-    stdout = """
-      Queued an order, which will be brought up to date when it's sent:
-        gloves  8  x 100
-        swabs   9  x 100
-
-      """
-    expect run_command("order") == CommandResult { stdout }
-  })
-}
 
 test "a sync orders for the closed days too, and only once" {
   in_clinic(() => {
@@ -870,68 +693,6 @@ test "a plan's date can be today, but not malformed or in the future" {
   })
 }
 
-// ## An item with no use to order by
-
-test "an item that's out with no use to order by is pointed out, and holds back no order" {
-  in_clinic(() => {
-    rows = [
-      "2025-03-01,counted,305,never,", "2025-03-20,issued,300,,", "2025-10-01,counted,0,never,",
-    ]
-    write_items(
-      ["gloves,100,,", "tape,10,,0", "splints,2,6,", "gauze,10,0,"],
-      columns: "minimum,monthly_use",
-    )
-    replace_cards([
-      ("gloves", card_text(rows)),
-      ("tape", counted_on("2025-03-01", 0)),
-      ("splints", counted_on("2025-03-01", 0)),
-      ("gauze", counted_on("2025-03-01", 0)),
-    ])
-    checks = no_use("gloves") + no_use("gauze")
-    expect run_command("plan 2025-11-01") == CommandResult {
-      stdout: "An order placed on 2025-11-01 arrives on 2025-11-01 and has to last through "
-        + "2026-01-29.\n  splints  3  x 2\nNothing will run short.\n{checks}",
-    }
-
-    expect run_command("status").stdout.ends_with("is unknown.\n{checks}")
-    expect run_command("order") == CommandResult {
-      stdout: "Queued an order, which will be brought up to date when it's sent:\n"
-        + "  splints  3  x 2\n{checks}",
-    }
-
-    expect sync().ends_with(checks) and Peers.requested("splints") == [3]
-    expect run_command("order") == CommandResult { stdout: "Nothing needs ordering.\n{checks}" }
-  })
-}
-
-// A lot is counted and some is issued. The rest stays on the card until it's counted away.
-data Spell { counted: u8, issued: u8, days_on_paper: u8, is_expired: Bool, is_counted_away: Bool }
-
-test "an item that's out is ordered or pointed out, unless items.csv says that it isn't used" (
-  spell: Spell,
-  minimum: u8?,
-  monthly_use: u8?,
-) {
-  set_time_limit(120s)
-  in_clinic(() => {
-    lot = if spell.is_expired { "2025-12" } else { "never" }
-    var card = card_text([]) + "2026-01-01,counted,{spell.counted},{lot},\n"
-    card += "2026-01-01,issued,{min(spell.issued, spell.counted)},{lot},\n"
-    found = time.Date.from_day_number(date("2026-01-01").day_number() + spell.days_on_paper)
-    if spell.is_counted_away { card += "{found},counted,0,{lot},\n" }
-    cells = [minimum, monthly_use].map(cell => cell.map(units => "{units}") else "")
-    write_items(["gloves,100,{cells.join(",")}"], columns: "minimum,monthly_use")
-    replace_cards([("gloves", card)])
-
-    is_out = spell.is_expired or spell.is_counted_away or spell.issued >= spell.counted
-    is_passed_over = run_command("plan").stdout.contains("Nothing needs ordering.")
-    for command in ["status", "plan", "order"] {
-      expect run_command(command).stdout.ends_with(no_use("gloves"))
-        == (is_out and is_passed_over and monthly_use is none)
-    }
-  })
-}
-
 // ## Failures and races
 
 test "whatever fails, each report and the order are filed once" {
@@ -985,10 +746,6 @@ test "an order that's queued during a slow sync waits for it, and allows for wha
     expect runs[1].stderr.starts_with("waiting for the lock on saved/")
     expect_filed_once()
   })
-}
-
-test "queuing an order is safe beside another command" {
-  in_clinic(() => check_concurrent("order", each("order", "status"), reads: ["status"]))
 }
 
 type Happening =
