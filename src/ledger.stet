@@ -27,7 +27,7 @@ pub data Ledger {
 pub Ledger is Json { is_saved = true }
 
 // Every order that the depot has, or may have.
-pub fn Ledger.placed(self) -> List<Order> {
+pub fn Ledger.sent_orders(self) -> List<Order> {
   claim if @unconfirmed is some(order) {
     identical(result, @orders + [order])
   } else {

@@ -8,7 +8,7 @@ fn account_with(take orders: List<Order>) -> Account {
 test "an order in doubt counts once when the depot turns out to have it" {
   var book = Ledger { unconfirmed: glove_order(1, 9, none, 0) }
   book.learn(account_with([glove_order(1, 9, 6, 0)]), date("2027-01-05"))
-  expect book.placed() == [glove_order(1, 9, 6, 0)] and book.unsent.is_empty()
+  expect book.sent_orders() == [glove_order(1, 9, 6, 0)] and book.unsent.is_empty()
 }
 
 test "an order in doubt that the depot doesn't have goes back in the queue, one for each day" {
@@ -17,7 +17,7 @@ test "an order in doubt that the depot doesn't have goes back in the queue, one 
   later = Unsent { date: date("2026-12-20"), items: Map() }
   var book = Ledger { unconfirmed: lost, unsent: [same_day, later] }
   book.learn(account_with([glove_order(1, 3, 3, 3)]), date("2027-01-05"))
-  expect book.placed() == [glove_order(1, 3, 3, 3)]
+  expect book.sent_orders() == [glove_order(1, 3, 3, 3)]
   expect book.unsent == [Unsent { date: lost.date, items: lost.items }, later]
 }
 

@@ -43,14 +43,14 @@ fn queue_order(stocks: [Stock], codes: Codes, today: Date, road: Road) {
   // It allows for an order whose reply was lost, as well as those that the depot is known to have.
   claim before request.lines(_, placed, _) {
     last ledger.load returned saved
-      and identical(placed, match_orders(codes, saved.placed(), stocks)[..])
+      and identical(placed, match_orders(codes, saved.sent_orders(), stocks)[..])
   }
 
   claim before request.lines(counted, _, route) { identical(counted, stocks) and route == road }
   claim before request.lines(_, placed, _) { leave_nothing_out(placed, today) }
 
   var book = ledger.load()
-  placed = match_orders(codes, book.placed(), stocks)
+  placed = match_orders(codes, book.sent_orders(), stocks)
   orders.check_no_strays(placed, today)
   items = request.lines(stocks, placed, road)
   if items.is_empty() { return Console.print("Nothing needs ordering.") }
@@ -67,7 +67,7 @@ fn show_plan(stocks: [Stock], codes: Codes, today: Date, road: Road, cutoff: Dat
   claim before plan.make(_, counted, _, _) {
     cutoff is not none
       or (last ledger.load returned saved
-        and identical(counted, match_orders(codes, saved.placed(), stocks)[..]))
+        and identical(counted, match_orders(codes, saved.sent_orders(), stocks)[..]))
   }
 
   claim before plan.make(counted, _, date, route) {
@@ -77,7 +77,7 @@ fn show_plan(stocks: [Stock], codes: Codes, today: Date, road: Road, cutoff: Dat
   claim never uses network
   claim never uses files except [files.read]
 
-  var placed = match_orders(codes, ledger.load().placed(), stocks)
+  var placed = match_orders(codes, ledger.load().sent_orders(), stocks)
   if cutoff is some(date) { placed.retain(one => one.order.date <= date) }
   Console.print(summary.plan_text(plan.make(stocks, placed, today, road), stocks))
 }

@@ -81,7 +81,7 @@ fn add_try_if_renamed(edit codes: Codes, take known: Outline, held: Outline) {
 // account takes the place of the ledger's copies.
 pub fn add_renames(edit codes: Codes, book: Ledger, account: Account, stocks: [Stock]) {
   add_renamed_items(edit codes, stocks)
-  for known in book.placed() {
+  for known in book.sent_orders() {
     held = account.orders.first_where(order => order.number == known.number) else continue
     add_try_if_renamed(edit codes, of_order(known), of_order(held))
   }

@@ -198,7 +198,7 @@ fn reminders(stocks: [Stock], book: Ledger, placed: [Placed], today: Date) -> Li
 }
 
 pub fn status(stocks: [Stock], book: Ledger, codes: Codes, today: Date, road: Road) -> Text {
-  placed = match_orders(codes, book.placed(), stocks)
+  placed = match_orders(codes, book.sent_orders(), stocks)
   var sections: List<Text> = [outlook(stocks, placed, road)]
   if deliveries(stocks, placed, road) is some(section) { sections.push(section) }
   sections.push(reminders(stocks, book, placed, today).join("\n"))

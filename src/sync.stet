@@ -128,13 +128,13 @@ fn check_order_numbers(stocks: [Stock], book: Ledger) {
 
 // A back order that's written off as missing would be requested again. Only a list that the depot
 // has just given can show that, since a truck may come before word of it does.
-fn check_missing(stocks: [Stock], held: [Placed]) {
+fn check_missing(stocks: [Stock], matched: [Placed]) {
   claim succeeds == every stock in stocks {
-    every placed in held { owes_all_unshipped(placed, stock) }
+    every placed in matched { owes_all_unshipped(placed, stock) }
   }
 
   for stock in stocks {
-    for placed in held {
+    for placed in matched {
       if placed.is_given_up_early(stock) {
         message = "cards/{stock.item.name}.csv has more missing from order {placed.order.number} "
           + "than the depot has shipped, and the rest is still to come"
@@ -146,14 +146,22 @@ fn check_missing(stocks: [Stock], held: [Placed]) {
 
 // The number depends on the depot's list alone. So if an earlier order is still on its way there,
 // this one gets the same number, and the depot keeps only one of the two.
-fn next_number(placed: [Order]) -> OrderNumber {
+fn next_number(listed: [Order]) -> OrderNumber {
   claim if succeeds {
-    every order in placed { order.number < result }
+    every order in listed { order.number < result }
   }
 
-  highest = placed.map(order => order.number).max() else 0
+  highest = listed.map(order => order.number).max() else 0
   OrderNumber.of(highest + 1)
     else fail failure.of(:bad_reply, "the depot has no order numbers left")
+}
+
+// Whether the latest lines were worked out from just these.
+spec fn was_worked_out_from(stocks: [Stock], placed: [Placed], road: Road) -> Bool {
+  last request.lines(counted, coming, route) returned _
+    and identical(counted, stocks)
+    and identical(coming, placed)
+    and route == road
 }
 
 fn place_order(
@@ -172,11 +180,9 @@ fn place_order(
   // Only one order is sent. It allows for every order that the depot has, and is saved first.
   claim Depot.place_order.calls.size <= 1
   claim before Depot.place_order(_, sent) {
-    last request.lines(counted, placed, route) returned items
-      and identical(counted, stocks)
-      and route == road
+    last request.lines returned items
       and identical(sent.items, items)
-      and identical(placed, listed[..])
+      and was_worked_out_from(stocks, listed, road)
   }
 
   claim before Depot.place_order(_, sent) {
@@ -209,22 +215,18 @@ fn place_order(
 
   // It succeeds only by placing an order, or finding that nothing is needed.
   claim if succeeds and not Depot.place_order called {
-    last request.lines(counted, placed, route) returned items
+    last request.lines returned items
       and items.size == 0
-      and identical(counted, stocks)
-      and route == road
-      and identical(placed, listed[..])
+      and was_worked_out_from(stocks, listed, road)
   }
 
   // What was queued stays queued, or in doubt, until the depot has an order for all that's needed.
   claim if succeeds and book.unsent.size == 0 {
-    last request.lines(counted, placed, route) returned needed
-      and identical(counted, stocks)
-      and route == road
+    last request.lines returned needed
       and if needed.size == 0 {
-        identical(placed, match_orders(codes, book.orders, stocks)[..])
+        was_worked_out_from(stocks, match_orders(codes, book.orders, stocks), road)
       } else {
-        identical(placed, listed[..])
+        was_worked_out_from(stocks, listed, road)
           and last Depot.place_order returned held
           and asks_for_all(held, needed)
       }
@@ -239,11 +241,9 @@ fn place_order(
   claim if succeeds and book.unsent.size > 0 {
     last Depot.place_order(_, sent) returned held
       and not held.is_copy_of(sent)
-      and last request.lines(counted, placed, route) returned rest
+      and last request.lines returned rest
       and rest.size > 0
-      and identical(counted, stocks)
-      and route == road
-      and identical(placed, match_orders(codes, book.orders, stocks)[..])
+      and was_worked_out_from(stocks, match_orders(codes, book.orders, stocks), road)
   }
 
   // What's recorded is the order that the depot holds, which may not be the one that was sent.
@@ -369,6 +369,9 @@ pub fn run(depot: Depot, stocks: [Stock], today: Date, road: Road, edit codes: C
   var book = ledger.load()
   account = depot.account()
   check_clock(today, account)
+
+  // Renames show against the ledger's old copies, so they're found before `learn` replaces those.
+  // They're saved only after it, since it fails if this may be another clinic's account.
   loaded = copy codes
   noting.add_renames(edit codes, book, account, stocks)
   book.learn(account, today)
