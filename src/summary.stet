@@ -4,7 +4,7 @@ import unicode
 import ./codes { Codes }
 import ./forecast
 import ./items { Stock, our_names }
-import ./ledger { Ledger }
+import ./ledger { Ledger, Unsent }
 import ./matching { match_orders }
 import ./orders { Line, Placed }
 import ./plan { Plan }
@@ -113,9 +113,15 @@ pub fn order_lines(items: Map<Text, Line>, ours: Map<Text, Text>) -> Text {
   unicode.format_table(rows, [:left, :right, :left]).trim_end()
 }
 
-pub fn unsent_orders(book: Ledger) -> Text {
-  noun = if book.unsent.size == 1 { "order" } else { "orders" }
-  "the unsent {noun} of {book.unsent.map(unsent => "{unsent.date}").join(", ")}"
+fn unsent_orders(queue: [Unsent]) -> Text {
+  noun = if queue.size == 1 { "order" } else { "orders" }
+  "the unsent {noun} of {queue.map(unsent => "{unsent.date}").join(", ")}"
+}
+
+pub fn placed_text(placed: Placed, replaced: [Unsent]) -> Text {
+  replacing = if replaced.is_empty() { "" } else { ", in place of {unsent_orders(replaced)}" }
+  lines = order_lines(placed.order.items, placed.owners.of_line)
+  "Placed order {placed.order.number}{replacing}:\n{lines}"
 }
 
 // This doesn't go by the estimate, which falls to 0 on a card that's far enough behind.
@@ -187,7 +193,7 @@ fn reminders(stocks: [Stock], book: Ledger, placed: [Placed], today: Date) -> Li
   }
 
   if not book.unsent.is_empty() {
-    lines.push("Waiting for a connection: {unsent_orders(book)}.")
+    lines.push("Waiting for a connection: {unsent_orders(book.unsent)}.")
   }
 
   if book.unconfirmed is some(order) {

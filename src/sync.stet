@@ -156,6 +156,44 @@ fn next_number(listed: [Order]) -> OrderNumber {
     else fail failure.of(:bad_reply, "the depot has no order numbers left")
 }
 
+// Returns the order that the depot holds under its number. It takes the place of the queue, and is
+// saved as in doubt first, so it counts as coming even if the reply is lost or the power fails.
+fn send_order(
+  depot: Depot,
+  order: Order,
+  stocks: [Stock],
+  edit book: Ledger,
+  edit codes: Codes,
+) -> Order {
+  noting.save_try(edit codes, of_order(order), stocks)
+  book.unsent.clear()
+  book.unconfirmed = order
+  ledger.save(book)
+
+  depot.place_order(order) catch e {
+    if e.cause is :refused { book.requeue_unconfirmed() }
+    fail e
+  }
+}
+
+// An earlier order has reached the depot just ahead of ours, so this queues whatever that lacks.
+fn queue_rest(
+  earlier: Order,
+  stocks: [Stock],
+  today: Date,
+  road: Road,
+  edit book: Ledger,
+  codes: Codes,
+) {
+  rest = request.lines(stocks, match_orders(codes, book.orders + [earlier], stocks), road)
+  if not rest.is_empty() { book.unsent.push(Unsent { date: today, items: rest }) }
+}
+
+type Outcome =
+  | nothing_needed
+  | placed(Order, replaced: List<Unsent>)
+  | rest_queued(OrderNumber)  // behind the earlier order that has this number
+
 // Whether the latest lines were worked out from just these.
 spec fn was_worked_out_from(stocks: [Stock], placed: [Placed], road: Road) -> Bool {
   last request.lines(counted, coming, route) returned _
@@ -171,7 +209,7 @@ fn place_order(
   road: Road,
   edit book: Ledger,
   edit codes: Codes,
-) {
+) -> Outcome {
   spec listed = match_orders(old codes, (old book).orders, stocks)
 
   proved require share_no_name(stocks)
@@ -264,43 +302,28 @@ fn place_order(
   items = request.lines(stocks, placed, road)
   if items.is_empty() {
     book.unsent.clear()
-    return Console.print("Nothing needs ordering.")
+    return :nothing_needed
   }
 
-  replacing = if book.unsent.is_empty() {
-    ""
-  } else {
-    ", in place of {summary.unsent_orders(book)}"
-  }
-
+  replaced = book.unsent
   order = Order { number: next_number(book.orders), date: today, items }
-  noting.save_try(edit codes, of_order(order), stocks)
-  book.unsent.clear()
-  book.unconfirmed = order
-  ledger.save(book)
-
-  held = depot.place_order(order) catch e {
-    if e.cause is :refused { book.requeue_unconfirmed() }
-    fail e
-  }
-
-  now_placed = match_orders(codes, book.orders + [held], stocks)
+  held = send_order(depot, order, stocks, edit book, edit codes)
 
   // Only an earlier order leaves a rest. What's turned down of this one waits for the next order.
-  rest = if held.is_copy_of(order) { Map() } else { request.lines(stocks, now_placed, road) }
-
-  if rest.is_empty() {
-    ours = now_placed[now_placed.size - 1].owners.of_line
-    Console.print("Placed order {held.number}{replacing}:\n{summary.order_lines(held.items, ours)}")
-  } else {
-    book.unsent.push(Unsent { date: today, items: rest })
-    Console.print(
-      "Order {held.number} had already reached the depot. Run sync again to order the rest."
-    )
-  }
-
+  if not held.is_copy_of(order) { queue_rest(held, stocks, today, road, edit book, codes) }
   book.unconfirmed = none
   book.orders.push(held)
+  if book.unsent.is_empty() { :placed(held, replaced) } else { :rest_queued(held.number) }
+}
+
+fn Outcome.message(self, stocks: [Stock], codes: Codes) -> Text {
+  match self {
+    :nothing_needed => "Nothing needs ordering."
+    :placed(order, replaced) =>
+      summary.placed_text(match_orders(codes, [order], stocks)[0], replaced)
+    :rest_queued(number) =>
+      "Order {number} had already reached the depot. Run sync again to order the rest."
+  }
 }
 
 // Returns the ledger as it was left. The caller holds its lock.
@@ -388,7 +411,8 @@ pub fn run(depot: Depot, stocks: [Stock], today: Date, road: Road, edit codes: C
     )
     check_missing(stocks, match_orders(codes, book.orders, stocks))
     if is_order_due(book, today) {
-      place_order(depot, stocks, today, road, edit book, edit codes)
+      outcome = place_order(depot, stocks, today, road, edit book, edit codes)
+      Console.print(outcome.message(stocks, codes))
     }
   } catch e {
     // What was learned is kept even if the connection drops, for `status` to show.
