@@ -40,15 +40,14 @@ pub fn monthly_use(stock: Stock) -> Size {
 }
 
 // Stock that's handed over as it comes leaves so few days in stock that the estimate runs away. An
-// item that's really short looks the same, so a person has to decide. Returns what to tell them.
-pub fn doubt(stock: Stock) -> Text? {
+// item that's really short looks the same, so a person has to decide.
+pub fn doubtful_estimate(stock: Stock) -> Size? {
   claim (result is not none) == rests_on_doubt(stock)
 
   if stock.item.monthly_use is not none { return none }
   estimated = estimate_use(stock.history)
   if estimated <= doubtful_multiple * stock.history.most_issued_in_30_days() { return none }
-  "Check cards/{stock.item.name}.csv: {estimated} a month looks too high. "
-    + "Give its monthly_use in items.csv."
+  estimated
 }
 
 // Such an item would never be ordered, and while it's out its card can't show that it's needed.

@@ -69,7 +69,7 @@ test "a busy month at any time before today takes an estimate out of doubt" {
   day = each("2020-01-01", "2026-05-31", "2026-06-01")
   busy = ["{day},donated,900,never,", "{day},issued,900,,"]
   stock = stock_on("2026-06-01", "gloves", handovers + busy.map(row => row[..]))
-  expect (doubt(stock) is none) == (day != "2026-06-01")
+  expect (doubtful_estimate(stock) is none) == (day != "2026-06-01")
 }
 
 test "stock that will expire before it's used doesn't last" {

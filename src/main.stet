@@ -8,7 +8,7 @@ import ./clinic
 import ./codes { Codes }
 import ./depot { Depot }
 import ./failure
-import ./items { Stock, our_names }
+import ./items { Stock }
 import ./ledger { Unsent }
 import ./matching { match_orders }
 import ./orders { leave_nothing_out }
@@ -53,13 +53,13 @@ fn queue_order(stocks: [Stock], codes: Codes, today: Date, road: Road) {
   placed = match_orders(codes, book.sent_orders(), stocks)
   orders.check_no_strays(placed, today)
   items = request.lines(stocks, placed, road)
-  if items.is_empty() { return Console.print("Nothing needs ordering.") }
+  if not items.is_empty() {
+    book.unsent.retain(unsent => unsent.date != today)
+    book.unsent.push(Unsent { date: today, items })
+    ledger.save(book)
+  }
 
-  book.unsent.retain(unsent => unsent.date != today)
-  book.unsent.push(Unsent { date: today, items })
-  ledger.save(book)
-  Console.print("Queued an order, which will be brought up to date when it's sent:")
-  Console.print(summary.order_lines(items, our_names(stocks)))
+  Console.print(summary.queued_text(items, stocks))
 }
 
 fn show_plan(stocks: [Stock], codes: Codes, today: Date, road: Road, cutoff: Date?) {
@@ -82,10 +82,6 @@ fn show_plan(stocks: [Stock], codes: Codes, today: Date, road: Road, cutoff: Dat
   Console.print(summary.plan_text(plan.make(stocks, placed, today, road), stocks))
 }
 
-fn warn_of_no_use(stocks: [Stock]) {
-  for line in stocks.filter_map(summary.no_use_warning) { Console.print(line) }
-}
-
 fn run(command: Command) {
   now = local_date()
   cutoff = if command is :plan(date) { date } else { none }
@@ -98,14 +94,10 @@ fn run(command: Command) {
   road = clinic.read_road()
   match command {
     :status => Console.print(summary.status(stocks, ledger.load(), codes.load(), today, road))
-    :plan(_) => {
-      show_plan(stocks, codes.load(), today, road, cutoff)
-      warn_of_no_use(stocks)
-    }
+    :plan(_) => show_plan(stocks, codes.load(), today, road, cutoff)
     :order => {
       _lock = ledger.lock()
       queue_order(stocks, codes.load(), today, road)
-      warn_of_no_use(stocks)
     }
     :sync => {
       depot = depot.from_settings()

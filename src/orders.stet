@@ -3,6 +3,7 @@ import json { Json }
 import time { Date, epoch_day }
 import ./card { OrderNumber }
 import ./card_spec { arrived_units, settled_units }
+import ./checks { Check }
 import ./failure
 import ./items { PackSize, Stock }
 import ./owners { Owners }
@@ -58,18 +59,20 @@ pub fn Order.is_still(self, known: Order) -> Bool {
 // An order can be counted only once it's known whose each line is.
 pub data Placed { order: Order, owners: Owners }
 
-// What to say of each line that may be bringing supplies which no item counts.
-pub fn strays(orders: [Placed], today: Date) -> List<Text> {
+// A line that may be bringing supplies which no item counts.
+pub data Stray { order: OrderNumber, name: Text }
+
+pub fn strays(orders: [Placed], today: Date) -> List<Stray> {
   claim (result.size == 0) == leave_nothing_out(orders, today)
 
-  var found = List<Text>()
+  var found = List<Stray>()
   for placed in orders {
     order = placed.order
     if time.days_between(order.date, today) > recent_days { continue }
     for name, line in order.items {
       is_turned_down = line.approved == 0 and line.shipped == 0
       if not is_turned_down and not placed.owners.of_line.has(name) {
-        found.push("Check items.csv: order {order.number} has {name}, which is no item's.")
+        found.push(Stray { order: order.number, name })
       }
     }
   }
@@ -81,7 +84,9 @@ pub fn strays(orders: [Placed], today: Date) -> List<Text> {
 pub fn check_no_strays(orders: [Placed], today: Date) {
   claim succeeds == leave_nothing_out(orders, today)
 
-  if strays(orders, today).first() is some(message) { fail failure.of(:bad_file, message) }
+  if strays(orders, today).first() is some(line) {
+    fail failure.of(:bad_file, Check.stray(line).message())
+  }
 }
 
 // Units that haven't arrived yet, by how far they've got.

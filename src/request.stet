@@ -6,6 +6,7 @@ import ./card_spec {
   all_use_is_good, empty_days_add_no_use, expired_days_add_no_good_use, has_good_stock, is_in_stock,
   rows_through,
 }
+import ./checks { Check }
 import ./failure
 import ./forecast { days_in_month, estimated_use, expected_use, lasts, rests_on_doubt }
 import ./items { PackSize, Stock }
@@ -117,7 +118,9 @@ pub fn lines(stocks: [Stock], placed: [Placed], road: Road) -> Map<Text, Line> {
   for stock in stocks {
     packs = packs_needed(stock, placed, road)
     if packs == 0 { continue }
-    if forecast.doubt(stock) is some(message) { fail failure.of(:bad_file, message) }
+    if forecast.doubtful_estimate(stock) is some(estimate) {
+      fail failure.of(:bad_file, Check.card(stock.item.name, :too_high(estimate)).message())
+    }
 
     requested = Packs.of(packs) else fail failure.of(
       :bad_file,

@@ -1,6 +1,7 @@
 // What the storekeeper reads.
 import time { Date }
 import unicode
+import ./checks { Check }
 import ./codes { Codes }
 import ./forecast
 import ./items { Stock, our_names }
@@ -11,8 +12,7 @@ import ./plan { Plan }
 import ./report
 import ./road { Road, date_text }
 
-const old_order_days = 90
-const quiet_card_days = 30
+fn messages(found: [Check]) -> List<Text> { found.map(check => check.message()) }
 
 fn days_left(stock: Stock) -> Int? {
   history = stock.history
@@ -105,7 +105,7 @@ fn deliveries(stocks: [Stock], placed: [Placed], road: Road) -> Text? {
 }
 
 // A late order may have a line for an item that's no longer listed.
-pub fn order_lines(items: Map<Text, Line>, ours: Map<Text, Text>) -> Text {
+fn order_lines(items: Map<Text, Line>, ours: Map<Text, Text>) -> Text {
   rows = items.map<List<Text>>((name, line) => {
     ["  {ours.get(name) else name}", "{line.requested}", "x {line.pack_size}"]
   })
@@ -124,60 +124,17 @@ pub fn placed_text(placed: Placed, replaced: [Unsent]) -> Text {
   "Placed order {placed.order.number}{replacing}:\n{lines}"
 }
 
-// This doesn't go by the estimate, which falls to 0 on a card that's far enough behind.
-fn is_in_use(stock: Stock) -> Bool {
-  if stock.item.monthly_use is some(given) { return given > 0 }
-  stock.history.totals_before(stock.history.today).issued > 0
-}
-
-pub fn no_use_warning(stock: Stock) -> Text? {
-  if not forecast.is_out_with_no_use(stock) { return none }
-  "Check cards/{stock.item.name}.csv: it's out, with no use to order by. "
-    + "Give its monthly_use in items.csv."
-}
-
-// What may be making an item's order wrong, and only the storekeeper can settle.
-fn warnings(stock: Stock, placed: [Placed]) -> List<Text> {
-  history = stock.history
-  check = "Check cards/{stock.item.name}.csv:"
-  var lines = List<Text>()
-  if forecast.doubt(stock) is some(line) { lines.push(line) }
-
-  for one in placed {
-    order = one.order
-    units = one.coming(stock).total()
-    if units > 0 and time.days_between(order.date, history.today) > old_order_days {
-      lines.push("{check} {units} from order {order.number} of {order.date} still count as coming.")
-    }
+pub fn queued_text(items: Map<Text, Line>, stocks: [Stock]) -> Text {
+  lines: List<Text> = if items.is_empty() {
+    ["Nothing needs ordering."]
+  } else {
+    [
+      "Queued an order, which will be brought up to date when it's sent:",
+      order_lines(items, our_names(stocks)),
+    ]
   }
 
-  if history.last_written is some(date)
-      and time.days_between(date, history.today) > quiet_card_days
-      and history.shelf.available(history.today) > 0
-      and is_in_use(stock) {
-    lines.push("{check} nothing has been written since {date}.")
-  }
-
-  lines
-}
-
-// Every item's surpluses come before the warnings, but no use is always an item's first line.
-fn card_checks(stocks: [Stock], placed: [Placed]) -> List<Text> {
-  var first = List<Text>(), rest = List<Text>()
-  for stock in stocks {
-    surpluses = orders.overfilled(placed, stock).map(number => {
-      "Check cards/{stock.item.name}.csv: it has more from order {number} than was expected."
-    })
-
-    if no_use_warning(stock) is some(line) {
-      if surpluses.is_empty() { rest.push(line) } else { first.push(line) }
-    }
-
-    first.append(surpluses)
-    rest.append(warnings(stock, placed))
-  }
-
-  first + rest
+  (lines + messages(checks.for_order(stocks))).join("\n")
 }
 
 fn reminders(stocks: [Stock], book: Ledger, placed: [Placed], today: Date) -> List<Text> {
@@ -200,7 +157,7 @@ fn reminders(stocks: [Stock], book: Ledger, placed: [Placed], today: Date) -> Li
     lines.push("Order {order.number} may not have reached the depot. It's counted as coming.")
   }
 
-  lines + card_checks(stocks, placed) + orders.strays(placed, today)
+  lines + messages(checks.for_status(stocks, placed, today))
 }
 
 pub fn status(stocks: [Stock], book: Ledger, codes: Codes, today: Date, road: Road) -> Text {
@@ -234,5 +191,5 @@ pub fn plan_text(plan: Plan, stocks: [Stock]) -> Text {
   }
 
   if plan.shortages.is_empty() { lines.push("Nothing will run short.") }
-  lines.join("\n")
+  (lines + messages(checks.for_order(stocks))).join("\n")
 }
