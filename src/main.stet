@@ -34,6 +34,9 @@ claim never uses Depot.file_report except [sync.file_reports]
 claim never uses Depot.place_order except [sync.place_order]
 claim never uses network except [Depot.account, Depot.file_report, Depot.place_order]
 
+// Only a late order's rest is worked out without the check for lines that are no item's.
+claim never uses request.lines except [request.checked_lines, sync.queue_rest]
+
 fn local_date() -> Date {
   here = zone.local(system.time_zone()) catch e { fail failure.of(:bad_setting, "{e}") }
   here.to_local(Clock.now()).date
@@ -51,8 +54,7 @@ fn queue_order(stocks: [Stock], codes: Codes, today: Date, road: Road) {
 
   var book = ledger.load()
   placed = match_orders(codes, book.sent_orders(), stocks)
-  orders.check_no_strays(placed, today)
-  items = request.lines(stocks, placed, road)
+  items = request.checked_lines(stocks, placed, today, road)
   if not items.is_empty() {
     book.unsent.retain(unsent => unsent.date != today)
     book.unsent.push(Unsent { date: today, items })

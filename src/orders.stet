@@ -3,8 +3,6 @@ import json { Json }
 import time { Date, epoch_day }
 import ./card { OrderNumber }
 import ./card_spec { arrived_units, settled_units }
-import ./checks { Check }
-import ./failure
 import ./items { PackSize, Stock }
 import ./owners { Owners }
 import ./road { Road, first_open }
@@ -78,15 +76,6 @@ pub fn strays(orders: [Placed], today: Date) -> List<Stray> {
   }
 
   found
-}
-
-// Such supplies could be any item's, so nothing can safely be ordered.
-pub fn check_no_strays(orders: [Placed], today: Date) {
-  claim succeeds == leave_nothing_out(orders, today)
-
-  if strays(orders, today).first() is some(line) {
-    fail failure.of(:bad_file, Check.stray(line).message())
-  }
 }
 
 // Units that haven't arrived yet, by how far they've got.

@@ -90,8 +90,7 @@ pub fn make(stocks: [Stock], placed: [Placed], today: Date, road: Road) -> Plan 
     }
   }
 
-  orders.check_no_strays(placed, today)
-  items = request.lines(stocks, placed, road)
+  items = request.checked_lines(stocks, placed, today, road)
   period = road.period(today)
   var shortages = List<Shortage>()
   for at, stock in stocks {

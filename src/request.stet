@@ -1,7 +1,7 @@
 // Decides what to ask the depot for today.
 part proofs/request
 
-import time { epoch_day }
+import time { Date, epoch_day }
 import ./card_spec {
   all_use_is_good, empty_days_add_no_use, expired_days_add_no_good_use, has_good_stock, is_in_stock,
   rows_through,
@@ -10,7 +10,9 @@ import ./checks { Check }
 import ./failure
 import ./forecast { days_in_month, estimated_use, expected_use, lasts, rests_on_doubt }
 import ./items { PackSize, Stock }
-import ./orders { Delivery, Line, Packs, Placed, expected_day, owed, owed_deliveries }
+import ./orders {
+  Delivery, Line, Packs, Placed, expected_day, leave_nothing_out, owed, owed_deliveries,
+}
 import ./road { Period, Road, first_open }
 import ./shelf { before_any_date, unexpired_units }
 import ./supply { available_on, unmet_on }
@@ -87,7 +89,8 @@ fn packs_needed(stock: Stock, placed: [Placed], road: Road) -> Int {
 }
 
 // The lines of the one order that brings every item up to date, by the depot's names. It doesn't
-// depend on how many months were missed, or on any order that was never sent.
+// depend on how many months were missed, or on any order that was never sent. It passes over
+// lines that are no item's, so call `checked_lines`.
 pub fn lines(stocks: [Stock], placed: [Placed], road: Road) -> Map<Text, Line> {
   claim fails == any stock in stocks {
     packs_needed(stock, placed, road) > 1_000_000
@@ -130,6 +133,24 @@ pub fn lines(stocks: [Stock], placed: [Placed], road: Road) -> Map<Text, Line> {
   }
 
   wanted
+}
+
+// What every command works out its order with. A stray line's supplies could be any item's, so
+// nothing can safely be ordered beside one. That's reported ahead of a doubtful estimate.
+pub fn checked_lines(
+  stocks: [Stock],
+  placed: [Placed],
+  today: Date,
+  road: Road,
+) -> Map<Text, Line> {
+  claim succeeds == (leave_nothing_out(placed, today) and lines(stocks, placed, road) returns _)
+  claim if succeeds { identical(result, lines(stocks, placed, road)) }
+
+  if orders.strays(placed, today).first() is some(line) {
+    fail failure.of(:bad_file, Check.stray(line).message())
+  }
+
+  lines(stocks, placed, road)
 }
 
 // Once an order has been placed, asking again asks for nothing, until the depot turns some down or

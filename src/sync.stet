@@ -177,6 +177,8 @@ fn send_order(
 }
 
 // An earlier order has reached the depot just ahead of ours, so this queues whatever that lacks.
+// It doesn't stop at a line that's no item's, since the earlier order still has to be recorded.
+// What's queued is never sent as it is, and the next sync checks before it orders.
 fn queue_rest(
   earlier: Order,
   stocks: [Stock],
@@ -298,8 +300,7 @@ fn place_order(
 
   check_order_numbers(stocks, book)
   placed = match_orders(codes, book.orders, stocks)
-  orders.check_no_strays(placed, today)
-  items = request.lines(stocks, placed, road)
+  items = request.checked_lines(stocks, placed, today, road)
   if items.is_empty() {
     book.unsent.clear()
     return :nothing_needed
