@@ -76,50 +76,10 @@ pub type ListMistake =
   | code_is_a_name(Text)
   | other_name_is_taken(Text)
 
-// No name or code could mean two items. That goes for the name of an item that has a code too,
-// since the depot's older orders and reports still use it.
-fn check_distinct(items: [Item]) {
-  claim succeeds == are_distinct(items)
-
-  var names = Set<Text>(), codes = Set<Text>()
-  for at, item in items {
-    invariant every name: Text {
-      names.has(name) == any i in 0..at { items[i].name == name }
-    }
-
-    invariant every i in 0..at {
-      every j in 0..i { items[i].name != items[j].name }
-    }
-
-    if names.has(item.name) { fail ListMistake.listed_twice(item.name) }
-    names.add(item.name)
-  }
-
-  for at, item in items {
-    invariant every code: Text {
-      codes.has(code) == any i in 0..at { items[i].depot_code == code }
-    }
-
-    invariant every i in 0..at {
-      every j in 0..items.size {
-        i == j
-          or (items[i].depot_code != items[j].name
-            and (j >= at
-              or items[i].depot_code is none
-              or items[i].depot_code != items[j].depot_code))
-      }
-    }
-
-    code = item.depot_code else continue
-    if codes.has(code) { fail ListMistake.code_given_twice(code) }
-    if code != item.name and names.has(code) { fail ListMistake.code_is_a_name(code) }
-    codes.add(code)
-  }
-}
-
-// Once names and codes are distinct, whatever two rows share is under also_called in one of them.
-fn check_other_names(items: [Item]) {
-  claim succeeds == mean_one_each(items)
+// The first name or code that could mean two items. That goes for the name of an item that has a
+// code too, since the depot's older orders and reports still use it.
+fn first_shared_name(items: [Item]) -> Text? {
+  claim (result is none) == mean_one_each(items)
 
   var rows = Map<Text, Int>()
   for at, item in items {
@@ -134,14 +94,33 @@ fn check_other_names(items: [Item]) {
 
       invariant every i in 0..done { rows.get(names[i]) == at }
 
-      if rows.get(name) is some(row) and row != at { fail ListMistake.other_name_is_taken(name) }
+      if rows.get(name) is some(row) and row != at { return name }
       rows[name] = at
     }
   }
+
+  none
+}
+
+// Chooses the message for a list that shares this name. It may have other mistakes too, and a
+// repeated item is told first, then a code, and only then also_called.
+fn mistake_to_report(items: [Item], shared: Text) -> ListMistake {
+  var names = Set<Text>(), codes = Set<Text>()
+  for item in items {
+    if not names.add(item.name) { return :listed_twice(item.name) }
+  }
+
+  for item in items {
+    code = item.depot_code else continue
+    if not codes.add(code) { return :code_given_twice(code) }
+    if code != item.name and names.has(code) { return :code_is_a_name(code) }
+  }
+
+  :other_name_is_taken(shared)
 }
 
 pub fn parse(text: Str) -> List<Item> {
-  claim if succeeds { are_distinct(result) and mean_one_each(result) }
+  claim if succeeds { mean_one_each(result) }
 
   var reader = csv.named_reader(text, ','), items = List<Item>()
 
@@ -162,8 +141,7 @@ pub fn parse(text: Str) -> List<Item> {
     if not code.bytes.all(byte => code_bytes.has(byte)) { fail ListMistake.bad_code(code) }
   }
 
-  check_distinct(items)
-  check_other_names(items)
+  if first_shared_name(items) is some(name) { fail mistake_to_report(items, name) }
   items
 }
 
@@ -171,17 +149,6 @@ pub fn parse(text: Str) -> List<Item> {
 
 pub spec fn is_called(item: Item, name: Text) -> Bool {
   item.name == name or item.depot_code == name or item.other_names().has(name)
-}
-
-pub spec fn are_distinct(items: [Item]) -> Bool {
-  every i, one in items {
-    every j, other in items {
-      i == j
-        or (one.name != other.name
-          and one.depot_code != other.name
-          and (one.depot_code is none or one.depot_code != other.depot_code))
-    }
-  }
 }
 
 // Nothing in items.csv can mean two items.
@@ -195,12 +162,6 @@ pub spec fn mean_one_each(items: [Item]) -> Bool {
 
 pub spec fn share_no_name(stocks: [Stock]) -> Bool {
   mean_one_each(stocks.map(stock => stock.item))
-}
-
-pub spec fn has_no_repeats(names: [Text]) -> Bool {
-  every i in 0..names.size {
-    every j in 0..i { names[j] != names[i] }
-  }
 }
 
 // Each of these is what an item is sent as. None means two items, and no two mean the same one.

@@ -1,5 +1,5 @@
 // Whose each line of one order or report is. The same code may be another item's in the next one.
-import ./items { Stock, has_no_repeats }
+import ./items { Stock }
 
 // The limit only keeps an order's sums within a Size.
 pub type LineNames = List<Text> where it.size <= 70_000
@@ -39,6 +39,12 @@ pub fn Owners.lines_of(self, stock: Stock) -> LineNames {
   claim every name: Text { result.has(name) == (@of_line.get(name) == stock.item.name) }
 
   @of_item.get(stock.item.name) else []
+}
+
+spec fn has_no_repeats(names: [Text]) -> Bool {
+  every i in 0..names.size {
+    every j in 0..i { names[j] != names[i] }
+  }
 }
 
 pub spec fn are_listed(owners: Owners, stocks: [Stock]) -> Bool {
