@@ -15,7 +15,7 @@ const fewest_sample_days = 7
 // An estimate is doubtful above this many times the most that was issued in any 30 days.
 const doubtful_multiple = 5
 
-const outlook_months = 12
+const outlook_days = 360
 
 // Averages the latest of these days, however long ago they were, so an item that has been out for
 // months is still known to be needed.
@@ -59,35 +59,31 @@ pub fn is_out_with_no_use(stock: Stock) -> Bool {
     and estimate_use(history) == 0
 }
 
-// How much of the shelf will be used before it expires, in the given months from today. The answer
-// is in thirtieths of a unit, so that a day's use is exactly `monthly_use` of them.
-fn usable_thirtieths(shelf: Shelf, today: Date, monthly_use: Size, months: Size) -> Int {
-  proved require months <= outlook_months
+// How much of the shelf will be used before it expires, in the outlook's days from today. The
+// answer is in thirtieths of a unit, so that a day's use is exactly `monthly_use` of them.
+fn usable_thirtieths(shelf: Shelf, today: Date, monthly_use: Size) -> Int {
   claim 0 <= result <= unexpired_units(shelf.lots, today) * days_in_month
 
   // It's the tightest of the limits that the period's days set.
-  claim result <= monthly_use * months * 30
-  claim every passed in 0..months * 30 {
-    result <= use_limit(shelf.lots, today, monthly_use, passed)
-  }
+  claim result <= monthly_use * 360
+  claim every passed in 0..360 { result <= use_limit(shelf.lots, today, monthly_use, passed) }
 
-  claim result == monthly_use * months * 30
-    or any passed in 0..months * 30 { result == use_limit(shelf.lots, today, monthly_use, passed) }
+  claim result == monthly_use * 360
+    or any passed in 0..360 { result == use_limit(shelf.lots, today, monthly_use, passed) }
 
-  days = months * days_in_month
   var used = 0
   spec var tightest = 0  // the days until the latest lot that can't all be used has expired
   for at, lot in shelf.lots {
     invariant 0 <= used <= unexpired_units(shelf.lots[..at], today) * days_in_month
-    invariant used <= monthly_use * days
-    invariant every passed in 0..days {
+    invariant used <= monthly_use * outlook_days
+    invariant every passed in 0..outlook_days {
       used <= use_limit(shelf.lots[..at], today, monthly_use, passed)
     }
 
-    invariant 0 <= tightest <= days
+    invariant 0 <= tightest <= outlook_days
     invariant used
-      == if tightest == days {
-        monthly_use * days
+      == if tightest == outlook_days {
+        monthly_use * outlook_days
       } else {
         use_limit(shelf.lots[..at], today, monthly_use, tightest)
       }
@@ -98,8 +94,8 @@ fn usable_thirtieths(shelf: Shelf, today: Date, monthly_use: Size, months: Size)
 
     if not lot.expiry.is_good_on(today) { continue }
     good_days = match lot.expiry {
-      :never_expires => days
-      :last_day(last) => min(days, time.days_between(today, last) + 1)
+      :never_expires => outlook_days
+      :last_day(last) => min(outlook_days, time.days_between(today, last) + 1)
     }
 
     spec tightest = if used + lot.units * 30 > monthly_use * good_days {
@@ -124,7 +120,7 @@ pub fn days_left(shelf: Shelf, today: Date, monthly_use: Size) -> Int? {
   }
 
   days = if monthly_use > 0 {
-    usable_thirtieths(shelf, today, monthly_use, outlook_months) / monthly_use
+    usable_thirtieths(shelf, today, monthly_use) / monthly_use
   } else {
     // What isn't used lasts until its last lot expires.
     latest = shelf.lots.last() else return 0
@@ -132,7 +128,7 @@ pub fn days_left(shelf: Shelf, today: Date, monthly_use: Size) -> Int? {
     max(time.days_between(today, last) + 1, 0)
   }
 
-  if days < outlook_months * days_in_month { days } else { none }
+  if days < outlook_days { days } else { none }
 }
 
 // ## Use, and how long stock lasts, in the words of the claims

@@ -76,7 +76,7 @@ test "stock that will expire before it's used doesn't last" {
   today = date("2026-01-01")
   rows = ["2026-01-01,donated,900,2026-01-10,", "2026-01-01,donated,50,never,"]
   shelf = history_on("2026-01-01", rows).shelf
-  expect usable_thirtieths(shelf, today, 300, 3) == 150 * 30
+  expect usable_thirtieths(shelf, today, 300) == 150 * 30
   expect days_left(shelf, today, 300) == 15
   expect days_left(shelf, today, 1) is none
 }

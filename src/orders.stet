@@ -202,8 +202,9 @@ spec fn owed_by(placed: Placed, stock: Stock) -> Int {
   max(lines_of(placed, stock).sum(line => brings(line)) - settled, 0)
 }
 
-// An item that has never had a code is owed what the line under its name has yet to bring.
-pub proof fn no_code_means_one_line(placed: Placed, stock: Stock) {
+// `owed_by` adds up any number of lines. In the usual case, the only one that's an item's is under
+// its own name, and the item is then owed just what that line has yet to bring.
+pub proof fn one_line_owes_what_it_brings(placed: Placed, stock: Stock) {
   spec settled = settled_units(stock.history.card, placed.order.number)
 
   require every name: Text {

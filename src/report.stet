@@ -31,6 +31,8 @@ pub data DroppedItem { name: Text, closing: Int }
 spec fn closed_with(report: Report, owners: Owners, stock: Stock) -> Int {
   opaque
 
+  // It adds up any number of lines. In the usual case, the only one that's an item's is under its
+  // own name, and the count is then just that line's.
   claim if every name: Text {
     (owners.of_line.get(name) == stock.item.name)
       == (name == stock.item.name and report.items.has(name))

@@ -48,19 +48,24 @@ pub spec fn unexpired_units(lots: [Lot], date: Date) -> Int {
   lots.sum(lot => if lot.expiry is :last_day(last) and last < date { 0 } else { lot.units })
 }
 
+fn Shelf.units_where(self, is_good: fn(Expiry) -> Bool) -> Int {
+  @lots.sum(lot => if is_good(lot.expiry) { lot.units } else { 0 })
+}
+
 pub fn Shelf.available(self, date: Date) -> Int {
   claim result == unexpired_units(@lots, date)
   claim result == good_on(@lots, epoch_day(date))
 
-  @lots.sum(lot => if lot.expiry.is_good_on(date) { lot.units } else { 0 })
+  @units_where(expiry => expiry.is_good_on(date))
 }
 
-// The same, for a day that's counted from 1970.
+// The same, for a day that's counted from 1970, which may be past the last Date. Neither calls the
+// other, since each is called for day after day, and converting the day would slow that down.
 pub fn Shelf.good_on_day(self, day: Int) -> Int {
   require day <= after_any_date
   claim result == good_on(@lots, day)
 
-  @lots.sum(lot => if day <= lot.expiry.rank() { lot.units } else { 0 })
+  @units_where(expiry => day <= expiry.rank())
 }
 
 pub fn Shelf.units_in(self, expiry: Expiry) -> Size {
