@@ -1,7 +1,91 @@
 # Clinic supply requisitions
 
-`requisition` files a rural clinic's stock reports and supply orders with its depot, after however
-many weeks without a connection. It reads the clinic's stock cards, and is run in their folder.
+`requisition` is for the storekeeper of a rural clinic that may go weeks without a connection to its supply
+depot. The storekeeper keeps a stock card for each item. From those cards, the program works out how fast
+each item is used, what may run out first and what to order. Once there's a connection, it files the
+overdue monthly reports, and places one order that allows for the deliveries that are already coming.
+
+## From the cards to a placed order
+
+This example runs from the project's folder, and needs Python for a stand-in depot. Type what follows each
+`$`. It was run on 2027-01-08, so you'll see other dates and months, but the same figures.
+
+Build the program, which goes in tmp/main, and make a copy of the example clinic beside it. The program is
+always run in the clinic's folder.
+
+    $ stet build
+    $ cp -r example tmp/clinic
+    $ cd tmp/clinic
+
+**1. List the items, and write up their cards.** Here the gloves are known to be used at 300 a month, the
+use of gauze is left for the program to estimate, and four splints should always be in stock.
+
+    $ cat items.csv
+    item,pack_size,minimum,monthly_use
+    gloves,100,,300
+    gauze,50,,
+    splints,1,4,
+    $ cat cards/gloves.csv
+    date,entry,quantity,expiry,order
+    2025-10-01,counted,350,never,
+    2025-10-20,issued,300,,
+    2025-12-01,donated,500,never,
+
+Add a row to that card, for 150 gloves that were issued today.
+
+    $ echo "$(date +%F),issued,150,," >> cards/gloves.csv
+
+**2. See what may run out first.** The only gauze that's left has expired, so it doesn't count.
+
+    $ ../main status
+    Item     Available  Expired  Monthly use  Coming  Lasts
+    gauze            0       25           60       0  OUT
+    gloves         400        0          300       0  40 days
+    splints          3        0            0       0  over a year
+
+    Not heard from the depot yet, so what's coming is unknown.
+
+**3. Queue an order,** which needs no connection. This clinic's road.csv says that a delivery takes 30
+days. By then 100 gloves will be left, and an order has to last for 90 days, so 800 more are needed.
+
+    $ ../main order
+    Queued an order, which will be brought up to date when it's sent:
+      gloves   8  x 100
+      gauze    4  x 50
+      splints  1  x 1
+
+**4. Sync once there's a connection.** A real clinic gets its address and token from the depot. The
+stand-in is waiting for the last two months' reports.
+
+    $ python3 depot.py 8470 & sleep 1
+    $ export DEPOT_URL=http://127.0.0.1:8470 DEPOT_TOKEN=demo
+    $ ../main sync
+    Filed the report for 2026-11.
+    Filed the report for 2026-12.
+    Placed order 1, in place of the unsent order of 2027-01-08:
+      gloves   8  x 100
+      gauze    4  x 50
+      splints  1  x 1
+    The depot is up to date.
+
+    Item     Available  Expired  Monthly use  Coming  Lasts
+    gauze            0       25           60     200  OUT
+    gloves         400        0          300     800  40 days
+    splints          3        0            0       1  over a year
+
+    Order  Item     Unanswered  Approved  On the road  Turned down  Due
+    1      gloves          800         0            0            0
+    1      gauze           200         0            0            0
+    1      splints           1         0            0            0
+
+    Last heard from the depot on 2027-01-08.
+
+The order is placed. A later `sync` shows what the depot approved and when it's due. When the supplies
+come, write them on each card as `received`, with the order's number. Now stop the stand-in.
+
+    $ kill $!
+
+## The commands
 
 | Command | What it does |
 |-|-|
@@ -25,54 +109,13 @@ isn't coming, deleting saved/ledger.json clears this, and loses only the queued 
 confirmed, after saved/ledger.json is deleted, or if that clinic's orders match all of ours. Our reports and
 order would then be filed as theirs.
 
-## Try it
-
-    stet build
-    cd example
-    ../tmp/main status
-    ../tmp/main plan
-    ../tmp/main order
-    python3 depot.py 8470 & sleep 1
-    export DEPOT_URL=http://127.0.0.1:8470 DEPOT_TOKEN=demo
-    ../tmp/main sync    # files the reports and one order
-    ../tmp/main sync    # learns that the order was partly approved
-    kill $!; rm -r saved
-
 ## The clinic's files
 
 **items.csv** has the columns `item` and `pack_size`. It may also have `minimum`, the units to keep
 however few are used, and `monthly_use`. A figure there, even 0, replaces the estimate from the card in
 `status` and in orders, but changes no report. A blank keeps the estimate. Its headings can have
-capitals. Other columns are passed over, here and on the cards.
-
-It may also have `depot_code`, the depot's catalogue number:
-
-    item,pack_size,depot_code
-    gloves,100,MS0412
-    tape,10,
-
-Reports and orders then say `MS0412`, while the cards and the screen still say `gloves`. An item with a
-blank goes by its name. A code can have A to Z in either case, digits, `-` and `_`. It's used exactly as
-written, apart from spaces around it, so check that a spreadsheet hasn't turned `0412` into `412`. Every
-command stops at a code that has any other character, is given to two items, or is another item's name.
-
-A code can be given, changed, moved or taken out at any time. A line in an order or report stays with the
-item that it was sent for, so that item's supplies still count as coming, and its next report opens with
-its last closing count. Only if that item is unknown or no longer listed does the line go by items.csv.
-`sync` notes whose each line is in saved/codes.json, so **don't delete that file.** For what earlier
-versions sent, it knows only the item that had each code at their last sync.
-
-items.csv may also have `also_called`, an item's other names and codes, with spaces between:
-
-    item,pack_size,depot_code,also_called
-    exam-gloves,100,MS0412,gloves OLD1
-
-Lines under them are that item's, unless they were sent for another that's still listed. Nothing is sent
-under them. Every command stops at one that another row has as its name, code or `also_called`.
-
-**To rename an item,** rename its card too, and put its old name in `also_called`. Don't give that name
-to another item, which would be taken for the old one. **To drop an item,** keep it listed, with a
-`monthly_use` of 0 and no minimum, until a report has closed it at 0 and its last order is over 365 days old.
+capitals. Other columns are passed over, here and on the cards, apart from the two under "Codes and
+renaming".
 
 **cards/ITEM.csv** is each item's stock card. Quantities are in single units.
 
@@ -126,20 +169,23 @@ again. Without road.csv, the period is the 90 days from today.
 
 ## Planning
 
-With the road above, and 50 gloves in stock that are used at 300 a month, `plan` prints:
+`plan` shows today's order without queuing it, and what to borrow until it comes. To try out past rains, give
+a date. That's taken as today, and the card rows and orders after it are left out. The example clinic has
+the road above, and on this date it had 50 gloves and no good gauze.
 
+    $ ../main plan 2025-11-01
     An order placed on 2025-11-01 arrives on 2025-12-01 and has to last through 2026-06-15.
-      gloves  20  x 100
+      gloves   20  x 100
+      gauze     8  x 50
+      splints   1  x 1
     Order and sync by 2025-11-14 to beat the road closing on 2025-12-15.
+    gauze will be short from 2025-11-01 to 2025-11-30: borrow 60.
     gloves will be short from 2025-11-06 to 2025-11-30: borrow 250.
 
-The packs are those that `order` would queue, and `plan` refuses whatever `order` would. The third line
-appears if the road closes during the period. Then comes each run of days that will be short even with
+The packs are those that `order` would queue, and `plan` refuses whatever `order` would. The line on when to
+order by appears if the road closes during the period. Then comes each run of days that will be short even with
 this order, and the units to borrow from another clinic. Here every delivery comes on its own expected
 day, so a late one can leave short days inside the period.
-
-To try out past rains, give a date, as in `plan 2025-11-01`. That's taken as today, and the card rows
-and orders after it are left out.
 
 ## When `status` says to check a card
 
@@ -149,6 +195,14 @@ These lines come at the end, also after a `sync`.
 above 0, and the estimate is 0, so the item would never be ordered. That happens to a new item, or when the
 last few were only on paper for months. Give its `monthly_use`, or 0 if it really isn't used. `plan` and
 `order` end with these lines too, and they hold back no order.
+
+**"it has more from order 1 than was expected."** The card's `received` and `missing` rows for that order add
+up to more than the depot was last known to be sending. Most often a row has the wrong order number or
+quantity, so correct it, or the order that really came will go on counting as coming. If supplies turned up
+after a `missing` row gave them up, take that row out or reduce it. If the depot has approved or shipped
+more since you last heard, run `sync`. If it simply sent too many, write the extra as `donated`. The stock
+counts as on the shelf all the same. This line holds back no order, but `sync` does place none while a
+card names an order that the depot doesn't have.
 
 **"9000 a month looks too high."** The estimate is doubtful: it's more than five times the most that
 was issued in any 30 days in a row before today. That happens when stock goes to a ward as it comes.
@@ -172,7 +226,38 @@ small. Write up the issues under their own dates, and then run `order`. If there
 the shelf and write that. This can't detect a card that's behind by 30 days or less, rows that are left
 out before a recent one, or an item that isn't known to be in use.
 
-## When `status` says to check items.csv
+## Codes and renaming
+
+If the depot has catalogue numbers, give them in a `depot_code` column of items.csv:
+
+    item,pack_size,depot_code
+    gloves,100,MS0412
+    tape,10,
+
+Reports and orders then say `MS0412`, while the cards and the screen still say `gloves`. An item with a
+blank goes by its name. A code can have A to Z in either case, digits, `-` and `_`. It's used exactly as
+written, apart from spaces around it, so check that a spreadsheet hasn't turned `0412` into `412`. Every
+command stops at a code that has any other character, is given to two items, or is another item's name.
+
+A code can be given, changed, moved or taken out at any time. A line in an order or report stays with the
+item that it was sent for, so that item's supplies still count as coming, and its next report opens with
+its last closing count. Only if that item is unknown or no longer listed does the line go by items.csv.
+`sync` notes whose each line is in saved/codes.json, so **don't delete that file.** For what earlier
+versions sent, it knows only the item that had each code at their last sync.
+
+items.csv may also have `also_called`, an item's other names and codes, with spaces between:
+
+    item,pack_size,depot_code,also_called
+    exam-gloves,100,MS0412,gloves OLD1
+
+Lines under them are that item's, unless they were sent for another that's still listed. Nothing is sent
+under them. Every command stops at one that another row has as its name, code or `also_called`.
+
+**To rename an item,** rename its card too, and put its old name in `also_called`. Don't give that name
+to another item, which would be taken for the old one. **To drop an item,** keep it listed, with a
+`monthly_use` of 0 and no minimum, until a report has closed it at 0 and its last order is over 365 days old.
+
+### When `status` says to check items.csv
 
 **"order 1 has gloves, which is no item's."** These lines come last of all. That line's supplies count for
 nothing in items.csv, and could be ordered again. So `order`, `plan` and a `sync` with an order due exit

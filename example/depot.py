@@ -1,7 +1,8 @@
 """A stand-in for the depot, as DEPOT.md describes it, which keeps everything in memory.
 
 It answers an order by the next time that it's asked: it approves two thirds of each line, rounded
-up, and ships that. Run it as `python3 depot.py PORT`. It stops by itself after an hour.
+up, and ships that. Run it as `python3 depot.py PORT`. It's then waiting for the last two
+months' reports, and stops by itself after an hour.
 """
 import datetime
 import http.server
@@ -14,7 +15,7 @@ TOKEN = "demo"
 
 
 class Depot(http.server.HTTPServer):
-    def __init__(self, port, first_month="2026-10"):
+    def __init__(self, port, first_month):
         super().__init__(("127.0.0.1", port), Handler)
         self.first_month = first_month
         self.held = {"reports": {}, "orders": {}}
@@ -62,5 +63,6 @@ class Handler(http.server.BaseHTTPRequestHandler):
 
 
 if __name__ == "__main__":
-    Depot(int(sys.argv[1]))
+    two_months_ago = datetime.date.today().replace(day=1) - datetime.timedelta(days=40)
+    Depot(int(sys.argv[1]), first_month=str(two_months_ago)[:7])
     time.sleep(3600)

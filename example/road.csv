@@ -1,3 +1,3 @@
 entry,days,from,to
 delivery,30,,
-closed,,2026-12-15,2027-03-31
+closed,,2025-12-15,2026-03-31

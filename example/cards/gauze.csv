@@ -1,4 +1,5 @@
 date,entry,quantity,expiry,order
-2026-10-01,counted,120,2028-06,
-2026-10-10,issued,60,,
-2026-11-09,issued,60,,
+2025-10-01,counted,60,2027-06,
+2025-10-01,counted,25,2025-09,
+2025-10-10,issued,30,,
+2025-10-30,issued,30,,

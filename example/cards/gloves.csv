@@ -1,6 +1,4 @@
 date,entry,quantity,expiry,order
-2026-10-01,counted,1400,2029-01,
-2026-10-14,issued,300,,
-2026-11-12,issued,350,,
-2026-12-09,issued,300,,
-2026-12-30,issued,150,,
+2025-10-01,counted,350,never,
+2025-10-20,issued,300,,
+2025-12-01,donated,500,never,

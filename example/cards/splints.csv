@@ -1,2 +1,2 @@
 date,entry,quantity,expiry,order
-2026-10-01,counted,3,never,
+2025-10-01,counted,3,never,
