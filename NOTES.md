@@ -8,9 +8,10 @@ None.
    was corrected in between, or a code was given, changed, moved or taken out. So if a renamed item
    last closed above 0 under a name that's now no item's, the reports wait for `also_called`.
 2. The depot gets one report for each finished month, oldest first, whatever the connection does.
-3. What was sent for one item never counts for another, and what's approved, on the road or in an
-   unanswered order is never requested again. That holds however old or late the order is, and even if
-   a reply is lost, the power fails, a code changes or the item is renamed. There are two exceptions:
+3. What was sent for one listed item never counts for another, and what's approved, on the road or in an
+   unanswered order is never requested again, unless a card has it as `received` or `missing`. That holds
+   however old or late the order is, and even if a reply is lost, the power fails, a code changes or the
+   item is renamed. There are two exceptions:
    - A line that's no item's holds back new orders for only 365 days.
    - A line can count for the wrong item, and its supplies be ordered again, if the name or code that it
      was sent under is now another item's, and either its own item was renamed without `also_called` or
@@ -55,8 +56,7 @@ None.
   would arrive, even if nothing needs ordering.
 - If the depot's due date brings an order forward into days that would have been short, some of it is
   used on those days, and the next order makes that up.
-- An order counts as coming until the card has it as `received` or `missing`. A `donated` row doesn't
-  settle it.
+- A `donated` row doesn't settle an order.
 - A second `order` on the same day replaces the first.
 - `plan` with a date, even today's, leaves out later rows, but still stops at one that can't be read. It
   uses items.csv, road.csv and the depot's answers as they are now.
@@ -78,16 +78,15 @@ None.
 - A reply is waited for as long as it keeps coming. A call is given up after two minutes of silence, and
   tried up to three times.
 - `order` and `sync` take turns, so one waits while another is running.
-- `sync` places one order in a calendar month, and another only if one has been queued. What the depot
-  turned down may be asked for again in the next.
+- What the depot turned down may be asked for again in the next order, which waits for the next calendar
+  month unless one is queued.
 - An order whose reply was lost or muddled is in doubt, and counts as coming until the depot is next
   reached. If the depot doesn't have it then, or has an earlier one under its number, it's replaced like
   any unsent order.
 - An earlier order that gets to the depot just ahead of its replacement is known by its date, or what it
   requests, not being what was sent. Whatever is still needed is queued under today's date. If nothing
   is, the earlier order is shown as the one that was placed.
-- A sync stops after the reports, with no order, while a card names an order that the depot doesn't
-  have, or its `missing` rows give up supplies that the depot says it has yet to ship.
+- A sync that stops over a card's order number, or its `missing` rows, still files the reports.
 
 ### Whose a line is
 - What was sent for a name is that item's whose name, code or `also_called` it now is. If one order or

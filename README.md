@@ -105,10 +105,6 @@ listing another under its number: an order is the same only if it keeps its date
 and requested packs, under whatever name. Check `DEPOT_TOKEN`, and then ask the depot. If that order really
 isn't coming, deleting saved/ledger.json clears this, and loses only the queued orders.
 
-**Another clinic's token is noticed only by those orders.** It can't be noticed before our first order is
-confirmed, after saved/ledger.json is deleted, or if that clinic's orders match all of ours. Our reports and
-order would then be filed as theirs.
-
 ## The clinic's files
 
 **items.csv** has the columns `item` and `pack_size`. It may also have `minimum`, the units to keep
@@ -139,8 +135,7 @@ records in saved/, and never changes a card.
 A count sets one lot's total and leaves the other lots alone, so write each expiry as the card already
 has it, and count a lot that has gone as 0. A count of an empty lot is refused while another lot that
 expires in the same month has stock. If they're the same stock, write the expiry that the message
-gives. If they aren't, count the other lot on that day too. This can't detect an expiry that's written
-in the wrong month or as `never`, or as that of another lot that has stock, so those still count twice.
+gives. If they aren't, count the other lot on that day too.
 
 Keep a card's old rows: they say which orders have arrived.
 
@@ -182,8 +177,8 @@ the road above, and on this date it had 50 gloves and no good gauze.
     gauze will be short from 2025-11-01 to 2025-11-30: borrow 60.
     gloves will be short from 2025-11-06 to 2025-11-30: borrow 250.
 
-The packs are those that `order` would queue, and `plan` refuses whatever `order` would. The line on when to
-order by appears if the road closes during the period. Then comes each run of days that will be short even with
+The packs are those that `order` would queue, and `plan` refuses whatever `order` would. The date to order
+by appears if the road closes during the period. Then comes each run of days that will be short even with
 this order, and the units to borrow from another clinic. Here every delivery comes on its own expected
 day, so a late one can leave short days inside the period.
 
@@ -201,16 +196,14 @@ up to more than the depot was last known to be sending. Most often a row has the
 quantity, so correct it, or the order that really came will go on counting as coming. If supplies turned up
 after a `missing` row gave them up, take that row out or reduce it. If the depot has approved or shipped
 more since you last heard, run `sync`. If it simply sent too many, write the extra as `donated`. The stock
-counts as on the shelf all the same. This line holds back no order, but `sync` does place none while a
-card names an order that the depot doesn't have.
+counts as on the shelf all the same. This line holds back no order, but `sync` places none while a card
+names an order that the depot doesn't have.
 
 **"9000 a month looks too high."** The estimate is doubtful: it's more than five times the most that
 was issued in any 30 days in a row before today. That happens when stock goes to a ward as it comes.
 Put what's really used in a month under `monthly_use` in items.csv. Until then, if the item would be in
 the order, `order` and `sync` exit with 1 and queue or place nothing new. `sync` still files the
-reports, and keeps the queue. This can't detect an estimate that's too high but within that limit, as
-with weekly handovers, or one that's hidden by a very large issue, however long ago. Nor does it check
-a `monthly_use` that's wrong or out of date.
+reports, and keeps the queue.
 
 **"900 from order 1 of 2025-03-01 still count as coming."** That order is more than 90 days old, and
 those units won't be ordered again while they count. If they came, put back the card's old rows, or
@@ -223,8 +216,7 @@ lost its issues, so give the item a `monthly_use` if that shows as too low.
 latest row is more than 30 days old. It's in use if its `monthly_use` is above 0, or if that's blank and
 the card has ever issued a unit. The shelf may hold less than is shown, and the order would be too
 small. Write up the issues under their own dates, and then run `order`. If there really were none, count
-the shelf and write that. This can't detect a card that's behind by 30 days or less, rows that are left
-out before a recent one, or an item that isn't known to be in use.
+the shelf and write that.
 
 ## Codes and renaming
 
@@ -266,90 +258,82 @@ when saved/codes.json is lost, and when the depot renames a line to a code that 
 Put that name or code in the item's `also_called`, or list the dropped item again. That's also the cure if
 `sync` says that items.csv has to list an item that you've renamed, which does hold back the reports.
 
-A line that was wholly turned down is passed over. **So is one in an order that's over 365 days old,** and
-anything that's still to come from it can be ordered again. Nor can this detect a line that items.csv gives
-to the wrong item, as when a code has moved and saved/codes.json is lost.
+A line that was wholly turned down is passed over, and so is one in an order that's over 365 days old.
+
+## Known limits
+
+Supplies can be ordered twice in these cases:
+- If an item is renamed without `also_called`, and a code that it was ordered under is now another item's,
+  those supplies can count for the other item and be ordered again. The same can happen if its old name
+  goes to another item, or if a code has moved and saved/codes.json is lost.
+- A line that's no item's stops holding back orders once it's over 365 days old.
+- Supplies that turn up after a `missing` row count against their order twice until that row is taken out.
+  If more of that order is still to come, there may be no Check line.
+
+These mistakes in the clinic's files aren't noticed:
+- A lot counts twice if it's counted again under the wrong month, as `never`, or under the expiry of another
+  lot that has stock.
+- A row with an earlier date than it should have is accepted, even if that puts a delivery before its own
+  order. It can make the estimate and the reports wrong.
+- A lone `"` as a ditto mark in a notes column hides the rows that follow, as far as the next one.
+- A card gets no Check line for being 30 days behind or less, for rows that are left out before a recent
+  one, or for being behind if its item isn't known to be in use. One that's started afresh counts the orders
+  that had arrived as still coming, and gets no Check line until they're over 90 days old.
+- An estimate can be too high without being doubtful, as with weekly handovers to a ward, or after one very
+  large issue, however long ago. A `monthly_use` that's wrong or out of date isn't checked.
+- A road.csv that isn't found, such as `Road.csv` on Linux, means an open road. A misspelled heading for an
+  optional column, such as `depot code`, is passed over like any other column.
+
+What's shown can mislead:
+- `plan` and `order` don't show most Check lines, so run `status` too. They go by what the depot last said,
+  so they can say "Nothing needs ordering" of an order that has since been turned down. Before the rains,
+  run `sync`, and then `order` and `sync` again.
+- `plan` expects an order on its usual day even if the depot hasn't answered or shipped it. `status` counts
+  the days short only to the first delivery that has a due date, so the two can disagree about a gap.
+- A minimum is met on the day that the order arrives, and that stock may expire soon after.
+- "Placed order" lists the lines as the depot's reply does, which may not be as items.csv does.
+
+Another clinic's token is noticed only if that clinic lacks one of the orders in our saved/ledger.json. So it
+isn't noticed before our first order, or after that file is deleted. Our reports and order would then be
+filed as theirs.
 
 ## What's proved, and what's tested
 
-The proofs start from the rows of the cards and road.csv, today's date, the saved codes and the depot's
-replies, once those have been read. They end at the report, order or plan that's handed over to be sent
-or printed. src/card_spec.stet says what they take a card's rows to mean, and src/supply.stet the days
-ahead.
+The proofs cover the working out, for every input. They start once the files, the date and the depot's
+replies have been read, and end before anything is turned into JSON or printed. Apart from the last point,
+they take it as given which item each of the depot's lines belongs to.
 
-An item's orders and last count are the depot's lines that are matched to it, added up. The first two rules
-below say what's proved of that matching, and the rest take it as given.
+- **Stock.** The shelf holds just what the card's rows leave, and expired stock never counts as available.
+  For an item whose monthly use is above 0, the days that it lasts are right, up to a year.
+- **Reports.** Each one is for the month after the depot's latest, opens with that one's closing counts,
+  adds up and agrees with the cards. Every finished month is reported before an order is sent.
+- **Monthly use.** It's the figure in items.csv, or else the estimate that NOTES.md defines, which days with
+  an empty shelf never lower. No item is ordered on a doubtful estimate.
+- **Orders.** An order counts all that's approved, on the road or unanswered, and has the fewest whole packs
+  that do what "What's ordered" says. Once they're on order, the same cards ask for nothing more that day,
+  unless the depot turns some down or brings them forward.
+- **Syncing.** A sync sends at most one order, and saves it first. It works one out only if one is queued
+  or the depot has none for this month, and then can't succeed without sending it, unless nothing is needed.
+  Nothing is sent to a depot that has lost an order which saved/ledger.json has as confirmed.
+- **Plans.** A plan has just the packs of today's order, every short day and no other, what to borrow, and
+  the last day to order before the road closes. Making one writes no file and makes no connection.
+- **Codes.** No report or order has an item twice, and no line counts for two items. If the depot holds an
+  order or report just as saved/codes.json has it, each line stays with its item, so long as items.csv still
+  has that name, if only under `also_called`. Nothing is ordered or planned while an order of the last 365
+  days has a line that's no item's, unless that line was wholly turned down.
 
-Proved, for every input:
-- **A line stays with the item that it was sent for,** while that item is listed under its name or
-  `also_called`, if the depot's order or report has the names and figures of a try that was noted. If two
-  tries have the same, it's the later that counts. While any item has a code, each try is noted and saved
-  before it's sent. With nothing noted, every line goes by items.csv.
-- **`order` and `plan` refuse, and `sync` sends no order,** while a known order of the last 365 days has a
-  line that's no listed item's, unless that line was wholly turned down.
-- **The shelf** holds just what the card's rows leave, lot by lot. An issue that names no lot takes
-  the good stock that expires soonest. Rows are refused if, and only if, one is in the future, takes
-  more than is there, or is a count that's refused as above. Expired lots never count as available.
-- **Each report** is for the month after the one that the depot last said it holds, and opens with
-  that one's closing counts, item by item. Every item has a line, none with stock drops out, and each
-  line adds up. `closing` and `available` are the shelf's on the month's last day, and the movements and
-  empty days are that month's alone.
-- **No report or order has an item twice,** or two items under one name. Each goes by its code, or by its
-  name if it has none. A list in which a name or code could mean two items is refused. No line from the depot counts for two items, or twice for one.
-- **A sync that succeeds** has heard from the depot that it holds the last month that's over by both
-  clocks. No order is sent before that, and a reply for another month or number is refused.
-- **Nothing is sent** unless the depot still lists each confirmed order in the ledger, with its date and
-  its lines' packs.
-- **Monthly use** is the figure in items.csv, or else the estimate that NOTES.md defines, from the days
-  in stock alone. However long an item has been out with nothing issued, the estimate stays what it
-  was. With nothing coming, it then needs no less for a period of the same length. Issuing expired
-  stock can't take the estimate below that of the days with good stock.
-- **A sync sends at most one order,** and saves a note of it first. It works one out only if one is
-  queued or the depot has none for this month, and can't then succeed without placing it, unless
-  nothing is needed. It records the order that the depot says it holds, which is an earlier one if that
-  got there first. If sending fails with anything but a 4xx, the order stays noted as in doubt.
-- **A sync that works out an order empties the queue** only if nothing more is needed, or the depot has
-  said that it holds an order for all that is. If sending fails, a queued order is still queued, or in
-  doubt. One in doubt goes back in the queue, unless the depot lists an order with its number that asks
-  for all of it.
-- **Its order** counts all that's approved, on the road or unanswered in the orders that the depot
-  has just listed, less what the card has as `received` or `missing`. Their arrivals and its period are
-  as under "What's ordered", so a delivery that's expected after this order counts as arriving with it.
-  On that footing, it has the fewest whole packs that bring each item to its minimum on arrival and leave
-  no day of the period short, as lots expire. With no delivery time and no closure, that's 90 days' use
-  from today, with all that's coming taken to be here.
-- **Once those packs are on order,** the same card asks for nothing more that day, however late they're
-  expected, unless some are turned down or the depot brings them forward.
-- **A plan** has just the packs of the order that's worked out from the same stock, orders and road,
-  and fails just when that does. It has every short day through the period's end, and no other. Short
-  days in a row are joined, and what to borrow is what they lack, rounded up. It gives the period's first
-  closed day, if there is one, and the last day on which an order would beat it. Making and showing it
-  writes no file and makes no connection.
-- **What the depot has yet to ship** counts as coming in a sync's order, unless the card says it arrived.
-  That's checked before every order, and the sync stops if `missing` rows would have it requested again.
-- **No order is sent on a doubtful estimate.** Once its lines are matched, working out an order fails if,
-  and only if, it would have a doubtful item or over a million packs of one.
-- **The days that an item lasts,** if its monthly use is above 0, are the most for which its shelf meets
-  each day's use, up to 360.
+Some rules are checked on every run instead. A sync stops if `missing` rows would have it request what the
+depot has yet to ship, and any command stops at a number that's too large.
 
-Checked on every run: the limits on a row, a pack and an order's line, that no item has over 70,000
-lines in one order or report, and that no sum overflows. An overflow would stop the program, and the proofs don't rule
-that out.
-
-Only tested:
-- Reading items.csv, road.csv, the cards, the ledger and the clock, which includes giving each item its
-  own card, and leaving out what's after a plan's date. The ledger's JSON, and the JSON and HTTP to and
-  from the depot.
-- Reading a code and `also_called`, checking a code's characters, and that later commands get back what
-  `sync` noted. That two tries which differ in an order's date or packs, or a closing count, are told apart.
-- Whose a line is if an earlier version sent it, the depot has renamed or changed it, or its item was renamed
-  without `also_called`.
-- That a slow reply is waited for, and a silent one given up. slow/line.py tries that on real sockets.
-- All that's printed, including our names for the codes, what `status` shows as coming and due, the days
-  short of a delivery, how long an unused item lasts, the Check lines, and the order of a plan's lines.
+The rest is only tested:
+- Reading the files and the clock, saving and loading saved/, and talking to the depot, even over a slow line.
+- All that's printed, including the Check lines, what's shown as coming, and the example above.
+- Whose a line is if an earlier version sent it, the depot has renamed it, or its item was renamed without
+  `also_called`, and telling apart two attempts at the same order or report.
 - That no order is sent while a card names one that the depot doesn't have.
-- That an order whose reply was lost never counts twice, that the queue lasts from one run to the
-  next, and that every report and one order do get to the depot, once each, as does what a late order
-  lacks. This is tried against a fake depot with lost replies, late calls, power cuts and several
-  commands at once, and over a real socket with 500 items and five years of daily entries. It
-  relies on the depot keeping the promise in DEPOT.md.
+- That each report and order gets to the depot once, whatever the connection does. This is tried against a
+  fake depot with lost replies, late calls, power cuts and several commands at once, and over a real socket
+  with 500 items and five years of rows. It relies on the depot keeping the promise in DEPOT.md.
+
+`stet prove` checks the proofs, and `stet test --scripts` runs the tests. Those in src/scenes/ run whole
+commands, and the others sit beside their modules. slow/line.py takes six minutes, so it's run by hand.
