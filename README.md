@@ -166,7 +166,7 @@ again. Without road.csv, the period is the 90 days from today.
 
 `plan` shows today's order without queuing it, and what to borrow until it comes. To try out past rains, give
 a date. That's taken as today, and the card rows and orders after it are left out. The example clinic has
-the road above, and on this date it had 50 gloves and no good gauze.
+the road above, and on this date it had 50 gloves and no good gauze. Run this in tmp/clinic.
 
     $ ../main plan 2025-11-01
     An order placed on 2025-11-01 arrives on 2025-12-01 and has to last through 2026-06-15.

@@ -156,8 +156,8 @@ fn next_number(listed: [Order]) -> OrderNumber {
     else fail failure.of(:bad_reply, "the depot has no order numbers left")
 }
 
-// Returns the order that the depot holds under its number. It takes the place of the queue, and is
-// saved as in doubt first, so it counts as coming even if the reply is lost or the power fails.
+// The order takes the place of the queue, and is saved as in doubt first, so it counts as coming
+// even if the reply is lost or the power fails. Returns what the depot holds under its number.
 fn send_order(
   depot: Depot,
   order: Order,
